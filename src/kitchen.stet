@@ -1,0 +1,136 @@
+// What the kitchen has and what the schools have ordered, as the kitchen file gives them.
+import json { Json }
+import ./clock { Time }
+
+// Names are printed in instructions and lists, so none can hold a line break or an escape code.
+pub type Name = Text where is_name(it), "must be printable, with no space at either end"
+
+fn is_name(text: Str) -> Bool {
+  not text.is_empty() and text.trim() == text and text.chars.all(c => not c.is_unsafe_to_print())
+}
+
+pub type Portions = Int where 1 <= it <= 10_000
+pub type Stock = Int where 0 <= it <= 1_000_000_000
+pub type Racks = Int where it >= 1
+pub type Minutes = Int where 0 <= it < clock.minutes_per_day
+
+// These ranges also turn away most temperatures that were written in Fahrenheit.
+pub type OvenCelsius = Int where 50 <= it <= 300
+pub type CoreCelsius = Int where 30 <= it <= 100
+
+pub data Oven { name: Name, racks: Racks }
+pub data Cabinet { name: Name, racks: Racks }
+
+// The lists of allergens have no default, so that one can't be forgotten.
+pub data Dish {
+  name: Name,
+  portions_per_tray: Portions,
+  oven_min_c: OvenCelsius,
+  oven_max_c: OvenCelsius,
+  cook_minutes: Minutes,  // The usual time from loading to release, which only guides the plan.
+  core_c: CoreCelsius,
+  hold_minutes: Minutes,  // How long the probe has to stay at core_c or above.
+  contains: List<Name>,
+  free_from: List<Name>,
+}
+  where oven_min_c <= oven_max_c, "oven_min_c is above oven_max_c",
+    core_c < oven_min_c, "core_c must be below oven_min_c",
+    hold_minutes < cook_minutes, "cook_minutes must be more than hold_minutes"
+
+pub data ColdMeal { name: Name, portions: Stock, contains: List<Name> }
+
+// Each child in a class gets one portion of every dish in `meal`.
+pub data Class { name: Name, portions: Portions, meal: List<Name>, avoids: List<Name> }
+  where meal.size > 0, "the meal has no dishes"
+
+pub data School { name: Name, classes: List<Class> }
+
+pub data Van { name: Name, arrives: Time, leaves: Time, schools: List<School> }
+  where arrives.minute <= leaves.minute, "the van leaves before it arrives"
+
+pub data Kitchen {
+  opens: Time,
+  allergens: List<Name>,
+  ovens: List<Oven>,
+  cabinets: List<Cabinet>,
+  dishes: List<Dish>,
+  cold_meals: List<ColdMeal>,
+  vans: List<Van>,
+}
+
+pub Kitchen is Json
+
+pub fn School.order(self) -> Int { @classes.sum(class => class.portions) }
+
+pub fn Kitchen.dish(self, name: Str) -> read Dish? {
+  @dishes.first_where(dish => dish.name == name)
+}
+
+// Something that's wrong in an input file.
+pub data Mistake { message: Text }
+
+pub fn parse(source: [u8]) -> Kitchen {
+  kitchen = json.decode_strict<Kitchen>(source) catch e { fail Mistake { message: "{e}" } }
+  kitchen.check_names()
+  kitchen.check_allergens()
+  for van in kitchen.vans { kitchen.check_van(van) }
+  kitchen
+}
+
+fn check_distinct(kind: Str, names: [Name]) {
+  var seen = Set<Text>()
+  for name in names {
+    if not seen.add(name) {
+      fail Mistake { message: "{kind} \"{name}\" is listed twice" }
+    }
+  }
+}
+
+fn Kitchen.check_names(self) {
+  check_distinct("oven or cabinet", @ovens.map(o => o.name) + @cabinets.map(c => c.name))
+  check_distinct("dish", @dishes.map(dish => dish.name))
+  check_distinct("cold meal", @cold_meals.map(meal => meal.name))
+  check_distinct("van", @vans.map(van => van.name))
+  check_distinct("school", @vans.flat_map(van => van.schools.map(school => school.name)))
+}
+
+// A misspelled allergen would match nothing, and so let incompatible trays share an oven.
+fn Kitchen.check_listed(self, owner: Str, allergens: [Name]) {
+  if allergens.first_where(allergen => not @allergens.has(allergen)) is some(unknown) {
+    fail Mistake { message: "{owner}: \"{unknown}\" isn't one of the kitchen's allergens" }
+  }
+}
+
+fn Kitchen.check_allergens(self) {
+  for meal in @cold_meals { @check_listed(meal.name, meal.contains) }
+  for dish in @dishes {
+    @check_listed(dish.name, dish.contains + dish.free_from)
+    if dish.contains.first_where(allergen => dish.free_from.has(allergen)) is some(both) {
+      fail Mistake { message: "{dish.name}: it both contains {both} and is free from it" }
+    }
+  }
+}
+
+fn Kitchen.check_van(self, van: Van) {
+  if van.leaves.minute < @opens.minute {
+    fail Mistake { message: "{van.name}: the van leaves before the kitchen opens" }
+  }
+
+  for school in van.schools {
+    check_distinct("{school.name}: class", school.classes.map(class => class.name))
+    for class in school.classes { @check_class("{school.name}, {class.name}", class) }
+  }
+}
+
+fn Kitchen.check_class(self, owner: Str, class: Class) {
+  @check_listed(owner, class.avoids)
+  check_distinct("{owner}: dish", class.meal)
+  for name in class.meal {
+    dish = @dish(name) else fail Mistake { message: "{owner}: there's no dish \"{name}\"" }
+
+    // Lacking the allergen isn't enough, since only free_from keeps it out of the dish's oven.
+    if class.avoids.first_where(allergen => not dish.free_from.has(allergen)) is some(avoided) {
+      fail Mistake { message: "{owner}: it avoids {avoided}, but {name} isn't marked free from it" }
+    }
+  }
+}

@@ -1,0 +1,59 @@
+const small: Str = embed "../examples/small.json"
+
+test "the small example is read" {
+  kitchen = parse(small)
+  expect kitchen.opens.minute == 540
+  expect kitchen.vans.map(van => van.schools[0].order()) == [53, 48]
+  expect kitchen.dish("Carrots")?.core_c == 63
+}
+
+// Returns the message for the small example with one edit in it.
+fn mistake(before: Str, after: Str) -> Text {
+  expect small.contains(before)
+  _ = parse(small.replace(before, after)) catch e { return e.message }
+  "accepted"
+}
+
+test "a name that's repeated or unknown is refused" {
+  expect mistake("Right oven", "Warmer") == `oven or cabinet "Warmer" is listed twice`
+  expect mistake(`"name": "Carrots"`, `"name": "Lasagne"`) == `dish "Lasagne" is listed twice`
+  expect mistake("Bean salad", "Cheese roll") == `cold meal "Cheese roll" is listed twice`
+  expect mistake("South", "North") == `van "North" is listed twice`
+  expect mistake("Riverbank", "Hillside") == `school "Hillside" is listed twice`
+  expect mistake("2A", "1A") == `Hillside: class "1A" is listed twice`
+  expect mistake(`["Rice bake", `, `["Carrots", `)
+    == `Hillside, Diet table: dish "Carrots" is listed twice`
+  expect mistake(`["Rice bake", `, `["Rice", `) == `Hillside, Diet table: there's no dish "Rice"`
+}
+
+test "a doubtful allergen is refused" {
+  expect mistake(`"free_from": ["gluten"]`, `"free_from": ["Gluten"]`)
+    == `Rice bake: "Gluten" isn't one of the kitchen's allergens`
+  expect mistake(`10, "contains": []`, `10, "contains": ["soy"]`)
+    == `Bean salad: "soy" isn't one of the kitchen's allergens`
+  expect mistake(`"avoids": ["gluten"]`, `"avoids": ["wheat"]`)
+    == `Hillside, Diet table: "wheat" isn't one of the kitchen's allergens`
+  expect mistake(`"free_from": []`, `"free_from": ["milk"]`)
+    == "Lasagne: it both contains milk and is free from it"
+  expect mistake(`"avoids": ["gluten"]`, `"avoids": ["milk"]`)
+    == "Hillside, Diet table: it avoids milk, but Rice bake isn't marked free from it"
+  expect mistake(`, "avoids": ["gluten"]`, "").contains("avoids")
+}
+
+test "a number or a time that makes no sense is refused" {
+  expect mistake(`"core_c": 74`, `"core_c": 165`) == `"dishes[0].core_c": must be 30 to 100`
+  expect mistake(`"racks": 4`, `"racks": 0`).contains("ovens[0].racks")
+  expect mistake(`"oven_min_c": 170`, `"oven_min_c": 200`).contains("is above oven_max_c")
+  expect mistake(`"cook_minutes": 40`, `"cook_minutes": 2`).contains("more than hold_minutes")
+  expect mistake("09:45", "10:01").contains("the van leaves before it arrives")
+  expect mistake("09:00", "10:01") == "North: the van leaves before the kitchen opens"
+  expect mistake("09:00", "9am").contains("must be a time from 00:00 to 23:59")
+  expect mistake("Owls", `Owls\n`).contains("must be printable")
+}
+
+test "a damaged file never causes a panic" (position: u16, new_byte: u8?) {
+  var source = copy small.bytes
+  at = Int(position) % source.size
+  if new_byte is some(byte) { source[at] = byte } else { source.truncate(at) }
+  _ = parse(source) catch _ { return }
+}
