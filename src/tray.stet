@@ -1,0 +1,112 @@
+// One tray: where it has been, what its probe has shown, and the rule for releasing it.
+import ./clock { Minute }
+import ./kitchen { Dish, Name }
+
+// What a probe can show.
+pub type Celsius = Int where -50 <= it <= 500
+
+// Ovens and cabinets go by their positions in the kitchen file.
+pub type Place =
+  | fridge
+  | oven(Size)
+  | bench  // Out of a failed oven, and waiting for another.
+  | cabinet(Size)
+  | van
+  | left_behind  // Its van has gone.
+
+pub table Place.is_released(self) -> Bool {
+  :cabinet(_) or :van => true
+  _                   => false
+}
+
+pub data Move { at: Minute, to: Place }
+
+// The tray's label, which says what it holds and who it's for.
+pub data Label { id: Text, dish: Frozen<Dish>, van: Size, school: Name }
+
+// There's a reading for every minute from `hold_minutes` before `at` until `at`, and none of them
+// is below the dish's temperature.
+pub spec fn was_held_hot(dish: Dish, readings: Map<Int, Celsius>, at: Int) -> Bool {
+  every minute in at - dish.hold_minutes..=at {
+    readings.get(minute) is some(celsius) and celsius >= dish.core_c
+  }
+}
+
+pub type Tray {
+  pub readonly label: Label,
+  pub readonly place: Place = :fridge,
+  pub readonly moves: List<Move> = [],
+  pub readonly readings: Map<Int, Celsius> = Map(),  // By the minute.
+  pub readonly last_reading: Celsius? = none,
+  pub readonly released_at: Minute? = none,
+}
+  // A tray is only in a cabinet or a van if it was released, and only released if it was cooked.
+  claim (@place is :cabinet(_) | :van) == (@released_at is not none)
+  claim if @released_at is some(at) { was_held_hot(@label.dish, @readings, at) }
+
+pub fn Tray.new(take label: Label) -> Tray { Tray { label } }
+
+// A probe only counts while its tray is in an oven, so any other reading is dropped.
+pub fn Tray.record(edit self, now: Minute, celsius: Celsius) {
+  claim identical(@label, old @label) and @place == old @place
+  claim if @place is :oven(_) {
+    @readings.get(now) == celsius
+  } else {
+    identical(@readings, old @readings)
+  }
+
+  claim every minute: Int {
+    if minute != now { @readings.get(minute) == (old @readings).get(minute) }
+  }
+
+  if @place is not :oven(_) { return }
+  @readings[now] = celsius
+  @last_reading = celsius
+}
+
+// Returns how many readings in a row, ending with this minute's, were hot enough. It stops counting
+// when there are enough to release the tray.
+pub fn Tray.hot_readings(self, now: Minute) -> Int {
+  claim 0 <= result <= @label.dish.hold_minutes + 1
+  claim (result > @label.dish.hold_minutes) == was_held_hot(@label.dish, @readings, now)
+
+  dish = @label.dish
+  for count in 0..dish.hold_minutes + 1 {
+    invariant every minute in now - count + 1..=now {
+      @readings.get(minute) is some(celsius) and celsius >= dish.core_c
+    }
+
+    if not (@readings.get(now - count) is some(celsius) and celsius >= dish.core_c) { return count }
+  }
+
+  dish.hold_minutes + 1
+}
+
+pub fn Tray.is_done(self, now: Minute) -> Bool { @hot_readings(now) > @label.dish.hold_minutes }
+
+table is_route(from: Place, to: Place) -> Bool {
+  :fridge or :bench | :oven(_) or :left_behind => true
+  :oven(_)          | :bench or :cabinet(_) or :van or :left_behind => true
+  :cabinet(_)       | :van                     => true
+  _                 | _                        => false
+}
+
+// Returns false, and changes nothing, if the tray can't go there from where it is, or if that
+// would release it before it's done.
+pub fn Tray.move(edit self, to: Place, now: Minute) -> Bool {
+  claim identical(@label, old @label) and identical(@readings, old @readings)
+  claim if result { @place == to } else { identical(self, old self) }
+  claim if (old @place) is :oven(_) and to is :cabinet(_) | :van {
+    result == was_held_hot(@label.dish, @readings, now) and (if result { @released_at == now })
+  }
+
+  if not is_route(@place, to) { return false }
+  if to.is_released() and not @place.is_released() {
+    if not @is_done(now) { return false }
+    @released_at = now
+  }
+
+  @place = to
+  @moves.push(Move { at: now, to })
+  true
+}
