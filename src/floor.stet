@@ -1,0 +1,122 @@
+// Where every tray is. All moves go through here, so no plan can break the rules for sharing.
+import ./clock { Minute }
+import ./kitchen { Cabinet, Dish, Kitchen, Oven, OvenCelsius }
+import ./tray { Celsius, Label, Place, Tray }
+
+// A tray's position in `Floor.trays`.
+pub type TrayIndex = Size
+
+// Neither dish contains anything that the other has to be free from.
+pub spec fn allergens_agree(a: Dish, b: Dish) -> Bool {
+  (every allergen in a.contains { not b.free_from.has(allergen) })
+    and (every allergen in b.contains { not a.free_from.has(allergen) })
+}
+
+pub spec fn temperatures_agree(a: Dish, b: Dish) -> Bool {
+  a.oven_min_c <= b.oven_max_c and b.oven_min_c <= a.oven_max_c
+}
+
+pub fn can_share(a: Dish, b: Dish) -> Bool {
+  claim result == (allergens_agree(a, b) and temperatures_agree(a, b))
+
+  max(a.oven_min_c, b.oven_min_c) <= min(a.oven_max_c, b.oven_max_c)
+    and not a.contains.any(allergen => b.free_from.has(allergen))
+    and not a.free_from.any(allergen => b.contains.has(allergen))
+}
+
+pub type Floor {
+  pub readonly ovens: List<Oven>,
+  pub readonly cabinets: List<Cabinet>,
+  pub readonly trays: List<Tray>,
+}
+  // Any two trays in the same oven agree.
+  claim every i, a in @trays {
+    every j, b in @trays {
+      if i != j and a.place is :oven(_) and a.place == b.place {
+        allergens_agree(a.label.dish, b.label.dish)
+          and temperatures_agree(a.label.dish, b.label.dish)
+      }
+    }
+  }
+  // Nothing holds more trays than it has racks.
+  claim every at, oven in @ovens { @trays.count(tray => tray.place == :oven(at)) <= oven.racks }
+  claim every at, cabinet in @cabinets {
+    @trays.count(tray => tray.place == :cabinet(at)) <= cabinet.racks
+  }
+
+// Each school gets full trays of each dish, as few as cover its classes.
+fn labels(today: Kitchen) -> List<Label> {
+  dishes = today.dishes.map(dish => Frozen.of(dish))
+  var made = List<Label>()
+  for at, van in today.vans {
+    for school in van.schools {
+      for dish in dishes {
+        portions =
+          school.classes.sum(class => if class.meal.has(dish.name) { class.portions } else { 0 })
+        for _ in 0..portions.ceil_div(dish.portions_per_tray) {
+          made.push(Label {
+            id: "T{(made.size + 1).zero_pad(3)}",
+            dish,
+            van: at,
+            school: school.name,
+          })
+        }
+      }
+    }
+  }
+
+  made
+}
+
+// Starts the day with every tray in the fridge.
+pub fn Floor.new(today: Kitchen) -> Floor {
+  trays = labels(today).map(label => Tray.new(label))
+  Floor { ovens: today.ovens, cabinets: today.cabinets, trays }
+}
+
+pub fn Floor.trays_in(self, place: Place) -> List<TrayIndex> {
+  var found = List<TrayIndex>()
+  for at, tray in @trays {
+    if tray.place == place { found.push(at) }
+  }
+
+  found
+}
+
+fn Floor.accepts(self, dish: Dish, place: Place) -> Bool {
+  match place {
+    :oven(at) => @trays.count(tray => tray.place == place) < @ovens[at].racks
+      and @trays.all(tray => tray.place != place or can_share(tray.label.dish, dish))
+    :cabinet(at) => @trays.count(tray => tray.place == place) < @cabinets[at].racks
+    :fridge | :bench | :van | :left_behind => true
+  }
+}
+
+// Returns false, and changes nothing, if the move would break a rule.
+pub fn Floor.move(edit self, index: TrayIndex, to: Place, now: Minute) -> Bool {
+  claim if result { @trays[index].place == to } else { identical(self, old self) }
+
+  @accepts(@trays[index].label.dish, to) and @trays[index].move(to, now)
+}
+
+pub fn Floor.record(edit self, index: TrayIndex, now: Minute, celsius: Celsius) {
+  @trays[index].record(now, celsius)
+}
+
+// Returns the temperature to set the oven to, or none if it's empty.
+pub fn Floor.dial(self, oven: Size) -> OvenCelsius? {
+  claim every tray in @trays {
+    if tray.place == :oven(oven) {
+      result is some(celsius)
+        and tray.label.dish.oven_min_c <= celsius <= tray.label.dish.oven_max_c
+    }
+  }
+
+  inside = @trays.filter_map(tray => if tray.place == :oven(oven) {
+    tray.label.dish.oven_min_c
+  } else {
+    none
+  })
+
+  inside.max()
+}

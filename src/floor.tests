@@ -1,0 +1,58 @@
+import ./samples
+
+// Hillside's trays in the small example. Riverbank has two more of lasagne, and two of carrots.
+const lasagne = 0
+const rice_bake = 2
+const carrots = 3
+
+test "each school gets enough full trays of each dish" {
+  floor = Floor.new(samples.small())
+  expect floor.trays.map(tray => "{tray.label.id} {tray.label.school} {tray.label.dish.name}") == [
+    "T001 Hillside Lasagne",
+    "T002 Hillside Lasagne",
+    "T003 Hillside Rice bake",
+    "T004 Hillside Carrots",
+    "T005 Hillside Carrots",
+    "T006 Riverbank Lasagne",
+    "T007 Riverbank Lasagne",
+    "T008 Riverbank Carrots",
+    "T009 Riverbank Carrots",
+  ]
+}
+
+test "gluten and gluten-free trays don't share an oven, whichever is first" {
+  (first, second) = each((lasagne, rice_bake), (rice_bake, lasagne))
+  var floor = Floor.new(samples.small())
+  expect floor.move(first, :oven(0), 0)
+  expect not floor.move(second, :oven(0), 0)
+
+  expect floor.move(first, :bench, 1)
+  expect floor.move(second, :oven(0), 1)
+}
+
+test "trays share an oven if their temperatures overlap, even by one degree" {
+  var today = samples.small()
+  lowest = each(190, 191)
+  today.dishes[2].oven_min_c = lowest
+  var floor = Floor.new(today)
+  expect floor.dial(0) is none
+  expect floor.move(rice_bake, :oven(0), 0) and floor.dial(0) == 170
+  expect floor.move(carrots, :oven(0), 0) == (lowest == 190)
+  expect floor.dial(0) == if lowest == 190 { 190 } else { 170 }
+}
+
+test "a full oven or cabinet takes no more" {
+  var today = samples.small()
+  today.cabinets[0].racks = 1
+  var floor = Floor.new(today)
+  for index in [2, 3, 4, 7] { expect floor.move(index, :oven(0), 0) }
+  expect not floor.move(8, :oven(0), 0)
+
+  for minute in 1..=3 {
+    for index in floor.trays_in(:oven(0)) { floor.record(index, minute, 80) }
+  }
+
+  expect floor.move(2, :cabinet(0), 3)
+  expect not floor.move(3, :cabinet(0), 3)
+  expect floor.move(2, :van, 3) and floor.move(3, :cabinet(0), 3)
+}
