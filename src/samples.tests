@@ -12,3 +12,12 @@ pub fn tray_of(dish_name: Str) -> Tray {
   dish = today.dish(dish_name) else panic("the small example has that dish")
   Tray.new(Label { id: "T1", dish: Frozen.of(dish), van: 0, school: "Hillside" })
 }
+
+// Returns a tray like that which has been cooked and put on the van.
+pub fn tray_on_van(dish_name: Str) -> Tray {
+  var made = tray_of(dish_name)
+  expect made.move(:oven(0), 0)
+  for minute in 1..=3 { made.record(minute, 80) }
+  expect made.move(:van, 3)
+  made
+}

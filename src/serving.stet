@@ -1,0 +1,170 @@
+// What each class gets when its van leaves: a hot meal, cold meals or nothing.
+import ./kitchen { Class, ColdMeal, Kitchen, Name, School, Stock }
+import ./tray { Tray }
+
+pub spec fn is_safe(meal: ColdMeal, class: Class) -> Bool {
+  every allergen in class.avoids { not meal.contains.has(allergen) }
+}
+
+fn can_eat(class: Class, meal: ColdMeal) -> Bool {
+  claim result == is_safe(meal, class)
+
+  not meal.contains.any(allergen => class.avoids.has(allergen))
+}
+
+// The cold meals that are left, in the order that they're given out.
+pub type ColdStore { pub readonly meals: List<ColdMeal> }
+
+// The meals that the fewest children can eat go first, which saves the others for those who need
+// them.
+pub fn ColdStore.new(today: Kitchen) -> ColdStore {
+  classes = today.vans.flat_map(van => van.schools.flat_map(school => school.classes))
+  meals = today.cold_meals.sorted_by(meal => classes.sum(class => if can_eat(class, meal) {
+    class.portions
+  } else {
+    0
+  }))
+
+  ColdStore { meals }
+}
+
+pub fn ColdStore.could_feed(self, class: Class) -> Bool {
+  @meals.sum(meal => if can_eat(class, meal) { meal.portions } else { 0 }) >= class.portions
+}
+
+// What one class gets. `cold` has an entry for each meal in the store, with the portions that the
+// class gets of it.
+pub type Serving {
+  pub readonly class: Class,
+  pub readonly hot: Stock,
+  pub readonly cold: List<ColdMeal>,
+  pub readonly missing: Stock,
+}
+  claim @hot + @cold.sum(meal => meal.portions) + @missing == @class.portions
+  claim @hot == 0 or @hot == @class.portions
+  claim every meal in @cold { meal.portions == 0 or is_safe(meal, @class) }
+
+fn ColdStore.hot_serving(self, class: Class) -> Serving {
+  Serving {
+    class,
+    hot: class.portions,
+    cold: @meals.map(meal => ColdMeal { ..meal, portions: 0 }),
+    missing: 0,
+  }
+}
+
+fn ColdStore.cold_serving(edit self, class: Class) -> Serving {
+  claim identical(result.class, class) and result.hot == 0
+  claim @meals.size == (old @meals).size and result.cold.size == @meals.size
+  claim every at, before in old @meals {
+    identical(@meals[at], ColdMeal { ..before, portions: @meals[at].portions })
+      and identical(result.cold[at], ColdMeal { ..before, portions: result.cold[at].portions })
+      and @meals[at].portions + result.cold[at].portions == before.portions
+  }
+
+  claim if result.missing > 0 {
+    every meal in @meals { meal.portions == 0 or not is_safe(meal, class) }
+  }
+
+  var cold = List<ColdMeal>(), missing: Stock = class.portions
+  for edit meal in @meals {
+    portions = if can_eat(class, meal) { min(missing, meal.portions) } else { 0 }
+    meal.portions -= portions
+    missing -= portions
+    cold.push(ColdMeal { ..meal, portions })
+  }
+
+  Serving { class, hot: 0, cold, missing }
+}
+
+// The portions of the dish that are on the van for the school.
+pub spec fn loaded(trays: [Tray], school: Str, dish: Str) -> Int {
+  trays.sum(
+    tray => if tray.place is :van and tray.label.school == school and tray.label.dish.name == dish {
+      tray.label.dish.portions_per_tray
+    } else {
+      0
+    }
+  )
+}
+
+// The portions of the dish that these classes are promised.
+pub spec fn promised(servings: [Serving], dish: Name) -> Int {
+  servings.sum(serving => if serving.class.meal.has(dish) { serving.hot } else { 0 })
+}
+
+// Returns the portions of the dish on the van that none of these servings uses.
+pub fn spare_portions(trays: [Tray], school: Str, dish: Name, servings: [Serving]) -> Int {
+  claim result == loaded(trays, school, dish) - promised(servings, dish)
+
+  var spare = 0
+  for tray in trays {
+    label = tray.label
+    if tray.place is :van and label.school == school and label.dish.name == dish {
+      spare += label.dish.portions_per_tray
+    }
+  }
+
+  for serving in servings {
+    if serving.class.meal.has(dish) { spare -= serving.hot }
+  }
+
+  spare
+}
+
+pub data Totals { hot: Int, cold: Int, missing: Int }
+
+pub fn totals(servings: [Serving]) -> Totals {
+  Totals {
+    hot: servings.sum(serving => serving.hot),
+    cold: servings.sum(serving => serving.cold.sum(meal => meal.portions)),
+    missing: servings.sum(serving => serving.missing),
+  }
+}
+
+// Returns a serving for each of the school's classes, in order. A class eats hot if `proposed` says
+// so and the van has the food.
+pub fn serve(
+  school: School,
+  trays: [Tray],
+  proposed: [Bool],
+  edit store: ColdStore,
+) -> List<Serving> {
+  require proposed.size == school.classes.size
+  claim result.size == school.classes.size
+  claim every at, serving in result { identical(serving.class, school.classes[at]) }
+
+  // The school's portions add up to its order.
+  claim totals(result).hot + totals(result).cold + totals(result).missing
+    == school.classes.sum(class => class.portions)
+
+  // Nobody is promised hot food that isn't on the van.
+  claim every dish: Name { promised(result, dish) <= loaded(trays, school.name, dish) }
+
+  // The store loses exactly the cold meals that were given out.
+  claim store.meals.size == (old store.meals).size
+  claim every at, before in old store.meals {
+    store.meals[at].portions + result.sum(serving => serving.cold.get(at)?.portions else 0)
+      == before.portions
+  }
+
+  // Nobody goes without while there's a cold meal that they could eat.
+  claim every serving in result {
+    if serving.missing > 0 {
+      every meal in store.meals { meal.portions == 0 or not is_safe(meal, serving.class) }
+    }
+  }
+
+  var servings = List<Serving>()
+  for at, class in school.classes {
+    invariant every dish: Name { promised(servings, dish) <= loaded(trays, school.name, dish) }
+
+    is_hot = proposed[at]
+      and class.meal.all(
+        dish => spare_portions(trays, school.name, dish, servings) >= class.portions
+      )
+    servings.push(if is_hot { store.hot_serving(class) } else { store.cold_serving(class) })
+  }
+
+  servings
+}
