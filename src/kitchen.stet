@@ -62,6 +62,9 @@ pub Kitchen is Json
 
 pub fn School.order(self) -> Int { @classes.sum(class => class.portions) }
 
+// Returns each dish that any of the school's classes eats, once.
+pub fn School.dishes(self) -> List<Name> { Set.of(@classes.flat_map(class => class.meal)).keys() }
+
 pub fn Kitchen.dish(self, name: Str) -> read Dish? {
   @dishes.first_where(dish => dish.name == name)
 }

@@ -1,0 +1,55 @@
+import ./samples
+
+fn lasagne_for(portions: kitchen.Portions) -> Class {
+  Class { name: "Class", portions, meal: ["Lasagne"], avoids: [] }
+}
+
+// The small example's store has 50 cold meals, and 10 of them have no gluten.
+fn choose(classes: List<Class>, dishes: [Str]) -> List<Bool> {
+  trays = dishes.map(dish => samples.tray_on_van(dish))
+  choose_hot(School { name: "Hillside", classes }, trays, ColdStore.new(samples.small()))
+}
+
+test "two small classes that fill the trays beat one large one" {
+  expect choose([lasagne_for(30), lasagne_for(24), lasagne_for(24)], ["Lasagne", "Lasagne"])
+    == [false, true, true]
+}
+
+test "a class that couldn't eat cold comes before a larger one that could" {
+  larger = Class { name: "Larger", portions: 35, meal: ["Carrots"], avoids: [] }
+  diet = Class { name: "Diet", portions: 11, meal: ["Carrots"], avoids: ["gluten"] }
+  expect choose([larger, diet], ["Carrots"]) == [false, true]
+}
+
+test "a school with no classes needs no choice" { expect choose([], []) == [] }
+
+type ClassSize = Int where 1 <= it <= 40
+type TrayCount = Int where 0 <= it <= 3
+data Order { portions: ClassSize, with_carrots: Bool }
+
+test "no other choice feeds more children hot" (
+  orders: [Order; 6],
+  lasagnes: TrayCount,
+  carrots: TrayCount,
+) {
+  classes = orders.map(order => Class {
+    ..lasagne_for(order.portions),
+    meal: if order.with_carrots { ["Lasagne", "Carrots"] } else { ["Lasagne"] },
+  })
+
+  dishes = List.filled(lasagnes, "Lasagne"[..]) + List.filled(carrots, "Carrots"[..])
+  all_choices = List.filled_by(64, bits => List.filled_by(6, at => ((bits >> at) & 1) == 1))
+  best = all_choices.filter_map(is_hot => fed(orders, is_hot, lasagnes, carrots)).max()
+  expect fed(orders, choose(classes, dishes), lasagnes, carrots) == best
+}
+
+// Returns how many eat hot, or none if the trays don't cover them.
+fn fed(orders: [Order], is_hot: [Bool], lasagnes: Int, carrots: Int) -> Int? {
+  var total = 0, with_carrots = 0
+  for at, order in orders {
+    if is_hot[at] { total += order.portions }
+    if is_hot[at] and order.with_carrots { with_carrots += order.portions }
+  }
+
+  if total <= lasagnes * 24 and with_carrots <= carrots * 40 { total } else { none }
+}
