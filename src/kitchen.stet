@@ -1,6 +1,6 @@
 // What the kitchen has and what the schools have ordered, as the kitchen file gives them.
 import json { Json }
-import ./clock { Time }
+import ./clock { Minute, Time }
 
 // Names are printed in instructions and lists, so none can hold a line break or an escape code.
 pub type Name = Text where is_name(it), "must be printable, with no space at either end"
@@ -64,6 +64,11 @@ pub fn School.order(self) -> Int { @classes.sum(class => class.portions) }
 
 // Returns each dish that any of the school's classes eats, once.
 pub fn School.dishes(self) -> List<Name> { Set.of(@classes.flat_map(class => class.meal)).keys() }
+
+// The day ends when the last van leaves.
+pub fn Kitchen.closes(self) -> Minute {
+  @vans.map(van => van.leaves.minute).max() else @opens.minute
+}
 
 pub fn Kitchen.dish(self, name: Str) -> read Dish? {
   @dishes.first_where(dish => dish.name == name)

@@ -1,0 +1,134 @@
+// The oven racks and cabinet room that are booked for the rest of the day.
+import ./clock { Minute }
+import ./floor
+import ./kitchen { Kitchen }
+
+// A tray to cook. Its dish and its van go by their positions in the kitchen file.
+pub data Job { dish: Size, van: Size, minutes: Int }
+
+// A rack from `start`, which is free again at `end`.
+pub data Slot { oven: Size, start: Int, end: Int }
+
+// `dishes` has the dish of each tray that's in the oven, for each minute from now.
+data OvenBookings { racks: Int, dishes: List<List<Size>> }
+
+// The cabinets only empty when a van arrives, so they're at their fullest just before one does.
+// `warming` is how many trays they hold then.
+data VanBookings { arrives: Minute, leaves: Minute, warming: Int = 0 }
+
+pub type Timetable {
+  now: Minute,
+  can_share: List<List<Bool>>,  // For each pair of dishes.
+  ovens: List<OvenBookings>,
+  vans: List<VanBookings>,
+  cabinet_racks: i128,
+}
+
+// An oven that isn't usable gets no new trays.
+pub fn Timetable.new(today: Kitchen, is_usable: [Bool], now: Minute) -> Timetable {
+  minutes_left = max(today.closes() - now, 0)
+  Timetable {
+    now,
+    can_share: today.dishes.map(a => today.dishes.map(b => floor.can_share(a, b))),
+    ovens: List.filled_by(today.ovens.size, at => OvenBookings {
+      racks: if is_usable[at] { today.ovens[at].racks } else { 0 },
+      dishes: List.filled(minutes_left, List<Size>()),
+    }),
+    vans: today.vans.map(van => VanBookings {
+      arrives: van.arrives.minute,
+      leaves: van.leaves.minute,
+    }),
+    cabinet_racks: today.cabinets.sum(cabinet => i128(cabinet.racks)),
+  }
+}
+
+// Returns the first minute from which a tray for this van has somewhere warm to go.
+fn Timetable.first_release(self, van: Size) -> Int {
+  var first: Int = @now
+  for other in @vans {
+    if other.warming >= @cabinet_racks and other.arrives <= @vans[van].arrives {
+      first = max(first, other.arrives)
+    }
+  }
+
+  first
+}
+
+fn Timetable.count_warming(edit self, van: Size, from: Int, change: Int) {
+  until = @vans[van].arrives
+  for edit other in @vans {
+    if from < other.arrives <= until { other.warming += change }
+  }
+}
+
+// Books the room for a tray that's already in a cabinet.
+pub fn Timetable.keep_warm(edit self, van: Size) { @count_warming(van, @now, 1) }
+
+// Books the rack for a tray that's already in an oven. It stays until it has somewhere to go, or
+// until its van leaves.
+pub fn Timetable.keep_cooking(edit self, job: Job, oven: Size) {
+  end = min(max(@now + job.minutes, @first_release(job.van)), @vans[job.van].leaves)
+  @book(job, Slot { oven, start: @now, end })
+}
+
+fn Timetable.book(edit self, job: Job, slot: Slot) {
+  for minute in slot.start..slot.end { @ovens[slot.oven].dishes[minute - @now].push(job.dish) }
+  @count_warming(job.van, slot.end, 1)
+}
+
+// Undoes the latest booking.
+fn Timetable.cancel(edit self, job: Job, slot: Slot) {
+  for minute in slot.start..slot.end { _ = @ovens[slot.oven].dishes[minute - @now].pop() }
+  @count_warming(job.van, slot.end, -1)
+}
+
+// Returns the first start from `earliest` to `latest` at which the job fits in this oven.
+fn Timetable.first_start(self, job: Job, oven: OvenBookings, earliest: Int, latest: Int) -> Int? {
+  agrees = @can_share[job.dish]
+  var start = earliest
+  while start <= latest {
+    minutes = oven.dishes[start - @now..start - @now + job.minutes]
+    clash = minutes.find_last_where(
+      inside => inside.size >= oven.racks or inside.any(dish => not agrees[dish])
+    ) else return start
+    start += clash + 1
+  }
+
+  none
+}
+
+// Returns the earliest slot that's in time for the van. Of equal ones, it takes the oven that's
+// most in use already, which groups trays and leaves whole ovens for those that can't share.
+fn Timetable.best_slot(self, job: Job) -> Slot? {
+  earliest = max(@now, @first_release(job.van) - job.minutes)
+  var latest = @vans[job.van].leaves - job.minutes
+  var slots = List<Slot>()
+  for at, oven in @ovens {
+    start = @first_start(job, oven, earliest, latest) else continue
+    slots.push(Slot { oven: at, start, end: start + job.minutes })
+    latest = start
+  }
+
+  slots.min_by(slot => (slot.start, @empty_minutes(slot)))
+}
+
+fn Timetable.empty_minutes(self, slot: Slot) -> Int {
+  @ovens[slot.oven].dishes[slot.start - @now..slot.end - @now].count(inside => inside.is_empty())
+}
+
+// Books a slot for each job, in order, and returns them. If any job can't be ready in time, it
+// books none.
+pub fn Timetable.book_all(edit self, jobs: [Job]) -> List<Slot>? {
+  var slots = List<Slot>()
+  for job in jobs {
+    slot = @best_slot(job) else {
+      for at, booked in reverse slots { @cancel(jobs[at], booked) }
+      return none
+    }
+
+    @book(job, slot)
+    slots.push(slot)
+  }
+
+  slots
+}

@@ -1,0 +1,56 @@
+import ./samples
+
+// The small example opens at 540, with two ovens and one cabinet, each of four racks. North is at
+// the dock from 585 to 600, and South from 615 to 630.
+const north = 0
+const south = 1
+
+fn lasagne(van: Size) -> Job { Job { dish: 0, van, minutes: 40 } }
+fn rice_bake(van: Size) -> Job { Job { dish: 1, van, minutes: 30 } }
+fn carrots(van: Size) -> Job { Job { dish: 2, van, minutes: 20 } }
+
+fn morning(is_usable: [Bool] = [true, true]) -> Timetable {
+  Timetable.new(samples.small(), is_usable, 540)
+}
+
+// Books the jobs, and returns the oven and the start of each.
+fn Timetable.starts(edit self, jobs: [Job]) -> List<(Int, Int)>? {
+  slots = try @book_all(jobs)
+  slots.map(slot => (Int(slot.oven), slot.start))
+}
+
+test "trays that agree are grouped, and others get another oven" {
+  var timetable = morning()
+  expect timetable.starts([lasagne(north), rice_bake(north), carrots(north), lasagne(north)])
+    == [(0, 540), (1, 540), (1, 540), (0, 540)]
+}
+
+test "with one oven, an incompatible tray waits until it's empty" {
+  var timetable = morning([false, true])
+  expect timetable.starts([lasagne(north), carrots(north)]) == [(1, 540), (1, 580)]
+}
+
+test "a tray doesn't take a gap that would hold up one that's booked" {
+  var timetable = morning([true, false])
+  timetable.keep_cooking(Job { ..lasagne(north), minutes: 10 }, 0)
+  expect timetable.starts([rice_bake(north), lasagne(south)]) == [(0, 550), (0, 580)]
+}
+
+test "with the cabinets booked up, a tray is timed to finish when a van makes room" {
+  var timetable = morning()
+  for _ in 0..4 { timetable.keep_warm(north) }
+  expect timetable.starts([carrots(north), carrots(south)]) == [(0, 565), (0, 565)]
+}
+
+test "a tray that's done holds its rack until it has somewhere to go" {
+  var timetable = morning([true, false])
+  for _ in 0..4 { timetable.keep_warm(north) }
+  timetable.keep_cooking(Job { ..carrots(north), minutes: 0 }, 0)
+  expect timetable.starts([lasagne(south)]) == [(0, 585)]
+}
+
+test "if one job would be late, nothing is booked" {
+  var timetable = morning([true, false])
+  expect timetable.starts([lasagne(north), rice_bake(north)]) is none
+  expect timetable == morning([true, false])
+}
