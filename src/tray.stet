@@ -5,6 +5,9 @@ import ./kitchen { Dish, Name }
 // What a probe can show.
 pub type Celsius = Int where -50 <= it <= 500
 
+// How cold a raw tray is taken to be.
+pub const fridge_celsius = 4
+
 // Ovens and cabinets go by their positions in the kitchen file.
 pub type Place =
   | fridge

@@ -1,0 +1,140 @@
+// Decides what to load. Each minute it plans the rest of the day afresh from where the trays are
+// and what their probes show, so a slow tray or a failed oven needs no special handling.
+import ./clock { Minute }
+import ./floor { Floor, TrayIndex }
+import ./kitchen { Class, Kitchen, Name, Van }
+import ./serving { ColdStore }
+import ./timetable { Job, Slot, Timetable }
+import ./tray { Tray, fridge_celsius }
+
+pub data Booking { tray: TrayIndex, slot: Slot }
+
+// Returns how much longer the tray needs in an oven, if it heats at the usual rate from here on.
+pub fn minutes_left(tray: Tray, now: Minute) -> Int {
+  dish = tray.label.dish
+  celsius = tray.last_reading else return dish.cook_minutes
+  if celsius >= dish.core_c {
+    return dish.hold_minutes + 1 - if tray.place is :oven(_) { tray.hot_readings(now) } else { 0 }
+  }
+
+  // A probe shows whole degrees. Taking the food to be nearly a degree warmer means that rounding
+  // never makes a tray that's on time look late.
+  heating_minutes = dish.cook_minutes - dish.hold_minutes
+  degrees_left = dish.core_c - (celsius + 1)
+  degrees_left * heating_minutes / (dish.core_c - fridge_celsius) + 1 + dish.hold_minutes
+}
+
+data Waiting { tray: TrayIndex, job: Job }
+
+// One school's trays of one dish. `portions` counts those that will be ready in time and that no
+// class is counting on yet. `waiting` has the trays that aren't booked, with the quickest first.
+data Supply { portions_per_tray: Int, portions: Int = 0, waiting: List<Waiting> = [] }
+
+// Returns how many more trays it takes to cover these portions.
+fn Supply.trays_short(self, portions: Int) -> Int {
+  max(portions - @portions, 0).ceil_div(@portions_per_tray)
+}
+
+// A school, and a class of it.
+data Order { school: Str, class: read Class }
+
+type Draft {
+  timetable: Timetable,
+  supplies: Map<(Text, Text), Supply> = Map(),  // By school and dish.
+  bookings: List<Booking> = [],
+}
+
+fn Draft.new(today: Kitchen, floor: Floor, is_usable: [Bool], now: Minute) -> Draft {
+  var draft = Draft { timetable: Timetable.new(today, is_usable, now) }
+  for tray in floor.trays {
+    if tray.place is :cabinet(_) { draft.timetable.keep_warm(tray.label.van) }
+  }
+
+  for index, tray in floor.trays {
+    if today.vans[tray.label.van].leaves.minute > now { draft.count_tray(today, index, tray, now) }
+  }
+
+  for _, edit supply in draft.supplies { supply.waiting.sort_by(waiting => waiting.job.minutes) }
+  draft
+}
+
+fn Draft.count_tray(edit self, today: Kitchen, index: TrayIndex, tray: Tray, now: Minute) {
+  label = tray.label
+  dish = today.dishes.find_where(each => each.name == label.dish.name)
+    else panic("a tray's dish is one of the kitchen's")
+  job = Job { dish, van: label.van, minutes: minutes_left(tray, now) }
+  portions_per_tray = label.dish.portions_per_tray
+  edit supply =
+    @supplies.get_or_insert((label.school, label.dish.name), Supply { portions_per_tray })
+  match tray.place {
+    :fridge | :bench => supply.waiting.push(Waiting { tray: index, job })
+    :oven(oven) => {
+      @timetable.keep_cooking(job, oven)
+      if now + job.minutes <= today.vans[label.van].leaves.minute {
+        supply.portions += portions_per_tray
+      }
+    }
+    :cabinet(_) | :van => supply.portions += portions_per_tray
+    :left_behind => {}
+  }
+}
+
+// Books all the trays that these orders still need. If any can't be ready in time, it books none
+// and returns false, since part of a meal feeds nobody.
+fn Draft.book_meals(edit self, orders: [Order]) -> Bool {
+  var wanted = Map<(Text, Text), Int>()
+  for order in orders {
+    for dish in order.class.meal {
+      wanted.get_or_insert((order.school, dish), 0) += order.class.portions
+    }
+  }
+
+  var needed = List<Waiting>()
+  for key, portions in wanted {
+    supply = @supplies[key]
+    needed.extend(supply.waiting.slice(0, supply.trays_short(portions)) else return false)
+  }
+
+  // The longest go first, and the short ones fill the gaps.
+  needed.sort_by(waiting => (-waiting.job.minutes, waiting.job.dish))
+  slots = @timetable.book_all(needed.map(waiting => waiting.job)) else return false
+  for at, slot in slots { @bookings.push(Booking { tray: needed[at].tray, slot }) }
+  for key, portions in wanted {
+    edit supply = @supplies[key]
+    trays = supply.trays_short(portions)
+    supply.waiting.remove_range(0, trays)
+    supply.portions += trays * supply.portions_per_tray - portions
+  }
+
+  true
+}
+
+fn Draft.book_van(edit self, van: Van, store: ColdStore) {
+  var orders = List<Order>()
+  for school in van.schools {
+    for class in school.classes { orders.push(Order { school: school.name, class }) }
+  }
+
+  if @book_meals(orders) { return }
+
+  // Some classes will have to eat cold, so those that can't are booked first.
+  orders.sort_by(order => store.could_feed(order.class))
+  for at in 0..orders.size { _ = @book_meals(orders[at..at + 1]) }
+}
+
+// Returns when and where each waiting tray should go in. The vans are planned in the order that
+// they leave. A tray is left out if it can't be part of a whole meal in time.
+pub fn plan(
+  today: Kitchen,
+  floor: Floor,
+  store: ColdStore,
+  is_usable: [Bool],
+  now: Minute,
+) -> List<Booking> {
+  var draft = Draft.new(today, floor, is_usable, now)
+  for van in today.vans.sorted_by(van => van.leaves.minute) {
+    if van.leaves.minute > now { draft.book_van(van, store) }
+  }
+
+  draft.bookings
+}

@@ -1,0 +1,76 @@
+import ./samples
+
+fn planned(today: Kitchen, floor: Floor, is_usable: [Bool], now: Minute) -> List<Text> {
+  bookings = plan(today, floor, ColdStore.new(today), is_usable, now)
+  bookings.map(
+    booking => "{floor.trays[booking.tray].label.id} {booking.slot.oven} {clock.show(booking.slot.start)}"
+  )
+}
+
+test "the estimate follows the probe" {
+  var tray = samples.tray_of("Lasagne")
+  expect minutes_left(tray, 0) == 40 and tray.move(:oven(0), 0)
+
+  for (minute, celsius, left) in [
+    (19, 39, 21),
+    (30, 39, 21),
+    (38, 74, 2),
+    (39, 75, 1),
+    (40, 77, 0),
+  ] {
+    tray.record(minute, celsius)
+    expect minutes_left(tray, minute) == left
+  }
+
+  expect tray.move(:bench, 40) and minutes_left(tray, 40) == 3
+}
+
+test "the first van's trays go first, and the second's wait for cabinet room" {
+  today = samples.small()
+  expect planned(today, Floor.new(today), [true, true], 540) == [
+    "T001 0 09:00",
+    "T002 0 09:00",
+    "T003 1 09:00",
+    "T004 1 09:00",
+    "T005 1 09:25",
+    "T006 0 09:05",
+    "T007 0 09:05",
+    "T008 1 09:25",
+    "T009 1 09:25",
+  ]
+}
+
+test "the order of the vans in the file doesn't matter" {
+  var today = samples.small()
+  today.vans.reverse()
+  floor = Floor.new(today)
+  first = plan(today, floor, ColdStore.new(today), [true, true], 540)[0]
+  expect floor.trays[first.tray].label.school == "Hillside"
+}
+
+test "no rack goes to the side dish of a meal that can't be finished" {
+  // At 09:25 it's too late for North's lasagne, so only the diet table's trays are worth cooking.
+  today = samples.small()
+  expect planned(today, Floor.new(today), [true, true], 565).filter(line => line < "T006")
+    == ["T003 0 09:25", "T004 0 09:25"]
+}
+
+test "when not everyone can eat hot, a class with no safe cold meal does" {
+  var today = samples.small()
+  today.cold_meals[1].portions = each(0, 10)
+  is_diet_hot =
+    planned(today, Floor.new(today), [true, false], 540).any(line => line.starts_with("T003"))
+  expect is_diet_hot == (today.cold_meals[1].portions == 0)
+}
+
+test "a tray from a failed oven is booked in another for the time that it still needs" {
+  today = samples.small()
+  var floor = Floor.new(today)
+  expect floor.move(1, :oven(0), 540)
+  floor.record(1, 564, 58)
+  expect floor.move(1, :bench, 565)
+
+  // It follows its carrots, which can't share with it.
+  bookings = plan(today, floor, ColdStore.new(today), [false, true], 565)
+  expect bookings.has(Booking { tray: 1, slot: Slot { oven: 1, start: 585, end: 596 } })
+}
