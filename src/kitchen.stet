@@ -85,7 +85,7 @@ pub fn parse(source: [u8]) -> Kitchen {
   kitchen
 }
 
-fn check_distinct(kind: Str, names: [Name]) {
+pub fn check_distinct(kind: Str, names: [Name]) {
   var seen = Set<Text>()
   for name in names {
     if not seen.add(name) {

@@ -1,0 +1,43 @@
+import ./samples
+
+fn simulator(trouble_file: Str, seed: Int? = none) -> Simulator {
+  floor = Floor.new(samples.small())
+  Simulator.new(floor, trouble.parse(trouble_file, floor), seed)
+}
+
+// Keeps T001, a lasagne, in the left oven for these minutes, and returns its last reading.
+fn Simulator.cook(edit self, from: Minute, until: Minute) -> Celsius? {
+  var last: Celsius? = none
+  for now in from + 1..=until {
+    last = if @sweep(0, [0], now) is :working(readings) { readings.get(0) } else { none }
+  }
+
+  last
+}
+
+test "a usual tray reaches its temperature just in time for its hold" {
+  var ovens = simulator(`{}`)
+  expect ovens.cook(0, 37) == 72 and ovens.cook(37, 38) == 74 and ovens.cook(38, 200) == 100
+}
+
+test "a slow tray takes longer" {
+  var ovens = simulator(`{"slow_trays": [{"tray": "T001", "percent": 200}]}`)
+  expect ovens.cook(0, 75) == 73 and ovens.cook(75, 76) == 74
+}
+
+test "food cools while its oven has failed" {
+  var ovens =
+    simulator(`{"failed_ovens": [{"oven": "Left oven", "from": "00:20", "until": "00:30"}]}`)
+  expect ovens.cook(0, 19) == 39 and ovens.cook(19, 29) is none and ovens.cook(29, 30) == 30
+  expect ovens.sweep(0, [], 25) == :failed and ovens.sweep(1, [], 25) == :working(Map())
+}
+
+test "food goes on cooking while its probe is silent" {
+  var ovens = simulator(`{"silent_probes": [{"tray": "T001", "from": "00:05", "until": "00:38"}]}`)
+  expect ovens.cook(0, 37) is none and ovens.cook(37, 38) == 74
+}
+
+test "a seed varies the trays, in the same way each time" {
+  expect simulator(`{}`, 1).food == simulator(`{}`, 1).food
+  expect simulator(`{}`, 1).food != simulator(`{}`, 2).food
+}
