@@ -74,13 +74,17 @@ pub fn Floor.new(today: Kitchen) -> Floor {
   Floor { ovens: today.ovens, cabinets: today.cabinets, trays }
 }
 
-pub fn Floor.trays_in(self, place: Place) -> List<TrayIndex> {
+pub fn Floor.trays_where(self, is_wanted: fn(Tray) -> Bool) -> List<TrayIndex> {
   var found = List<TrayIndex>()
   for at, tray in @trays {
-    if tray.place == place { found.push(at) }
+    if is_wanted(tray) { found.push(at) }
   }
 
   found
+}
+
+pub fn Floor.trays_in(self, place: Place) -> List<TrayIndex> {
+  @trays_where(tray => tray.place == place)
 }
 
 fn Floor.accepts(self, dish: Dish, place: Place) -> Bool {

@@ -1,6 +1,11 @@
 // Kitchens and trays that several modules' tests share.
+import ./clock { Minute }
+import ./floor { Floor }
 import ./kitchen { Kitchen }
+import ./shift { Notice, Shift }
+import ./simulator { Simulator }
 import ./tray { Label, Tray }
+import ./trouble { Trouble }
 
 pub const small_file: Str = embed "../examples/small.json"
 
@@ -21,3 +26,26 @@ pub fn tray_on_van(dish_name: Str) -> Tray {
   expect made.move(:van, 3)
   made
 }
+
+// Runs a whole day on simulated ovens, and passes on each minute's notices.
+pub fn run_day(
+  today: Kitchen,
+  trouble: Trouble,
+  seed: Int?,
+  watch: fn(Shift, Minute, [Notice]),
+) -> Shift {
+  var day = Shift.new(today)
+  var ovens = Simulator.new(day.floor, trouble, seed)
+  for now in today.opens.minute..=today.closes() {
+    reports = List.filled_by(
+      today.ovens.size,
+      oven => ovens.sweep(oven, day.floor.trays_in(:oven(oven)), now),
+    )
+    notices = day.advance(now, reports)
+    watch(day, now, notices)
+  }
+
+  day
+}
+
+pub fn small_trouble(source: Str) -> Trouble { trouble.parse(source, Floor.new(small())) }

@@ -49,6 +49,8 @@ pub type Tray {
 
 pub fn Tray.new(take label: Label) -> Tray { Tray { label } }
 
+pub fn Tray.moved_at(self) -> Minute? { @moves.last()?.at }
+
 // A probe only counts while its tray is in an oven, so any other reading is dropped.
 pub fn Tray.record(edit self, now: Minute, celsius: Celsius) {
   claim identical(@label, old @label) and @place == old @place
