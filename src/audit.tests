@@ -1,0 +1,206 @@
+// Runs generated days, and follows the notices as an inspector would. The inspector keeps its own
+// picture of the kitchen, and uses none of the program's rules.
+import sim
+import ./clock { Minute, Time }
+import ./floor { Floor }
+import ./kitchen { Cabinet, Class, ColdMeal, Dish, Kitchen, Name, Oven, School, Van }
+import ./samples
+import ./shift { Departure, Notice, Shift, Transfer }
+import ./tray { Place, Tray }
+import ./trouble { FailedOven, SilentProbe, SlowTray, Trouble }
+
+const allergens: List<Name> = ["gluten", "milk", "nuts"]
+
+fn pick(low: Int, high: Int) -> Int { low + Sim.below(high - low + 1) }
+
+fn some_of(names: [Name]) -> List<Name> { names.filter(_ => pick(0, 2) == 0) }
+
+fn any_dish(name: Text) -> Dish {
+  contains = some_of(allergens)
+  oven_min_c = pick(16, 20) * 10
+  hold_minutes = pick(0, 3)
+  Dish {
+    name,
+    portions_per_tray: pick(5, 20),
+    oven_min_c,
+    oven_max_c: oven_min_c + pick(0, 3) * 10,
+    cook_minutes: hold_minutes + pick(1, 15),
+    core_c: pick(60, 80),
+    hold_minutes,
+    contains,
+    free_from: some_of(allergens.filter(allergen => not contains.has(allergen))),
+  }
+}
+
+fn any_class(name: Text, dishes: [Dish]) -> Class {
+  main = pick(0, dishes.size - 1)
+  meal = dishes.filter(dish => dish.name == dishes[main].name or pick(0, 2) == 0)
+  avoids = allergens.filter(allergen => meal.all(dish => dish.free_from.has(allergen)))
+  Class { name, portions: pick(1, 25), meal: meal.map(dish => dish.name), avoids }
+}
+
+// The kitchen opens at minute 5, and some vans are there before that.
+fn any_van(name: Text, dishes: [Dish]) -> Van {
+  leaves = pick(5, 60)
+  Van {
+    name,
+    arrives: Time { minute: max(leaves - pick(0, 15), 0) },
+    leaves: Time { minute: leaves },
+    schools: List.filled_by(pick(0, 2), school => School {
+      name: "{name} school {school}",
+      classes: List.filled_by(pick(0, 3), class => any_class("Class {class}", dishes)),
+    }),
+  }
+}
+
+fn any_kitchen() -> Kitchen {
+  dishes = List.filled_by(pick(1, 4), at => any_dish("Dish {at}"))
+  Kitchen {
+    opens: Time { minute: 5 },
+    allergens,
+    ovens: List.filled_by(pick(1, 3), at => Oven { name: "Oven {at}", racks: pick(1, 5) }),
+    cabinets: List.filled_by(pick(0, 2), at => Cabinet { name: "Cabinet {at}", racks: pick(1, 4) }),
+    dishes,
+    cold_meals: List.filled_by(pick(0, 3), at => ColdMeal {
+      name: "Cold {at}",
+      portions: pick(0, 40),
+      contains: some_of(allergens),
+    }),
+    vans: List.filled_by(pick(1, 3), at => any_van("Van {at}", dishes)),
+  }
+}
+
+fn any_end(from: Time) -> Time? {
+  if pick(0, 2) == 0 { none } else { Time { minute: from.minute + pick(1, 10) } }
+}
+
+fn any_trouble(floor: Floor) -> Trouble {
+  ids = floor.trays.map(tray => Name(tray.label.id))
+  Trouble {
+    failed_ovens: some_of(floor.ovens.map(oven => oven.name)).map(oven => {
+      from = Time { minute: pick(0, 40) }
+      FailedOven { oven, from, until: any_end(from) }
+    }),
+    slow_trays: some_of(ids).map(tray => SlowTray { tray, percent: pick(30, 300) }),
+    silent_probes: some_of(ids).map(tray => {
+      from = Time { minute: pick(0, 40) }
+      SilentProbe { tray, from, until: any_end(from) }
+    }),
+  }
+}
+
+type Inspector {
+  today: Kitchen,
+  trouble: Trouble,
+  places: Map<Int, (Place, Minute)> = Map(),  // Where each tray was last put, and when.
+  cold_given: Map<Text, Int> = Map(),
+  vans_gone: Int = 0,
+}
+
+fn Inspector.place(self, index: Int) -> Place { @places.get(index)?.0 else :fridge }
+
+fn Inspector.contents(self, place: Place, trays: [Tray]) -> List<Tray> {
+  @places.filter_map((index, (at, _)) => if at == place { trays[index] } else { none })
+}
+
+fn Inspector.follow(edit self, day: Shift, now: Minute, notices: [Notice]) {
+  for notice in notices {
+    if notice is :transfer(transfer) { @check_transfer(transfer, day.floor.trays, now) }
+    if notice is :van_left(departure) { @check_departure(departure, day.floor.trays, now) }
+  }
+
+  for at, oven in @today.ovens {
+    for tray in @contents(:oven(at), day.floor.trays) {
+      expect not @trouble.has_failed(oven.name, now)
+      expect day.floor.dial(at) is some(set)
+        and tray.label.dish.oven_min_c <= set <= tray.label.dish.oven_max_c
+    }
+  }
+}
+
+fn Inspector.check_transfer(edit self, transfer: Transfer, trays: [Tray], now: Minute) {
+  for index in transfer.trays {
+    expect @place(index) == transfer.from
+    van = @today.vans[trays[index].label.van]
+    if transfer.to is :van { expect van.arrives.minute <= now <= van.leaves.minute }
+    if transfer.from is :oven(_) and transfer.to is :cabinet(_) | :van {
+      @check_cooked(index, trays[index], now)
+    }
+
+    @places[index] = (transfer.to, now)
+  }
+
+  inside = @contents(transfer.to, trays).map(tray => tray.label.dish)
+  if transfer.to is :cabinet(at) { expect inside.size <= @today.cabinets[at].racks }
+  if transfer.to is :oven(at) {
+    expect inside.size <= @today.ovens[at].racks
+    for allergen in allergens {
+      expect not (inside.any(dish => dish.contains.has(allergen))
+        and inside.any(dish => dish.free_from.has(allergen)))
+    }
+  }
+}
+
+fn Inspector.check_cooked(self, index: Int, tray: Tray, now: Minute) {
+  for minute in now - tray.label.dish.hold_minutes..=now {
+    expect minute > @places[index].1 and not @trouble.is_silent(tray.label.id, minute)
+    expect tray.readings[minute] >= tray.label.dish.core_c
+  }
+}
+
+fn Inspector.check_departure(edit self, departure: Departure, trays: [Tray], now: Minute) {
+  van = @today.vans[departure.van]
+  expect now == van.leaves.minute and departure.deliveries.size == van.schools.size
+  @vans_gone += 1
+  for at, school in van.schools {
+    var on_van = Map<Text, Int>()
+    for tray in @contents(:van, trays).filter(each => each.label.school == school.name) {
+      on_van.get_or_insert(tray.label.dish.name, 0) += tray.label.dish.portions_per_tray
+    }
+
+    servings = departure.deliveries[at].servings
+    expect servings.map(serving => serving.class) == school.classes
+    for serving in servings {
+      expect serving.hot + serving.cold.sum(meal => meal.portions) + serving.missing
+        == serving.class.portions
+      for dish in serving.class.meal { on_van.get_or_insert(dish, 0) -= serving.hot }
+      for meal in serving.cold { @cold_given.get_or_insert(meal.name, 0) += meal.portions }
+    }
+
+    expect on_van.all((_, spare) => spare >= 0)
+
+    // No class eats cold while its whole meal rides along as spare.
+    for serving in servings.filter(each => each.hot == 0) {
+      expect serving.class.meal.any(dish => on_van[dish] < serving.class.portions)
+    }
+  }
+
+  for meal in @today.cold_meals { expect (@cold_given.get(meal.name) else 0) <= meal.portions }
+}
+
+test "whatever goes wrong, staff who follow the notices break no rule" (seed: Int) {
+  today = any_kitchen()
+  var inspector = Inspector { today, trouble: any_trouble(Floor.new(today)) }
+  day = samples.run_day(
+    today,
+    copy inspector.trouble,
+    seed,
+    (so_far, now, notices) => inspector.follow(so_far, now, notices),
+  )
+  expect inspector.vans_gone == today.vans.size
+  for index in 0..day.floor.trays.size { expect inspector.place(index) is :van | :left_behind }
+}
+
+test "with an oven for each dish and no trouble, everyone eats hot" (_run: Int) {
+  var today = any_kitchen()
+  today.ovens = today.dishes.map(dish => Oven { name: dish.name, racks: 100 })
+  today.cabinets = [Cabinet { name: "Cabinet", racks: 400 }]
+  for edit van in today.vans { van.leaves = Time { minute: van.leaves.minute + 18 } }
+
+  day = samples.run_day(today, Trouble {}, none, (_, _, _) => {})
+  for departure in day.departures {
+    for delivery in departure.deliveries {
+      expect shift.total([delivery]).hot == delivery.school.order()
+    }
+  }
+}
