@@ -2,26 +2,37 @@
 // and what their probes show, so a slow tray or a failed oven needs no special handling.
 import ./clock { Minute }
 import ./floor { Floor, TrayIndex }
-import ./kitchen { Class, Kitchen, Name, Van }
+import ./kitchen { Class, Dish, Kitchen, Van }
 import ./serving { ColdStore }
 import ./timetable { Job, Slot, Timetable }
-import ./tray { Tray, fridge_celsius }
+import ./tray { Celsius, Tray, fridge_celsius }
 
 pub data Booking { tray: TrayIndex, slot: Slot }
 
-// Returns how much longer the tray needs in an oven, if it heats at the usual rate from here on.
-pub fn minutes_left(tray: Tray, now: Minute) -> Int {
-  dish = tray.label.dish
-  celsius = tray.last_reading else return dish.cook_minutes
-  if celsius >= dish.core_c {
-    return dish.hold_minutes + 1 - if tray.place is :oven(_) { tray.hot_readings(now) } else { 0 }
-  }
-
+// Returns how long the dish takes at its usual rate, from this reading to the end of its hold.
+fn minutes_from(celsius: Celsius, dish: Dish) -> Int {
   // A probe shows whole degrees. Taking the food to be nearly a degree warmer means that rounding
   // never makes a tray that's on time look late.
+  degrees_left = max(dish.core_c - (celsius + 1), 0)
   heating_minutes = dish.cook_minutes - dish.hold_minutes
-  degrees_left = dish.core_c - (celsius + 1)
   degrees_left * heating_minutes / (dish.core_c - fridge_celsius) + 1 + dish.hold_minutes
+}
+
+// Returns how much longer the tray is expected to need in an oven.
+pub fn minutes_left(tray: Tray, now: Minute) -> Int {
+  dish = tray.label.dish
+  needed = if tray.last_reading is some(last) {
+    minutes_from(last.celsius, dish)
+  } else {
+    dish.cook_minutes
+  }
+
+  if tray.place is not :oven(_) { return needed }
+
+  // Food goes on cooking while its probe is silent, but its hold can't start.
+  loaded_at = tray.moved_at() else panic("a tray in an oven was moved there")
+  unseen_minutes = now - max(loaded_at, tray.last_reading?.at else loaded_at)
+  max(needed - unseen_minutes, dish.hold_minutes + 1) - tray.hot_readings(now)
 }
 
 data Waiting { tray: TrayIndex, job: Job }

@@ -25,6 +25,15 @@ test "the estimate follows the probe" {
   expect tray.move(:bench, 40) and minutes_left(tray, 40) == 3
 }
 
+test "a tray whose probe is silent is expected to need at least its hold" {
+  var tray = samples.tray_of("Lasagne")
+  expect tray.move(:oven(0), 0)
+  expect minutes_left(tray, 10) == 30
+
+  tray.record(19, 39)
+  expect minutes_left(tray, 30) == 10 and minutes_left(tray, 90) == 3
+}
+
 test "the first van's trays go first, and the second's wait for cabinet room" {
   today = samples.small()
   expect planned(today, Floor.new(today), [true, true], 540) == [

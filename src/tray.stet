@@ -23,6 +23,7 @@ pub table Place.is_released(self) -> Bool {
 }
 
 pub data Move { at: Minute, to: Place }
+pub data Reading { at: Minute, celsius: Celsius }
 
 // The tray's label, which says what it holds and who it's for.
 pub data Label { id: Text, dish: Frozen<Dish>, van: Size, school: Name }
@@ -40,7 +41,7 @@ pub type Tray {
   pub readonly place: Place = :fridge,
   pub readonly moves: List<Move> = [],
   pub readonly readings: Map<Int, Celsius> = Map(),  // By the minute.
-  pub readonly last_reading: Celsius? = none,
+  pub readonly last_reading: Reading? = none,
   pub readonly released_at: Minute? = none,
 }
   // A tray is only in a cabinet or a van if it was released, and only released if it was cooked.
@@ -66,7 +67,7 @@ pub fn Tray.record(edit self, now: Minute, celsius: Celsius) {
 
   if @place is not :oven(_) { return }
   @readings[now] = celsius
-  @last_reading = celsius
+  @last_reading = Reading { at: now, celsius }
 }
 
 // Returns how many readings in a row, ending with this minute's, were hot enough. It stops counting
