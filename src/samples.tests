@@ -8,6 +8,7 @@ import ./tray { Label, Tray }
 import ./trouble { Trouble }
 
 pub const small_file: Str = embed "../examples/small.json"
+pub const bad_day_file: Str = embed "../examples/small-trouble.json"
 
 pub fn small() -> Kitchen { kitchen.parse(small_file) }
 
@@ -49,3 +50,5 @@ pub fn run_day(
 }
 
 pub fn small_trouble(source: Str) -> Trouble { trouble.parse(source, Floor.new(small())) }
+
+pub fn bad_day() -> Trouble { small_trouble(bad_day_file) }

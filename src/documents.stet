@@ -1,0 +1,137 @@
+// The papers for each van: its loading list, and the cooking record of each of its trays.
+import unicode
+import ./clock { Minute }
+import ./instructions
+import ./serving
+import ./shift { Delivery, Departure, Shift }
+import ./tray { Move, Tray }
+
+pub data Document { file_name: Text, text: Text }
+
+const punctuation = ascii_set_where(c => not (c.is_letter() or c.is_digit()))
+
+// The number keeps two vans apart even if their names have the same letters, or none.
+fn file_name(day: Shift, van: Size, kind: Str) -> Text {
+  name = day.today.vans[van].name.first_bytes(40).lower_ascii()
+  words = name.split_in(punctuation).filter(word => not word.is_empty())
+  "van-{van + 1}-{words.map(word => "{word}-").join("")}{kind}.txt"
+}
+
+fn indented_table(rows: [List<Text>], alignments: [unicode.Align]) -> Text {
+  unicode.format_table(rows, alignments).lines().map(line => "  {line}\n").join("")
+}
+
+fn what_to_load(delivery: Delivery, trays: [Tray]) -> Text {
+  school = delivery.school.name
+  var rows: List<List<Text>> = [["Load", "Portions", "Spare", "Trays"]]
+  on_van = trays.filter_map(tray => if tray.place is :van and tray.label.school == school {
+    tray.label
+  } else {
+    none
+  })
+
+  for dish, labels in on_van.group_by(label => label.dish.name) {
+    portions = labels.sum(label => label.dish.portions_per_tray)
+    spare = serving.spare_portions(trays, school, dish, delivery.servings)
+    rows.push([dish, "{portions}", "{spare}", labels.map(label => label.id).join(" ")])
+  }
+
+  cold = delivery.servings.flat_map(given => given.cold.filter(meal => meal.portions > 0))
+  for name, meals in cold.group_by(meal => meal.name) {
+    rows.push([name, "{meals.sum(meal => meal.portions)}", "0", "cold"])
+  }
+
+  if rows.size == 1 { "  Nothing to load\n" } else { indented_table(rows, [:left, :right, :right]) }
+}
+
+fn who_gets_what(delivery: Delivery) -> Text {
+  var rows: List<List<Text>> = [["Class", "Ordered", "Hot", "Substituted", "Missing", "Meal"]]
+  for given in delivery.servings {
+    class = given.class
+    meal = if given.hot > 0 { class.meal.join(", ") } else { instructions.describe_cold(given) }
+    diet = if class.avoids.is_empty() { "" } else { " (avoids {class.avoids.join(", ")})" }
+    cold = given.cold.sum(each => each.portions)
+    rows.push([
+      class.name,
+      "{class.portions}",
+      "{given.hot}",
+      "{cold}",
+      "{given.missing}",
+      meal + diet,
+    ])
+  }
+
+  indented_table(rows, [:left, :right, :right, :right, :right])
+}
+
+pub fn loading_list(day: Shift, departure: Departure) -> Document {
+  van = day.today.vans[departure.van]
+  var text = "Loading list for the {van.name} van, leaving at {van.leaves}\n"
+  for delivery in departure.deliveries {
+    totals = instructions.describe_totals(delivery.school.order(), shift.total([delivery]))
+    text.add("\n{delivery.school.name}: {totals}\n\n")
+    text.add("{what_to_load(delivery, day.floor.trays)}\n{who_gets_what(delivery)}")
+  }
+
+  Document { file_name: file_name(day, departure.van, "loading"), text }
+}
+
+fn outcome(tray: Tray) -> Text {
+  if tray.released_at is some(at) { return "released at {clock.show(at)}" }
+  if tray.place is not :left_behind { return "NOT RELEASED, as the run was stopped" }
+  if tray.moves.any(move => move.to is :oven(_)) {
+    "NOT RELEASED, as it wasn't done in time"
+  } else {
+    "NOT COOKED"
+  }
+}
+
+const readings_per_line = 10
+
+// Lists the readings for the minutes after `loaded_at`, with a dash for each one that's missing.
+fn probe_lines(tray: Tray, loaded_at: Minute, until: Minute) -> Text {
+  var text = ""
+  for first in loaded_at + 1..=until by readings_per_line {
+    text.add("  {clock.show(first)}    probe")
+    for minute in first..=min(first + readings_per_line - 1, until) {
+      shown = if tray.readings.get(minute) is some(celsius) { "{celsius}" } else { "-" }
+      text.add(shown.pad_start(4))
+    }
+
+    text.add("\n")
+  }
+
+  text
+}
+
+fn cooking_record(day: Shift, tray: Tray) -> Text {
+  label = tray.label
+  dish = label.dish
+  var text = "{label.id} {dish.name} for {label.school}: {outcome(tray)}\n"
+  text.add("  Needs {dish.core_c}°C for {dish.hold_minutes.with_noun("minute", "minutes")}")
+  text.add(", in an oven at {dish.oven_min_c} to {dish.oven_max_c}°C\n")
+  if not dish.contains.is_empty() { text.add("  Contains {dish.contains.join(", ")}\n") }
+  if not dish.free_from.is_empty() { text.add("  Free from {dish.free_from.join(", ")}\n") }
+
+  for at, move in tray.moves {
+    place = instructions.place_name(day.floor, move.to, day.today.vans[label.van].name)
+    text.add("  {clock.show(move.at)}  {if move.to is :left_behind { "" } else { "to " }}{place}\n")
+    if move.to is :oven(_) {
+      until = tray.moves.get(at + 1)?.at else tray.last_reading?.at else move.at
+      text.add(probe_lines(tray, move.at, until))
+    }
+  }
+
+  text
+}
+
+// If the van hasn't left, the records go as far as its trays have got.
+pub fn cooking_records(day: Shift, van: Size) -> Document {
+  var text = "Cooking records for the {day.today.vans[van].name} van\n"
+  text.add("Probe readings are in °C, one for each minute. A dash means that there was none.\n")
+  for tray in day.floor.trays {
+    if tray.label.van == van { text.add("\n{cooking_record(day, tray)}") }
+  }
+
+  Document { file_name: file_name(day, van, "cooking"), text }
+}

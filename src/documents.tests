@@ -1,0 +1,80 @@
+import ./kitchen
+import ./samples
+
+fn bad_day() -> Shift {
+  samples.run_day(samples.small(), samples.bad_day(), none, (_, _, _) => {})
+}
+
+test "a loading list says what to load and who gets it" {
+  day = bad_day()
+  list = loading_list(day, day.departures[0])
+  expect list.file_name == "van-1-north-loading.txt"
+  expect list.text == """
+    Loading list for the North van, leaving at 10:00
+
+    Hillside: 53 ordered = 28 hot + 25 substituted + 0 missing
+
+      Load         Portions  Spare  Trays
+      Lasagne            24      2  T002
+      Rice bake          12      6  T003
+      Carrots            80     52  T004 T005
+      Cheese roll        25      0  cold
+
+      Class       Ordered  Hot  Substituted  Missing  Meal
+      1A               22   22            0        0  Lasagne, Carrots
+      2A               25    0           25        0  25 Cheese roll
+      Diet table        6    6            0        0  Rice bake, Carrots (avoids gluten)
+
+    """
+}
+
+test "a record has every move and every reading" {
+  day = bad_day()
+  expect cooking_record(day, day.floor.trays[7]) == """
+    T008 Carrots for Riverbank: released at 10:07
+      Needs 63°C for 1 minute, in an oven at 180 to 220°C
+      Free from gluten
+      09:25  to Right oven
+      09:26    probe   7  10  13  16  19  22  25  28  31   -
+      09:35  to the bench
+      09:50  to Right oven
+      09:51    probe  19  22  25  28  31  34  37  40  43  47
+      10:01    probe  50  53  56  59  62  65  68
+      10:07  to Warmer
+      10:15  to the South van
+
+    """
+}
+
+fn headings(day: Shift, van: Size) -> List<Text> {
+  cooking_records(day, van).text
+    .lines()
+    .filter_map(line => if line.starts_with("T0") { "{line}" } else { none })
+}
+
+test "every tray has a record, whatever became of it" {
+  expect headings(bad_day(), 0) == [
+    "T001 Lasagne for Hillside: NOT RELEASED, as it wasn't done in time",
+    "T002 Lasagne for Hillside: released at 09:40",
+    "T003 Rice bake for Hillside: released at 09:33",
+    "T004 Carrots for Hillside: released at 09:20",
+    "T005 Carrots for Hillside: released at 09:29",
+  ]
+  expect headings(Shift.new(samples.small()), 1)[0]
+    == "T006 Lasagne for Riverbank: NOT RELEASED, as the run was stopped"
+}
+
+test "a day with no ovens still has its papers" {
+  today = kitchen.Kitchen { ..samples.small(), ovens: [] }
+  day = samples.run_day(today, samples.small_trouble(`{}`), none, (_, _, _) => {})
+  expect headings(day, 1)[0] == "T006 Lasagne for Riverbank: NOT COOKED"
+
+  list = loading_list(day, day.departures[1]).text
+  expect list.contains("Nothing to load") and list.contains("28 MISSING")
+}
+
+test "a van's name can't choose where its papers go" {
+  var today = samples.small()
+  today.vans[0].name = "../Old Town/Süd"
+  expect file_name(Shift.new(today), 0, "loading") == "van-1-old-town-süd-loading.txt"
+}
