@@ -2,31 +2,60 @@
 import cli
 import io
 import system
-import ./kitchen
+import ./dispatch
+import ./kitchen { Mistake }
+import ./ovens { Ovens }
+import ./shift { Shift }
+import ./simulator { SimulatedOvens, Simulation, Simulator }
+import ./trouble { Trouble }
 
-// Shares a kitchen's ovens among the trays that the schools have ordered.
+// Shares a kitchen's ovens among the trays that the schools have ordered, on simulated probes.
 data Options {
-  kitchen: cli.File,  // the ovens, dishes, vans and orders, as JSON
-}
+  kitchen: cli.File,      // the ovens, dishes, vans and orders, as JSON
+  trouble: cli.File?,     // the failed ovens, slow trays and silent probes to simulate, as JSON
+  seed: Int?,             // vary how fast each tray heats, in the same way for the same number
+  minute: Duration = 0s,  // how long a kitchen minute lasts, such as 100ms, up to 1m
+} where 0s <= minute <= 1m, "--minute must be from 0s to 1m"
 
 Options is cli.Cli { kitchen as "KITCHEN" }
 
+const all_fed: u8 = 0
+const portions_missing: u8 = 1
 const bad_input: u8 = 2
+const output_lost: u8 = 3
 
 fn report(exit_code: u8, message: Str) -> u8 {
   io.report(exit_code, "lunch: {system.unquoted_line(message)}")
 }
 
+fn read_input<T: Owned>(file: cli.File, parse: fn([u8]) -> T fails Mistake) -> T {
+  source = io.read(file.path()) catch e { fail Mistake { message: "{e}" } }
+  parse(source) catch e { fail Mistake { message: "{file.text()}: {e.message}" } }
+}
+
+fn run(options: Options) -> u8 {
+  var day = Shift.new(read_input(options.kitchen, source => kitchen.parse(source)))
+  mishaps = if options.trouble is some(file) {
+    read_input(file, source => trouble.parse(source, day.floor))
+  } else {
+    Trouble {}
+  }
+
+  errors = with Simulation = Simulator.new(day.floor, mishaps, options.seed) {
+    // An oven takes ten kitchen seconds to read its probes.
+    with Ovens = SimulatedOvens { delay: options.minute / 6 } {
+      dispatch.run(edit day, options.minute)
+    }
+  }
+
+  for e in errors { _ = report(output_lost, "output was lost: {e}") }
+  if not errors.is_empty() { return output_lost }
+
+  missing = day.departures.sum(departure => shift.total(departure.deliveries).missing)
+  if missing > 0 { portions_missing } else { all_fed }
+}
+
 fn main() -> u8 {
   options = cli.read<Options>("lunch") catch e { return cli.report(e) }
-  source = io.read(options.kitchen.path()) catch e { return report(bad_input, "{e}") }
-  today = kitchen.parse(source) catch e {
-    return report(bad_input, "{options.kitchen.text()}: {e.message}")
-  }
-
-  for van in today.vans {
-    for school in van.schools { Console.print("{school.name}: {school.order()}") }
-  }
-
-  0
+  run(options) catch e { report(bad_input, e.message) }
 }

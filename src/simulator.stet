@@ -1,9 +1,10 @@
 // Simulated ovens and probes. Food heats at a steady rate in a working oven, and cools outside one.
 import random
+import tasks
 import ./clock { Minute }
 import ./floor { Floor, TrayIndex }
 import ./kitchen { Oven }
-import ./ovens { Report }
+import ./ovens { Ovens, Report }
 import ./tray { Celsius, Label, fridge_celsius }
 import ./trouble { Percent, Trouble }
 
@@ -59,4 +60,16 @@ pub fn Simulator.sweep(edit self, oven: Size, trays: [TrayIndex], now: Minute) -
   }
 
   :working(readings)
+}
+
+pub shared port Simulation = Simulator { sweep }
+
+// Provides the ovens from `Simulation`. Like real ones, they take a while to read their probes.
+pub data SimulatedOvens { delay: Duration }
+
+pub SimulatedOvens is Ovens {
+  fn sweep(self, oven: Size, trays: [TrayIndex], now: Minute) -> Ovens.sweep {
+    if tasks.sleep(@delay) is not :woke { return :canceled }
+    :ok(Simulation.sweep(oven, trays, now))
+  }
 }
