@@ -1,10 +1,12 @@
-// Runs the day as several tasks. Every oven is asked for its readings at once, and the
-// instructions are printed by a task of their own, so neither a slow oven nor a slow reader holds
-// up the others.
+// Runs the day as several tasks. Every oven is asked for its readings at once, one task prints the
+// instructions, and another saves each van's papers as it leaves. So a slow oven doesn't hold up
+// the others, and a slow reader doesn't hold up the probes or the papers.
 import io
 import queue
 import tasks
 import ./clock { Minute }
+import ./documents { Document }
+import ./filing { Folder }
 import ./instructions
 import ./ovens { Ovens, Report }
 import ./shift { Shift }
@@ -13,6 +15,16 @@ shared port Announcements = queue.Queue<Text> { handle }
 
 fn announcements(take request: queue.Request<Text>) -> queue.Response<Text> {
   Announcements.handle(request)
+}
+
+shared port Papers = queue.Queue<Document> { handle }
+
+fn papers(take request: queue.Request<Document>) -> queue.Response<Document> {
+  Papers.handle(request)
+}
+
+fn hand_in(take document: Document) {
+  if not queue.try_put(papers, document) { panic("the queue has room for every van's papers") }
 }
 
 fn sweep_ovens(day: Shift, now: Minute) -> List<Report> {
@@ -34,10 +46,34 @@ fn direct(edit day: Shift, pace: Duration) {
     if tasks.is_canceled() { return }
 
     notices = day.advance(now, reports)
+    for notice in notices {
+      if notice is :van_left(departure) {
+        hand_in(documents.cooking_records(day, departure.van))
+        hand_in(documents.loading_list(day, departure))
+      }
+    }
+
     if not queue.try_put(announcements, instructions.for_minute(day, now, notices)) { return }
   }
 
   _ = queue.try_put(announcements, instructions.summary(day))
+}
+
+// If the day was cut short, the trays whose vans haven't left still get their records.
+fn hand_in_unfinished(day: Shift) {
+  for van in 0..day.today.vans.size {
+    if not day.has_left(van) { hand_in(documents.cooking_records(day, van)) }
+  }
+}
+
+// A paper that can't be saved doesn't stop the cooking, or the papers after it.
+fn file_papers(folder: Folder) -> List<io.Error> {
+  var errors = List<io.Error>()
+  while queue.pop(papers) is :ok(document) {
+    folder.save(document) catch e { errors.push(e) }
+  }
+
+  errors
 }
 
 // Returns the error that stopped it, if any.
@@ -54,16 +90,21 @@ fn announce() -> io.Error? {
 
 // Runs the day, with each kitchen minute lasting `pace`. Returns an error for any output that was
 // lost.
-pub fn run(edit day: Shift, pace: Duration) -> List<io.Error> {
-  // The queue has room for the whole day, so it only refuses text once it's closed.
-  with Announcements = queue.Queue<Text>.new(clock.minutes_per_day + 1) {
-    (_, unprinted) = tasks.all(
+pub fn run(edit day: Shift, pace: Duration, folder: Folder) -> List<io.Error> {
+  // Each queue has room for the whole day, so directing never waits for one.
+  with Announcements = queue.Queue<Text>.new(clock.minutes_per_day + 1),
+      Papers = queue.Queue<Document>.new(2 * day.today.vans.size) {
+    (_, unsaved, unprinted) = tasks.all(
       () => {
         direct(edit day, pace)
+        hand_in_unfinished(day)
         queue.close(announcements)
+        queue.close(papers)
       },
-      () => announce(),
+      // After Ctrl-C, these two finish what they've been handed.
+      () => tasks.uncanceled(forever, () => file_papers(folder)),
+      () => tasks.uncanceled(forever, () => announce()),
     )
-    if unprinted is some(e) { [e] } else { [] }
+    if unprinted is some(e) { unsaved + [e] } else { unsaved }
   }
 }

@@ -21,7 +21,8 @@ test "the ovens are asked together, and one that hangs is given up on" with Oven
 }
 
 test "when answers are lost or late, every van still leaves, with only cooked trays"
-    with Announcements = queue.Queue<Text>.new(clock.minutes_per_day) {
+    with Announcements = queue.Queue<Text>.new(clock.minutes_per_day),
+      Papers = queue.Queue<Document>.new(4) {
   var day = Shift.new(samples.small())
   with Simulation = Simulator.new(day.floor, samples.bad_day(), none) {
     with Ovens = SimulatedOvens { delay: 10s } { simulate(() => direct(edit day, 1m)) }

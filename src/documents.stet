@@ -128,6 +128,10 @@ fn cooking_record(day: Shift, tray: Tray) -> Text {
 // If the van hasn't left, the records go as far as its trays have got.
 pub fn cooking_records(day: Shift, van: Size) -> Document {
   var text = "Cooking records for the {day.today.vans[van].name} van\n"
+  if not day.has_left(van) {
+    text.add("UNFINISHED: the run was stopped before this van left.\n")
+  }
+
   text.add("Probe readings are in °C, one for each minute. A dash means that there was none.\n")
   for tray in day.floor.trays {
     if tray.label.van == van { text.add("\n{cooking_record(day, tray)}") }

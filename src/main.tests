@@ -1,5 +1,7 @@
 // These tests run the real main on a simulated machine.
-import server/scenarios { CommandResult, run_command, start_command, wait }
+import server/scenarios {
+  CommandResult, read_file, run_command, set_disk_fault, start_command, wait,
+}
 import ./samples
 
 fn with_tool(scene: fn()) {
@@ -16,9 +18,11 @@ fn with_tool(scene: fn()) {
   )
 }
 
+fn paper(name: Str) -> Text { read_file("papers/{name}.txt") else "no such file" }
+
 test "a day on which everyone is fed exits with 0" with scenarios {
   with_tool(() => {
-    ran = run_command("small.json --trouble bad-day.json")
+    ran = run_command("small.json --out papers --trouble bad-day.json")
     expect ran.exit_code == 0 and ran.stderr == ""
     expect ran.stdout.starts_with(
       "09:00  Load Left oven at 170°C from the fridge: Lasagne T001 T002\n"
@@ -29,7 +33,7 @@ test "a day on which everyone is fed exits with 0" with scenarios {
 
 test "missing portions exit with 1" with scenarios {
   with_tool(() => {
-    ran = run_command("small.json --trouble no-ovens.json")
+    ran = run_command("small.json --out papers --trouble no-ovens.json")
     expect ran.exit_code == 1
     expect ran.stdout.ends_with("In all: 101 ordered = 0 hot + 50 substituted + 51 missing\n")
   })
@@ -37,29 +41,100 @@ test "missing portions exit with 1" with scenarios {
 
 test "a file or an option that's wrong exits with 2" with scenarios {
   with_tool(() => {
-    expect run_command("x")
+    expect run_command("x --out papers")
       == CommandResult { exit_code: 2, stderr: "lunch: \"x\": no such file or folder\n" }
     for arguments in ["bad-day.json", "small.json --trouble small.json", "small.json --minute 2m"] {
-      expect run_command(arguments) is CommandResult { exit_code: 2, stdout: "", .. }
+      expect run_command("{arguments} --out papers")
+        is CommandResult { exit_code: 2, stdout: "", .. }
     }
   })
 }
 
 test "a paced day prints as it goes, and says the same as a quick one" with scenarios {
   with_tool(() => {
-    paced = start_command("small.json --seed 5 --minute 1s")
+    paced = start_command("small.json --out paced --seed 5 --minute 1s")
     wait(50s)
     expect paced.stdout().contains("The North van is here")
       and not paced.stdout().contains("leaves")
     expect paced.wait_for_exit(45s) == 0
-    expect paced.stdout() == run_command("small.json --seed 5").stdout
+    expect paced.stdout() == run_command("small.json --out quick --seed 5").stdout
   })
 }
 
 test "a reader that goes away stops the day with 3" with scenarios {
   with_tool(() => {
-    process = start_command("small.json --minute 1s")
+    process = start_command("small.json --out papers --minute 1s")
     process.close_output()
     expect process.wait_for_exit(10s) == 3
+    expect paper("van-2-south-cooking").contains("T009")
+  })
+}
+
+test "a van's papers are saved when it leaves" with scenarios {
+  with_tool(() => {
+    process = start_command("small.json --out papers --minute 1s")
+    wait(65s)
+    expect paper("van-1-north-loading").contains("Hillside: 53 ordered = 53 hot")
+    expect paper("van-1-north-cooking").contains("T001 Lasagne for Hillside: released at 09:40")
+    expect paper("van-2-south-loading") == "no such file"
+
+    expect process.wait_for_exit(1m) == 0
+    expect paper("van-2-south-loading").contains("Riverbank: 48 ordered = 48 hot")
+  })
+}
+
+test "after Ctrl-C every tray has a record, and no list is made for a van that hasn't left"
+    with scenarios {
+  with_tool(() => {
+    process = start_command("small.json --out papers --minute 1s")
+    wait(25s)
+    process.signal(:int)
+    expect process.wait_for_exit(1s) == 130
+    expect paper("van-1-north-cooking").contains("T004 Carrots for Hillside: released at 09:20")
+    expect paper("van-2-south-cooking").contains("UNFINISHED")
+    expect paper("van-2-south-cooking").contains("T006 Lasagne for Riverbank: NOT RELEASED")
+    expect paper("van-1-north-loading") == "no such file"
+  })
+}
+
+test "a second run can't use the folder, during the first or after it" with scenarios {
+  with_tool(() => {
+    first = start_command("small.json --out papers --minute 1s")
+    wait(each(5s, 100s))
+    expect run_command("small.json --out papers --trouble no-ovens.json")
+      is CommandResult { exit_code: 2, stdout: "", .. }
+    expect first.wait_for_exit(2m) == 0
+    expect paper("van-1-north-loading").contains("53 hot")
+  })
+}
+
+test "a full disk loses a van's papers with 3, but the cooking goes on" with scenarios {
+  with_tool(() => {
+    process = start_command("small.json --out papers --minute 1s")
+    wait(30s)
+    set_disk_fault(:full, checks_next_run: false)
+    wait(40s)
+    set_disk_fault(:ok)
+    expect process.wait_for_exit(1m) == 3
+    expect process.stderr().contains("van-1-north-loading.txt")
+    expect paper("van-2-south-loading").contains("48 hot")
+  })
+}
+
+test "whatever fails, a paper is whole or absent, and 0 means that all were saved" with scenarios {
+  with_tool(() => {
+    expect run_command("small.json --out calm").exit_code == 0
+    ran = simulate(() => run_command("small.json --out papers"))
+    for name in ["1-north-cooking", "1-north-loading", "2-south-cooking", "2-south-loading"] {
+      saved = read_file("papers/van-{name}.txt")
+
+      // If the day was stopped, a record says so, and still has all its trays.
+      if saved is some(text) and text.contains("UNFINISHED") {
+        expect ran.exit_code != 0
+        expect text.count("  Needs ") == read_file("calm/van-{name}.txt")?.count("  Needs ")
+      } else if ran.exit_code == 0 or saved is not none {
+        expect saved == read_file("calm/van-{name}.txt")
+      }
+    }
   })
 }

@@ -45,6 +45,10 @@ pub fn Shift.new(today: Kitchen) -> Shift {
   }
 }
 
+pub fn Shift.has_left(self, van: Size) -> Bool {
+  @departures.any(departure => departure.van == van)
+}
+
 // Call this for each minute from opening until the last van leaves, with a report from each oven.
 // Staff can act on the notices in the order given.
 pub fn Shift.advance(edit self, now: Minute, reports: [Report]) -> List<Notice> {
