@@ -27,11 +27,11 @@ fn hand_in(take document: Document) {
   if not queue.try_put(papers, document) { panic("the queue has room for every van's papers") }
 }
 
-fn sweep_ovens(day: Shift, now: Minute) -> List<Report> {
+fn sweep_ovens(day: Shift, now: Minute) -> List<Report?> {
   tasks.map_index(day.today.ovens.size, oven => {
     match Ovens.sweep(oven, day.floor.trays_in(:oven(oven)), now) {
-      :ok(report) => report
-      :timed_out | :canceled | :malformed | :cut_short(_) => Report.silent
+      :ok(report) => some(report)
+      :timed_out | :canceled | :malformed | :cut_short(_) => none
     }
   })
 }

@@ -16,7 +16,7 @@ SlowOvens is Ovens {
 test "the ovens are asked together, and one that hangs is given up on" with Ovens = SlowOvens {} {
   sim.set_max_delay(0ms)
   started = Clock.monotonic()
-  expect sweep_ovens(Shift.new(samples.small()), 540) == [:silent, :working(Map())]
+  expect sweep_ovens(Shift.new(samples.small()), 540) == [none, :working(Map())]
   expect Clock.monotonic() - started == 30s
 }
 

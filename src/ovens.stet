@@ -6,7 +6,6 @@ import ./tray { Celsius }
 pub type Report =
   | working(Map<TrayIndex, Celsius>)  // A probe that gave no reading is left out.
   | failed
-  | silent  // The oven didn't answer.
 
 pub port Ovens {
   // Reads the probes of these trays, which have been in the oven for the past minute.

@@ -1,6 +1,6 @@
 // Chooses which classes eat hot when a school's trays don't cover them all. This only proposes,
 // and `serving.serve` decides.
-import ./kitchen { Class, School }
+import ./kitchen { Class, Name, School }
 import ./serving { ColdStore }
 import ./tray { Tray }
 
@@ -20,7 +20,7 @@ fn Choice.rank(self) -> (Int, Int) { (-@fed_without_fallback, -@fed) }
 
 fn Choice.with_cold(self) -> Choice { Choice { ..self, is_hot: @is_hot + [false] } }
 
-fn Choice.with_hot(self, class: Class, dishes: [Text], has_fallback: Bool) -> Choice? {
+fn Choice.with_hot(self, class: Class, dishes: [Name], has_fallback: Bool) -> Choice? {
   var left = copy @left
   for at, dish in dishes {
     if class.meal.has(dish) { left[at] -= class.portions }

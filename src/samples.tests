@@ -2,6 +2,7 @@
 import ./clock { Minute }
 import ./floor { Floor }
 import ./kitchen { Kitchen }
+import ./ovens { Report }
 import ./shift { Notice, Shift }
 import ./simulator { Simulator }
 import ./tray { Label, Tray }
@@ -36,11 +37,11 @@ pub fn run_day(
   watch: fn(Shift, Minute, [Notice]),
 ) -> Shift {
   var day = Shift.new(today)
-  var ovens = Simulator.new(day.floor, trouble, seed)
+  var simulated = Simulator.new(day.floor, trouble, seed)
   for now in today.opens.minute..=today.closes() {
-    reports = List.filled_by(
+    reports: List<Report?> = List.filled_by(
       today.ovens.size,
-      oven => ovens.sweep(oven, day.floor.trays_in(:oven(oven)), now),
+      oven => simulated.sweep(oven, day.floor.trays_in(:oven(oven)), now),
     )
     notices = day.advance(now, reports)
     watch(day, now, notices)

@@ -49,9 +49,9 @@ pub fn Shift.has_left(self, van: Size) -> Bool {
   @departures.any(departure => departure.van == van)
 }
 
-// Call this for each minute from opening until the last van leaves, with a report from each oven.
-// Staff can act on the notices in the order given.
-pub fn Shift.advance(edit self, now: Minute, reports: [Report]) -> List<Notice> {
+// Call this for each minute from opening until the last van leaves, with each oven's report, or
+// none if it didn't answer. Staff can act on the notices in the order given.
+pub fn Shift.advance(edit self, now: Minute, reports: [Report?]) -> List<Notice> {
   require reports.size == @ovens.size
 
   for oven, report in reports { @hear_from(oven, report, now) }
@@ -89,11 +89,11 @@ fn Shift.move(edit self, index: TrayIndex, to: Place, now: Minute) {
   if not @try_move(index, to, now) { panic("a tray was sent where it can't go") }
 }
 
-fn Shift.hear_from(edit self, oven: Size, report: Report, now: Minute) {
+fn Shift.hear_from(edit self, oven: Size, report: Report?, now: Minute) {
   status: OvenStatus = match report {
-    :working(_) => :working
-    :failed => :failed
-    :silent => :silent
+    some(:working(_)) => :working
+    some(:failed) => :failed
+    none => :silent
   }
 
   if status != @ovens[oven] { @notices.push(:oven_changed(oven, status)) }
@@ -101,9 +101,9 @@ fn Shift.hear_from(edit self, oven: Size, report: Report, now: Minute) {
 
   for index in @floor.trays_in(:oven(oven)) {
     match report {
-      :working(readings) => @follow_probe(index, readings.get(index), now)
-      :failed => @move(index, :bench, now)
-      :silent => {}
+      some(:working(readings)) => @follow_probe(index, readings.get(index), now)
+      some(:failed) => @move(index, :bench, now)
+      none => {}
     }
   }
 }

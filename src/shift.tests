@@ -62,6 +62,6 @@ test "with no ovens, the cold meals run out" {
 
 test "an oven that doesn't answer gets no trays" {
   var day = Shift.new(samples.small())
-  notices = day.advance(540, [:silent, :working(Map())])
+  notices = day.advance(540, [none, :working(Map())])
   expect notices[0] == :oven_changed(0, :silent) and day.floor.trays_in(:oven(0)).is_empty()
 }
