@@ -23,3 +23,22 @@ The spec is a short brief, so these were decided without the owner.
 6. No class gets a cold meal with something in it that the class avoids, no cold meal is given
    twice, and nobody goes without while a cold meal that they could eat is left.
 7. Every tray gets a cooking record, and an earlier run's records are never overwritten.
+
+## Other rules
+- Each school gets its own full trays of each dish, as few as cover its classes. Every released tray
+  goes on the van, and portions that no class uses are listed as spare.
+- Probes are read once a minute, so a hold of 2 minutes takes 3 hot readings in a row. A cool or
+  missing reading starts the hold again.
+- An oven is set to the lowest temperature that suits all its trays, and may be topped up as it runs.
+- A tray that's done goes to its van if that has arrived, or else to a cabinet. Trays are timed so
+  that there will be room, and one that finds none waits in its oven.
+- Every tray in a failed oven goes to the bench, and needs a new hold in a working oven. An oven that
+  doesn't answer within 30 s keeps its trays, and gets no more until it answers.
+- A van never waits. Vans are planned, and given cold meals, in the order that they leave.
+- A tray isn't started unless it's expected to be part of a class's whole meal in time.
+- When hot food is short, classes without enough safe cold meals come first, and then as many
+  children as possible.
+- The cold meals that the fewest children can eat are given out first.
+- A tray is reported as slow once it's a fifth over its usual time and not yet up to temperature.
+- If the instructions can't be printed, the day stops. If a paper can't be saved, it goes on.
+- Simulated food starts at 4°C, heats steadily up to 100°C, and loses 1°C a minute outside an oven.

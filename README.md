@@ -1,4 +1,81 @@
 # Lunch Out of the Ovens
 
-Shares a central kitchen's ovens among trays with compatible needs. So far it reads and checks a
-kitchen file, such as examples/small.json.
+`lunch` runs a central school kitchen's morning. It groups trays whose oven temperatures and
+allergens agree, tells staff what to load, and follows simulated probes until each tray is done.
+When a tray is slow, an oven fails or the warming cabinets fill up, it plans again. If a class's
+whole meal isn't ready when its van leaves, the class gets a cold meal.
+
+## Running it
+Build it with `stet release -o out/lunch`, and then:
+
+    out/lunch examples/small.json --out tmp/calm
+    out/lunch examples/small.json --out tmp/bad-day --trouble examples/small-trouble.json
+    out/lunch examples/district.json --out tmp/district --trouble examples/district-trouble.json --seed 1 --minute 50ms
+
+| Option | Meaning |
+|-|-|
+| `--out FOLDER` | Where the papers go. It has to be new or empty. |
+| `--trouble FILE` | What goes wrong today. The plan only finds out as it happens. |
+| `--seed N` | Each tray takes 90 to 115% of its usual time to heat, the same for the same N. |
+| `--minute TIME` | How long a kitchen minute lasts, up to `1m`. Without it, the day runs at once. |
+
+The instructions are printed as the day goes, and then each school's totals. These are some of the
+second example's lines:
+
+    09:00  Load Right oven at 180°C from the fridge: Rice bake T003; Carrots T004
+    09:35  Right oven has FAILED
+    09:35  Move from Right oven to the bench: Carrots T008 T009
+    09:48  Running slow, at 48°C: Lasagne T001
+    10:00  No hot meal for Hillside, 2A: 25 Cheese roll
+    Hillside: 53 ordered = 28 hot + 25 substituted + 0 missing
+
+As each van leaves, two papers are saved. `van-1-north-loading.txt` lists its trays and cold meals,
+and what each class gets. `van-1-north-cooking.txt` has each tray's moves and probe readings. After
+Ctrl-C, vans that haven't left get cooking records too, marked as unfinished. After a kill or a
+power cut, they don't.
+
+All the ovens are watched at once, while one task prints and another saves. So a hung oven doesn't
+hide the others' readings, and a slow reader doesn't hold up the cooking or the papers.
+
+It exits with 0 if everyone is fed, hot or cold, 1 if portions are missing, 2 for a wrong option or
+file, and 3 if output was lost.
+
+## The input files
+The kitchen file is JSON, and every field is required. Start from examples/small.json.
+
+| Field | What it holds |
+|-|-|
+| `opens` | When cooking may start. Times are `HH:MM`, all in one day. |
+| `allergens` | Every name that `contains`, `free_from` and `avoids` may use. |
+| `ovens`, `cabinets` | A `name` and its `racks`. A rack holds one tray. |
+| `dishes` | A `name`, `portions_per_tray`, the range `oven_min_c` to `oven_max_c`, and the usual `cook_minutes`. A tray is released once its probe has shown `core_c` or more for `hold_minutes`. Two trays are incompatible if one `contains` what the other is `free_from`. |
+| `cold_meals` | A `name`, the `portions` in stock, and what it `contains`. |
+| `vans` | A `name`, when it `arrives` and `leaves`, and its `schools`, each with a `name` and `classes`. |
+| `classes` | A `name`, its `portions`, the dishes of its `meal`, and what it `avoids`. Each of those dishes has to be `free_from` all that it avoids. |
+
+Ovens run from 50 to 300°C, `core_c` is from 30 to 100, and a class or a tray has up to 10,000
+portions. A day of 423 trays takes a few hundredths of a second, and ten times that about a second.
+
+The trouble file may list `failed_ovens` and `silent_probes`, each `from` a time and perhaps `until`
+another, and `slow_trays`, which take a `percent` of their usual time. See
+examples/small-trouble.json. Trays are numbered by van, school and dish, in the kitchen file's order.
+
+## What's proved, and what's tested
+These are proved:
+- A tray can't be in a cabinet or a van unless its record has a reading at or above its dish's
+  temperature for every minute of the hold, up to its release (src/tray.stet).
+- Incompatible trays are never in the same oven, the temperature that's worked out for an oven suits
+  every tray in it, and no oven or cabinet has more trays than racks (src/floor.stet).
+- A school's hot, substituted and missing portions add up to its order. A class eats hot all together
+  or not at all, and no more hot portions are promised than are on the van (src/serving.stet).
+- No class gets a cold meal that contains what it avoids, the store loses exactly the cold meals
+  that are given out, and no portion is missing while a safe one is left (src/serving.stet).
+
+The first two hold whatever the planner does, because each move is checked as it's made. The
+compiler also checks that the program never removes or replaces a file.
+
+The rest is only tested: reading the files and labeling the trays, getting each reading to its tray,
+the simulator, the plan, the choice of which classes eat hot, and that the instructions and papers
+say what happened. Thousands of generated days are audited against the rules, and a script audits
+the built program's papers. The plan is a quick, greedy one, so an overloaded kitchen may send out
+fewer hot meals than the best plan would.
