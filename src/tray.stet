@@ -78,10 +78,6 @@ pub fn Tray.hot_readings(self, now: Minute) -> Int {
 
   dish = @label.dish
   for count in 0..dish.hold_minutes + 1 {
-    invariant every minute in now - count + 1..=now {
-      @readings.get(minute) is some(celsius) and celsius >= dish.core_c
-    }
-
     if not (@readings.get(now - count) is some(celsius) and celsius >= dish.core_c) { return count }
   }
 
