@@ -39,3 +39,20 @@ test "a bad day's instructions" {
 
     """
 }
+
+test "vans that arrive together are both announced before either is loaded" {
+  var today = samples.small(), printed = ""
+  today.cabinets[0].racks = 9
+  today.vans[1].arrives = today.vans[0].arrives
+  _ = samples.run_day(today, samples.small_trouble(`{}`), none, (so_far, now, notices) => {
+    if now == today.vans[0].arrives.minute { printed = for_minute(so_far, now, notices) }
+  })
+
+  expect printed == """
+    09:45  The North van is here
+    09:45  The South van is here
+    09:45  Move from Warmer to the North van: Lasagne T001 T002; Rice bake T003; Carrots T004 T005
+    09:45  Move from Warmer to the South van: Lasagne T006 T007; Carrots T008 T009
+
+    """
+}

@@ -55,10 +55,7 @@ pub fn Shift.advance(edit self, now: Minute, reports: [Report?]) -> List<Notice>
   require reports.size == @ovens.size
 
   for oven, report in reports { @hear_from(oven, report, now) }
-  for at, van in copy @today.vans {
-    if now == max(van.arrives.minute, @today.opens.minute) { @receive_van(at, now) }
-  }
-
+  @receive_vans(now)
   @release_trays(now)
   for at in 0..@today.vans.size {
     if now == @today.vans[at].leaves.minute { @send_van(at, now) }
@@ -129,8 +126,19 @@ fn Shift.trays_for(self, van: Size) -> List<TrayIndex> {
   @floor.trays_where(tray => tray.label.van == van)
 }
 
-fn Shift.receive_van(edit self, van: Size, now: Minute) {
-  @notices.push(:van_arrived(van))
+// Trays for several vans may share a notice, so every van is announced before any is loaded.
+fn Shift.receive_vans(edit self, now: Minute) {
+  is_arriving = @today.vans.map(van => now == max(van.arrives.minute, @today.opens.minute))
+  for van in 0..is_arriving.size {
+    if is_arriving[van] { @notices.push(:van_arrived(van)) }
+  }
+
+  for van in 0..is_arriving.size {
+    if is_arriving[van] { @empty_cabinets_into(van, now) }
+  }
+}
+
+fn Shift.empty_cabinets_into(edit self, van: Size, now: Minute) {
   for index in @trays_for(van) {
     if @floor.trays[index].place is :cabinet(_) { @move(index, :van, now) }
   }
