@@ -1,0 +1,86 @@
+// Small random kitchens, and their trouble. A test that calls these needs a parameter.
+import sim
+import ./clock { Time }
+import ./floor { Floor }
+import ./kitchen { Cabinet, Class, ColdMeal, Dish, Kitchen, Name, Oven, School, Van }
+import ./trouble { FailedOven, SilentProbe, SlowTray, Trouble }
+
+pub const allergens: List<Name> = ["gluten", "milk", "nuts"]
+
+pub fn pick(low: Int, high: Int) -> Int { low + Sim.below(high - low + 1) }
+
+fn some_of(names: [Name]) -> List<Name> { names.filter(_ => pick(0, 2) == 0) }
+
+fn any_dish(name: Text) -> Dish {
+  contains = some_of(allergens)
+  oven_min_c = pick(16, 20) * 10
+  hold_minutes = pick(0, 3)
+  Dish {
+    name,
+    portions_per_tray: pick(5, 20),
+    oven_min_c,
+    oven_max_c: oven_min_c + pick(0, 3) * 10,
+    cook_minutes: hold_minutes + pick(1, 15),
+    core_c: pick(60, 80),
+    hold_minutes,
+    contains,
+    free_from: some_of(allergens.filter(allergen => not contains.has(allergen))),
+  }
+}
+
+fn any_class(name: Text, dishes: [Dish]) -> Class {
+  main = pick(0, dishes.size - 1)
+  meal = dishes.filter(dish => dish.name == dishes[main].name or pick(0, 2) == 0)
+  avoids = allergens.filter(allergen => meal.all(dish => dish.free_from.has(allergen)))
+  Class { name, portions: pick(1, 25), meal: meal.map(dish => dish.name), avoids }
+}
+
+// The kitchen opens at minute 5, and some vans are there before that.
+fn any_van(name: Text, dishes: [Dish]) -> Van {
+  leaves = pick(5, 60)
+  Van {
+    name,
+    arrives: Time { minute: max(leaves - pick(0, 15), 0) },
+    leaves: Time { minute: leaves },
+    schools: List.filled_by(pick(0, 2), school => School {
+      name: "{name} school {school}",
+      classes: List.filled_by(pick(0, 3), class => any_class("Class {class}", dishes)),
+    }),
+  }
+}
+
+pub fn any_kitchen() -> Kitchen {
+  dishes = List.filled_by(pick(1, 4), at => any_dish("Dish {at}"))
+  Kitchen {
+    opens: Time { minute: 5 },
+    allergens,
+    ovens: List.filled_by(pick(1, 3), at => Oven { name: "Oven {at}", racks: pick(1, 5) }),
+    cabinets: List.filled_by(pick(0, 2), at => Cabinet { name: "Cabinet {at}", racks: pick(1, 4) }),
+    dishes,
+    cold_meals: List.filled_by(pick(0, 3), at => ColdMeal {
+      name: "Cold {at}",
+      portions: pick(0, 40),
+      contains: some_of(allergens),
+    }),
+    vans: List.filled_by(pick(1, 3), at => any_van("Van {at}", dishes)),
+  }
+}
+
+fn any_end(from: Time) -> Time? {
+  if pick(0, 2) == 0 { none } else { Time { minute: from.minute + pick(1, 10) } }
+}
+
+pub fn any_trouble(floor: Floor) -> Trouble {
+  ids = floor.trays.map(tray => Name(tray.label.id))
+  Trouble {
+    failed_ovens: some_of(floor.ovens.map(oven => oven.name)).map(oven => {
+      from = Time { minute: pick(0, 40) }
+      FailedOven { oven, from, until: any_end(from) }
+    }),
+    slow_trays: some_of(ids).map(tray => SlowTray { tray, percent: pick(30, 300) }),
+    silent_probes: some_of(ids).map(tray => {
+      from = Time { minute: pick(0, 40) }
+      SilentProbe { tray, from, until: any_end(from) }
+    }),
+  }
+}

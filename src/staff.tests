@@ -1,0 +1,180 @@
+// Staff who know only the kitchen file, and do just what each printed line says. They label their
+// own trays and make up what the ovens report, so nothing that they check comes from the program.
+// Unlike the simulator's, their probes dip, and their ovens go silent or report the wrong trays.
+import ./clock { Minute }
+import ./generated { any_kitchen, pick }
+import ./instructions
+import ./kitchen { Dish, Kitchen }
+import ./ovens { Report }
+import ./shift { Notice, Shift }
+import ./tray { Celsius }
+
+// Places go by the names that are printed.
+pub data RealTray {
+  id: Text,
+  dish: Dish,
+  school: Text,
+  van: Text,
+  place: Text = "the fridge",
+  hot_readings: Int = 0,  // In a row, in the oven that it's in now.
+}
+
+type Condition = working | failed | silent
+
+pub type Staff {
+  pub readonly today: Kitchen,
+  pub readonly trays: List<RealTray>,
+  conditions: Map<Text, Condition>,
+  vans_here: Set<Text> = Set(),
+}
+
+fn Staff.new(today: Kitchen) -> Staff {
+  var trays = List<RealTray>()
+  for van in today.vans {
+    for school in van.schools {
+      for dish in today.dishes {
+        var unfed =
+          school.classes.filter(class => class.meal.has(dish.name)).sum(class => class.portions)
+        while unfed > 0 {
+          id = "T{(trays.size + 1).zero_pad(3)}"
+          trays.push(RealTray { id, dish, school: school.name, van: "the {van.name} van" })
+          unfed -= dish.portions_per_tray
+        }
+      }
+    }
+  }
+
+  Staff { today, trays, conditions: Map.of(today.ovens, oven => (oven.name, Condition.working)) }
+}
+
+fn any_reading(dish: Dish) -> Celsius? {
+  match pick(0, 11) {
+    0..=7 => dish.core_c + pick(0, 1) * pick(0, 20)
+    8 => dish.core_c - 1
+    9 => pick(-50, dish.core_c)
+    10 => 500
+    else => none
+  }
+}
+
+fn Staff.sweep(edit self, oven: Str) -> Report? {
+  if pick(0, 7) == 7 { @conditions[oven] = Condition.all[max(pick(-2, 2), 0)] }
+  condition = @conditions[oven]
+  var readings = Map<Size, Celsius>()
+  for index, edit tray in @trays {
+    if tray.place != oven {
+      readings[index] = 100
+    } else if condition is :working and any_reading(tray.dish) is some(celsius) {
+      readings[index] = celsius
+      tray.hot_readings = if celsius >= tray.dish.core_c { tray.hot_readings + 1 } else { 0 }
+    } else {
+      tray.hot_readings = 0
+    }
+  }
+
+  match condition {
+    :working => some(:working(readings))
+    :failed => some(:failed)
+    :silent => none
+  }
+}
+
+// Returns the text on each side of `separator`, which has to be there.
+pub fn split_at(text: Str, separator: Str) -> (Str, Str) {
+  (before, some(after)) = text.cut_text(separator) else panic("no \"{separator}\" in \"{text}\"")
+  (before, after)
+}
+
+fn Staff.obey(edit self, words: Str, now: Minute) {
+  (action, listed) = words.cut_text(": ")
+  trays = listed else ""
+  if action.strip_prefix("Load ") is some(rest) {
+    (oven, setting) = split_at(rest, " at ")
+    (celsius, from) = split_at(setting, "°C from ")
+    @carry(trays, from, oven)
+    @check_oven(oven, celsius.to_int() else panic("a temperature is a number"))
+  } else if (action.strip_prefix("Release from ") else action.strip_prefix("Move from "))
+      is some(route) {
+    (from, to) = split_at(route, " to ")
+    @carry(trays, from, to)
+  } else if action.starts_with("Too late for ") {
+    @carry(trays, split_at(action, " aside from ").1, "left behind")
+  } else if action.starts_with("Not cooked for ") {
+    @carry(trays, "the fridge", "left behind")
+  } else if action.strip_prefix("The ") is some(news) {
+    @watch_van(news, now)
+  }
+}
+
+// `listed` is such as "Dish 0 T001 T002; Dish 1 T004".
+fn Staff.carry(edit self, listed: Str, from: Str, to: Str) {
+  is_cabinet = @today.cabinets.any(cabinet => cabinet.name == to)
+  for group in listed.split_text("; ") {
+    dish = split_at(group, " T").0
+    for id in group[dish.size..].words() {
+      edit tray = @trays.first_where(each => each.id == id) else panic("there's no tray {id}")
+      expect tray.dish.name == dish and tray.place == from
+      if to.ends_with(" van") { expect to == tray.van and @vans_here.has(to) }
+      if is_cabinet or to.ends_with(" van") { expect tray.hot_readings > tray.dish.hold_minutes }
+      if @conditions.has(to) { tray.hot_readings = 0 }
+      tray.place = to
+    }
+  }
+
+  for cabinet in @today.cabinets {
+    expect @trays.count(tray => tray.place == cabinet.name) <= cabinet.racks
+  }
+}
+
+fn Staff.check_oven(self, name: Str, celsius: Int) {
+  inside = @trays.filter(tray => tray.place == name).map(tray => tray.dish)
+  expect @conditions[name] is :working
+  expect @today.ovens.any(oven => oven.name == name and inside.size <= oven.racks)
+  expect inside.all(dish => dish.oven_min_c <= celsius <= dish.oven_max_c)
+  expect inside.any(dish => dish.oven_min_c == celsius)
+  present = inside.flat_map(dish => dish.contains)
+  expect inside.all(dish => not dish.free_from.any(allergen => present.has(allergen)))
+}
+
+fn Staff.watch_van(edit self, news: Str, now: Minute) {
+  (name, event) = split_at(news, " van ")
+  van = @today.vans.first_where(each => each.name == name) else panic("there's no van {name}")
+  place = "the {name} van"
+  if event == "is here" {
+    expect now == max(van.arrives.minute, @today.opens.minute)
+    expect @vans_here.add(place)
+    return
+  }
+
+  expect event == "leaves" and now == van.leaves.minute and @vans_here.has(place)
+  @vans_here.retain(here => here != place)
+  for tray in @trays.filter(each => each.van == place) {
+    // No tray that's ready is left behind.
+    is_ready = tray.hot_readings > tray.dish.hold_minutes
+    expect tray.place == if is_ready { place } else { "left behind" }
+  }
+}
+
+// Works a whole day, and passes on each minute's notices once they've been obeyed.
+pub fn work_day(today: Kitchen, watch: fn(Staff, Shift, [Notice])) -> Shift {
+  var staff = Staff.new(today), day = Shift.new(today)
+  for now in today.opens.minute..=today.closes() {
+    notices = day.advance(now, today.ovens.map(oven => staff.sweep(oven.name)))
+    for line in instructions.for_minute(day, now, notices).lines() {
+      (time, words) = split_at(line, "  ")
+      expect time == clock.show(now)
+      staff.obey(words, now)
+    }
+
+    expect not staff.trays.any(tray => staff.conditions.get(tray.place) == :failed)
+    watch(staff, day, notices)
+  }
+
+  expect staff.vans_here.is_empty()
+  expect staff.trays.all(tray => tray.place == tray.van or tray.place == "left behind")
+  day
+}
+
+test "whatever the ovens report, staff who do what's printed break no rule" (_run: Int) {
+  _ = work_day(any_kitchen(), (_, _, _) => {})
+}
