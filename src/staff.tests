@@ -16,7 +16,9 @@ pub data RealTray {
   school: Text,
   van: Text,
   place: Text = "the fridge",
-  hot_readings: Int = 0,  // In a row, in the oven that it's in now.
+  hot_readings: Int = 0,           // In a row, in the oven that it's in now.
+  moves: List<(Text, Text)> = [],  // The time and the place.
+  readings: List<(Text, Int)> = [],
 }
 
 type Condition = working | failed | silent
@@ -24,6 +26,7 @@ type Condition = working | failed | silent
 pub type Staff {
   pub readonly today: Kitchen,
   pub readonly trays: List<RealTray>,
+  pub readonly cold_orders: List<Text> = [],  // Such as "Hillside, 2A: 25 Cheese roll".
   conditions: Map<Text, Condition>,
   vans_here: Set<Text> = Set(),
 }
@@ -57,7 +60,7 @@ fn any_reading(dish: Dish) -> Celsius? {
   }
 }
 
-fn Staff.sweep(edit self, oven: Str) -> Report? {
+fn Staff.sweep(edit self, oven: Str, now: Minute) -> Report? {
   if pick(0, 7) == 7 { @conditions[oven] = Condition.all[max(pick(-2, 2), 0)] }
   condition = @conditions[oven]
   var readings = Map<Size, Celsius>()
@@ -66,6 +69,7 @@ fn Staff.sweep(edit self, oven: Str) -> Report? {
       readings[index] = 100
     } else if condition is :working and any_reading(tray.dish) is some(celsius) {
       readings[index] = celsius
+      tray.readings.push((clock.show(now), celsius))
       tray.hot_readings = if celsius >= tray.dish.core_c { tray.hot_readings + 1 } else { 0 }
     } else {
       tray.hot_readings = 0
@@ -91,23 +95,25 @@ fn Staff.obey(edit self, words: Str, now: Minute) {
   if action.strip_prefix("Load ") is some(rest) {
     (oven, setting) = split_at(rest, " at ")
     (celsius, from) = split_at(setting, "°C from ")
-    @carry(trays, from, oven)
+    @carry(trays, from, oven, now)
     @check_oven(oven, celsius.to_int() else panic("a temperature is a number"))
   } else if (action.strip_prefix("Release from ") else action.strip_prefix("Move from "))
       is some(route) {
     (from, to) = split_at(route, " to ")
-    @carry(trays, from, to)
+    @carry(trays, from, to, now)
   } else if action.starts_with("Too late for ") {
-    @carry(trays, split_at(action, " aside from ").1, "left behind")
+    @carry(trays, split_at(action, " aside from ").1, "left behind", now)
   } else if action.starts_with("Not cooked for ") {
-    @carry(trays, "the fridge", "left behind")
+    @carry(trays, "the fridge", "left behind", now)
   } else if action.strip_prefix("The ") is some(news) {
     @watch_van(news, now)
+  } else if words.strip_prefix("No hot meal for ") is some(order) {
+    @cold_orders.push(order)
   }
 }
 
 // `listed` is such as "Dish 0 T001 T002; Dish 1 T004".
-fn Staff.carry(edit self, listed: Str, from: Str, to: Str) {
+fn Staff.carry(edit self, listed: Str, from: Str, to: Str, now: Minute) {
   is_cabinet = @today.cabinets.any(cabinet => cabinet.name == to)
   for group in listed.split_text("; ") {
     dish = split_at(group, " T").0
@@ -118,6 +124,7 @@ fn Staff.carry(edit self, listed: Str, from: Str, to: Str) {
       if is_cabinet or to.ends_with(" van") { expect tray.hot_readings > tray.dish.hold_minutes }
       if @conditions.has(to) { tray.hot_readings = 0 }
       tray.place = to
+      tray.moves.push((clock.show(now), to))
     }
   }
 
@@ -159,7 +166,7 @@ fn Staff.watch_van(edit self, news: Str, now: Minute) {
 pub fn work_day(today: Kitchen, watch: fn(Staff, Shift, [Notice])) -> Shift {
   var staff = Staff.new(today), day = Shift.new(today)
   for now in today.opens.minute..=today.closes() {
-    notices = day.advance(now, today.ovens.map(oven => staff.sweep(oven.name)))
+    notices = day.advance(now, today.ovens.map(oven => staff.sweep(oven.name, now)))
     for line in instructions.for_minute(day, now, notices).lines() {
       (time, words) = split_at(line, "  ")
       expect time == clock.show(now)
