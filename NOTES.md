@@ -23,6 +23,8 @@ The spec is a short brief, so these were decided without the owner.
 6. No class gets a cold meal with something in it that the class avoids, no cold meal is given
    twice, and nobody goes without while a cold meal that they could eat is left.
 7. Every tray gets a cooking record, and an earlier run's records are never overwritten.
+8. No class gets a hot dish unless it's marked free from everything that the class avoids, and
+   contains none of it.
 
 ## Other rules
 - Each school gets its own full trays of each dish, as few as cover its classes. Every released tray

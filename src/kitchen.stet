@@ -74,10 +74,46 @@ pub fn Kitchen.dish(self, name: Str) -> read Dish? {
   @dishes.first_where(dish => dish.name == name)
 }
 
+// The dish has nothing in it that the class avoids, and is kept out of ovens that do.
+pub spec fn suits(dish: Dish, class: Class) -> Bool {
+  every allergen in class.avoids {
+    dish.free_from.has(allergen) and not dish.contains.has(allergen)
+  }
+}
+
+// Every dish that the class orders suits it.
+pub spec fn meal_is_safe(dishes: [Dish], class: Class) -> Bool {
+  every dish in dishes {
+    if class.meal.has(dish.name) { suits(dish, class) }
+  }
+}
+
+spec fn van_is_sound(kitchen: Kitchen, van: Van) -> Bool {
+  kitchen.opens.minute <= van.leaves.minute and every school in van.schools {
+    every class in school.classes { meal_is_safe(kitchen.dishes, class) }
+  }
+}
+
+pub spec fn are_distinct(names: [Name]) -> Bool {
+  every i, a in names {
+    every j, b in names { i == j or a != b }
+  }
+}
+
+// What the day relies on. Trays are matched to classes by the names of their school and dish.
+pub spec fn is_sound(kitchen: Kitchen) -> Bool {
+  are_distinct(kitchen.dishes.map(dish => dish.name))
+    and are_distinct(kitchen.cold_meals.map(meal => meal.name))
+    and are_distinct(kitchen.vans.flat_map(van => van.schools.map(school => school.name)))
+    and every van in kitchen.vans { van_is_sound(kitchen, van) }
+}
+
 // Something that's wrong in an input file.
 pub data Mistake { message: Text }
 
 pub fn parse(source: [u8]) -> Kitchen {
+  claim if succeeds { is_sound(result) }
+
   kitchen = json.decode_strict<Kitchen>(source) catch e { fail Mistake { message: "{e}" } }
   kitchen.check_names()
   kitchen.check_allergens()
@@ -86,6 +122,8 @@ pub fn parse(source: [u8]) -> Kitchen {
 }
 
 pub fn check_distinct(kind: Str, names: [Name]) {
+  claim succeeds == are_distinct(names)
+
   var seen = Set<Text>()
   for name in names {
     if not seen.add(name) {
@@ -104,12 +142,22 @@ fn Kitchen.check_names(self) {
 
 // A misspelled allergen would match nothing, and so let incompatible trays share an oven.
 fn Kitchen.check_listed(self, owner: Str, allergens: [Name]) {
+  claim succeeds == every allergen in allergens { @allergens.has(allergen) }
+
   if allergens.first_where(allergen => not @allergens.has(allergen)) is some(unknown) {
     fail Mistake { message: "{owner}: \"{unknown}\" isn't one of the kitchen's allergens" }
   }
 }
 
+spec fn is_consistent(dish: Dish) -> Bool {
+  every allergen in dish.contains { not dish.free_from.has(allergen) }
+}
+
 fn Kitchen.check_allergens(self) {
+  claim if succeeds {
+    every dish in @dishes { is_consistent(dish) }
+  }
+
   for meal in @cold_meals { @check_listed(meal.name, meal.contains) }
   for dish in @dishes {
     @check_listed(dish.name, dish.contains + dish.free_from)
@@ -120,6 +168,10 @@ fn Kitchen.check_allergens(self) {
 }
 
 fn Kitchen.check_van(self, van: Van) {
+  proved require are_distinct(@dishes.map(dish => dish.name))
+  proved require every dish in @dishes { is_consistent(dish) }
+  claim if succeeds { van_is_sound(self, van) }
+
   if van.leaves.minute < @opens.minute {
     fail Mistake { message: "{van.name}: the van leaves before the kitchen opens" }
   }
@@ -131,6 +183,10 @@ fn Kitchen.check_van(self, van: Van) {
 }
 
 fn Kitchen.check_class(self, owner: Str, class: Class) {
+  proved require are_distinct(@dishes.map(dish => dish.name))
+  proved require every dish in @dishes { is_consistent(dish) }
+  claim if succeeds { meal_is_safe(@dishes, class) }
+
   @check_listed(owner, class.avoids)
   check_distinct("{owner}: dish", class.meal)
   for name in class.meal {

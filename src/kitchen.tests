@@ -1,3 +1,5 @@
+import ./generated
+
 const small: Str = embed "../examples/small.json"
 
 test "the small example is read" {
@@ -31,6 +33,8 @@ test "a doubtful allergen is refused" {
     == `Rice bake: "Gluten" isn't one of the kitchen's allergens`
   expect mistake(`10, "contains": []`, `10, "contains": ["soy"]`)
     == `Bean salad: "soy" isn't one of the kitchen's allergens`
+  expect mistake(`"milk"], "free_from"`, `"mlik"], "free_from"`)
+    == `Lasagne: "mlik" isn't one of the kitchen's allergens`
   expect mistake(`"avoids": ["gluten"]`, `"avoids": ["wheat"]`)
     == `Hillside, Diet table: "wheat" isn't one of the kitchen's allergens`
   expect mistake(`"free_from": []`, `"free_from": ["milk"]`)
@@ -38,6 +42,35 @@ test "a doubtful allergen is refused" {
   expect mistake(`"avoids": ["gluten"]`, `"avoids": ["milk"]`)
     == "Hillside, Diet table: it avoids milk, but Rice bake isn't marked free from it"
   expect mistake(`, "avoids": ["gluten"]`, "").contains("avoids")
+}
+
+type Marking = contains | unmarked | free_from
+
+test "a class's meal is accepted only if each dish is free from each thing that it avoids" {
+  var kitchen = parse(small)
+  edit class = kitchen.vans[1].schools[0].classes[1]
+  class.meal = each(["Rice bake", "Carrots"], ["Carrots", "Rice bake"])
+  class.avoids = each(["gluten", "milk"], ["milk", "gluten"])
+  kitchen.dishes[1].free_from.push("milk")
+  marking = each(Marking.all)
+  match marking {
+    :contains => kitchen.dishes[2].contains.push("milk")
+    :unmarked => {}
+    :free_from => kitchen.dishes[2].free_from.push("milk")
+  }
+
+  if marking is :free_from {
+    expect parse(json.encode(kitchen)) == kitchen
+  } else {
+    expect parse(json.encode(kitchen)) fails Mistake {
+      message: "Riverbank, Wrens: it avoids milk, but Carrots isn't marked free from it",
+    }
+  }
+}
+
+test "a sound kitchen is accepted, and read as it was written" (_run: Int) {
+  kitchen = generated.any_kitchen()
+  expect parse(json.encode(kitchen)) == kitchen
 }
 
 test "a number or a time that makes no sense is refused" {
