@@ -36,9 +36,8 @@ fn what_to_load(delivery: Delivery, trays: [Tray]) -> Text {
     rows.push([dish, "{portions}", "{spare}", labels.map(label => label.id).join(" ")])
   }
 
-  cold = delivery.servings.flat_map(given => given.cold.filter(meal => meal.portions > 0))
-  for name, meals in cold.group_by(meal => meal.name) {
-    rows.push([name, "{meals.sum(meal => meal.portions)}", "0", "cold"])
+  for name, portions in serving.cold_to_load(delivery.servings) {
+    rows.push([name, "{portions}", "0", "cold"])
   }
 
   if rows.size == 1 { "  Nothing to load\n" } else { indented_table(rows, [:left, :right, :right]) }

@@ -29,6 +29,19 @@ fn list_trays(floor: Floor, trays: [TrayIndex]) -> Text {
 }
 
 fn action(floor: Floor, transfer: Transfer, van: Str) -> Text {
+  // The temperature that staff are told suits every tray in the oven, and not just the new ones.
+  claim if transfer.to is :oven(at) {
+    any celsius: Int {
+      result
+          == "Load {floor.ovens[at].name} at {celsius}°C from {place_name(floor, transfer.from, van)}"
+        and every tray in floor.trays {
+          if tray.place == :oven(at) {
+            tray.label.dish.oven_min_c <= celsius <= tray.label.dish.oven_max_c
+          }
+        }
+    }
+  }
+
   from = place_name(floor, transfer.from, van)
   to = place_name(floor, transfer.to, van)
   match transfer.to {

@@ -112,6 +112,39 @@ pub fn spare_portions(trays: [Tray], school: Str, dish: Name, servings: [Serving
   spare
 }
 
+// The portions of the cold meal that has this name.
+pub spec fn portions_of(meals: [ColdMeal], name: Name) -> Int {
+  meals.sum(meal => if meal.name == name { meal.portions } else { 0 })
+}
+
+// The portions of the cold meal that these classes get.
+pub spec fn substituted(servings: [Serving], name: Name) -> Int {
+  servings.sum(serving => portions_of(serving.cold, name))
+}
+
+// Returns the portions of each cold meal that any of these classes gets.
+pub fn cold_to_load(servings: [Serving]) -> Map<Text, Int> {
+  claim every name: Name { (result.get(name) else 0) == substituted(servings, name) }
+
+  var needed = Map<Text, Int>()
+  for at, serving in servings {
+    invariant every name: Name {
+      (needed.get(name) else 0) == substituted(servings[..at], name)
+    }
+
+    for done, meal in serving.cold {
+      invariant every name: Name {
+        (needed.get(name) else 0)
+          == substituted(servings[..at], name) + portions_of(serving.cold[..done], name)
+      }
+
+      if meal.portions > 0 { needed.get_or_insert(meal.name, 0) += meal.portions }
+    }
+  }
+
+  needed
+}
+
 pub data Totals { hot: Int, cold: Int, missing: Int }
 
 pub fn totals(servings: [Serving]) -> Totals {
