@@ -43,9 +43,28 @@ pub type Floor {
   claim every at, cabinet in @cabinets {
     @trays.count(tray => tray.place == :cabinet(at)) <= cabinet.racks
   }
+  // No tray is added, lost or relabeled, and none comes off a van.
+  claim every method {
+    identical(@ovens, old @ovens)
+      and identical(@cabinets, old @cabinets)
+      and @trays.size == (old @trays).size
+      and every at, before in old @trays {
+        identical(@trays[at].label, before.label)
+          and (if before.place is :van { @trays[at].place is :van })
+      }
+  }
+
+// The label has one of the kitchen's dishes, just as it's stated, and a school on its van's route.
+pub spec fn is_true_label(label: Label, today: Kitchen) -> Bool {
+  (any dish in today.dishes { identical(label.dish.value, dish) })
+    and label.van < today.vans.size
+    and any school in today.vans[label.van].schools { school.name == label.school }
+}
 
 // Each school gets full trays of each dish, as few as cover its classes.
 fn labels(today: Kitchen) -> List<Label> {
+  claim every label in result { is_true_label(label, today) }
+
   dishes = today.dishes.map(dish => Frozen.of(dish))
   var made = List<Label>()
   for at, van in today.vans {
@@ -70,6 +89,11 @@ fn labels(today: Kitchen) -> List<Label> {
 
 // Starts the day with every tray in the fridge.
 pub fn Floor.new(today: Kitchen) -> Floor {
+  claim identical(result.ovens, today.ovens) and identical(result.cabinets, today.cabinets)
+  claim every tray in result.trays {
+    is_true_label(tray.label, today) and tray.place is :fridge and tray.readings.is_empty()
+  }
+
   trays = labels(today).map(label => Tray.new(label))
   Floor { ovens: today.ovens, cabinets: today.cabinets, trays }
 }
@@ -84,6 +108,11 @@ pub fn Floor.trays_where(self, is_wanted: fn(Tray) -> Bool) -> List<TrayIndex> {
 }
 
 pub fn Floor.trays_in(self, place: Place) -> List<TrayIndex> {
+  claim every at in result { at < @trays.size and @trays[at].place == place }
+  claim every at, tray in @trays {
+    if tray.place == place { result.has(at) }
+  }
+
   @trays_where(tray => tray.place == place)
 }
 
@@ -99,11 +128,25 @@ fn Floor.accepts(self, dish: Dish, place: Place) -> Bool {
 // Returns false, and changes nothing, if the move would break a rule.
 pub fn Floor.move(edit self, index: TrayIndex, to: Place, now: Minute) -> Bool {
   claim if result { @trays[index].place == to } else { identical(self, old self) }
+  claim identical(@trays[index].readings, (old @trays)[index].readings)
+  claim every at, before in old @trays { at == index or identical(@trays[at], before) }
 
   @accepts(@trays[index].label.dish, to) and @trays[index].move(to, now)
 }
 
 pub fn Floor.record(edit self, index: TrayIndex, now: Minute, celsius: Celsius) {
+  claim @trays[index].place == (old @trays)[index].place
+  claim every minute: Int {
+    @trays[index].readings.get(minute)
+      == if minute == now and @trays[index].place is :oven(_) {
+        some(celsius)
+      } else {
+        (old @trays)[index].readings.get(minute)
+      }
+  }
+
+  claim every at, before in old @trays { at == index or identical(@trays[at], before) }
+
   @trays[index].record(now, celsius)
 }
 
