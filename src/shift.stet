@@ -7,7 +7,7 @@ import ./ovens { Report }
 import ./planner
 import ./rationing
 import ./serving { ColdStore, Serving, Totals }
-import ./tray { Celsius, Place }
+import ./tray { Celsius, Place, Tray }
 
 pub type OvenStatus = working | failed | silent
 
@@ -35,8 +35,17 @@ pub type Shift {
   ovens: List<OvenStatus>,
   notices: List<Notice> = [],  // This minute's, so far.
 }
+  claim kitchen.is_sound(@today)
+  // The floor's rules are about this kitchen's racks, and its dishes' temperatures and allergens.
+  claim identical(@floor.ovens, @today.ovens) and identical(@floor.cabinets, @today.cabinets)
+  claim every tray in @floor.trays { floor.is_true_label(tray.label, @today) }
+  claim every method { identical(@today, old @today) }
 
 pub fn Shift.new(today: Kitchen) -> Shift {
+  proved require kitchen.is_sound(today)
+  claim identical(result.today, today)
+  claim every tray in result.floor.trays { tray.place is :fridge and tray.readings.is_empty() }
+
   Shift {
     today,
     floor: Floor.new(today),
@@ -49,12 +58,53 @@ pub fn Shift.has_left(self, van: Size) -> Bool {
   @departures.any(departure => departure.van == van)
 }
 
+// What an oven's report says of the probe of the tray at `index`.
+spec fn probe(report: Report?, index: TrayIndex) -> Celsius? {
+  if report is some(:working(readings)) { readings.get(index) } else { none }
+}
+
+// What the oven that the tray is in says of it, if it's in one.
+pub spec fn reported(reports: [Report?], index: TrayIndex, tray: Tray) -> Celsius? {
+  if tray.place is :oven(oven) and oven < reports.size { probe(reports[oven], index) } else { none }
+}
+
+// The record has gained this reading, if there is one, and is otherwise as it was.
+pub spec fn gained(before: Tray, after: Tray, now: Minute, reading: Celsius?) -> Bool {
+  every minute: Int {
+    after.readings.get(minute)
+      == if minute == now and reading is not none { reading } else { before.readings.get(minute) }
+  }
+}
+
+// No reading has been added, changed or lost.
+spec fn keeps_readings(before: [Tray], after: [Tray]) -> Bool {
+  after.size == before.size
+    and every at, tray in before { identical(after[at].readings, tray.readings) }
+}
+
 // Call this for each minute from opening until the last van leaves, with each oven's report, or
 // none if it didn't answer. Staff can act on the notices in the order given.
 pub fn Shift.advance(edit self, now: Minute, reports: [Report?]) -> List<Notice> {
   require reports.size == @ovens.size
 
-  for oven, report in reports { @hear_from(oven, report, now) }
+  // A tray's record gains just what its own oven reported for its own probe, under this minute.
+  claim every at, before in old @floor.trays {
+    gained(before, @floor.trays[at], now, reported(reports, at, before))
+  }
+
+  for oven, report in reports {
+    invariant every at, before in old @floor.trays {
+      if before.place is :oven(heard) and heard < oven {
+        gained(before, @floor.trays[at], now, reported(reports, at, before))
+          and (@floor.trays[at].place == before.place or @floor.trays[at].place is :bench)
+      } else {
+        identical(@floor.trays[at], before)
+      }
+    }
+
+    @hear_from(oven, report, now)
+  }
+
   @receive_vans(now)
   @release_trays(now)
   for at in 0..@today.vans.size {
@@ -87,6 +137,15 @@ fn Shift.move(edit self, index: TrayIndex, to: Place, now: Minute) {
 }
 
 fn Shift.hear_from(edit self, oven: Size, report: Report?, now: Minute) {
+  claim every at, before in old @floor.trays {
+    if before.place == :oven(oven) {
+      gained(before, @floor.trays[at], now, probe(report, at))
+        and @floor.trays[at].place == if report is some(:failed) { :bench } else { before.place }
+    } else {
+      identical(@floor.trays[at], before)
+    }
+  }
+
   status: OvenStatus = match report {
     some(:working(_)) => :working
     some(:failed) => :failed
@@ -96,7 +155,17 @@ fn Shift.hear_from(edit self, oven: Size, report: Report?, now: Minute) {
   if status != @ovens[oven] { @notices.push(:oven_changed(oven, status)) }
   @ovens[oven] = status
 
-  for index in @floor.trays_in(:oven(oven)) {
+  inside = @floor.trays_in(:oven(oven))
+  for done, index in inside {
+    invariant every at, before in old @floor.trays {
+      if inside[..done].has(at) {
+        gained(before, @floor.trays[at], now, probe(report, at))
+          and @floor.trays[at].place == if report is some(:failed) { :bench } else { before.place }
+      } else {
+        identical(@floor.trays[at], before)
+      }
+    }
+
     match report {
       some(:working(readings)) => @follow_probe(index, readings.get(index), now)
       some(:failed) => @move(index, :bench, now)
@@ -128,6 +197,8 @@ fn Shift.trays_for(self, van: Size) -> List<TrayIndex> {
 
 // Trays for several vans may share a notice, so every van is announced before any is loaded.
 fn Shift.receive_vans(edit self, now: Minute) {
+  claim keeps_readings(old @floor.trays, @floor.trays)
+
   is_arriving = @today.vans.map(van => now == max(van.arrives.minute, @today.opens.minute))
   for van in 0..is_arriving.size {
     if is_arriving[van] { @notices.push(:van_arrived(van)) }
@@ -139,6 +210,8 @@ fn Shift.receive_vans(edit self, now: Minute) {
 }
 
 fn Shift.empty_cabinets_into(edit self, van: Size, now: Minute) {
+  claim keeps_readings(old @floor.trays, @floor.trays)
+
   for index in @trays_for(van) {
     if @floor.trays[index].place is :cabinet(_) { @move(index, :van, now) }
   }
@@ -147,6 +220,8 @@ fn Shift.empty_cabinets_into(edit self, van: Size, now: Minute) {
 // A tray that's done goes to its van if that's here, or else to a cabinet. If they're all full, it
 // waits in its oven.
 fn Shift.release_trays(edit self, now: Minute) {
+  claim keeps_readings(old @floor.trays, @floor.trays)
+
   for index in @floor.trays_where(tray => tray.place is :oven(_) and tray.is_done(now)) {
     if @today.vans[@floor.trays[index].label.van].arrives.minute <= now {
       @move(index, :van, now)
@@ -161,6 +236,8 @@ fn Shift.release_trays(edit self, now: Minute) {
 
 // A van never waits for a tray.
 fn Shift.send_van(edit self, van: Size, now: Minute) {
+  claim keeps_readings(old @floor.trays, @floor.trays)
+
   for index in @trays_for(van) {
     if @floor.trays[index].place is not :van { @move(index, :left_behind, now) }
   }
@@ -177,6 +254,8 @@ fn Shift.send_van(edit self, van: Size, now: Minute) {
 }
 
 fn Shift.load_ovens(edit self, now: Minute) {
+  claim keeps_readings(old @floor.trays, @floor.trays)
+
   is_usable = @ovens.map(status => status is :working)
   for booking in planner.plan(@today, @floor, @store, is_usable, now) {
     if booking.slot.start == now { @move(booking.tray, :oven(booking.slot.oven), now) }
