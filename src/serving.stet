@@ -12,12 +12,21 @@ fn can_eat(class: Class, meal: ColdMeal) -> Bool {
   not meal.contains.any(allergen => class.avoids.has(allergen))
 }
 
+// It's one of these meals, with the same name and allergens, though the portions may differ.
+pub spec fn is_one_of(meal: ColdMeal, meals: [ColdMeal]) -> Bool {
+  any each in meals {
+    each.name == meal.name and identical(each.contains, meal.contains)
+  }
+}
+
 // The cold meals that are left, in the order that they're given out.
 pub type ColdStore { pub readonly meals: List<ColdMeal> }
 
 // The meals that the fewest children can eat go first, which saves the others for those who need
 // them.
 pub fn ColdStore.new(today: Kitchen) -> ColdStore {
+  claim is_permutation(result.meals, today.cold_meals)
+
   classes = today.vans.flat_map(van => van.schools.flat_map(school => school.classes))
   meals = today.cold_meals.sorted_by(meal => classes.sum(class => if can_eat(class, meal) {
     class.portions
@@ -45,6 +54,8 @@ pub type Serving {
   claim every meal in @cold { meal.portions == 0 or is_safe(meal, @class) }
 
 fn ColdStore.hot_serving(self, class: Class) -> Serving {
+  claim every name: Name { portions_of(result.cold, name) == 0 }
+
   Serving {
     class,
     hot: class.portions,
@@ -55,6 +66,10 @@ fn ColdStore.hot_serving(self, class: Class) -> Serving {
 
 fn ColdStore.cold_serving(edit self, class: Class) -> Serving {
   claim identical(result.class, class) and result.hot == 0
+  claim every name: Name {
+    portions_of(@meals, name) + portions_of(result.cold, name) == portions_of(old @meals, name)
+  }
+
   claim @meals.size == (old @meals).size and result.cold.size == @meals.size
   claim every at, before in old @meals {
     identical(@meals[at], ColdMeal { ..before, portions: @meals[at].portions })
@@ -181,6 +196,20 @@ pub fn serve(
       == before.portions
   }
 
+  claim every name: Name {
+    portions_of(store.meals, name) + substituted(result, name) == portions_of(old store.meals, name)
+  }
+
+  // Cold meals keep their names and allergens, in the store and as they're given out.
+  claim every at, before in old store.meals {
+    identical(store.meals[at], ColdMeal { ..before, portions: store.meals[at].portions })
+      and store.meals[at].portions <= before.portions
+  }
+
+  claim every serving in result {
+    every meal in serving.cold { is_one_of(meal, old store.meals) }
+  }
+
   // Nobody goes without while there's a cold meal that they could eat.
   claim every serving in result {
     if serving.missing > 0 {
@@ -191,6 +220,10 @@ pub fn serve(
   var servings = List<Serving>()
   for at, class in school.classes {
     invariant every dish: Name { promised(servings, dish) <= loaded(trays, school.name, dish) }
+    invariant every name: Name {
+      portions_of(store.meals, name) + substituted(servings, name)
+        == portions_of(old store.meals, name)
+    }
 
     is_hot = proposed[at]
       and class.meal.all(

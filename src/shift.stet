@@ -2,7 +2,7 @@
 // out.
 import ./clock { Minute }
 import ./floor { Floor, TrayIndex }
-import ./kitchen { Kitchen, School }
+import ./kitchen { Kitchen, Name, School }
 import ./ovens { Report }
 import ./planner
 import ./rationing
@@ -27,6 +27,45 @@ pub fn total(deliveries: [Delivery]) -> Totals {
   serving.totals(deliveries.flat_map(delivery => delivery.servings))
 }
 
+// Each of the school's classes has its serving, the hot portions are on the van, and the cold ones
+// are from the kitchen file.
+pub spec fn is_served(school: School, servings: [Serving], trays: [Tray], today: Kitchen) -> Bool {
+  servings.size == school.classes.size
+    and (every at, given in servings { identical(given.class, school.classes[at]) })
+    and (every dish: Name {
+      serving.promised(servings, dish) <= serving.loaded(trays, school.name, dish)
+    })
+    and every given in servings {
+      every meal in given.cold { serving.is_one_of(meal, today.cold_meals) }
+    }
+}
+
+// There's one delivery for each school on the van's route, and no other.
+pub spec fn serves_route(departure: Departure, trays: [Tray], today: Kitchen) -> Bool {
+  departure.van < today.vans.size
+    and departure.deliveries.size == today.vans[departure.van].schools.size
+    and every at, delivery in departure.deliveries {
+      identical(delivery.school, today.vans[departure.van].schools[at])
+        and is_served(delivery.school, delivery.servings, trays, today)
+    }
+}
+
+// The portions of the cold meal that these schools get.
+pub spec fn cold_sent(deliveries: [Delivery], name: Name) -> Int {
+  deliveries.sum(delivery => serving.substituted(delivery.servings, name))
+}
+
+// No class here goes without while the store has a cold meal that it could eat.
+pub spec fn none_go_without(deliveries: [Delivery], store: ColdStore) -> Bool {
+  every delivery in deliveries {
+    every given in delivery.servings {
+      if given.missing > 0 {
+        every meal in store.meals { meal.portions == 0 or not serving.is_safe(meal, given.class) }
+      }
+    }
+  }
+}
+
 pub type Shift {
   pub readonly today: Kitchen,
   pub readonly floor: Floor,
@@ -39,6 +78,15 @@ pub type Shift {
   // The floor's rules are about this kitchen's racks, and its dishes' temperatures and allergens.
   claim identical(@floor.ovens, @today.ovens) and identical(@floor.cabinets, @today.cabinets)
   claim every tray in @floor.trays { floor.is_true_label(tray.label, @today) }
+  claim every departure in @departures { serves_route(departure, @floor.trays, @today) }
+  // All the vans draw on one cold store, which started with the kitchen file's stock.
+  claim every name: Name {
+    serving.portions_of(@store.meals, name)
+        + @departures.sum(departure => cold_sent(departure.deliveries, name))
+      == serving.portions_of(@today.cold_meals, name)
+  }
+  claim every meal in @store.meals { serving.is_one_of(meal, @today.cold_meals) }
+  claim every departure in @departures { none_go_without(departure.deliveries, @store) }
   claim every method { identical(@today, old @today) }
 
 pub fn Shift.new(today: Kitchen) -> Shift {
@@ -243,7 +291,24 @@ fn Shift.send_van(edit self, van: Size, now: Minute) {
   }
 
   var departure = Departure { van, deliveries: [] }
-  for school in @today.vans[van].schools {
+  for done, school in @today.vans[van].schools {
+    invariant departure.van == van and departure.deliveries.size == done
+    invariant every at, delivery in departure.deliveries {
+      identical(delivery.school, @today.vans[van].schools[at])
+        and is_served(delivery.school, delivery.servings, @floor.trays, @today)
+    }
+
+    invariant every name: Name {
+      serving.portions_of(@store.meals, name)
+          + cold_sent(departure.deliveries, name)
+          + @departures.sum(earlier => cold_sent(earlier.deliveries, name))
+        == serving.portions_of(@today.cold_meals, name)
+    }
+
+    invariant every meal in @store.meals { serving.is_one_of(meal, @today.cold_meals) }
+    invariant none_go_without(departure.deliveries, @store)
+    invariant every earlier in @departures { none_go_without(earlier.deliveries, @store) }
+
     proposed = rationing.choose_hot(school, @floor.trays, @store)
     servings = serving.serve(school, @floor.trays, proposed, edit @store)
     departure.deliveries.push(Delivery { school, servings })
