@@ -38,9 +38,13 @@ fn sweep_ovens(day: Shift, now: Minute) -> List<Report?> {
 
 // Stops early if it's canceled, or if its instructions can no longer reach the staff.
 fn direct(edit day: Shift, pace: Duration) {
+  proved require day.departures.is_empty()
+
   started = Clock.monotonic()
   opens = day.today.opens.minute
   for now in opens..=day.today.closes() {
+    invariant shift.has_reached(day, now)
+
     _ = tasks.sleep(started + pace * (now - opens) - Clock.monotonic())
     reports = sweep_ovens(day, now)
     if tasks.is_canceled() { return }
@@ -91,6 +95,8 @@ fn announce() -> io.Error? {
 // Runs the day, with each kitchen minute lasting `pace`. Returns an error for any output that was
 // lost.
 pub fn run(edit day: Shift, pace: Duration, folder: Folder) -> List<io.Error> {
+  proved require day.departures.is_empty()
+
   // Each queue has room for the whole day, so directing never waits for one.
   with Announcements = queue.Queue<Text>.new(clock.minutes_per_day + 1),
       Papers = queue.Queue<Document>.new(2 * day.today.vans.size) {

@@ -111,8 +111,10 @@ pub fn for_minute(day: Shift, now: Minute, notices: [Notice]) -> Text {
     .join("")
 }
 
-// Returns a line for each school whose van has left.
+// Returns a line for each school.
 pub fn summary(day: Shift) -> Text {
+  proved require every van in 0..day.today.vans.size { day.has_left(van) }
+
   deliveries = day.departures.flat_map(departure => departure.deliveries)
   var text = "\n"
   for delivery in deliveries {

@@ -79,6 +79,10 @@ pub type Shift {
   claim identical(@floor.ovens, @today.ovens) and identical(@floor.cabinets, @today.cabinets)
   claim every tray in @floor.trays { floor.is_true_label(tray.label, @today) }
   claim every departure in @departures { serves_route(departure, @floor.trays, @today) }
+  // No van leaves twice.
+  claim every i, a in @departures {
+    every j, b in @departures { i == j or a.van != b.van }
+  }
   // All the vans draw on one cold store, which started with the kitchen file's stock.
   claim every name: Name {
     serving.portions_of(@store.meals, name)
@@ -91,7 +95,7 @@ pub type Shift {
 
 pub fn Shift.new(today: Kitchen) -> Shift {
   proved require kitchen.is_sound(today)
-  claim identical(result.today, today)
+  claim identical(result.today, today) and result.departures.is_empty()
   claim every tray in result.floor.trays { tray.place is :fridge and tray.readings.is_empty() }
 
   Shift {
@@ -104,6 +108,11 @@ pub fn Shift.new(today: Kitchen) -> Shift {
 
 pub fn Shift.has_left(self, van: Size) -> Bool {
   @departures.any(departure => departure.van == van)
+}
+
+// Just the vans that were due out before this minute have left.
+pub spec fn has_reached(day: Shift, minute: Int) -> Bool {
+  every at, van in day.today.vans { day.has_left(at) == (van.leaves.minute < minute) }
 }
 
 // What an oven's report says of the probe of the tray at `index`.
@@ -134,6 +143,8 @@ spec fn keeps_readings(before: [Tray], after: [Tray]) -> Bool {
 // none if it didn't answer. Staff can act on the notices in the order given.
 pub fn Shift.advance(edit self, now: Minute, reports: [Report?]) -> List<Notice> {
   require reports.size == @ovens.size
+  proved require has_reached(self, now)
+  claim has_reached(self, now + 1)
 
   // A tray's record gains just what its own oven reported for its own probe, under this minute.
   claim every at, before in old @floor.trays {
@@ -156,6 +167,10 @@ pub fn Shift.advance(edit self, now: Minute, reports: [Report?]) -> List<Notice>
   @receive_vans(now)
   @release_trays(now)
   for at in 0..@today.vans.size {
+    invariant every other, van in @today.vans {
+      @has_left(other) == (van.leaves.minute < now or (van.leaves.minute == now and other < at))
+    }
+
     if now == @today.vans[at].leaves.minute { @send_van(at, now) }
   }
 
@@ -284,6 +299,11 @@ fn Shift.release_trays(edit self, now: Minute) {
 
 // A van never waits for a tray.
 fn Shift.send_van(edit self, van: Size, now: Minute) {
+  proved require not @has_left(van)
+  claim every other: Size {
+    @has_left(other) == (other == van or (old self).has_left(other))
+  }
+
   claim keeps_readings(old @floor.trays, @floor.trays)
 
   for index in @trays_for(van) {
