@@ -163,6 +163,8 @@ pub fn cold_to_load(servings: [Serving]) -> Map<Text, Int> {
 pub data Totals { hot: Int, cold: Int, missing: Int }
 
 pub fn totals(servings: [Serving]) -> Totals {
+  claim result.hot + result.cold + result.missing == servings.sum(serving => serving.class.portions)
+
   Totals {
     hot: servings.sum(serving => serving.hot),
     cold: servings.sum(serving => serving.cold.sum(meal => meal.portions)),

@@ -346,3 +346,43 @@ fn Shift.load_ovens(edit self, now: Minute) {
     if booking.slot.start == now { @move(booking.tray, :oven(booking.slot.oven), now) }
   }
 }
+
+// The harm that must never happen, at any point of any day.
+pub proof fn nobody_is_sent_what_they_avoid(day: Shift, departure: Departure, delivery: Delivery) {
+  require any each in day.departures { identical(each, departure) }
+  require any each in departure.deliveries { identical(each, delivery) }
+  claim every given in delivery.servings {
+    every tray in day.floor.trays {
+      if given.class.meal.has(tray.label.dish.name) { kitchen.suits(tray.label.dish, given.class) }
+    }
+  }
+
+  claim every given in delivery.servings {
+    every stated in day.today.cold_meals {
+      serving.is_safe(stated, given.class) or serving.portions_of(given.cold, stated.name) == 0
+    }
+  } by {
+    // No two of the kitchen's cold meals have the same name.
+    prove every meal in given.cold {
+      if meal.name == stated.name { identical(meal.contains, stated.contains) }
+    }
+
+    prove serving.is_safe(stated, given.class)
+      or every meal in given.cold { meal.name != stated.name or meal.portions == 0 }
+  }
+}
+
+// These are the numbers on the school's line of the totals, and at the top of its loading list.
+pub proof fn portions_add_up(day: Shift, departure: Departure, delivery: Delivery) {
+  require any each in day.departures { identical(each, departure) }
+  require any each in departure.deliveries { identical(each, delivery) }
+  claim if total([delivery]) returns sent and delivery.school.order() returns ordered {
+    sent.hot + sent.cold + sent.missing == ordered
+  }
+
+  prove identical([delivery].flat_map(each => each.servings), delivery.servings)
+  prove delivery.servings.map(given => given.class.portions)
+    == delivery.school.classes.map(class => class.portions)
+  prove delivery.servings.sum(given => given.class.portions)
+    == delivery.school.classes.sum(class => class.portions)
+}
