@@ -1,7 +1,12 @@
 // These tests run the real main on a simulated machine.
+import json
 import server/scenarios {
-  CommandResult, read_file, run_command, set_disk_fault, start_command, wait,
+  CommandResult, read_file, run_command, set_disk_fault, start_command, wait, write_file,
 }
+import ./documents { Document }
+import ./floor { Floor }
+import ./generated
+import ./instructions
 import ./samples
 
 fn with_tool(scene: fn()) {
@@ -135,6 +140,66 @@ test "whatever fails, a paper is whole or absent, and 0 means that all were save
       } else if ran.exit_code == 0 or saved is not none {
         expect saved == read_file("calm/van-{name}.txt")
       }
+    }
+  })
+}
+
+// The audits read the text that's made for a day, and this ties the command's output to that text.
+test "on any day, the command prints and saves what the audits check" (seed: Int) with scenarios {
+  today = generated.any_kitchen()
+  mishaps = generated.any_trouble(Floor.new(today))
+  var printed = "", papers = List<Document>()
+  day = samples.run_day(today, mishaps, seed, (so_far, now, notices) => {
+    printed.add(instructions.for_minute(so_far, now, notices))
+  })
+
+  for departure in day.departures {
+    papers.push(documents.loading_list(day, departure))
+    papers.push(documents.cooking_records(day, departure.van))
+  }
+
+  with_tool(() => {
+    write_file("kitchen.json", json.encode(today))
+    write_file("trouble.json", json.encode(mishaps))
+    expect run_command("kitchen.json --out papers --trouble trouble.json --seed {seed}")
+      == CommandResult {
+        exit_code: if printed.contains("MISSING") { 1 } else { 0 },
+        stdout: printed + instructions.summary(day),
+      }
+
+    for each_paper in papers {
+      expect read_file("papers/{each_paper.file_name}") == each_paper.text
+    }
+  })
+}
+
+test "Ctrl-C around a van's departure leaves one record for each tray" with scenarios {
+  with_tool(() => {
+    process = start_command("small.json --out papers --minute 1s")
+    wait(each(59_900ms, 60_100ms, 60_200ms, 89_900ms, 90_100ms))
+    process.signal(:int)
+    expect process.wait_for_exit(1s) == 130 and process.stderr() == ""
+    for (van, name, trays) in [("1-north", "North", 5), ("2-south", "South", 4)] {
+      has_left = process.stdout().contains("The {name} van leaves")
+      expect paper("van-{van}-cooking").count("  Needs ") == trays
+      expect paper("van-{van}-cooking").contains("UNFINISHED") == not has_left
+      expect (paper("van-{van}-loading") != "no such file") == has_left
+    }
+  })
+}
+
+test "of two runs that start together, just one gets the folder" with scenarios {
+  with_tool(() => {
+    (calm, cold) = simulate(only: [], () => {
+      first = start_command("small.json --out papers")
+      second = start_command("small.json --out papers --trouble no-ovens.json")
+      (first.wait_for_exit(1m), second.wait_for_exit(1m))
+    })
+
+    expect (calm, cold) is (0, 2) | (2, 1)
+    for van in ["1-north", "2-south"] {
+      expect paper("van-{van}-loading").contains("= 0 hot") == (calm == 2)
+      expect paper("van-{van}-cooking").contains("released at") == (calm == 0)
     }
   })
 }

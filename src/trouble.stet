@@ -21,7 +21,7 @@ pub data Trouble {
   silent_probes: List<SilentProbe> = [],
 }
 
-Trouble is Json
+pub Trouble is Json
 
 fn is_in_order(from: Time, until: Time?) -> Bool {
   not (until is some(end) and end.minute <= from.minute)
