@@ -1,7 +1,7 @@
 #!/usr/bin/env python3
 """Runs the built program on the district example, and on ten such districts in one kitchen.
 
-It then checks the rules from nothing but the kitchen file and the papers that were saved.
+It then checks the rules from nothing but the kitchen file, the instructions and the papers.
 """
 import collections
 import json
@@ -30,7 +30,17 @@ def read_record(text):
     return label, moves, readings
 
 
-def check_cooking(kitchen, folder):
+def check_temperatures(printed, inside):
+    """Each temperature that staff are told suits all that the records put in that oven then."""
+    told = re.findall(r"^(\S+)  Load (.+) at (\d+)°C from", printed, re.M)
+    assert told
+    for at, oven, celsius in told:
+        dishes = inside[oven, minute(at)]
+        assert dishes, (at, oven)
+        assert all(d["oven_min_c"] <= int(celsius) <= d["oven_max_c"] for d in dishes), (at, oven)
+
+
+def check_cooking(kitchen, folder, printed):
     """Returns the ids of the trays that reached a van, by school and dish."""
     dishes = {dish["name"]: dish for dish in kitchen["dishes"]}
     ovens = {oven["name"] for oven in kitchen["ovens"]}
@@ -59,6 +69,7 @@ def check_cooking(kitchen, folder):
             assert not any(present & set(dish["free_from"]) for dish in trays), (place, at)
             assert max(d["oven_min_c"] for d in trays) <= min(d["oven_max_c"] for d in trays)
 
+    check_temperatures(printed, inside)
     for school in (school for van in kitchen["vans"] for school in van["schools"]):
         for name in dishes:
             ordered = sum(each["portions"] for each in school["classes"] if name in each["meal"])
@@ -82,6 +93,10 @@ def check_loading(kitchen, folder, sent):
                   if row.startswith("  ")]
         assert [sum(column) for column in zip(*shares)] == totals
         assert [sum(share) for share in shares] == [each["portions"] for each in school["classes"]]
+        for name in (meal["name"] for meal in kitchen["cold_meals"]):
+            to_load = re.findall(rf"^  {name} +(\d+) +0  cold", load, re.M)
+            given = re.findall(rf"(\d+) {name}", rows)
+            assert sum(map(int, to_load)) == sum(map(int, given)), (school["name"], name)
         for name in per_tray:
             eaten = sum(s[0] for s, each in zip(shares, school["classes"]) if name in each["meal"])
             assert eaten <= len(trays[name]) * per_tray[name], (school["name"], name)
@@ -100,9 +115,9 @@ def run(name, kitchen, *options):
         while len(list(folder.glob("van-*.txt"))) < 2 * len(kitchen["vans"]):
             assert time.monotonic() < deadline, "the papers weren't saved"
             time.sleep(0.05)
-        program.communicate()
+        printed = program.communicate()[0].decode()
 
-    hot, cold, missing = check_loading(kitchen, folder, check_cooking(kitchen, folder))
+    hot, cold, missing = check_loading(kitchen, folder, check_cooking(kitchen, folder, printed))
     assert program.returncode == (1 if missing else 0)
     return hot, cold, missing
 
