@@ -29,6 +29,7 @@ pub type Staff {
   pub readonly cold_orders: List<Text> = [],  // Such as "Hillside, 2A: 25 Cheese roll".
   conditions: Map<Text, Condition>,
   vans_here: Set<Text> = Set(),
+  settings: List<(Text, Int)> = [],  // The oven temperatures that were given this minute.
 }
 
 fn Staff.new(today: Kitchen) -> Staff {
@@ -133,12 +134,12 @@ fn Staff.carry(edit self, listed: Str, from: Str, to: Str, now: Minute) {
   }
 }
 
-fn Staff.check_oven(self, name: Str, celsius: Int) {
+fn Staff.check_oven(edit self, name: Str, celsius: Int) {
   inside = @trays.filter(tray => tray.place == name).map(tray => tray.dish)
   expect @conditions[name] is :working
   expect @today.ovens.any(oven => oven.name == name and inside.size <= oven.racks)
   expect inside.all(dish => dish.oven_min_c <= celsius <= dish.oven_max_c)
-  expect inside.any(dish => dish.oven_min_c == celsius)
+  @settings.push((name, celsius))
   present = inside.flat_map(dish => dish.contains)
   expect inside.all(dish => not dish.free_from.any(allergen => present.has(allergen)))
 }
@@ -162,6 +163,18 @@ fn Staff.watch_van(edit self, news: Str, now: Minute) {
   }
 }
 
+fn Staff.end_minute(edit self) {
+  expect not @trays.any(tray => @conditions.get(tray.place) == :failed)
+
+  // An oven may be loaded from the bench and the fridge at once, and both lines allow for both.
+  for (oven, celsius) in @settings {
+    expect @trays.filter(tray => tray.place == oven).map(tray => tray.dish.oven_min_c).max()
+      == celsius
+  }
+
+  @settings.clear()
+}
+
 // Works a whole day, and passes on each minute's notices once they've been obeyed.
 pub fn work_day(today: Kitchen, watch: fn(Staff, Shift, [Notice])) -> Shift {
   var staff = Staff.new(today), day = Shift.new(today)
@@ -173,7 +186,7 @@ pub fn work_day(today: Kitchen, watch: fn(Staff, Shift, [Notice])) -> Shift {
       staff.obey(words, now)
     }
 
-    expect not staff.trays.any(tray => staff.conditions.get(tray.place) == :failed)
+    staff.end_minute()
     watch(staff, day, notices)
   }
 
