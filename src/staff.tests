@@ -21,13 +21,18 @@ pub data RealTray {
   readings: List<(Text, Int)> = [],
 }
 
-type Condition = working | failed | silent
+table Condition | news: Str {
+  working       | " is working again"
+  failed        | " has FAILED"
+  silent        | " isn't answering, so load nothing into it"
+}
 
 pub type Staff {
   pub readonly today: Kitchen,
   pub readonly trays: List<RealTray>,
   pub readonly cold_orders: List<Text> = [],  // Such as "Hillside, 2A: 25 Cheese roll".
   conditions: Map<Text, Condition>,
+  announced: Map<Text, Condition> = Map(),  // The latest news of each oven.
   vans_here: Set<Text> = Set(),
   settings: List<(Text, Int)> = [],  // The oven temperatures that were given this minute.
 }
@@ -110,6 +115,10 @@ fn Staff.obey(edit self, words: Str, now: Minute) {
     @watch_van(news, now)
   } else if words.strip_prefix("No hot meal for ") is some(order) {
     @cold_orders.push(order)
+  } else if Condition.all.first_where(each => words.ends_with(each.news)) is some(condition) {
+    @announced[words.trim_suffix(condition.news)] = condition
+  } else {
+    expect action.starts_with("Running slow, at ") or action == "Check the silent probe"
   }
 }
 
@@ -165,6 +174,7 @@ fn Staff.watch_van(edit self, news: Str, now: Minute) {
 
 fn Staff.end_minute(edit self) {
   expect not @trays.any(tray => @conditions.get(tray.place) == :failed)
+  expect @conditions.all((oven, condition) => (@announced.get(oven) else :working) == condition)
 
   // An oven may be loaded from the bench and the fridge at once, and both lines allow for both.
   for (oven, celsius) in @settings {
