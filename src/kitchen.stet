@@ -88,9 +88,22 @@ pub spec fn meal_is_safe(dishes: [Dish], class: Class) -> Bool {
   }
 }
 
+spec fn are_listed(allergens: [Name], kitchen: Kitchen) -> Bool {
+  every allergen in allergens { kitchen.allergens.has(allergen) }
+}
+
+spec fn food_is_listed(kitchen: Kitchen) -> Bool {
+  (every meal in kitchen.cold_meals { are_listed(meal.contains, kitchen) })
+    and every dish in kitchen.dishes {
+      are_listed(dish.contains, kitchen) and are_listed(dish.free_from, kitchen)
+    }
+}
+
 spec fn van_is_sound(kitchen: Kitchen, van: Van) -> Bool {
   kitchen.opens.minute <= van.leaves.minute and every school in van.schools {
-    every class in school.classes { meal_is_safe(kitchen.dishes, class) }
+    every class in school.classes {
+      are_listed(class.avoids, kitchen) and meal_is_safe(kitchen.dishes, class)
+    }
   }
 }
 
@@ -105,6 +118,7 @@ pub spec fn is_sound(kitchen: Kitchen) -> Bool {
   are_distinct(kitchen.dishes.map(dish => dish.name))
     and are_distinct(kitchen.cold_meals.map(meal => meal.name))
     and are_distinct(kitchen.vans.flat_map(van => van.schools.map(school => school.name)))
+    and food_is_listed(kitchen)
     and every van in kitchen.vans { van_is_sound(kitchen, van) }
 }
 
@@ -142,7 +156,7 @@ fn Kitchen.check_names(self) {
 
 // A misspelled allergen would match nothing, and so let incompatible trays share an oven.
 fn Kitchen.check_listed(self, owner: Str, allergens: [Name]) {
-  claim succeeds == every allergen in allergens { @allergens.has(allergen) }
+  claim succeeds == are_listed(allergens, self)
 
   if allergens.first_where(allergen => not @allergens.has(allergen)) is some(unknown) {
     fail Mistake { message: "{owner}: \"{unknown}\" isn't one of the kitchen's allergens" }
@@ -154,6 +168,7 @@ spec fn is_consistent(dish: Dish) -> Bool {
 }
 
 fn Kitchen.check_allergens(self) {
+  claim if succeeds { food_is_listed(self) }
   claim if succeeds {
     every dish in @dishes { is_consistent(dish) }
   }
@@ -185,7 +200,9 @@ fn Kitchen.check_van(self, van: Van) {
 fn Kitchen.check_class(self, owner: Str, class: Class) {
   proved require are_distinct(@dishes.map(dish => dish.name))
   proved require every dish in @dishes { is_consistent(dish) }
-  claim if succeeds { meal_is_safe(@dishes, class) }
+  claim if succeeds {
+    are_listed(class.avoids, self) and meal_is_safe(@dishes, class)
+  }
 
   @check_listed(owner, class.avoids)
   check_distinct("{owner}: dish", class.meal)

@@ -236,3 +236,19 @@ pub fn serve(
 
   servings
 }
+
+// Staff pick cold meals by name, so what counts is what the kitchen file says of that name.
+pub proof fn unsafe_meals_are_not_given(given: Serving, meals: [ColdMeal]) {
+  require kitchen.are_distinct(meals.map(meal => meal.name))
+  require every meal in given.cold { is_one_of(meal, meals) }
+  claim every stated in meals {
+    is_safe(stated, given.class) or portions_of(given.cold, stated.name) == 0
+  } by {
+    prove every meal in given.cold {
+      if meal.name == stated.name { identical(meal.contains, stated.contains) }
+    }
+
+    prove is_safe(stated, given.class)
+      or every meal in given.cold { meal.name != stated.name or meal.portions == 0 }
+  }
+}

@@ -362,14 +362,11 @@ pub proof fn nobody_is_sent_what_they_avoid(day: Shift, departure: Departure, de
       serving.is_safe(stated, given.class) or serving.portions_of(given.cold, stated.name) == 0
     }
   } by {
-    // No two of the kitchen's cold meals have the same name.
-    prove every meal in given.cold {
-      if meal.name == stated.name { identical(meal.contains, stated.contains) }
-    }
-
-    prove serving.is_safe(stated, given.class)
-      or every meal in given.cold { meal.name != stated.name or meal.portions == 0 }
+    serving.unsafe_meals_are_not_given(given, day.today.cold_meals)
   }
+
+  // Each of the delivery's classes is in the kitchen file, so its meal was checked.
+  prove every given in delivery.servings { kitchen.meal_is_safe(day.today.dishes, given.class) }
 }
 
 // These are the numbers on the school's line of the totals, and at the top of its loading list.
