@@ -43,6 +43,7 @@ fn direct(edit day: Shift, pace: Duration) {
   started = Clock.monotonic()
   opens = day.today.opens.minute
   for now in opens..=day.today.closes() {
+    // No minute is skipped, so every van has left by the time that the totals are printed.
     invariant shift.has_reached(day, now)
 
     _ = tasks.sleep(started + pace * (now - opens) - Clock.monotonic())

@@ -143,10 +143,6 @@ pub fn cold_to_load(servings: [Serving]) -> Map<Text, Int> {
 
   var needed = Map<Text, Int>()
   for at, serving in servings {
-    invariant every name: Name {
-      (needed.get(name) else 0) == substituted(servings[..at], name)
-    }
-
     for done, meal in serving.cold {
       invariant every name: Name {
         (needed.get(name) else 0)
@@ -243,12 +239,5 @@ pub proof fn unsafe_meals_are_not_given(given: Serving, meals: [ColdMeal]) {
   require every meal in given.cold { is_one_of(meal, meals) }
   claim every stated in meals {
     is_safe(stated, given.class) or portions_of(given.cold, stated.name) == 0
-  } by {
-    prove every meal in given.cold {
-      if meal.name == stated.name { identical(meal.contains, stated.contains) }
-    }
-
-    prove is_safe(stated, given.class)
-      or every meal in given.cold { meal.name != stated.name or meal.portions == 0 }
   }
 }

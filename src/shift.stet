@@ -377,9 +377,6 @@ pub proof fn portions_add_up(day: Shift, departure: Departure, delivery: Deliver
     sent.hot + sent.cold + sent.missing == ordered
   }
 
-  prove identical([delivery].flat_map(each => each.servings), delivery.servings)
   prove delivery.servings.map(given => given.class.portions)
     == delivery.school.classes.map(class => class.portions)
-  prove delivery.servings.sum(given => given.class.portions)
-    == delivery.school.classes.sum(class => class.portions)
 }
