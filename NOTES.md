@@ -15,13 +15,15 @@ The spec is a short brief, so these were decided without the owner.
 ## Rules that must always hold
 1. No tray reaches a cabinet or a van until its probe has shown the kitchen's temperature for the
    kitchen's time, without a break.
-2. Trays that are marked incompatible never share an oven, and an oven's temperature suits every
-   tray in it.
+2. Trays that are marked incompatible never share an oven, and the temperature that staff are told
+   to set suits every tray in the oven.
 3. Staff are never told to put a tray in an oven or a cabinet that is full.
-4. Each school's hot, substituted and missing portions add up exactly to its order.
+4. Each school is served once, and its hot, substituted and missing portions add up exactly to its
+   order.
 5. A class eats hot all together or not at all, and only if every dish of its meal is on the van.
 6. No class gets a cold meal with something in it that the class avoids, no cold meal is given
-   twice, and nobody goes without while a cold meal that they could eat is left.
+   twice, and nobody goes without while a cold meal that they could eat is left. A loading list has
+   just the cold meals that its classes get.
 7. Every tray gets a cooking record, and an earlier run's records are never overwritten.
 8. No class gets a hot dish unless it's marked free from everything that the class avoids, and
    contains none of it.
@@ -36,6 +38,7 @@ The spec is a short brief, so these were decided without the owner.
   that there will be room, and one that finds none waits in its oven.
 - Every tray in a failed oven goes to the bench, and needs a new hold in a working oven. An oven that
   doesn't answer within 30 s keeps its trays, and gets no more until it answers.
+- Vans that arrive in the same minute are all announced before any is loaded.
 - A van never waits. Vans are planned, and given cold meals, in the order that they leave.
 - A tray isn't started unless it's expected to be part of a class's whole meal in time.
 - When hot food is short, classes without enough safe cold meals come first, and then as many

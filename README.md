@@ -61,21 +61,42 @@ another, and `slow_trays`, which take a `percent` of their usual time. See
 examples/small-trouble.json. Trays are numbered by van, school and dish, in the kitchen file's order.
 
 ## What's proved, and what's tested
-These are proved:
-- A tray can't be in a cabinet or a van unless its record has a reading at or above its dish's
-  temperature for every minute of the hold, up to its release (src/tray.stet).
-- Incompatible trays are never in the same oven, the temperature that's worked out for an oven suits
-  every tray in it, and no oven or cabinet has more trays than racks (src/floor.stet).
-- A school's hot, substituted and missing portions add up to its order. A class eats hot all together
-  or not at all, and no more hot portions are promised than are on the van (src/serving.stet).
-- No class gets a cold meal that contains what it avoids, the store loses exactly the cold meals
-  that are given out, and no portion is missing while a safe one is left (src/serving.stet).
+These are proved, for every kitchen file that's accepted and whatever the ovens report:
+- **Release.** A tray can't be in a cabinet or a van unless its record has a reading at or above its
+  dish's temperature for every minute of the hold, up to its release (src/tray.stet). Its label
+  carries that dish just as the kitchen file states it. Each minute, its record gains only what the
+  report for its own oven says of its own probe (src/shift.stet). A move or a reading changes no
+  other tray, and no tray is lost, relabeled or taken off a van (src/floor.stet).
+- **Ovens.** Incompatible trays are never in the same oven, and no oven or cabinet has more trays
+  than the kitchen file gives it racks (src/floor.stet). The words "Load … at N°C" are made with a
+  temperature that suits every tray then in that oven (src/instructions.stet).
+- **Portions.** Each van leaves once, in its minute, with one delivery for each of its schools, and
+  all have left before the totals are printed. A school's hot, substituted and missing portions add
+  up to its order. A class eats hot all together or not at all, and no more hot portions are promised
+  than are on the van (src/serving.stet, src/shift.stet).
+- **Allergens.** Every dish that a class orders is marked free from all that the class avoids, and
+  contains none of it. Every allergen that's named is one of the kitchen's (src/kitchen.stet). No
+  class gets a cold meal that the kitchen file says contains what it avoids (src/shift.stet).
+- **Cold meals.** All the vans draw on one store. What's left of each meal, and what has been given
+  out, add up to the kitchen file's stock. No portion is missing while a safe one is left
+  (src/shift.stet). The number of each meal that's worked out for a loading list is what that
+  school's classes get (src/serving.stet).
 
-The first two hold whatever the planner does, because each move is checked as it's made. The
-compiler also checks that the program never removes or replaces a file.
+The compiler also checks that the program never removes or replaces a file.
 
-The rest is only tested: reading the files and labeling the trays, getting each reading to its tray,
-the simulator, the plan, the choice of which classes eat hot, and that the instructions and papers
-say what happened. Thousands of generated days are audited against the rules, and a script audits
-the built program's papers. The plan is a quick, greedy one, so an overloaded kitchen may send out
-fewer hot meals than the best plan would.
+The rules for release and for sharing hold whatever the planner does, because each move is checked
+as it's made. If the plan ever asked for a move that breaks one, the program would stop with a panic.
+The proofs don't rule that out, and nor do they say that anything is cooked or that anyone eats hot.
+
+They stop at the day's state, and the rest is only tested:
+- Turning the files' JSON into values, accepting a sound kitchen, and making enough trays.
+- The simulator, asking each oven and handing in its answer as that oven's, the plan, and the choice
+  of which classes eat hot.
+- That the instructions, papers and exit code say what happened, and that every tray's record is
+  saved. On generated days, with probes that dip and ovens that fail or go silent, a model of the
+  staff does just what's printed and checks the rules (src/staff.tests). The papers are compared with
+  what those staff saw and did (src/papers.tests). Other generated days are run through the command
+  itself, and a script audits the built program's output for 423 and 4,230 trays.
+
+The plan is a quick, greedy one, so an overloaded kitchen may send out fewer hot meals than the best
+plan would.
