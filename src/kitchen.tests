@@ -44,6 +44,13 @@ test "a doubtful allergen is refused" {
   expect mistake(`, "avoids": ["gluten"]`, "").contains("avoids")
 }
 
+test "an allergen can't be listed under two spellings, which would let trays share an oven" {
+  var kitchen = parse(small)
+  kitchen.allergens.push("Gluten")
+  kitchen.dishes[0].contains = ["Gluten", "milk"]
+  expect parse(json.encode(kitchen)) fails Mistake { message: `allergen "Gluten" is listed twice` }
+}
+
 type Marking = contains | unmarked | free_from
 
 test "a class's meal is accepted only if each dish is free from each thing that it avoids" {
