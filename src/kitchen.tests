@@ -51,6 +51,63 @@ test "an allergen can't be listed under two spellings, which would let trays sha
   expect parse(json.encode(kitchen)) fails Mistake { message: `allergen "Gluten" is listed twice` }
 }
 
+type Disguise =
+  | capitals
+  | split_accent
+  | wide_letter
+  | double_space
+  | no_break_space
+  | trailing_space
+  | zero_width_space
+  | soft_hyphen
+
+// Returns a name that staff would read as the same one.
+fn disguised(name: Str, disguise: Disguise) -> Text {
+  match disguise {
+    :capitals => name.upper_ascii().replace("é", "É")
+    :split_accent => name.replace("é", "e\u{301}")
+    :wide_letter => name.replace("a", "\u{ff41}")
+    :double_space => name.replace(" ", "  ")
+    :no_break_space => name.replace(" ", "\u{a0}")
+    :trailing_space => "{name}\u{a0}"
+    :zero_width_space => name.replace(" ", " \u{200b}")
+    :soft_hyphen => name.replace("f", "\u{ad}f")
+  }
+}
+
+type Named = allergens | ovens | oven_and_cabinet | dishes | cold_meals | vans | schools | classes
+
+// Returns the small example's file, with two things of one kind under these names.
+fn with_names(kind: Named, first: Name, second: Name) -> Text {
+  (one, other) = match kind {
+    :allergens => ("One", "Other")
+    :ovens => ("Left oven", "Right oven")
+    :oven_and_cabinet => ("Left oven", "Warmer")
+    :dishes => ("Lasagne", "Carrots")
+    :cold_meals => ("Cheese roll", "Bean salad")
+    :vans => ("North", "South")
+    :schools => ("Hillside", "Riverbank")
+    :classes => ("Owls", "Wrens")
+  }
+
+  source = small.replace(`"allergens": [`, `"allergens": ["One", "Other", `)
+  source.replace(one, first).replace(other, second)
+}
+
+test "two things of one kind can't have names that read the same" (disguises: [Disguise?; 3]) {
+  var second = "café au lait"
+  for disguise in disguises {
+    if disguise is some(one) { second = disguised(second, one) }
+  }
+
+  expect parse(with_names(each(Named.all), "café au lait", Name(second))) fails Mistake { .. }
+}
+
+test "names that differ by a letter, an accent or a word break are different" {
+  second: Name = each("café au lain", "cafe au lait", "café aulait", "café au lait 2")
+  _ = parse(with_names(each(Named.all), "café au lait", second))
+}
+
 type Marking = contains | unmarked | free_from
 
 test "a class's meal is accepted only if each dish is free from each thing that it avoids" {
