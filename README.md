@@ -53,6 +53,9 @@ The kitchen file is JSON, and every field is required. Start from examples/small
 | `vans` | A `name`, when it `arrives` and `leaves`, and its `schools`, each with a `name` and `classes`. |
 | `classes` | A `name`, its `portions`, the dishes of its `meal`, and what it `avoids`. Each of those dishes has to be `free_from` all that it avoids. |
 
+No two allergens may have the same name, and nor may two things of any other kind, apart from classes
+in different schools. Case, extra spaces and invisible characters don't make a name different.
+
 Ovens run from 50 to 300°C, `core_c` is from 30 to 100, and a class or a tray has up to 10,000
 portions. A day of 423 trays takes a few hundredths of a second, and ten times that about a second.
 

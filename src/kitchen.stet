@@ -1,5 +1,6 @@
 // What the kitchen has and what the schools have ordered, as the kitchen file gives them.
 import json { Json }
+import unicode
 import ./clock { Minute, Time }
 
 // Names are printed in instructions and lists, so none can hold a line break or an escape code.
@@ -7,6 +8,17 @@ pub type Name = Text where is_name(it), "must be printable, with no space at eit
 
 fn is_name(text: Str) -> Bool {
   not text.is_empty() and text.trim() == text and text.chars.all(c => not c.is_unsafe_to_print())
+}
+
+// Returns the same text for names that differ only in case, in spacing, in characters that don't
+// show, or in how a letter is encoded.
+fn as_read(name: Str) -> Text {
+  var visible = ""
+  for c in name.chars {
+    if not unicode.is_default_ignorable(c) { visible.push_char(c) }
+  }
+
+  unicode.name_key(unicode.words(unicode.nfkc(visible)).join(" "))
 }
 
 pub type Portions = Int where 1 <= it <= 10_000
@@ -113,6 +125,12 @@ pub spec fn are_distinct(names: [Name]) -> Bool {
   }
 }
 
+spec fn are_told_apart(names: [Name]) -> Bool {
+  every i, a in names {
+    every j, b in names { i == j or as_read(a) != as_read(b) }
+  }
+}
+
 // What the day relies on. Trays are matched to classes by the names of their school and dish.
 pub spec fn is_sound(kitchen: Kitchen) -> Bool {
   are_distinct(kitchen.dishes.map(dish => dish.name))
@@ -127,6 +145,7 @@ pub data Mistake { message: Text }
 
 pub fn parse(source: [u8]) -> Kitchen {
   claim if succeeds { is_sound(result) }
+  claim if succeeds { are_told_apart(result.allergens) }
 
   kitchen = json.decode_strict<Kitchen>(source) catch e { fail Mistake { message: "{e}" } }
   kitchen.check_names()
@@ -135,18 +154,21 @@ pub fn parse(source: [u8]) -> Kitchen {
   kitchen
 }
 
+// Staff go by the printed names, so two that read the same count as one that's listed twice.
 pub fn check_distinct(kind: Str, names: [Name]) {
-  claim succeeds == are_distinct(names)
+  claim succeeds == are_told_apart(names)
+  claim if succeeds { are_distinct(names) }
 
   var seen = Set<Text>()
   for name in names {
-    if not seen.add(name) {
+    if not seen.add(as_read(name)) {
       fail Mistake { message: "{kind} \"{name}\" is listed twice" }
     }
   }
 }
 
 fn Kitchen.check_names(self) {
+  check_distinct("allergen", @allergens)
   check_distinct("oven or cabinet", @ovens.map(o => o.name) + @cabinets.map(c => c.name))
   check_distinct("dish", @dishes.map(dish => dish.name))
   check_distinct("cold meal", @cold_meals.map(meal => meal.name))
