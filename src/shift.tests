@@ -65,3 +65,25 @@ test "an oven that doesn't answer gets no trays" {
   notices = day.advance(540, [none, :working(Map())])
   expect notices[0] == :oven_changed(0, :silent) and day.floor.trays_in(:oven(0)).is_empty()
 }
+
+test "a slow tray is reported even if its probe missed the minute when it became late" {
+  var slow = List<(Minute, Notice)>()
+  mishaps = samples.small_trouble("""
+    \{"slow_trays": [\{"tray": "T001", "percent": 200}],
+     "silent_probes": [\{"tray": "T001", "from": "09:48", "until": "09:49"}]}
+    """)
+  _ = samples.run_day(samples.small(), mishaps, none, (_, now, notices) => {
+    for notice in notices {
+      if notice is :tray_is_slow(_, _) { slow.push((now, notice)) }
+    }
+  })
+
+  expect slow == [(589, :tray_is_slow(0, 49))]
+}
+
+test "a probe that went silent while its oven wasn't answering is reported" {
+  var day = Shift.new(samples.small())
+  _ = day.advance(540, [:working(Map()), :failed])
+  _ = day.advance(541, [none, :failed])
+  expect day.advance(542, [:working(Map()), :failed]).has(:probe_went_silent(0))
+}
