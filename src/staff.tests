@@ -16,7 +16,10 @@ pub data RealTray {
   school: Text,
   van: Text,
   place: Text = "the fridge",
-  hot_readings: Int = 0,           // In a row, in the oven that it's in now.
+  hot_readings: Int = 0,  // In a row, in the oven that it's in now.
+  minutes_in_oven: Int = 0,
+  is_known_slow: Bool = false,
+  is_known_silent: Bool = false,
   moves: List<(Text, Text)> = [],  // The time and the place.
   readings: List<(Text, Int)> = [],
 }
@@ -35,6 +38,22 @@ pub type Staff {
   announced: Map<Text, Condition> = Map(),  // The latest news of each oven.
   vans_here: Set<Text> = Set(),
   settings: List<(Text, Int)> = [],  // The oven temperatures that were given this minute.
+  warnings_due: List<Text> = [],     // The lines that this minute's readings call for.
+}
+
+// Returns the warning that this minute calls for, if staff haven't had it already.
+fn RealTray.warning(edit self, condition: Condition, reading: Celsius?) -> Text? {
+  @minutes_in_oven += 1
+  was_known_silent = replace(edit @is_known_silent, condition is :working and reading is none)
+  if @is_known_silent and not was_known_silent {
+    return "Check the silent probe: {@dish.name} {@id}"
+  }
+
+  celsius = try reading
+  is_overdue = 100 * @minutes_in_oven >= 120 * @dish.cook_minutes
+  if @is_known_slow or not is_overdue or celsius >= @dish.core_c { return none }
+  @is_known_slow = true
+  "Running slow, at {celsius}°C: {@dish.name} {@id}"
 }
 
 fn Staff.new(today: Kitchen) -> Staff {
@@ -73,7 +92,12 @@ fn Staff.sweep(edit self, oven: Str, now: Minute) -> Report? {
   for index, edit tray in @trays {
     if tray.place != oven {
       readings[index] = 100
-    } else if condition is :working and any_reading(tray.dish) is some(celsius) {
+      continue
+    }
+
+    reading = if condition is :working { any_reading(tray.dish) } else { none }
+    if tray.warning(condition, reading) is some(line) { @warnings_due.push(line) }
+    if reading is some(celsius) {
       readings[index] = celsius
       tray.readings.push((clock.show(now), celsius))
       tray.hot_readings = if celsius >= tray.dish.core_c { tray.hot_readings + 1 } else { 0 }
@@ -118,7 +142,8 @@ fn Staff.obey(edit self, words: Str, now: Minute) {
   } else if Condition.all.first_where(each => words.ends_with(each.news)) is some(condition) {
     @announced[words.trim_suffix(condition.news)] = condition
   } else {
-    expect action.starts_with("Running slow, at ") or action == "Check the silent probe"
+    expect @warnings_due.has(words)
+    @warnings_due.retain(line => line != words)
   }
 }
 
@@ -132,7 +157,13 @@ fn Staff.carry(edit self, listed: Str, from: Str, to: Str, now: Minute) {
       expect tray.dish.name == dish and tray.place == from
       if to.ends_with(" van") { expect to == tray.van and @vans_here.has(to) }
       if is_cabinet or to.ends_with(" van") { expect tray.hot_readings > tray.dish.hold_minutes }
-      if @conditions.has(to) { tray.hot_readings = 0 }
+      if @conditions.has(to) {
+        tray.hot_readings = 0
+        tray.minutes_in_oven = 0
+        tray.is_known_slow = false
+        tray.is_known_silent = false
+      }
+
       tray.place = to
       tray.moves.push((clock.show(now), to))
     }
@@ -173,6 +204,7 @@ fn Staff.watch_van(edit self, news: Str, now: Minute) {
 }
 
 fn Staff.end_minute(edit self) {
+  expect @warnings_due == []
   expect not @trays.any(tray => @conditions.get(tray.place) == :failed)
   expect @conditions.all((oven, condition) => (@announced.get(oven) else :working) == condition)
 
