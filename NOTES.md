@@ -44,6 +44,9 @@ The spec is a short brief, so these were decided without the owner.
 - When hot food is short, classes without enough safe cold meals come first, and then as many
   children as possible.
 - The cold meals that the fewest children can eat are given out first.
-- A tray is reported as slow once it's a fifth over its usual time and not yet up to temperature.
+- A tray is reported as slow at its first cool reading once it's a fifth over its usual time, which
+  counts from when it was last loaded.
+- A silent probe is reported when it first gives no reading, and again if it's still silent when its
+  oven starts answering again.
 - If the instructions can't be printed, the day stops. If a paper can't be saved, it goes on.
 - Simulated food starts at 4°C, heats steadily up to 100°C, and loses 1°C a minute outside an oven.

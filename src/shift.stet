@@ -215,7 +215,8 @@ fn Shift.hear_from(edit self, oven: Size, report: Report?, now: Minute) {
     none => :silent
   }
 
-  if status != @ovens[oven] { @notices.push(:oven_changed(oven, status)) }
+  is_changed = status != @ovens[oven]
+  if is_changed { @notices.push(:oven_changed(oven, status)) }
   @ovens[oven] = status
 
   inside = @floor.trays_in(:oven(oven))
@@ -230,28 +231,42 @@ fn Shift.hear_from(edit self, oven: Size, report: Report?, now: Minute) {
     }
 
     match report {
-      some(:working(readings)) => @follow_probe(index, readings.get(index), now)
+      some(:working(readings)) => @follow_probe(index, readings.get(index), is_changed, now)
       some(:failed) => @move(index, :bench, now)
       none => {}
     }
   }
 }
 
-fn Shift.follow_probe(edit self, index: TrayIndex, reading: Celsius?, now: Minute) {
+// `is_oven_back` means that the tray's oven gave no readings at all in the minute before.
+fn Shift.follow_probe(
+  edit self,
+  index: TrayIndex,
+  reading: Celsius?,
+  is_oven_back: Bool,
+  now: Minute,
+) {
   loaded_at = @floor.trays[index].moved_at() else panic("a tray in an oven was moved there")
   celsius = reading else {
-    is_news = loaded_at == now - 1 or @floor.trays[index].readings.has(now - 1)
+    is_news = is_oven_back or loaded_at == now - 1 or @floor.trays[index].readings.has(now - 1)
     if is_news { @notices.push(:probe_went_silent(index)) }
     return
   }
 
   @floor.record(index, now, celsius)
-
-  // Trays vary, so one only counts as slow once it's a fifth over its usual time.
-  dish = @floor.trays[index].label.dish
-  if now == loaded_at + (dish.cook_minutes * 6).ceil_div(5) and celsius < dish.core_c {
+  if first_slow_minute(@floor.trays[index], loaded_at, now) == now {
     @notices.push(:tray_is_slow(index, celsius))
   }
+}
+
+// Trays vary, so one is only slow if it reads too cool once it's a fifth over its usual time.
+fn first_slow_minute(tray: Tray, loaded_at: Minute, now: Minute) -> Int? {
+  dish = tray.label.dish
+  for minute in loaded_at + (dish.cook_minutes * 6).ceil_div(5)..=now {
+    if tray.readings.get(minute) is some(celsius) and celsius < dish.core_c { return minute }
+  }
+
+  none
 }
 
 fn Shift.trays_for(self, van: Size) -> List<TrayIndex> {
