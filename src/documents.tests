@@ -64,6 +64,16 @@ test "every tray has a record, whatever became of it" {
     == "T006 Lasagne for Riverbank: NOT RELEASED, as the run was stopped"
 }
 
+test "a tray that was done, but had nowhere to go, isn't recorded as late" {
+  today = kitchen.Kitchen { ..samples.small(), cabinets: [] }
+  mishaps = samples.small_trouble("""
+    \{"slow_trays": [\{"tray": "T001", "percent": 50}],
+     "silent_probes": [\{"tray": "T001", "from": "09:44"}]}
+    """)
+  expect headings(samples.run_day(today, mishaps, none, (_, _, _) => {}), 0)[0]
+    == "T001 Lasagne for Hillside: NOT RELEASED, as it was done at 09:26 but lost its hold while waiting"
+}
+
 test "a day with no ovens still has its papers" {
   today = kitchen.Kitchen { ..samples.small(), ovens: [] }
   day = samples.run_day(today, samples.small_trouble(`{}`), none, (_, _, _) => {})
