@@ -133,6 +133,8 @@ fn check_record(record: Str, tray: RealTray) {
   kept_warm = tray.moves.first_where(move => move.1.starts_with("Cabinet") or move.1 == tray.van)
   outcome = if kept_warm is some((at, _)) {
     "released at {at}"
+  } else if tray.first_done is some(at) {
+    "NOT RELEASED, as it was done at {at} but lost its hold while waiting"
   } else if tray.moves.size > 1 {
     "NOT RELEASED, as it wasn't done in time"
   } else {

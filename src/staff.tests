@@ -17,6 +17,7 @@ pub data RealTray {
   van: Text,
   place: Text = "the fridge",
   hot_readings: Int = 0,  // In a row, in the oven that it's in now.
+  first_done: Text? = none,
   minutes_in_oven: Int = 0,
   is_known_slow: Bool = false,
   is_known_silent: Bool = false,
@@ -101,6 +102,9 @@ fn Staff.sweep(edit self, oven: Str, now: Minute) -> Report? {
       readings[index] = celsius
       tray.readings.push((clock.show(now), celsius))
       tray.hot_readings = if celsius >= tray.dish.core_c { tray.hot_readings + 1 } else { 0 }
+      if tray.hot_readings > tray.dish.hold_minutes and tray.first_done is none {
+        tray.first_done = clock.show(now)
+      }
     } else {
       tray.hot_readings = 0
     }
