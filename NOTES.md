@@ -35,7 +35,8 @@ The spec is a short brief, so these were decided without the owner.
   missing reading starts the hold again.
 - An oven is set to the lowest temperature that suits all its trays, and may be topped up as it runs.
 - A tray that's done goes to its van if that has arrived, or else to a cabinet. Trays are timed so
-  that there will be room, and one that finds none waits in its oven.
+  that there will be room, and one that finds none waits in its oven. It has to keep its hold while it
+  waits, and if it's left behind for losing it, its record says so.
 - Every tray in a failed oven goes to the bench, and needs a new hold in a working oven. An oven that
   doesn't answer within 30 s keeps its trays, and gets no more until it answers.
 - Vans that arrive in the same minute are all announced before any is loaded.

@@ -78,7 +78,9 @@ pub fn loading_list(day: Shift, departure: Departure) -> Document {
 fn outcome(tray: Tray) -> Text {
   if tray.released_at is some(at) { return "released at {clock.show(at)}" }
   if tray.place is not :left_behind { return "NOT RELEASED, as the run was stopped" }
-  if tray.moves.any(move => move.to is :oven(_)) {
+  if tray.first_done() is some(at) {
+    "NOT RELEASED, as it was done at {clock.show(at)} but lost its hold while waiting"
+  } else if tray.moves.any(move => move.to is :oven(_)) {
     "NOT RELEASED, as it wasn't done in time"
   } else {
     "NOT COOKED"

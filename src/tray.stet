@@ -86,6 +86,12 @@ pub fn Tray.hot_readings(self, now: Minute) -> Int {
 
 pub fn Tray.is_done(self, now: Minute) -> Bool { @hot_readings(now) > @label.dish.hold_minutes }
 
+// A tray that has to wait in its oven may be done, and then lose its hold.
+pub fn Tray.first_done(self) -> Minute? {
+  minutes = @readings.keys().map(minute => Minute(minute))
+  minutes.filter(minute => @is_done(minute)).min()
+}
+
 table is_route(from: Place, to: Place) -> Bool {
   :fridge or :bench | :oven(_) or :left_behind => true
   :oven(_)          | :bench or :cabinet(_) or :van or :left_behind => true
