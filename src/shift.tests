@@ -1,3 +1,4 @@
+import ./kitchen { Class, ColdMeal }
 import ./samples
 
 fn run(trouble: Str, today: Kitchen = samples.small()) -> Shift {
@@ -86,4 +87,41 @@ test "a probe that went silent while its oven wasn't answering is reported" {
   _ = day.advance(540, [:working(Map()), :failed])
   _ = day.advance(541, [none, :failed])
   expect day.advance(542, [:working(Map()), :failed]).has(:probe_went_silent(0))
+}
+
+// Returns the small example with just the North van, which takes each of these lists of classes to
+// a school. A tray of carrots has 20 portions, and suits everyone.
+fn carrot_day(schools: [List<Class>]) -> Kitchen {
+  var today = samples.small()
+  today.dishes[2].portions_per_tray = 20
+  today.dishes[2].free_from = ["gluten", "milk"]
+  today.vans.truncate(1)
+  today.vans[0].schools =
+    List.filled_by(schools.size, at => School { name: "School {at}", classes: schools[at] })
+  today
+}
+
+fn carrots_for(name: Name, portions: kitchen.Portions, avoids: List<Name> = []) -> Class {
+  Class { name, portions, meal: ["Carrots"], avoids }
+}
+
+test "a class that can eat anything leaves a cold meal for the class that needs it" {
+  anything = carrots_for("1A", 20)
+  diets = [carrots_for("No milk", 5, ["milk"]), carrots_for("No gluten", 6, ["gluten"])].list()
+  var today = carrot_day(each([[anything] + diets].list(), [[anything], diets]))
+  today.ovens = []
+  today.cold_meals = [
+    ColdMeal { name: "Ham roll", portions: 20, contains: ["gluten"] },
+    ColdMeal { name: "Cheese salad", portions: 30, contains: ["milk"] },
+  ]
+  expect run(`{}`, today).outcome() == [(0, 31, 0)]
+}
+
+test "two classes that can't both have the safe cold meals get the one hot tray" {
+  // There are 40 cheese rolls, and 10 bean salads for those who avoid gluten.
+  today = carrot_day([
+    [carrots_for("1A", 20), carrots_for("1B", 8, ["gluten"]), carrots_for("1C", 8, ["gluten"])],
+  ])
+  expect run(`{"silent_probes": [{"tray": "T001", "from": "09:00"}]}`, today).outcome()
+    == [(16, 20, 0)]
 }
