@@ -1,0 +1,125 @@
+// On days that are short of both hot and cold food, tries every way to feed each van's classes.
+import ./clock { Time }
+import ./floor { Floor }
+import ./generated { allergens, any_trouble, pick }
+import ./kitchen { Class, ColdMeal, Kitchen, Name, Oven, School, Van }
+import ./samples
+import ./shift { Departure }
+import ./tray { Tray }
+import ./trouble { Trouble }
+
+const meals: List<List<Name>> = [["Rice bake"], ["Carrots"], ["Rice bake", "Carrots"]]
+
+fn few_allergens() -> List<Name> { allergens.filter(_ => pick(0, 3) == 3) }
+
+fn lean_van(name: Text, leaves: Int) -> Van {
+  schools = List.filled_by(pick(1, 3), school => School {
+    name: "{name} school {school}",
+    classes: List.filled_by(pick(1, 3), class => Class {
+      name: "Class {class}",
+      portions: pick(1, 12),
+      meal: meals[pick(0, 2)],
+      avoids: few_allergens(),
+    }),
+  })
+
+  Van { name, arrives: Time { minute: 0 }, leaves: Time { minute: leaves }, schools }
+}
+
+// Unlike in other generated kitchens, classes with different diets eat the same dishes.
+fn lean_kitchen() -> Kitchen {
+  var dishes = copy samples.small().dishes[1..]
+  for edit dish in dishes {
+    dish.portions_per_tray = pick(4, 12)
+    dish.cook_minutes = 4
+    dish.free_from = allergens
+  }
+
+  Kitchen {
+    opens: Time { minute: 0 },
+    allergens,
+    ovens: [Oven { name: "Oven", racks: pick(1, 20) }],
+    cabinets: [],
+    dishes,
+    cold_meals: List.filled_by(pick(1, 3), at => ColdMeal {
+      name: "Cold {at}",
+      portions: pick(0, 20),
+      contains: allergens.filter(_ => pick(0, 1) == 1),
+    }),
+    vans: [lean_van("First", 4), lean_van("Second", 8)],
+  }
+}
+
+fn subsets<T: Copy>(items: [T]) -> List<(List<T>, List<T>)> {
+  var splits: List<(List<T>, List<T>)> = [([], [])]
+  for item in items {
+    splits = splits.map(((inside, outside)) => (inside + [item], outside))
+      + splits.map(((inside, outside)) => (inside, outside + [item]))
+  }
+
+  splits
+}
+
+// By Hall's theorem, this is the most by which any set of meals falls short of the children who can
+// eat no other.
+fn fewest_unfed(classes: [Class], stock: [ColdMeal]) -> Int {
+  shortfalls = subsets(stock).map(((chosen, others)) => {
+    dependent = classes.filter(class => {
+      others.all(meal => meal.contains.any(allergen => class.avoids.has(allergen)))
+    })
+
+    dependent.sum(class => class.portions) - chosen.sum(meal => meal.portions)
+  })
+
+  max(shortfalls.max() else panic("there's always a subset"), 0)
+}
+
+fn is_on_van(hot: [(Name, Class)], trays: [Tray]) -> Bool {
+  var spare = Map<(Text, Text), Int>()
+  for tray in trays {
+    dish = tray.label.dish
+    if tray.place is :van {
+      spare.get_or_insert((tray.label.school, dish.name), 0) += dish.portions_per_tray
+    }
+  }
+
+  for (school, class) in hot {
+    for dish in class.meal { spare.get_or_insert((school, dish), 0) -= class.portions }
+  }
+
+  spare.all((_, portions) => portions >= 0)
+}
+
+// Returns the fewest that could go without, and then the fewest that could go without a hot meal.
+fn best_outcome(departure: Departure, trays: [Tray], stock: [ColdMeal]) -> (Int, Int)? {
+  orders = departure.deliveries.flat_map(delivery => {
+    delivery.school.classes.map(class => (delivery.school.name, class))
+  })
+
+  outcomes = subsets(orders).filter_map(((hot, others)) => {
+    if not is_on_van(hot, trays) { return none }
+    cold = others.map(order => order.1)
+    (fewest_unfed(cold, stock), cold.sum(class => class.portions))
+  })
+
+  outcomes.min()
+}
+
+test "no other use of a van's trays and the store would feed more, or as many with more hot" (
+  _run: Int,
+) {
+  today = lean_kitchen()
+  mishaps = any_trouble(Floor.new(today))
+  day = samples.run_day(today, Trouble { slow_trays: mishaps.slow_trays }, none, (_, _, _) => {})
+  var stock = copy today.cold_meals
+  for departure in day.departures {
+    sent = shift.total(departure.deliveries)
+    expect best_outcome(departure, day.floor.trays, stock)
+      == (sent.missing, sent.missing + sent.cold)
+    for edit meal in stock {
+      given =
+        departure.deliveries.flat_map(delivery => delivery.servings.flat_map(each => each.cold))
+      meal.portions -= given.sum(each => if each.name == meal.name { each.portions } else { 0 })
+    }
+  }
+}
