@@ -42,9 +42,9 @@ The spec is a short brief, so these were decided without the owner.
 - Vans that arrive in the same minute are all announced before any is loaded.
 - A van never waits. Vans are planned, and given cold meals, in the order that they leave.
 - A tray isn't started unless it's expected to be part of a class's whole meal in time.
-- When hot food is short, classes without enough safe cold meals come first, and then as many
-  children as possible.
-- The cold meals that the fewest children can eat are given out first.
+- When a van leaves short of trays, its hot and cold meals are shared out together, so that the
+  fewest of its children go without, and then the most eat hot.
+- Where that leaves a choice, the cold meals that the fewest children can eat are given out first.
 - A tray is reported as slow at its first cool reading once it's a fifth over its usual time, which
   counts from when it was last loaded.
 - A silent probe is reported when it first gives no reading, and again if it's still silent when its

@@ -7,7 +7,8 @@ fn lasagne_for(portions: kitchen.Portions) -> Class {
 // The small example's store has 50 cold meals, and 10 of them have no gluten.
 fn choose(classes: List<Class>, dishes: [Str]) -> List<Bool> {
   trays = dishes.map(dish => samples.tray_on_van(dish))
-  choose_hot(School { name: "Hillside", classes }, trays, ColdStore.new(samples.small()))
+  proposed = propose([School { name: "Hillside", classes }], trays, ColdStore.new(samples.small()))
+  proposed[0].map(proposal => proposal is :hot)
 }
 
 test "two small classes that fill the trays beat one large one" {
@@ -19,6 +20,13 @@ test "a class that couldn't eat cold comes before a larger one that could" {
   larger = Class { name: "Larger", portions: 35, meal: ["Carrots"], avoids: [] }
   diet = Class { name: "Diet", portions: 11, meal: ["Carrots"], avoids: ["gluten"] }
   expect choose([larger, diet], ["Carrots"]) == [false, true]
+}
+
+test "with too many classes to try every choice, the trays are still used up" {
+  classes = List.filled_by(30, at => lasagne_for(at + 12))
+  is_hot = choose(classes, List.filled(10, "Lasagne"[..]))
+  expect List.filled_by(30, at => if is_hot[at] { Int(classes[at].portions) } else { 0 }).sum()
+    == 240
 }
 
 test "a school with no classes needs no choice" { expect choose([], []) == [] }

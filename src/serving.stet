@@ -37,9 +37,15 @@ pub fn ColdStore.new(today: Kitchen) -> ColdStore {
   ColdStore { meals }
 }
 
+// Returns whether the class can eat each meal.
+pub fn ColdStore.diet(self, class: Class) -> List<Bool> { @meals.map(meal => can_eat(class, meal)) }
+
 pub fn ColdStore.could_feed(self, class: Class) -> Bool {
   @meals.sum(meal => if can_eat(class, meal) { meal.portions } else { 0 }) >= class.portions
 }
+
+// What one class should get. A share has the portions of each meal in the store.
+pub type Proposal = hot | cold(share: List<Stock>)
 
 // What one class gets. `cold` has an entry for each meal in the store, with the portions that the
 // class gets of it.
@@ -64,7 +70,8 @@ fn ColdStore.hot_serving(self, class: Class) -> Serving {
   }
 }
 
-fn ColdStore.cold_serving(edit self, class: Class) -> Serving {
+// The class takes its share first, and then anything else that's safe.
+fn ColdStore.cold_serving(edit self, class: Class, share: [Stock]) -> Serving {
   claim identical(result.class, class) and result.hot == 0
   claim every name: Name {
     portions_of(@meals, name) + portions_of(result.cold, name) == portions_of(old @meals, name)
@@ -82,11 +89,23 @@ fn ColdStore.cold_serving(edit self, class: Class) -> Serving {
   }
 
   var cold = List<ColdMeal>(), missing: Stock = class.portions
-  for edit meal in @meals {
-    portions = if can_eat(class, meal) { min(missing, meal.portions) } else { 0 }
+  for at, edit meal in @meals {
+    wanted = min(missing, share.get(at) else 0)
+    portions = if can_eat(class, meal) { min(wanted, meal.portions) } else { 0 }
     meal.portions -= portions
     missing -= portions
     cold.push(ColdMeal { ..meal, portions })
+  }
+
+  for at, edit meal in @meals {
+    invariant every name: Name {
+      portions_of(@meals, name) + portions_of(cold, name) == portions_of(old @meals, name)
+    }
+
+    portions = if can_eat(class, meal) { min(missing, meal.portions) } else { 0 }
+    meal.portions -= portions
+    missing -= portions
+    cold[at].portions += portions
   }
 
   Serving { class, hot: 0, cold, missing }
@@ -173,7 +192,7 @@ pub fn totals(servings: [Serving]) -> Totals {
 pub fn serve(
   school: School,
   trays: [Tray],
-  proposed: [Bool],
+  proposed: [Proposal],
   edit store: ColdStore,
 ) -> List<Serving> {
   require proposed.size == school.classes.size
@@ -223,11 +242,13 @@ pub fn serve(
         == portions_of(old store.meals, name)
     }
 
-    is_hot = proposed[at]
-      and class.meal.all(
-        dish => spare_portions(trays, school.name, dish, servings) >= class.portions
-      )
-    servings.push(if is_hot { store.hot_serving(class) } else { store.cold_serving(class) })
+    is_on_van =
+      class.meal.all(dish => spare_portions(trays, school.name, dish, servings) >= class.portions)
+    servings.push(match proposed[at] {
+      :hot if is_on_van => store.hot_serving(class)
+      :hot => store.cold_serving(class, [])
+      :cold(share) => store.cold_serving(class, share)
+    })
   }
 
   servings

@@ -3,7 +3,7 @@ import ./samples
 // Hillside's classes are 22 and 25 for lasagne and carrots, and 6 who avoid gluten.
 fn serve_hillside(dishes: [Str], edit store: ColdStore) -> List<Text> {
   trays = dishes.map(dish => samples.tray_on_van(dish))
-  servings = serve(samples.small().vans[0].schools[0], trays, [true, true, true], edit store)
+  servings = serve(samples.small().vans[0].schools[0], trays, [:hot, :hot, :hot], edit store)
   servings.map(serving => {
     cold = serving.cold.filter(meal => meal.portions > 0).map(meal => "{meal.portions} {meal.name}")
     "{serving.hot} hot, [{cold.join(", ")}], {serving.missing} missing"
@@ -33,6 +33,14 @@ test "portions are missing once the safe cold meals have run out" {
     "0 hot, [18 Cheese roll, 7 Bean salad], 0 missing",
     "0 hot, [3 Bean salad], 3 missing",
   ]
+}
+
+test "a share that's unsafe, too large or too small is put right" {
+  var store = ColdStore.new(samples.small())
+  proposed: List<Proposal> = [:cold([0, 3]), :cold([99, 99]), :cold([6, 0])]
+  servings = serve(samples.small().vans[0].schools[0], [], proposed, edit store)
+  expect servings.map(serving => serving.cold.map(meal => meal.portions))
+    == [[19, 3], [21, 4], [0, 3]]
 }
 
 test "the meal that everyone can eat is given out last" {

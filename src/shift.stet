@@ -325,6 +325,7 @@ fn Shift.send_van(edit self, van: Size, now: Minute) {
     if @floor.trays[index].place is not :van { @move(index, :left_behind, now) }
   }
 
+  proposed = rationing.propose(@today.vans[van].schools, @floor.trays, @store)
   var departure = Departure { van, deliveries: [] }
   for done, school in @today.vans[van].schools {
     invariant departure.van == van and departure.deliveries.size == done
@@ -344,8 +345,7 @@ fn Shift.send_van(edit self, van: Size, now: Minute) {
     invariant none_go_without(departure.deliveries, @store)
     invariant every earlier in @departures { none_go_without(earlier.deliveries, @store) }
 
-    proposed = rationing.choose_hot(school, @floor.trays, @store)
-    servings = serving.serve(school, @floor.trays, proposed, edit @store)
+    servings = serving.serve(school, @floor.trays, proposed[done], edit @store)
     departure.deliveries.push(Delivery { school, servings })
   }
 
