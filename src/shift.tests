@@ -125,3 +125,13 @@ test "two classes that can't both have the safe cold meals get the one hot tray"
   expect run(`{"silent_probes": [{"tray": "T001", "from": "09:00"}]}`, today).outcome()
     == [(16, 20, 0)]
 }
+
+test "two classes that can't both have the safe cold meals get the one rack" {
+  var today = carrot_day([
+    [carrots_for("1A", 20), carrots_for("1B", 8, ["gluten"]), carrots_for("1C", 8, ["gluten"])],
+  ])
+  today.vans[0].schools[0].classes[0].meal = ["Lasagne"]
+  today.ovens = [kitchen.Oven { name: "Oven", racks: 1 }]
+  today.opens = clock.Time { minute: 555 }
+  expect run(`{}`, today).outcome() == [(16, 20, 0)]
+}
