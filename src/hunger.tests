@@ -123,3 +123,24 @@ test "no other use of a van's trays and the store would feed more, or as many wi
     }
   }
 }
+
+// The plan is greedy, so it only has to be the best where every class needs just one rack, and the
+// cold meals come in whole classes.
+test "when racks are short, they go to the classes that the store can't feed" (_run: Int) {
+  var today = lean_kitchen()
+  size = today.dishes[1].portions_per_tray
+  today.vans.truncate(1)
+  for edit meal in today.cold_meals { meal.portions = size * pick(0, 2) }
+  for edit school in today.vans[0].schools {
+    for edit class in school.classes {
+      class = Class { ..class, portions: size, meal: ["Carrots"] }
+    }
+  }
+
+  classes = today.vans[0].schools.flat_map(school => school.classes)
+  unfed = fewest_unfed(classes, today.cold_meals)
+  today.ovens[0].racks = max(unfed / size - pick(0, 1), 1)
+  day = samples.run_day(today, Trouble {}, none, (_, _, _) => {})
+  expect shift.total(day.departures[0].deliveries).missing
+    == max(unfed - today.ovens[0].racks * size, 0)
+}
