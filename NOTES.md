@@ -42,6 +42,8 @@ The spec is a short brief, so these were decided without the owner.
 - Vans that arrive in the same minute are all announced before any is loaded.
 - A van never waits. Vans are planned, and given cold meals, in the order that they leave.
 - A tray isn't started unless it's expected to be part of a class's whole meal in time.
+- When the ovens can't cook for all of a van's classes, those that the cold store couldn't feed are
+  booked first, and otherwise they go in the kitchen file's order.
 - When a van leaves short of trays, its hot and cold meals are shared out together, so that the
   fewest of its children go without, and then the most eat hot.
 - Where that leaves a choice, the cold meals that the fewest children can eat are given out first.

@@ -1,6 +1,7 @@
 // Decides what to load. Each minute it plans the rest of the day afresh from where the trays are
 // and what their probes show, so a slow tray or a failed oven needs no special handling.
 import ./clock { Minute }
+import ./diets { Diets }
 import ./floor { Floor, TrayIndex }
 import ./kitchen { Class, Dish, Kitchen, Van }
 import ./serving { ColdStore }
@@ -129,8 +130,22 @@ fn Draft.book_van(edit self, van: Van, store: ColdStore) {
   if @book_meals(orders) { return }
 
   // Some classes will have to eat cold, so those that can't are booked first.
-  orders.sort_by(order => store.could_feed(order.class))
-  for at in 0..orders.size { _ = @book_meals(orders[at..at + 1]) }
+  for at in by_need(orders.map(order => order.class), store) { _ = @book_meals(orders[at..at + 1]) }
+}
+
+// Returns the classes' positions, with last those that the store could feed all at once, and first
+// those that it couldn't feed even alone.
+fn by_need(classes: [Class], store: ColdStore) -> List<Int> {
+  diets = Diets.new(classes, store)
+  nobody = diets.demand([])
+  var covered = copy nobody, ranks = List<(Bool, Bool, Int)>()
+  for at, class in reverse classes {
+    is_covered = diets.could_also_feed(covered, class)
+    if is_covered { covered[diets.position(class)] += class.portions }
+    ranks.push((is_covered, diets.could_also_feed(nobody, class), at))
+  }
+
+  ranks.sorted().map(rank => rank.2)
 }
 
 // Returns when and where each waiting tray should go in. The vans are planned in the order that
