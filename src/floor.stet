@@ -1,7 +1,7 @@
 // Where every tray is. All moves go through here, so no plan can break the rules for sharing.
 import ./clock { Minute }
 import ./kitchen { Cabinet, Dish, Kitchen, Oven, OvenCelsius }
-import ./tray { Celsius, Label, Place, Tray }
+import ./tray { Celsius, Label, Place, Tray, dates_release }
 
 // A tray's position in `Floor.trays`.
 pub type TrayIndex = Size
@@ -129,6 +129,7 @@ fn Floor.accepts(self, dish: Dish, place: Place) -> Bool {
 pub fn Floor.move(edit self, index: TrayIndex, to: Place, now: Minute) -> Bool {
   claim if result { @trays[index].place == to } else { identical(self, old self) }
   claim identical(@trays[index].readings, (old @trays)[index].readings)
+  claim dates_release((old @trays)[index], @trays[index], now)
   claim every at, before in old @trays { at == index or identical(@trays[at], before) }
 
   @accepts(@trays[index].label.dish, to) and @trays[index].move(to, now)

@@ -7,7 +7,7 @@ import ./ovens { Report }
 import ./planner
 import ./rationing
 import ./serving { ColdStore, Serving, Totals }
-import ./tray { Celsius, Place, Tray }
+import ./tray { Celsius, Place, Tray, dates_release }
 
 pub type OvenStatus = working | failed | silent
 
@@ -133,10 +133,11 @@ pub spec fn gained(before: Tray, after: Tray, now: Minute, reading: Celsius?) ->
   }
 }
 
-// No reading has been added, changed or lost.
-spec fn keeps_readings(before: [Tray], after: [Tray]) -> Bool {
-  after.size == before.size
-    and every at, tray in before { identical(after[at].readings, tray.readings) }
+// No reading has been added, changed or lost, and any release is dated now.
+spec fn keeps_records(before: [Tray], after: [Tray], now: Minute) -> Bool {
+  after.size == before.size and every at, earlier in before {
+    identical(after[at].readings, earlier.readings) and dates_release(earlier, after[at], now)
+  }
 }
 
 // Call this for each minute from opening until the last van leaves, with each oven's report, or
@@ -150,6 +151,9 @@ pub fn Shift.advance(edit self, now: Minute, reports: [Report?]) -> List<Notice>
   claim every at, before in old @floor.trays {
     gained(before, @floor.trays[at], now, reported(reports, at, before))
   }
+
+  // So the hold that releases a tray is the one that ends now, and not one that has since broken.
+  claim every at, before in old @floor.trays { dates_release(before, @floor.trays[at], now) }
 
   for oven, report in reports {
     invariant every at, before in old @floor.trays {
@@ -181,6 +185,8 @@ pub fn Shift.advance(edit self, now: Minute, reports: [Report?]) -> List<Notice>
 // Every instruction to move a tray comes from here, so staff only hear of moves that Floor allowed.
 // Trays that go the same way in the same minute share a notice.
 fn Shift.try_move(edit self, index: TrayIndex, to: Place, now: Minute) -> Bool {
+  claim keeps_records(old @floor.trays, @floor.trays, now)
+
   from = @floor.trays[index].place
   if not @floor.move(index, to, now) { return false }
 
@@ -196,6 +202,8 @@ fn Shift.try_move(edit self, index: TrayIndex, to: Place, now: Minute) -> Bool {
 }
 
 fn Shift.move(edit self, index: TrayIndex, to: Place, now: Minute) {
+  claim keeps_records(old @floor.trays, @floor.trays, now)
+
   if not @try_move(index, to, now) { panic("a tray was sent where it can't go") }
 }
 
@@ -275,7 +283,7 @@ fn Shift.trays_for(self, van: Size) -> List<TrayIndex> {
 
 // Trays for several vans may share a notice, so every van is announced before any is loaded.
 fn Shift.receive_vans(edit self, now: Minute) {
-  claim keeps_readings(old @floor.trays, @floor.trays)
+  claim keeps_records(old @floor.trays, @floor.trays, now)
 
   is_arriving = @today.vans.map(van => now == max(van.arrives.minute, @today.opens.minute))
   for van in 0..is_arriving.size {
@@ -288,9 +296,11 @@ fn Shift.receive_vans(edit self, now: Minute) {
 }
 
 fn Shift.empty_cabinets_into(edit self, van: Size, now: Minute) {
-  claim keeps_readings(old @floor.trays, @floor.trays)
+  claim keeps_records(old @floor.trays, @floor.trays, now)
 
   for index in @trays_for(van) {
+    invariant keeps_records(old @floor.trays, @floor.trays, now)
+
     if @floor.trays[index].place is :cabinet(_) { @move(index, :van, now) }
   }
 }
@@ -298,15 +308,19 @@ fn Shift.empty_cabinets_into(edit self, van: Size, now: Minute) {
 // A tray that's done goes to its van if that's here, or else to a cabinet. If they're all full, it
 // waits in its oven.
 fn Shift.release_trays(edit self, now: Minute) {
-  claim keeps_readings(old @floor.trays, @floor.trays)
+  claim keeps_records(old @floor.trays, @floor.trays, now)
 
   for index in @floor.trays_where(tray => tray.place is :oven(_) and tray.is_done(now)) {
+    invariant keeps_records(old @floor.trays, @floor.trays, now)
+
     if @today.vans[@floor.trays[index].label.van].arrives.minute <= now {
       @move(index, :van, now)
       continue
     }
 
     for cabinet in 0..@floor.cabinets.size {
+      invariant keeps_records(old @floor.trays, @floor.trays, now)
+
       if @try_move(index, :cabinet(cabinet), now) { break }
     }
   }
@@ -319,7 +333,7 @@ fn Shift.send_van(edit self, van: Size, now: Minute) {
     @has_left(other) == (other == van or (old self).has_left(other))
   }
 
-  claim keeps_readings(old @floor.trays, @floor.trays)
+  claim keeps_records(old @floor.trays, @floor.trays, now)
 
   for index in @trays_for(van) {
     if @floor.trays[index].place is not :van { @move(index, :left_behind, now) }
@@ -354,10 +368,12 @@ fn Shift.send_van(edit self, van: Size, now: Minute) {
 }
 
 fn Shift.load_ovens(edit self, now: Minute) {
-  claim keeps_readings(old @floor.trays, @floor.trays)
+  claim keeps_records(old @floor.trays, @floor.trays, now)
 
   is_usable = @ovens.map(status => status is :working)
   for booking in planner.plan(@today, @floor, @store, is_usable, now) {
+    invariant keeps_records(old @floor.trays, @floor.trays, now)
+
     if booking.slot.start == now { @move(booking.tray, :oven(booking.slot.oven), now) }
   }
 }

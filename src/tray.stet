@@ -48,6 +48,11 @@ pub type Tray {
   claim (@place is :cabinet(_) | :van) == (@released_at is not none)
   claim if @released_at is some(at) { was_held_hot(@label.dish, @readings, at) }
 
+// If the tray has just been released, that's dated now.
+pub spec fn dates_release(before: Tray, after: Tray, now: Minute) -> Bool {
+  after.released_at == before.released_at or after.released_at == now
+}
+
 pub fn Tray.new(take label: Label) -> Tray { Tray { label } }
 
 pub fn Tray.moved_at(self) -> Minute? { @moves.last()?.at }
@@ -104,6 +109,7 @@ table is_route(from: Place, to: Place) -> Bool {
 pub fn Tray.move(edit self, to: Place, now: Minute) -> Bool {
   claim identical(@label, old @label) and identical(@readings, old @readings)
   claim if result { @place == to } else { identical(self, old self) }
+  claim dates_release(old self, self, now)
   claim if (old @place) is :oven(_) and to is :cabinet(_) | :van {
     result == was_held_hot(@label.dish, @readings, now) and (if result { @released_at == now })
   }
