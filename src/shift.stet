@@ -202,6 +202,8 @@ fn Shift.try_move(edit self, index: TrayIndex, to: Place, now: Minute) -> Bool {
 }
 
 fn Shift.move(edit self, index: TrayIndex, to: Place, now: Minute) {
+  claim @floor.trays[index].place == to
+  claim every at, before in old @floor.trays { at == index or identical(@floor.trays[at], before) }
   claim keeps_records(old @floor.trays, @floor.trays, now)
 
   if not @try_move(index, to, now) { panic("a tray was sent where it can't go") }
@@ -254,6 +256,13 @@ fn Shift.follow_probe(
   is_oven_back: Bool,
   now: Minute,
 ) {
+  claim if (old @floor.trays)[index].place is :oven(_) {
+    gained((old @floor.trays)[index], @floor.trays[index], now, reading)
+  }
+
+  claim @floor.trays[index].place == (old @floor.trays)[index].place
+  claim every at, before in old @floor.trays { at == index or identical(@floor.trays[at], before) }
+
   loaded_at = @floor.trays[index].moved_at() else panic("a tray in an oven was moved there")
   celsius = reading else {
     is_news = is_oven_back or loaded_at == now - 1 or @floor.trays[index].readings.has(now - 1)
