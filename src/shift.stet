@@ -308,8 +308,6 @@ fn Shift.empty_cabinets_into(edit self, van: Size, now: Minute) {
   claim keeps_records(old @floor.trays, @floor.trays, now)
 
   for index in @trays_for(van) {
-    invariant keeps_records(old @floor.trays, @floor.trays, now)
-
     if @floor.trays[index].place is :cabinet(_) { @move(index, :van, now) }
   }
 }
@@ -320,16 +318,12 @@ fn Shift.release_trays(edit self, now: Minute) {
   claim keeps_records(old @floor.trays, @floor.trays, now)
 
   for index in @floor.trays_where(tray => tray.place is :oven(_) and tray.is_done(now)) {
-    invariant keeps_records(old @floor.trays, @floor.trays, now)
-
     if @today.vans[@floor.trays[index].label.van].arrives.minute <= now {
       @move(index, :van, now)
       continue
     }
 
     for cabinet in 0..@floor.cabinets.size {
-      invariant keeps_records(old @floor.trays, @floor.trays, now)
-
       if @try_move(index, :cabinet(cabinet), now) { break }
     }
   }
@@ -381,8 +375,6 @@ fn Shift.load_ovens(edit self, now: Minute) {
 
   is_usable = @ovens.map(status => status is :working)
   for booking in planner.plan(@today, @floor, @store, is_usable, now) {
-    invariant keeps_records(old @floor.trays, @floor.trays, now)
-
     if booking.slot.start == now { @move(booking.tray, :oven(booking.slot.oven), now) }
   }
 }
