@@ -5,12 +5,28 @@ The spec is a short brief, so these were decided without the owner.
 
 - **How long may food wait?** The spec gives no limit for a cooked tray in a cabinet or a van, or
   for a part-cooked tray from a failed oven, so there is none. The cooking record shows each wait.
+  Trays are cooked as early as there's room, so one for a van at 23:00 can be in a cabinet from
+  09:45.
 - **Does an oven need cleaning or preheating between loads?** It's taken not to. An incompatible
   tray may go in as soon as the last tray that it clashes with has come out.
 - **May incompatible trays share a cabinet or a van?** The spec only speaks of ovens, so they may.
   Released trays are taken to be covered.
 - **What if the cold meals don't cover a whole class?** The class gets all that are safe for it,
   and the rest of its portions are missing. Leaving them in the store would feed fewer children.
+- **Should cold meals or ovens be held back for a later van?** They aren't. An earlier van can take
+  the last meals that a later van's diet table could eat. The alternative is a reserve for each
+  diet.
+- **Should a tray that can't make its van be taken out early?** It stays until its van leaves, and
+  can keep a later van's incompatible tray out of the oven for too long.
+- **Should trays start early in case they're slow?** With no cabinet room, they're timed to be done
+  as their van arrives. If it leaves at once, a tray that's a minute slow misses it, though the
+  ovens stood idle. The alternative is a margin, with done trays waiting longer in their ovens.
+- **Does a done tray stay done?** Not while it waits in its oven for a cabinet: a silent probe or a
+  failed oven then means a new hold. The alternative is to release it on its first hold.
+- **Do staff need the loading list before the van leaves?** It's saved, and the cold meals are
+  announced, in the minute that it leaves. Closing it earlier would turn away the last trays.
+- **Should records be saved as the day goes?** They're saved once, as each van leaves. A kill or a
+  power cut loses the rest, and a paper that can't be saved is only reported when the day ends.
 
 ## Rules that must always hold
 1. No tray reaches a cabinet or a van until its probe has shown the kitchen's temperature for the
@@ -35,8 +51,8 @@ The spec is a short brief, so these were decided without the owner.
   missing reading starts the hold again.
 - An oven is set to the lowest temperature that suits all its trays, and may be topped up as it runs.
 - A tray that's done goes to its van if that has arrived, or else to a cabinet. Trays are timed so
-  that there will be room, and one that finds none waits in its oven. It has to keep its hold while it
-  waits, and if it's left behind for losing it, its record says so.
+  that there will be room, and one that finds none waits in its oven. It has to keep its hold while
+  it waits, and if it's left behind for losing it, its record says so.
 - Every tray in a failed oven goes to the bench, and needs a new hold in a working oven. An oven that
   doesn't answer within 30 s keeps its trays, and gets no more until it answers.
 - Vans that arrive in the same minute are all announced before any is loaded.

@@ -53,11 +53,12 @@ The kitchen file is JSON, and every field is required. Start from examples/small
 | `vans` | A `name`, when it `arrives` and `leaves`, and its `schools`, each with a `name` and `classes`. |
 | `classes` | A `name`, its `portions`, the dishes of its `meal`, and what it `avoids`. Each of those dishes has to be `free_from` all that it avoids. |
 
-No two allergens may have the same name, and nor may two things of any other kind, apart from classes
-in different schools. Case, extra spaces and invisible characters don't make a name different.
+No two allergens may have the same name, and nor may two things of any other kind, apart from
+classes in different schools. Case, extra spaces and invisible characters don't make a name
+different.
 
 Ovens run from 50 to 300°C, `core_c` is from 30 to 100, and a class or a tray has up to 10,000
-portions. A day of 423 trays takes a few hundredths of a second, and ten times that about a second.
+portions. A day of 423 trays takes about a tenth of a second, and ten times that a few seconds.
 
 The trouble file may list `failed_ovens` and `silent_probes`, each `from` a time and perhaps `until`
 another, and `slow_trays`, which take a `percent` of their usual time. See
@@ -92,14 +93,19 @@ as it's made. If the plan ever asked for a move that breaks one, the program wou
 The proofs don't rule that out, and nor do they say that anything is cooked or that anyone eats hot.
 
 They stop at the day's state, and the rest is only tested:
-- Turning the files' JSON into values, accepting a sound kitchen, and making enough trays.
-- The simulator, asking each oven and handing in its answer as that oven's, the plan, and the choice
-  of which classes eat hot.
+- Turning the files' JSON into values, accepting a sound kitchen, telling which names read the same,
+  and making enough trays. Allergens are matched by name alone, so "wheat" doesn't count as
+  "gluten".
+- The simulator, asking each oven and handing in its answer as that oven's, and the plan.
+- That a van's hot and cold meals are shared out so that the fewest of its children go without.
+  That's compared with every other way to share them (src/hunger.tests). It can miss the best way if
+  more than 10 of a van's classes are in schools that are short of trays.
 - That the instructions, papers and exit code say what happened, and that every tray's record is
   saved. On generated days, with probes that dip and ovens that fail or go silent, a model of the
   staff does just what's printed and checks the rules (src/staff.tests). The papers are compared with
   what those staff saw and did (src/papers.tests). Other generated days are run through the command
   itself, and a script audits the built program's output for 423 and 4,230 trays.
 
-The plan is a quick, greedy one, so an overloaded kitchen may send out fewer hot meals than the best
-plan would.
+The plan is a quick, greedy one, so a busy kitchen may feed fewer children, hot or at all, than the
+best plan would. It's made afresh each minute, and on rare days it drops a class that it had room
+for.
