@@ -32,14 +32,17 @@ test "with too many classes to try every choice, the trays are still used up" {
 test "with too many ways to leave food, the search still keeps the ones that matter" {
   meals: List<List<Name>> = [["Lasagne"], ["Carrots"]]
   diet = Class { name: "Diet", portions: 99, meal: ["Lasagne", "Carrots"], avoids: ["gluten"] }
-  classes = [diet] + List.filled_by(30, at => Class { ..lasagne_for(at + 12), meal: meals[at % 2] })
+  others = List.filled_by(30, at => Class { ..lasagne_for(at + 12), meal: meals[at % 2] })
+  diet_at = each(0, 30)
+  classes = others[..diet_at] + [diet] + others[diet_at..]
   expect choose(classes, ["Lasagne"[..], "Carrots"].repeat(30)).all(is_hot => is_hot)
 
   // There are cold meals for all the others, and only 10 for the diet class.
   var today = samples.small()
   today.cold_meals[0].portions = 1000
   trays = ["Lasagne"[..], "Carrots"].repeat(8).map(dish => samples.tray_on_van(dish))
-  expect propose([School { name: "Hillside", classes }], trays, ColdStore.new(today))[0][0] is :hot
+  expect propose([School { name: "Hillside", classes }], trays, ColdStore.new(today))[0][diet_at]
+    is :hot
 }
 
 test "a school with no classes needs no choice" { expect choose([], []) == [] }
