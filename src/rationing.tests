@@ -1,3 +1,4 @@
+import ./generated { pick }
 import ./samples
 
 fn lasagne_for(portions: kitchen.Portions) -> Class {
@@ -43,6 +44,30 @@ test "with too many ways to leave food, the search still keeps the ones that mat
   trays = ["Lasagne"[..], "Carrots"].repeat(8).map(dish => samples.tray_on_van(dish))
   expect propose([School { name: "Hillside", classes }], trays, ColdStore.new(today))[0][diet_at]
     is :hot
+}
+
+test "in a school of any size, those who can eat no cold meal eat hot if the van has their food" (
+  _run: Int,
+) {
+  var today = samples.small()
+  today.cold_meals = [kitchen.ColdMeal { name: "Roll", portions: 10_000, contains: ["gluten"] }]
+  meals: List<List<Name>> = [["Lasagne"], ["Carrots"], ["Lasagne", "Carrots"]]
+  classes = List.filled_by(pick(1, 40), _ => Class {
+    name: "Class",
+    portions: pick(1, 60),
+    meal: meals[pick(0, 2)],
+    avoids: if pick(0, 9) == 9 { ["gluten"] } else { [] },
+  })
+
+  var trays = List<Tray>()
+  for dish in [today.dishes[0], today.dishes[2]] {
+    needed = classes.filter(class => class.meal.has(dish.name) and not class.avoids.is_empty())
+    count = needed.sum(class => class.portions).ceil_div(dish.portions_per_tray) + pick(0, 12)
+    trays.grow_by(count, samples.tray_on_van(dish.name))
+  }
+
+  proposed = propose([School { name: "Hillside", classes }], trays, ColdStore.new(today))
+  for at, class in classes { expect class.avoids.is_empty() or proposed[0][at] is :hot }
 }
 
 test "a school with no classes needs no choice" { expect choose([], []) == [] }
