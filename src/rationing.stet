@@ -50,15 +50,14 @@ fn Partial.rank(self) -> (Int, Int) { (@cold_without_fallback, @choice.cold.sum(
 
 fn Partial.with_cold(self, class: Class, diet: Size, has_fallback: Bool) -> Partial {
   var next = copy self
-  next.choice.is_hot.push(false)
   next.choice.cold[diet] += class.portions
   if not has_fallback { next.cold_without_fallback += class.portions }
   next
 }
 
-fn Partial.with_hot(self, class: Class, dishes: [Name]) -> Partial? {
+fn Partial.with_hot(self, class: Class, class_at: Int, dishes: [Name]) -> Partial? {
   var next = copy self
-  next.choice.is_hot.push(true)
+  next.choice.is_hot[class_at] = true
   for at, dish in dishes {
     if class.meal.has(dish) { next.left[at] -= class.portions }
     if next.left[at] < 0 { return none }
@@ -85,14 +84,17 @@ fn most_promising(take partials: List<Partial>) -> List<Partial> {
 fn school_choices(school: School, trays: [Tray], diets: Diets, earlier: Demand) -> List<Choice> {
   dishes = school.dishes()
   on_van = dishes.map(dish => serving.spare_portions(trays, school.name, dish, []))
-  var partials: List<Partial> = [
-    Partial { choice: Choice { cold: diets.demand([]) }, left: on_van },
-  ]
-  for class in school.classes {
-    (diet, has_fallback) = (diets.position(class), diets.could_also_feed(earlier, class))
+  start = Choice { is_hot: List.filled(school.classes.size, false), cold: diets.demand([]) }
+  var partials: List<Partial> = [Partial { choice: start, left: on_van }]
+
+  // Classes that can't eat cold go first, before the choices that leave room for them are dropped.
+  has_fallback = school.classes.map(class => diets.could_also_feed(earlier, class))
+  for at in has_fallback.sorted_indexes((a, b) => a < b) {
+    class = school.classes[at]
+    diet = diets.position(class)
     partials = most_promising(
-      partials.filter_map(partial => partial.with_hot(class, dishes))
-        + partials.map(partial => partial.with_cold(class, diet, has_fallback))
+      partials.filter_map(partial => partial.with_hot(class, at, dishes))
+        + partials.map(partial => partial.with_cold(class, diet, has_fallback[at]))
     )
   }
 
