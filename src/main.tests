@@ -126,6 +126,18 @@ test "a full disk loses a van's papers with 3, but the cooking goes on" with sce
   })
 }
 
+test "a loading list that can't be saved is reported as its van leaves" with scenarios {
+  with_tool(() => {
+    process = start_command("small.json --out papers --minute 1s")
+    wait(30s)
+    write_file("papers/van-1-north-loading.txt", "in the way")
+    wait(31s)
+    complaint = "lunch: output was lost: \"papers/van-1-north-loading.txt\": it already exists\n"
+    expect process.stderr() == complaint
+    expect process.wait_for_exit(1m) == 3 and process.stderr() == complaint
+  })
+}
+
 test "whatever fails, a paper is whole or absent, and 0 means that all were saved" with scenarios {
   with_tool(() => {
     expect run_command("small.json --out calm").exit_code == 0
