@@ -138,6 +138,33 @@ test "a loading list that can't be saved is reported as its van leaves" with sce
   })
 }
 
+test "whichever papers are lost, each is reported once, when it's due, and the day goes on" (
+  is_blocked: [Bool; 4],
+) with scenarios {
+  with_tool(() => {
+    calm = run_command("small.json --out calm")
+    process = start_command("small.json --out papers --minute 1s")
+    var complaints = ""
+    wait(31s)
+
+    // Each van leaves 29 s after its papers are blocked.
+    for van, name in ["1-north", "2-south"] {
+      for at, kind in ["cooking", "loading"] {
+        if not is_blocked[2 * van + at] { continue }
+        path = "papers/van-{name}-{kind}.txt"
+        write_file(path, "in the way")
+        complaints.add("lunch: output was lost: \"{path}\": it already exists\n")
+      }
+
+      wait(30s)
+      expect process.stderr() == complaints
+    }
+
+    expect process.wait_for_exit(1s) == if is_blocked.has(true) { 3 } else { 0 }
+    expect process.stderr() == complaints and process.stdout() == calm.stdout
+  })
+}
+
 test "whatever fails, a paper is whole or absent, and 0 means that all were saved" with scenarios {
   with_tool(() => {
     expect run_command("small.json --out calm").exit_code == 0
