@@ -26,7 +26,7 @@ The spec is a short brief, so these were decided without the owner.
 - **Do staff need the loading list before the van leaves?** It's saved, and the cold meals are
   announced, in the minute that it leaves. Closing it earlier would turn away the last trays.
 - **Should records be saved as the day goes?** They're saved once, as each van leaves. A kill or a
-  power cut loses the rest, and a paper that can't be saved is only reported when the day ends.
+  power cut loses the rest.
 
 ## Rules that must always hold
 1. No tray reaches a cabinet or a van until its probe has shown the kitchen's temperature for the

@@ -35,7 +35,9 @@ Ctrl-C, vans that haven't left get cooking records too, marked as unfinished. Af
 power cut, they don't.
 
 All the ovens are watched at once, while one task prints and another saves. So a hung oven doesn't
-hide the others' readings, and a slow reader doesn't hold up the cooking or the papers.
+hide the others' readings, and a slow reader of the instructions doesn't hold up the cooking or the
+papers. A paper that can't be saved is reported at once on standard error, and the day goes on. It
+only waits if standard error is a pipe that has filled up.
 
 It exits with 0 if everyone is fed, hot or cold, 1 if portions are missing, 2 for a wrong option or
 file, and 3 if output was lost.

@@ -71,14 +71,18 @@ fn hand_in_unfinished(day: Shift) {
   }
 }
 
-// A paper that can't be saved doesn't stop the cooking, or the papers after it.
-fn file_papers(folder: Folder) -> List<io.Error> {
-  var errors = List<io.Error>()
+// Returns whether all were saved. A paper that can't be saved doesn't stop the cooking, or the
+// papers after it.
+fn file_papers(folder: Folder, report_loss: fn(io.Error)) -> Bool {
+  var are_all_saved = true
   while queue.pop(papers) is :ok(document) {
-    folder.save(document) catch e { errors.push(e) }
+    folder.save(document) catch e {
+      report_loss(e)
+      are_all_saved = false
+    }
   }
 
-  errors
+  are_all_saved
 }
 
 // Returns the error that stopped it, if any.
@@ -93,15 +97,20 @@ fn announce() -> io.Error? {
   none
 }
 
-// Runs the day, with each kitchen minute lasting `pace`. Returns an error for any output that was
-// lost.
-pub fn run(edit day: Shift, pace: Duration, folder: Folder) -> List<io.Error> {
+// Runs the day, with each kitchen minute lasting `pace`. Returns false if any output was lost, and
+// passes each loss to `report_loss` as it happens.
+pub fn run(
+  edit day: Shift,
+  pace: Duration,
+  folder: Folder,
+  report_loss: concurrent fn(io.Error),
+) -> Bool {
   proved require day.departures.is_empty()
 
   // Each queue has room for the whole day, so directing never waits for one.
   with Announcements = queue.Queue<Text>.new(clock.minutes_per_day + 1),
       Papers = queue.Queue<Document>.new(2 * day.today.vans.size) {
-    (_, unsaved, unprinted) = tasks.all(
+    (_, are_all_saved, unprinted) = tasks.all(
       () => {
         direct(edit day, pace)
         hand_in_unfinished(day)
@@ -109,9 +118,10 @@ pub fn run(edit day: Shift, pace: Duration, folder: Folder) -> List<io.Error> {
         queue.close(papers)
       },
       // After Ctrl-C, these two finish what they've been handed.
-      () => tasks.uncanceled(forever, () => file_papers(folder)),
+      () => tasks.uncanceled(forever, () => file_papers(folder, report_loss)),
       () => tasks.uncanceled(forever, () => announce()),
     )
-    if unprinted is some(e) { unsaved + [e] } else { unsaved }
+    if unprinted is some(e) { report_loss(e) }
+    are_all_saved and unprinted is none
   }
 }

@@ -48,15 +48,16 @@ fn run(options: Options) -> u8 {
   }
 
   folder = Folder.reserve(options.out.path())
-  errors = with Simulation = Simulator.new(day.floor, mishaps, options.seed) {
+  is_output_whole = with Simulation = Simulator.new(day.floor, mishaps, options.seed) {
     // An oven takes ten kitchen seconds to read its probes.
     with Ovens = SimulatedOvens { delay: options.minute / 6 } {
-      dispatch.run(edit day, options.minute, folder)
+      dispatch.run(edit day, options.minute, folder, e => {
+        _ = report(output_lost, "output was lost: {e}")
+      })
     }
   }
 
-  for e in errors { _ = report(output_lost, "output was lost: {e}") }
-  if not errors.is_empty() { return output_lost }
+  if not is_output_whole { return output_lost }
 
   missing = day.departures.sum(departure => shift.total(departure.deliveries).missing)
   if missing > 0 { portions_missing } else { all_fed }
