@@ -1,0 +1,104 @@
+// Small mornings on which the ovens are tight, with all that's printed. They use the small
+// example's dishes.
+import ./clock { Time }
+import ./documents
+import ./floor { Floor }
+import ./instructions
+import ./kitchen { Cabinet, Class, ColdMeal, Kitchen, Name, Oven, Portions, Racks, School, Van }
+import ./samples
+import ./trouble { SlowTray, Trouble }
+
+fn time(text: Str) -> Time { Time.read(text) else panic("\"{text}\" isn't a time") }
+
+fn class(name: Name, portions: Portions, meal: List<Name>, avoids: List<Name> = []) -> Class {
+  Class { name, portions, meal, avoids }
+}
+
+fn north(arrives: Str, leaves: Str, classes: List<Class>) -> Van {
+  schools: List<School> = [School { name: "Hillside", classes }]
+  Van { name: "North", arrives: time(arrives), leaves: time(leaves), schools }
+}
+
+fn south(arrives: Str, leaves: Str, classes: List<Class>) -> Van {
+  schools: List<School> = [School { name: "Riverbank", classes }]
+  Van { name: "South", arrives: time(arrives), leaves: time(leaves), schools }
+}
+
+// Returns a kitchen with one oven, and a cabinet of two racks.
+fn morning(racks: Racks, cheese_rolls: kitchen.Stock, vans: List<Van>) -> Kitchen {
+  Kitchen {
+    ..samples.small(),
+    ovens: [Oven { name: "Oven", racks }],
+    cabinets: [Cabinet { name: "Warmer", racks: 2 }],
+    cold_meals: [
+      ColdMeal { name: "Cheese roll", portions: cheese_rolls, contains: ["gluten", "milk"] },
+    ],
+    vans,
+  }
+}
+
+fn first_tray_takes(percent: trouble.Percent) -> Trouble {
+  Trouble { slow_trays: [SlowTray { tray: "T001", percent }] }
+}
+
+fn printed(today: Kitchen, mishaps: Trouble = Trouble {}) -> Text {
+  var text = ""
+  day = samples.run_day(today, mishaps, none, (so_far, now, notices) => {
+    text.add(instructions.for_minute(so_far, now, notices))
+  })
+
+  text + instructions.summary(day)
+}
+
+fn lasagne_then_rice_bake() -> Kitchen {
+  morning(2, 40, [
+    north("09:45", "10:00", [class("1A", 24, ["Lasagne"])]),
+    south("10:15", "10:25", [class("Diet table", 12, ["Rice bake"], ["gluten"])]),
+  ])
+}
+
+test "a slow tray that can't make its van gives up its oven" {
+  expect printed(lasagne_then_rice_bake(), first_tray_takes(300)) == """
+    09:00  Load Oven at 170°C from the fridge: Lasagne T001
+    09:45  The North van is here
+    09:48  Running slow, at 33°C: Lasagne T001
+    09:48  Too late for the North van, so set aside from Oven: Lasagne T001
+    09:48  Load Oven at 170°C from the fridge: Rice bake T002
+    10:00  No hot meal for Hillside, 1A: 24 Cheese roll
+    10:00  The North van leaves
+    10:15  The South van is here
+    10:18  Release from Oven to the South van: Rice bake T002
+    10:25  The South van leaves
+
+    Hillside: 24 ordered = 0 hot + 24 substituted + 0 missing
+    Riverbank: 12 ordered = 12 hot + 0 substituted + 0 missing
+    In all: 36 ordered = 12 hot + 24 substituted + 0 missing
+
+    """
+}
+
+test "a slow tray that can still make its van keeps its oven" {
+  expect printed(lasagne_then_rice_bake(), first_tray_takes(135)) == """
+    09:00  Load Oven at 170°C from the fridge: Lasagne T001
+    09:45  The North van is here
+    09:48  Running slow, at 69°C: Lasagne T001
+    09:54  Release from Oven to the North van: Lasagne T001
+    09:54  Load Oven at 170°C from the fridge: Rice bake T002
+    10:00  The North van leaves
+    10:15  The South van is here
+    10:24  Release from Oven to the South van: Rice bake T002
+    10:25  The South van leaves
+
+    Hillside: 24 ordered = 24 hot + 0 substituted + 0 missing
+    Riverbank: 12 ordered = 12 hot + 0 substituted + 0 missing
+    In all: 36 ordered = 36 hot + 0 substituted + 0 missing
+
+    """
+}
+
+test "the record of a tray that was set aside shows the move" {
+  day = samples.run_day(lasagne_then_rice_bake(), first_tray_takes(300), none, (_, _, _) => {})
+  record = documents.cooking_records(day, 0).text
+  expect record.contains("T001 Lasagne for Hillside: NOT RELEASED, as it wasn't done in time\n")
+  expect record.ends_with("  32  33\n  09:48  left behind\n")
+}
