@@ -43,7 +43,7 @@ pub type Floor {
   claim every at, cabinet in @cabinets {
     @trays.count(tray => tray.place == :cabinet(at)) <= cabinet.racks
   }
-  // No tray is added, lost or relabeled, and none comes off a van.
+  // No tray is added, lost or relabeled, none comes off a van, and none that's set aside comes back.
   claim every method {
     identical(@ovens, old @ovens)
       and identical(@cabinets, old @cabinets)
@@ -51,6 +51,7 @@ pub type Floor {
       and every at, before in old @trays {
         identical(@trays[at].label, before.label)
           and (if before.place is :van { @trays[at].place is :van })
+          and (if before.place is :left_behind { @trays[at].place is :left_behind })
       }
   }
 

@@ -15,12 +15,15 @@ pub data RealTray {
   dish: Dish,
   school: Text,
   van: Text,
+  leaves: Minute,
   place: Text = "the fridge",
   hot_readings: Int = 0,  // In a row, in the oven that it's in now.
   first_done: Text? = none,
   minutes_in_oven: Int = 0,
   is_known_slow: Bool = false,
   is_known_silent: Bool = false,
+  was_ever_slow: Bool = false,
+  is_sluggish: Bool,               // Most of its readings are cool.
   moves: List<(Text, Text)> = [],  // The time and the place.
   readings: List<(Text, Int)> = [],
 }
@@ -40,6 +43,7 @@ pub type Staff {
   vans_here: Set<Text> = Set(),
   settings: List<(Text, Int)> = [],  // The oven temperatures that were given this minute.
   warnings_due: List<Text> = [],     // The lines that this minute's readings call for.
+  hopeless: List<Text> = [],         // The trays that this minute's readings say to set aside.
 }
 
 // Returns the warning that this minute calls for, if staff haven't had it already.
@@ -54,7 +58,17 @@ fn RealTray.warning(edit self, condition: Condition, reading: Celsius?) -> Text?
   is_overdue = 100 * @minutes_in_oven >= 120 * @dish.cook_minutes
   if @is_known_slow or not is_overdue or celsius >= @dish.core_c { return none }
   @is_known_slow = true
+  @was_ever_slow = true
   "Running slow, at {celsius}°C: {@dish.name} {@id}"
+}
+
+// The usual rate takes food from 4°C to its temperature in the time that isn't spent holding, and
+// food may be anything up to a degree warmer than its probe shows.
+fn RealTray.could_be_done(self, celsius: Celsius, minutes: Int) -> Bool {
+  if celsius >= @dish.core_c { return @hot_readings + minutes > @dish.hold_minutes }
+  to_heat = minutes - @dish.hold_minutes
+  usual = @dish.cook_minutes - @dish.hold_minutes
+  (celsius + 1) * usual + to_heat * (@dish.core_c - 4) > @dish.core_c * usual
 }
 
 fn Staff.new(today: Kitchen) -> Staff {
@@ -66,7 +80,15 @@ fn Staff.new(today: Kitchen) -> Staff {
           school.classes.filter(class => class.meal.has(dish.name)).sum(class => class.portions)
         while unfed > 0 {
           id = "T{(trays.size + 1).zero_pad(3)}"
-          trays.push(RealTray { id, dish, school: school.name, van: "the {van.name} van" })
+          trays.push(RealTray {
+            id,
+            dish,
+            school: school.name,
+            van: "the {van.name} van",
+            leaves: van.leaves.minute,
+            is_sluggish: pick(0, 5) == 5,
+          })
+
           unfed -= dish.portions_per_tray
         }
       }
@@ -76,7 +98,9 @@ fn Staff.new(today: Kitchen) -> Staff {
   Staff { today, trays, conditions: Map.of(today.ovens, oven => (oven.name, Condition.working)) }
 }
 
-fn any_reading(dish: Dish) -> Celsius? {
+fn any_reading(tray: RealTray) -> Celsius? {
+  dish = tray.dish
+  if tray.is_sluggish and pick(0, 3) > 0 { return dish.core_c - pick(1, 50) }
   match pick(0, 11) {
     0..=7 => dish.core_c + pick(0, 1) * pick(0, 20)
     8 => dish.core_c - 1
@@ -96,7 +120,7 @@ fn Staff.sweep(edit self, oven: Str, now: Minute) -> Report? {
       continue
     }
 
-    reading = if condition is :working { any_reading(tray.dish) } else { none }
+    reading = if condition is :working { any_reading(tray) } else { none }
     if tray.warning(condition, reading) is some(line) { @warnings_due.push(line) }
     if reading is some(celsius) {
       readings[index] = celsius
@@ -104,6 +128,10 @@ fn Staff.sweep(edit self, oven: Str, now: Minute) -> Report? {
       tray.hot_readings = if celsius >= tray.dish.core_c { tray.hot_readings + 1 } else { 0 }
       if tray.hot_readings > tray.dish.hold_minutes and tray.first_done is none {
         tray.first_done = clock.show(now)
+      }
+
+      if tray.was_ever_slow and not tray.could_be_done(celsius, tray.leaves - now) {
+        @hopeless.push(tray.id)
       }
     } else {
       tray.hot_readings = 0
@@ -136,6 +164,8 @@ fn Staff.obey(edit self, words: Str, now: Minute) {
     (from, to) = split_at(route, " to ")
     @carry(trays, from, to, now)
   } else if action.starts_with("Too late for ") {
+    // This comes after the minute's warnings, and before its loads.
+    expect @warnings_due == [] and @settings == []
     @carry(trays, split_at(action, " aside from ").1, "left behind", now)
   } else if action.starts_with("Not cooked for ") {
     @carry(trays, "the fridge", "left behind", now)
@@ -158,7 +188,8 @@ fn Staff.carry(edit self, listed: Str, from: Str, to: Str, now: Minute) {
     dish = split_at(group, " T").0
     for id in group[dish.size..].words() {
       edit tray = @trays.first_where(each => each.id == id) else panic("there's no tray {id}")
-      expect tray.dish.name == dish and tray.place == from
+      expect tray.dish.name == dish and tray.place == from and from != "left behind"
+      if to == "left behind" { expect now == tray.leaves or @hopeless.has(id) }
       if to.ends_with(" van") { expect to == tray.van and @vans_here.has(to) }
       if is_cabinet or to.ends_with(" van") { expect tray.hot_readings > tray.dish.hold_minutes }
       if @conditions.has(to) {
@@ -209,6 +240,7 @@ fn Staff.watch_van(edit self, news: Str, now: Minute) {
 
 fn Staff.end_minute(edit self) {
   expect @warnings_due == []
+  expect @trays.all(tray => tray.place == "left behind" or not @hopeless.has(tray.id))
   expect not @trays.any(tray => @conditions.get(tray.place) == :failed)
   expect @conditions.all((oven, condition) => (@announced.get(oven) else :working) == condition)
 
@@ -219,6 +251,7 @@ fn Staff.end_minute(edit self) {
   }
 
   @settings.clear()
+  @hopeless.clear()
 }
 
 // Works a whole day, and passes on each minute's notices once they've been obeyed.
