@@ -16,8 +16,8 @@ The spec is a short brief, so these were decided without the owner.
 - **Should cold meals or ovens be held back for a later van?** They aren't. An earlier van can take
   the last meals that a later van's diet table could eat. The alternative is a reserve for each
   diet.
-- **Should a tray that can't make its van be taken out early?** It stays until its van leaves, and
-  can keep a later van's incompatible tray out of the oven for too long.
+- **What's the record of a slow tray that was done, lost its hold while it waited, and was then set
+  aside?** It says just that, since "wasn't done in time" would be untrue of it.
 - **Should trays start early in case they're slow?** With no cabinet room, they're timed to be done
   as their van arrives. If it leaves at once, a tray that's a minute slow misses it, though the
   ovens stood idle. The alternative is a margin, with done trays waiting longer in their ovens.
@@ -43,6 +43,7 @@ The spec is a short brief, so these were decided without the owner.
 7. Every tray gets a cooking record, and an earlier run's records are never overwritten.
 8. No class gets a hot dish unless it's marked free from everything that the class avoids, and
    contains none of it.
+9. A tray that's set aside never reaches an oven, a cabinet or a van.
 
 ## Other rules
 - Each school gets its own full trays of each dish, as few as cover its classes. Every released tray
@@ -65,6 +66,10 @@ The spec is a short brief, so these were decided without the owner.
 - Where that leaves a choice, the cold meals that the fewest children can eat are given out first.
 - A tray is reported as slow at its first cool reading once it's a fifth over its usual time, which
   counts from when it was last loaded.
+- Once a tray has been reported slow, even in an oven that it has since left, it's set aside at its
+  first reading from which it couldn't be done in time at its dish's usual rate. The food is taken to
+  be up to a degree warmer than its probe shows. That comes just before the minute's loads, which may
+  use its rack. Any other tray stays until its van leaves.
 - A silent probe is reported when it first gives no reading, and again if it's still silent when its
   oven starts answering again.
 - If the instructions can't be printed, the day stops. If a paper can't be saved, it goes on.

@@ -2,8 +2,9 @@
 
 `lunch` runs a central school kitchen's morning. It groups trays whose oven temperatures and
 allergens agree, tells staff what to load, and follows simulated probes until each tray is done.
-When a tray is slow, an oven fails or the warming cabinets fill up, it plans again. If a class's
-whole meal isn't ready when its van leaves, the class gets a cold meal.
+When a tray is slow, an oven fails or the warming cabinets fill up, it plans again. A slow tray that
+can't make its van is set aside, to free its rack. If a class's whole meal isn't ready when its van
+leaves, the class gets a cold meal.
 
 ## Running it
 Build it with `stet release -o out/lunch`, and then:
@@ -26,6 +27,7 @@ second example's lines:
     09:35  Right oven has FAILED
     09:35  Move from Right oven to the bench: Carrots T008 T009
     09:48  Running slow, at 48°C: Lasagne T001
+    09:48  Too late for the North van, so set aside from Left oven: Lasagne T001
     10:00  No hot meal for Hillside, 2A: 25 Cheese roll
     Hillside: 53 ordered = 28 hot + 25 substituted + 0 missing
 
@@ -72,7 +74,8 @@ These are proved, for every kitchen file that's accepted and whatever the ovens 
   dish's temperature for every minute of the hold, up to its release (src/tray.stet). Its label
   carries that dish just as the kitchen file states it. Each minute, its record gains only what the
   report for its own oven says of its own probe (src/shift.stet). A move or a reading changes no
-  other tray, and no tray is lost, relabeled or taken off a van (src/floor.stet).
+  other tray, and no tray is lost, relabeled or taken off a van. One that's set aside stays aside
+  (src/floor.stet).
 - **Ovens.** Incompatible trays are never in the same oven, and no oven or cabinet has more trays
   than the kitchen file gives it racks (src/floor.stet). The words "Load … at N°C" are made with a
   temperature that suits every tray then in that oven (src/instructions.stet).
@@ -98,7 +101,8 @@ They stop at the day's state, and the rest is only tested:
 - Turning the files' JSON into values, accepting a sound kitchen, telling which names read the same,
   and making enough trays. Allergens are matched by name alone, so "wheat" doesn't count as
   "gluten".
-- The simulator, asking each oven and handing in its answer as that oven's, and the plan.
+- The simulator, asking each oven and handing in its answer as that oven's, the plan, and when to
+  set a tray aside.
 - That a van's hot and cold meals are shared out so that the fewest of its children go without.
   That's compared with every other way to share them (src/hunger.tests). It can miss the best way if
   more than 10 of a van's classes are in schools that are short of trays.

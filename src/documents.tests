@@ -31,16 +31,16 @@ test "a loading list says what to load and who gets it" {
 test "a record has every move and every reading" {
   day = bad_day()
   expect cooking_record(day, day.floor.trays[7]) == """
-    T008 Carrots for Riverbank: released at 10:07
+    T008 Carrots for Riverbank: released at 10:04
       Needs 63°C for 1 minute, in an oven at 180 to 220°C
       Free from gluten
       09:25  to Right oven
       09:26    probe   7  10  13  16  19  22  25  28  31   -
       09:35  to the bench
-      09:50  to Right oven
-      09:51    probe  19  22  25  28  31  34  37  40  43  47
-      10:01    probe  50  53  56  59  62  65  68
-      10:07  to Warmer
+      09:48  to Left oven
+      09:49    probe  21  24  27  30  33  36  39  42  45  49
+      09:59    probe  52  55  58  61  64  67
+      10:04  to Warmer
       10:15  to the South van
 
     """

@@ -43,7 +43,8 @@ pub type Floor {
   claim every at, cabinet in @cabinets {
     @trays.count(tray => tray.place == :cabinet(at)) <= cabinet.racks
   }
-  // No tray is added, lost or relabeled, none comes off a van, and none that's set aside comes back.
+  // No tray is added, lost or relabeled, none comes off a van, and none that's set aside comes
+  // back.
   claim every method {
     identical(@ovens, old @ovens)
       and identical(@cabinets, old @cabinets)

@@ -23,12 +23,12 @@ test "a bad day's instructions" {
     09:45  Move from Warmer to the North van: Lasagne T002; Rice bake T003; Carrots T004 T005
     09:45  Release from Left oven to Warmer: Lasagne T006 T007
     09:48  Running slow, at 48°C: Lasagne T001
+    09:48  Too late for the North van, so set aside from Left oven: Lasagne T001
+    09:48  Load Left oven at 180°C from the bench: Carrots T008 T009
     09:50  Right oven is working again
-    09:50  Load Right oven at 180°C from the bench: Carrots T008 T009
-    10:00  Too late for the North van, so set aside from Left oven: Lasagne T001
     10:00  No hot meal for Hillside, 2A: 25 Cheese roll
     10:00  The North van leaves
-    10:07  Release from Right oven to Warmer: Carrots T008 T009
+    10:04  Release from Left oven to Warmer: Carrots T008 T009
     10:15  The South van is here
     10:15  Move from Warmer to the South van: Lasagne T006 T007; Carrots T008 T009
     10:30  The South van leaves

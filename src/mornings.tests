@@ -2,7 +2,6 @@
 // example's dishes.
 import ./clock { Time }
 import ./documents
-import ./floor { Floor }
 import ./instructions
 import ./kitchen { Cabinet, Class, ColdMeal, Kitchen, Name, Oven, Portions, Racks, School, Van }
 import ./samples

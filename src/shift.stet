@@ -72,6 +72,7 @@ pub type Shift {
   pub readonly departures: List<Departure> = [],
   store: ColdStore,
   ovens: List<OvenStatus>,
+  reported_slow: Set<TrayIndex> = Set(),
   notices: List<Notice> = [],  // This minute's, so far.
 }
   claim kitchen.is_sound(@today)
@@ -178,6 +179,7 @@ pub fn Shift.advance(edit self, now: Minute, reports: [Report?]) -> List<Notice>
     if now == @today.vans[at].leaves.minute { @send_van(at, now) }
   }
 
+  @set_aside_hopeless(now)
   @load_ovens(now)
   replace(edit @notices, [])
 }
@@ -273,6 +275,7 @@ fn Shift.follow_probe(
   @floor.record(index, now, celsius)
   if first_slow_minute(@floor.trays[index], loaded_at, now) == now {
     @notices.push(:tray_is_slow(index, celsius))
+    @reported_slow.add(index)
   }
 }
 
@@ -339,7 +342,7 @@ fn Shift.send_van(edit self, van: Size, now: Minute) {
   claim keeps_records(old @floor.trays, @floor.trays, now)
 
   for index in @trays_for(van) {
-    if @floor.trays[index].place is not :van { @move(index, :left_behind, now) }
+    if @floor.trays[index].place is not :van | :left_behind { @move(index, :left_behind, now) }
   }
 
   proposed = rationing.propose(@today.vans[van].schools, @floor.trays, @store)
@@ -368,6 +371,21 @@ fn Shift.send_van(edit self, van: Size, now: Minute) {
 
   @notices.push(:van_left(departure))
   @departures.push(departure)
+}
+
+// The tray has just been read, and couldn't make its van even at its dish's usual rate from here.
+fn Shift.is_hopeless(self, tray: Tray, now: Minute) -> Bool {
+  tray.place is :oven(_)
+    and tray.readings.has(now)
+    and now + planner.minutes_left(tray, now) > @today.vans[tray.label.van].leaves.minute
+}
+
+fn Shift.set_aside_hopeless(edit self, now: Minute) {
+  claim keeps_records(old @floor.trays, @floor.trays, now)
+
+  for index in @reported_slow.keys().sorted() {
+    if @is_hopeless(@floor.trays[index], now) { @move(index, :left_behind, now) }
+  }
 }
 
 fn Shift.load_ovens(edit self, now: Minute) {

@@ -15,7 +15,7 @@ pub type Place =
   | bench  // Out of a failed oven, and waiting for another.
   | cabinet(Size)
   | van
-  | left_behind  // Its van has gone.
+  | left_behind  // Its van has gone, or will have before it could be done.
 
 pub table Place.is_released(self) -> Bool {
   :cabinet(_) or :van => true
