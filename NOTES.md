@@ -3,30 +3,11 @@
 ## Open questions
 The spec is a short brief, so these were decided without the owner.
 
-- **How long may food wait?** The spec gives no limit for a cooked tray in a cabinet or a van, or
-  for a part-cooked tray from a failed oven, so there is none. The cooking record shows each wait.
-  Trays are cooked as early as there's room, so one for a van at 23:00 can be in a cabinet from
-  09:45.
-- **Does an oven need cleaning or preheating between loads?** It's taken not to. An incompatible
-  tray may go in as soon as the last tray that it clashes with has come out.
-- **May incompatible trays share a cabinet or a van?** The spec only speaks of ovens, so they may.
-  Released trays are taken to be covered.
-- **What if the cold meals don't cover a whole class?** The class gets all that are safe for it,
-  and the rest of its portions are missing. Leaving them in the store would feed fewer children.
-- **Should cold meals or ovens be held back for a later van?** They aren't. An earlier van can take
-  the last meals that a later van's diet table could eat. The alternative is a reserve for each
-  diet.
 - **What's the record of a slow tray that was done, lost its hold while it waited, and was then set
   aside?** It says just that, since "wasn't done in time" would be untrue of it.
 - **Should trays start early in case they're slow?** With no cabinet room, they're timed to be done
   as their van arrives. If it leaves at once, a tray that's a minute slow misses it, though the
   ovens stood idle. The alternative is a margin, with done trays waiting longer in their ovens.
-- **Does a done tray stay done?** Not while it waits in its oven for a cabinet: a silent probe or a
-  failed oven then means a new hold. The alternative is to release it on its first hold.
-- **Do staff need the loading list before the van leaves?** It's saved, and the cold meals are
-  announced, in the minute that it leaves. Closing it earlier would turn away the last trays.
-- **Should records be saved as the day goes?** They're saved once, as each van leaves. A kill or a
-  power cut loses the rest.
 
 ## Rules that must always hold
 1. No tray reaches a cabinet or a van until its probe has shown the kitchen's temperature for the
@@ -51,19 +32,29 @@ The spec is a short brief, so these were decided without the owner.
 - Probes are read once a minute, so a hold of 2 minutes takes 3 hot readings in a row. A cool or
   missing reading starts the hold again.
 - An oven is set to the lowest temperature that suits all its trays, and may be topped up as it runs.
+- An oven needs no cleaning or preheating. An incompatible tray may go in as soon as the last tray
+  that it clashes with has come out.
+- Released trays are covered, so incompatible ones may share a cabinet or a van.
+- Trays are cooked as early as there's room. There's no limit on how long one may wait in a cabinet
+  or a van, or part-cooked on the bench. Its record shows each wait.
 - A tray that's done goes to its van if that has arrived, or else to a cabinet. Trays are timed so
   that there will be room, and one that finds none waits in its oven. It has to keep its hold while
-  it waits, and if it's left behind for losing it, its record says so.
+  it waits, so a silent probe or a failed oven then means a new one. If it's left behind for losing
+  its hold, its record says so.
 - Every tray in a failed oven goes to the bench, and needs a new hold in a working oven. An oven that
   doesn't answer within 30 s keeps its trays, and gets no more until it answers.
 - Vans that arrive in the same minute are all announced before any is loaded.
-- A van never waits. Vans are planned, and given cold meals, in the order that they leave.
+- A van never waits. Vans are planned, and given cold meals, in the order that they leave. No
+  cold meal or oven is held back for a later van.
+- A van's cold meals are announced, and its papers saved, in the minute that it leaves.
 - A tray isn't started unless it's expected to be part of a class's whole meal in time.
 - When the ovens can't cook for all of a van's classes, those that the cold store couldn't feed are
   booked first, and otherwise they go in the kitchen file's order.
 - When a van leaves short of trays, its hot and cold meals are shared out together, so that the
   fewest of its children go without, and then the most eat hot.
 - Where that leaves a choice, the cold meals that the fewest children can eat are given out first.
+- If the cold meals don't cover a whole class, it gets all that are safe for it, and the rest of its
+  portions are missing.
 - A tray is reported as slow at its first cool reading once it's a fifth over its usual time, which
   counts from when it was last loaded.
 - Once a tray has been reported slow, even in an oven that it has since left, it's set aside at its
