@@ -101,3 +101,66 @@ test "the record of a tray that was set aside shows the move" {
   expect record.contains("T001 Lasagne for Hillside: NOT RELEASED, as it wasn't done in time\n")
   expect record.ends_with("  32  33\n  09:48  left behind\n")
 }
+
+test "one rack cooks for 80 children, and not for the 2 who are listed first" {
+  classes: List<Class> = [
+    class("Nursery", 2, ["Lasagne"]),
+    class("1A", 40, ["Carrots"]),
+    class("2A", 40, ["Carrots"]),
+  ]
+  expect printed(morning(1, 0, [north("09:30", "09:40", classes)])) == """
+    09:00  Load Oven at 180°C from the fridge: Carrots T002
+    09:20  Release from Oven to Warmer: Carrots T002
+    09:20  Load Oven at 180°C from the fridge: Carrots T003
+    09:30  The North van is here
+    09:30  Move from Warmer to the North van: Carrots T002
+    09:40  Release from Oven to the North van: Carrots T003
+    09:40  Not cooked for the North van, so leave in the fridge: Lasagne T001
+    09:40  No hot meal for Hillside, Nursery: 2 MISSING
+    09:40  The North van leaves
+
+    Hillside: 82 ordered = 80 hot + 0 substituted + 2 missing
+    In all: 82 ordered = 80 hot + 0 substituted + 2 missing
+
+    """
+}
+
+test "with cold meals for all, two small classes eat hot in place of a larger one" {
+  var van = north("09:30", "09:40", [class("1A", 24, ["Lasagne"]), class("2A", 20, ["Carrots"])])
+  van.schools.push(School { name: "Riverbank", classes: [class("Owls", 20, ["Carrots"])] })
+  expect printed(morning(1, 100, [van])) == """
+    09:00  Load Oven at 180°C from the fridge: Carrots T002
+    09:20  Release from Oven to Warmer: Carrots T002
+    09:20  Load Oven at 180°C from the fridge: Carrots T003
+    09:30  The North van is here
+    09:30  Move from Warmer to the North van: Carrots T002
+    09:40  Release from Oven to the North van: Carrots T003
+    09:40  Not cooked for the North van, so leave in the fridge: Lasagne T001
+    09:40  No hot meal for Hillside, 1A: 24 Cheese roll
+    09:40  The North van leaves
+
+    Hillside: 44 ordered = 20 hot + 24 substituted + 0 missing
+    Riverbank: 20 ordered = 20 hot + 0 substituted + 0 missing
+    In all: 64 ordered = 40 hot + 24 substituted + 0 missing
+
+    """
+}
+
+test "a small class that can't eat cold gets the rack before a large one that can" {
+  classes: List<Class> = [
+    class("1A", 24, ["Lasagne"]),
+    class("Diet table", 6, ["Rice bake"], ["gluten"]),
+  ]
+  expect printed(morning(1, 40, [north("09:30", "09:45", classes)])) == """
+    09:00  Load Oven at 170°C from the fridge: Rice bake T002
+    09:30  The North van is here
+    09:30  Release from Oven to the North van: Rice bake T002
+    09:45  Not cooked for the North van, so leave in the fridge: Lasagne T001
+    09:45  No hot meal for Hillside, 1A: 24 Cheese roll
+    09:45  The North van leaves
+
+    Hillside: 30 ordered = 6 hot + 24 substituted + 0 missing
+    In all: 30 ordered = 6 hot + 24 substituted + 0 missing
+
+    """
+}
