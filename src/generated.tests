@@ -28,7 +28,7 @@ fn any_dish(name: Text) -> Dish {
   }
 }
 
-fn any_class(name: Text, dishes: [Dish]) -> Class {
+pub fn any_class(name: Text, dishes: [Dish]) -> Class {
   main = pick(0, dishes.size - 1)
   meal = dishes.filter(dish => dish.name == dishes[main].name or pick(0, 2) == 0)
   avoids = allergens.filter(allergen => meal.all(dish => dish.free_from.has(allergen)))

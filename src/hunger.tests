@@ -50,7 +50,7 @@ fn lean_kitchen() -> Kitchen {
   }
 }
 
-fn subsets<T: Copy>(items: [T]) -> List<(List<T>, List<T>)> {
+pub fn subsets<T: Copy>(items: [T]) -> List<(List<T>, List<T>)> {
   var splits: List<(List<T>, List<T>)> = [([], [])]
   for item in items {
     splits = splits.map(((inside, outside)) => (inside + [item], outside))
@@ -62,7 +62,7 @@ fn subsets<T: Copy>(items: [T]) -> List<(List<T>, List<T>)> {
 
 // By Hall's theorem, this is the most by which any set of meals falls short of the children who can
 // eat no other.
-fn fewest_unfed(classes: [Class], stock: [ColdMeal]) -> Int {
+pub fn fewest_unfed(classes: [Class], stock: [ColdMeal]) -> Int {
   shortfalls = subsets(stock).map(((chosen, others)) => {
     dependent = classes.filter(class => {
       others.all(meal => meal.contains.any(allergen => class.avoids.has(allergen)))
