@@ -27,7 +27,7 @@ fn lean_van(name: Text, leaves: Int) -> Van {
 }
 
 // Unlike in other generated kitchens, classes with different diets eat the same dishes.
-fn lean_kitchen() -> Kitchen {
+pub fn lean_kitchen() -> Kitchen {
   var dishes = copy samples.small().dishes[1..]
   for edit dish in dishes {
     dish.portions_per_tray = pick(4, 12)

@@ -9,6 +9,9 @@ import ./tray { Tray }
 // that are short of trays, and usually if more are.
 const kept_choices = 1024
 
+// The portions on a van, by school and dish. It has every dish that each school eats.
+pub type HotFood = Map<(Text, Text), Int>
+
 // Which of the classes so far eat hot, and the cold meals that the others need.
 data Choice { is_hot: List<Bool> = [], cold: Demand }
 
@@ -81,9 +84,9 @@ fn most_promising(take partials: List<Partial>) -> List<Partial> {
 }
 
 // Returns the ways to use the school's trays. `earlier` is what the schools before it should need.
-fn school_choices(school: School, trays: [Tray], diets: Diets, earlier: Demand) -> List<Choice> {
+fn school_choices(school: School, food: HotFood, diets: Diets, earlier: Demand) -> List<Choice> {
   dishes = school.dishes()
-  on_van = dishes.map(dish => serving.spare_portions(trays, school.name, dish, []))
+  on_van = dishes.map(dish => food[(school.name, dish)])
   start = Choice { is_hot: List.filled(school.classes.size, false), cold: diets.demand([]) }
   var partials: List<Partial> = [Partial { choice: start, left: on_van }]
 
@@ -102,10 +105,10 @@ fn school_choices(school: School, trays: [Tray], diets: Diets, earlier: Demand) 
 }
 
 // As few children as possible go without, and after that as many as possible eat hot.
-fn best_choice(schools: [School], trays: [Tray], diets: Diets) -> Choice {
+fn best_choice(schools: [School], food: HotFood, diets: Diets) -> Choice {
   var choices: List<Choice> = [Choice { cold: diets.demand([]) }]
   for school in schools {
-    options = school_choices(school, trays, diets, choices[0].cold)
+    options = school_choices(school, food, diets, choices[0].cold)
     choices.truncate(kept_choices / options.size)
     next = worth_keeping(choices.flat_map(choice => options.map(option => choice.then(option))))
     ranked = next.map(choice => (diets.unfed(choice.cold), choice)).sorted_by(pair => pair.0)
@@ -116,9 +119,9 @@ fn best_choice(schools: [School], trays: [Tray], diets: Diets) -> Choice {
 }
 
 // Returns a proposal for each class of each of a van's schools.
-pub fn propose(schools: [School], trays: [Tray], store: ColdStore) -> List<List<Proposal>> {
+pub fn share_out(schools: [School], food: HotFood, store: ColdStore) -> List<List<Proposal>> {
   diets = Diets.new(schools.flat_map(school => school.classes), store)
-  best = best_choice(schools, trays, diets)
+  best = best_choice(schools, food, diets)
   var allotment = diets.allot(best.cold), proposals = List<List<Proposal>>(), at = 0
   for school in schools {
     var proposed = List<Proposal>()
@@ -131,4 +134,16 @@ pub fn propose(schools: [School], trays: [Tray], store: ColdStore) -> List<List<
   }
 
   proposals
+}
+
+// Shares out the trays that are on the van.
+pub fn propose(schools: [School], trays: [Tray], store: ColdStore) -> List<List<Proposal>> {
+  var food: HotFood = Map()
+  for school in schools {
+    for dish in school.dishes() {
+      food[(school.name, dish)] = serving.spare_portions(trays, school.name, dish, [])
+    }
+  }
+
+  share_out(schools, food, store)
 }

@@ -67,7 +67,7 @@ fn ColdStore.hot_serving(self, class: Class) -> Serving {
 }
 
 // The class takes its share first, and then anything else that's safe.
-fn ColdStore.cold_serving(edit self, class: Class, share: [Stock]) -> Serving {
+pub fn ColdStore.cold_serving(edit self, class: Class, share: [Stock]) -> Serving {
   claim identical(result.class, class) and result.hot == 0
   claim every name: Name {
     portions_of(@meals, name) + portions_of(result.cold, name) == portions_of(old @meals, name)

@@ -1,0 +1,28 @@
+import ./floor { Floor }
+import ./generated { any_trouble }
+import ./hunger { lean_kitchen }
+import ./samples
+import ./shift
+
+test "given the food that each van left with, the forecast is what its children got" (seed: Int) {
+  today = lean_kitchen()
+  day = samples.run_day(today, any_trouble(Floor.new(today)), seed, (_, _, _) => {})
+  var store = ColdStore.new(today)
+  for departure in day.departures {
+    var food: HotFood = Map()
+    for tray in day.floor.trays.filter(each => each.label.van == departure.van) {
+      dish = tray.label.dish
+      food.get_or_insert((tray.label.school, dish.name), 0) += if tray.place is :van {
+        dish.portions_per_tray
+      } else {
+        0
+      }
+    }
+
+    outlook = foresee(today.vans[departure.van], food, store)
+    sent = shift.total(departure.deliveries)
+    expect outlook.shortfall
+      == Shortfall { missing: sent.missing, not_hot: sent.missing + sent.cold }
+    store = outlook.store
+  }
+}
