@@ -48,7 +48,9 @@ The spec is a short brief, so these were decided without the owner.
   cold meal or oven is held back for a later van.
 - A van's cold meals are announced, and its papers saved, in the minute that it leaves.
 - A tray isn't started unless it's expected to be part of a class's whole meal in time.
-- When the ovens can't cook for all of a van's classes, those that the cold store couldn't feed are
+- When the ovens can't cook for all of a van's classes, they cook for those that leave the fewest of
+  its children without a meal, and then give the most a hot one. That counts the cold meals that
+  earlier vans are expected to leave. On a tie, the classes that the cold store couldn't feed are
   booked first, and otherwise they go in the kitchen file's order.
 - When a van leaves short of trays, its hot and cold meals are shared out together, so that the
   fewest of its children go without, and then the most eat hot.

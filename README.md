@@ -112,6 +112,13 @@ They stop at the day's state, and the rest is only tested:
   what those staff saw and did (src/papers.tests). Other generated days are run through the command
   itself, and a script audits the built program's output for 423 and 4,230 trays.
 
+## The plan's limits
 The plan is a quick, greedy one, so a busy kitchen may feed fewer children, hot or at all, than the
-best plan would. It's made afresh each minute, and on rare days it drops a class that it had room
-for.
+best plan would. It takes the vans in the order that they leave, and doesn't look ahead to later
+ones. It's made afresh each minute, and on rare days it drops a class that it had room for.
+
+When the ovens can't cook for all of a van's classes, it chooses among them:
+- For a van of up to six classes, it takes the best of all the choices that it can fit. It tries to
+  fit one with the longest trays first, and then a class at a time in each of the two orders below.
+- For a larger van, it takes the better of two orders, and so may miss the best choice. One has first
+  the classes that the cold store couldn't feed, and the other has the largest first.

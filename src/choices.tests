@@ -1,6 +1,7 @@
 // When the ovens can't cook for a whole van, compares the plan with the other choices of classes.
 import ./clock { Time }
 import ./floor { Floor }
+import ./forecast { Forecaster }
 import ./generated { allergens, any_class, any_kitchen, pick }
 import ./hunger { fewest_unfed, subsets }
 import ./kitchen { Class, ColdMeal, Dish, Kitchen, Name, School, Van }
@@ -60,7 +61,9 @@ fn with_van(today: Kitchen, stop: Van, orders: [Order]) -> Kitchen {
 fn cooked(today: Kitchen) -> List<(Text, Text)> {
   floor = Floor.new(today)
   is_usable = today.ovens.map(_ => true)
-  bookings = planner.plan(today, floor, ColdStore.new(today), is_usable, today.opens.minute)
+  var forecaster = Forecaster.new()
+  bookings =
+    planner.plan(today, floor, ColdStore.new(today), is_usable, today.opens.minute, edit forecaster)
   bookings.map(booking => {
     label = floor.trays[booking.tray].label
     (Text(label.school), Text(label.dish.name))

@@ -1,5 +1,5 @@
 // What a van's children would eat if it left with certain food. Plans are compared by this.
-import ./kitchen { Van }
+import ./kitchen { Stock, Van }
 import ./rationing { HotFood }
 import ./serving { ColdStore }
 
@@ -12,8 +12,8 @@ pub Shortfall is Ordered
 pub data Outlook { shortfall: Shortfall = Shortfall {}, store: ColdStore }
 
 // The food is shared out just as it will be when the van leaves.
-pub fn foresee(van: Van, food: HotFood, store: ColdStore) -> Outlook {
-  var outlook = Outlook { store }
+fn work_out(van: Van, food: HotFood, store: ColdStore) -> Outlook {
+  var outlook = Outlook { store: copy store }
   for school, proposals in rationing.share_out(van.schools, food, store) {
     for at, class in van.schools[school].classes {
       :cold(share) = proposals[at] else continue
@@ -23,4 +23,22 @@ pub fn foresee(van: Van, food: HotFood, store: ColdStore) -> Outlook {
   }
 
   outlook
+}
+
+// Sharing food out is slow, and the plan asks much the same each minute, so the answers are kept.
+// One of these serves one kitchen.
+pub type Forecaster { answers: Map<Question, Outlook> }
+
+data Question { van: Text, food: List<((Text, Text), Int)>, stock: List<Stock> }
+
+pub fn Forecaster.new() -> Forecaster { Forecaster { answers: Map() } }
+
+pub fn Forecaster.foresee(edit self, van: Van, food: HotFood, store: ColdStore) -> Outlook {
+  question = Question {
+    van: van.name,
+    food: food.map((dish, portions) => (dish, portions)),
+    stock: store.meals.map(meal => meal.portions),
+  }
+
+  @answers.get_or_insert_by(question, () => work_out(van, food, store))
 }

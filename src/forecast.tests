@@ -7,7 +7,7 @@ import ./shift
 test "given the food that each van left with, the forecast is what its children got" (seed: Int) {
   today = lean_kitchen()
   day = samples.run_day(today, any_trouble(Floor.new(today)), seed, (_, _, _) => {})
-  var store = ColdStore.new(today)
+  var store = ColdStore.new(today), forecaster = Forecaster.new()
   for departure in day.departures {
     var food: HotFood = Map()
     for tray in day.floor.trays.filter(each => each.label.van == departure.van) {
@@ -19,7 +19,11 @@ test "given the food that each van left with, the forecast is what its children 
       }
     }
 
-    outlook = foresee(today.vans[departure.van], food, store)
+    // Neither of these earlier answers may be mistaken for the one that's wanted.
+    van = today.vans[departure.van]
+    _ = forecaster.foresee(van, Map.of_pairs(food.map((dish, _) => (dish, 0))), store)
+    _ = forecaster.foresee(van, food, ColdStore.new(today))
+    outlook = forecaster.foresee(van, food, store)
     sent = shift.total(departure.deliveries)
     expect outlook.shortfall
       == Shortfall { missing: sent.missing, not_hot: sent.missing + sent.cold }

@@ -82,6 +82,12 @@ pub fn Kitchen.closes(self) -> Minute {
   @vans.map(van => van.leaves.minute).max() else @opens.minute
 }
 
+// Returns the vans' positions, in the order that they leave.
+pub fn Kitchen.vans_leaving_after(self, now: Minute) -> List<Size> {
+  in_order = @vans.sorted_indexes((a, b) => a.leaves.minute < b.leaves.minute)
+  in_order.filter(at => @vans[at].leaves.minute > now).map(at => Size(at))
+}
+
 pub fn Kitchen.dish(self, name: Str) -> read Dish? {
   @dishes.first_where(dish => dish.name == name)
 }

@@ -3,12 +3,14 @@
 import ./clock { Minute }
 import ./diets { Diets }
 import ./floor { Floor, TrayIndex }
+import ./forecast { Forecaster, Shortfall }
+import ./rationing { HotFood }
 import ./kitchen { Class, Dish, Kitchen, Van }
 import ./serving { ColdStore }
 import ./timetable { Job, Slot, Timetable }
 import ./tray { Celsius, Tray, fridge_celsius }
 
-pub data Booking { tray: TrayIndex, slot: Slot }
+pub data Booking { tray: TrayIndex, job: Job, slot: Slot }
 
 // Returns how long the dish takes at its usual rate, from this reading to the end of its hold.
 fn minutes_from(celsius: Celsius, dish: Dish) -> Int {
@@ -38,62 +40,46 @@ pub fn minutes_left(tray: Tray, now: Minute) -> Int {
 
 data Waiting { tray: TrayIndex, job: Job }
 
-// One school's trays of one dish. `portions` counts those that will be ready in time and that no
-// class is counting on yet. `waiting` has the trays that aren't booked, with the quickest first.
-data Supply { portions_per_tray: Int, portions: Int = 0, waiting: List<Waiting> = [] }
+// One school's trays of one dish. `portions` counts those that will be ready in time, and
+// `promised` those that classes are counting on. `waiting` has the trays that aren't booked,
+// quickest first.
+data Supply {
+  portions_per_tray: Int,
+  portions: Int = 0,
+  promised: Int = 0,
+  waiting: List<Waiting> = [],
+}
 
-// Returns how many more trays it takes to cover these portions.
+// Returns how many more trays it takes to promise these portions too.
 fn Supply.trays_short(self, portions: Int) -> Int {
-  max(portions - @portions, 0).ceil_div(@portions_per_tray)
+  max(@promised + portions - @portions, 0).ceil_div(@portions_per_tray)
 }
 
 // A school, and a class of it.
 data Order { school: Str, class: read Class }
 
-type Draft {
-  timetable: Timetable,
+fn orders_in(van: Van) -> List<Order> {
+  var orders = List<Order>()
+  for school in van.schools {
+    for class in school.classes { orders.push(Order { school: school.name, class }) }
+  }
+
+  orders
+}
+
+// One van's trays.
+data Cargo {
   supplies: Map<(Text, Text), Supply> = Map(),  // By school and dish.
   bookings: List<Booking> = [],
 }
 
-fn Draft.new(today: Kitchen, floor: Floor, is_usable: [Bool], now: Minute) -> Draft {
-  var draft = Draft { timetable: Timetable.new(today, is_usable, now) }
-  for tray in floor.trays {
-    if tray.place is :cabinet(_) { draft.timetable.keep_warm(tray.label.van) }
-  }
-
-  for index, tray in floor.trays {
-    if today.vans[tray.label.van].leaves.minute > now { draft.count_tray(today, index, tray, now) }
-  }
-
-  for _, edit supply in draft.supplies { supply.waiting.sort_by(waiting => waiting.job.minutes) }
-  draft
-}
-
-fn Draft.count_tray(edit self, today: Kitchen, index: TrayIndex, tray: Tray, now: Minute) {
-  label = tray.label
-  dish = today.dishes.find_where(each => each.name == label.dish.name)
-    else panic("a tray's dish is one of the kitchen's")
-  job = Job { dish, van: label.van, minutes: minutes_left(tray, now) }
-  portions_per_tray = label.dish.portions_per_tray
-  edit supply =
-    @supplies.get_or_insert((label.school, label.dish.name), Supply { portions_per_tray })
-  match tray.place {
-    :fridge | :bench => supply.waiting.push(Waiting { tray: index, job })
-    :oven(oven) => {
-      @timetable.keep_cooking(job, oven)
-      if now + job.minutes <= today.vans[label.van].leaves.minute {
-        supply.portions += portions_per_tray
-      }
-    }
-    :cabinet(_) | :van => supply.portions += portions_per_tray
-    :left_behind => {}
-  }
+fn Cargo.food(self) -> HotFood {
+  Map.of_pairs(@supplies.map((key, supply) => (key, supply.portions)))
 }
 
 // Books all the trays that these orders still need. If any can't be ready in time, it books none
 // and returns false, since part of a meal feeds nobody.
-fn Draft.book_meals(edit self, orders: [Order]) -> Bool {
+fn Cargo.book_meals(edit self, orders: [Order], edit timetable: Timetable) -> Bool {
   var wanted = Map<(Text, Text), Int>()
   for order in orders {
     for dish in order.class.meal {
@@ -109,43 +95,184 @@ fn Draft.book_meals(edit self, orders: [Order]) -> Bool {
 
   // The longest go first, and the short ones fill the gaps.
   needed.sort_by(waiting => (-waiting.job.minutes, waiting.job.dish))
-  slots = @timetable.book_all(needed.map(waiting => waiting.job)) else return false
-  for at, slot in slots { @bookings.push(Booking { tray: needed[at].tray, slot }) }
+  slots = timetable.book_all(needed.map(waiting => waiting.job)) else return false
+  for at, slot in slots {
+    @bookings.push(Booking { tray: needed[at].tray, job: needed[at].job, slot })
+  }
+
   for key, portions in wanted {
     edit supply = @supplies[key]
     trays = supply.trays_short(portions)
     supply.waiting.remove_range(0, trays)
-    supply.portions += trays * supply.portions_per_tray - portions
+    supply.portions += trays * supply.portions_per_tray
+    supply.promised += portions
   }
 
   true
 }
 
-fn Draft.book_van(edit self, van: Van, store: ColdStore) {
-  var orders = List<Order>()
-  for school in van.schools {
-    for class in school.classes { orders.push(Order { school: school.name, class }) }
+// What booking some orders would give. `has_all` means that there was room for every one.
+data Attempt { cargo: Cargo, has_all: Bool }
+
+// Books the orders in turn, `at_once` at a time, and then frees their racks again.
+fn Cargo.attempt(self, orders: [Order], at_once: Int, edit timetable: Timetable) -> Attempt {
+  var cargo = copy self, has_all = true
+  for group in orders.chunks(at_once) {
+    if not cargo.book_meals(group, edit timetable) { has_all = false }
   }
 
-  if @book_meals(orders) { return }
-
-  // Some classes will have to eat cold, so those that can't are booked first.
-  for at in by_need(orders.map(order => order.class), store) { _ = @book_meals(orders[at..at + 1]) }
+  for _, booking in reverse cargo.bookings { timetable.cancel(booking.job, booking.slot) }
+  Attempt { cargo, has_all }
 }
 
-// Returns the classes' positions, with last those that the store could feed all at once, and first
-// those that it couldn't feed even alone.
-fn by_need(classes: [Class], store: ColdStore) -> List<Int> {
-  diets = Diets.new(classes, store)
+// Returns the cargo with all these orders, if any of the plan's three ways to book them has room.
+fn Cargo.with_all(self, orders: [Order], edit timetable: Timetable) -> Cargo? {
+  var tried = @attempt(orders, orders.size, edit timetable)
+  if not tried.has_all { tried = @attempt(orders, 1, edit timetable) }
+  if not tried.has_all { tried = @attempt(largest_first(orders), 1, edit timetable) }
+  if tried.has_all { tried.cargo } else { none }
+}
+
+fn largest_first(orders: [Order]) -> List<Order> {
+  orders.sorted_by(order => -order.class.portions)
+}
+
+// Puts last the classes that the store could feed all at once, and first those that it couldn't
+// feed even alone.
+fn by_need(orders: [Order], store: ColdStore) -> List<Order> {
+  diets = Diets.new(orders.map(order => order.class), store)
   nobody = diets.demand([])
   var covered = copy nobody, ranks = List<(Bool, Bool, Int)>()
-  for at, class in reverse classes {
+  for at, order in reverse orders {
+    class = order.class
     is_covered = diets.could_also_feed(covered, class)
     if is_covered { covered[diets.position(class)] += class.portions }
     ranks.push((is_covered, diets.could_also_feed(nobody, class), at))
   }
 
-  ranks.sorted().map(rank => rank.2)
+  ranks.sorted().map(rank => orders[rank.2])
+}
+
+// Every choice of classes is tried for a van with up to this many.
+const few_classes = 6
+
+// Returns each choice of classes to cook for that would leave less than this shortfall, best first.
+fn better_choices(orders: [Order], store: ColdStore, to_beat: Shortfall) -> List<List<Order>> {
+  diets = Diets.new(orders.map(order => order.class), store)
+  var ranked = List<(Shortfall, List<Order>)>()
+  for cold_bits in 0..1 << orders.size {
+    var hot = List<Order>(), cold = diets.demand([])
+    for at, order in orders {
+      if ((cold_bits >> (orders.size - 1 - at)) & 1) == 0 {
+        hot.push(order)
+      } else {
+        cold[diets.position(order.class)] += order.class.portions
+      }
+    }
+
+    shortfall = Shortfall { missing: diets.unfed(cold), not_hot: cold.sum() }
+    if shortfall < to_beat { ranked.push((shortfall, hot)) }
+  }
+
+  ranked.sorted_by(choice => choice.0).map(choice => choice.1)
+}
+
+type Draft {
+  timetable: Timetable,
+  cargoes: List<Cargo>,
+  store: ColdStore,  // What the vans that have been planned will leave.
+}
+
+fn Draft.new(
+  today: Kitchen,
+  floor: Floor,
+  store: ColdStore,
+  is_usable: [Bool],
+  now: Minute,
+) -> Draft {
+  var draft = Draft {
+    timetable: Timetable.new(today, is_usable, now),
+    cargoes: today.vans.map(_ => Cargo {}),
+    store,
+  }
+
+  for tray in floor.trays {
+    if tray.place is :cabinet(_) { draft.timetable.keep_warm(tray.label.van) }
+  }
+
+  for index, tray in floor.trays {
+    if today.vans[tray.label.van].leaves.minute > now { draft.count_tray(today, index, tray, now) }
+  }
+
+  for edit cargo in draft.cargoes {
+    for _, edit supply in cargo.supplies { supply.waiting.sort_by(waiting => waiting.job.minutes) }
+  }
+
+  draft
+}
+
+fn Draft.count_tray(edit self, today: Kitchen, index: TrayIndex, tray: Tray, now: Minute) {
+  label = tray.label
+  dish = today.dishes.find_where(each => each.name == label.dish.name)
+    else panic("a tray's dish is one of the kitchen's")
+  job = Job { dish, van: label.van, minutes: minutes_left(tray, now) }
+  portions_per_tray = label.dish.portions_per_tray
+  edit supply = @cargoes[label.van].supplies.get_or_insert((label.school, label.dish.name), Supply {
+    portions_per_tray,
+  })
+
+  match tray.place {
+    :fridge | :bench => supply.waiting.push(Waiting { tray: index, job })
+    :oven(oven) => {
+      @timetable.keep_cooking(job, oven)
+      if now + job.minutes <= today.vans[label.van].leaves.minute {
+        supply.portions += portions_per_tray
+      }
+    }
+    :cabinet(_) | :van => supply.portions += portions_per_tray
+    :left_behind => {}
+  }
+}
+
+// Chooses whom to cook for, when the ovens can't cook for the whole van. Booking the orders in turn
+// stands unless another choice does better.
+fn Draft.choose(
+  edit self,
+  van: Van,
+  cargo: Cargo,
+  orders: [Order],
+  edit forecaster: Forecaster,
+) -> Cargo {
+  usual = cargo.attempt(orders, 1, edit @timetable).cargo
+  to_beat = forecaster.foresee(van, usual.food(), @store).shortfall
+  if orders.size <= few_classes {
+    for hot in better_choices(orders, @store, to_beat) {
+      if cargo.with_all(hot, edit @timetable) is some(better) { return better }
+    }
+  } else {
+    other = cargo.attempt(largest_first(orders_in(van)), 1, edit @timetable).cargo
+    if forecaster.foresee(van, other.food(), @store).shortfall < to_beat { return other }
+  }
+
+  usual
+}
+
+// `store` has the cold meals that there are now, before any earlier van has taken its share.
+fn Draft.book_van(
+  edit self,
+  at: Size,
+  van: Van,
+  store: ColdStore,
+  edit forecaster: Forecaster,
+) -> List<Booking> {
+  orders = orders_in(van)
+  var cargo = replace(edit @cargoes[at], Cargo {})
+  if cargo.book_meals(orders, edit @timetable) { return cargo.bookings }
+
+  chosen = @choose(van, cargo, by_need(orders, store), edit forecaster)
+  for booking in chosen.bookings { @timetable.book(booking.job, booking.slot) }
+  @store = forecaster.foresee(van, chosen.food(), @store).store
+  chosen.bookings
 }
 
 // Returns when and where each waiting tray should go in. The vans are planned in the order that
@@ -156,11 +283,12 @@ pub fn plan(
   store: ColdStore,
   is_usable: [Bool],
   now: Minute,
+  edit forecaster: Forecaster,
 ) -> List<Booking> {
-  var draft = Draft.new(today, floor, is_usable, now)
-  for van in today.vans.sorted_by(van => van.leaves.minute) {
-    if van.leaves.minute > now { draft.book_van(van, store) }
+  var draft = Draft.new(today, floor, store, is_usable, now), bookings = List<Booking>()
+  for van in today.vans_leaving_after(now) {
+    bookings.append(draft.book_van(van, today.vans[van], store, edit forecaster))
   }
 
-  draft.bookings
+  bookings
 }

@@ -1,7 +1,12 @@
 import ./samples
 
+fn bookings_for(today: Kitchen, floor: Floor, is_usable: [Bool], now: Minute) -> List<Booking> {
+  var forecaster = Forecaster.new()
+  plan(today, floor, ColdStore.new(today), is_usable, now, edit forecaster)
+}
+
 fn planned(today: Kitchen, floor: Floor, is_usable: [Bool], now: Minute) -> List<Text> {
-  bookings = plan(today, floor, ColdStore.new(today), is_usable, now)
+  bookings = bookings_for(today, floor, is_usable, now)
   bookings.map(
     booking => "{floor.trays[booking.tray].label.id} {booking.slot.oven} {clock.show(booking.slot.start)}"
   )
@@ -53,7 +58,7 @@ test "the order of the vans in the file doesn't matter" {
   var today = samples.small()
   today.vans.reverse()
   floor = Floor.new(today)
-  first = plan(today, floor, ColdStore.new(today), [true, true], 540)[0]
+  first = bookings_for(today, floor, [true, true], 540)[0]
   expect floor.trays[first.tray].label.school == "Hillside"
 }
 
@@ -64,12 +69,15 @@ test "no rack goes to the side dish of a meal that can't be finished" {
     == ["T003 0 09:25", "T004 0 09:25"]
 }
 
-test "when not everyone can eat hot, a class with no safe cold meal does" {
+test "a class with no safe cold meal eats hot, unless more would then go without" {
+  // One oven can cook for the 6 at the diet table, or for the other 47.
   var today = samples.small()
-  today.cold_meals[1].portions = each(0, 10)
+  (rolls, salads) = (each(40, 42, 47), each(0, 10))
+  today.cold_meals[0].portions = rolls
+  today.cold_meals[1].portions = salads
   is_diet_hot =
     planned(today, Floor.new(today), [true, false], 540).any(line => line.starts_with("T003"))
-  expect is_diet_hot == (today.cold_meals[1].portions == 0)
+  expect is_diet_hot == (salads == 0 and 47 - rolls < 6)
 }
 
 test "a tray from a failed oven is booked in another for the time that it still needs" {
@@ -80,6 +88,7 @@ test "a tray from a failed oven is booked in another for the time that it still 
   expect floor.move(1, :bench, 565)
 
   // It follows its carrots, which can't share with it.
-  bookings = plan(today, floor, ColdStore.new(today), [false, true], 565)
-  expect bookings.has(Booking { tray: 1, slot: Slot { oven: 1, start: 585, end: 596 } })
+  bookings = bookings_for(today, floor, [false, true], 565)
+  expect bookings.first_where(booking => booking.tray == 1)?.slot
+    == Slot { oven: 1, start: 585, end: 596 }
 }

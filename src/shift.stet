@@ -2,6 +2,7 @@
 // out.
 import ./clock { Minute }
 import ./floor { Floor, TrayIndex }
+import ./forecast { Forecaster }
 import ./kitchen { Kitchen, Name, School }
 import ./ovens { Report }
 import ./planner
@@ -73,6 +74,7 @@ pub type Shift {
   store: ColdStore,
   ovens: List<OvenStatus>,
   reported_slow: Set<TrayIndex> = Set(),
+  forecaster: Forecaster = Forecaster.new(),
   notices: List<Notice> = [],  // This minute's, so far.
 }
   claim kitchen.is_sound(@today)
@@ -392,7 +394,7 @@ fn Shift.load_ovens(edit self, now: Minute) {
   claim keeps_records(old @floor.trays, @floor.trays, now)
 
   is_usable = @ovens.map(status => status is :working)
-  for booking in planner.plan(@today, @floor, @store, is_usable, now) {
+  for booking in planner.plan(@today, @floor, @store, is_usable, now, edit @forecaster) {
     if booking.slot.start == now { @move(booking.tray, :oven(booking.slot.oven), now) }
   }
 }

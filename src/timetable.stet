@@ -71,13 +71,13 @@ pub fn Timetable.keep_cooking(edit self, job: Job, oven: Size) {
   @book(job, Slot { oven, start: @now, end })
 }
 
-fn Timetable.book(edit self, job: Job, slot: Slot) {
+pub fn Timetable.book(edit self, job: Job, slot: Slot) {
   for minute in slot.start..slot.end { @ovens[slot.oven].dishes[minute - @now].push(job.dish) }
   @count_warming(job.van, slot.end, 1)
 }
 
 // Undoes the latest booking.
-fn Timetable.cancel(edit self, job: Job, slot: Slot) {
+pub fn Timetable.cancel(edit self, job: Job, slot: Slot) {
   for minute in slot.start..slot.end { _ = @ovens[slot.oven].dishes[minute - @now].pop() }
   @count_warming(job.van, slot.end, -1)
 }
