@@ -164,3 +164,35 @@ test "a small class that can't eat cold gets the rack before a large one that ca
 
     """
 }
+
+test "a lasagne doesn't take the oven that the opening plan kept for the carrots" {
+  today = Kitchen {
+    ..morning(1, 0, [
+      north("11:10", "11:20", [class("1A", 12, ["Lasagne"]), class("2A", 36, ["Lasagne"])]),
+      south("10:45", "11:20", [
+        class("Owls", 24, ["Lasagne"]),
+        class("Wrens", 36, ["Lasagne", "Carrots"]),
+      ]),
+    ]),
+    ovens: [Oven { name: "Oven 1", racks: 2 }, Oven { name: "Oven 2", racks: 4 }],
+    cabinets: [],
+  }
+
+  expect printed(today) == """
+    10:05  Load Oven 2 at 170°C from the fridge: Lasagne T003 T004 T005
+    10:30  Load Oven 1 at 170°C from the fridge: Lasagne T001 T002
+    10:45  The South van is here
+    10:45  Release from Oven 2 to the South van: Lasagne T003 T004 T005
+    10:45  Load Oven 2 at 180°C from the fridge: Carrots T006
+    11:05  Release from Oven 2 to the South van: Carrots T006
+    11:10  The North van is here
+    11:10  Release from Oven 1 to the North van: Lasagne T001 T002
+    11:20  The North van leaves
+    11:20  The South van leaves
+
+    Hillside: 48 ordered = 48 hot + 0 substituted + 0 missing
+    Riverbank: 60 ordered = 60 hot + 0 substituted + 0 missing
+    In all: 108 ordered = 108 hot + 0 substituted + 0 missing
+
+    """
+}
