@@ -1,0 +1,101 @@
+// On a day with no trouble, the children get at least what the opening plan had room for.
+import ./clock { Time }
+import ./floor { Floor }
+import ./forecast { Forecaster }
+import ./generated { any_class, any_kitchen, pick }
+import ./kitchen { Kitchen, School, Van }
+import ./planner { Booking }
+import ./rationing { HotFood }
+import ./samples
+import ./serving { ColdStore }
+import ./shift
+import ./trouble { Trouble }
+
+fn opening_plan(today: Kitchen) -> List<Booking> {
+  var forecaster = Forecaster.new()
+  is_usable = today.ovens.map(_ => true)
+  planner.plan(
+    today,
+    Floor.new(today),
+    ColdStore.new(today),
+    is_usable,
+    today.opens.minute,
+    edit forecaster,
+  )
+}
+
+// Some of its dishes heat by less than a degree a minute, so a reading says less about them.
+fn busy_kitchen() -> Kitchen {
+  var today = any_kitchen()
+  for edit dish in today.dishes {
+    if pick(0, 3) == 3 {
+      dish = kitchen.Dish { ..dish, core_c: 30, cook_minutes: pick(30, 70) }
+    }
+  }
+
+  today.vans = List.filled_by(pick(2, 4), at => {
+    arrives = Time { minute: pick(10, 90) }
+    classes = List.filled_by(pick(1, 2), class => any_class("Class {class}", today.dishes))
+    Van {
+      name: "Van {at}",
+      arrives,
+      leaves: Time { minute: arrives.minute + pick(0, 1) * pick(0, 60) },
+      schools: [School { name: "School {at}", classes }],
+    }
+  })
+
+  today
+}
+
+// Each van leaves as soon as the plan can have all its trays ready, so there's no time to spare.
+fn snug_kitchen() -> Kitchen {
+  var today = busy_kitchen()
+  for edit van in today.vans { van.leaves = Time { minute: van.leaves.minute + 200 } }
+  bookings = opening_plan(today)
+  for at, edit van in today.vans {
+    ends = bookings.filter(booking => booking.job.van == at).map(booking => booking.slot.end)
+    van.leaves = Time { minute: max(ends.max() else 0, van.arrives.minute) }
+  }
+
+  today
+}
+
+// Returns how many went without a meal, and how many without a hot one.
+fn calm_shortfall(today: Kitchen) -> (Int, Int) {
+  day = samples.run_day(today, Trouble {}, none, (_, _, _) => {})
+  sent = shift.total(day.departures.flat_map(departure => departure.deliveries))
+  (sent.missing, sent.missing + sent.cold)
+}
+
+test "if the opening plan has room for every class, every class eats hot" (_run: Int) {
+  today = snug_kitchen()
+  if opening_plan(today).size == Floor.new(today).trays.size {
+    expect calm_shortfall(today) == (0, 0)
+  }
+}
+
+test "no more go without than under the opening plan, nor as many with fewer eating hot" (
+  _run: Int,
+) {
+  today = if pick(0, 1) == 0 { snug_kitchen() } else { busy_kitchen() }
+  booked = opening_plan(today).map(booking => booking.tray)
+  var food: HotFood = Map()
+  for index, tray in Floor.new(today).trays {
+    dish = tray.label.dish
+    food.get_or_insert((tray.label.school, dish.name), 0) += if booked.has(index) {
+      dish.portions_per_tray
+    } else {
+      0
+    }
+  }
+
+  var forecaster = Forecaster.new(), store = ColdStore.new(today), missing = 0, not_hot = 0
+  for van in today.vans.sorted_by(each => each.leaves.minute) {
+    outlook = forecaster.foresee(van, food, copy store)
+    store = outlook.store
+    missing += outlook.shortfall.missing
+    not_hot += outlook.shortfall.not_hot
+  }
+
+  expect calm_shortfall(today) <= (missing, not_hot)
+}
