@@ -4,25 +4,11 @@ import ./floor { Floor }
 import ./forecast { Forecaster }
 import ./generated { any_class, any_kitchen, pick }
 import ./kitchen { Kitchen, School, Van }
-import ./planner { Booking }
 import ./rationing { HotFood }
-import ./samples
+import ./samples { opening_plan }
 import ./serving { ColdStore }
 import ./shift
 import ./trouble { Trouble }
-
-fn opening_plan(today: Kitchen) -> List<Booking> {
-  var forecaster = Forecaster.new()
-  is_usable = today.ovens.map(_ => true)
-  planner.plan(
-    today,
-    Floor.new(today),
-    ColdStore.new(today),
-    is_usable,
-    today.opens.minute,
-    edit forecaster,
-  )
-}
 
 // Some of its dishes heat by less than a degree a minute, so a reading says less about them.
 fn busy_kitchen() -> Kitchen {

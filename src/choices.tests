@@ -1,13 +1,10 @@
 // When the ovens can't cook for a whole van, compares the plan with the other choices of classes.
 import ./clock { Time }
 import ./floor { Floor }
-import ./forecast { Forecaster }
 import ./generated { allergens, any_class, any_kitchen, pick }
 import ./hunger { fewest_unfed, subsets }
 import ./kitchen { Class, ColdMeal, Dish, Kitchen, Name, School, Van }
-import ./planner
 import ./samples
-import ./serving { ColdStore }
 import ./timetable { Job, Timetable }
 import ./trouble { Trouble }
 
@@ -60,11 +57,7 @@ fn with_van(today: Kitchen, stop: Van, orders: [Order]) -> Kitchen {
 // Returns the school and dish of each tray that the opening plan cooks.
 fn cooked(today: Kitchen) -> List<(Text, Text)> {
   floor = Floor.new(today)
-  is_usable = today.ovens.map(_ => true)
-  var forecaster = Forecaster.new()
-  bookings =
-    planner.plan(today, floor, ColdStore.new(today), is_usable, today.opens.minute, edit forecaster)
-  bookings.map(booking => {
+  samples.opening_plan(today).map(booking => {
     label = floor.trays[booking.tray].label
     (Text(label.school), Text(label.dish.name))
   })

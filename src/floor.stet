@@ -24,6 +24,11 @@ pub fn can_share(a: Dish, b: Dish) -> Bool {
     and not a.free_from.any(allergen => b.contains.has(allergen))
 }
 
+// Returns whether each pair of the dishes can share an oven.
+pub fn sharing(dishes: [Dish]) -> List<List<Bool>> {
+  dishes.map(a => dishes.map(b => can_share(a, b)))
+}
+
 pub type Floor {
   pub readonly ovens: List<Oven>,
   pub readonly cabinets: List<Cabinet>,

@@ -82,6 +82,8 @@ pub fn Kitchen.closes(self) -> Minute {
   @vans.map(van => van.leaves.minute).max() else @opens.minute
 }
 
+pub fn Kitchen.cabinet_racks(self) -> i128 { @cabinets.sum(cabinet => i128(cabinet.racks)) }
+
 // Returns the vans' positions, in the order that they leave.
 pub fn Kitchen.vans_leaving_after(self, now: Minute) -> List<Size> {
   in_order = @vans.sorted_indexes((a, b) => a.leaves.minute < b.leaves.minute)

@@ -38,6 +38,22 @@ pub fn minutes_left(tray: Tray, now: Minute) -> Int {
   max(needed - unseen_minutes, dish.hold_minutes + 1) - tray.hot_readings(now)
 }
 
+// How things stand when this minute's loads are decided. An oven that isn't usable gets no new
+// trays.
+pub data Situation {
+  today: read Kitchen,
+  floor: read Floor,
+  store: read ColdStore,
+  is_usable: [Bool],
+  now: Minute,
+}
+
+pub fn Situation.job(self, tray: Tray) -> Job {
+  dish = @today.dishes.find_where(each => each.name == tray.label.dish.name)
+    else panic("a tray's dish is one of the kitchen's")
+  Job { dish, van: tray.label.van, minutes: minutes_left(tray, @now) }
+}
+
 data Waiting { tray: TrayIndex, job: Job }
 
 // One school's trays of one dish. `portions` counts those that will be ready in time, and
@@ -183,25 +199,20 @@ type Draft {
   store: ColdStore,  // What the vans that have been planned will leave.
 }
 
-fn Draft.new(
-  today: Kitchen,
-  floor: Floor,
-  store: ColdStore,
-  is_usable: [Bool],
-  now: Minute,
-) -> Draft {
+fn Draft.new(situation: Situation) -> Draft {
+  (today, now) = (situation.today, situation.now)
   var draft = Draft {
-    timetable: Timetable.new(today, is_usable, now),
+    timetable: Timetable.new(today, situation.is_usable, now),
     cargoes: today.vans.map(_ => Cargo {}),
-    store,
+    store: situation.store,
   }
 
-  for tray in floor.trays {
+  for tray in situation.floor.trays {
     if tray.place is :cabinet(_) { draft.timetable.keep_warm(tray.label.van) }
   }
 
-  for index, tray in floor.trays {
-    if today.vans[tray.label.van].leaves.minute > now { draft.count_tray(today, index, tray, now) }
+  for index, tray in situation.floor.trays {
+    if today.vans[tray.label.van].leaves.minute > now { draft.count_tray(situation, index, tray) }
   }
 
   for edit cargo in draft.cargoes {
@@ -211,11 +222,9 @@ fn Draft.new(
   draft
 }
 
-fn Draft.count_tray(edit self, today: Kitchen, index: TrayIndex, tray: Tray, now: Minute) {
+fn Draft.count_tray(edit self, situation: Situation, index: TrayIndex, tray: Tray) {
   label = tray.label
-  dish = today.dishes.find_where(each => each.name == label.dish.name)
-    else panic("a tray's dish is one of the kitchen's")
-  job = Job { dish, van: label.van, minutes: minutes_left(tray, now) }
+  job = situation.job(tray)
   portions_per_tray = label.dish.portions_per_tray
   edit supply = @cargoes[label.van].supplies.get_or_insert((label.school, label.dish.name), Supply {
     portions_per_tray,
@@ -225,7 +234,7 @@ fn Draft.count_tray(edit self, today: Kitchen, index: TrayIndex, tray: Tray, now
     :fridge | :bench => supply.waiting.push(Waiting { tray: index, job })
     :oven(oven) => {
       @timetable.keep_cooking(job, oven)
-      if now + job.minutes <= today.vans[label.van].leaves.minute {
+      if situation.now + job.minutes <= situation.today.vans[label.van].leaves.minute {
         supply.portions += portions_per_tray
       }
     }
@@ -257,19 +266,18 @@ fn Draft.choose(
   usual
 }
 
-// `store` has the cold meals that there are now, before any earlier van has taken its share.
 fn Draft.book_van(
   edit self,
+  situation: Situation,
   at: Size,
-  van: Van,
-  store: ColdStore,
   edit forecaster: Forecaster,
 ) -> List<Booking> {
+  van = situation.today.vans[at]
   orders = orders_in(van)
   var cargo = replace(edit @cargoes[at], Cargo {})
   if cargo.book_meals(orders, edit @timetable) { return cargo.bookings }
 
-  chosen = @choose(van, cargo, by_need(orders, store), edit forecaster)
+  chosen = @choose(van, cargo, by_need(orders, situation.store), edit forecaster)
   for booking in chosen.bookings { @timetable.book(booking.job, booking.slot) }
   @store = forecaster.foresee(van, chosen.food(), @store).store
   chosen.bookings
@@ -277,17 +285,10 @@ fn Draft.book_van(
 
 // Returns when and where each waiting tray should go in. The vans are planned in the order that
 // they leave. A tray is left out if it can't be part of a whole meal in time.
-pub fn plan(
-  today: Kitchen,
-  floor: Floor,
-  store: ColdStore,
-  is_usable: [Bool],
-  now: Minute,
-  edit forecaster: Forecaster,
-) -> List<Booking> {
-  var draft = Draft.new(today, floor, store, is_usable, now), bookings = List<Booking>()
-  for van in today.vans_leaving_after(now) {
-    bookings.append(draft.book_van(van, today.vans[van], store, edit forecaster))
+pub fn plan(situation: Situation, edit forecaster: Forecaster) -> List<Booking> {
+  var draft = Draft.new(situation), bookings = List<Booking>()
+  for van in situation.today.vans_leaving_after(situation.now) {
+    bookings.append(draft.book_van(situation, van, edit forecaster))
   }
 
   bookings

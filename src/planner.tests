@@ -2,7 +2,8 @@ import ./samples
 
 fn bookings_for(today: Kitchen, floor: Floor, is_usable: [Bool], now: Minute) -> List<Booking> {
   var forecaster = Forecaster.new()
-  plan(today, floor, ColdStore.new(today), is_usable, now, edit forecaster)
+  store = ColdStore.new(today)
+  plan(Situation { today, floor, store, is_usable, now }, edit forecaster)
 }
 
 fn planned(today: Kitchen, floor: Floor, is_usable: [Bool], now: Minute) -> List<Text> {

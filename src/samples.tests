@@ -1,8 +1,11 @@
 // Kitchens and trays that several modules' tests share.
 import ./clock { Minute }
 import ./floor { Floor }
+import ./forecast { Forecaster }
 import ./kitchen { Kitchen }
 import ./ovens { Report }
+import ./planner { Booking, Situation }
+import ./serving { ColdStore }
 import ./shift { Notice, Shift }
 import ./simulator { Simulator }
 import ./tray { Label, Tray }
@@ -53,3 +56,13 @@ pub fn run_day(
 pub fn small_trouble(source: Str) -> Trouble { trouble.parse(source, Floor.new(small())) }
 
 pub fn bad_day() -> Trouble { small_trouble(bad_day_file) }
+
+pub fn opening_plan(today: Kitchen) -> List<Booking> {
+  (floor, store) = (Floor.new(today), ColdStore.new(today))
+  is_usable = today.ovens.map(_ => true)
+  var forecaster = Forecaster.new()
+  planner.plan(
+    Situation { today, floor, store, is_usable, now: today.opens.minute },
+    edit forecaster,
+  )
+}

@@ -394,7 +394,8 @@ fn Shift.load_ovens(edit self, now: Minute) {
   claim keeps_records(old @floor.trays, @floor.trays, now)
 
   is_usable = @ovens.map(status => status is :working)
-  for booking in planner.plan(@today, @floor, @store, is_usable, now, edit @forecaster) {
+  situation = planner.Situation { today: @today, floor: @floor, store: @store, is_usable, now }
+  for booking in planner.plan(situation, edit @forecaster) {
     if booking.slot.start == now { @move(booking.tray, :oven(booking.slot.oven), now) }
   }
 }

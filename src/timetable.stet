@@ -29,7 +29,7 @@ pub fn Timetable.new(today: Kitchen, is_usable: [Bool], now: Minute) -> Timetabl
   minutes_left = max(today.closes() - now, 0)
   Timetable {
     now,
-    can_share: today.dishes.map(a => today.dishes.map(b => floor.can_share(a, b))),
+    can_share: floor.sharing(today.dishes),
     ovens: List.filled_by(today.ovens.size, at => OvenBookings {
       racks: if is_usable[at] { today.ovens[at].racks } else { 0 },
       dishes: List.filled(minutes_left, List<Size>()),
@@ -38,7 +38,7 @@ pub fn Timetable.new(today: Kitchen, is_usable: [Bool], now: Minute) -> Timetabl
       arrives: van.arrives.minute,
       leaves: van.leaves.minute,
     }),
-    cabinet_racks: today.cabinets.sum(cabinet => i128(cabinet.racks)),
+    cabinet_racks: today.cabinet_racks(),
   }
 }
 

@@ -1,0 +1,124 @@
+// Plays a plan through to the end of the day, with every tray taking the time that's expected of
+// it. Trays are moved by the shift's rules and in its order, so on a calm day this is what will
+// happen.
+import ./floor { TrayIndex }
+import ./kitchen { Kitchen }
+import ./planner { Booking, Situation }
+import ./timetable { Job }
+
+pub data Rehearsal {
+  loads: List<Booking> = [],  // Those that are made this minute.
+  is_delivered: List<Bool>,   // For each tray, whether it gets to its van.
+}
+
+data Cooking { tray: TrayIndex, job: Job, oven: Size, done_at: Int }
+
+// `trays` counts each dish's trays in the oven.
+data OvenContents { free_racks: Int, trays: List<Int> }
+
+type Stage {
+  today: read Kitchen,
+  can_share: List<List<Bool>>,
+  ovens: List<OvenContents>,
+  cooking: List<Cooking> = [],
+  warming: List<Int>,  // Each van's trays in the cabinets.
+  cabinet_room: i128,
+  is_delivered: List<Bool>,
+}
+
+fn Stage.new(situation: Situation) -> Stage {
+  today = situation.today
+  var stage = Stage {
+    today,
+    can_share: floor.sharing(today.dishes),
+    ovens: List.filled_by(today.ovens.size, at => OvenContents {
+      free_racks: if situation.is_usable[at] { today.ovens[at].racks } else { 0 },
+      trays: List.filled(today.dishes.size, 0),
+    }),
+    warming: List.filled(today.vans.size, 0),
+    cabinet_room: today.cabinet_racks(),
+    is_delivered: situation.floor.trays.map(tray => tray.place.is_released()),
+  }
+
+  for index, tray in situation.floor.trays {
+    if tray.place is :oven(oven) { stage.load(index, situation.job(tray), oven, situation.now) }
+    if tray.place is :cabinet(_) { stage.keep_warm(tray.label.van) }
+  }
+
+  stage
+}
+
+fn Stage.has_room(self, job: Job, oven: Size) -> Bool {
+  for dish, trays in @ovens[oven].trays {
+    if trays > 0 and not @can_share[job.dish][dish] { return false }
+  }
+
+  @ovens[oven].free_racks > 0
+}
+
+fn Stage.load(edit self, tray: TrayIndex, job: Job, oven: Size, now: Int) {
+  @ovens[oven].free_racks -= 1
+  @ovens[oven].trays[job.dish] += 1
+  @cooking.push(Cooking { tray, job, oven, done_at: now + job.minutes })
+}
+
+fn Stage.keep_warm(edit self, van: Size) {
+  @warming[van] += 1
+  @cabinet_room -= 1
+}
+
+// Returns false if the tray has nowhere to go.
+fn Stage.release(edit self, done: Cooking, now: Int) -> Bool {
+  if @today.vans[done.job.van].arrives.minute > now {
+    if @cabinet_room == 0 { return false }
+    @keep_warm(done.job.van)
+  }
+
+  @is_delivered[done.tray] = true
+  true
+}
+
+// Does all that comes before this minute's loads.
+fn Stage.unload(edit self, now: Int) {
+  for at, van in @today.vans {
+    if van.arrives.minute == now { @cabinet_room += replace(edit @warming[at], 0) }
+  }
+
+  var due = List<Cooking>()
+  @cooking.retain(each => {
+    is_due = now >= min(each.done_at, @today.vans[each.job.van].leaves.minute)
+    if is_due { due.push(each) }
+    not is_due
+  })
+
+  // The lowest numbers get any room in the cabinets.
+  for each in due.sorted_by(cooked => cooked.tray) {
+    if each.done_at <= now and not @release(each, now) {
+      @cooking.push(each)
+    } else {
+      @ovens[each.oven].free_racks += 1
+      @ovens[each.oven].trays[each.job.dish] -= 1
+    }
+  }
+}
+
+// A tray whose oven has no room when it's due goes in as soon as there is, if it would still be in
+// time.
+pub fn rehearse(situation: Situation, bookings: [Booking]) -> Rehearsal {
+  var stage = Stage.new(situation), loads = List<Booking>(), due = List<Booking>()
+  by_start = bookings.group_by(booking => max(booking.slot.start, situation.now))
+  for now in situation.now..=situation.today.closes() {
+    if now > situation.now { stage.unload(now) }
+    if by_start.get(now) is some(starting) { due.extend(starting) }
+    due.retain(booking => {
+      (job, oven) = (booking.job, booking.slot.oven)
+      if now + job.minutes > situation.today.vans[job.van].leaves.minute { return false }
+      if not stage.has_room(job, oven) { return true }
+      stage.load(booking.tray, job, oven, now)
+      if now == situation.now { loads.push(booking) }
+      false
+    })
+  }
+
+  Rehearsal { loads, is_delivered: stage.is_delivered }
+}
