@@ -25,6 +25,7 @@ The spec is a short brief, so these were decided without the owner.
 8. No class gets a hot dish unless it's marked free from everything that the class avoids, and
    contains none of it.
 9. A tray that's set aside never reaches an oven, a cabinet or a van.
+10. With no trouble and no seed, if the opening plan has room for every class, every class eats hot.
 
 ## Other rules
 - Each school gets its own full trays of each dish, as few as cover its classes. Every released tray
@@ -52,6 +53,10 @@ The spec is a short brief, so these were decided without the owner.
   its children without a meal, and then give the most a hot one. That counts the cold meals that
   earlier vans are expected to leave. On a tie, the classes that the cold store couldn't feed are
   booked first, and otherwise they go in the kitchen file's order.
+- The day is planned again each minute. Where that would leave more children without a meal, or as
+  many and fewer eating hot, the earlier plan is kept so long as it can still be carried out. That
+  means that each of its trays can still go into its oven, even if late, and make its van. Plans are
+  compared over all the vans that haven't left.
 - When a van leaves short of trays, its hot and cold meals are shared out together, so that the
   fewest of its children go without, and then the most eat hot.
 - Where that leaves a choice, the cold meals that the fewest children can eat are given out first.

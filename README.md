@@ -106,6 +106,9 @@ They stop at the day's state, and the rest is only tested:
 - That a van's hot and cold meals are shared out so that the fewest of its children go without.
   That's compared with every other way to share them (src/hunger.tests). It can miss the best way if
   more than 10 of a van's classes are in schools that are short of trays.
+- That a day with no trouble and no seed feeds the children as well as its opening plan said, on
+  generated days with no time to spare (src/calm.tests). The plan's choice of classes is compared with
+  the other choices (src/choices.tests).
 - That the instructions, papers and exit code say what happened, and that every tray's record is
   saved. On generated days, with probes that dip and ovens that fail or go silent, a model of the
   staff does just what's printed and checks the rules (src/staff.tests). The papers are compared with
@@ -115,7 +118,8 @@ They stop at the day's state, and the rest is only tested:
 ## The plan's limits
 The plan is a quick, greedy one, so a busy kitchen may feed fewer children, hot or at all, than the
 best plan would. It takes the vans in the order that they leave, and doesn't look ahead to later
-ones. It's made afresh each minute, and on rare days it drops a class that it had room for.
+ones. It's made afresh each minute, but an earlier plan that can still be carried out is kept if it
+does better.
 
 When the ovens can't cook for all of a van's classes, it chooses among them:
 - For a van of up to six classes, it takes the best of all the choices that it can fit. It tries to

@@ -8,17 +8,22 @@ pub data Shortfall { missing: Int = 0, not_hot: Int = 0 }
 
 pub Shortfall is Ordered
 
-// `store` is what's left for later vans.
-pub data Outlook { shortfall: Shortfall = Shortfall {}, store: ColdStore }
+// `spare` is the hot food that no class eats, and `store` is what's left for later vans.
+pub data Outlook { shortfall: Shortfall = Shortfall {}, spare: HotFood, store: ColdStore }
 
 // The food is shared out just as it will be when the van leaves.
 fn work_out(van: Van, food: HotFood, store: ColdStore) -> Outlook {
-  var outlook = Outlook { store: copy store }
-  for school, proposals in rationing.share_out(van.schools, food, store) {
-    for at, class in van.schools[school].classes {
-      :cold(share) = proposals[at] else continue
-      outlook.shortfall.missing += outlook.store.cold_serving(class, share).missing
-      outlook.shortfall.not_hot += class.portions
+  var outlook = Outlook { spare: food, store: copy store }
+  for stop, proposals in rationing.share_out(van.schools, food, store) {
+    school = van.schools[stop]
+    for at, class in school.classes {
+      match proposals[at] {
+        :hot => for dish in class.meal { outlook.spare[(school.name, dish)] -= class.portions }
+        :cold(share) => {
+          outlook.shortfall.missing += outlook.store.cold_serving(class, share).missing
+          outlook.shortfall.not_hot += class.portions
+        }
+      }
     }
   }
 

@@ -165,8 +165,8 @@ test "a small class that can't eat cold gets the rack before a large one that ca
     """
 }
 
-test "a lasagne doesn't take the oven that the opening plan kept for the carrots" {
-  today = Kitchen {
+fn carrots_after_lasagne() -> Kitchen {
+  Kitchen {
     ..morning(1, 0, [
       north("11:10", "11:20", [class("1A", 12, ["Lasagne"]), class("2A", 36, ["Lasagne"])]),
       south("10:45", "11:20", [
@@ -177,8 +177,10 @@ test "a lasagne doesn't take the oven that the opening plan kept for the carrots
     ovens: [Oven { name: "Oven 1", racks: 2 }, Oven { name: "Oven 2", racks: 4 }],
     cabinets: [],
   }
+}
 
-  expect printed(today) == """
+test "a lasagne doesn't take the oven that the opening plan kept for the carrots" {
+  expect printed(carrots_after_lasagne()) == """
     10:05  Load Oven 2 at 170°C from the fridge: Lasagne T003 T004 T005
     10:30  Load Oven 1 at 170°C from the fridge: Lasagne T001 T002
     10:45  The South van is here
@@ -195,4 +197,11 @@ test "a lasagne doesn't take the oven that the opening plan kept for the carrots
     In all: 108 ordered = 108 hot + 0 substituted + 0 missing
 
     """
+}
+
+test "the opening plan is still kept to when a tray runs a little late" {
+  mishaps = Trouble { slow_trays: [SlowTray { tray: "T003", percent: 110 }] }
+  text = printed(carrots_after_lasagne(), mishaps)
+  expect text.contains("10:49  Load Oven 2 at 180°C from the fridge: Carrots T006\n")
+  expect text.ends_with("In all: 108 ordered = 108 hot + 0 substituted + 0 missing\n")
 }

@@ -1,5 +1,5 @@
-// Decides what to load. Each minute it plans the rest of the day afresh from where the trays are
-// and what their probes show, so a slow tray or a failed oven needs no special handling.
+// Plans the rest of the day afresh, from where the trays are and what their probes show, so a slow
+// tray or a failed oven needs no special handling.
 import ./clock { Minute }
 import ./diets { Diets }
 import ./floor { Floor, TrayIndex }

@@ -7,8 +7,9 @@ import ./planner { Booking, Situation }
 import ./timetable { Job }
 
 pub data Rehearsal {
-  loads: List<Booking> = [],  // Those that are made this minute.
-  is_delivered: List<Bool>,   // For each tray, whether it gets to its van.
+  loads: List<Booking>,      // The bookings that are carried out this minute.
+  later: List<Booking>,      // Those that are carried out after it.
+  is_delivered: List<Bool>,  // For each tray, whether it gets to its van.
 }
 
 data Cooking { tray: TrayIndex, job: Job, oven: Size, done_at: Int }
@@ -105,7 +106,8 @@ fn Stage.unload(edit self, now: Int) {
 // A tray whose oven has no room when it's due goes in as soon as there is, if it would still be in
 // time.
 pub fn rehearse(situation: Situation, bookings: [Booking]) -> Rehearsal {
-  var stage = Stage.new(situation), loads = List<Booking>(), due = List<Booking>()
+  var stage = Stage.new(situation), loads = List<Booking>(), later = List<Booking>()
+  var due = List<Booking>()
   by_start = bookings.group_by(booking => max(booking.slot.start, situation.now))
   for now in situation.now..=situation.today.closes() {
     if now > situation.now { stage.unload(now) }
@@ -115,10 +117,10 @@ pub fn rehearse(situation: Situation, bookings: [Booking]) -> Rehearsal {
       if now + job.minutes > situation.today.vans[job.van].leaves.minute { return false }
       if not stage.has_room(job, oven) { return true }
       stage.load(booking.tray, job, oven, now)
-      if now == situation.now { loads.push(booking) }
+      if now == situation.now { loads.push(booking) } else { later.push(booking) }
       false
     })
   }
 
-  Rehearsal { loads, is_delivered: stage.is_delivered }
+  Rehearsal { loads, later, is_delivered: stage.is_delivered }
 }

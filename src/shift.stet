@@ -1,8 +1,8 @@
 // The day, one minute at a time: what the ovens reported comes in, and what staff should do goes
 // out.
+import ./agenda { Agenda }
 import ./clock { Minute }
 import ./floor { Floor, TrayIndex }
-import ./forecast { Forecaster }
 import ./kitchen { Kitchen, Name, School }
 import ./ovens { Report }
 import ./planner
@@ -74,7 +74,7 @@ pub type Shift {
   store: ColdStore,
   ovens: List<OvenStatus>,
   reported_slow: Set<TrayIndex> = Set(),
-  forecaster: Forecaster = Forecaster.new(),
+  agenda: Agenda = Agenda.new(),
   notices: List<Notice> = [],  // This minute's, so far.
 }
   claim kitchen.is_sound(@today)
@@ -395,8 +395,8 @@ fn Shift.load_ovens(edit self, now: Minute) {
 
   is_usable = @ovens.map(status => status is :working)
   situation = planner.Situation { today: @today, floor: @floor, store: @store, is_usable, now }
-  for booking in planner.plan(situation, edit @forecaster) {
-    if booking.slot.start == now { @move(booking.tray, :oven(booking.slot.oven), now) }
+  for booking in @agenda.next_loads(situation) {
+    @move(booking.tray, :oven(booking.slot.oven), now)
   }
 }
 
