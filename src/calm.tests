@@ -3,7 +3,7 @@ import ./clock { Time }
 import ./floor { Floor }
 import ./forecast { Forecaster }
 import ./generated { any_class, any_kitchen, pick }
-import ./kitchen { Kitchen, School, Van }
+import ./kitchen { Class, Dish, Kitchen, Oven, School, Van }
 import ./rationing { HotFood }
 import ./samples { opening_plan }
 import ./serving { ColdStore }
@@ -15,7 +15,7 @@ fn busy_kitchen() -> Kitchen {
   var today = any_kitchen()
   for edit dish in today.dishes {
     if pick(0, 3) == 3 {
-      dish = kitchen.Dish { ..dish, core_c: 30, cook_minutes: pick(30, 70) }
+      dish = Dish { ..dish, core_c: 30, cook_minutes: pick(30, 70) }
     }
   }
 
@@ -84,4 +84,37 @@ test "no more go without than under the opening plan, nor as many with fewer eat
   }
 
   expect calm_shortfall(today) <= (missing, not_hot)
+}
+
+test "a dish that heats by less than a degree a minute isn't counted on to finish early" {
+  base = Dish { ..samples.small().dishes[0], oven_min_c: 190, core_c: 60 }
+  dishes: List<Dish> = [
+    Dish { ..base, name: "Slow", cook_minutes: 30, hold_minutes: 0, core_c: 30 },
+    Dish {
+      ..base,
+      name: "Cool",
+      cook_minutes: 1,
+      hold_minutes: 0,
+      oven_min_c: 160,
+      oven_max_c: 160,
+    },
+    Dish { ..base, name: "Quick", cook_minutes: 7 },
+  ]
+  class = Class { name: "Class", portions: 1, meal: ["Slow", "Cool", "Quick"], avoids: [] }
+  stops = [(41, 41), (41, 65), (10, 35)]
+  today = Kitchen {
+    ..samples.small(),
+    opens: Time { minute: 5 },
+    ovens: [Oven { name: "Large", racks: 3 }, Oven { name: "Small", racks: 1 }],
+    cabinets: [],
+    dishes,
+    vans: List.filled_by(3, at => Van {
+      name: "Van {at}",
+      arrives: Time { minute: stops[at].0 },
+      leaves: Time { minute: stops[at].1 },
+      schools: [School { name: "School {at}", classes: [class] }],
+    }),
+  }
+
+  expect opening_plan(today).size == 9 and calm_shortfall(today) == (0, 0)
 }

@@ -1,4 +1,6 @@
 import ./samples
+import ./simulator { Simulator }
+import ./trouble { Trouble }
 
 fn bookings_for(today: Kitchen, floor: Floor, is_usable: [Bool], now: Minute) -> List<Booking> {
   var forecaster = Forecaster.new()
@@ -29,6 +31,20 @@ test "the estimate follows the probe" {
   }
 
   expect tray.move(:bench, 40) and minutes_left(tray, 40) == 3
+}
+
+test "a tray that's on time is expected when it will be done, however slowly its dish heats" (
+  core_c: kitchen.CoreCelsius,
+  cook_minutes: kitchen.Minutes,
+) {
+  var today = samples.small()
+  today.dishes[0] = Dish { ..today.dishes[0], core_c, cook_minutes: max(cook_minutes, 3) }
+  var floor = Floor.new(today), ovens = Simulator.new(floor, Trouble {}, none)
+  expect floor.move(0, :oven(0), 0)
+  for minute in 1..=today.dishes[0].cook_minutes {
+    if ovens.sweep(0, [0], minute) is :working(readings) { floor.record(0, minute, readings[0]) }
+    expect minute + minutes_left(floor.trays[0], minute) == today.dishes[0].cook_minutes
+  }
 }
 
 test "a tray whose probe is silent is expected to need at least its hold" {
