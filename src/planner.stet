@@ -8,7 +8,7 @@ import ./rationing { HotFood }
 import ./kitchen { Class, Dish, Kitchen, Van }
 import ./serving { ColdStore }
 import ./timetable { Job, Slot, Timetable }
-import ./tray { Celsius, Tray, fridge_celsius }
+import ./tray { Celsius, Reading, Tray, fridge_celsius }
 
 pub data Booking { tray: TrayIndex, job: Job, slot: Slot }
 
@@ -21,11 +21,25 @@ fn minutes_from(celsius: Celsius, dish: Dish) -> Int {
   degrees_left * heating_minutes / (dish.core_c - fridge_celsius) + 1 + dish.hold_minutes
 }
 
+// A dish that heats by less than a degree a minute shows the same reading for some time, and
+// `minutes_from` would expect it early. So its tray goes by the clock while its probe agrees.
+fn minutes_by_the_clock(tray: Tray, reading: Reading) -> Int? {
+  dish = tray.label.dish
+  (rise, heating_minutes) = (dish.core_c - fridge_celsius, dish.cook_minutes - dish.hold_minutes)
+  [loaded] = tray.moves else return none
+  if rise >= heating_minutes or reading.celsius >= dish.core_c { return none }
+
+  // The reading has to be within a degree of where the usual rate would have it.
+  minutes_in = reading.at - loaded.at
+  gap = (reading.celsius - fridge_celsius) * heating_minutes - minutes_in * rise
+  if gap.abs() < heating_minutes { dish.cook_minutes - minutes_in } else { none }
+}
+
 // Returns how much longer the tray is expected to need in an oven.
 pub fn minutes_left(tray: Tray, now: Minute) -> Int {
   dish = tray.label.dish
   needed = if tray.last_reading is some(last) {
-    minutes_from(last.celsius, dish)
+    minutes_by_the_clock(tray, last) else minutes_from(last.celsius, dish)
   } else {
     dish.cook_minutes
   }
