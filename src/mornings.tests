@@ -205,3 +205,43 @@ test "the opening plan is still kept to when a tray runs a little late" {
   expect text.contains("10:49  Load Oven 2 at 180°C from the fridge: Carrots T006\n")
   expect text.ends_with("In all: 108 ordered = 108 hot + 0 substituted + 0 missing\n")
 }
+
+fn without_cabinets(racks: Racks, vans: List<Van>) -> Kitchen {
+  Kitchen { ..morning(racks, 0, vans), cabinets: [] }
+}
+
+test "a slightly slow tray makes a van that doesn't stop" {
+  today = without_cabinets(2, [north("10:00", "10:00", [class("1A", 24, ["Lasagne"])])])
+  expect printed(today, first_tray_takes(105)) == """
+    09:12  Load Oven at 170°C from the fridge: Lasagne T001
+    10:00  The North van is here
+    10:00  Release from Oven to the North van: Lasagne T001
+    10:00  The North van leaves
+
+    Hillside: 24 ordered = 24 hot + 0 substituted + 0 missing
+    In all: 24 ordered = 24 hot + 0 substituted + 0 missing
+
+    """
+}
+
+test "a tray that can't have its whole margin starts as soon as it can" {
+  today = without_cabinets(1, [
+    north("09:45", "09:45", [class("1A", 24, ["Lasagne"])]),
+    south("10:30", "10:30", [class("Owls", 24, ["Lasagne"])]),
+  ])
+  expect printed(today) == """
+    09:00  Load Oven at 170°C from the fridge: Lasagne T001
+    09:45  The North van is here
+    09:45  Release from Oven to the North van: Lasagne T001
+    09:45  The North van leaves
+    09:45  Load Oven at 170°C from the fridge: Lasagne T002
+    10:30  The South van is here
+    10:30  Release from Oven to the South van: Lasagne T002
+    10:30  The South van leaves
+
+    Hillside: 24 ordered = 24 hot + 0 substituted + 0 missing
+    Riverbank: 24 ordered = 24 hot + 0 substituted + 0 missing
+    In all: 48 ordered = 48 hot + 0 substituted + 0 missing
+
+    """
+}
