@@ -2,12 +2,12 @@
 // picture of the kitchen, and uses none of the program's rules.
 import ./clock { Minute, Time }
 import ./floor { Floor }
-import ./generated { allergens, any_kitchen, any_trouble }
+import ./generated { allergens, any_kitchen, any_trouble, pick }
 import ./kitchen { Cabinet, Kitchen, Oven }
 import ./samples
 import ./shift { Departure, Notice, Shift, Transfer }
 import ./tray { Place, Tray }
-import ./trouble { Trouble }
+import ./trouble { SlowTray, Trouble }
 
 type Inspector {
   today: Kitchen,
@@ -122,5 +122,28 @@ test "with an oven for each dish and no trouble, everyone eats hot" (_run: Int) 
     for delivery in departure.deliveries {
       expect shift.total([delivery]).hot == delivery.school.order()
     }
+  }
+}
+
+test "with ovens to spare, a tray that's up to a fifth slow makes its van, however short the stop" (
+  _run: Int,
+) {
+  var today = any_kitchen()
+  today.ovens = today.dishes.map(dish => Oven { name: dish.name, racks: 1000 })
+  for edit van in today.vans {
+    van.leaves = Time { minute: van.leaves.minute + 22 }
+    van.arrives = Time { minute: van.leaves.minute - pick(0, 5) }
+  }
+
+  slow_trays =
+    Floor.new(today).trays.map(tray => SlowTray { tray: tray.label.id, percent: pick(90, 120) })
+  day = samples.run_day(today, Trouble { slow_trays }, none, (_, _, _) => {})
+  for tray in day.floor.trays {
+    expect tray.place is :van
+    if not today.cabinets.is_empty() { continue }
+
+    // It's no earlier than it need be, since it has to wait in its oven.
+    (van, usual) = (today.vans[tray.label.van], tray.label.dish.cook_minutes)
+    expect tray.moves[0].at + usual == min(van.arrives.minute, van.leaves.minute - (usual + 4) / 5)
   }
 }
