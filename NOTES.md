@@ -5,9 +5,6 @@ The spec is a short brief, so these were decided without the owner.
 
 - **What's the record of a slow tray that was done, lost its hold while it waited, and was then set
   aside?** It says just that, since "wasn't done in time" would be untrue of it.
-- **Should trays start early in case they're slow?** With no cabinet room, they're timed to be done
-  as their van arrives. If it leaves at once, a tray that's a minute slow misses it, though the
-  ovens stood idle. The alternative is a margin, with done trays waiting longer in their ovens.
 
 ## Rules that must always hold
 1. No tray reaches a cabinet or a van until its probe has shown the kitchen's temperature for the
@@ -42,6 +39,10 @@ The spec is a short brief, so these were decided without the owner.
   that there will be room, and one that finds none waits in its oven. It has to keep its hold while
   it waits, so a silent probe or a failed oven then means a new one. If it's left behind for losing
   its hold, its record says so.
+- A tray with no cabinet room is timed to be done when there's somewhere for it to go, or a fifth of
+  its usual time (rounded up) before its van leaves, whichever is earlier. If there's no room to start
+  that early, it starts as soon after as it can. Margins are given up where the plan would otherwise
+  have more children without a meal, or as many and fewer eating hot.
 - Every tray in a failed oven goes to the bench, and needs a new hold in a working oven. An oven that
   doesn't answer within 30 s keeps its trays, and gets no more until it answers.
 - Vans that arrive in the same minute are all announced before any is loaded.

@@ -1,5 +1,5 @@
 // The plan that staff are working to. A fresh one is made each minute, and replaces it unless the
-// children would be worse off.
+// children would be worse off. Margins for slow trays are given up on the same terms.
 import ./forecast { Forecaster, Shortfall }
 import ./planner { Booking, Situation }
 import ./rationing { HotFood }
@@ -15,6 +15,13 @@ pub fn Agenda.new() -> Agenda { Agenda {} }
 // How a plan would turn out for the vans that haven't left. `spare` is the food that no class would
 // eat, on the vans that would be short.
 data Prospect { played: Rehearsal, shortfall: Shortfall = Shortfall {}, spare: HotFood = Map() }
+
+fn Prospect.is_perfect(self) -> Bool { @shortfall.not_hot == 0 }
+
+// Changes to the other plan only if that does better.
+fn Prospect.consider(edit self, take other: Prospect) {
+  if other.shortfall < @shortfall { self = other }
+}
 
 // Returns the food that each van would leave with, or none for a van that would have all its trays.
 fn short_loads(situation: Situation, played: Rehearsal) -> List<HotFood?> {
@@ -72,13 +79,12 @@ fn Agenda.weigh_earlier(edit self, situation: Situation) -> Prospect? {
 
 // Returns what to load in this minute. Call it each minute, and load all that it returns.
 pub fn Agenda.next_loads(edit self, situation: Situation) -> List<Booking> {
-  var best = @weigh(situation, planner.plan(situation, edit @forecaster))
-  if best.shortfall.not_hot > 0
-      and @weigh_earlier(situation) is some(earlier)
-      and earlier.shortfall < best.shortfall {
-    best = earlier
+  var best = @weigh(situation, planner.plan(situation, edit @forecaster, has_margins: true))
+  if not best.is_perfect() and situation.has_short_stop() {
+    best.consider(@weigh(situation, planner.plan(situation, edit @forecaster, has_margins: false)))
   }
 
+  if not best.is_perfect() and @weigh_earlier(situation) is some(earlier) { best.consider(earlier) }
   @bookings = best.played.later
   best.played.loads
 }

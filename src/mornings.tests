@@ -245,3 +245,19 @@ test "a tray that can't have its whole margin starts as soon as it can" {
 
     """
 }
+
+// The South van's lasagne has to go before the North van's, which can't then start by 09:37.
+fn margin_in_the_way() -> Kitchen {
+  without_cabinets(1, [
+    north("10:25", "10:25", [class("1A", 24, ["Lasagne"])]),
+    south("09:00", "10:30", [class("Owls", 24, ["Lasagne"])]),
+  ])
+}
+
+test "a margin is given up if it would cost a class its meal" {
+  loads = printed(margin_in_the_way()).lines().filter(line => line.contains("Load")).join("\n")
+  expect loads == """
+    09:00  Load Oven at 170°C from the fridge: Lasagne T002
+    09:40  Load Oven at 170°C from the fridge: Lasagne T001
+    """
+}

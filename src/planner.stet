@@ -62,6 +62,15 @@ pub data Situation {
   now: Minute,
 }
 
+// Returns false if every van that's still to come stops for longer than any margin, so that margins
+// make no difference.
+pub fn Situation.has_short_stop(self) -> Bool {
+  @today.vans.any(
+    van => van.arrives.minute > @now
+      and @today.dishes.any(dish => van.leaves.minute - timetable.margin(dish) < van.arrives.minute)
+  )
+}
+
 pub fn Situation.job(self, tray: Tray) -> Job {
   dish = @today.dishes.find_where(each => each.name == tray.label.dish.name)
     else panic("a tray's dish is one of the kitchen's")
@@ -213,10 +222,10 @@ type Draft {
   store: ColdStore,  // What the vans that have been planned will leave.
 }
 
-fn Draft.new(situation: Situation) -> Draft {
+fn Draft.new(situation: Situation, has_margins: Bool) -> Draft {
   (today, now) = (situation.today, situation.now)
   var draft = Draft {
-    timetable: Timetable.new(today, situation.is_usable, now),
+    timetable: Timetable.new(today, situation.is_usable, now, has_margins),
     cargoes: today.vans.map(_ => Cargo {}),
     store: situation.store,
   }
@@ -299,8 +308,12 @@ fn Draft.book_van(
 
 // Returns when and where each waiting tray should go in. The vans are planned in the order that
 // they leave. A tray is left out if it can't be part of a whole meal in time.
-pub fn plan(situation: Situation, edit forecaster: Forecaster) -> List<Booking> {
-  var draft = Draft.new(situation), bookings = List<Booking>()
+pub fn plan(
+  situation: Situation,
+  edit forecaster: Forecaster,
+  has_margins: Bool = true,
+) -> List<Booking> {
+  var draft = Draft.new(situation, has_margins), bookings = List<Booking>()
   for van in situation.today.vans_leaving_after(situation.now) {
     bookings.append(draft.book_van(situation, van, edit forecaster))
   }

@@ -1,12 +1,13 @@
 // The oven racks and cabinet room that are booked for the rest of the day.
 import ./clock { Minute }
 import ./floor
-import ./kitchen { Kitchen }
+import ./kitchen { Dish, Kitchen }
 
 // A tray to cook. Its dish and its van go by their positions in the kitchen file.
 pub data Job { dish: Size, van: Size, minutes: Int }
 
-// A rack from `start`, which is free again at `end`.
+// A rack from `start`, which is free again at `end`. The tray may be done, and waiting, before
+// that.
 pub data Slot { oven: Size, start: Int, end: Int }
 
 // `dishes` has the dish of each tray that's in the oven, for each minute from now.
@@ -22,10 +23,19 @@ pub type Timetable {
   ovens: List<OvenBookings>,
   vans: List<VanBookings>,
   cabinet_racks: i128,
+  margins: List<Int>,  // For each dish.
 }
 
+// How long before its van leaves a tray should be done, in case it's slow.
+pub fn margin(dish: Dish) -> Int { dish.cook_minutes.ceil_div(5) }
+
 // An oven that isn't usable gets no new trays.
-pub fn Timetable.new(today: Kitchen, is_usable: [Bool], now: Minute) -> Timetable {
+pub fn Timetable.new(
+  today: Kitchen,
+  is_usable: [Bool],
+  now: Minute,
+  has_margins: Bool = true,
+) -> Timetable {
   minutes_left = max(today.closes() - now, 0)
   Timetable {
     now,
@@ -39,6 +49,7 @@ pub fn Timetable.new(today: Kitchen, is_usable: [Bool], now: Minute) -> Timetabl
       leaves: van.leaves.minute,
     }),
     cabinet_racks: today.cabinet_racks(),
+    margins: today.dishes.map(dish => if has_margins { margin(dish) } else { 0 }),
   }
 }
 
@@ -82,12 +93,20 @@ pub fn Timetable.cancel(edit self, job: Job, slot: Slot) {
   @count_warming(job.van, slot.end, -1)
 }
 
-// Returns the first start from `earliest` to `latest` at which the job fits in this oven.
-fn Timetable.first_start(self, job: Job, oven: OvenBookings, earliest: Int, latest: Int) -> Int? {
+// Returns the first start from `earliest` to `latest` at which the job fits in this oven, and can
+// stay until `release`.
+fn Timetable.first_start(
+  self,
+  job: Job,
+  oven: OvenBookings,
+  earliest: Int,
+  latest: Int,
+  release: Int,
+) -> Int? {
   agrees = @can_share[job.dish]
   var start = earliest
   while start <= latest {
-    minutes = oven.dishes[start - @now..start - @now + job.minutes]
+    minutes = oven.dishes[start - @now..max(start + job.minutes, release) - @now]
     clash = minutes.find_last_where(
       inside => inside.size >= oven.racks or inside.any(dish => not agrees[dish])
     ) else return start
@@ -100,12 +119,14 @@ fn Timetable.first_start(self, job: Job, oven: OvenBookings, earliest: Int, late
 // Returns the earliest slot that's in time for the van. Of equal ones, it takes the oven that's
 // most in use already, which groups trays and leaves whole ovens for those that can't share.
 fn Timetable.best_slot(self, job: Job) -> Slot? {
-  earliest = max(@now, @first_release(job.van) - job.minutes)
+  release = @first_release(job.van)
+  done_at = min(release, @vans[job.van].leaves - @margins[job.dish])
+  earliest = max(@now, done_at - job.minutes)
   var latest = @vans[job.van].leaves - job.minutes
   var slots = List<Slot>()
   for at, oven in @ovens {
-    start = @first_start(job, oven, earliest, latest) else continue
-    slots.push(Slot { oven: at, start, end: start + job.minutes })
+    start = @first_start(job, oven, earliest, latest, release) else continue
+    slots.push(Slot { oven: at, start, end: max(start + job.minutes, release) })
     latest = start
   }
 

@@ -54,3 +54,13 @@ test "if one job would be late, nothing is booked" {
   expect timetable.starts([lasagne(north), rice_bake(north)]) is none
   expect timetable == morning([true, false])
 }
+
+test "with no cabinet room and a short stop, a tray starts early and keeps its rack until the van comes" {
+  var today = samples.small()
+  today.cabinets = []
+  today.vans[south].arrives.minute = 628
+  has_margins = each(true, false)
+  var timetable = Timetable.new(today, [true, false], 540, has_margins)
+  expect timetable.book_all([lasagne(south)])
+    == [Slot { oven: 0, start: if has_margins { 582 } else { 588 }, end: 628 }]
+}
