@@ -42,7 +42,8 @@ The spec is a short brief, so these were decided without the owner.
 - A tray with no cabinet room is timed to be done when there's somewhere for it to go, or a fifth of
   its usual time (rounded up) before its van leaves, whichever is earlier. If there's no room to start
   that early, it starts as soon after as it can. Margins are given up where the plan would otherwise
-  have more children without a meal, or as many and fewer eating hot.
+  have more children without a meal, or as many and fewer eating hot. Trays then still start early
+  in any room that's left over.
 - Every tray in a failed oven goes to the bench, and needs a new hold in a working oven. An oven that
   doesn't answer within 30 s keeps its trays, and gets no more until it answers.
 - Vans that arrive in the same minute are all announced before any is loaded.

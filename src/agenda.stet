@@ -79,9 +79,20 @@ fn Agenda.weigh_earlier(edit self, situation: Situation) -> Prospect? {
 
 // Returns what to load in this minute. Call it each minute, and load all that it returns.
 pub fn Agenda.next_loads(edit self, situation: Situation) -> List<Booking> {
-  var best = @weigh(situation, planner.plan(situation, edit @forecaster, has_margins: true))
+  var best = @weigh(situation, planner.plan(situation, edit @forecaster, margins_go: :first))
   if not best.is_perfect() and situation.has_short_stop() {
-    best.consider(@weigh(situation, planner.plan(situation, edit @forecaster, has_margins: false)))
+    // Even a margin in an idle oven can do harm, if its tray then takes another's room in a
+    // cabinet. So those that start now are weighed by themselves, and the rest when their time
+    // comes.
+    bookings = planner.plan(situation, edit @forecaster, margins_go: :last)
+    some_margins = bookings.map(each => if each.slot.start == situation.now {
+      each
+    } else {
+      each.without_margin()
+    })
+
+    best.consider(@weigh(situation, some_margins))
+    best.consider(@weigh(situation, bookings.map(each => each.without_margin())))
   }
 
   if not best.is_perfect() and @weigh_earlier(situation) is some(earlier) { best.consider(earlier) }

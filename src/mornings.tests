@@ -246,18 +246,50 @@ test "a tray that can't have its whole margin starts as soon as it can" {
     """
 }
 
-// The South van's lasagne has to go before the North van's, which can't then start by 09:37.
-fn margin_in_the_way() -> Kitchen {
-  without_cabinets(1, [
-    north("10:25", "10:25", [class("1A", 24, ["Lasagne"])]),
-    south("09:00", "10:30", [class("Owls", 24, ["Lasagne"])]),
-  ])
+fn loads(today: Kitchen) -> Text {
+  printed(today).lines().filter(line => line.contains("Load")).join("\n")
 }
 
 test "a margin is given up if it would cost a class its meal" {
-  loads = printed(margin_in_the_way()).lines().filter(line => line.contains("Load")).join("\n")
-  expect loads == """
+  // The South van's lasagne has to go before the North van's, which can't then start by 09:37.
+  today = without_cabinets(1, [
+    north("10:25", "10:25", [class("1A", 24, ["Lasagne"])]),
+    south("09:00", "10:30", [class("Owls", 24, ["Lasagne"])]),
+  ])
+  expect loads(today) == """
     09:00  Load Oven at 170°C from the fridge: Lasagne T002
     09:40  Load Oven at 170°C from the fridge: Lasagne T001
+    """
+}
+
+test "a margin that's in nobody's way is kept when a later one is given up" {
+  owls: List<Class> = [class("Owls", 24, ["Lasagne"])]
+  today = without_cabinets(1, [
+    Van {
+      ..north("10:00", "10:00", []),
+      name: "East",
+      schools: [School { name: "Millbrook", classes: owls }],
+    },
+    north("12:25", "12:25", owls),
+    south("11:40", "12:30", owls),
+  ])
+  text = printed(today, first_tray_takes(105))
+  expect text.starts_with("09:12  Load Oven at 170°C from the fridge: Lasagne T001\n")
+  expect text.ends_with("In all: 72 ordered = 72 hot + 0 substituted + 0 missing\n")
+}
+
+test "a margin is given up if its tray would take the cabinet room that another needs" {
+  var today = morning(2, 0, [
+    north("09:42", "09:42", [class("1A", 24, ["Lasagne", "Carrots"])]),
+    south("09:50", "10:10", [class("Diet table", 12, ["Rice bake"], ["gluten"])]),
+  ])
+  today.cabinets[0].racks = 1
+  today.dishes[2].free_from = []
+
+  // With the carrots done at 09:38, the lasagne would wait in the oven, and keep the rice bake out.
+  expect loads(today) == """
+    09:00  Load Oven at 170°C from the fridge: Lasagne T001
+    09:20  Load Oven at 180°C from the fridge: Carrots T002
+    09:40  Load Oven at 180°C from the fridge: Rice bake T003
     """
 }

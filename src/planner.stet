@@ -7,7 +7,7 @@ import ./forecast { Forecaster, Shortfall }
 import ./rationing { HotFood }
 import ./kitchen { Class, Dish, Kitchen, Van }
 import ./serving { ColdStore }
-import ./timetable { Job, Slot, Timetable }
+import ./timetable { Job, Margins, Slot, Timetable }
 import ./tray { Celsius, Reading, Tray, fridge_celsius }
 
 pub data Booking { tray: TrayIndex, job: Job, slot: Slot }
@@ -222,10 +222,10 @@ type Draft {
   store: ColdStore,  // What the vans that have been planned will leave.
 }
 
-fn Draft.new(situation: Situation, has_margins: Bool) -> Draft {
+fn Draft.new(situation: Situation, margins_go: Margins) -> Draft {
   (today, now) = (situation.today, situation.now)
   var draft = Draft {
-    timetable: Timetable.new(today, situation.is_usable, now, has_margins),
+    timetable: Timetable.new(today, situation.is_usable, now, margins_go),
     cargoes: today.vans.map(_ => Cargo {}),
     store: situation.store,
   }
@@ -311,12 +311,21 @@ fn Draft.book_van(
 pub fn plan(
   situation: Situation,
   edit forecaster: Forecaster,
-  has_margins: Bool = true,
+  margins_go: Margins = :first,
 ) -> List<Booking> {
-  var draft = Draft.new(situation, has_margins), bookings = List<Booking>()
+  var draft = Draft.new(situation, margins_go), bookings = List<Booking>()
   for van in situation.today.vans_leaving_after(situation.now) {
     bookings.append(draft.book_van(situation, van, edit forecaster))
   }
 
+  if margins_go is :last {
+    for edit booking in bookings { draft.timetable.add_margin(booking.job, edit booking.slot) }
+  }
+
   bookings
+}
+
+// Returns the booking timed so that its tray doesn't wait in its oven.
+pub fn Booking.without_margin(self) -> Booking {
+  Booking { ..self, slot: Slot { ..@slot, start: @slot.end - @job.minutes } }
 }

@@ -57,7 +57,7 @@ pub fn small_trouble(source: Str) -> Trouble { trouble.parse(source, Floor.new(s
 
 pub fn bad_day() -> Trouble { small_trouble(bad_day_file) }
 
-// This is the plan with no margins, which they must never make worse.
+// No margin takes another tray's room in this plan, so the day must do at least as well.
 pub fn opening_plan(today: Kitchen) -> List<Booking> {
   (floor, store) = (Floor.new(today), ColdStore.new(today))
   is_usable = today.ovens.map(_ => true)
@@ -65,6 +65,6 @@ pub fn opening_plan(today: Kitchen) -> List<Booking> {
   planner.plan(
     Situation { today, floor, store, is_usable, now: today.opens.minute },
     edit forecaster,
-    has_margins: false,
+    margins_go: :last,
   )
 }

@@ -24,7 +24,11 @@ pub type Timetable {
   vans: List<VanBookings>,
   cabinet_racks: i128,
   margins: List<Int>,  // For each dish.
+  margins_go: Margins,
 }
+
+// Whether each tray's margin is booked along with it, or later from the room that's left.
+pub type Margins = first | last
 
 // How long before its van leaves a tray should be done, in case it's slow.
 pub fn margin(dish: Dish) -> Int { dish.cook_minutes.ceil_div(5) }
@@ -34,7 +38,7 @@ pub fn Timetable.new(
   today: Kitchen,
   is_usable: [Bool],
   now: Minute,
-  has_margins: Bool = true,
+  margins_go: Margins = :first,
 ) -> Timetable {
   minutes_left = max(today.closes() - now, 0)
   Timetable {
@@ -49,7 +53,8 @@ pub fn Timetable.new(
       leaves: van.leaves.minute,
     }),
     cabinet_racks: today.cabinet_racks(),
-    margins: today.dishes.map(dish => if has_margins { margin(dish) } else { 0 }),
+    margins: today.dishes.map(dish => margin(dish)),
+    margins_go,
   }
 }
 
@@ -93,6 +98,11 @@ pub fn Timetable.cancel(edit self, job: Job, slot: Slot) {
   @count_warming(job.van, slot.end, -1)
 }
 
+// With these dishes inside, there's no rack for another tray, or one of them doesn't agree with it.
+fn OvenBookings.is_blocked(self, inside: [Size], agrees: [Bool]) -> Bool {
+  inside.size >= @racks or inside.any(dish => not agrees[dish])
+}
+
 // Returns the first start from `earliest` to `latest` at which the job fits in this oven, and can
 // stay until `release`.
 fn Timetable.first_start(
@@ -107,21 +117,34 @@ fn Timetable.first_start(
   var start = earliest
   while start <= latest {
     minutes = oven.dishes[start - @now..max(start + job.minutes, release) - @now]
-    clash = minutes.find_last_where(
-      inside => inside.size >= oven.racks or inside.any(dish => not agrees[dish])
-    ) else return start
+    clash = minutes.find_last_where(inside => oven.is_blocked(inside, agrees)) else return start
     start += clash + 1
   }
 
   none
 }
 
+fn Timetable.start_with_margin(self, job: Job) -> Int {
+  max(@now, @vans[job.van].leaves - @margins[job.dish] - job.minutes)
+}
+
+// Starts a tray that's booked earlier, by as much of its margin as its oven has room for.
+pub fn Timetable.add_margin(edit self, job: Job, edit slot: Slot) {
+  earliest = @start_with_margin(job)
+  edit oven = @ovens[slot.oven]
+  while slot.start > earliest {
+    if oven.is_blocked(oven.dishes[slot.start - 1 - @now], @can_share[job.dish]) { return }
+    slot.start -= 1
+    oven.dishes[slot.start - @now].push(job.dish)
+  }
+}
+
 // Returns the earliest slot that's in time for the van. Of equal ones, it takes the oven that's
 // most in use already, which groups trays and leaves whole ovens for those that can't share.
 fn Timetable.best_slot(self, job: Job) -> Slot? {
   release = @first_release(job.van)
-  done_at = min(release, @vans[job.van].leaves - @margins[job.dish])
-  earliest = max(@now, done_at - job.minutes)
+  usual = max(@now, release - job.minutes)
+  earliest = if @margins_go is :first { min(usual, @start_with_margin(job)) } else { usual }
   var latest = @vans[job.van].leaves - job.minutes
   var slots = List<Slot>()
   for at, oven in @ovens {

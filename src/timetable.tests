@@ -55,12 +55,25 @@ test "if one job would be late, nothing is booked" {
   expect timetable == morning([true, false])
 }
 
-test "with no cabinet room and a short stop, a tray starts early and keeps its rack until the van comes" {
+fn short_stop(margins_go: Margins) -> Timetable {
   var today = samples.small()
   today.cabinets = []
   today.vans[south].arrives.minute = 628
-  has_margins = each(true, false)
-  var timetable = Timetable.new(today, [true, false], 540, has_margins)
+  Timetable.new(today, [true, false], 540, margins_go)
+}
+
+test "with no cabinet room and a short stop, a tray starts early and keeps its rack until the van comes" {
+  margins_go = each(Margins.all)
+  var timetable = short_stop(margins_go)
   expect timetable.book_all([lasagne(south)])
-    == [Slot { oven: 0, start: if has_margins { 582 } else { 588 }, end: 628 }]
+    == [Slot { oven: 0, start: if margins_go is :first { 582 } else { 588 }, end: 628 }]
+}
+
+test "a margin that's booked last takes just the room that's left" {
+  var timetable = short_stop(:last), slot = Slot { oven: 0, start: 588, end: 628 }
+  timetable.book(lasagne(south), slot)
+  has_carrots = each(true, false)
+  if has_carrots { expect timetable.starts([carrots(north)]) == [(0, 565)] }
+  timetable.add_margin(lasagne(south), edit slot)
+  expect slot.start == if has_carrots { 585 } else { 582 }
 }
