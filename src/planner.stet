@@ -150,26 +150,33 @@ fn Cargo.book_meals(edit self, orders: [Order], edit timetable: Timetable) -> Bo
   true
 }
 
-// What booking some orders would give. `has_all` means that there was room for every one.
-data Attempt { cargo: Cargo, has_all: Bool }
-
-// Books the orders in turn, `at_once` at a time, and then frees their racks again.
-fn Cargo.attempt(self, orders: [Order], at_once: Int, edit timetable: Timetable) -> Attempt {
-  var cargo = copy self, has_all = true
-  for group in orders.chunks(at_once) {
-    if not cargo.book_meals(group, edit timetable) { has_all = false }
-  }
-
-  for _, booking in reverse cargo.bookings { timetable.cancel(booking.job, booking.slot) }
-  Attempt { cargo, has_all }
+// Frees the racks of a cargo that was only being tried.
+fn Cargo.cancel(self, edit timetable: Timetable) {
+  for booking in @bookings { timetable.cancel(booking.job, booking.slot) }
 }
 
-// Returns the cargo with all these orders, if any of the plan's three ways to book them has room.
-fn Cargo.with_all(self, orders: [Order], edit timetable: Timetable) -> Cargo? {
-  var tried = @attempt(orders, orders.size, edit timetable)
-  if not tried.has_all { tried = @attempt(orders, 1, edit timetable) }
-  if not tried.has_all { tried = @attempt(largest_first(orders), 1, edit timetable) }
-  if tried.has_all { tried.cargo } else { none }
+// Returns the cargo with each order that there's room for in its turn. No racks stay booked.
+fn Cargo.in_turn(self, orders: [Order], edit timetable: Timetable) -> Cargo {
+  var cargo = copy self
+  for order in orders { _ = cargo.book_meals([order], edit timetable) }
+  cargo.cancel(edit timetable)
+  cargo
+}
+
+// Returns the cargo with all the orders, if there's room for them `at_once` at a time. No racks
+// stay booked.
+fn Cargo.with_all(self, orders: [Order], at_once: Int, edit timetable: Timetable) -> Cargo? {
+  var cargo = copy self
+  has_all = orders.chunks(at_once).all(group => cargo.book_meals(group, edit timetable))
+  cargo.cancel(edit timetable)
+  if has_all { cargo } else { none }
+}
+
+// The timetable is greedy, so orders that don't fit in one way may fit in another.
+fn Cargo.fit(self, orders: [Order], edit timetable: Timetable) -> Cargo? {
+  @with_all(orders, orders.size, edit timetable)
+    else @with_all(orders, 1, edit timetable)
+    else @with_all(largest_first(orders), 1, edit timetable)
 }
 
 fn largest_first(orders: [Order]) -> List<Order> {
@@ -275,14 +282,14 @@ fn Draft.choose(
   orders: [Order],
   edit forecaster: Forecaster,
 ) -> Cargo {
-  usual = cargo.attempt(orders, 1, edit @timetable).cargo
+  usual = cargo.in_turn(orders, edit @timetable)
   to_beat = forecaster.foresee(van, usual.food(), @store).shortfall
   if orders.size <= few_classes {
     for hot in better_choices(orders, @store, to_beat) {
-      if cargo.with_all(hot, edit @timetable) is some(better) { return better }
+      if cargo.fit(hot, edit @timetable) is some(better) { return better }
     }
   } else {
-    other = cargo.attempt(largest_first(orders_in(van)), 1, edit @timetable).cargo
+    other = cargo.in_turn(largest_first(orders_in(van)), edit @timetable)
     if forecaster.foresee(van, other.food(), @store).shortfall < to_beat { return other }
   }
 

@@ -4,7 +4,7 @@
 import ./floor { TrayIndex }
 import ./kitchen { Kitchen }
 import ./planner { Booking, Situation }
-import ./timetable { Job }
+import ./timetable { Contents, Job }
 
 pub data Rehearsal {
   loads: List<Booking>,      // The bookings that are carried out this minute.
@@ -14,13 +14,10 @@ pub data Rehearsal {
 
 data Cooking { tray: TrayIndex, job: Job, oven: Size, done_at: Int }
 
-// `trays` counts each dish's trays in the oven.
-data OvenContents { free_racks: Int, trays: List<Int> }
-
 type Stage {
   today: read Kitchen,
   can_share: List<List<Bool>>,
-  ovens: List<OvenContents>,
+  ovens: List<Contents>,
   cooking: List<Cooking> = [],
   warming: List<Int>,  // Each van's trays in the cabinets.
   cabinet_room: i128,
@@ -32,10 +29,7 @@ fn Stage.new(situation: Situation) -> Stage {
   var stage = Stage {
     today,
     can_share: floor.sharing(today.dishes),
-    ovens: List.filled_by(today.ovens.size, at => OvenContents {
-      free_racks: if situation.is_usable[at] { today.ovens[at].racks } else { 0 },
-      trays: List.filled(today.dishes.size, 0),
-    }),
+    ovens: today.ovens.map(_ => Contents {}),
     warming: List.filled(today.vans.size, 0),
     cabinet_room: today.cabinet_racks(),
     is_delivered: situation.floor.trays.map(tray => tray.place.is_released()),
@@ -50,16 +44,11 @@ fn Stage.new(situation: Situation) -> Stage {
 }
 
 fn Stage.has_room(self, job: Job, oven: Size) -> Bool {
-  for dish, trays in @ovens[oven].trays {
-    if trays > 0 and not @can_share[job.dish][dish] { return false }
-  }
-
-  @ovens[oven].free_racks > 0
+  @ovens[oven].has_room(@today.ovens[oven].racks, @can_share[job.dish])
 }
 
 fn Stage.load(edit self, tray: TrayIndex, job: Job, oven: Size, now: Int) {
-  @ovens[oven].free_racks -= 1
-  @ovens[oven].trays[job.dish] += 1
+  @ovens[oven].add(job.dish)
   @cooking.push(Cooking { tray, job, oven, done_at: now + job.minutes })
 }
 
@@ -97,8 +86,7 @@ fn Stage.unload(edit self, now: Int) {
     if each.done_at <= now and not @release(each, now) {
       @cooking.push(each)
     } else {
-      @ovens[each.oven].free_racks += 1
-      @ovens[each.oven].trays[each.job.dish] -= 1
+      @ovens[each.oven].remove(each.job.dish)
     }
   }
 }
@@ -115,7 +103,7 @@ pub fn rehearse(situation: Situation, bookings: [Booking]) -> Rehearsal {
     due.retain(booking => {
       (job, oven) = (booking.job, booking.slot.oven)
       if now + job.minutes > situation.today.vans[job.van].leaves.minute { return false }
-      if not stage.has_room(job, oven) { return true }
+      if not (situation.is_usable[oven] and stage.has_room(job, oven)) { return true }
       stage.load(booking.tray, job, oven, now)
       if now == situation.now { loads.push(booking) } else { later.push(booking) }
       false

@@ -10,8 +10,33 @@ pub data Job { dish: Size, van: Size, minutes: Int }
 // that.
 pub data Slot { oven: Size, start: Int, end: Int }
 
-// `dishes` has the dish of each tray that's in the oven, for each minute from now.
-data OvenBookings { racks: Int, dishes: List<List<Size>> }
+// What's in an oven at one time. Trays are counted by dish, so a large oven is quick to check.
+pub data Contents { trays: Int = 0, dishes: List<DishCount> = [] }
+pub data DishCount { dish: Size, trays: Int }
+
+pub fn Contents.add(edit self, dish: Size) {
+  @trays += 1
+  if edit @dishes.first_where(each => each.dish == dish) is some(count) {
+    count.trays += 1
+  } else {
+    @dishes.push(DishCount { dish, trays: 1 })
+  }
+}
+
+pub fn Contents.remove(edit self, dish: Size) {
+  at = @dishes.find_where(each => each.dish == dish) else panic("the tray was added")
+  @trays -= 1
+  @dishes[at].trays -= 1
+  if @dishes[at].trays == 0 { _ = @dishes.remove(at) }
+}
+
+// `agrees` says which dishes the new tray can share with.
+pub fn Contents.has_room(self, racks: Int, agrees: [Bool]) -> Bool {
+  @trays < racks and @dishes.all(each => agrees[each.dish])
+}
+
+// `minutes` starts from now.
+data OvenBookings { racks: Int, minutes: List<Contents> }
 
 // The cabinets only empty when a van arrives, so they're at their fullest just before one does.
 // `warming` is how many trays they hold then.
@@ -46,7 +71,7 @@ pub fn Timetable.new(
     can_share: floor.sharing(today.dishes),
     ovens: List.filled_by(today.ovens.size, at => OvenBookings {
       racks: if is_usable[at] { today.ovens[at].racks } else { 0 },
-      dishes: List.filled(minutes_left, List<Size>()),
+      minutes: List.filled(minutes_left, Contents {}),
     }),
     vans: today.vans.map(van => VanBookings {
       arrives: van.arrives.minute,
@@ -88,19 +113,13 @@ pub fn Timetable.keep_cooking(edit self, job: Job, oven: Size) {
 }
 
 pub fn Timetable.book(edit self, job: Job, slot: Slot) {
-  for minute in slot.start..slot.end { @ovens[slot.oven].dishes[minute - @now].push(job.dish) }
+  for minute in slot.start..slot.end { @ovens[slot.oven].minutes[minute - @now].add(job.dish) }
   @count_warming(job.van, slot.end, 1)
 }
 
-// Undoes the latest booking.
 pub fn Timetable.cancel(edit self, job: Job, slot: Slot) {
-  for minute in slot.start..slot.end { _ = @ovens[slot.oven].dishes[minute - @now].pop() }
+  for minute in slot.start..slot.end { @ovens[slot.oven].minutes[minute - @now].remove(job.dish) }
   @count_warming(job.van, slot.end, -1)
-}
-
-// With these dishes inside, there's no rack for another tray, or one of them doesn't agree with it.
-fn OvenBookings.is_blocked(self, inside: [Size], agrees: [Bool]) -> Bool {
-  inside.size >= @racks or inside.any(dish => not agrees[dish])
 }
 
 // Returns the first start from `earliest` to `latest` at which the job fits in this oven, and can
@@ -116,8 +135,9 @@ fn Timetable.first_start(
   agrees = @can_share[job.dish]
   var start = earliest
   while start <= latest {
-    minutes = oven.dishes[start - @now..max(start + job.minutes, release) - @now]
-    clash = minutes.find_last_where(inside => oven.is_blocked(inside, agrees)) else return start
+    minutes = oven.minutes[start - @now..max(start + job.minutes, release) - @now]
+    clash =
+      minutes.find_last_where(inside => not inside.has_room(oven.racks, agrees)) else return start
     start += clash + 1
   }
 
@@ -133,9 +153,9 @@ pub fn Timetable.add_margin(edit self, job: Job, edit slot: Slot) {
   earliest = @start_with_margin(job)
   edit oven = @ovens[slot.oven]
   while slot.start > earliest {
-    if oven.is_blocked(oven.dishes[slot.start - 1 - @now], @can_share[job.dish]) { return }
+    if not oven.minutes[slot.start - 1 - @now].has_room(oven.racks, @can_share[job.dish]) { return }
     slot.start -= 1
-    oven.dishes[slot.start - @now].push(job.dish)
+    oven.minutes[slot.start - @now].add(job.dish)
   }
 }
 
@@ -157,7 +177,7 @@ fn Timetable.best_slot(self, job: Job) -> Slot? {
 }
 
 fn Timetable.empty_minutes(self, slot: Slot) -> Int {
-  @ovens[slot.oven].dishes[slot.start - @now..slot.end - @now].count(inside => inside.is_empty())
+  @ovens[slot.oven].minutes[slot.start - @now..slot.end - @now].count(inside => inside.trays == 0)
 }
 
 // Books a slot for each job, in order, and returns them. If any job can't be ready in time, it
