@@ -8,6 +8,7 @@ import json
 import os
 import pathlib
 import re
+import resource
 import subprocess
 import time
 
@@ -122,15 +123,31 @@ def run(name, kitchen, *options):
     return hot, cold, missing
 
 
+def seconds_used():
+    usage = resource.getrusage(resource.RUSAGE_CHILDREN)
+    return usage.ru_utime + usage.ru_stime
+
+
+def run_quickly(name, kitchen, *options):
+    """The district has to take less than a second, counted in processor time."""
+    before = seconds_used()
+    portions = run(name, kitchen, *options)
+    assert seconds_used() - before < 1, name
+    return portions
+
+
 def renamed(things, copy):
     return [{**thing, "name": f"{thing['name']}.{copy}"} for thing in things]
 
 
 district = json.loads((EXAMPLES / "district.json").read_text())
 trouble = ["--seed", "1", "--trouble", str(EXAMPLES / "district-trouble.json")]
-assert run("calm", district) == (4262, 0, 0)
-assert run("troubled", district, *trouble) == (4174, 88, 0)
-assert min(run("overloaded", {**district, "ovens": district["ovens"][:3]}, *trouble)) > 0
+assert run_quickly("calm", district) == (4262, 0, 0)
+assert run_quickly("troubled", district, *trouble) == (4174, 88, 0)
+assert min(run_quickly("overloaded", {**district, "ovens": district["ovens"][:3]}, *trouble)) > 0
+
+brief_stops = [{**van, "arrives": van["leaves"]} for van in district["vans"]]
+assert run_quickly("brief", {**district, "vans": brief_stops}, "--seed", "1") == (4262, 0, 0)
 
 large = json.loads(json.dumps(district))
 for copy in range(1, 10):
