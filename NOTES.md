@@ -40,10 +40,10 @@ The spec is a short brief, so these were decided without the owner.
   it waits, so a silent probe or a failed oven then means a new one. If it's left behind for losing
   its hold, its record says so.
 - A tray with no cabinet room is timed to be done when there's somewhere for it to go, or a fifth of
-  its usual time (rounded up) before its van leaves, whichever is earlier. If there's no room to start
-  that early, it starts as soon after as it can. Margins are given up where the plan would otherwise
-  have more children without a meal, or as many and fewer eating hot. Trays then still start early
-  in any room that's left over.
+  its usual time (rounded up) before its van leaves, whichever is earlier. If there's no room to
+  start that early, it starts as soon after as it can. Margins are given up where the plan would
+  otherwise have more children without a meal, or as many and fewer eating hot. Trays then still
+  start early in any room that's left over.
 - Every tray in a failed oven goes to the bench, and needs a new hold in a working oven. An oven that
   doesn't answer within 30 s keeps its trays, and gets no more until it answers.
 - Vans that arrive in the same minute are all announced before any is loaded.
@@ -67,9 +67,9 @@ The spec is a short brief, so these were decided without the owner.
 - A tray is reported as slow at its first cool reading once it's a fifth over its usual time, which
   counts from when it was last loaded.
 - Once a tray has been reported slow, even in an oven that it has since left, it's set aside at its
-  first reading from which it couldn't be done in time at its dish's usual rate. The food is taken to
-  be up to a degree warmer than its probe shows. That comes just before the minute's loads, which may
-  use its rack. Any other tray stays until its van leaves.
+  first reading from which it couldn't be done in time at its dish's usual rate. The food is taken
+  to be up to a degree warmer than its probe shows. That comes just before the minute's loads, which
+  may use its rack. Any other tray stays until its van leaves.
 - A silent probe is reported when it first gives no reading, and again if it's still silent when its
   oven starts answering again.
 - If the instructions can't be printed, the day stops. If a paper can't be saved, it goes on.

@@ -39,7 +39,7 @@ power cut, they don't.
 All the ovens are watched at once, while one task prints and another saves. So a hung oven doesn't
 hide the others' readings, and a slow reader of the instructions doesn't hold up the cooking or the
 papers. A paper that can't be saved is reported at once on standard error, and the day goes on. It
-only waits if standard error is a pipe that has filled up.
+only waits for that if standard error is a pipe that has filled up.
 
 It exits with 0 if everyone is fed, hot or cold, 1 if portions are missing, 2 for a wrong option or
 file, and 3 if output was lost.
@@ -63,6 +63,7 @@ different.
 
 Ovens run from 50 to 300°C, `core_c` is from 30 to 100, and a class or a tray has up to 10,000
 portions. A day of 423 trays takes about a tenth of a second, and ten times that a few seconds.
+It takes several times as long when the ovens are short of room, since more plans are tried.
 
 The trouble file may list `failed_ovens` and `silent_probes`, each `from` a time and perhaps `until`
 another, and `slow_trays`, which take a `percent` of their usual time. See
@@ -107,8 +108,8 @@ They stop at the day's state, and the rest is only tested:
   That's compared with every other way to share them (src/hunger.tests). It can miss the best way if
   more than 10 of a van's classes are in schools that are short of trays.
 - That a day with no trouble and no seed feeds the children as well as its opening plan said, on
-  generated days with no time to spare (src/calm.tests). The plan's choice of classes is compared with
-  the other choices (src/choices.tests).
+  generated days with no time to spare (src/calm.tests). The plan's choice of classes is compared
+  with the other choices (src/choices.tests).
 - That the instructions, papers and exit code say what happened, and that every tray's record is
   saved. On generated days, with probes that dip and ovens that fail or go silent, a model of the
   staff does just what's printed and checks the rules (src/staff.tests). The papers are compared with
@@ -121,8 +122,12 @@ best plan would. It takes the vans in the order that they leave, and doesn't loo
 ones. It's made afresh each minute, but an earlier plan that can still be carried out is kept if it
 does better.
 
+A tray with no cabinet room starts early enough to be a fifth slow and still make its van, if an
+oven has room and the plan wouldn't then feed fewer children, or as many and fewer hot. A tray with
+cabinet room is just cooked as early as it can be, so in busy ovens it may have no time to spare.
+
 When the ovens can't cook for all of a van's classes, it chooses among them:
 - For a van of up to six classes, it takes the best of all the choices that it can fit. It tries to
   fit one with the longest trays first, and then a class at a time in each of the two orders below.
-- For a larger van, it takes the better of two orders, and so may miss the best choice. One has first
-  the classes that the cold store couldn't feed, and the other has the largest first.
+- For a larger van, it takes the better of two orders, and so may miss the best choice. One has
+  first the classes that the cold store couldn't feed, and the other has the largest first.

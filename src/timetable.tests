@@ -62,7 +62,7 @@ fn short_stop(margins_go: Margins) -> Timetable {
   Timetable.new(today, [true, false], 540, margins_go)
 }
 
-test "with no cabinet room and a short stop, a tray starts early and keeps its rack until the van comes" {
+test "with no cabinet and a short stop, a tray starts early and keeps its rack for the van" {
   margins_go = each(Margins.all)
   var timetable = short_stop(margins_go)
   expect timetable.book_all([lasagne(south)])
