@@ -144,6 +144,7 @@ test "with ovens to spare, a tray that's up to a fifth slow makes its van, howev
 
     // It's no earlier than it need be, since it has to wait in its oven.
     (van, usual) = (today.vans[tray.label.van], tray.label.dish.cook_minutes)
-    expect tray.moves[0].at + usual == min(van.arrives.minute, van.leaves.minute - (usual + 4) / 5)
+    done_at = min(van.arrives.minute, van.leaves.minute - (usual + 4) / 5)
+    expect tray.moves[0].at == max(done_at - usual, today.opens.minute)
   }
 }
