@@ -129,7 +129,10 @@ test "with ovens to spare, a tray that's up to a fifth slow makes its van, howev
   _run: Int,
 ) {
   var today = any_kitchen()
-  today.ovens = today.dishes.map(dish => Oven { name: dish.name, racks: 1000 })
+
+  // The plan is greedy, and may spread a dish over several ovens, so one for each dish isn't
+  // enough.
+  today.ovens = Floor.new(today).trays.map(tray => Oven { name: tray.label.id, racks: 1000 })
   for edit van in today.vans {
     van.leaves = Time { minute: van.leaves.minute + 22 }
     van.arrives = Time { minute: van.leaves.minute - pick(0, 5) }
