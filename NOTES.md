@@ -1,10 +1,12 @@
 # Notes
 
 ## Open questions
-The spec is a short brief, so these were decided without the owner.
+These were decided without the owner.
 
-- **What's the record of a slow tray that was done, lost its hold while it waited, and was then set
-  aside?** It says just that, since "wasn't done in time" would be untrue of it.
+- **Should a part-cooked tray that has run ahead wait on the bench, so as not to be done too early?**
+  It doesn't. Only raw trays are held back for the warm limit.
+- **Is a thrown-away tray replaced even if the rest of its meal is lost?** Yes, since only the stock
+  and the time are conditions. The replacement stays in the fridge unless it's wanted.
 
 ## Rules that must always hold
 1. No tray reaches a cabinet or a van until its probe has shown the kitchen's temperature for the
@@ -21,8 +23,12 @@ The spec is a short brief, so these were decided without the owner.
 7. Every tray gets a cooking record, and an earlier run's records are never overwritten.
 8. No class gets a hot dish unless it's marked free from everything that the class avoids, and
    contains none of it.
-9. A tray that's set aside never reaches an oven, a cabinet or a van.
+9. A tray that's set aside or thrown away never reaches an oven, a cabinet or a van.
 10. With no trouble and no seed, if the opening plan has room for every class, every class eats hot.
+11. No tray leaves on a van after passing any of its dish's limits.
+12. No more reserve trays are used than the kitchen has, and each replaces a different thrown-away
+    tray.
+13. With no trouble, nothing is thrown away, whatever the seed.
 
 ## Other rules
 - Each school gets its own full trays of each dish, as few as cover its classes. Every released tray
@@ -33,12 +39,12 @@ The spec is a short brief, so these were decided without the owner.
 - An oven needs no cleaning or preheating. An incompatible tray may go in as soon as the last tray
   that it clashes with has come out.
 - Released trays are covered, so incompatible ones may share a cabinet or a van.
-- Trays are cooked as early as there's room. There's no limit on how long one may wait in a cabinet
-  or a van, or part-cooked on the bench. Its record shows each wait.
+- Trays are cooked as early as there's room, and their dish's warm limit allows. A tray's record
+  shows each wait.
 - A tray that's done goes to its van if that has arrived, or else to a cabinet. Trays are timed so
   that there will be room, and one that finds none waits in its oven. It has to keep its hold while
   it waits, so a silent probe or a failed oven then means a new one. If it's left behind for losing
-  its hold, its record says so.
+  its hold, its record says so, even if it was slow.
 - A tray with no cabinet room is timed to be done when there's somewhere for it to go, or a fifth of
   its usual time (rounded up) before its van leaves, whichever is earlier. If there's no room to
   start that early, it starts as soon after as it can. Margins are given up where the plan would
@@ -69,7 +75,28 @@ The spec is a short brief, so these were decided without the owner.
 - Once a tray has been reported slow, even in an oven that it has since left, it's set aside at its
   first reading from which it couldn't be done in time at its dish's usual rate. The food is taken
   to be up to a degree warmer than its probe shows. That comes just before the minute's loads, which
-  may use its rack. Any other tray stays until its van leaves.
+  may use its rack. Any other tray stays until its van leaves, or it's thrown away.
+- "A tenth" and "a fifth" are of a dish's usual time, rounded up. A warm limit under a tenth is
+  refused, and so is a cook limit under the usual time plus a fifth.
+- The warm limit runs from when a tray is first done, even if it then waits in its oven, until its
+  van leaves. A raw tray isn't loaded until it would be within the limit even if it were done a tenth
+  early, which outranks its margin. One that's still done too early is thrown away in that minute.
+- The cook limit runs from when a tray was last loaded. One that's still in that oven then, and
+  hasn't been done in it, is thrown away in that minute, even if the oven isn't answering.
+- The bench limit covers all of a tray's stays there. It may go back into an oven in the minute that
+  it reaches the limit, and is otherwise thrown away in the next.
+- A tray with a bench limit that's still wanted goes back in as soon as there's room, ahead of any
+  van's raw trays, unless the plan would then have more children without a meal, or as many and fewer
+  eating hot.
+- A thrown-away tray is replaced if a reserve tray of its dish is left, and its van leaves at least
+  the usual time later. The replacement takes the next unused number, and the same school and van.
+  Within a minute, trays are replaced in the order of their vans' leaving times, and then by number.
+- A replacement is a tray like any other, but the trouble file can't name it. A seed varies its
+  speed too, and gives the other trays the speeds that they'd have without it.
+- Setting aside, throwing away and labeling come in that order, just before the minute's loads, which
+  may use the freed racks. A tray that's set aside isn't thrown away or replaced.
+- A thrown-away tray's record says "THROWN AWAY", when and why. A replaced tray and its replacement
+  name each other. A tray that leaves shows the minutes that it used of each limit that its dish has.
 - A silent probe is reported when it first gives no reading, and again if it's still silent when its
   oven starts answering again.
 - If the instructions can't be printed, the day stops. If a paper can't be saved, it goes on.
