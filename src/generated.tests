@@ -2,7 +2,7 @@
 import sim
 import ./clock { Time }
 import ./floor { Floor }
-import ./kitchen { Cabinet, Class, ColdMeal, Dish, Kitchen, Name, Oven, School, Van }
+import ./kitchen { Cabinet, Class, ColdMeal, Dish, Kitchen, Minutes, Name, Oven, School, Van }
 import ./trouble { FailedOven, SilentProbe, SlowTray, Trouble }
 
 pub const allergens: List<Name> = ["gluten", "milk", "nuts"]
@@ -64,6 +64,29 @@ pub fn any_kitchen() -> Kitchen {
     }),
     vans: List.filled_by(pick(1, 3), at => any_van("Van {at}", dishes)),
   }
+}
+
+fn any_limit(least: Int) -> Minutes? {
+  if pick(0, 2) == 0 { none } else { least + pick(0, 1) * pick(0, 20) }
+}
+
+// Gives most dishes some limits, which are often the tightest that are allowed, and a reserve.
+pub fn with_limits(take today: Kitchen) -> Kitchen {
+  for edit dish in today.dishes {
+    dish = Dish {
+      ..dish,
+      max_warm_minutes: any_limit((dish.cook_minutes + 9) / 10),
+      max_cook_minutes: any_limit(dish.cook_minutes + (dish.cook_minutes + 4) / 5),
+      max_bench_minutes: any_limit(0),
+      reserve_trays: pick(0, 4),
+    }
+  }
+
+  today
+}
+
+pub fn maybe_with_limits(take today: Kitchen) -> Kitchen {
+  if pick(0, 2) == 0 { today } else { with_limits(today) }
 }
 
 fn any_end(from: Time) -> Time? {

@@ -23,6 +23,7 @@ fn as_read(name: Str) -> Text {
 
 pub type Portions = Int where 1 <= it <= 10_000
 pub type Stock = Int where 0 <= it <= 1_000_000_000
+pub type Reserve = Int where 0 <= it <= 10_000
 pub type Racks = Int where it >= 1
 pub type Minutes = Int where 0 <= it < clock.minutes_per_day
 
@@ -44,10 +45,20 @@ pub data Dish {
   hold_minutes: Minutes,  // How long the probe has to stay at core_c or above.
   contains: List<Name>,
   free_from: List<Name>,
+  max_warm_minutes: Minutes? = none,  // From when a tray is first done until its van leaves.
+  max_cook_minutes: Minutes? = none,  // From when it's loaded until it's done in that oven.
+  max_bench_minutes: Minutes? = none,  // All its stays on the bench, added up.
+  reserve_trays: Reserve = 0,  // Unlabeled raw trays, to replace those that are thrown away.
 }
   where oven_min_c <= oven_max_c, "oven_min_c is above oven_max_c",
     core_c < oven_min_c, "core_c must be below oven_min_c",
     hold_minutes < cook_minutes, "cook_minutes must be more than hold_minutes"
+
+// Trays vary, so the plan allows for one that's done this much early.
+pub fn Dish.tenth(self) -> Int { @cook_minutes.ceil_div(10) }
+
+// It allows for one that's done this much late, too.
+pub fn Dish.fifth(self) -> Int { @cook_minutes.ceil_div(5) }
 
 pub data ColdMeal { name: Name, portions: Stock, contains: List<Name> }
 
@@ -158,6 +169,7 @@ pub fn parse(source: [u8]) -> Kitchen {
   kitchen = json.decode_strict<Kitchen>(source) catch e { fail Mistake { message: "{e}" } }
   kitchen.check_names()
   kitchen.check_allergens()
+  for dish in kitchen.dishes { dish.check_limits() }
   for van in kitchen.vans { kitchen.check_van(van) }
   kitchen
 }
@@ -208,6 +220,22 @@ fn Kitchen.check_allergens(self) {
     @check_listed(dish.name, dish.contains + dish.free_from)
     if dish.contains.first_where(allergen => dish.free_from.has(allergen)) is some(both) {
       fail Mistake { message: "{dish.name}: it both contains {both} and is free from it" }
+    }
+  }
+}
+
+// Tighter limits would throw trays away on a day when nothing goes wrong.
+fn Dish.check_limits(self) {
+  if @max_warm_minutes is some(limit) and limit < @tenth() {
+    fail Mistake {
+      message: "{@name}: max_warm_minutes must be at least {@tenth()}, a tenth of its usual time",
+    }
+  }
+
+  slowest = @cook_minutes + @fifth()
+  if @max_cook_minutes is some(limit) and limit < slowest {
+    fail Mistake {
+      message: "{@name}: max_cook_minutes must be at least {slowest}, its usual time plus a fifth",
     }
   }
 }

@@ -133,7 +133,7 @@ test "a class's meal is accepted only if each dish is free from each thing that 
 }
 
 test "a sound kitchen is accepted, and read as it was written" (_run: Int) {
-  kitchen = generated.any_kitchen()
+  kitchen = generated.maybe_with_limits(generated.any_kitchen())
   expect parse(json.encode(kitchen)) == kitchen
 }
 
@@ -146,6 +146,43 @@ test "a number or a time that makes no sense is refused" {
   expect mistake("09:00", "10:01") == "North: the van leaves before the kitchen opens"
   expect mistake("09:00", "9am").contains("must be a time from 00:00 to 23:59")
   expect mistake("Owls", `Owls\n`).contains("must be printable")
+}
+
+// Returns the message for a lasagne that takes this long, and has one more field.
+fn limit_mistake(usual: Int, field: Str, value: Int) -> Text {
+  mistake(`"cook_minutes": 40`, "\"cook_minutes\": {usual}, \"{field}\": {value}")
+}
+
+test "a dish has no limits and no reserve unless the file gives them" {
+  expect parse(small).dishes[0] is Dish {
+    max_warm_minutes: none,
+    max_cook_minutes: none,
+    max_bench_minutes: none,
+    reserve_trays: 0,
+    ..,
+  }
+}
+
+test "a limit that an ordinary tray could pass is refused, with the dish's name" {
+  (usual, warm, cook) = each((40, 4, 48), (41, 5, 50), (3, 1, 4))
+  expect limit_mistake(usual, "max_warm_minutes", warm) == "accepted"
+  expect limit_mistake(usual, "max_warm_minutes", warm - 1)
+    == "Lasagne: max_warm_minutes must be at least {warm}, a tenth of its usual time"
+  expect limit_mistake(usual, "max_cook_minutes", cook) == "accepted"
+  expect limit_mistake(usual, "max_cook_minutes", cook - 1)
+    == "Lasagne: max_cook_minutes must be at least {cook}, its usual time plus a fifth"
+  expect limit_mistake(usual, "max_bench_minutes", 0) == "accepted"
+}
+
+test "a limit or a reserve that's out of range is refused" {
+  (field, most) = each(
+    ("max_warm_minutes", 1439),
+    ("max_cook_minutes", 1439),
+    ("max_bench_minutes", 1439),
+    ("reserve_trays", 10_000),
+  )
+  expect limit_mistake(40, field, most) == "accepted"
+  expect limit_mistake(40, field, each(-1, most + 1)).contains("dishes[0].{field}")
 }
 
 test "a damaged file never causes a panic" (position: u16, new_byte: u8?) {

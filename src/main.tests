@@ -55,6 +55,15 @@ test "a file or an option that's wrong exits with 2" with scenarios {
   })
 }
 
+test "a cook limit that's too short exits with 2, and names its dish" with scenarios {
+  with_tool(() => {
+    usual = `"cook_minutes": 40`
+    write_file("short.json", samples.small_file.replace(usual, usual + `, "max_cook_minutes": 47`))
+    ran = run_command("short.json --out papers")
+    expect ran.exit_code == 2 and ran.stdout == "" and ran.stderr.contains("Lasagne")
+  })
+}
+
 test "a paced day prints as it goes, and says the same as a quick one" with scenarios {
   with_tool(() => {
     paced = start_command("small.json --out paced --seed 5 --minute 1s")

@@ -56,7 +56,7 @@ pub type Timetable {
 pub type Margins = first | last
 
 // How long before its van leaves a tray should be done, in case it's slow.
-pub fn margin(dish: Dish) -> Int { dish.cook_minutes.ceil_div(5) }
+pub fn margin(dish: Dish) -> Int { dish.fifth() }
 
 // An oven that isn't usable gets no new trays.
 pub fn Timetable.new(
