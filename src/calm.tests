@@ -2,7 +2,7 @@
 import ./clock { Time }
 import ./floor { Floor }
 import ./forecast { Forecaster }
-import ./generated { any_class, any_kitchen, pick }
+import ./generated { any_class, any_kitchen, maybe_with_limits, pick }
 import ./kitchen { Class, Dish, Kitchen, Oven, School, Van }
 import ./rationing { HotFood }
 import ./samples { opening_plan }
@@ -30,7 +30,7 @@ fn busy_kitchen() -> Kitchen {
     }
   })
 
-  today
+  maybe_with_limits(today)
 }
 
 // Each van leaves as soon as the plan can have all its trays ready, so there's no time to spare.

@@ -65,6 +65,7 @@ pub type Floor {
 pub spec fn is_true_label(label: Label, today: Kitchen) -> Bool {
   (any dish in today.dishes { identical(label.dish.value, dish) })
     and label.van < today.vans.size
+    and label.leaves == today.vans[label.van].leaves.minute
     and any school in today.vans[label.van].schools { school.name == label.school }
 }
 
@@ -84,6 +85,7 @@ fn labels(today: Kitchen) -> List<Label> {
             id: "T{(made.size + 1).zero_pad(3)}",
             dish,
             van: at,
+            leaves: van.leaves.minute,
             school: school.name,
           })
         }

@@ -7,24 +7,24 @@ import ./kitchen { Cabinet, Class, ColdMeal, Kitchen, Name, Oven, Portions, Rack
 import ./samples
 import ./trouble { SlowTray, Trouble }
 
-fn time(text: Str) -> Time { Time.read(text) else panic("\"{text}\" isn't a time") }
+pub fn time(text: Str) -> Time { Time.read(text) else panic("\"{text}\" isn't a time") }
 
-fn class(name: Name, portions: Portions, meal: List<Name>, avoids: List<Name> = []) -> Class {
+pub fn class(name: Name, portions: Portions, meal: List<Name>, avoids: List<Name> = []) -> Class {
   Class { name, portions, meal, avoids }
 }
 
-fn north(arrives: Str, leaves: Str, classes: List<Class>) -> Van {
+pub fn north(arrives: Str, leaves: Str, classes: List<Class>) -> Van {
   schools: List<School> = [School { name: "Hillside", classes }]
   Van { name: "North", arrives: time(arrives), leaves: time(leaves), schools }
 }
 
-fn south(arrives: Str, leaves: Str, classes: List<Class>) -> Van {
+pub fn south(arrives: Str, leaves: Str, classes: List<Class>) -> Van {
   schools: List<School> = [School { name: "Riverbank", classes }]
   Van { name: "South", arrives: time(arrives), leaves: time(leaves), schools }
 }
 
 // Returns a kitchen with one oven, and a cabinet of two racks.
-fn morning(racks: Racks, cheese_rolls: kitchen.Stock, vans: List<Van>) -> Kitchen {
+pub fn morning(racks: Racks, cheese_rolls: kitchen.Stock, vans: List<Van>) -> Kitchen {
   Kitchen {
     ..samples.small(),
     ovens: [Oven { name: "Oven", racks }],
@@ -36,11 +36,11 @@ fn morning(racks: Racks, cheese_rolls: kitchen.Stock, vans: List<Van>) -> Kitche
   }
 }
 
-fn first_tray_takes(percent: trouble.Percent) -> Trouble {
+pub fn first_tray_takes(percent: trouble.Percent) -> Trouble {
   Trouble { slow_trays: [SlowTray { tray: "T001", percent }] }
 }
 
-fn printed(today: Kitchen, mishaps: Trouble = Trouble {}) -> Text {
+pub fn printed(today: Kitchen, mishaps: Trouble = Trouble {}) -> Text {
   var text = ""
   day = samples.run_day(today, mishaps, none, (so_far, now, notices) => {
     text.add(instructions.for_minute(so_far, now, notices))

@@ -52,6 +52,16 @@ pub fn minutes_left(tray: Tray, now: Minute) -> Int {
   max(needed - unseen_minutes, dish.hold_minutes + 1) - tray.hot_readings(now)
 }
 
+// A raw tray has to be within its warm limit even if it's done a tenth early.
+fn first_load(tray: Tray) -> Int {
+  dish = tray.label.dish
+  if tray.place is :fridge and tray.label.earliest_done() is some(done) {
+    done - (dish.cook_minutes - dish.tenth())
+  } else {
+    0
+  }
+}
+
 // How things stand when this minute's loads are decided. An oven that isn't usable gets no new
 // trays.
 pub data Situation {
@@ -74,7 +84,7 @@ pub fn Situation.has_short_stop(self) -> Bool {
 pub fn Situation.job(self, tray: Tray) -> Job {
   dish = @today.dishes.find_where(each => each.name == tray.label.dish.name)
     else panic("a tray's dish is one of the kitchen's")
-  Job { dish, van: tray.label.van, minutes: minutes_left(tray, @now) }
+  Job { dish, van: tray.label.van, minutes: minutes_left(tray, @now), not_before: first_load(tray) }
 }
 
 data Waiting { tray: TrayIndex, job: Job }

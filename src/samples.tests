@@ -20,7 +20,7 @@ pub fn small() -> Kitchen { kitchen.parse(small_file) }
 pub fn tray_of(dish_name: Str) -> Tray {
   today = small()
   dish = today.dish(dish_name) else panic("the small example has that dish")
-  Tray.new(Label { id: "T1", dish: Frozen.of(dish), van: 0, school: "Hillside" })
+  Tray.new(Label { id: "T1", dish: Frozen.of(dish), van: 0, leaves: 600, school: "Hillside" })
 }
 
 // Returns a tray like that which has been cooked and put on the van.

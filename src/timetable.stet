@@ -4,7 +4,12 @@ import ./floor
 import ./kitchen { Dish, Kitchen }
 
 // A tray to cook. Its dish and its van go by their positions in the kitchen file.
-pub data Job { dish: Size, van: Size, minutes: Int }
+pub data Job {
+  dish: Size,
+  van: Size,
+  minutes: Int,
+  not_before: Int = 0,  // It can't be loaded sooner, even for the sake of its margin.
+}
 
 // A rack from `start`, which is free again at `end`. The tray may be done, and waiting, before
 // that.
@@ -145,7 +150,7 @@ fn Timetable.first_start(
 }
 
 fn Timetable.start_with_margin(self, job: Job) -> Int {
-  max(@now, @vans[job.van].leaves - @margins[job.dish] - job.minutes)
+  max(max(@now, job.not_before), @vans[job.van].leaves - @margins[job.dish] - job.minutes)
 }
 
 // Starts a tray that's booked earlier, by as much of its margin as its oven has room for.
@@ -163,7 +168,7 @@ pub fn Timetable.add_margin(edit self, job: Job, edit slot: Slot) {
 // most in use already, which groups trays and leaves whole ovens for those that can't share.
 fn Timetable.best_slot(self, job: Job) -> Slot? {
   release = @first_release(job.van)
-  usual = max(@now, release - job.minutes)
+  usual = max(max(@now, job.not_before), release - job.minutes)
   earliest = if @margins_go is :first { min(usual, @start_with_margin(job)) } else { usual }
   var latest = @vans[job.van].leaves - job.minutes
   var slots = List<Slot>()

@@ -25,8 +25,11 @@ pub table Place.is_released(self) -> Bool {
 pub data Move { at: Minute, to: Place }
 pub data Reading { at: Minute, celsius: Celsius }
 
-// The tray's label, which says what it holds and who it's for.
-pub data Label { id: Text, dish: Frozen<Dish>, van: Size, school: Name }
+// The tray's label, which says what it holds, who it's for, and when its van leaves.
+pub data Label { id: Text, dish: Frozen<Dish>, van: Size, leaves: Minute, school: Name }
+
+// A tray that's done before this minute would be warm for too long.
+pub fn Label.earliest_done(self) -> Int? { @leaves - (try @dish.max_warm_minutes) }
 
 // There's a reading for every minute from `hold_minutes` before `at` until `at`, and none of them
 // is below the dish's temperature.

@@ -149,6 +149,10 @@ assert min(run_quickly("overloaded", {**district, "ovens": district["ovens"][:3]
 brief_stops = [{**van, "arrives": van["leaves"]} for van in district["vans"]]
 assert run_quickly("brief", {**district, "vans": brief_stops}, "--seed", "1") == (4262, 0, 0)
 
+fresh = {**district, "dishes": [{**dish, "max_warm_minutes": 45} for dish in district["dishes"]]}
+for seed in "123":
+    assert run_quickly(f"fresh-{seed}", fresh, "--seed", seed) == (4262, 0, 0)
+
 large = json.loads(json.dumps(district))
 for copy in range(1, 10):
     large["ovens"] += renamed(district["ovens"], copy)
