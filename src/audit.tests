@@ -2,8 +2,8 @@
 // picture of the kitchen, and uses none of the program's rules.
 import ./clock { Minute, Time }
 import ./floor { Floor }
-import ./generated { allergens, any_kitchen, any_trouble, pick }
-import ./kitchen { Cabinet, Kitchen, Oven }
+import ./generated { allergens, any_kitchen, any_trouble, maybe_with_limits, pick, with_limits }
+import ./kitchen { Cabinet, Dish, Kitchen, Oven }
 import ./samples
 import ./shift { Departure, Notice, Shift, Transfer }
 import ./tray { Place, Tray }
@@ -99,7 +99,7 @@ fn Inspector.check_departure(edit self, departure: Departure, trays: [Tray], now
 }
 
 test "whatever goes wrong, staff who follow the notices break no rule" (seed: Int) {
-  today = any_kitchen()
+  today = maybe_with_limits(any_kitchen())
   var inspector = Inspector { today, trouble: any_trouble(Floor.new(today)) }
   day = samples.run_day(
     today,
@@ -108,7 +108,31 @@ test "whatever goes wrong, staff who follow the notices break no rule" (seed: In
     (so_far, now, notices) => inspector.follow(so_far, now, notices),
   )
   expect inspector.vans_gone == today.vans.size
-  for index in 0..day.floor.trays.size { expect inspector.place(index) is :van | :left_behind }
+  for index, tray in day.floor.trays {
+    if inspector.place(index) is :thrown_away(overrun) {
+      expect match overrun {
+        :done_too_early => tray.label.dish.max_warm_minutes is not none
+        :not_done_in(limit) => tray.label.dish.max_cook_minutes == limit
+        :too_long_on_bench => tray.label.dish.max_bench_minutes is not none
+      }
+    } else {
+      expect inspector.place(index) is :van | :left_behind
+    }
+  }
+}
+
+test "with no trouble, nothing is thrown away, whatever the seed" (seed: Int?) {
+  var today = any_kitchen()
+  for edit dish in today.dishes {
+    dish = Dish { ..dish, cook_minutes: dish.cook_minutes * pick(1, 6) }
+  }
+
+  for edit van in today.vans {
+    van.leaves = Time { minute: van.leaves.minute + pick(0, 90) }
+  }
+
+  day = samples.run_day(with_limits(today), Trouble {}, seed, (_, _, _) => {})
+  expect day.floor.trays.all(tray => tray.place is :van | :left_behind)
 }
 
 test "with an oven for each dish and no trouble, everyone eats hot" (_run: Int) {

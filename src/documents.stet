@@ -4,7 +4,7 @@ import ./clock { Minute }
 import ./instructions
 import ./serving
 import ./shift { Delivery, Departure, Shift }
-import ./tray { Move, Tray }
+import ./tray { Move, Overrun, Tray }
 
 pub data Document { file_name: Text, text: Text }
 
@@ -75,7 +75,19 @@ pub fn loading_list(day: Shift, departure: Departure) -> Document {
   Document { file_name: file_name(day, departure.van, "loading"), text }
 }
 
+fn reason(overrun: Overrun) -> Text {
+  match overrun {
+    :done_too_early => "it was done too early for its van"
+    :not_done_in(limit) => "it wasn't done in {limit} minutes"
+    :too_long_on_bench => "it was too long on the bench"
+  }
+}
+
 fn outcome(tray: Tray) -> Text {
+  if tray.moves.last() is some(Move { at, to: :thrown_away(overrun) }) {
+    return "THROWN AWAY at {clock.show(at)}, as {reason(overrun)}"
+  }
+
   if tray.released_at is some(at) { return "released at {clock.show(at)}" }
   if tray.place is not :left_behind { return "NOT RELEASED, as the run was stopped" }
   if tray.first_done() is some(at) {
@@ -116,7 +128,8 @@ fn cooking_record(day: Shift, tray: Tray) -> Text {
 
   for at, move in tray.moves {
     place = instructions.place_name(day.floor, move.to, day.today.vans[label.van].name)
-    text.add("  {clock.show(move.at)}  {if move.to is :left_behind { "" } else { "to " }}{place}\n")
+    to = if move.to is :left_behind | :thrown_away(_) { "" } else { "to " }
+    text.add("  {clock.show(move.at)}  {to}{place}\n")
     if move.to is :oven(_) {
       until = tray.moves.get(at + 1)?.at else tray.last_reading?.at else move.at
       text.add(probe_lines(tray, move.at, until))

@@ -48,8 +48,8 @@ pub type Floor {
   claim every at, cabinet in @cabinets {
     @trays.count(tray => tray.place == :cabinet(at)) <= cabinet.racks
   }
-  // No tray is added, lost or relabeled, none comes off a van, and none that's set aside comes
-  // back.
+  // No tray is added, lost or relabeled, none comes off a van, and none that's set aside or
+  // thrown away comes back.
   claim every method {
     identical(@ovens, old @ovens)
       and identical(@cabinets, old @cabinets)
@@ -57,7 +57,9 @@ pub type Floor {
       and every at, before in old @trays {
         identical(@trays[at].label, before.label)
           and (if before.place is :van { @trays[at].place is :van })
-          and (if before.place is :left_behind { @trays[at].place is :left_behind })
+          and (if before.place is :left_behind | :thrown_away(_) {
+            @trays[at].place == before.place
+          })
       }
   }
 
@@ -130,7 +132,7 @@ fn Floor.accepts(self, dish: Dish, place: Place) -> Bool {
     :oven(at) => @trays.count(tray => tray.place == place) < @ovens[at].racks
       and @trays.all(tray => tray.place != place or can_share(tray.label.dish, dish))
     :cabinet(at) => @trays.count(tray => tray.place == place) < @cabinets[at].racks
-    :fridge | :bench | :van | :left_behind => true
+    :fridge | :bench | :van | :left_behind | :thrown_away(_) => true
   }
 }
 

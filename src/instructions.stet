@@ -14,6 +14,7 @@ pub fn place_name(floor: Floor, place: Place, van: Str) -> Text {
     :cabinet(at) => floor.cabinets[at].name
     :van => "the {van} van"
     :left_behind => "left behind"
+    :thrown_away(_) => "thrown away"
   }
 }
 
@@ -53,6 +54,9 @@ fn action(floor: Floor, transfer: Transfer, van: Str) -> Text {
     :cabinet(_) | :van | :bench | :fridge => "Move from {from} to {to}"
     :left_behind if transfer.from is :fridge => "Not cooked for the {van} van, so leave in {from}"
     :left_behind => "Too late for the {van} van, so set aside from {from}"
+    :thrown_away(:done_too_early) => "Done too early for the {van} van, so throw away from {from}"
+    :thrown_away(:not_done_in(limit)) => "Not done in {limit} minutes, so throw away from {from}"
+    :thrown_away(:too_long_on_bench) => "Too long on the bench, so throw away"
   }
 }
 

@@ -1,7 +1,7 @@
 // Reads the papers of generated days back, and compares them with what the staff saw and did.
 import ./clock { Time }
 import ./documents
-import ./generated { any_kitchen }
+import ./generated { any_kitchen, maybe_with_limits }
 import ./instructions
 import ./kitchen { Class, Kitchen, School }
 import ./shift { Departure, Shift }
@@ -112,6 +112,12 @@ fn Clerk.check_school(edit self, school: School, blocks: [Str], trays: [RealTray
   @check_load(blocks[1], on_van, shares)
 }
 
+fn reason_for(order: Str, tray: RealTray) -> Text {
+  if order.starts_with("Done too early") { return "it was done too early for its van" }
+  if order.starts_with("Not done") { return "it wasn't done in {tray.minutes_in_oven} minutes" }
+  "it was too long on the bench"
+}
+
 fn check_record(record: Str, tray: RealTray) {
   var moves = List<(Text, Text)>(), readings = List<(Text, Int)>()
   for line in record.lines()[1..] {
@@ -133,8 +139,10 @@ fn check_record(record: Str, tray: RealTray) {
   kept_warm = tray.moves.first_where(move => move.1.starts_with("Cabinet") or move.1 == tray.van)
   outcome = if kept_warm is some((at, _)) {
     "released at {at}"
+  } else if tray.thrown_for is some(order) {
+    "THROWN AWAY at {moves[moves.size - 1].0}, as {reason_for(order, tray)}"
   } else if tray.first_done is some(at) {
-    "NOT RELEASED, as it was done at {at} but lost its hold while waiting"
+    "NOT RELEASED, as it was done at {clock.show(at)} but lost its hold while waiting"
   } else if tray.moves.size > 1 {
     "NOT RELEASED, as it wasn't done in time"
   } else {
@@ -165,7 +173,7 @@ fn Clerk.check_van(edit self, workers: Staff, day: Shift, departure: Departure) 
 }
 
 test "the papers and the totals say what the staff saw and did" (_run: Int) {
-  today = any_kitchen()
+  today = maybe_with_limits(any_kitchen())
   var clerk = Clerk.new(today)
   day = work_day(today, (workers, so_far, notices) => {
     for notice in notices {

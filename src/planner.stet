@@ -84,7 +84,13 @@ pub fn Situation.has_short_stop(self) -> Bool {
 pub fn Situation.job(self, tray: Tray) -> Job {
   dish = @today.dishes.find_where(each => each.name == tray.label.dish.name)
     else panic("a tray's dish is one of the kitchen's")
-  Job { dish, van: tray.label.van, minutes: minutes_left(tray, @now), not_before: first_load(tray) }
+  Job {
+    dish,
+    van: tray.label.van,
+    minutes: minutes_left(tray, @now),
+    not_before: first_load(tray),
+    not_after: tray.bench_deadline(@now) else clock.minutes_per_day,
+  }
 }
 
 data Waiting { tray: TrayIndex, job: Job }
@@ -158,6 +164,22 @@ fn Cargo.book_meals(edit self, orders: [Order], edit timetable: Timetable) -> Bo
   }
 
   true
+}
+
+// Leaves out the trays that there's no room for within their bench limit, so that a school's other
+// trays of the same dish are booked in their place. No racks stay booked.
+fn Cargo.drop_stranded(edit self, edit timetable: Timetable) {
+  for _, edit supply in @supplies {
+    var tried = Cargo {}
+    supply.waiting.retain(waiting => {
+      if waiting.job.not_after == clock.minutes_per_day { return true }
+      some([slot]) = timetable.book_all([waiting.job]) else return false
+      tried.bookings.push(Booking { tray: waiting.tray, job: waiting.job, slot })
+      true
+    })
+
+    tried.cancel(edit timetable)
+  }
 }
 
 // Frees the racks of a cargo that was only being tried.
@@ -279,7 +301,7 @@ fn Draft.count_tray(edit self, situation: Situation, index: TrayIndex, tray: Tra
       }
     }
     :cabinet(_) | :van => supply.portions += portions_per_tray
-    :left_behind => {}
+    :left_behind | :thrown_away(_) => {}
   }
 }
 
@@ -317,6 +339,7 @@ fn Draft.book_van(
   var cargo = replace(edit @cargoes[at], Cargo {})
   if cargo.book_meals(orders, edit @timetable) { return cargo.bookings }
 
+  cargo.drop_stranded(edit @timetable)
   chosen = @choose(van, cargo, by_need(orders, situation.store), edit forecaster)
   for booking in chosen.bookings { @timetable.book(booking.job, booking.slot) }
   @store = forecaster.foresee(van, chosen.food(), @store).store
@@ -342,7 +365,7 @@ pub fn plan(
   bookings
 }
 
-// Returns the booking timed so that its tray doesn't wait in its oven.
+// Returns the booking timed so that its tray waits in its oven as little as it may.
 pub fn Booking.without_margin(self) -> Booking {
-  Booking { ..self, slot: Slot { ..@slot, start: @slot.end - @job.minutes } }
+  Booking { ..self, slot: Slot { ..@slot, start: min(@slot.end - @job.minutes, @job.not_after) } }
 }

@@ -109,3 +109,16 @@ test "a tray from a failed oven is booked in another for the time that it still 
   expect bookings.first_where(booking => booking.tray == 1)?.slot
     == Slot { oven: 1, start: 585, end: 596 }
 }
+
+test "a tray that can't go back within its bench limit doesn't hold up its school's other trays" {
+  var today = samples.small()
+  today.dishes[0].max_bench_minutes = 5
+  today.vans[0].leaves = clock.Time { minute: 720 }
+  today.vans.truncate(1)
+  var floor = Floor.new(today)
+  expect floor.move(0, :oven(0), 540)
+    and floor.move(0, :bench, 541)
+    and floor.move(2, :oven(1), 541)
+  lasagnes = planned(today, floor, [false, true], 541).filter(line => line < "T003")
+  expect lasagnes == ["T002 1 09:31"]
+}

@@ -102,6 +102,7 @@ pub fn rehearse(situation: Situation, bookings: [Booking]) -> Rehearsal {
     if by_start.get(now) is some(starting) { due.extend(starting) }
     due.retain(booking => {
       (job, oven) = (booking.job, booking.slot.oven)
+      if now > job.not_after { return false }
       if now + job.minutes > situation.today.vans[job.van].leaves.minute { return false }
       if not (situation.is_usable[oven] and stage.has_room(job, oven)) { return true }
       stage.load(booking.tray, job, oven, now)

@@ -182,6 +182,7 @@ pub fn Shift.advance(edit self, now: Minute, reports: [Report?]) -> List<Notice>
   }
 
   @set_aside_hopeless(now)
+  @throw_away_overruns(now)
   @load_ovens(now)
   replace(edit @notices, [])
 }
@@ -318,11 +319,12 @@ fn Shift.empty_cabinets_into(edit self, van: Size, now: Minute) {
 }
 
 // A tray that's done goes to its van if that's here, or else to a cabinet. If they're all full, it
-// waits in its oven.
+// waits in its oven. One that's done too early is left to be thrown away.
 fn Shift.release_trays(edit self, now: Minute) {
   claim keeps_records(old @floor.trays, @floor.trays, now)
 
   for index in @floor.trays_where(tray => tray.place is :oven(_) and tray.is_done(now)) {
+    if @floor.trays[index].overrun(now) is not none { continue }
     if @today.vans[@floor.trays[index].label.van].arrives.minute <= now {
       @move(index, :van, now)
       continue
@@ -344,7 +346,9 @@ fn Shift.send_van(edit self, van: Size, now: Minute) {
   claim keeps_records(old @floor.trays, @floor.trays, now)
 
   for index in @trays_for(van) {
-    if @floor.trays[index].place is not :van | :left_behind { @move(index, :left_behind, now) }
+    if @floor.trays[index].place is not :van | :left_behind | :thrown_away(_) {
+      @move(index, :left_behind, now)
+    }
   }
 
   proposed = rationing.propose(@today.vans[van].schools, @floor.trays, @store)
@@ -387,6 +391,14 @@ fn Shift.set_aside_hopeless(edit self, now: Minute) {
 
   for index in @reported_slow.keys().sorted() {
     if @is_hopeless(@floor.trays[index], now) { @move(index, :left_behind, now) }
+  }
+}
+
+fn Shift.throw_away_overruns(edit self, now: Minute) {
+  claim keeps_records(old @floor.trays, @floor.trays, now)
+
+  for index in 0..@floor.trays.size {
+    if @floor.trays[index].overrun(now) is some(why) { @move(index, :thrown_away(why), now) }
   }
 }
 

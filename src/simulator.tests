@@ -41,3 +41,24 @@ test "a seed varies the trays, in the same way each time" {
   expect simulator(`{}`, 1).food == simulator(`{}`, 1).food
   expect simulator(`{}`, 1).food != simulator(`{}`, 2).food
 }
+
+test "at any speed that a seed gives, a tray is no more than a tenth early or a fifth late" (
+  core_c: kitchen.CoreCelsius,
+  cook_minutes: kitchen.Minutes,
+  hold_minutes: kitchen.Minutes,
+) {
+  var today = samples.small()
+  usual = cook_minutes % 1199 + 1
+  hold = hold_minutes % usual
+  today.dishes[0] = kitchen.Dish {
+    ..today.dishes[0],
+    core_c,
+    cook_minutes: usual,
+    hold_minutes: hold,
+  }
+
+  slow_trays: List<trouble.SlowTray> = [trouble.SlowTray { tray: "T001", percent: each(90, 115) }]
+  var ovens = Simulator.new(Floor.new(today), Trouble { slow_trays }, none), hot_at = 1
+  while ovens.cook(hot_at - 1, hot_at) is some(celsius) and celsius < core_c { hot_at += 1 }
+  expect usual - (usual + 9) / 10 <= hot_at + hold <= usual + (usual + 4) / 5
+}

@@ -2,7 +2,7 @@
 // own trays and make up what the ovens report, so nothing that they check comes from the program.
 // Unlike the simulator's, their probes dip, and their ovens go silent or report the wrong trays.
 import ./clock { Minute }
-import ./generated { any_kitchen, pick }
+import ./generated { any_kitchen, maybe_with_limits, pick }
 import ./instructions
 import ./kitchen { Dish, Kitchen }
 import ./ovens { Report }
@@ -18,8 +18,11 @@ pub data RealTray {
   leaves: Minute,
   place: Text = "the fridge",
   hot_readings: Int = 0,  // In a row, in the oven that it's in now.
-  first_done: Text? = none,
+  first_done: Minute? = none,
   minutes_in_oven: Int = 0,
+  cooked_in: Int? = none,  // How long it took to be done, in the oven that it was last put in.
+  minutes_on_bench: Int = 0,
+  thrown_for: Text? = none,  // The words that it was thrown away with.
   is_known_slow: Bool = false,
   is_known_silent: Bool = false,
   was_ever_slow: Bool = false,
@@ -69,6 +72,47 @@ fn RealTray.could_be_done(self, celsius: Celsius, minutes: Int) -> Bool {
   to_heat = minutes - @dish.hold_minutes
   usual = @dish.cook_minutes - @dish.hold_minutes
   (celsius + 1) * usual + to_heat * (@dish.core_c - 4) > @dish.core_c * usual
+}
+
+// Returns the instruction that the tray's limits call for, if any.
+fn RealTray.throw_order(self) -> Text? {
+  if @place == "the bench" and @minutes_on_bench > (@dish.max_bench_minutes else 9999) {
+    return "Too long on the bench, so throw away"
+  }
+
+  if not @place.starts_with("Oven") { return none }
+  if @is_warm_too_long() {
+    return "Done too early for {@van}, so throw away from {@place}"
+  }
+
+  if @cooked_in is none and @minutes_in_oven == @dish.max_cook_minutes {
+    return "Not done in {@minutes_in_oven} minutes, so throw away from {@place}"
+  }
+
+  none
+}
+
+fn RealTray.is_warm_too_long(self) -> Bool {
+  @first_done is some(done) and @leaves - done > (@dish.max_warm_minutes else 9999)
+}
+
+fn RealTray.check_limits(self) {
+  expect not @is_warm_too_long()
+  expect @cooked_in is some(minutes) and minutes <= (@dish.max_cook_minutes else 9999)
+  expect @minutes_on_bench <= (@dish.max_bench_minutes else 9999)
+}
+
+fn RealTray.load(edit self, now: Minute) {
+  expect @throw_order() is none
+  if @place == "the fridge" and @dish.max_warm_minutes is some(limit) {
+    expect @leaves - (now + @dish.cook_minutes * 9 / 10) <= limit
+  }
+
+  @hot_readings = 0
+  @minutes_in_oven = 0
+  @cooked_in = none
+  @is_known_slow = false
+  @is_known_silent = false
 }
 
 fn Staff.new(today: Kitchen) -> Staff {
@@ -126,8 +170,9 @@ fn Staff.sweep(edit self, oven: Str, now: Minute) -> Report? {
       readings[index] = celsius
       tray.readings.push((clock.show(now), celsius))
       tray.hot_readings = if celsius >= tray.dish.core_c { tray.hot_readings + 1 } else { 0 }
-      if tray.hot_readings > tray.dish.hold_minutes and tray.first_done is none {
-        tray.first_done = clock.show(now)
+      if tray.hot_readings > tray.dish.hold_minutes {
+        tray.first_done = tray.first_done else now
+        tray.cooked_in = tray.cooked_in else tray.minutes_in_oven
       }
 
       if tray.was_ever_slow and not tray.could_be_done(celsius, tray.leaves - now) {
@@ -167,6 +212,8 @@ fn Staff.obey(edit self, words: Str, now: Minute) {
     // This comes after the minute's warnings, and before its loads.
     expect @warnings_due == [] and @settings == []
     @carry(trays, split_at(action, " aside from ").1, "left behind", now)
+  } else if action.contains(", so throw away") {
+    @throw_away(action, trays, now)
   } else if action.starts_with("Not cooked for ") {
     @carry(trays, "the fridge", "left behind", now)
   } else if action.strip_prefix("The ") is some(news) {
@@ -181,6 +228,19 @@ fn Staff.obey(edit self, words: Str, now: Minute) {
   }
 }
 
+// This comes before the minute's loads, and leaves out any tray that has to be set aside.
+fn Staff.throw_away(edit self, action: Str, listed: Str, now: Minute) {
+  expect @warnings_due == [] and @settings == []
+  for edit tray in @trays {
+    if listed.replace(";", "").words().has(tray.id) {
+      expect tray.throw_order() == action and now < tray.leaves and not @hopeless.has(tray.id)
+      tray.thrown_for = action
+    }
+  }
+
+  @carry(listed, action.cut_text(" away from ").1 else "the bench", "thrown away", now)
+}
+
 // `listed` is such as "Dish 0 T001 T002; Dish 1 T004".
 fn Staff.carry(edit self, listed: Str, from: Str, to: Str, now: Minute) {
   is_cabinet = @today.cabinets.any(cabinet => cabinet.name == to)
@@ -188,17 +248,12 @@ fn Staff.carry(edit self, listed: Str, from: Str, to: Str, now: Minute) {
     dish = split_at(group, " T").0
     for id in group[dish.size..].words() {
       edit tray = @trays.first_where(each => each.id == id) else panic("there's no tray {id}")
-      expect tray.dish.name == dish and tray.place == from and from != "left behind"
+      expect tray.dish.name == dish and tray.place == from
+      expect from is not "left behind" | "thrown away"
       if to == "left behind" { expect now == tray.leaves or @hopeless.has(id) }
       if to.ends_with(" van") { expect to == tray.van and @vans_here.has(to) }
       if is_cabinet or to.ends_with(" van") { expect tray.hot_readings > tray.dish.hold_minutes }
-      if @conditions.has(to) {
-        tray.hot_readings = 0
-        tray.minutes_in_oven = 0
-        tray.is_known_slow = false
-        tray.is_known_silent = false
-      }
-
+      if @conditions.has(to) { tray.load(now) }
       tray.place = to
       tray.moves.push((clock.show(now), to))
     }
@@ -231,16 +286,18 @@ fn Staff.watch_van(edit self, news: Str, now: Minute) {
 
   expect event == "leaves" and now == van.leaves.minute and @vans_here.has(place)
   @vans_here.retain(here => here != place)
-  for tray in @trays.filter(each => each.van == place) {
+  for tray in @trays.filter(each => each.van == place and each.thrown_for is none) {
     // No tray that's ready is left behind.
     is_ready = tray.hot_readings > tray.dish.hold_minutes
     expect tray.place == if is_ready { place } else { "left behind" }
+    if is_ready { tray.check_limits() }
   }
 }
 
 fn Staff.end_minute(edit self) {
   expect @warnings_due == []
   expect @trays.all(tray => tray.place == "left behind" or not @hopeless.has(tray.id))
+  expect @trays.all(tray => tray.throw_order() is none)
   expect not @trays.any(tray => @conditions.get(tray.place) == :failed)
   expect @conditions.all((oven, condition) => (@announced.get(oven) else :working) == condition)
 
@@ -252,6 +309,9 @@ fn Staff.end_minute(edit self) {
 
   @settings.clear()
   @hopeless.clear()
+  for edit tray in @trays {
+    if tray.place == "the bench" { tray.minutes_on_bench += 1 }
+  }
 }
 
 // Works a whole day, and passes on each minute's notices once they've been obeyed.
@@ -270,10 +330,12 @@ pub fn work_day(today: Kitchen, watch: fn(Staff, Shift, [Notice])) -> Shift {
   }
 
   expect staff.vans_here.is_empty()
-  expect staff.trays.all(tray => tray.place == tray.van or tray.place == "left behind")
+  expect staff.trays.all(
+    tray => tray.place == tray.van or tray.place is "left behind" | "thrown away"
+  )
   day
 }
 
 test "whatever the ovens report, staff who do what's printed break no rule" (_run: Int) {
-  _ = work_day(any_kitchen(), (_, _, _) => {})
+  _ = work_day(maybe_with_limits(any_kitchen()), (_, _, _) => {})
 }

@@ -9,6 +9,7 @@ pub data Job {
   van: Size,
   minutes: Int,
   not_before: Int = 0,  // It can't be loaded sooner, even for the sake of its margin.
+  not_after: Int = clock.minutes_per_day,  // It's thrown away unless it's loaded by then.
 }
 
 // A rack from `start`, which is free again at `end`. The tray may be done, and waiting, before
@@ -168,9 +169,9 @@ pub fn Timetable.add_margin(edit self, job: Job, edit slot: Slot) {
 // most in use already, which groups trays and leaves whole ovens for those that can't share.
 fn Timetable.best_slot(self, job: Job) -> Slot? {
   release = @first_release(job.van)
-  usual = max(max(@now, job.not_before), release - job.minutes)
+  usual = max(max(@now, job.not_before), min(release - job.minutes, job.not_after))
   earliest = if @margins_go is :first { min(usual, @start_with_margin(job)) } else { usual }
-  var latest = @vans[job.van].leaves - job.minutes
+  var latest = min(@vans[job.van].leaves - job.minutes, job.not_after)
   var slots = List<Slot>()
   for at, oven in @ovens {
     start = @first_start(job, oven, earliest, latest, release) else continue

@@ -1,12 +1,15 @@
 // One tray: where it has been, what its probe has shown, and the rule for releasing it.
 import ./clock { Minute }
-import ./kitchen { Dish, Name }
+import ./kitchen { Dish, Minutes, Name }
 
 // What a probe can show.
 pub type Celsius = Int where -50 <= it <= 500
 
 // How cold a raw tray is taken to be.
 pub const fridge_celsius = 4
+
+// Why a tray has to be thrown away.
+pub type Overrun = done_too_early | not_done_in(Minutes) | too_long_on_bench
 
 // Ovens and cabinets go by their positions in the kitchen file.
 pub type Place =
@@ -16,6 +19,7 @@ pub type Place =
   | cabinet(Size)
   | van
   | left_behind  // Its van has gone, or will have before it could be done.
+  | thrown_away(Overrun)
 
 pub table Place.is_released(self) -> Bool {
   :cabinet(_) or :van => true
@@ -100,26 +104,94 @@ pub fn Tray.first_done(self) -> Minute? {
   minutes.filter(minute => @is_done(minute)).min()
 }
 
+fn Tray.was_done_within(self, loaded_at: Minute, minutes: Minutes) -> Bool {
+  for minute in loaded_at + 1..min(loaded_at + minutes + 1, clock.minutes_per_day) {
+    if @is_done(minute) { return true }
+  }
+
+  false
+}
+
+// Returns when the tray left the place that this move took it to, or `now` if it's still there.
+fn Tray.stay_end(self, move: Size, now: Minute) -> Minute { @moves.get(move + 1)?.at else now }
+
+// Adds up all its stays on the bench so far.
+pub fn Tray.bench_minutes(self, now: Minute) -> Int {
+  var minutes = 0
+  for at, move in @moves {
+    if move.to is :bench { minutes += @stay_end(at, now) - move.at }
+  }
+
+  minutes
+}
+
+// Returns the last minute in which a tray that's on the bench may go back into an oven.
+pub fn Tray.bench_deadline(self, now: Minute) -> Int? {
+  if @place is not :bench { return none }
+  now + (try @label.dish.max_bench_minutes) - @bench_minutes(now)
+}
+
+// Returns the minute in which a tray that's in an oven reaches its cook limit.
+pub fn Tray.cook_deadline(self) -> Int? {
+  if @place is not :oven(_) { return none }
+  (try @label.dish.max_cook_minutes) + (try @moved_at())
+}
+
+// Returns why the tray has to be thrown away in this minute, if it does.
+pub fn Tray.overrun(self, now: Minute) -> Overrun? {
+  if @bench_deadline(now) is some(last) and now > last { return :too_long_on_bench }
+  if @place is not :oven(_) { return none }
+  if @label.earliest_done() is some(first) and now < first and @is_done(now) {
+    return :done_too_early
+  }
+
+  limit = try @label.dish.max_cook_minutes
+  if @cook_deadline() == now and not @was_done_within(now - limit, limit) {
+    return :not_done_in(limit)
+  }
+
+  none
+}
+
+// Goes over the whole record of a tray that's about to be released.
+fn Tray.has_kept_limits(self, now: Minute) -> Bool {
+  dish = @label.dish
+  if @label.earliest_done() is some(first) and @first_done() is some(done) and done < first {
+    return false
+  }
+
+  if dish.max_cook_minutes is some(limit) {
+    for at, move in @moves {
+      is_long = move.to is :oven(_) and @stay_end(at, now) - move.at > limit
+      if is_long and not @was_done_within(move.at, limit) { return false }
+    }
+  }
+
+  not (dish.max_bench_minutes is some(limit) and @bench_minutes(now) > limit)
+}
+
 table is_route(from: Place, to: Place) -> Bool {
-  :fridge or :bench | :oven(_) or :left_behind => true
-  :oven(_)          | :bench or :cabinet(_) or :van or :left_behind => true
-  :cabinet(_)       | :van                     => true
-  _                 | _                        => false
+  :fridge or :bench  | :oven(_) or :left_behind => true
+  :oven(_) or :bench | :thrown_away(_)          => true
+  :oven(_)           | :bench or :cabinet(_) or :van or :left_behind => true
+  :cabinet(_)        | :van                     => true
+  _                  | _                        => false
 }
 
 // Returns false, and changes nothing, if the tray can't go there from where it is, or if that
-// would release it before it's done.
+// would release it before it's done, or after it has passed a limit.
 pub fn Tray.move(edit self, to: Place, now: Minute) -> Bool {
   claim identical(@label, old @label) and identical(@readings, old @readings)
   claim if result { @place == to } else { identical(self, old self) }
   claim dates_release(old self, self, now)
   claim if (old @place) is :oven(_) and to is :cabinet(_) | :van {
-    result == was_held_hot(@label.dish, @readings, now) and (if result { @released_at == now })
+    result == (was_held_hot(@label.dish, @readings, now) and (old self).has_kept_limits(now))
+      and (if result { @released_at == now })
   }
 
   if not is_route(@place, to) { return false }
   if to.is_released() and not @place.is_released() {
-    if not @is_done(now) { return false }
+    if not (@is_done(now) and @has_kept_limits(now)) { return false }
     @released_at = now
   }
 
