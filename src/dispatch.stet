@@ -29,7 +29,7 @@ fn hand_in(take document: Document) {
 
 fn sweep_ovens(day: Shift, now: Minute) -> List<Report?> {
   tasks.map_index(day.today.ovens.size, oven => {
-    match Ovens.sweep(oven, day.floor.trays_in(:oven(oven)), now) {
+    match Ovens.sweep(oven, ovens.probes_in(day.floor, oven), now) {
       :ok(report) => some(report)
       :timed_out | :canceled | :malformed | :cut_short(_) => none
     }

@@ -1,5 +1,5 @@
 import sim
-import ./floor { TrayIndex }
+import ./ovens { Probe }
 import ./samples
 import ./simulator { SimulatedOvens, Simulation, Simulator }
 
@@ -7,7 +7,7 @@ import ./simulator { SimulatedOvens, Simulation, Simulator }
 type SlowOvens {}
 
 SlowOvens is Ovens {
-  fn sweep(self, oven: Size, _trays: [TrayIndex], _now: Minute) -> Ovens.sweep {
+  fn sweep(self, oven: Size, _probes: [Probe], _now: Minute) -> Ovens.sweep {
     if tasks.sleep(if oven == 0 { 1h } else { 20s }) is not :woke { return :timed_out }
     :ok(:working(Map()))
   }

@@ -1,6 +1,7 @@
 // The papers for each van: its loading list, and the cooking record of each of its trays.
 import unicode
 import ./clock { Minute }
+import ./floor { TrayIndex }
 import ./instructions
 import ./serving
 import ./shift { Delivery, Departure, Shift }
@@ -117,10 +118,16 @@ fn probe_lines(tray: Tray, loaded_at: Minute, until: Minute) -> Text {
   text
 }
 
-fn cooking_record(day: Shift, tray: Tray) -> Text {
+fn cooking_record(day: Shift, index: TrayIndex) -> Text {
+  tray = day.floor.trays[index]
   label = tray.label
   dish = label.dish
   var text = "{label.id} {dish.name} for {label.school}: {outcome(tray)}\n"
+  if label.replaces is some(thrown) { text.add("  Replaces {day.floor.trays[thrown].label.id}\n") }
+  if tray.place is :thrown_away(_) and day.floor.replacement(index) is some(reserve) {
+    text.add("  Replaced by {day.floor.trays[reserve].label.id}\n")
+  }
+
   text.add("  Needs {dish.core_c}°C for {dish.hold_minutes.with_noun("minute", "minutes")}")
   text.add(", in an oven at {dish.oven_min_c} to {dish.oven_max_c}°C\n")
   if not dish.contains.is_empty() { text.add("  Contains {dish.contains.join(", ")}\n") }
@@ -147,8 +154,8 @@ pub fn cooking_records(day: Shift, van: Size) -> Document {
   }
 
   text.add("Probe readings are in °C, one for each minute. A dash means that there was none.\n")
-  for tray in day.floor.trays {
-    if tray.label.van == van { text.add("\n{cooking_record(day, tray)}") }
+  for index, tray in day.floor.trays {
+    if tray.label.van == van { text.add("\n{cooking_record(day, index)}") }
   }
 
   Document { file_name: file_name(day, van, "cooking"), text }

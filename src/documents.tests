@@ -30,7 +30,7 @@ test "a loading list says what to load and who gets it" {
 
 test "a record has every move and every reading" {
   day = bad_day()
-  expect cooking_record(day, day.floor.trays[7]) == """
+  expect cooking_record(day, 7) == """
     T008 Carrots for Riverbank: released at 10:04
       Needs 63°C for 1 minute, in an oven at 180 to 220°C
       Free from gluten

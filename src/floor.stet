@@ -48,12 +48,12 @@ pub type Floor {
   claim every at, cabinet in @cabinets {
     @trays.count(tray => tray.place == :cabinet(at)) <= cabinet.racks
   }
-  // No tray is added, lost or relabeled, none comes off a van, and none that's set aside or
+  // No tray is lost or relabeled, none comes off a van, and none that's set aside or
   // thrown away comes back.
   claim every method {
     identical(@ovens, old @ovens)
       and identical(@cabinets, old @cabinets)
-      and @trays.size == (old @trays).size
+      and @trays.size >= (old @trays).size
       and every at, before in old @trays {
         identical(@trays[at].label, before.label)
           and (if before.place is :van { @trays[at].place is :van })
@@ -71,6 +71,8 @@ pub spec fn is_true_label(label: Label, today: Kitchen) -> Bool {
     and any school in today.vans[label.van].schools { school.name == label.school }
 }
 
+pub fn tray_id(index: TrayIndex) -> Text { "T{(index + 1).zero_pad(3)}" }
+
 // Each school gets full trays of each dish, as few as cover its classes.
 fn labels(today: Kitchen) -> List<Label> {
   claim every label in result { is_true_label(label, today) }
@@ -84,7 +86,7 @@ fn labels(today: Kitchen) -> List<Label> {
           school.classes.sum(class => if class.meal.has(dish.name) { class.portions } else { 0 })
         for _ in 0..portions.ceil_div(dish.portions_per_tray) {
           made.push(Label {
-            id: "T{(made.size + 1).zero_pad(3)}",
+            id: tray_id(made.size),
             dish,
             van: at,
             leaves: van.leaves.minute,
@@ -141,12 +143,14 @@ pub fn Floor.move(edit self, index: TrayIndex, to: Place, now: Minute) -> Bool {
   claim if result { @trays[index].place == to } else { identical(self, old self) }
   claim identical(@trays[index].readings, (old @trays)[index].readings)
   claim dates_release((old @trays)[index], @trays[index], now)
+  claim @trays.size == (old @trays).size
   claim every at, before in old @trays { at == index or identical(@trays[at], before) }
 
   @accepts(@trays[index].label.dish, to) and @trays[index].move(to, now)
 }
 
 pub fn Floor.record(edit self, index: TrayIndex, now: Minute, celsius: Celsius) {
+  claim @trays.size == (old @trays).size
   claim @trays[index].place == (old @trays)[index].place
   claim every minute: Int {
     @trays[index].readings.get(minute)
@@ -160,6 +164,27 @@ pub fn Floor.record(edit self, index: TrayIndex, now: Minute, celsius: Celsius) 
   claim every at, before in old @trays { at == index or identical(@trays[at], before) }
 
   @trays[index].record(now, celsius)
+}
+
+pub fn Floor.has_reserve(self, dish: Dish) -> Bool {
+  @trays.count(tray => tray.label.replaces is not none and tray.label.dish.name == dish.name)
+    < dish.reserve_trays
+}
+
+pub fn Floor.replacement(self, index: TrayIndex) -> Size? {
+  @trays.find_where(tray => tray.label.replaces == index)
+}
+
+// Labels a reserve tray in place of this one, and returns it. Returns none, and changes nothing,
+// unless this one was thrown away and hasn't been replaced, and there's a reserve left.
+pub fn Floor.label_reserve(edit self, index: TrayIndex) -> TrayIndex? {
+  lost = @trays[index]
+  if lost.place is not :thrown_away(_) or not @has_reserve(lost.label.dish) { return none }
+  if @replacement(index) is not none { return none }
+
+  added = @trays.size
+  @trays.push(Tray.new(Label { ..lost.label, id: tray_id(added), replaces: index }))
+  added
 }
 
 // Returns the temperature to set the oven to, or none if it's empty.

@@ -56,3 +56,18 @@ test "a full oven or cabinet takes no more" {
   expect not floor.move(3, :cabinet(0), 3)
   expect floor.move(2, :van, 3) and floor.move(3, :cabinet(0), 3)
 }
+
+test "a reserve tray replaces only a tray that's thrown away, once, while there are any" {
+  var today = samples.small()
+  today.dishes[0].reserve_trays = 2
+  var floor = Floor.new(today)
+  expect floor.label_reserve(lasagne) is none
+  for index in [0, 1, 5] {
+    expect floor.move(index, :oven(0), 0) and floor.move(index, :thrown_away(:done_too_early), 1)
+  }
+
+  expect floor.label_reserve(5) == 9 and floor.label_reserve(5) is none
+  expect floor.label_reserve(0) == 10 and floor.label_reserve(1) is none
+  expect floor.trays[9].label is Label { id: "T010", school: "Riverbank", van: 1, .. }
+  expect not floor.move(0, each(Place.oven(0), Place.bench, Place.van), 2)
+}

@@ -83,6 +83,12 @@ fn notice_lines(day: Shift, notice: Notice) -> List<Text> {
       "Running slow, at {celsius}°C: {list_trays(day.floor, [index])}",
     ]
     :probe_went_silent(index) => ["Check the silent probe: {list_trays(day.floor, [index])}"]
+    :reserve_labeled(index, thrown) => {
+      lost = day.floor.trays[thrown].label
+      [
+        "Label a reserve tray for {lost.school}, in place of {lost.id}: {list_trays(day.floor, [index])}",
+      ]
+    }
     :van_arrived(van) => ["The {day.today.vans[van].name} van is here"]
     :van_left(departure) => {
       var lines = List<Text>()

@@ -118,6 +118,18 @@ fn reason_for(order: Str, tray: RealTray) -> Text {
   "it was too long on the bench"
 }
 
+// Returns the rest of each of the record's lines that starts with these words.
+fn entries(record: Str, words: Str) -> List<Text> {
+  record.lines().filter_map(line => line.strip_prefix("  {words} ").map(rest => "{rest}"))
+}
+
+fn check_replacements(record: Str, tray: RealTray, trays: [RealTray]) {
+  expect entries(record, "Replaces")
+    == trays.filter(each => each.id == tray.replaces).map(each => each.id)
+  expect entries(record, "Replaced by")
+    == trays.filter(each => each.replaces == tray.id).map(each => each.id)
+}
+
 fn check_record(record: Str, tray: RealTray) {
   var moves = List<(Text, Text)>(), readings = List<(Text, Int)>()
   for line in record.lines()[1..] {
@@ -169,7 +181,10 @@ fn Clerk.check_van(edit self, workers: Staff, day: Shift, departure: Departure) 
   records = cooking.split_text("\n\n").list()
   trays = workers.trays.filter(tray => tray.van == "the {van.name} van")
   expect records.size == 1 + trays.size and not cooking.contains("UNFINISHED")
-  for at, tray in trays { check_record(records[1 + at], tray) }
+  for at, tray in trays {
+    check_record(records[1 + at], tray)
+    check_replacements(records[1 + at], tray, trays)
+  }
 }
 
 test "the papers and the totals say what the staff saw and did" (_run: Int) {

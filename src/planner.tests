@@ -1,3 +1,4 @@
+import ./ovens
 import ./samples
 import ./simulator { Simulator }
 import ./trouble { Trouble }
@@ -39,10 +40,13 @@ test "a tray that's on time is expected when it will be done, however slowly its
 ) {
   var today = samples.small()
   today.dishes[0] = Dish { ..today.dishes[0], core_c, cook_minutes: max(cook_minutes, 3) }
-  var floor = Floor.new(today), ovens = Simulator.new(floor, Trouble {}, none)
+  var floor = Floor.new(today), simulated = Simulator.new(floor, Trouble {}, none)
   expect floor.move(0, :oven(0), 0)
   for minute in 1..=today.dishes[0].cook_minutes {
-    if ovens.sweep(0, [0], minute) is :working(readings) { floor.record(0, minute, readings[0]) }
+    if simulated.sweep(0, ovens.probes_in(floor, 0), minute) is :working(readings) {
+      floor.record(0, minute, readings[0])
+    }
+
     expect minute + minutes_left(floor.trays[0], minute) == today.dishes[0].cook_minutes
   }
 }

@@ -44,7 +44,7 @@ pub fn run_day(
   for now in today.opens.minute..=today.closes() {
     reports: List<Report?> = List.filled_by(
       today.ovens.size,
-      oven => simulated.sweep(oven, day.floor.trays_in(:oven(oven)), now),
+      oven => simulated.sweep(oven, ovens.probes_in(day.floor, oven), now),
     )
     notices = day.advance(now, reports)
     watch(day, now, notices)

@@ -21,6 +21,7 @@ pub type Notice =
   | oven_changed(oven: Size, OvenStatus)
   | tray_is_slow(TrayIndex, Celsius)
   | probe_went_silent(TrayIndex)
+  | reserve_labeled(TrayIndex, in_place_of: TrayIndex)
   | van_arrived(van: Size)
   | van_left(Departure)
 
@@ -182,7 +183,7 @@ pub fn Shift.advance(edit self, now: Minute, reports: [Report?]) -> List<Notice>
   }
 
   @set_aside_hopeless(now)
-  @throw_away_overruns(now)
+  @replace_trays(@throw_away_overruns(now), now)
   @load_ovens(now)
   replace(edit @notices, [])
 }
@@ -394,11 +395,27 @@ fn Shift.set_aside_hopeless(edit self, now: Minute) {
   }
 }
 
-fn Shift.throw_away_overruns(edit self, now: Minute) {
+// Returns the trays that were thrown away.
+fn Shift.throw_away_overruns(edit self, now: Minute) -> List<TrayIndex> {
   claim keeps_records(old @floor.trays, @floor.trays, now)
 
+  var thrown = List<TrayIndex>()
   for index in 0..@floor.trays.size {
-    if @floor.trays[index].overrun(now) is some(why) { @move(index, :thrown_away(why), now) }
+    overrun = @floor.trays[index].overrun(now) else continue
+    @move(index, :thrown_away(overrun), now)
+    thrown.push(index)
+  }
+
+  thrown
+}
+
+fn Shift.replace_trays(edit self, thrown: [TrayIndex], now: Minute) {
+  for index in thrown.sorted_by(each => (@floor.trays[each].label.leaves, each)) {
+    label = @floor.trays[index].label
+    if now + label.dish.cook_minutes <= label.leaves
+        and @floor.label_reserve(index) is some(added) {
+      @notices.push(:reserve_labeled(added, index))
+    }
   }
 }
 

@@ -6,10 +6,16 @@ fn simulator(trouble_file: Str, seed: Int? = none) -> Simulator {
 }
 
 // Keeps T001, a lasagne, in the left oven for these minutes, and returns its last reading.
-fn Simulator.cook(edit self, from: Minute, until: Minute) -> Celsius? {
+fn Simulator.cook(
+  edit self,
+  from: Minute,
+  until: Minute,
+  dish: Dish = samples.small().dishes[0],
+) -> Celsius? {
+  probes = [Probe { tray: 0, dish: Frozen.of(dish) }]
   var last: Celsius? = none
   for now in from + 1..=until {
-    last = if @sweep(0, [0], now) is :working(readings) { readings.get(0) } else { none }
+    last = if @sweep(0, probes, now) is :working(readings) { readings.get(0) } else { none }
   }
 
   last
@@ -59,6 +65,23 @@ test "at any speed that a seed gives, a tray is no more than a tenth early or a 
 
   slow_trays: List<trouble.SlowTray> = [trouble.SlowTray { tray: "T001", percent: each(90, 115) }]
   var ovens = Simulator.new(Floor.new(today), Trouble { slow_trays }, none), hot_at = 1
-  while ovens.cook(hot_at - 1, hot_at) is some(celsius) and celsius < core_c { hot_at += 1 }
+  while ovens.cook(hot_at - 1, hot_at, today.dishes[0]) is some(celsius) and celsius < core_c {
+    hot_at += 1
+  }
+
   expect usual - (usual + 9) / 10 <= hot_at + hold <= usual + (usual + 4) / 5
+}
+
+test "a reserve tray's speed goes by its number, and changes no other tray's" (seed: Int?) {
+  dish = Frozen.of(samples.small().dishes[0])
+  var one = simulator(`{}`, seed), other = simulator(`{}`, seed)
+  before = one.food.map(food => food.percent)
+  _ = one.sweep(0, [Probe { tray: 9, dish }, Probe { tray: 10, dish }], 1)
+  _ = other.sweep(0, [Probe { tray: 10, dish }, Probe { tray: 9, dish }], 1)
+  expect one.food == other.food and one.food[..9].map(food => food.percent) == before
+  expect one.food.all(food => if seed is none {
+    food.percent == 100
+  } else {
+    90 <= food.percent <= 115
+  })
 }

@@ -23,6 +23,7 @@ pub data RealTray {
   cooked_in: Int? = none,  // How long it took to be done, in the oven that it was last put in.
   minutes_on_bench: Int = 0,
   thrown_for: Text? = none,  // The words that it was thrown away with.
+  replaces: Text? = none,
   is_known_slow: Bool = false,
   is_known_silent: Bool = false,
   was_ever_slow: Bool = false,
@@ -47,6 +48,7 @@ pub type Staff {
   settings: List<(Text, Int)> = [],  // The oven temperatures that were given this minute.
   warnings_due: List<Text> = [],     // The lines that this minute's readings call for.
   hopeless: List<Text> = [],         // The trays that this minute's readings say to set aside.
+  to_replace: List<Size> = [],       // The trays that were thrown away this minute.
 }
 
 // Returns the warning that this minute calls for, if staff haven't had it already.
@@ -214,6 +216,8 @@ fn Staff.obey(edit self, words: Str, now: Minute) {
     @carry(trays, split_at(action, " aside from ").1, "left behind", now)
   } else if action.contains(", so throw away") {
     @throw_away(action, trays, now)
+  } else if action.starts_with("Label a reserve tray ") {
+    @label_reserve(words, now)
   } else if action.starts_with("Not cooked for ") {
     @carry(trays, "the fridge", "left behind", now)
   } else if action.strip_prefix("The ") is some(news) {
@@ -231,14 +235,47 @@ fn Staff.obey(edit self, words: Str, now: Minute) {
 // This comes before the minute's loads, and leaves out any tray that has to be set aside.
 fn Staff.throw_away(edit self, action: Str, listed: Str, now: Minute) {
   expect @warnings_due == [] and @settings == []
-  for edit tray in @trays {
+  for index, edit tray in @trays {
     if listed.replace(";", "").words().has(tray.id) {
       expect tray.throw_order() == action and now < tray.leaves and not @hopeless.has(tray.id)
       tray.thrown_for = action
+      @to_replace.push(index)
     }
   }
 
   @carry(listed, action.cut_text(" away from ").1 else "the bench", "thrown away", now)
+}
+
+// Returns the next of this minute's thrown-away trays that has to be replaced.
+fn Staff.next_to_replace(edit self, now: Minute) -> RealTray? {
+  @to_replace.sort_by(index => (@trays[index].leaves, index))
+  while not @to_replace.is_empty() {
+    lost = @trays[@to_replace.remove(0)]
+    used = @trays.count(tray => tray.dish == lost.dish and tray.replaces is not none)
+    if used < lost.dish.reserve_trays and lost.leaves - now >= lost.dish.cook_minutes {
+      return lost
+    }
+  }
+
+  none
+}
+
+// This comes after all that's thrown away, and before the minute's loads.
+fn Staff.label_reserve(edit self, words: Str, now: Minute) {
+  expect @settings == [] and @trays.all(tray => tray.throw_order() is none)
+  lost = @next_to_replace(now) else panic("no tray needs replacing")
+  id = "T{(@trays.size + 1).zero_pad(3)}"
+  expect words
+    == "Label a reserve tray for {lost.school}, in place of {lost.id}: {lost.dish.name} {id}"
+  @trays.push(RealTray {
+    id,
+    dish: lost.dish,
+    school: lost.school,
+    van: lost.van,
+    leaves: lost.leaves,
+    replaces: lost.id,
+    is_sluggish: pick(0, 5) == 5,
+  })
 }
 
 // `listed` is such as "Dish 0 T001 T002; Dish 1 T004".
@@ -294,8 +331,8 @@ fn Staff.watch_van(edit self, news: Str, now: Minute) {
   }
 }
 
-fn Staff.end_minute(edit self) {
-  expect @warnings_due == []
+fn Staff.end_minute(edit self, now: Minute) {
+  expect @warnings_due == [] and @next_to_replace(now) is none
   expect @trays.all(tray => tray.place == "left behind" or not @hopeless.has(tray.id))
   expect @trays.all(tray => tray.throw_order() is none)
   expect not @trays.any(tray => @conditions.get(tray.place) == :failed)
@@ -325,7 +362,7 @@ pub fn work_day(today: Kitchen, watch: fn(Staff, Shift, [Notice])) -> Shift {
       staff.obey(words, now)
     }
 
-    staff.end_minute()
+    staff.end_minute(now)
     watch(staff, day, notices)
   }
 

@@ -30,7 +30,14 @@ pub data Move { at: Minute, to: Place }
 pub data Reading { at: Minute, celsius: Celsius }
 
 // The tray's label, which says what it holds, who it's for, and when its van leaves.
-pub data Label { id: Text, dish: Frozen<Dish>, van: Size, leaves: Minute, school: Name }
+pub data Label {
+  id: Text,
+  dish: Frozen<Dish>,
+  van: Size,
+  leaves: Minute,
+  school: Name,
+  replaces: Size? = none,  // For a reserve tray, the position of the one that was thrown away.
+}
 
 // A tray that's done before this minute would be warm for too long.
 pub fn Label.earliest_done(self) -> Int? { @leaves - (try @dish.max_warm_minutes) }

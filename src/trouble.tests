@@ -16,3 +16,12 @@ test "trouble has to name real ovens and trays, and times in order" {
   expect mistake(`{"failed_ovens": [{"oven": "Left oven", "from": "09:00", "until": "09:00"}]}`)
     .contains("must be after")
 }
+
+test "trouble can't name a reserve tray" {
+  var today = samples.small()
+  today.dishes[0].reserve_trays = 1
+  expect parse(
+    `{"silent_probes": [{"tray": "T010", "from": "09:00"}]}`,
+    Floor.new(today),
+  ) fails Mistake { .. }
+}
