@@ -1,9 +1,13 @@
 // The plan that staff are working to. A fresh one is made each minute, and replaces it unless the
-// children would be worse off. Margins for slow trays are given up on the same terms.
+// children would be worse off. Margins for slow trays are given up on the same terms, and so is
+// hurrying a tray back from the bench.
+import ./floor { TrayIndex }
 import ./forecast { Forecaster, Shortfall }
 import ./planner { Booking, Situation }
 import ./rationing { HotFood }
 import ./rehearsal { Rehearsal, rehearse }
+import ./timetable { Job, Slot }
+import ./tray { Label }
 
 pub type Agenda {
   bookings: List<Booking> = [],  // Those that are still to be loaded.
@@ -21,6 +25,14 @@ fn Prospect.is_perfect(self) -> Bool { @shortfall.not_hot == 0 }
 // Changes to the other plan only if that does better.
 fn Prospect.consider(edit self, take other: Prospect) {
   if other.shortfall < @shortfall { self = other }
+}
+
+// Takes this tray out of the spare food. Returns false, and takes nothing, if a class needs it.
+fn Prospect.take_spare(edit self, label: Label) -> Bool {
+  edit spare = @spare.get((label.school, label.dish.name)) else return false
+  if spare < label.dish.portions_per_tray { return false }
+  spare -= label.dish.portions_per_tray
+  true
 }
 
 // Returns the food that each van would leave with, or none for a van that would have all its trays.
@@ -65,26 +77,20 @@ fn Agenda.weigh_earlier(edit self, situation: Situation) -> Prospect? {
   var whole = @weigh(situation, copy @bookings), wanted = List<Booking>()
   for _, booking in reverse @bookings {
     if not whole.played.is_delivered[booking.tray] { return none }
-    label = situation.floor.trays[booking.tray].label
-    if edit whole.spare.get((label.school, label.dish.name)) is some(spare)
-        and spare >= label.dish.portions_per_tray {
-      spare -= label.dish.portions_per_tray
-    } else {
-      wanted.push(booking)
-    }
+    if not whole.take_spare(situation.floor.trays[booking.tray].label) { wanted.push(booking) }
   }
 
   if wanted.size == @bookings.size { whole } else { @weigh(situation, wanted.reversed()) }
 }
 
-// Returns what to load in this minute. Call it each minute, and load all that it returns.
-pub fn Agenda.next_loads(edit self, situation: Situation) -> List<Booking> {
-  var best = @weigh(situation, planner.plan(situation, edit @forecaster, margins_go: :first))
+// Returns the best of the plans that are made afresh, with these trays hurried.
+fn Agenda.weigh_fresh(edit self, situation: Situation, hurried: [TrayIndex]) -> Prospect {
+  var best = @weigh(situation, planner.plan(situation, edit @forecaster, :first, hurried))
   if not best.is_perfect() and situation.has_short_stop() {
     // Even a margin in an idle oven can do harm, if its tray then takes another's room in a
     // cabinet. So those that start now are weighed by themselves, and the rest when their time
     // comes.
-    bookings = planner.plan(situation, edit @forecaster, margins_go: :last)
+    bookings = planner.plan(situation, edit @forecaster, :last, hurried)
     some_margins = bookings.map(each => if each.slot.start == situation.now {
       each
     } else {
@@ -95,7 +101,123 @@ pub fn Agenda.next_loads(edit self, situation: Situation) -> List<Booking> {
     best.consider(@weigh(situation, bookings.map(each => each.without_margin())))
   }
 
+  best
+}
+
+// Returns a plan in which these trays go back before any raw ones. They go in the order that their
+// vans leave, unless it's better to take first those that have the least time left on the bench.
+// Any that would only be spare are taken out of the list.
+fn Agenda.weigh_hurried(
+  edit self,
+  situation: Situation,
+  edit hurried: List<TrayIndex>,
+) -> Prospect {
+  trays = situation.floor.trays
+  hurried.sort_by(index => (trays[index].label.leaves, index))
+  var best = @weigh_fresh(situation, hurried)
+  by_deadline = hurried.sorted_by(index => situation.job(trays[index]).not_after)
+  if not best.is_perfect() and by_deadline != hurried {
+    best.consider(@weigh_fresh(situation, by_deadline))
+  }
+
+  var wanted = List<TrayIndex>()
+  for _, index in reverse hurried {
+    if not (best.played.is_delivered[index] and best.take_spare(trays[index].label)) {
+      wanted.push(index)
+    }
+  }
+
+  if wanted.size == hurried.size { return best }
+  hurried = wanted
+  @weigh_hurried(situation, edit hurried)
+}
+
+// Hurries as many of the trays with a bench limit as it can without making the plan worse. It tries
+// them all, then a school's at a time, since a meal may need several, and then one at a time.
+fn Agenda.hurry_from_bench(edit self, situation: Situation, edit best: Prospect) {
+  trays = situation.floor.trays
+  benched = situation.floor
+    .trays_where(tray => tray.bench_deadline(situation.now) is not none)
+    .sorted_by(index => trays[index].label.leaves)
+  by_school = benched.group_by(index => trays[index].label.school).values()
+  by_dish = benched.group_by(index => (trays[index].label.school, trays[index].label.dish.name))
+
+  var hurried = List<TrayIndex>()
+  for group in [benched].list() + by_school {
+    _ = @try_to_hurry(situation, group, edit hurried, edit best)
+  }
+
+  for _, alike in by_dish {
+    // Where the quickest of a school's trays of a dish can't be hurried, the others aren't tried.
+    for index in alike.sorted_by(each => situation.job(trays[each]).minutes) {
+      if not @try_to_hurry(situation, [index], edit hurried, edit best) { break }
+    }
+  }
+}
+
+// Returns whether all of the group are now hurried.
+fn Agenda.try_to_hurry(
+  edit self,
+  situation: Situation,
+  group: [TrayIndex],
+  edit hurried: List<TrayIndex>,
+  edit best: Prospect,
+) -> Bool {
+  var more = Set.of(hurried + group).keys()
+  asked = more.size
+  if asked == hurried.size { return true }
+
+  prospect = @weigh_hurried(situation, edit more)
+  if more.size <= hurried.size or prospect.shortfall > best.shortfall { return false }
+  best = prospect
+  hurried = more
+  hurried.size == asked
+}
+
+// Planning is greedy, so a plan that's made around a hurried tray may do worse by chance. This
+// tries each tray that would still wait in each oven that has room, with the other bookings as they
+// are.
+fn Agenda.slip_in_from_bench(edit self, situation: Situation, edit best: Prospect) {
+  // One that goes in may keep out raw trays that were in another's way.
+  var is_changed = true
+  while replace(edit is_changed, false) {
+    var refused = Set<(Text, Job, Slot)>()
+    for booking in copy best.played.later {
+      tray = situation.floor.trays[booking.tray]
+      if tray.bench_deadline(situation.now) is none { continue }
+      kind = (tray.label.school, booking.job, booking.slot)
+      if refused.has(kind) { continue }
+      if @slip_in(situation, booking, edit best) { is_changed = true } else { refused.add(kind) }
+    }
+  }
+}
+
+// Returns whether the booking's tray now goes back in this minute.
+fn Agenda.slip_in(edit self, situation: Situation, booking: Booking, edit best: Prospect) -> Bool {
+  dish = situation.floor.trays[booking.tray].label.dish
+  job = Job { ..booking.job, is_hurried: true }
+  others = (best.played.loads + best.played.later).filter(each => each.tray != booking.tray)
+  for oven, is_usable in situation.is_usable {
+    if not (is_usable and situation.floor.accepts(dish, :oven(oven))) { continue }
+    slot = Slot { oven, start: situation.now, end: situation.now + job.minutes }
+    bookings = copy others + [Booking { tray: booking.tray, job, slot }]
+    sooner = @weigh(situation, bookings.sorted_by(each => not each.job.is_hurried))
+    is_in = sooner.played.loads.any(each => each.tray == booking.tray)
+    if is_in and sooner.shortfall <= best.shortfall {
+      best = sooner
+      return true
+    }
+  }
+
+  false
+}
+
+// Returns what to load in this minute. Call it each minute, and load all that it returns.
+pub fn Agenda.next_loads(edit self, situation: Situation) -> List<Booking> {
+  var best = @weigh_fresh(situation, [])
   if not best.is_perfect() and @weigh_earlier(situation) is some(earlier) { best.consider(earlier) }
+  @hurry_from_bench(situation, edit best)
+  @slip_in_from_bench(situation, edit best)
   @bookings = best.played.later
   best.played.loads
 }

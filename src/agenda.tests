@@ -1,6 +1,10 @@
 import ./floor { Floor }
+import ./generated { any_kitchen, maybe_with_limits, pick }
 import ./samples
 import ./serving { ColdStore }
+import ./trouble { FailedOven, Trouble }
+import ./kitchen
+import ./clock
 
 // Returns the trays that are still worth loading from the small example's opening plan, at its
 // opening.
@@ -28,4 +32,47 @@ test "an earlier plan doesn't cook the side dish of a meal that has been lost" {
 
   // Hillside's diet table still needs one tray of carrots.
   expect kept(floor, [true, true]) == ["T003", "T004", "T006", "T007", "T008", "T009"]
+}
+
+// Every oven fails soon after opening, and there's time to recover.
+fn outage_day() -> (kitchen.Kitchen, Trouble) {
+  var today = maybe_with_limits(any_kitchen())
+  for edit dish in today.dishes { dish.max_bench_minutes = pick(5, 40) }
+  for edit van in today.vans {
+    van.leaves = clock.Time { minute: van.leaves.minute + pick(0, 30) }
+  }
+
+  from = clock.Time { minute: pick(6, 15) }
+  (today, Trouble { failed_ovens: today.ovens.map(oven => FailedOven { oven: oven.name, from }) })
+}
+
+// Tries each tray that the plan leaves on the bench for now in each oven that has room for it.
+fn Agenda.check_bench(edit self, situation: Situation) {
+  loads = @next_loads(situation)
+  later = copy @bookings
+  planned = @weigh(situation, loads + later).shortfall
+  for booking in later {
+    if situation.floor.trays[booking.tray].bench_deadline(situation.now) is none { continue }
+    others = later.filter(each => each.tray != booking.tray)
+    for oven in 0..situation.today.ovens.size {
+      slot = Slot { oven, start: situation.now, end: situation.now + booking.job.minutes }
+      sooner = @weigh(situation, loads + [Booking { ..booking, slot }] + others)
+      expect sooner.played.loads.size == loads.size or planned < sooner.shortfall
+    }
+  }
+}
+
+test "a wanted tray with a bench limit only waits beside a free rack if the children gain by it" (
+  seed: Int,
+) {
+  (today, mishaps) = outage_day()
+  store = ColdStore.new(today)
+  _ = samples.run_day(today, copy mishaps, seed, (day, now, _) => {
+    // What would be done if the first oven, and perhaps others, came back in this minute?
+    if day.floor.trays.any(tray => tray.place is :bench) {
+      is_usable = List.filled_by(today.ovens.size, at => at == 0 or pick(0, 1) == 0)
+      var agenda = Agenda.new()
+      agenda.check_bench(Situation { today, floor: day.floor, store, is_usable, now })
+    }
+  })
 }

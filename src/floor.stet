@@ -129,7 +129,7 @@ pub fn Floor.trays_in(self, place: Place) -> List<TrayIndex> {
   @trays_where(tray => tray.place == place)
 }
 
-fn Floor.accepts(self, dish: Dish, place: Place) -> Bool {
+pub fn Floor.accepts(self, dish: Dish, place: Place) -> Bool {
   match place {
     :oven(at) => @trays.count(tray => tray.place == place) < @ovens[at].racks
       and @trays.all(tray => tray.place != place or can_share(tray.label.dish, dish))

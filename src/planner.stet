@@ -305,6 +305,17 @@ fn Draft.count_tray(edit self, situation: Situation, index: TrayIndex, tray: Tra
   }
 }
 
+// Books a tray from the bench for the first room that there is, if that's in time.
+fn Draft.hurry(edit self, situation: Situation, index: TrayIndex) -> Booking? {
+  tray = situation.floor.trays[index]
+  job = Job { ..situation.job(tray), is_hurried: true }
+  some([slot]) = @timetable.book_all([job]) else return none
+  edit supply = @cargoes[job.van].supplies[(tray.label.school, tray.label.dish.name)]
+  supply.waiting.retain(waiting => waiting.tray != index)
+  supply.portions += supply.portions_per_tray
+  Booking { tray: index, job, slot }
+}
+
 // Chooses whom to cook for, when the ovens can't cook for the whole van. Booking the orders in turn
 // stands unless another choice does better.
 fn Draft.choose(
@@ -347,13 +358,19 @@ fn Draft.book_van(
 }
 
 // Returns when and where each waiting tray should go in. The vans are planned in the order that
-// they leave. A tray is left out if it can't be part of a whole meal in time.
+// they leave. A tray is left out if it can't be part of a whole meal in time. The `hurried` trays
+// are booked before all others, in the order given, whether they're part of one or not.
 pub fn plan(
   situation: Situation,
   edit forecaster: Forecaster,
   margins_go: Margins = :first,
+  hurried: [TrayIndex] = [],
 ) -> List<Booking> {
   var draft = Draft.new(situation, margins_go), bookings = List<Booking>()
+  for index in hurried {
+    if draft.hurry(situation, index) is some(booking) { bookings.push(booking) }
+  }
+
   for van in situation.today.vans_leaving_after(situation.now) {
     bookings.append(draft.book_van(situation, van, edit forecaster))
   }
@@ -367,5 +384,6 @@ pub fn plan(
 
 // Returns the booking timed so that its tray waits in its oven as little as it may.
 pub fn Booking.without_margin(self) -> Booking {
-  Booking { ..self, slot: Slot { ..@slot, start: min(@slot.end - @job.minutes, @job.not_after) } }
+  if @job.is_hurried { return self }
+  Booking { ..self, slot: Slot { ..@slot, start: @job.timed_start(@slot.end) } }
 }

@@ -10,7 +10,11 @@ pub data Job {
   minutes: Int,
   not_before: Int = 0,  // It can't be loaded sooner, even for the sake of its margin.
   not_after: Int = clock.minutes_per_day,  // It's thrown away unless it's loaded by then.
+  is_hurried: Bool = false,  // It goes in as soon as there's room, even if it must then wait there.
 }
+
+// Returns when to load the tray so that it waits in its oven, until `release`, as little as it may.
+pub fn Job.timed_start(self, release: Int) -> Int { min(release - @minutes, @not_after) }
 
 // A rack from `start`, which is free again at `end`. The tray may be done, and waiting, before
 // that.
@@ -169,7 +173,12 @@ pub fn Timetable.add_margin(edit self, job: Job, edit slot: Slot) {
 // most in use already, which groups trays and leaves whole ovens for those that can't share.
 fn Timetable.best_slot(self, job: Job) -> Slot? {
   release = @first_release(job.van)
-  usual = max(max(@now, job.not_before), min(release - job.minutes, job.not_after))
+  usual = if job.is_hurried {
+    @now
+  } else {
+    max(max(@now, job.not_before), job.timed_start(release))
+  }
+
   earliest = if @margins_go is :first { min(usual, @start_with_margin(job)) } else { usual }
   var latest = min(@vans[job.van].leaves - job.minutes, job.not_after)
   var slots = List<Slot>()
