@@ -128,3 +128,27 @@ test "a tray that's set aside in the minute of its cook limit isn't thrown away"
   expect text.contains("09:48  Too late for the North van, so set aside from Oven: Lasagne T001\n")
   expect not text.contains("throw away")
 }
+
+test "a tray's record shows what it used of each limit, once it has left" {
+  var today = one_oven(1, [north("10:45", "11:00", [class("1A", 22, ["Lasagne"])])])
+  today.dishes[lasagne].max_cook_minutes = 48
+  today.dishes[lasagne].max_bench_minutes = 25
+  today.dishes[lasagne].max_warm_minutes = 90
+  var text = ""
+  _ = samples.run_day(
+    today,
+    outages([("09:10", "09:20"), ("09:25", "09:35")]),
+    none,
+    (day, now, _) => {
+      text = documents.cooking_records(day, 0).text
+      expect text.contains("Used") == (now == time("11:00").minute)
+    },
+  )
+
+  expect text.contains("""
+      Used 39 of 48 minutes of its cook limit
+      Used 20 of 25 minutes of its bench limit
+      Used 46 of 90 minutes of its warm limit
+      09:00  to Oven
+    """)
+}

@@ -130,6 +130,21 @@ fn check_replacements(record: Str, tray: RealTray, trays: [RealTray]) {
     == trays.filter(each => each.replaces == tray.id).map(each => each.id)
 }
 
+fn check_usage(record: Str, tray: RealTray) {
+  var expected = List<Text>()
+  if tray.place == tray.van and (tray.first_done, tray.cooked_in) is (some(done), some(cooked_in)) {
+    for (kind, used, limit) in [
+      ("cook", cooked_in, tray.dish.max_cook_minutes),
+      ("bench", tray.minutes_on_bench, tray.dish.max_bench_minutes),
+      ("warm", tray.leaves - done, tray.dish.max_warm_minutes),
+    ] {
+      if limit is some(most) { expected.push("{used} of {most} minute of its {kind} limit") }
+    }
+  }
+
+  expect entries(record.replace("minutes", "minute"), "Used") == expected
+}
+
 fn check_record(record: Str, tray: RealTray) {
   var moves = List<(Text, Text)>(), readings = List<(Text, Int)>()
   for line in record.lines()[1..] {
@@ -184,6 +199,7 @@ fn Clerk.check_van(edit self, workers: Staff, day: Shift, departure: Departure) 
   for at, tray in trays {
     check_record(records[1 + at], tray)
     check_replacements(records[1 + at], tray, trays)
+    check_usage(records[1 + at], tray)
   }
 }
 

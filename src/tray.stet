@@ -119,6 +119,16 @@ fn Tray.was_done_within(self, loaded_at: Minute, minutes: Minutes) -> Bool {
   false
 }
 
+// Returns how long it took to be done in the last oven that it went into, if it was done there.
+pub fn Tray.cooked_in(self) -> Int? {
+  loaded = try @moves.last_where(move => move.to is :oven(_))
+  for minute in loaded.at + 1..=(try @last_reading).at {
+    if @is_done(minute) { return minute - loaded.at }
+  }
+
+  none
+}
+
 // Returns when the tray left the place that this move took it to, or `now` if it's still there.
 fn Tray.stay_end(self, move: Size, now: Minute) -> Minute { @moves.get(move + 1)?.at else now }
 
