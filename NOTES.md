@@ -87,12 +87,16 @@ These were decided without the owner.
   it reaches the limit, and is otherwise thrown away in the next.
 - A tray with a bench limit that's still wanted goes back in as soon as there's room, ahead of any
   van's raw trays, unless the plan would then have more children without a meal, or as many and fewer
-  eating hot.
+  eating hot. It then goes back when its van's turn comes, if that's within its limit. Several go back
+  in the order that their vans leave, unless it's better to take first those with the least time left.
 - A thrown-away tray is replaced if a reserve tray of its dish is left, and its van leaves at least
   the usual time later. The replacement takes the next unused number, and the same school and van.
   Within a minute, trays are replaced in the order of their vans' leaving times, and then by number.
 - A replacement is a tray like any other, but the trouble file can't name it. A seed varies its
   speed too, and gives the other trays the speeds that they'd have without it.
+- Once a tray's probe shows that it will be thrown away at its dish's usual rate, the rest of its meal
+  isn't started, unless there's a reserve tray left and time to cook it. No rack is booked for a
+  replacement before it's labeled.
 - Setting aside, throwing away and labeling come in that order, just before the minute's loads, which
   may use the freed racks. A tray that's set aside isn't thrown away or replaced.
 - A thrown-away tray's record says "THROWN AWAY", when and why. A replaced tray and its replacement

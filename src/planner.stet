@@ -62,6 +62,20 @@ fn first_load(tray: Tray) -> Int {
   }
 }
 
+// Returns when a tray in an oven will be thrown away, if it needs these minutes more.
+fn expected_throw(tray: Tray, now: Minute, minutes: Int) -> Int? {
+  if tray.place is not :oven(_) { return none }
+  done = now + minutes
+  if tray.cook_deadline() is some(last) and now < last < done and tray.cooked_in() is none {
+    return last
+  }
+
+  // The estimate may be early by the time that a degree takes.
+  dish = tray.label.dish
+  latest = done + dish.cook_minutes.ceil_div(dish.core_c - fridge_celsius)
+  if tray.readings.has(now) and latest < (try tray.label.earliest_done()) { done } else { none }
+}
+
 // How things stand when this minute's loads are decided. An oven that isn't usable gets no new
 // trays.
 pub data Situation {
@@ -84,10 +98,20 @@ pub fn Situation.has_short_stop(self) -> Bool {
 pub fn Situation.job(self, tray: Tray) -> Job {
   dish = @today.dishes.find_where(each => each.name == tray.label.dish.name)
     else panic("a tray's dish is one of the kitchen's")
+  label = tray.label
+  minutes = minutes_left(tray, @now)
+
+  // Until it's replaced, a tray is planned for as if it would be kept, so that the rest of its meal
+  // isn't held up.
+  if expected_throw(tray, @now, minutes) is some(at)
+      and not (label.has_time_to_cook(at) and @floor.has_reserve(label.dish)) {
+    return Job { dish, van: label.van, minutes: at - @now, is_doomed: true }
+  }
+
   Job {
     dish,
-    van: tray.label.van,
-    minutes: minutes_left(tray, @now),
+    van: label.van,
+    minutes,
     not_before: first_load(tray),
     not_after: tray.bench_deadline(@now) else clock.minutes_per_day,
   }
@@ -296,7 +320,7 @@ fn Draft.count_tray(edit self, situation: Situation, index: TrayIndex, tray: Tra
     :fridge | :bench => supply.waiting.push(Waiting { tray: index, job })
     :oven(oven) => {
       @timetable.keep_cooking(job, oven)
-      if situation.now + job.minutes <= situation.today.vans[label.van].leaves.minute {
+      if not job.is_doomed and situation.now + job.minutes <= label.leaves {
         supply.portions += portions_per_tray
       }
     }

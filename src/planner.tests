@@ -126,3 +126,32 @@ test "a tray that can't go back within its bench limit doesn't hold up its schoo
   lasagnes = planned(today, floor, [false, true], 541).filter(line => line < "T003")
   expect lasagnes == ["T002 1 09:31"]
 }
+
+test "a tray at any speed that a seed gives is never expected to be thrown away" (
+  core_c: kitchen.CoreCelsius,
+  cook_minutes: kitchen.Minutes,
+) {
+  var today = samples.small()
+  usual = cook_minutes % 500 + 3
+  today.dishes[0] = Dish {
+    ..today.dishes[0],
+    core_c,
+    cook_minutes: usual,
+    max_cook_minutes: usual + (usual + 4) / 5,
+    max_warm_minutes: (usual + 9) / 10,
+  }
+
+  slow_trays: List<trouble.SlowTray> = [
+    trouble.SlowTray { tray: "T001", percent: each(90, 100, 115) },
+  ]
+  var floor = Floor.new(today), simulated = Simulator.new(floor, Trouble { slow_trays }, none)
+  start = first_load(floor.trays[0])
+  expect start == 600 - usual and floor.move(0, :oven(0), start)
+  for now in start + 1..=700 {
+    if simulated.sweep(0, ovens.probes_in(floor, 0), now) is :working(readings) {
+      floor.record(0, now, readings[0])
+    }
+
+    expect expected_throw(floor.trays[0], now, minutes_left(floor.trays[0], now)) is none
+  }
+}

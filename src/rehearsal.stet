@@ -83,7 +83,7 @@ fn Stage.unload(edit self, now: Int) {
 
   // The lowest numbers get any room in the cabinets.
   for each in due.sorted_by(cooked => cooked.tray) {
-    if each.done_at <= now and not @release(each, now) {
+    if each.done_at <= now and not each.job.is_doomed and not @release(each, now) {
       @cooking.push(each)
     } else {
       @ovens[each.oven].remove(each.job.dish)

@@ -1,6 +1,6 @@
 // Small mornings on which thrown-away trays are replaced, with all that's printed.
 import ./kitchen { Kitchen }
-import ./limits { lasagne, one_oven, outages, records, trouble_in, two_lasagnes }
+import ./limits { carrots, lasagne, one_oven, outages, records, trouble_in, two_lasagnes }
 import ./mornings { class, first_tray_takes, north, printed, south }
 import ./trouble { Trouble }
 
@@ -116,4 +116,22 @@ test "a replacement that's thrown away is replaced in its turn" {
     "T002 Lasagne for Hillside: THROWN AWAY at 09:21, as it was too long on the bench\n  Replaces T001\n  Replaced by T003\n"
   )
   expect text.contains("T003 Lasagne for Hillside: released at 10:01\n")
+}
+
+test "the side dish of a tray that's sure to be thrown away is cooked only if it can be replaced" {
+  var today = one_oven(2, [north("10:45", "11:00", [class("1A", 22, ["Lasagne", "Carrots"])])])
+  today.dishes[carrots].free_from = []
+  today.dishes[carrots].max_warm_minutes = 62
+  today.dishes[lasagne].max_cook_minutes = 48
+  today.dishes[lasagne].max_warm_minutes = 60
+  today.dishes[lasagne].reserve_trays = each(0, 1)
+  percent = each(50, 200)
+  if percent == 200 { today.dishes[lasagne].max_warm_minutes = none }
+  text = printed(today, first_tray_takes(percent))
+  expect text.contains("throw away from Oven: Lasagne T001")
+  expect if today.dishes[lasagne].reserve_trays == 1 {
+    text.contains("09:40  Load Oven at 180°C from the fridge: Carrots T002\n")
+  } else {
+    text.contains("leave in the fridge: Carrots T002\n")
+  }
 }

@@ -412,8 +412,7 @@ fn Shift.throw_away_overruns(edit self, now: Minute) -> List<TrayIndex> {
 fn Shift.replace_trays(edit self, thrown: [TrayIndex], now: Minute) {
   for index in thrown.sorted_by(each => (@floor.trays[each].label.leaves, each)) {
     label = @floor.trays[index].label
-    if now + label.dish.cook_minutes <= label.leaves
-        and @floor.label_reserve(index) is some(added) {
+    if label.has_time_to_cook(now) and @floor.label_reserve(index) is some(added) {
       @notices.push(:reserve_labeled(added, index))
     }
   }

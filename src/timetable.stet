@@ -10,6 +10,7 @@ pub data Job {
   minutes: Int,
   not_before: Int = 0,  // It can't be loaded sooner, even for the sake of its margin.
   not_after: Int = clock.minutes_per_day,  // It's thrown away unless it's loaded by then.
+  is_doomed: Bool = false,  // It's in an oven, and will be thrown away when its minutes are up.
   is_hurried: Bool = false,  // It goes in as soon as there's room, even if it must then wait there.
 }
 
@@ -118,13 +119,14 @@ pub fn Timetable.keep_warm(edit self, van: Size) { @count_warming(van, @now, 1) 
 // Books the rack for a tray that's already in an oven. It stays until it has somewhere to go, or
 // until its van leaves.
 pub fn Timetable.keep_cooking(edit self, job: Job, oven: Size) {
-  end = min(max(@now + job.minutes, @first_release(job.van)), @vans[job.van].leaves)
+  release = if job.is_doomed { @now } else { @first_release(job.van) }
+  end = min(max(@now + job.minutes, release), @vans[job.van].leaves)
   @book(job, Slot { oven, start: @now, end })
 }
 
 pub fn Timetable.book(edit self, job: Job, slot: Slot) {
   for minute in slot.start..slot.end { @ovens[slot.oven].minutes[minute - @now].add(job.dish) }
-  @count_warming(job.van, slot.end, 1)
+  if not job.is_doomed { @count_warming(job.van, slot.end, 1) }
 }
 
 pub fn Timetable.cancel(edit self, job: Job, slot: Slot) {

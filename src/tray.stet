@@ -39,6 +39,8 @@ pub data Label {
   replaces: Size? = none,  // For a reserve tray, the position of the one that was thrown away.
 }
 
+pub fn Label.has_time_to_cook(self, from: Int) -> Bool { from + @dish.cook_minutes <= @leaves }
+
 // A tray that's done before this minute would be warm for too long.
 pub fn Label.earliest_done(self) -> Int? { @leaves - (try @dish.max_warm_minutes) }
 
