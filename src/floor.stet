@@ -1,6 +1,6 @@
 // Where every tray is. All moves go through here, so no plan can break the rules for sharing.
 import ./clock { Minute }
-import ./kitchen { Cabinet, Dish, Kitchen, Oven, OvenCelsius }
+import ./kitchen { Cabinet, Dish, Kitchen, Name, Oven, OvenCelsius }
 import ./tray { Celsius, Label, Place, Tray, dates_release }
 
 // A tray's position in `Floor.trays`.
@@ -29,6 +29,16 @@ pub fn sharing(dishes: [Dish]) -> List<List<Bool>> {
   dishes.map(a => dishes.map(b => can_share(a, b)))
 }
 
+// The reserve trays of this dish that have been labeled.
+pub spec fn reserves_used(trays: [Tray], dish: Name) -> Int {
+  trays.count(tray => tray.label.replaces is not none and tray.label.dish.name == dish)
+}
+
+// It's for the same school and van, and of the same dish.
+spec fn stands_in_for(reserve: Label, lost: Label) -> Bool {
+  identical(reserve, Label { ..lost, id: reserve.id, replaces: reserve.replaces })
+}
+
 pub type Floor {
   pub readonly ovens: List<Oven>,
   pub readonly cabinets: List<Cabinet>,
@@ -47,6 +57,19 @@ pub type Floor {
   claim every at, oven in @ovens { @trays.count(tray => tray.place == :oven(at)) <= oven.racks }
   claim every at, cabinet in @cabinets {
     @trays.count(tray => tray.place == :cabinet(at)) <= cabinet.racks
+  }
+  // Each reserve tray replaces a tray that was thrown away, and no two replace the same one.
+  claim every tray in @trays {
+    if tray.label.replaces is some(lost) {
+      lost < @trays.size
+        and @trays[lost].place is :thrown_away(_)
+        and stands_in_for(tray.label, @trays[lost].label)
+    }
+  }
+  claim every i, a in @trays {
+    every j, b in @trays {
+      if i != j and a.label.replaces is not none { a.label.replaces != b.label.replaces }
+    }
   }
   // No tray is lost or relabeled, none comes off a van, and none that's set aside or
   // thrown away comes back.
@@ -75,7 +98,7 @@ pub fn tray_id(index: TrayIndex) -> Text { "T{(index + 1).zero_pad(3)}" }
 
 // Each school gets full trays of each dish, as few as cover its classes.
 fn labels(today: Kitchen) -> List<Label> {
-  claim every label in result { is_true_label(label, today) }
+  claim every label in result { is_true_label(label, today) and label.replaces is none }
 
   dishes = today.dishes.map(dish => Frozen.of(dish))
   var made = List<Label>()
@@ -106,6 +129,8 @@ pub fn Floor.new(today: Kitchen) -> Floor {
   claim every tray in result.trays {
     is_true_label(tray.label, today) and tray.place is :fridge and tray.readings.is_empty()
   }
+
+  claim every tray in result.trays { tray.label.replaces is none }
 
   trays = labels(today).map(label => Tray.new(label))
   Floor { ovens: today.ovens, cabinets: today.cabinets, trays }
@@ -178,6 +203,19 @@ pub fn Floor.replacement(self, index: TrayIndex) -> Size? {
 // Labels a reserve tray in place of this one, and returns it. Returns none, and changes nothing,
 // unless this one was thrown away and hasn't been replaced, and there's a reserve left.
 pub fn Floor.label_reserve(edit self, index: TrayIndex) -> TrayIndex? {
+  claim every at, before in old @trays { identical(@trays[at], before) }
+  claim if result is some(added) {
+    added == (old @trays).size
+      and @trays.size == added + 1
+      and @trays[added].label.replaces == index
+      and @trays[added].place is :fridge
+      and @trays[added].readings.is_empty()
+      and reserves_used(@trays, @trays[index].label.dish.name)
+        <= @trays[index].label.dish.reserve_trays
+  } else {
+    identical(self, old self)
+  }
+
   lost = @trays[index]
   if lost.place is not :thrown_away(_) or not @has_reserve(lost.label.dish) { return none }
   if @replacement(index) is not none { return none }

@@ -83,6 +83,10 @@ pub type Shift {
   claim identical(@floor.ovens, @today.ovens) and identical(@floor.cabinets, @today.cabinets)
   claim every tray in @floor.trays { floor.is_true_label(tray.label, @today) }
   claim every departure in @departures { serves_route(departure, @floor.trays, @today) }
+  // No more reserve trays are used than the kitchen file gives.
+  claim every dish in @today.dishes {
+    floor.reserves_used(@floor.trays, dish.name) <= dish.reserve_trays
+  }
   // No van leaves twice.
   claim every i, a in @departures {
     every j, b in @departures { i == j or a.van != b.van }
@@ -144,6 +148,11 @@ spec fn keeps_records(before: [Tray], after: [Tray], now: Minute) -> Bool {
   }
 }
 
+// The trays after the first `count` have no readings.
+spec fn are_new(trays: [Tray], count: Int) -> Bool {
+  every at in count..trays.size { trays[at].readings.is_empty() }
+}
+
 // Call this for each minute from opening until the last van leaves, with each oven's report, or
 // none if it didn't answer. Staff can act on the notices in the order given.
 pub fn Shift.advance(edit self, now: Minute, reports: [Report?]) -> List<Notice> {
@@ -155,6 +164,8 @@ pub fn Shift.advance(edit self, now: Minute, reports: [Report?]) -> List<Notice>
   claim every at, before in old @floor.trays {
     gained(before, @floor.trays[at], now, reported(reports, at, before))
   }
+
+  claim are_new(@floor.trays, (old @floor.trays).size)
 
   // So the hold that releases a tray is the one that ends now, and not one that has since broken.
   claim every at, before in old @floor.trays { dates_release(before, @floor.trays[at], now) }
@@ -410,6 +421,10 @@ fn Shift.throw_away_overruns(edit self, now: Minute) -> List<TrayIndex> {
 }
 
 fn Shift.replace_trays(edit self, thrown: [TrayIndex], now: Minute) {
+  claim @floor.trays.size >= (old @floor.trays).size
+  claim every at, before in old @floor.trays { identical(@floor.trays[at], before) }
+  claim are_new(@floor.trays, (old @floor.trays).size)
+
   for index in thrown.sorted_by(each => (@floor.trays[each].label.leaves, each)) {
     label = @floor.trays[index].label
     if label.has_time_to_cook(now) and @floor.label_reserve(index) is some(added) {
@@ -448,6 +463,16 @@ pub proof fn nobody_is_sent_what_they_avoid(day: Shift, departure: Departure, de
 
   // Each of the delivery's classes is in the kitchen file, so its meal was checked.
   prove every given in delivery.servings { kitchen.meal_is_safe(day.today.dishes, given.class) }
+}
+
+// The limits are the kitchen file's for the tray's dish, and run until its own van leaves.
+pub proof fn nothing_leaves_past_a_limit(day: Shift, index: TrayIndex) {
+  require index < day.floor.trays.size and day.floor.trays[index].place is :van
+
+  spec sent = day.floor.trays[index]
+  claim tray.kept_limits(sent.label, sent.moves, sent.readings)
+  claim sent.label.leaves == day.today.vans[sent.label.van].leaves.minute
+  claim any dish in day.today.dishes { identical(sent.label.dish.value, dish) }
 }
 
 // These are the numbers on the school's line of the totals, and at the top of its loading list.

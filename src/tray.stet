@@ -52,6 +52,46 @@ pub spec fn was_held_hot(dish: Dish, readings: Map<Int, Celsius>, at: Int) -> Bo
   }
 }
 
+// Whenever the tray was done, its van was to leave within the warm limit.
+spec fn kept_warm_limit(label: Label, readings: Map<Int, Celsius>) -> Bool {
+  if label.dish.max_warm_minutes is some(limit) {
+    every minute: Minute {
+      if was_held_hot(label.dish, readings, minute) { label.leaves - minute <= limit }
+    }
+  }
+}
+
+spec fn was_done_by(dish: Dish, readings: Map<Int, Celsius>, loaded_at: Int, last: Int) -> Bool {
+  any minute: Minute {
+    loaded_at < minute <= last and was_held_hot(dish, readings, minute)
+  }
+}
+
+// Each time that the tray went into an oven, it was done or out again within the cook limit.
+spec fn kept_cook_limit(dish: Dish, moves: [Move], readings: Map<Int, Celsius>) -> Bool {
+  if dish.max_cook_minutes is some(limit) {
+    every at in 0..moves.size - 1 {
+      if moves[at].to is :oven(_) and moves[at + 1].at - moves[at].at > limit {
+        was_done_by(dish, readings, moves[at].at, moves[at].at + limit)
+      }
+    }
+  }
+}
+
+// The minutes from each move to the bench until the next move, added up.
+spec fn benched(moves: [Move]) -> Int {
+  if moves.size < 2 { return 0 }
+  (before, last) = (moves[moves.size - 2], moves[moves.size - 1])
+  benched(moves[..moves.size - 1]) + if before.to is :bench { last.at - before.at } else { 0 }
+}
+
+// The record shows that the tray has passed none of its dish's limits.
+pub spec fn kept_limits(label: Label, moves: [Move], readings: Map<Int, Celsius>) -> Bool {
+  kept_warm_limit(label, readings)
+    and kept_cook_limit(label.dish, moves, readings)
+    and if label.dish.max_bench_minutes is some(limit) { benched(moves) <= limit }
+}
+
 pub type Tray {
   pub readonly label: Label,
   pub readonly place: Place = :fridge,
@@ -63,6 +103,8 @@ pub type Tray {
   // A tray is only in a cabinet or a van if it was released, and only released if it was cooked.
   claim (@place is :cabinet(_) | :van) == (@released_at is not none)
   claim if @released_at is some(at) { was_held_hot(@label.dish, @readings, at) }
+  claim if @released_at is not none { kept_limits(@label, @moves, @readings) }
+  claim @place == (@moves.last()?.to else :fridge)
 
 // If the tray has just been released, that's dated now.
 pub spec fn dates_release(before: Tray, after: Tray, now: Minute) -> Bool {
@@ -109,11 +151,18 @@ pub fn Tray.is_done(self, now: Minute) -> Bool { @hot_readings(now) > @label.dis
 
 // A tray that has to wait in its oven may be done, and then lose its hold.
 pub fn Tray.first_done(self) -> Minute? {
+  claim if result is some(first) { was_held_hot(@label.dish, @readings, first) }
+  claim every minute: Minute {
+    if was_held_hot(@label.dish, @readings, minute) { result is some(first) and first <= minute }
+  }
+
   minutes = @readings.keys().map(minute => Minute(minute))
   minutes.filter(minute => @is_done(minute)).min()
 }
 
 fn Tray.was_done_within(self, loaded_at: Minute, minutes: Minutes) -> Bool {
+  claim result == was_done_by(@label.dish, @readings, loaded_at, loaded_at + minutes)
+
   for minute in loaded_at + 1..min(loaded_at + minutes + 1, clock.minutes_per_day) {
     if @is_done(minute) { return true }
   }
@@ -136,8 +185,12 @@ fn Tray.stay_end(self, move: Size, now: Minute) -> Minute { @moves.get(move + 1)
 
 // Adds up all its stays on the bench so far.
 pub fn Tray.bench_minutes(self, now: Minute) -> Int {
+  claim if @place is not :bench { result == benched(@moves) }
+
   var minutes = 0
   for at, move in @moves {
+    invariant if @place is not :bench { minutes == benched(@moves[..min(at + 1, @moves.size)]) }
+
     if move.to is :bench { minutes += @stay_end(at, now) - move.at }
   }
 
@@ -173,7 +226,10 @@ pub fn Tray.overrun(self, now: Minute) -> Overrun? {
 }
 
 // Goes over the whole record of a tray that's about to be released.
-fn Tray.has_kept_limits(self, now: Minute) -> Bool {
+fn Tray.has_kept_limits(self, release: Move) -> Bool {
+  claim if @place is :oven(_) { result == kept_limits(@label, @moves + [release], @readings) }
+
+  now = release.at
   dish = @label.dish
   if @label.earliest_done() is some(first) and @first_done() is some(done) and done < first {
     return false
@@ -204,13 +260,15 @@ pub fn Tray.move(edit self, to: Place, now: Minute) -> Bool {
   claim if result { @place == to } else { identical(self, old self) }
   claim dates_release(old self, self, now)
   claim if (old @place) is :oven(_) and to is :cabinet(_) | :van {
-    result == (was_held_hot(@label.dish, @readings, now) and (old self).has_kept_limits(now))
+    result
+        == (was_held_hot(@label.dish, @readings, now)
+          and kept_limits(@label, old @moves + [Move { at: now, to }], @readings))
       and (if result { @released_at == now })
   }
 
   if not is_route(@place, to) { return false }
   if to.is_released() and not @place.is_released() {
-    if not (@is_done(now) and @has_kept_limits(now)) { return false }
+    if not (@is_done(now) and @has_kept_limits(Move { at: now, to })) { return false }
     @released_at = now
   }
 
