@@ -41,11 +41,41 @@ def check_temperatures(printed, inside):
         assert all(d["oven_min_c"] <= int(celsius) <= d["oven_max_c"] for d in dishes), (at, oven)
 
 
+def check_limits(record, dish, leaves):
+    """A tray that left passed no limit, going by its moves and readings, and its record agrees."""
+    _, moves, readings = read_record(record)
+    hold = range(dish["hold_minutes"] + 1)
+    done = [at for at in readings if all(readings.get(at - n, 0) >= dish["core_c"] for n in hold)]
+    loaded = max(at for at, place in moves if place.startswith("Oven"))
+    stays = [(place, end - start) for (start, place), (end, _) in zip(moves, moves[1:])]
+    used = {
+        "cook": min(at for at in done if at > loaded) - loaded,
+        "bench": sum(minutes for place, minutes in stays if place == "the bench"),
+        "warm": leaves - min(done),
+    }
+    for kind, minutes in used.items():
+        if (limit := dish.get(f"max_{kind}_minutes")) is not None:
+            assert minutes <= limit, record
+            assert f"Used {minutes} of {limit} minutes of its {kind} limit" in record, record
+
+
+def check_reserves(kitchen, folder):
+    """Each replacement and its own thrown-away tray name each other, and the stock covers them."""
+    records = "\n\n".join(file.read_text() for file in folder.glob("*-cooking.txt"))
+    heading = r"^(T\d+) (.+) for (.+?): "
+    reserves = re.findall(heading + r".*\n  Replaces (T\d+)", records, re.M)
+    lost = re.findall(heading + r"THROWN AWAY.*\n(?:  Replaces.*\n)?  Replaced by (T\d+)", records, re.M)
+    assert sorted(reserves) == sorted((new, dish, school, old) for old, dish, school, new in lost)
+    for dish in kitchen["dishes"]:
+        assert sum(each[1] == dish["name"] for each in reserves) <= dish.get("reserve_trays", 0)
+
+
 def check_cooking(kitchen, folder, printed):
     """Returns the ids of the trays that reached a van, by school and dish."""
     dishes = {dish["name"]: dish for dish in kitchen["dishes"]}
     ovens = {oven["name"] for oven in kitchen["ovens"]}
     racks = {each["name"]: each["racks"] for each in kitchen["ovens"] + kitchen["cabinets"]}
+    leaves = {f"the {van['name']} van": minute(van["leaves"]) for van in kitchen["vans"]}
     inside = collections.defaultdict(list)
     recorded = collections.Counter()
     sent = collections.defaultdict(list)
@@ -57,11 +87,12 @@ def check_cooking(kitchen, folder, printed):
             for (start, place), (end, after) in zip(moves, moves[1:]):
                 for at in range(start, end):
                     inside[place, at].append(dish)
-                if place in ovens and after not in ("the bench", "left behind"):
+                if place in ovens and after not in ("the bench", "left behind", "thrown away"):
                     hold = range(end - dish["hold_minutes"], end + 1)
                     assert all(at > start and readings[at] >= dish["core_c"] for at in hold), tray
             if moves[-1][1].endswith(" van"):
                 sent[school, name].append(tray)
+                check_limits(record, dish, leaves[moves[-1][1]])
 
     for (place, at), trays in inside.items():
         assert place == "the bench" or len(trays) <= racks[place], (place, at)
@@ -71,6 +102,7 @@ def check_cooking(kitchen, folder, printed):
             assert max(d["oven_min_c"] for d in trays) <= min(d["oven_max_c"] for d in trays)
 
     check_temperatures(printed, inside)
+    check_reserves(kitchen, folder)
     for school in (school for van in kitchen["vans"] for school in van["schools"]):
         for name in dishes:
             ordered = sum(each["portions"] for each in school["classes"] if name in each["meal"])
@@ -136,6 +168,10 @@ def run_quickly(name, kitchen, *options):
     return portions
 
 
+def with_limits(kitchen, **fields):
+    return {**kitchen, "dishes": [{**dish, **fields} for dish in kitchen["dishes"]]}
+
+
 def renamed(things, copy):
     return [{**thing, "name": f"{thing['name']}.{copy}"} for thing in things]
 
@@ -149,9 +185,27 @@ assert min(run_quickly("overloaded", {**district, "ovens": district["ovens"][:3]
 brief_stops = [{**van, "arrives": van["leaves"]} for van in district["vans"]]
 assert run_quickly("brief", {**district, "vans": brief_stops}, "--seed", "1") == (4262, 0, 0)
 
-fresh = {**district, "dishes": [{**dish, "max_warm_minutes": 45} for dish in district["dishes"]]}
+fresh = with_limits(district, max_warm_minutes=45)
 for seed in "123":
     assert run_quickly(f"fresh-{seed}", fresh, "--seed", seed) == (4262, 0, 0)
+
+strict = with_limits(district, max_cook_minutes=54, max_bench_minutes=30, reserve_trays=5)
+assert run_quickly("strict", strict, *trouble)[2] == 0
+assert run_quickly("strict-fresh", with_limits(strict, max_warm_minutes=45), *trouble)[2] == 0
+
+# The largest reserve: 10,000 trays come out of a failed oven, are thrown away, and are replaced.
+dish = {**district["dishes"][3], "portions_per_tray": 1, "max_bench_minutes": 2}
+everyone = {"name": "All", "portions": 10_000, "meal": [dish["name"]], "avoids": []}
+recooked = {
+    **district,
+    "ovens": [{"name": "Oven 1", "racks": 10_000}],
+    "dishes": [{**dish, "reserve_trays": 10_000}],
+    "vans": [{"name": "North", "arrives": "07:15", "leaves": "07:40",
+              "schools": [{"name": "Hillside", "classes": [everyone]}]}],
+}
+outage = {"failed_ovens": [{"oven": "Oven 1", "from": "07:18", "until": "07:22"}]}
+pathlib.Path("outage.json").write_text(json.dumps(outage))
+assert run("recooked", recooked, "--trouble", "outage.json") == (10_000, 0, 0)
 
 large = json.loads(json.dumps(district))
 for copy in range(1, 10):
