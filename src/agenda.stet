@@ -133,7 +133,7 @@ fn Agenda.weigh_hurried(
 }
 
 // Hurries as many of the trays with a bench limit as it can without making the plan worse. It tries
-// them all, then a school's at a time, since a meal may need several, and then one at a time.
+// them all, then a school's at a time, since a meal may need several, and then some of each dish.
 fn Agenda.hurry_from_bench(edit self, situation: Situation, edit best: Prospect) {
   trays = situation.floor.trays
   benched = situation.floor
@@ -148,9 +148,16 @@ fn Agenda.hurry_from_bench(edit self, situation: Situation, edit best: Prospect)
   }
 
   for _, alike in by_dish {
-    // Where the quickest of a school's trays of a dish can't be hurried, the others aren't tried.
-    for index in alike.sorted_by(each => situation.job(trays[each]).minutes) {
-      if not @try_to_hurry(situation, [index], edit hurried, edit best) { break }
+    // Of a school's trays of one dish, it takes the quickest, and finds how many by halving.
+    quickest = alike.sorted_by(each => situation.job(trays[each]).minutes)
+    var enough = 0, too_many = quickest.size + 1
+    while too_many - enough > 1 {
+      count = (enough + too_many) / 2
+      if @try_to_hurry(situation, quickest[..count], edit hurried, edit best) {
+        enough = count
+      } else {
+        too_many = count
+      }
     }
   }
 }
