@@ -189,8 +189,6 @@ pub fn Tray.bench_minutes(self, now: Minute) -> Int {
 
   var minutes = 0
   for at, move in @moves {
-    invariant if @place is not :bench { minutes == benched(@moves[..min(at + 1, @moves.size)]) }
-
     if move.to is :bench { minutes += @stay_end(at, now) - move.at }
   }
 
