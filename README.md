@@ -3,8 +3,9 @@
 `lunch` runs a central school kitchen's morning. It groups trays whose oven temperatures and
 allergens agree, tells staff what to load, and follows simulated probes until each tray is done.
 When a tray is slow, an oven fails or the warming cabinets fill up, it plans again. A slow tray that
-can't make its van is set aside, to free its rack. If a class's whole meal isn't ready when its van
-leaves, the class gets a cold meal.
+can't make its van is set aside, to free its rack. A tray that passes one of its dish's time limits
+is thrown away, and replaced from the reserve if there's time. If a class's whole meal isn't ready
+when its van leaves, the class gets a cold meal.
 
 ## Running it
 Build it with `stet release -o out/lunch`, and then:
@@ -32,9 +33,9 @@ second example's lines:
     Hillside: 53 ordered = 28 hot + 25 substituted + 0 missing
 
 As each van leaves, two papers are saved. `van-1-north-loading.txt` lists its trays and cold meals,
-and what each class gets. `van-1-north-cooking.txt` has each tray's moves and probe readings. After
-Ctrl-C, vans that haven't left get cooking records too, marked as unfinished. After a kill or a
-power cut, they don't.
+and what each class gets. `van-1-north-cooking.txt` has each tray's moves and probe readings, and the
+minutes that it used of each limit, or when and why it was thrown away. After Ctrl-C, vans that
+haven't left get cooking records too, marked as unfinished. After a kill or a power cut, they don't.
 
 All the ovens are watched at once, while one task prints and another saves. So a hung oven doesn't
 hide the others' readings, and a slow reader of the instructions doesn't hold up the cooking or the
@@ -45,7 +46,7 @@ It exits with 0 if everyone is fed, hot or cold, 1 if portions are missing, 2 fo
 file, and 3 if output was lost.
 
 ## The input files
-The kitchen file is JSON, and every field is required. Start from examples/small.json.
+The kitchen file is JSON, and every field in this table is required. Start from examples/small.json.
 
 | Field | What it holds |
 |-|-|
@@ -56,6 +57,22 @@ The kitchen file is JSON, and every field is required. Start from examples/small
 | `cold_meals` | A `name`, the `portions` in stock, and what it `contains`. |
 | `vans` | A `name`, when it `arrives` and `leaves`, and its `schools`, each with a `name` and `classes`. |
 | `classes` | A `name`, its `portions`, the dishes of its `meal`, and what it `avoids`. Each of those dishes has to be `free_from` all that it avoids. |
+
+A dish may also have any of these. Each limit is 0 to 1439 minutes, and absent means unlimited. A
+tenth and a fifth are of `cook_minutes`, rounded up.
+
+| Field | What it holds |
+|-|-|
+| `max_warm_minutes` | From when a tray is first done until its van leaves. It has to be at least a tenth. A raw tray isn't loaded until it could be done a tenth early and keep to this. |
+| `max_cook_minutes` | From when a tray was last loaded until it's done in that oven. It has to be at least `cook_minutes` plus a fifth. |
+| `max_bench_minutes` | All of a tray's stays on the bench, added up. Such a tray goes back in ahead of raw ones, unless the children would lose by it. |
+| `reserve_trays` | Unlabeled raw trays in the fridge, from 0 (the default) to 10,000. One replaces a thrown-away tray whose van leaves at least `cook_minutes` later. |
+
+With a cook limit of 50 and a reserve, a dead probe leads to:
+
+    09:50  Not done in 50 minutes, so throw away from Oven: Lasagne T001
+    09:50  Label a reserve tray for Hillside, in place of T001: Lasagne T003
+    09:50  Load Oven at 170°C from the fridge: Lasagne T003
 
 No two allergens may have the same name, and nor may two things of any other kind, apart from
 classes in different schools. Case, extra spaces and invisible characters don't make a name
@@ -68,6 +85,7 @@ It takes several times as long when the ovens are short of room, since more plan
 The trouble file may list `failed_ovens` and `silent_probes`, each `from` a time and perhaps `until`
 another, and `slow_trays`, which take a `percent` of their usual time. See
 examples/small-trouble.json. Trays are numbered by van, school and dish, in the kitchen file's order.
+A replacement takes the next unused number, and the trouble file can't name it.
 
 ## What's proved, and what's tested
 These are proved, for every kitchen file that's accepted and whatever the ovens report:
@@ -75,7 +93,13 @@ These are proved, for every kitchen file that's accepted and whatever the ovens 
   dish's temperature for every minute of the hold, up to its release (src/tray.stet). Its label
   carries that dish just as the kitchen file states it. Each minute, its record gains only what the
   report for its own oven says of its own probe (src/shift.stet). A move or a reading changes no
-  other tray, and no tray is lost, relabeled or taken off a van. One that's set aside stays aside
+  other tray, and no tray is lost, relabeled or taken off a van. One that's set aside or thrown away
+  stays so (src/floor.stet).
+- **Limits.** Going by the moves and readings in its record, no tray in a cabinet or on a van has
+  passed any of the limits that the kitchen file gives its dish. The warm limit is counted to the
+  minute that its own van leaves (src/tray.stet, src/shift.stet).
+- **Reserves.** No more reserve trays of a dish are labeled than the kitchen file gives
+  (src/shift.stet). Each replaces a different thrown-away tray, and has its dish, school and van
   (src/floor.stet).
 - **Ovens.** Incompatible trays are never in the same oven, and no oven or cabinet has more trays
   than the kitchen file gives it racks (src/floor.stet). The words "Load … at N°C" are made with a
@@ -94,7 +118,7 @@ These are proved, for every kitchen file that's accepted and whatever the ovens 
 
 The compiler also checks that the program never removes or replaces a file.
 
-The rules for release and for sharing hold whatever the planner does, because each move is checked
+The rules for release, limits and sharing hold whatever the planner does, because each move is checked
 as it's made. If the plan ever asked for a move that breaks one, the program would stop with a panic.
 The proofs don't rule that out, and nor do they say that anything is cooked or that anyone eats hot.
 
@@ -104,6 +128,10 @@ They stop at the day's state, and the rest is only tested:
   "gluten".
 - The simulator, asking each oven and handing in its answer as that oven's, the plan, and when to
   set a tray aside.
+- That a record's moves are dated truly, that a tray is thrown away in just the minute that its limit
+  calls for, and that it's replaced whenever it should be (src/staff.tests, src/papers.tests).
+- That nothing is thrown away on a day with no trouble, on generated days and seeds (src/audit.tests).
+- When a tray with a bench limit goes back in (src/bench.tests, src/agenda.tests).
 - That a van's hot and cold meals are shared out so that the fewest of its children go without.
   That's compared with every other way to share them (src/hunger.tests). It can miss the best way if
   more than 10 of a van's classes are in schools that are short of trays.
@@ -114,7 +142,8 @@ They stop at the day's state, and the rest is only tested:
   saved. On generated days, with probes that dip and ovens that fail or go silent, a model of the
   staff does just what's printed and checks the rules (src/staff.tests). The papers are compared with
   what those staff saw and did (src/papers.tests). Other generated days are run through the command
-  itself, and a script audits the built program's output for 423 and 4,230 trays.
+  itself, and a script audits the built program's output for 423 and 4,230 trays, and for 10,000 that
+  are all replaced.
 
 ## The plan's limits
 The plan is a quick, greedy one, so a busy kitchen may feed fewer children, hot or at all, than the
@@ -125,6 +154,12 @@ does better.
 A tray with no cabinet room starts early enough to be a fifth slow and still make its van, if an
 oven has room and the plan wouldn't then feed fewer children, or as many and fewer hot. A tray with
 cabinet room is just cooked as early as it can be, so in busy ovens it may have no time to spare.
+
+A warm limit leaves less of the day to cook in, so busy ovens may feed fewer children hot, and a tray
+that's thrown away may be too late to replace. No rack is kept free for a replacement.
+
+Where not all the trays on the bench can go back first, it tries them by school and then by dish, and
+may miss the best choice.
 
 When the ovens can't cook for all of a van's classes, it chooses among them:
 - For a van of up to six classes, it takes the best of all the choices that it can fit. It tries to
