@@ -87,7 +87,7 @@ These were decided without the owner.
   it reaches the limit, and is otherwise thrown away in the next.
 - A tray with a bench limit that's still wanted goes back in as soon as there's room, ahead of any
   van's raw trays, unless the plan would then have more children without a meal, or as many and fewer
-  eating hot. It then goes back when its van's turn comes, if that's within its limit. Several go back
+  eating hot. If it has to give way, it's planned in its van's turn, within its limit. Several go back
   in the order that their vans leave, unless it's better to take first those with the least time left.
 - A thrown-away tray is replaced if a reserve tray of its dish is left, and its van leaves at least
   the usual time later. The replacement takes the next unused number, and the same school and van.
