@@ -3,10 +3,12 @@
 ## Open questions
 These were decided without the owner.
 
-- **Should a part-cooked tray that has run ahead wait on the bench, so as not to be done too early?**
-  It doesn't. Only raw trays are held back for the warm limit.
-- **Is a thrown-away tray replaced even if the rest of its meal is lost?** Yes, since only the stock
-  and the time are conditions. The replacement stays in the fridge unless it's wanted.
+- **May a van wait past the warm limit of a tray that's on it?** No. The ticket on waiting doesn't
+  mention limits, so rule 11 outranks it. The van leaves in the last minute that keeps the limit, even
+  if that tray is only spare.
+- **Should a van wait for a tray that a limit will probably rule out?** It does, since "nearly done"
+  goes by the deadline alone. So it may be held, and then leave without the tray when a warm or cook
+  limit is reached.
 
 ## Rules that must always hold
 1. No tray reaches a cabinet or a van until its probe has shown the kitchen's temperature for the
@@ -29,6 +31,8 @@ These were decided without the owner.
 12. No more reserve trays are used than the kitchen has, and each replaces a different thrown-away
     tray.
 13. With no trouble, nothing is thrown away, whatever the seed.
+14. No van leaves before its time, or after its deadline.
+15. A kitchen in which no van may wait gets the instructions and papers that it got before vans could.
 
 ## Other rules
 - Each school gets its own full trays of each dish, as few as cover its classes. Every released tray
@@ -53,9 +57,19 @@ These were decided without the owner.
 - Every tray in a failed oven goes to the bench, and needs a new hold in a working oven. An oven that
   doesn't answer within 30 s keeps its trays, and gets no more until it answers.
 - Vans that arrive in the same minute are all announced before any is loaded.
-- A van never waits. Vans are planned, and given cold meals, in the order that they leave. No
-  cold meal or oven is held back for a later van.
-- A van's cold meals are announced, and its papers saved, in the minute that it leaves.
+- A van's deadline is `leaves` plus `max_wait_minutes`. A tray is nearly done if it's in an oven, its
+  probe has just been read, and it could be done by that deadline, reckoned as for setting aside. One
+  that has to be thrown away in this minute isn't, and nor is one that has used up its warm limit.
+- From its leaving time, after each minute's releases, a van stays if its nearly done trays would
+  leave fewer of its children without a meal, or as many and more eating hot. That goes by the cold
+  meals that are left at its turn. "Hold" is said once, and names all of its nearly done trays.
+- Vans are planned in the order of their leaving times. Cold meals and the totals follow the order in
+  which they really leave, and the kitchen file's on a tie. No cold meal or oven is held back for a
+  later van, or for one that's waiting.
+- A van's cold meals are announced, and its papers saved, in the minute that it really leaves. The day
+  ends when the last one has.
+- Loads and replacements go by `leaves`. So the plan doesn't count on a tray that needs a wait, either
+  to start the rest of its meal or to save cold meals, but it does expect that tray to keep its rack.
 - A tray isn't started unless it's expected to be part of a class's whole meal in time.
 - When the ovens can't cook for all of a van's classes, they cook for those that leave the fewest of
   its children without a meal, and then give the most a hot one. That counts the cold meals that
@@ -73,14 +87,16 @@ These were decided without the owner.
 - A tray is reported as slow at its first cool reading once it's a fifth over its usual time, which
   counts from when it was last loaded.
 - Once a tray has been reported slow, even in an oven that it has since left, it's set aside at its
-  first reading from which it couldn't be done in time at its dish's usual rate. The food is taken
-  to be up to a degree warmer than its probe shows. That comes just before the minute's loads, which
-  may use its rack. Any other tray stays until its van leaves, or it's thrown away.
+  first reading from which it couldn't be done by its van's deadline at its dish's usual rate. The
+  food is taken to be up to a degree warmer than its probe shows. That comes just before the minute's
+  loads, which may use its rack. Any other tray stays until its van leaves, or it's thrown away.
 - "A tenth" and "a fifth" are of a dish's usual time, rounded up. A warm limit under a tenth is
   refused, and so is a cook limit under the usual time plus a fifth.
 - The warm limit runs from when a tray is first done, even if it then waits in its oven, until its
-  van leaves. A raw tray isn't loaded until it would be within the limit even if it were done a tenth
-  early, which outranks its margin. One that's still done too early is thrown away in that minute.
+  van really leaves. A raw tray isn't loaded until it would be within the limit at `leaves` even if it
+  were done a tenth early, which outranks its margin. A part-cooked one isn't held back. One that's
+  still done too early is thrown away in that minute. So is one that lost its hold, and passes the
+  limit in its oven while its van waits for others.
 - The cook limit runs from when a tray was last loaded. One that's still in that oven then, and
   hasn't been done in it, is thrown away in that minute, even if the oven isn't answering.
 - The bench limit covers all of a tray's stays there. It may go back into an oven in the minute that
@@ -92,6 +108,7 @@ These were decided without the owner.
 - A thrown-away tray is replaced if a reserve tray of its dish is left, and its van leaves at least
   the usual time later. The replacement takes the next unused number, and the same school and van.
   Within a minute, trays are replaced in the order of their vans' leaving times, and then by number.
+  One is replaced even if the rest of its meal is lost, and then stays in the fridge unless it's wanted.
 - A replacement is a tray like any other, but the trouble file can't name it. A seed varies its
   speed too, and gives the other trays the speeds that they'd have without it.
 - Once a tray's probe shows that it will be thrown away at its dish's usual rate, the rest of its meal
