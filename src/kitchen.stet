@@ -26,6 +26,7 @@ pub type Stock = Int where 0 <= it <= 1_000_000_000
 pub type Reserve = Int where 0 <= it <= 10_000
 pub type Racks = Int where it >= 1
 pub type Minutes = Int where 0 <= it < clock.minutes_per_day
+pub type Wait = Int where 0 <= it <= 60
 
 // These ranges also turn away most temperatures that were written in Fahrenheit.
 pub type OvenCelsius = Int where 50 <= it <= 300
@@ -68,8 +69,15 @@ pub data Class { name: Name, portions: Portions, meal: List<Name>, avoids: List<
 
 pub data School { name: Name, classes: List<Class> }
 
-pub data Van { name: Name, arrives: Time, leaves: Time, schools: List<School> }
-  where arrives.minute <= leaves.minute, "the van leaves before it arrives"
+pub data Van {
+  name: Name,
+  arrives: Time,
+  leaves: Time,
+  max_wait_minutes: Wait = 0,  // How long after that it may stay, for trays that are nearly done.
+  schools: List<School>,
+} where arrives.minute <= leaves.minute, "the van leaves before it arrives"
+
+pub fn Van.deadline(self) -> Int { @leaves.minute + @max_wait_minutes }
 
 pub data Kitchen {
   opens: Time,
@@ -131,11 +139,13 @@ spec fn food_is_listed(kitchen: Kitchen) -> Bool {
 }
 
 spec fn van_is_sound(kitchen: Kitchen, van: Van) -> Bool {
-  kitchen.opens.minute <= van.leaves.minute and every school in van.schools {
-    every class in school.classes {
-      are_listed(class.avoids, kitchen) and meal_is_safe(kitchen.dishes, class)
+  kitchen.opens.minute <= van.leaves.minute
+    and van.deadline() < clock.minutes_per_day
+    and every school in van.schools {
+      every class in school.classes {
+        are_listed(class.avoids, kitchen) and meal_is_safe(kitchen.dishes, class)
+      }
     }
-  }
 }
 
 pub spec fn are_distinct(names: [Name]) -> Bool {
@@ -247,6 +257,10 @@ fn Kitchen.check_van(self, van: Van) {
 
   if van.leaves.minute < @opens.minute {
     fail Mistake { message: "{van.name}: the van leaves before the kitchen opens" }
+  }
+
+  if van.deadline() >= clock.minutes_per_day {
+    fail Mistake { message: "{van.name}: max_wait_minutes would let the van leave after 23:59" }
   }
 
   for school in van.schools {

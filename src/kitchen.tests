@@ -185,6 +185,22 @@ test "a limit or a reserve that's out of range is refused" {
   expect limit_mistake(40, field, each(-1, most + 1)).contains("dishes[0].{field}")
 }
 
+// Returns the message for a North van with this leaving time and wait.
+fn wait_mistake(leaves: Str, minutes: Int) -> Text {
+  mistake(`"leaves": "10:00"`, "\"leaves\": \"{leaves}\", \"max_wait_minutes\": {minutes}")
+}
+
+test "a van may wait up to an hour, and not at all unless the file says so" {
+  expect parse(small).vans[0].deadline() == 600
+  expect wait_mistake("10:00", each(0, 60)) == "accepted"
+  expect wait_mistake("10:00", each(-1, 61)).contains("vans[0].max_wait_minutes")
+}
+
+test "a deadline after 23:59 is refused, with the van's name" {
+  expect wait_mistake("23:55", 4) == "accepted"
+  expect wait_mistake("23:55", 5) == "North: max_wait_minutes would let the van leave after 23:59"
+}
+
 test "a damaged file never causes a panic" (position: u16, new_byte: u8?) {
   var source = copy small.bytes
   at = Int(position) % source.size

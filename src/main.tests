@@ -64,6 +64,15 @@ test "a cook limit that's too short exits with 2, and names its dish" with scena
   })
 }
 
+test "a deadline after 23:59 exits with 2, and names its van" with scenarios {
+  with_tool(() => {
+    late = `"leaves": "23:55", "max_wait_minutes": 5`
+    write_file("late.json", samples.small_file.replace(`"leaves": "10:00"`, late))
+    ran = run_command("late.json --out papers")
+    expect ran.exit_code == 2 and ran.stdout == "" and ran.stderr.contains("North")
+  })
+}
+
 test "a paced day prints as it goes, and says the same as a quick one" with scenarios {
   with_tool(() => {
     paced = start_command("small.json --out paced --seed 5 --minute 1s")
