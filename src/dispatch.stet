@@ -59,6 +59,7 @@ fn direct(edit day: Shift, pace: Duration) {
     }
 
     if not queue.try_put(announcements, instructions.for_minute(day, now, notices)) { return }
+    if day.is_over() { break }
   }
 
   _ = queue.try_put(announcements, instructions.summary(day))

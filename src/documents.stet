@@ -66,7 +66,8 @@ fn who_gets_what(delivery: Delivery) -> Text {
 
 pub fn loading_list(day: Shift, departure: Departure) -> Document {
   van = day.today.vans[departure.van]
-  var text = "Loading list for the {van.name} van, leaving at {van.leaves}\n"
+  late = instructions.lateness(van, departure.at)
+  var text = "Loading list for the {van.name} van, leaving at {clock.show(departure.at)}{late}\n"
   for delivery in departure.deliveries {
     totals = instructions.describe_totals(delivery.school.order(), shift.total([delivery]))
     text.add("\n{delivery.school.name}: {totals}\n\n")

@@ -12,7 +12,7 @@ pub Shortfall is Ordered
 pub data Outlook { shortfall: Shortfall = Shortfall {}, spare: HotFood, store: ColdStore }
 
 // The food is shared out just as it will be when the van leaves.
-fn work_out(van: Van, food: HotFood, store: ColdStore) -> Outlook {
+pub fn work_out(van: Van, food: HotFood, store: ColdStore) -> Outlook {
   var outlook = Outlook { spare: food, store: copy store }
   for stop, proposals in rationing.share_out(van.schools, food, store) {
     school = van.schools[stop]

@@ -1,6 +1,7 @@
 // Puts notices into words for the staff.
 import ./clock { Minute }
 import ./floor { Floor, TrayIndex }
+import ./kitchen { Van }
 import ./serving { Totals }
 import ./shift { Notice, OvenStatus, Shift, Transfer }
 import ./tray { Place }
@@ -20,6 +21,12 @@ pub fn place_name(floor: Floor, place: Place, van: Str) -> Text {
 
 pub fn describe_totals(ordered: Int, totals: Totals) -> Text {
   "{ordered} ordered = {totals.hot} hot + {totals.cold} substituted + {totals.missing} missing"
+}
+
+// Returns, for example, ", 3 minutes late", or nothing for a van that leaves on time.
+pub fn lateness(van: Van, left_at: Minute) -> Text {
+  minutes = left_at - van.leaves.minute
+  if minutes == 0 { "" } else { ", {minutes.with_noun("minute", "minutes")} late" }
 }
 
 // Returns, for example, "Lasagne T001 T002; Carrots T004".
@@ -90,6 +97,9 @@ fn notice_lines(day: Shift, notice: Notice) -> List<Text> {
       ]
     }
     :van_arrived(van) => ["The {day.today.vans[van].name} van is here"]
+    :van_held(van, trays) => [
+      "Hold the {day.today.vans[van].name} van for: {list_trays(day.floor, trays)}",
+    ]
     :van_left(departure) => {
       var lines = List<Text>()
       for delivery in departure.deliveries {
@@ -100,7 +110,8 @@ fn notice_lines(day: Shift, notice: Notice) -> List<Text> {
         }
       }
 
-      lines + ["The {day.today.vans[departure.van].name} van leaves"]
+      van = day.today.vans[departure.van]
+      lines + ["The {van.name} van leaves{lateness(van, departure.at)}"]
     }
   }
 }

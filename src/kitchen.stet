@@ -96,10 +96,8 @@ pub fn School.order(self) -> Int { @classes.sum(class => class.portions) }
 // Returns each dish that any of the school's classes eats, once.
 pub fn School.dishes(self) -> List<Name> { Set.of(@classes.flat_map(class => class.meal)).keys() }
 
-// The day ends when the last van leaves.
-pub fn Kitchen.closes(self) -> Minute {
-  @vans.map(van => van.leaves.minute).max() else @opens.minute
-}
+// Every van has left by the end of this minute.
+pub fn Kitchen.closes(self) -> Minute { @vans.map(van => van.deadline()).max() else @opens.minute }
 
 pub fn Kitchen.cabinet_racks(self) -> i128 { @cabinets.sum(cabinet => i128(cabinet.racks)) }
 

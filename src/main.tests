@@ -106,6 +106,42 @@ test "a van's papers are saved when it leaves" with scenarios {
   })
 }
 
+// The North van is held from 10:00 until 10:03, and the South van needs none of its wait.
+fn start_late_day() -> scenarios.HostProcess {
+  write_file(
+    "waits.json",
+    samples.small_file.replace(`"leaves"`, `"max_wait_minutes": 30, "leaves"`),
+  )
+  write_file("slow.json", `{"slow_trays": [{"tray": "T001", "percent": 160}]}`)
+  start_command("waits.json --out papers --trouble slow.json --minute 1s")
+}
+
+test "a held van's papers are saved when it really leaves, and the day ends with the last van"
+    with scenarios {
+  with_tool(() => {
+    process = start_late_day()
+    wait(62s)
+    expect process.stdout().contains("10:00  Hold the North van for: Lasagne T001\n")
+    expect paper("van-1-north-loading") == "no such file"
+      and paper("van-1-north-cooking") == "no such file"
+    wait(2s)
+    expect paper("van-1-north-loading").contains("leaving at 10:03, 3 minutes late\n")
+    expect paper("van-1-north-cooking").contains("T001 Lasagne for Hillside: released at 10:03")
+    expect process.wait_for_exit(27s) == 0
+  })
+}
+
+test "after Ctrl-C a held van's trays have their records" with scenarios {
+  with_tool(() => {
+    process = start_late_day()
+    wait(62s)
+    process.signal(:int)
+    expect process.wait_for_exit(1s) == 130
+    expect paper("van-1-north-cooking").contains("UNFINISHED")
+    expect paper("van-1-north-loading") == "no such file"
+  })
+}
+
 test "after Ctrl-C every tray has a record, and no list is made for a van that hasn't left"
     with scenarios {
   with_tool(() => {

@@ -136,8 +136,7 @@ pub fn share_out(schools: [School], food: HotFood, store: ColdStore) -> List<Lis
   proposals
 }
 
-// Shares out the trays that are on the van.
-pub fn propose(schools: [School], trays: [Tray], store: ColdStore) -> List<List<Proposal>> {
+pub fn on_van(schools: [School], trays: [Tray]) -> HotFood {
   var food: HotFood = Map()
   for school in schools {
     for dish in school.dishes() {
@@ -145,5 +144,10 @@ pub fn propose(schools: [School], trays: [Tray], store: ColdStore) -> List<List<
     }
   }
 
-  share_out(schools, food, store)
+  food
+}
+
+// Shares out the trays that are on the van.
+pub fn propose(schools: [School], trays: [Tray], store: ColdStore) -> List<List<Proposal>> {
+  share_out(schools, on_van(schools, trays), store)
 }

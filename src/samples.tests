@@ -48,6 +48,7 @@ pub fn run_day(
     )
     notices = day.advance(now, reports)
     watch(day, now, notices)
+    if day.is_over() { break }
   }
 
   day

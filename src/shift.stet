@@ -9,12 +9,13 @@ import ./planner
 import ./rationing
 import ./serving { ColdStore, Serving, Totals }
 import ./tray { Celsius, Place, Tray, dates_release }
+import ./waiting
 
 pub type OvenStatus = working | failed | silent
 
 pub data Transfer { from: Place, to: Place, trays: List<TrayIndex> }
 pub data Delivery { school: School, servings: List<Serving> }
-pub data Departure { van: Size, deliveries: List<Delivery> }
+pub data Departure { van: Size, at: Minute, deliveries: List<Delivery> }
 
 pub type Notice =
   | transfer(Transfer)
@@ -23,6 +24,7 @@ pub type Notice =
   | probe_went_silent(TrayIndex)
   | reserve_labeled(TrayIndex, in_place_of: TrayIndex)
   | van_arrived(van: Size)
+  | van_held(van: Size, nearly_done: List<TrayIndex>)
   | van_left(Departure)
 
 pub fn total(deliveries: [Delivery]) -> Totals {
@@ -50,6 +52,11 @@ pub spec fn serves_route(departure: Departure, trays: [Tray], today: Kitchen) ->
       identical(delivery.school, today.vans[departure.van].schools[at])
         and is_served(delivery.school, delivery.servings, trays, today)
     }
+}
+
+pub spec fn is_in_time(departure: Departure, today: Kitchen) -> Bool {
+  today.vans.get(departure.van) is some(van)
+    and van.leaves.minute <= departure.at <= van.leaves.minute + van.max_wait_minutes
 }
 
 // The portions of the cold meal that these schools get.
@@ -87,6 +94,8 @@ pub type Shift {
   claim every dish in @today.dishes {
     floor.reserves_used(@floor.trays, dish.name) <= dish.reserve_trays
   }
+  // No van leaves before its time, or after its deadline.
+  claim every departure in @departures { is_in_time(departure, @today) }
   // No van leaves twice.
   claim every i, a in @departures {
     every j, b in @departures { i == j or a.van != b.van }
@@ -118,9 +127,13 @@ pub fn Shift.has_left(self, van: Size) -> Bool {
   @departures.any(departure => departure.van == van)
 }
 
-// Just the vans that were due out before this minute have left.
+// The day ends when the last van leaves.
+pub fn Shift.is_over(self) -> Bool { @departures.size == @today.vans.size }
+
+// No van has left in this minute or later, and each one whose deadline is before it has left.
 pub spec fn has_reached(day: Shift, minute: Int) -> Bool {
-  every at, van in day.today.vans { day.has_left(at) == (van.leaves.minute < minute) }
+  (every departure in day.departures { departure.at < minute })
+    and every at, van in day.today.vans { day.has_left(at) or minute <= van.deadline() }
 }
 
 // What an oven's report says of the probe of the tray at `index`.
@@ -185,12 +198,8 @@ pub fn Shift.advance(edit self, now: Minute, reports: [Report?]) -> List<Notice>
 
   @receive_vans(now)
   @release_trays(now)
-  for at in 0..@today.vans.size {
-    invariant every other, van in @today.vans {
-      @has_left(other) == (van.leaves.minute < now or (van.leaves.minute == now and other < at))
-    }
-
-    if now == @today.vans[at].leaves.minute { @send_van(at, now) }
+  for van in 0..@today.vans.size {
+    if @is_due(van, now) { @send_or_hold(van, now) }
   }
 
   @set_aside_hopeless(now)
@@ -348,9 +357,23 @@ fn Shift.release_trays(edit self, now: Minute) {
   }
 }
 
-// A van never waits for a tray.
+// Its leaving time has come, and it's still here.
+fn Shift.is_due(self, van: Size, now: Minute) -> Bool {
+  @today.vans[van].leaves.minute <= now <= @today.vans[van].deadline() and not @has_left(van)
+}
+
+fn Shift.send_or_hold(edit self, van: Size, now: Minute) {
+  proved require @is_due(van, now)
+  claim keeps_records(old @floor.trays, @floor.trays, now)
+
+  match waiting.awaited(@today, van, @floor, @store, now) {
+    none => @send_van(van, now)
+    some(trays) => if now == @today.vans[van].leaves.minute { @notices.push(:van_held(van, trays)) }
+  }
+}
+
 fn Shift.send_van(edit self, van: Size, now: Minute) {
-  proved require not @has_left(van)
+  proved require @is_due(van, now)
   claim every other: Size {
     @has_left(other) == (other == van or (old self).has_left(other))
   }
@@ -364,9 +387,9 @@ fn Shift.send_van(edit self, van: Size, now: Minute) {
   }
 
   proposed = rationing.propose(@today.vans[van].schools, @floor.trays, @store)
-  var departure = Departure { van, deliveries: [] }
+  var departure = Departure { van, at: now, deliveries: [] }
   for done, school in @today.vans[van].schools {
-    invariant departure.van == van and departure.deliveries.size == done
+    invariant departure.van == van and departure.at == now and departure.deliveries.size == done
     invariant every at, delivery in departure.deliveries {
       identical(delivery.school, @today.vans[van].schools[at])
         and is_served(delivery.school, delivery.servings, @floor.trays, @today)
@@ -391,18 +414,14 @@ fn Shift.send_van(edit self, van: Size, now: Minute) {
   @departures.push(departure)
 }
 
-// The tray has just been read, and couldn't make its van even at its dish's usual rate from here.
-fn Shift.is_hopeless(self, tray: Tray, now: Minute) -> Bool {
-  tray.place is :oven(_)
-    and tray.readings.has(now)
-    and now + planner.minutes_left(tray, now) > @today.vans[tray.label.van].leaves.minute
-}
-
 fn Shift.set_aside_hopeless(edit self, now: Minute) {
   claim keeps_records(old @floor.trays, @floor.trays, now)
 
   for index in @reported_slow.keys().sorted() {
-    if @is_hopeless(@floor.trays[index], now) { @move(index, :left_behind, now) }
+    van = @floor.trays[index].label.van
+    if waiting.is_hopeless(@floor.trays[index], @today.vans[van], now) {
+      @move(index, :left_behind, now)
+    }
   }
 }
 

@@ -1,0 +1,179 @@
+// Small mornings on which a van may wait, with all that's printed.
+import ./documents
+import ./kitchen { Oven, Wait }
+import ./limits { lasagne, one_oven, trouble_in }
+import ./mornings { class, first_tray_takes, north, printed, south }
+import ./samples
+import ./trouble { Trouble }
+
+fn may_wait(take van: Van, minutes: Wait) -> Van { Van { ..van, max_wait_minutes: minutes } }
+
+// T002 is done at 09:48, three minutes after the van's time.
+fn late_lasagne(minutes: Wait) -> (Kitchen, Trouble) {
+  van = north("09:30", "09:45", [class("1A", 24, ["Lasagne"]), class("2A", 22, ["Lasagne"])])
+  today = one_oven(2, [may_wait(van, minutes)])
+  (today, trouble_in(today, `{"slow_trays": [{"tray": "T002", "percent": 120}]}`))
+}
+
+fn one_lasagne(arrives: Str, leaves: Str, minutes: Wait) -> Kitchen {
+  one_oven(2, [may_wait(north(arrives, leaves, [class("1A", 22, ["Lasagne"])]), minutes)])
+}
+
+fn lasagne_and_carrots() -> Kitchen {
+  van = north("09:30", "09:45", [class("1A", 22, ["Lasagne", "Carrots"])])
+  Kitchen {
+    ..one_oven(2, [may_wait(van, 10)]),
+    ovens: [Oven { name: "Left oven", racks: 2 }, Oven { name: "Right oven", racks: 2 }],
+  }
+}
+
+test "a van waits for a tray that can be done by its deadline, and no longer" {
+  (today, mishaps) = late_lasagne(each(3, 60))
+  expect printed(today, mishaps) == """
+    09:00  Load Oven at 170°C from the fridge: Lasagne T001 T002
+    09:30  The North van is here
+    09:40  Release from Oven to the North van: Lasagne T001
+    09:45  Hold the North van for: Lasagne T002
+    09:48  Release from Oven to the North van: Lasagne T002
+    09:48  The North van leaves, 3 minutes late
+
+    Hillside: 46 ordered = 46 hot + 0 substituted + 0 missing
+    In all: 46 ordered = 46 hot + 0 substituted + 0 missing
+
+    """
+}
+
+test "a van doesn't wait for a tray that needs a minute more than it has" {
+  (today, mishaps) = late_lasagne(2)
+  expect printed(today, mishaps) == """
+    09:00  Load Oven at 170°C from the fridge: Lasagne T001 T002
+    09:30  The North van is here
+    09:40  Release from Oven to the North van: Lasagne T001
+    09:45  Too late for the North van, so set aside from Oven: Lasagne T002
+    09:45  No hot meal for Hillside, 2A: 22 Cheese roll
+    09:45  The North van leaves
+
+    Hillside: 46 ordered = 24 hot + 22 substituted + 0 missing
+    In all: 46 ordered = 24 hot + 22 substituted + 0 missing
+
+    """
+}
+
+test "a loading list's heading says how late its van is" {
+  (minutes, ending) = each((3, "09:48, 3 minutes late"), (2, "09:45"))
+  (today, mishaps) = late_lasagne(minutes)
+  day = samples.run_day(today, mishaps, none, (_, _, _) => {})
+  expect documents.loading_list(day, day.departures[0]).text.lines()[0]
+    == "Loading list for the North van, leaving at {ending}"
+}
+
+test "a slow tray is kept until it couldn't be done by the deadline, and then its van goes" {
+  expect printed(one_lasagne("09:55", "10:10", 6), first_tray_takes(200)) == """
+    09:00  Load Oven at 170°C from the fridge: Lasagne T001
+    09:48  Running slow, at 48°C: Lasagne T001
+    09:55  The North van is here
+    10:10  Hold the North van for: Lasagne T001
+    10:13  Too late for the North van, so set aside from Oven: Lasagne T001
+    10:13  No hot meal for Hillside, 1A: 22 Cheese roll
+    10:13  The North van leaves, 3 minutes late
+
+    Hillside: 22 ordered = 0 hot + 22 substituted + 0 missing
+    In all: 22 ordered = 0 hot + 22 substituted + 0 missing
+
+    """
+}
+
+test "cold meals and the totals follow the order in which vans really leave" {
+  var today = one_lasagne("09:30", "09:45", 5)
+  today.vans.push(may_wait(south("09:30", "09:46", [class("Owls", 20, ["Lasagne"])]), 5))
+  today.cold_meals[0].portions = 30
+  mishaps = trouble_in(today, """
+    \{"failed_ovens": [\{"oven": "Oven", "from": "09:47"}],
+     "slow_trays": [\{"tray": "T001", "percent": 120}],
+     "silent_probes": [\{"tray": "T002", "from": "09:00"}]}
+    """)
+  expect printed(today, mishaps) == """
+    09:00  Load Oven at 170°C from the fridge: Lasagne T001 T002
+    09:01  Check the silent probe: Lasagne T002
+    09:30  The North van is here
+    09:30  The South van is here
+    09:45  Hold the North van for: Lasagne T001
+    09:46  Too late for the South van, so set aside from Oven: Lasagne T002
+    09:46  No hot meal for Riverbank, Owls: 20 Cheese roll
+    09:46  The South van leaves
+    09:47  Oven has FAILED
+    09:47  Move from Oven to the bench: Lasagne T001
+    09:47  Too late for the North van, so set aside from the bench: Lasagne T001
+    09:47  No hot meal for Hillside, 1A: 10 Cheese roll, 12 MISSING
+    09:47  The North van leaves, 2 minutes late
+
+    Riverbank: 20 ordered = 0 hot + 20 substituted + 0 missing
+    Hillside: 22 ordered = 0 hot + 10 substituted + 12 missing
+    In all: 42 ordered = 0 hot + 30 substituted + 12 missing
+
+    """
+}
+
+test "a van waits for two trays that only make a meal together" {
+  today = lasagne_and_carrots()
+  mishaps = trouble_in(
+    today,
+    `{"slow_trays": [{"tray": "T001", "percent": 115}, {"tray": "T002", "percent": 235}]}`,
+  )
+  expect printed(today, mishaps) == """
+    09:00  Load Left oven at 170°C from the fridge: Lasagne T001
+    09:00  Load Right oven at 180°C from the fridge: Carrots T002
+    09:24  Running slow, at 35°C: Carrots T002
+    09:30  The North van is here
+    09:45  Hold the North van for: Lasagne T001; Carrots T002
+    09:46  Release from Left oven to the North van: Lasagne T001
+    09:46  Release from Right oven to the North van: Carrots T002
+    09:46  The North van leaves, 1 minute late
+
+    Hillside: 22 ordered = 22 hot + 0 substituted + 0 missing
+    In all: 22 ordered = 22 hot + 0 substituted + 0 missing
+
+    """
+}
+
+test "a van doesn't wait for part of a meal" {
+  today = lasagne_and_carrots()
+  mishaps = trouble_in(today, """
+    \{"slow_trays": [\{"tray": "T001", "percent": 115}],
+     "silent_probes": [\{"tray": "T002", "from": "09:00"}]}
+    """)
+  expect printed(today, mishaps) == """
+    09:00  Load Left oven at 170°C from the fridge: Lasagne T001
+    09:00  Load Right oven at 180°C from the fridge: Carrots T002
+    09:01  Check the silent probe: Carrots T002
+    09:30  The North van is here
+    09:45  Too late for the North van, so set aside from Left oven: Lasagne T001
+    09:45  Too late for the North van, so set aside from Right oven: Carrots T002
+    09:45  No hot meal for Hillside, 1A: 22 Cheese roll
+    09:45  The North van leaves
+
+    Hillside: 22 ordered = 0 hot + 22 substituted + 0 missing
+    In all: 22 ordered = 0 hot + 22 substituted + 0 missing
+
+    """
+}
+
+test "no tray goes into an oven counting on a wait" {
+  expect printed(one_lasagne("09:30", "09:38", 10)) == """
+    09:30  The North van is here
+    09:38  Not cooked for the North van, so leave in the fridge: Lasagne T001
+    09:38  No hot meal for Hillside, 1A: 22 Cheese roll
+    09:38  The North van leaves
+
+    Hillside: 22 ordered = 0 hot + 22 substituted + 0 missing
+    In all: 22 ordered = 0 hot + 22 substituted + 0 missing
+
+    """
+}
+
+test "a van isn't held for a tray in the minute that it reaches its cook limit" {
+  var today = one_lasagne("09:30", "09:48", 10)
+  today.dishes[lasagne].max_cook_minutes = 48
+  text = printed(today, first_tray_takes(125))
+  expect text.contains("09:48  The North van leaves\n") and not text.contains("Hold")
+}
