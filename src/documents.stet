@@ -120,20 +120,20 @@ fn probe_lines(tray: Tray, loaded_at: Minute, until: Minute) -> Text {
 }
 
 // Lists the minutes that a tray on a van has used of each limit that its dish has.
-fn limit_lines(tray: Tray) -> Text {
-  (dish, leaves) = (tray.label.dish, tray.label.leaves)
+fn limit_lines(tray: Tray, left_at: Minute) -> Text {
+  dish = tray.label.dish
   var text = ""
   if dish.max_cook_minutes is some(limit) {
     text.add(usage("cook", tray.cooked_in() else panic("a released tray was done"), limit))
   }
 
   if dish.max_bench_minutes is some(limit) {
-    text.add(usage("bench", tray.bench_minutes(leaves), limit))
+    text.add(usage("bench", tray.bench_minutes(left_at), limit))
   }
 
   if dish.max_warm_minutes is some(limit) {
     done = tray.first_done() else panic("a released tray was done")
-    text.add(usage("warm", leaves - done, limit))
+    text.add(usage("warm", left_at - done, limit))
   }
 
   text
@@ -157,7 +157,9 @@ fn cooking_record(day: Shift, index: TrayIndex) -> Text {
   text.add(", in an oven at {dish.oven_min_c} to {dish.oven_max_c}°C\n")
   if not dish.contains.is_empty() { text.add("  Contains {dish.contains.join(", ")}\n") }
   if not dish.free_from.is_empty() { text.add("  Free from {dish.free_from.join(", ")}\n") }
-  if tray.place is :van and day.has_left(label.van) { text.add(limit_lines(tray)) }
+  if tray.place is :van and day.left_at(label.van) is some(left_at) {
+    text.add(limit_lines(tray, left_at))
+  }
 
   for at, move in tray.moves {
     place = instructions.place_name(day.floor, move.to, day.today.vans[label.van].name)

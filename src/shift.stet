@@ -127,6 +127,10 @@ pub fn Shift.has_left(self, van: Size) -> Bool {
   @departures.any(departure => departure.van == van)
 }
 
+pub fn Shift.left_at(self, van: Size) -> Minute? {
+  @departures.first_where(departure => departure.van == van)?.at
+}
+
 // The day ends when the last van leaves.
 pub fn Shift.is_over(self) -> Bool { @departures.size == @today.vans.size }
 

@@ -29,7 +29,7 @@ pub table Place.is_released(self) -> Bool {
 pub data Move { at: Minute, to: Place }
 pub data Reading { at: Minute, celsius: Celsius }
 
-// The tray's label, which says what it holds, who it's for, and when its van leaves.
+// The tray's label, which says what it holds, who it's for, and when its van is due to leave.
 pub data Label {
   id: Text,
   dish: Frozen<Dish>,
@@ -207,11 +207,19 @@ pub fn Tray.cook_deadline(self) -> Int? {
   (try @label.dish.max_cook_minutes) + (try @moved_at())
 }
 
+// Returns the last minute in which a tray that has been done may leave on its van.
+pub fn Tray.warm_deadline(self) -> Int? { (try @label.dish.max_warm_minutes) + (try @first_done()) }
+
 // Returns why the tray has to be thrown away in this minute, if it does.
 pub fn Tray.overrun(self, now: Minute) -> Overrun? {
   if @bench_deadline(now) is some(last) and now > last { return :too_long_on_bench }
   if @place is not :oven(_) { return none }
   if @label.earliest_done() is some(first) and now < first and @is_done(now) {
+    return :done_too_early
+  }
+
+  // A tray that lost its hold may still be in its oven while its van waits for others.
+  if now > @label.leaves and @warm_deadline() is some(last) and now > last {
     return :done_too_early
   }
 

@@ -18,8 +18,16 @@ pub fn is_hopeless(tray: Tray, van: Van, now: Minute) -> Bool {
   is_just_read(tray, now) and now + planner.minutes_left(tray, now) > van.deadline()
 }
 
+// The tray would still be within its warm limit in the next minute.
+fn can_wait(tray: Tray, now: Minute) -> Bool {
+  not (tray.warm_deadline() is some(last) and last <= now)
+}
+
 fn is_nearly_done(tray: Tray, van: Van, now: Minute) -> Bool {
-  is_just_read(tray, now) and not is_hopeless(tray, van, now) and tray.overrun(now) is none
+  is_just_read(tray, now)
+    and not is_hopeless(tray, van, now)
+    and tray.overrun(now) is none
+    and can_wait(tray, now)
 }
 
 // Returns the van's nearly done trays if it should stay for them, or none if it should leave.
@@ -34,6 +42,11 @@ pub fn awaited(
   if now >= van.deadline() { return none }
   nearly_done = floor.trays_where(tray => tray.label.van == at and is_nearly_done(tray, van, now))
   if nearly_done.is_empty() { return none }
+
+  // No tray may leave past its warm limit, however many children a wait would feed.
+  for tray in floor.trays {
+    if tray.label.van == at and tray.place is :van and not can_wait(tray, now) { return none }
+  }
 
   var food = rationing.on_van(van.schools, floor.trays)
   if_it_leaves = forecast.work_out(van, food, store).shortfall

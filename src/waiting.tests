@@ -1,7 +1,7 @@
 // Small mornings on which a van may wait, with all that's printed.
 import ./documents
 import ./kitchen { Oven, Wait }
-import ./limits { lasagne, one_oven, trouble_in }
+import ./limits { carrots, lasagne, one_oven, records, trouble_in }
 import ./mornings { class, first_tray_takes, north, printed, south }
 import ./samples
 import ./trouble { Trouble }
@@ -176,4 +176,71 @@ test "a van isn't held for a tray in the minute that it reaches its cook limit" 
   today.dishes[lasagne].max_cook_minutes = 48
   text = printed(today, first_tray_takes(125))
   expect text.contains("09:48  The North van leaves\n") and not text.contains("Hold")
+}
+
+test "a van leaves in the last minute of the warm limit of a tray that's on it" {
+  // T001 is done at 09:36.
+  (limit, leaving, hot) = each(
+    (9, "09:45  The North van leaves", 24),
+    (11, "09:47  The North van leaves, 2 minutes late", 24),
+    (12, "09:48  The North van leaves, 3 minutes late", 46),
+  )
+  var (today, mishaps) = late_lasagne(10)
+  today.dishes[lasagne].max_warm_minutes = limit
+  mishaps.slow_trays.append(first_tray_takes(89).slow_trays)
+  text = printed(today, mishaps)
+  expect text.contains("{leaving}\n") and text.contains("In all: 46 ordered = {hot} hot")
+  expect text.contains("Hold") == (limit > 9)
+  expect records(today, mishaps).contains("Used {limit} of {limit} minutes of its warm limit")
+}
+
+test "a tray that's done during the wait can end it, by its own warm limit" {
+  // The carrots are done at 09:47, and the lasagne would be at 09:52.
+  var today = lasagne_and_carrots()
+  today.vans[0].schools[0].classes = [class("1A", 22, ["Lasagne"]), class("2A", 22, ["Carrots"])]
+  today.dishes[carrots].max_warm_minutes = 2
+  mishaps = trouble_in(
+    today,
+    `{"slow_trays": [{"tray": "T001", "percent": 130}, {"tray": "T002", "percent": 110}]}`,
+  )
+  text = printed(today, mishaps)
+  expect text.contains("09:47  Release from Right oven to the North van: Carrots T002\n")
+  expect text.contains("09:49  The North van leaves, 4 minutes late\n")
+}
+
+// T001 is done at 09:40 with nowhere to go, and has to start its hold again at 09:45.
+fn lost_hold(percent: trouble.Percent) -> (Kitchen, Trouble) {
+  var today = Kitchen { ..late_lasagne(10).0, cabinets: [] }
+  today.vans[0].arrives = today.vans[0].leaves
+  today.dishes[lasagne].max_warm_minutes = 6
+  mishaps = trouble_in(today, """
+    \{"slow_trays": [\{"tray": "T001", "percent": 92}, \{"tray": "T002", "percent": {percent}}],
+     "silent_probes": [\{"tray": "T001", "from": "09:44", "until": "09:45"}]}
+    """)
+  (today, mishaps)
+}
+
+test "a tray that passes its warm limit in its oven is thrown away, and the van waits for another" {
+  (today, mishaps) = lost_hold(120)
+  expect printed(today, mishaps) == """
+    09:03  Load Oven at 170°C from the fridge: Lasagne T001 T002
+    09:44  Check the silent probe: Lasagne T001
+    09:45  The North van is here
+    09:45  Hold the North van for: Lasagne T001 T002
+    09:47  Done too early for the North van, so throw away from Oven: Lasagne T001
+    09:51  Release from Oven to the North van: Lasagne T002
+    09:51  No hot meal for Hillside, 2A: 22 Cheese roll
+    09:51  The North van leaves, 6 minutes late
+
+    Hillside: 46 ordered = 24 hot + 22 substituted + 0 missing
+    In all: 46 ordered = 24 hot + 22 substituted + 0 missing
+
+    """
+}
+
+test "a van stops waiting for a tray that has used up its warm limit" {
+  (today, mishaps) = lost_hold(100)
+  text = printed(today, mishaps)
+  expect text.contains("09:46  Too late for the North van, so set aside from Oven: Lasagne T001\n")
+  expect text.contains("09:46  The North van leaves, 1 minute late\n")
 }
