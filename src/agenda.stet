@@ -59,7 +59,7 @@ fn short_loads(situation: Situation, played: Rehearsal) -> List<HotFood?> {
 fn Agenda.weigh(edit self, situation: Situation, bookings: [Booking]) -> Prospect {
   var prospect = Prospect { played: rehearse(situation, bookings) }, store = copy situation.store
   loads = short_loads(situation, prospect.played)
-  for van in situation.today.vans_leaving_after(situation.now) {
+  for van in situation.vans_to_come() {
     food = loads[van] else continue
     outlook = @forecaster.foresee(situation.today.vans[van], food, store)
     prospect.shortfall.missing += outlook.shortfall.missing

@@ -101,12 +101,6 @@ pub fn Kitchen.closes(self) -> Minute { @vans.map(van => van.deadline()).max() e
 
 pub fn Kitchen.cabinet_racks(self) -> i128 { @cabinets.sum(cabinet => i128(cabinet.racks)) }
 
-// Returns the vans' positions, in the order that they leave.
-pub fn Kitchen.vans_leaving_after(self, now: Minute) -> List<Size> {
-  in_order = @vans.sorted_indexes((a, b) => a.leaves.minute < b.leaves.minute)
-  in_order.filter(at => @vans[at].leaves.minute > now).map(at => Size(at))
-}
-
 pub fn Kitchen.dish(self, name: Str) -> read Dish? {
   @dishes.first_where(dish => dish.name == name)
 }

@@ -84,6 +84,17 @@ pub data Situation {
   store: read ColdStore,
   is_usable: [Bool],
   now: Minute,
+  held: List<Size> = [],  // The vans that are staying past their time.
+}
+
+fn Situation.is_to_come(self, van: Size) -> Bool {
+  @today.vans[van].leaves.minute > @now or @held.has(van)
+}
+
+// Returns the positions of the vans that haven't left, in the order that they're due to.
+pub fn Situation.vans_to_come(self) -> List<Size> {
+  in_order = @today.vans.sorted_indexes((a, b) => a.leaves.minute < b.leaves.minute)
+  in_order.map(at => Size(at)).filter(at => @is_to_come(at))
 }
 
 // Returns false if every van that's still to come stops for longer than any margin, so that margins
@@ -298,7 +309,7 @@ fn Draft.new(situation: Situation, margins_go: Margins) -> Draft {
   }
 
   for index, tray in situation.floor.trays {
-    if today.vans[tray.label.van].leaves.minute > now { draft.count_tray(situation, index, tray) }
+    if situation.is_to_come(tray.label.van) { draft.count_tray(situation, index, tray) }
   }
 
   for edit cargo in draft.cargoes {
@@ -395,7 +406,7 @@ pub fn plan(
     if draft.hurry(situation, index) is some(booking) { bookings.push(booking) }
   }
 
-  for van in situation.today.vans_leaving_after(situation.now) {
+  for van in situation.vans_to_come() {
     bookings.append(draft.book_van(situation, van, edit forecaster))
   }
 

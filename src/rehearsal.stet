@@ -12,7 +12,7 @@ pub data Rehearsal {
   is_delivered: List<Bool>,  // For each tray, whether it gets to its van.
 }
 
-data Cooking { tray: TrayIndex, job: Job, oven: Size, done_at: Int }
+data Cooking { tray: TrayIndex, job: Job, oven: Size, done_at: Int, last_minute: Int }
 
 type Stage {
   today: read Kitchen,
@@ -49,7 +49,9 @@ fn Stage.has_room(self, job: Job, oven: Size) -> Bool {
 
 fn Stage.load(edit self, tray: TrayIndex, job: Job, oven: Size, now: Int) {
   @ovens[oven].add(job.dish)
-  @cooking.push(Cooking { tray, job, oven, done_at: now + job.minutes })
+  van = @today.vans[job.van]
+  last_minute = job.last_minute(now, van.leaves.minute, van.deadline())
+  @cooking.push(Cooking { tray, job, oven, done_at: now + job.minutes, last_minute })
 }
 
 fn Stage.keep_warm(edit self, van: Size) {
@@ -76,14 +78,16 @@ fn Stage.unload(edit self, now: Int) {
 
   var due = List<Cooking>()
   @cooking.retain(each => {
-    is_due = now >= min(each.done_at, @today.vans[each.job.van].leaves.minute)
+    is_due = now >= min(each.done_at, each.last_minute)
     if is_due { due.push(each) }
     not is_due
   })
 
   // The lowest numbers get any room in the cabinets.
   for each in due.sorted_by(cooked => cooked.tray) {
-    if each.done_at <= now and not each.job.is_doomed and not @release(each, now) {
+    // No plan counts on a wait, so a tray that needs one only takes up its rack.
+    is_in_time = each.done_at <= @today.vans[each.job.van].leaves.minute
+    if is_in_time and not each.job.is_doomed and not @release(each, now) {
       @cooking.push(each)
     } else {
       @ovens[each.oven].remove(each.job.dish)

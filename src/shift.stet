@@ -460,7 +460,20 @@ fn Shift.load_ovens(edit self, now: Minute) {
   claim keeps_records(old @floor.trays, @floor.trays, now)
 
   is_usable = @ovens.map(status => status is :working)
-  situation = planner.Situation { today: @today, floor: @floor, store: @store, is_usable, now }
+  var held = List<Size>()
+  for van in 0..@today.vans.size {
+    if @is_due(van, now) { held.push(van) }
+  }
+
+  situation = planner.Situation {
+    today: @today,
+    floor: @floor,
+    store: @store,
+    is_usable,
+    now,
+    held,
+  }
+
   for booking in @agenda.next_loads(situation) {
     @move(booking.tray, :oven(booking.slot.oven), now)
   }

@@ -17,6 +17,14 @@ pub data Job {
 // Returns when to load the tray so that it waits in its oven, until `release`, as little as it may.
 pub fn Job.timed_start(self, release: Int) -> Int { min(release - @minutes, @not_after) }
 
+// Returns when a tray that's in an oven now has to come out, done or not, because its van leaves.
+// The van is expected to wait if the tray can be done by its deadline. One that's due is being
+// held.
+pub fn Job.last_minute(self, now: Int, leaves: Minute, deadline: Int) -> Int {
+  done = now + @minutes
+  max(leaves, if done <= deadline { done } else { now + 1 })
+}
+
 // A rack from `start`, which is free again at `end`. The tray may be done, and waiting, before
 // that.
 pub data Slot { oven: Size, start: Int, end: Int }
@@ -51,7 +59,7 @@ data OvenBookings { racks: Int, minutes: List<Contents> }
 
 // The cabinets only empty when a van arrives, so they're at their fullest just before one does.
 // `warming` is how many trays they hold then.
-data VanBookings { arrives: Minute, leaves: Minute, warming: Int = 0 }
+data VanBookings { arrives: Minute, leaves: Minute, deadline: Int, warming: Int = 0 }
 
 pub type Timetable {
   now: Minute,
@@ -87,6 +95,7 @@ pub fn Timetable.new(
     vans: today.vans.map(van => VanBookings {
       arrives: van.arrives.minute,
       leaves: van.leaves.minute,
+      deadline: van.deadline(),
     }),
     cabinet_racks: today.cabinet_racks(),
     margins: today.dishes.map(dish => margin(dish)),
@@ -120,7 +129,8 @@ pub fn Timetable.keep_warm(edit self, van: Size) { @count_warming(van, @now, 1) 
 // until its van leaves.
 pub fn Timetable.keep_cooking(edit self, job: Job, oven: Size) {
   release = if job.is_doomed { @now } else { @first_release(job.van) }
-  end = min(max(@now + job.minutes, release), @vans[job.van].leaves)
+  last = job.last_minute(@now, @vans[job.van].leaves, @vans[job.van].deadline)
+  end = min(max(@now + job.minutes, release), last)
   @book(job, Slot { oven, start: @now, end })
 }
 

@@ -244,3 +244,69 @@ test "a van stops waiting for a tray that has used up its warm limit" {
   expect text.contains("09:46  Too late for the North van, so set aside from Oven: Lasagne T001\n")
   expect text.contains("09:46  The North van leaves, 1 minute late\n")
 }
+
+// The North van's lasagne has the one rack until 09:48, and the South van wants it next.
+fn queue_for_the_rack(leaves: Str) -> Kitchen {
+  var today = one_lasagne("09:30", "09:45", 10)
+  today.ovens[0].racks = 1
+  today.vans.push(south("10:00", leaves, [class("Owls", 20, ["Carrots"])]))
+  today
+}
+
+test "a held van's tray keeps its rack, and the next goes in as it comes out" {
+  text = printed(queue_for_the_rack("10:08"), first_tray_takes(120))
+  expect text.contains("""
+    09:48  The North van leaves, 3 minutes late
+    09:48  Load Oven at 180°C from the fridge: Carrots T002
+    """)
+  expect text.ends_with("In all: 42 ordered = 42 hot + 0 substituted + 0 missing\n")
+}
+
+test "a meal isn't started if part of it needs the rack of a tray that a van will wait for" {
+  // The lasagne needs the Oven by 09:46, and the carrots have an oven of their own from 09:44.
+  var today = queue_for_the_rack("10:26")
+  today.vans[1].schools[0].classes[0].meal = ["Lasagne", "Carrots"]
+  today.ovens.push(Oven { name: "Spare oven", racks: 1 })
+  today.dishes[carrots].cook_minutes = 42
+  today.dishes[carrots].max_warm_minutes = 5
+  today.vans[0].max_wait_minutes = each(2, 3)
+  mishaps = trouble_in(today, """
+    \{"slow_trays": [\{"tray": "T001", "percent": 120}],
+     "failed_ovens": [\{"oven": "Spare oven", "from": "09:00", "until": "09:44"}]}
+    """)
+  text = printed(today, mishaps)
+  expect if today.vans[0].max_wait_minutes == 3 {
+    text.contains("leave in the fridge: Lasagne T002; Carrots T003\n")
+  } else {
+    text.contains("Riverbank: 20 ordered = 20 hot")
+  }
+}
+
+test "the rest of a meal isn't started for a tray that needs a wait" {
+  var today = lasagne_and_carrots()
+  today.dishes[carrots].max_warm_minutes = 2
+  text = printed(today, first_tray_takes(130))
+  expect text.contains("leave in the fridge: Carrots T002\n") and not text.contains("Hold")
+}
+
+test "the plan for a later van allows for the cold meals that a held van may need" {
+  // An oven comes back during the wait, in time for one tray. If the North van's 22 children take
+  // their cheese rolls, the 10 that are left go further if the Owls eat hot. Otherwise the diet
+  // table, which can't eat them, would get the rack.
+  var today = one_lasagne("09:30", "09:45", 10)
+  today.ovens = [Oven { name: "Oven", racks: 1 }, Oven { name: "Spare oven", racks: 1 }]
+  today.cold_meals[0].portions = 32
+  today.dishes[1].cook_minutes = 20
+  today.vans.push(south("10:00", "10:06", [
+    class("Owls", 30, ["Carrots"]),
+    class("Diet table", 6, ["Rice bake"], ["gluten"]),
+  ]))
+  mishaps = trouble_in(today, """
+    \{"slow_trays": [\{"tray": "T001", "percent": 120}],
+     "failed_ovens": [\{"oven": "Spare oven", "from": "09:00", "until": "09:46"},
+       \{"oven": "Oven", "from": "09:47"}]}
+    """)
+  text = printed(today, mishaps)
+  expect text.contains("09:46  Load Spare oven at 180°C from the fridge: Carrots T003\n")
+  expect text.ends_with("In all: 58 ordered = 30 hot + 22 substituted + 6 missing\n")
+}
