@@ -2,8 +2,11 @@
 // picture of the kitchen, and uses none of the program's rules.
 import ./clock { Minute, Time }
 import ./floor { Floor }
-import ./generated { allergens, any_kitchen, any_trouble, maybe_with_limits, pick, with_limits }
+import ./generated {
+  allergens, any_kitchen, any_trouble, maybe_with_limits, maybe_with_waits, pick, with_limits,
+}
 import ./kitchen { Cabinet, Dish, Kitchen, Oven }
+import ./mornings
 import ./samples
 import ./shift { Departure, Notice, Shift, Transfer }
 import ./tray { Place, Tray }
@@ -14,7 +17,7 @@ type Inspector {
   trouble: Trouble,
   places: Map<Int, (Place, Minute)> = Map(),  // Where each tray was last put, and when.
   cold_given: Map<Text, Int> = Map(),
-  vans_gone: Int = 0,
+  vans_gone: Set<Size> = Set(),
 }
 
 fn Inspector.place(self, index: Int) -> Place { @places.get(index)?.0 else :fridge }
@@ -42,7 +45,10 @@ fn Inspector.check_transfer(edit self, transfer: Transfer, trays: [Tray], now: M
   for index in transfer.trays {
     expect @place(index) == transfer.from
     van = @today.vans[trays[index].label.van]
-    if transfer.to is :van { expect van.arrives.minute <= now <= van.leaves.minute }
+    if transfer.to is :van {
+      expect van.arrives.minute <= now and not @vans_gone.has(trays[index].label.van)
+    }
+
     if transfer.from is :oven(_) and transfer.to is :cabinet(_) | :van {
       @check_cooked(index, trays[index], now)
     }
@@ -70,8 +76,8 @@ fn Inspector.check_cooked(self, index: Int, tray: Tray, now: Minute) {
 
 fn Inspector.check_departure(edit self, departure: Departure, trays: [Tray], now: Minute) {
   van = @today.vans[departure.van]
-  expect now == van.leaves.minute and departure.deliveries.size == van.schools.size
-  @vans_gone += 1
+  expect 0 <= now - van.leaves.minute <= van.max_wait_minutes and departure.at == now
+  expect departure.deliveries.size == van.schools.size and @vans_gone.add(departure.van)
   for at, school in van.schools {
     var on_van = Map<Text, Int>()
     for tray in @contents(:van, trays).filter(each => each.label.school == school.name) {
@@ -99,7 +105,7 @@ fn Inspector.check_departure(edit self, departure: Departure, trays: [Tray], now
 }
 
 test "whatever goes wrong, staff who follow the notices break no rule" (seed: Int) {
-  today = maybe_with_limits(any_kitchen())
+  today = maybe_with_waits(maybe_with_limits(any_kitchen()))
   var inspector = Inspector { today, trouble: any_trouble(Floor.new(today)) }
   day = samples.run_day(
     today,
@@ -107,7 +113,7 @@ test "whatever goes wrong, staff who follow the notices break no rule" (seed: In
     seed,
     (so_far, now, notices) => inspector.follow(so_far, now, notices),
   )
-  expect inspector.vans_gone == today.vans.size
+  expect inspector.vans_gone.size == today.vans.size
   for index, tray in day.floor.trays {
     if inspector.place(index) is :thrown_away(overrun) {
       expect match overrun {
@@ -131,8 +137,13 @@ test "with no trouble, nothing is thrown away, whatever the seed" (seed: Int?) {
     van.leaves = Time { minute: van.leaves.minute + pick(0, 90) }
   }
 
-  day = samples.run_day(with_limits(today), Trouble {}, seed, (_, _, _) => {})
+  day = samples.run_day(maybe_with_waits(with_limits(today)), Trouble {}, seed, (_, _, _) => {})
   expect day.floor.trays.all(tray => tray.place is :van | :left_behind)
+}
+
+test "with no trouble and no seed, being allowed to wait changes nothing" (_run: Int) {
+  today = maybe_with_limits(any_kitchen())
+  expect mornings.printed(maybe_with_waits(today)) == mornings.printed(today)
 }
 
 test "with an oven for each dish and no trouble, everyone eats hot" (_run: Int) {

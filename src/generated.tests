@@ -89,6 +89,13 @@ pub fn maybe_with_limits(take today: Kitchen) -> Kitchen {
   if pick(0, 2) == 0 { today } else { with_limits(today) }
 }
 
+// Lets most vans wait, on most days.
+pub fn maybe_with_waits(take today: Kitchen) -> Kitchen {
+  if pick(0, 3) == 0 { return today }
+  for edit van in today.vans { van.max_wait_minutes = min(pick(0, 3), 1) * pick(1, 12) }
+  today
+}
+
 fn any_end(from: Time) -> Time? {
   if pick(0, 2) == 0 { none } else { Time { minute: from.minute + pick(1, 10) } }
 }

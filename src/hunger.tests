@@ -2,10 +2,9 @@
 import ./clock { Time }
 import ./floor { Floor }
 import ./generated { allergens, any_trouble, pick }
-import ./kitchen { Class, ColdMeal, Kitchen, Name, Oven, School, Van }
+import ./kitchen { Class, ColdMeal, Dish, Kitchen, Name, Oven, School, Van }
 import ./samples
-import ./shift { Departure }
-import ./tray { Tray }
+import ./shift
 import ./trouble { Trouble }
 
 const meals: List<List<Name>> = [["Rice bake"], ["Carrots"], ["Rice bake", "Carrots"]]
@@ -74,13 +73,11 @@ pub fn fewest_unfed(classes: [Class], stock: [ColdMeal]) -> Int {
   max(shortfalls.max() else panic("there's always a subset"), 0)
 }
 
-fn is_on_van(hot: [(Name, Class)], trays: [Tray]) -> Bool {
+// `on_van` has each tray's school and dish.
+fn is_on_van(hot: [(Name, Class)], on_van: [(Text, Dish)]) -> Bool {
   var spare = Map<(Text, Text), Int>()
-  for tray in trays {
-    dish = tray.label.dish
-    if tray.place is :van {
-      spare.get_or_insert((tray.label.school, dish.name), 0) += dish.portions_per_tray
-    }
+  for (school, dish) in on_van {
+    spare.get_or_insert((school, dish.name), 0) += dish.portions_per_tray
   }
 
   for (school, class) in hot {
@@ -91,18 +88,15 @@ fn is_on_van(hot: [(Name, Class)], trays: [Tray]) -> Bool {
 }
 
 // Returns the fewest that could go without, and then the fewest that could go without a hot meal.
-fn best_outcome(departure: Departure, trays: [Tray], stock: [ColdMeal]) -> (Int, Int)? {
-  orders = departure.deliveries.flat_map(delivery => {
-    delivery.school.classes.map(class => (delivery.school.name, class))
-  })
-
+pub fn best_outcome(van: Van, on_van: [(Text, Dish)], stock: [ColdMeal]) -> (Int, Int) {
+  orders = van.schools.flat_map(school => school.classes.map(class => (school.name, class)))
   outcomes = subsets(orders).filter_map(((hot, others)) => {
-    if not is_on_van(hot, trays) { return none }
+    if not is_on_van(hot, on_van) { return none }
     cold = others.map(order => order.1)
     (fewest_unfed(cold, stock), cold.sum(class => class.portions))
   })
 
-  outcomes.min()
+  outcomes.min() else panic("everyone can go without a hot meal")
 }
 
 test "no other use of a van's trays and the store would feed more, or as many with more hot" (
@@ -111,10 +105,13 @@ test "no other use of a van's trays and the store would feed more, or as many wi
   today = lean_kitchen()
   mishaps = any_trouble(Floor.new(today))
   day = samples.run_day(today, Trouble { slow_trays: mishaps.slow_trays }, none, (_, _, _) => {})
+  on_vans: List<(Text, Dish)> = day.floor.trays
+    .filter(tray => tray.place is :van)
+    .map(tray => ("{tray.label.school}", copy tray.label.dish.value))
   var stock = copy today.cold_meals
   for departure in day.departures {
     sent = shift.total(departure.deliveries)
-    expect best_outcome(departure, day.floor.trays, stock)
+    expect best_outcome(today.vans[departure.van], on_vans, stock)
       == (sent.missing, sent.missing + sent.cold)
     for edit meal in stock {
       given =

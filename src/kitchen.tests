@@ -133,7 +133,7 @@ test "a class's meal is accepted only if each dish is free from each thing that 
 }
 
 test "a sound kitchen is accepted, and read as it was written" (_run: Int) {
-  kitchen = generated.maybe_with_limits(generated.any_kitchen())
+  kitchen = generated.maybe_with_waits(generated.maybe_with_limits(generated.any_kitchen()))
   expect parse(json.encode(kitchen)) == kitchen
 }
 

@@ -239,7 +239,7 @@ test "whatever fails, a paper is whole or absent, and 0 means that all were save
 
 // The audits read the text that's made for a day, and this ties the command's output to that text.
 test "on any day, the command prints and saves what the audits check" (seed: Int) with scenarios {
-  today = generated.maybe_with_limits(generated.any_kitchen())
+  today = generated.maybe_with_waits(generated.maybe_with_limits(generated.any_kitchen()))
   mishaps = generated.any_trouble(Floor.new(today))
   var printed = "", papers = List<Document>()
   day = samples.run_day(today, mishaps, seed, (so_far, now, notices) => {

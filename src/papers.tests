@@ -1,7 +1,7 @@
 // Reads the papers of generated days back, and compares them with what the staff saw and did.
 import ./clock { Time }
 import ./documents
-import ./generated { any_kitchen, maybe_with_limits }
+import ./generated { any_kitchen, maybe_with_limits, maybe_with_waits }
 import ./instructions
 import ./kitchen { Class, Kitchen, School }
 import ./shift { Departure, Shift }
@@ -130,13 +130,13 @@ fn check_replacements(record: Str, tray: RealTray, trays: [RealTray]) {
     == trays.filter(each => each.replaces == tray.id).map(each => each.id)
 }
 
-fn check_usage(record: Str, tray: RealTray) {
+fn check_usage(record: Str, tray: RealTray, left_at: Int) {
   var expected = List<Text>()
   if tray.place == tray.van and (tray.first_done, tray.cooked_in) is (some(done), some(cooked_in)) {
     for (kind, used, limit) in [
       ("cook", cooked_in, tray.dish.max_cook_minutes),
       ("bench", tray.minutes_on_bench, tray.dish.max_bench_minutes),
-      ("warm", tray.leaves - done, tray.dish.max_warm_minutes),
+      ("warm", left_at - done, tray.dish.max_warm_minutes),
     ] {
       if limit is some(most) { expected.push("{used} of {most} minute of its {kind} limit") }
     }
@@ -190,6 +190,11 @@ fn Clerk.check_van(edit self, workers: Staff, day: Shift, departure: Departure) 
   list = documents.loading_list(day, departure).text
   blocks = list.split_text("\n\n").list()
   expect blocks.size == 1 + 3 * van.schools.size
+  left_at = workers.left_at["the {van.name} van"]
+  late = left_at - van.leaves.minute
+  expect list.lines()[0].replace("minutes", "minute")
+    == "Loading list for the {van.name} van, leaving at {clock.show(left_at)}"
+      + if late == 0 { "" } else { ", {late} minute late" }
   for at, school in van.schools { @check_school(school, blocks[1 + 3 * at..], workers.trays) }
 
   cooking = documents.cooking_records(day, departure.van).text
@@ -199,12 +204,12 @@ fn Clerk.check_van(edit self, workers: Staff, day: Shift, departure: Departure) 
   for at, tray in trays {
     check_record(records[1 + at], tray)
     check_replacements(records[1 + at], tray, trays)
-    check_usage(records[1 + at], tray)
+    check_usage(records[1 + at], tray, left_at)
   }
 }
 
 test "the papers and the totals say what the staff saw and did" (_run: Int) {
-  today = maybe_with_limits(any_kitchen())
+  today = maybe_with_waits(maybe_with_limits(any_kitchen()))
   var clerk = Clerk.new(today)
   day = work_day(today, (workers, so_far, notices) => {
     for notice in notices {

@@ -2,9 +2,10 @@
 // own trays and make up what the ovens report, so nothing that they check comes from the program.
 // Unlike the simulator's, their probes dip, and their ovens go silent or report the wrong trays.
 import ./clock { Minute }
-import ./generated { any_kitchen, maybe_with_limits, pick }
+import ./generated { any_kitchen, maybe_with_limits, maybe_with_waits, pick }
+import ./hunger
 import ./instructions
-import ./kitchen { Dish, Kitchen }
+import ./kitchen { ColdMeal, Dish, Kitchen, Van }
 import ./ovens { Report }
 import ./shift { Notice, Shift }
 import ./tray { Celsius }
@@ -16,6 +17,7 @@ pub data RealTray {
   school: Text,
   van: Text,
   leaves: Minute,
+  deadline: Int,
   place: Text = "the fridge",
   hot_readings: Int = 0,  // In a row, in the oven that it's in now.
   first_done: Minute? = none,
@@ -41,14 +43,19 @@ table Condition | news: Str {
 pub type Staff {
   pub readonly today: Kitchen,
   pub readonly trays: List<RealTray>,
-  pub readonly cold_orders: List<Text> = [],  // Such as "Hillside, 2A: 25 Cheese roll".
+  pub readonly cold_orders: List<Text> = [],        // Such as "Hillside, 2A: 25 Cheese roll".
+  pub readonly left_at: Map<Text, Minute> = Map(),  // For each van that has gone.
+  stock: List<ColdMeal>,
   conditions: Map<Text, Condition>,
   announced: Map<Text, Condition> = Map(),  // The latest news of each oven.
   vans_here: Set<Text> = Set(),
   settings: List<(Text, Int)> = [],  // The oven temperatures that were given this minute.
-  warnings_due: List<Text> = [],     // The lines that this minute's readings call for.
-  hopeless: List<Text> = [],         // The trays that this minute's readings say to set aside.
-  to_replace: List<Size> = [],       // The trays that were thrown away this minute.
+  warnings_due: List<Text> = [],  // The lines that this minute's readings call for.
+  hopeless: List<Text> = [],  // The trays that this minute's readings say to set aside.
+  to_replace: List<Size> = [],  // The trays that were thrown away this minute.
+  nearly_done: List<Text> = [],  // By this minute's readings.
+  holds: List<Text> = [],  // This minute's lines that hold a van.
+  cold_due: List<Text> = [],  // This minute's cold orders, until they're taken from the stock.
 }
 
 // Returns the warning that this minute calls for, if staff haven't had it already.
@@ -77,13 +84,13 @@ fn RealTray.could_be_done(self, celsius: Celsius, minutes: Int) -> Bool {
 }
 
 // Returns the instruction that the tray's limits call for, if any.
-fn RealTray.throw_order(self) -> Text? {
+fn RealTray.throw_order(self, now: Minute) -> Text? {
   if @place == "the bench" and @minutes_on_bench > (@dish.max_bench_minutes else 9999) {
     return "Too long on the bench, so throw away"
   }
 
   if not @place.starts_with("Oven") { return none }
-  if @is_warm_too_long() {
+  if @is_warm_too_long(max(now, @leaves)) {
     return "Done too early for {@van}, so throw away from {@place}"
   }
 
@@ -94,18 +101,21 @@ fn RealTray.throw_order(self) -> Text? {
   none
 }
 
-fn RealTray.is_warm_too_long(self) -> Bool {
-  @first_done is some(done) and @leaves - done > (@dish.max_warm_minutes else 9999)
+fn RealTray.is_warm_too_long(self, leaving: Int) -> Bool {
+  @first_done is some(done) and leaving - done > (@dish.max_warm_minutes else 9999)
 }
 
-fn RealTray.check_limits(self) {
-  expect not @is_warm_too_long()
+fn RealTray.check_limits(self, now: Minute) {
+  expect not @is_warm_too_long(now)
   expect @cooked_in is some(minutes) and minutes <= (@dish.max_cook_minutes else 9999)
   expect @minutes_on_bench <= (@dish.max_bench_minutes else 9999)
 }
 
 fn RealTray.load(edit self, now: Minute) {
-  expect @throw_order() is none
+  expect @throw_order(now) is none
+
+  // No tray goes in counting on a wait.
+  expect now + (if @place == "the fridge" { @dish.cook_minutes } else { 1 }) <= @leaves
   if @place == "the fridge" and @dish.max_warm_minutes is some(limit) {
     expect @leaves - (now + @dish.cook_minutes * 9 / 10) <= limit
   }
@@ -132,6 +142,7 @@ fn Staff.new(today: Kitchen) -> Staff {
             school: school.name,
             van: "the {van.name} van",
             leaves: van.leaves.minute,
+            deadline: van.leaves.minute + van.max_wait_minutes,
             is_sluggish: pick(0, 5) == 5,
           })
 
@@ -141,7 +152,12 @@ fn Staff.new(today: Kitchen) -> Staff {
     }
   }
 
-  Staff { today, trays, conditions: Map.of(today.ovens, oven => (oven.name, Condition.working)) }
+  Staff {
+    today,
+    trays,
+    stock: today.cold_meals,
+    conditions: Map.of(today.ovens, oven => (oven.name, Condition.working)),
+  }
 }
 
 fn any_reading(tray: RealTray) -> Celsius? {
@@ -177,8 +193,12 @@ fn Staff.sweep(edit self, oven: Str, now: Minute) -> Report? {
         tray.cooked_in = tray.cooked_in else tray.minutes_in_oven
       }
 
-      if tray.was_ever_slow and not tray.could_be_done(celsius, tray.leaves - now) {
-        @hopeless.push(tray.id)
+      if not tray.could_be_done(celsius, tray.deadline - now) {
+        if tray.was_ever_slow { @hopeless.push(tray.id) }
+      } else if tray.hot_readings <= tray.dish.hold_minutes
+          and tray.throw_order(now) is none
+          and not tray.is_warm_too_long(now + 1) {
+        @nearly_done.push(tray.id)
       }
     } else {
       tray.hot_readings = 0
@@ -222,8 +242,12 @@ fn Staff.obey(edit self, words: Str, now: Minute) {
     @carry(trays, "the fridge", "left behind", now)
   } else if action.strip_prefix("The ") is some(news) {
     @watch_van(news, now)
+  } else if action.starts_with("Hold ") {
+    expect @warnings_due == [] and @settings == []
+    @holds.push(words)
   } else if words.strip_prefix("No hot meal for ") is some(order) {
     @cold_orders.push(order)
+    @cold_due.push(order)
   } else if Condition.all.first_where(each => words.ends_with(each.news)) is some(condition) {
     @announced[words.trim_suffix(condition.news)] = condition
   } else {
@@ -237,7 +261,9 @@ fn Staff.throw_away(edit self, action: Str, listed: Str, now: Minute) {
   expect @warnings_due == [] and @settings == []
   for index, edit tray in @trays {
     if listed.replace(";", "").words().has(tray.id) {
-      expect tray.throw_order() == action and now < tray.leaves and not @hopeless.has(tray.id)
+      expect tray.throw_order(now) == action
+        and not @left_at.has(tray.van)
+        and not @hopeless.has(tray.id)
       tray.thrown_for = action
       @to_replace.push(index)
     }
@@ -262,7 +288,7 @@ fn Staff.next_to_replace(edit self, now: Minute) -> RealTray? {
 
 // This comes after all that's thrown away, and before the minute's loads.
 fn Staff.label_reserve(edit self, words: Str, now: Minute) {
-  expect @settings == [] and @trays.all(tray => tray.throw_order() is none)
+  expect @settings == [] and @trays.all(tray => tray.throw_order(now) is none)
   lost = @next_to_replace(now) else panic("no tray needs replacing")
   id = "T{(@trays.size + 1).zero_pad(3)}"
   expect words
@@ -273,6 +299,7 @@ fn Staff.label_reserve(edit self, words: Str, now: Minute) {
     school: lost.school,
     van: lost.van,
     leaves: lost.leaves,
+    deadline: lost.deadline,
     replaces: lost.id,
     is_sluggish: pick(0, 5) == 5,
   })
@@ -287,7 +314,6 @@ fn Staff.carry(edit self, listed: Str, from: Str, to: Str, now: Minute) {
       edit tray = @trays.first_where(each => each.id == id) else panic("there's no tray {id}")
       expect tray.dish.name == dish and tray.place == from
       expect from is not "left behind" | "thrown away"
-      if to == "left behind" { expect now == tray.leaves or @hopeless.has(id) }
       if to.ends_with(" van") { expect to == tray.van and @vans_here.has(to) }
       if is_cabinet or to.ends_with(" van") { expect tray.hot_readings > tray.dish.hold_minutes }
       if @conditions.has(to) { tray.load(now) }
@@ -321,20 +347,86 @@ fn Staff.watch_van(edit self, news: Str, now: Minute) {
     return
   }
 
-  expect event == "leaves" and now == van.leaves.minute and @vans_here.has(place)
+  late = now - van.leaves.minute
+  expect 0 <= late <= van.max_wait_minutes and @vans_here.has(place)
+  expect event == match late {
+    0 => "leaves"
+    1 => "leaves, 1 minute late"
+    else => "leaves, {late} minutes late"
+  }
+
+  @left_at[place] = now
   @vans_here.retain(here => here != place)
   for tray in @trays.filter(each => each.van == place and each.thrown_for is none) {
     // No tray that's ready is left behind.
-    is_ready = tray.hot_readings > tray.dish.hold_minutes
+    is_ready = tray.hot_readings > tray.dish.hold_minutes and not tray.is_warm_too_long(now)
     expect tray.place == if is_ready { place } else { "left behind" }
-    if is_ready { tray.check_limits() }
+    if is_ready { tray.check_limits(now) }
   }
 }
 
+// Returns the line that holds the van, if it should stay for another minute.
+fn Staff.hold_order(self, van: Van, now: Minute) -> Text? {
+  place = "the {van.name} van"
+  aboard = @trays.filter(tray => tray.place == place)
+  awaited = @trays.filter(tray => tray.van == place and @nearly_done.has(tray.id))
+  if awaited.is_empty() or aboard.any(tray => tray.is_warm_too_long(now + 1)) { return none }
+
+  ready = aboard.map(tray => (tray.school, tray.dish))
+  hoped_for = ready + awaited.map(tray => (tray.school, tray.dish))
+  if hunger.best_outcome(van, hoped_for, @stock) >= hunger.best_outcome(van, ready, @stock) {
+    return none
+  }
+
+  groups = awaited
+    .group_by(tray => tray.dish.name)
+    .map((dish, trays) => "{dish} {trays.map(tray => tray.id).join(" ")}")
+  "Hold {place} for: {groups.join("; ")}"
+}
+
+// Takes the van's cold meals from the stock. They have to be the next that were ordered.
+fn Staff.hand_out_cold(edit self, van: Van) {
+  while @cold_due.first()?.starts_with("{van.name} school") == true {
+    order = @cold_due.remove(0)
+    for part in split_at(order, ": ").1.split_text(", ") {
+      (digits, name) = split_at(part, " ")
+      if edit @stock.first_where(meal => meal.name == name) is some(meal) {
+        meal.portions -= digits.to_int() else panic("portions are a number")
+      }
+    }
+  }
+}
+
+// Each van that was due stayed just if it should have, going by the cold meals at its turn.
+fn Staff.check_waits(edit self, now: Minute) {
+  var holds_due = List<Text>()
+  for van in copy @today.vans {
+    gone = @left_at.get("the {van.name} van")
+    if now < van.leaves.minute or (gone else now) < now { continue }
+    order = @hold_order(van, now)
+    expect (order is none) == (gone == now)
+    if now == van.leaves.minute and order is some(line) { holds_due.push(line) }
+    if gone == now { @hand_out_cold(van) }
+  }
+
+  expect @holds == holds_due and @cold_due == []
+  @holds.clear()
+  @nearly_done.clear()
+}
+
 fn Staff.end_minute(edit self, now: Minute) {
+  @check_waits(now)
+  for tray in @trays {
+    has_just_left = @left_at.get(tray.van) == now
+    if tray.moves.last() is some((at, to)) and at == clock.show(now) {
+      if to == "left behind" { expect has_just_left or @hopeless.has(tray.id) }
+      if to == "thrown away" { expect not has_just_left }
+    }
+  }
+
   expect @warnings_due == [] and @next_to_replace(now) is none
   expect @trays.all(tray => tray.place == "left behind" or not @hopeless.has(tray.id))
-  expect @trays.all(tray => tray.throw_order() is none)
+  expect @trays.all(tray => tray.throw_order(now) is none)
   expect not @trays.any(tray => @conditions.get(tray.place) == :failed)
   expect @conditions.all((oven, condition) => (@announced.get(oven) else :working) == condition)
 
@@ -364,6 +456,8 @@ pub fn work_day(today: Kitchen, watch: fn(Staff, Shift, [Notice])) -> Shift {
 
     staff.end_minute(now)
     watch(staff, day, notices)
+    expect day.is_over() == (staff.left_at.size == today.vans.size)
+    if day.is_over() { break }
   }
 
   expect staff.vans_here.is_empty()
@@ -374,5 +468,5 @@ pub fn work_day(today: Kitchen, watch: fn(Staff, Shift, [Notice])) -> Shift {
 }
 
 test "whatever the ovens report, staff who do what's printed break no rule" (_run: Int) {
-  _ = work_day(maybe_with_limits(any_kitchen()), (_, _, _) => {})
+  _ = work_day(maybe_with_waits(maybe_with_limits(any_kitchen())), (_, _, _) => {})
 }
