@@ -132,7 +132,14 @@ pub fn Shift.left_at(self, van: Size) -> Minute? {
 }
 
 // The day ends when the last van leaves.
-pub fn Shift.is_over(self) -> Bool { @departures.size == @today.vans.size }
+pub fn Shift.is_over(self) -> Bool {
+  claim if result {
+    every van in 0..@today.vans.size { @has_left(van) }
+  }
+
+  proof pigeonhole_in_range(@departures, departure => departure.van, 0, @today.vans.size)
+  @departures.size == @today.vans.size
+}
 
 // No van has left in this minute or later, and each one whose deadline is before it has left.
 pub spec fn has_reached(day: Shift, minute: Int) -> Bool {
@@ -165,6 +172,13 @@ spec fn keeps_records(before: [Tray], after: [Tray], now: Minute) -> Bool {
   }
 }
 
+// The earlier departures are as they were, and any new one is dated now.
+spec fn dates_departures(before: [Departure], after: [Departure], now: Minute) -> Bool {
+  after.size >= before.size and every at, departure in after {
+    if at < before.size { identical(departure, before[at]) } else { departure.at == now }
+  }
+}
+
 // The trays after the first `count` have no readings.
 spec fn are_new(trays: [Tray], count: Int) -> Bool {
   every at in count..trays.size { trays[at].readings.is_empty() }
@@ -176,6 +190,7 @@ pub fn Shift.advance(edit self, now: Minute, reports: [Report?]) -> List<Notice>
   require reports.size == @ovens.size
   proved require has_reached(self, now)
   claim has_reached(self, now + 1)
+  claim dates_departures(old @departures, @departures, now)
 
   // A tray's record gains just what its own oven reported for its own probe, under this minute.
   claim every at, before in old @floor.trays {
@@ -202,10 +217,7 @@ pub fn Shift.advance(edit self, now: Minute, reports: [Report?]) -> List<Notice>
 
   @receive_vans(now)
   @release_trays(now)
-  for van in 0..@today.vans.size {
-    if @is_due(van, now) { @send_or_hold(van, now) }
-  }
-
+  @send_vans(now)
   @set_aside_hopeless(now)
   @replace_trays(@throw_away_overruns(now), now)
   @load_ovens(now)
@@ -366,8 +378,27 @@ fn Shift.is_due(self, van: Size, now: Minute) -> Bool {
   @today.vans[van].leaves.minute <= now <= @today.vans[van].deadline() and not @has_left(van)
 }
 
+fn Shift.send_vans(edit self, now: Minute) {
+  proved require has_reached(self, now)
+  claim has_reached(self, now + 1)
+  claim dates_departures(old @departures, @departures, now)
+  claim keeps_records(old @floor.trays, @floor.trays, now)
+
+  for van in 0..@today.vans.size {
+    invariant dates_departures(old @departures, @departures, now)
+    invariant keeps_records(old @floor.trays, @floor.trays, now)
+    invariant every at, each in @today.vans {
+      @has_left(at) or (if at < van { now + 1 } else { now }) <= each.deadline()
+    }
+
+    if @is_due(van, now) { @send_or_hold(van, now) }
+  }
+}
+
 fn Shift.send_or_hold(edit self, van: Size, now: Minute) {
   proved require @is_due(van, now)
+  claim @has_left(van) or now < @today.vans[van].deadline()
+  claim dates_departures(old @departures, @departures, now)
   claim keeps_records(old @floor.trays, @floor.trays, now)
 
   match waiting.awaited(@today, van, @floor, @store, now) {
@@ -382,6 +413,7 @@ fn Shift.send_van(edit self, van: Size, now: Minute) {
     @has_left(other) == (other == van or (old self).has_left(other))
   }
 
+  claim dates_departures(old @departures, @departures, now)
   claim keeps_records(old @floor.trays, @floor.trays, now)
 
   for index in @trays_for(van) {

@@ -38,6 +38,8 @@ pub fn awaited(
   store: ColdStore,
   now: Minute,
 ) -> List<TrayIndex>? {
+  claim if result is not none { now < today.vans[at].deadline() }
+
   van = today.vans[at]
   if now >= van.deadline() { return none }
   nearly_done = floor.trays_where(tray => tray.label.van == at and is_nearly_done(tray, van, now))
