@@ -9,7 +9,7 @@ import ./planner
 import ./rationing
 import ./serving { ColdStore, Serving, Totals }
 import ./tray { Celsius, Place, Tray, dates_release }
-import ./waiting
+import ./waiting { can_leave_at }
 
 pub type OvenStatus = working | failed | silent
 
@@ -59,6 +59,13 @@ pub spec fn is_in_time(departure: Departure, today: Kitchen) -> Bool {
     and van.leaves.minute <= departure.at <= van.leaves.minute + van.max_wait_minutes
 }
 
+// Each of the van's trays is on it, or never will be.
+pub spec fn are_settled(trays: [Tray], van: Int) -> Bool {
+  every tray in trays {
+    if tray.label.van == van { tray.place is :van | :left_behind | :thrown_away(_) }
+  }
+}
+
 // The portions of the cold meal that these schools get.
 pub spec fn cold_sent(deliveries: [Delivery], name: Name) -> Int {
   deliveries.sum(delivery => serving.substituted(delivery.servings, name))
@@ -96,6 +103,9 @@ pub type Shift {
   }
   // No van leaves before its time, or after its deadline.
   claim every departure in @departures { is_in_time(departure, @today) }
+  // A van's trays were within their warm limits when it really left, and none joins them later.
+  claim every departure in @departures { can_leave_at(@floor.trays, departure.van, departure.at) }
+  claim every departure in @departures { are_settled(@floor.trays, departure.van) }
   // No van leaves twice.
   claim every i, a in @departures {
     every j, b in @departures { i == j or a.van != b.van }
@@ -141,10 +151,18 @@ pub fn Shift.is_over(self) -> Bool {
   @departures.size == @today.vans.size
 }
 
-// No van has left in this minute or later, and each one whose deadline is before it has left.
+// The van has left, or could stay until this minute without passing its deadline or a warm limit.
+pub spec fn can_stay_until(day: Shift, van: Size, minute: Int) -> Bool {
+  day.has_left(van)
+    or (van < day.today.vans.size
+      and minute <= day.today.vans[van].deadline()
+      and can_leave_at(day.floor.trays, van, minute))
+}
+
+// No van has left in this minute or later, and each one that couldn't stay until it has left.
 pub spec fn has_reached(day: Shift, minute: Int) -> Bool {
   (every departure in day.departures { departure.at < minute })
-    and every at, van in day.today.vans { day.has_left(at) or minute <= van.deadline() }
+    and every van in 0..day.today.vans.size { can_stay_until(day, van, minute) }
 }
 
 // What an oven's report says of the probe of the tray at `index`.
@@ -170,6 +188,11 @@ spec fn keeps_records(before: [Tray], after: [Tray], now: Minute) -> Bool {
   after.size == before.size and every at, earlier in before {
     identical(after[at].readings, earlier.readings) and dates_release(earlier, after[at], now)
   }
+}
+
+spec fn releases_nothing(before: [Tray], after: [Tray]) -> Bool {
+  after.size == before.size
+    and every at, earlier in before { after[at].released_at == earlier.released_at }
 }
 
 // The earlier departures are as they were, and any new one is dated now.
@@ -387,8 +410,8 @@ fn Shift.send_vans(edit self, now: Minute) {
   for van in 0..@today.vans.size {
     invariant dates_departures(old @departures, @departures, now)
     invariant keeps_records(old @floor.trays, @floor.trays, now)
-    invariant every at, each in @today.vans {
-      @has_left(at) or (if at < van { now + 1 } else { now }) <= each.deadline()
+    invariant every at in 0..@today.vans.size {
+      can_stay_until(self, at, if at < van { now + 1 } else { now })
     }
 
     if @is_due(van, now) { @send_or_hold(van, now) }
@@ -397,7 +420,9 @@ fn Shift.send_vans(edit self, now: Minute) {
 
 fn Shift.send_or_hold(edit self, van: Size, now: Minute) {
   proved require @is_due(van, now)
-  claim @has_left(van) or now < @today.vans[van].deadline()
+  proved require can_leave_at(@floor.trays, van, now)
+  claim can_stay_until(self, van, now + 1)
+  claim releases_nothing(old @floor.trays, @floor.trays)
   claim dates_departures(old @departures, @departures, now)
   claim keeps_records(old @floor.trays, @floor.trays, now)
 
@@ -407,8 +432,21 @@ fn Shift.send_or_hold(edit self, van: Size, now: Minute) {
   }
 }
 
+fn Shift.leave_behind(edit self, van: Size, now: Minute) {
+  claim are_settled(@floor.trays, van) and releases_nothing(old @floor.trays, @floor.trays)
+  claim keeps_records(old @floor.trays, @floor.trays, now)
+
+  for index in 0..@floor.trays.size {
+    tray = @floor.trays[index]
+    if tray.label.van == van and tray.place is not :van | :left_behind | :thrown_away(_) {
+      @move(index, :left_behind, now)
+    }
+  }
+}
+
 fn Shift.send_van(edit self, van: Size, now: Minute) {
-  proved require @is_due(van, now)
+  proved require @is_due(van, now) and can_leave_at(@floor.trays, van, now)
+  claim releases_nothing(old @floor.trays, @floor.trays)
   claim every other: Size {
     @has_left(other) == (other == van or (old self).has_left(other))
   }
@@ -416,12 +454,7 @@ fn Shift.send_van(edit self, van: Size, now: Minute) {
   claim dates_departures(old @departures, @departures, now)
   claim keeps_records(old @floor.trays, @floor.trays, now)
 
-  for index in @trays_for(van) {
-    if @floor.trays[index].place is not :van | :left_behind | :thrown_away(_) {
-      @move(index, :left_behind, now)
-    }
-  }
-
+  @leave_behind(van, now)
   proposed = rationing.propose(@today.vans[van].schools, @floor.trays, @store)
   var departure = Departure { van, at: now, deliveries: [] }
   for done, school in @today.vans[van].schools {
@@ -451,6 +484,7 @@ fn Shift.send_van(edit self, van: Size, now: Minute) {
 }
 
 fn Shift.set_aside_hopeless(edit self, now: Minute) {
+  claim releases_nothing(old @floor.trays, @floor.trays)
   claim keeps_records(old @floor.trays, @floor.trays, now)
 
   for index in @reported_slow.keys().sorted() {
@@ -463,6 +497,7 @@ fn Shift.set_aside_hopeless(edit self, now: Minute) {
 
 // Returns the trays that were thrown away.
 fn Shift.throw_away_overruns(edit self, now: Minute) -> List<TrayIndex> {
+  claim releases_nothing(old @floor.trays, @floor.trays)
   claim keeps_records(old @floor.trays, @floor.trays, now)
 
   var thrown = List<TrayIndex>()
@@ -476,6 +511,7 @@ fn Shift.throw_away_overruns(edit self, now: Minute) -> List<TrayIndex> {
 }
 
 fn Shift.replace_trays(edit self, thrown: [TrayIndex], now: Minute) {
+  proved require every departure in @departures { departure.at <= now }
   claim @floor.trays.size >= (old @floor.trays).size
   claim every at, before in old @floor.trays { identical(@floor.trays[at], before) }
   claim are_new(@floor.trays, (old @floor.trays).size)
@@ -489,6 +525,7 @@ fn Shift.replace_trays(edit self, thrown: [TrayIndex], now: Minute) {
 }
 
 fn Shift.load_ovens(edit self, now: Minute) {
+  claim releases_nothing(old @floor.trays, @floor.trays)
   claim keeps_records(old @floor.trays, @floor.trays, now)
 
   is_usable = @ovens.map(status => status is :working)
@@ -533,12 +570,18 @@ pub proof fn nobody_is_sent_what_they_avoid(day: Shift, departure: Departure, de
   prove every given in delivery.servings { kitchen.meal_is_safe(day.today.dishes, given.class) }
 }
 
-// The limits are the kitchen file's for the tray's dish, and run until its own van leaves.
+// The limits are the kitchen file's for the tray's dish, and run until its own van really leaves.
 pub proof fn nothing_leaves_past_a_limit(day: Shift, index: TrayIndex) {
   require index < day.floor.trays.size and day.floor.trays[index].place is :van
 
   spec sent = day.floor.trays[index]
   claim tray.kept_limits(sent.label, sent.moves, sent.readings)
+  claim every departure in day.departures {
+    if departure.van == sent.label.van {
+      tray.kept_warm_limit(sent.label, sent.readings, departure.at)
+    }
+  }
+
   claim sent.label.leaves == day.today.vans[sent.label.van].leaves.minute
   claim any dish in day.today.dishes { identical(sent.label.dish.value, dish) }
 }

@@ -52,11 +52,11 @@ pub spec fn was_held_hot(dish: Dish, readings: Map<Int, Celsius>, at: Int) -> Bo
   }
 }
 
-// Whenever the tray was done, its van was to leave within the warm limit.
-spec fn kept_warm_limit(label: Label, readings: Map<Int, Celsius>) -> Bool {
+// Whenever the tray was done, the minute `leaving` is within the warm limit.
+pub spec fn kept_warm_limit(label: Label, readings: Map<Int, Celsius>, leaving: Int) -> Bool {
   if label.dish.max_warm_minutes is some(limit) {
     every minute: Minute {
-      if was_held_hot(label.dish, readings, minute) { label.leaves - minute <= limit }
+      if was_held_hot(label.dish, readings, minute) { leaving - minute <= limit }
     }
   }
 }
@@ -85,9 +85,9 @@ spec fn benched(moves: [Move]) -> Int {
   benched(moves[..moves.size - 1]) + if before.to is :bench { last.at - before.at } else { 0 }
 }
 
-// The record shows that the tray has passed none of its dish's limits.
+// The record shows that the tray has passed none of its dish's limits, if its van leaves on time.
 pub spec fn kept_limits(label: Label, moves: [Move], readings: Map<Int, Celsius>) -> Bool {
-  kept_warm_limit(label, readings)
+  kept_warm_limit(label, readings, label.leaves)
     and kept_cook_limit(label.dish, moves, readings)
     and if label.dish.max_bench_minutes is some(limit) { benched(moves) <= limit }
 }
@@ -106,9 +106,10 @@ pub type Tray {
   claim if @released_at is not none { kept_limits(@label, @moves, @readings) }
   claim @place == (@moves.last()?.to else :fridge)
 
-// If the tray has just been released, that's dated now.
+// If the tray has just been released, that's dated now, and it's still within its warm limit.
 pub spec fn dates_release(before: Tray, after: Tray, now: Minute) -> Bool {
-  after.released_at == before.released_at or after.released_at == now
+  after.released_at == before.released_at
+    or (after.released_at == now and kept_warm_limit(after.label, after.readings, now))
 }
 
 pub fn Tray.new(take label: Label) -> Tray { Tray { label } }
@@ -207,8 +208,14 @@ pub fn Tray.cook_deadline(self) -> Int? {
   (try @label.dish.max_cook_minutes) + (try @moved_at())
 }
 
-// Returns the last minute in which a tray that has been done may leave on its van.
-pub fn Tray.warm_deadline(self) -> Int? { (try @label.dish.max_warm_minutes) + (try @first_done()) }
+// Returns whether the tray would be past its warm limit if its van left in this minute.
+pub fn Tray.is_stale_at(self, leaving: Int) -> Bool {
+  claim result == not kept_warm_limit(@label, @readings, leaving)
+
+  @label.dish.max_warm_minutes is some(limit)
+    and @first_done() is some(done)
+    and leaving > done + limit
+}
 
 // Returns why the tray has to be thrown away in this minute, if it does.
 pub fn Tray.overrun(self, now: Minute) -> Overrun? {
@@ -219,9 +226,7 @@ pub fn Tray.overrun(self, now: Minute) -> Overrun? {
   }
 
   // A tray that lost its hold may still be in its oven while its van waits for others.
-  if now > @label.leaves and @warm_deadline() is some(last) and now > last {
-    return :done_too_early
-  }
+  if now > @label.leaves and @is_stale_at(now) { return :done_too_early }
 
   limit = try @label.dish.max_cook_minutes
   if @cook_deadline() == now and not @was_done_within(now - limit, limit) {
@@ -233,13 +238,15 @@ pub fn Tray.overrun(self, now: Minute) -> Overrun? {
 
 // Goes over the whole record of a tray that's about to be released.
 fn Tray.has_kept_limits(self, release: Move) -> Bool {
-  claim if @place is :oven(_) { result == kept_limits(@label, @moves + [release], @readings) }
+  claim if @place is :oven(_) {
+    result
+      == (kept_limits(@label, @moves + [release], @readings)
+        and kept_warm_limit(@label, @readings, release.at))
+  }
 
   now = release.at
   dish = @label.dish
-  if @label.earliest_done() is some(first) and @first_done() is some(done) and done < first {
-    return false
-  }
+  if @is_stale_at(max(@label.leaves, now)) { return false }
 
   if dish.max_cook_minutes is some(limit) {
     for at, move in @moves {
@@ -268,7 +275,8 @@ pub fn Tray.move(edit self, to: Place, now: Minute) -> Bool {
   claim if (old @place) is :oven(_) and to is :cabinet(_) | :van {
     result
         == (was_held_hot(@label.dish, @readings, now)
-          and kept_limits(@label, old @moves + [Move { at: now, to }], @readings))
+          and kept_limits(@label, old @moves + [Move { at: now, to }], @readings)
+          and kept_warm_limit(@label, @readings, now))
       and (if result { @released_at == now })
   }
 

@@ -6,7 +6,16 @@ import ./kitchen { Kitchen, Van }
 import ./planner
 import ./rationing
 import ./serving { ColdStore }
-import ./tray { Tray }
+import ./tray { Tray, kept_warm_limit }
+
+// None of the van's released trays would be past its warm limit if it left in this minute.
+pub spec fn can_leave_at(trays: [Tray], van: Int, minute: Int) -> Bool {
+  every tray in trays {
+    if tray.label.van == van and tray.released_at is not none {
+      kept_warm_limit(tray.label, tray.readings, minute)
+    }
+  }
+}
 
 fn is_just_read(tray: Tray, now: Minute) -> Bool {
   tray.place is :oven(_) and tray.readings.has(now)
@@ -18,16 +27,11 @@ pub fn is_hopeless(tray: Tray, van: Van, now: Minute) -> Bool {
   is_just_read(tray, now) and now + planner.minutes_left(tray, now) > van.deadline()
 }
 
-// The tray would still be within its warm limit in the next minute.
-fn can_wait(tray: Tray, now: Minute) -> Bool {
-  not (tray.warm_deadline() is some(last) and last <= now)
-}
-
 fn is_nearly_done(tray: Tray, van: Van, now: Minute) -> Bool {
   is_just_read(tray, now)
     and not is_hopeless(tray, van, now)
     and tray.overrun(now) is none
-    and can_wait(tray, now)
+    and not tray.is_stale_at(now + 1)
 }
 
 // Returns the van's nearly done trays if it should stay for them, or none if it should leave.
@@ -38,7 +42,9 @@ pub fn awaited(
   store: ColdStore,
   now: Minute,
 ) -> List<TrayIndex>? {
-  claim if result is not none { now < today.vans[at].deadline() }
+  claim if result is not none {
+    now < today.vans[at].deadline() and can_leave_at(floor.trays, at, now + 1)
+  }
 
   van = today.vans[at]
   if now >= van.deadline() { return none }
@@ -47,7 +53,9 @@ pub fn awaited(
 
   // No tray may leave past its warm limit, however many children a wait would feed.
   for tray in floor.trays {
-    if tray.label.van == at and tray.place is :van and not can_wait(tray, now) { return none }
+    if tray.label.van == at and tray.place.is_released() and tray.is_stale_at(now + 1) {
+      return none
+    }
   }
 
   var food = rationing.on_van(van.schools, floor.trays)
