@@ -70,12 +70,28 @@ def check_reserves(kitchen, folder):
         assert sum(each[1] == dish["name"] for each in reserves) <= dish.get("reserve_trays", 0)
 
 
+def check_departures(kitchen, folder, printed):
+    """Returns when each van left, which is from its time to its deadline, and as its list says."""
+    lists = "".join(file.read_text() for file in folder.glob("*-loading.txt"))
+    left_at = {}
+    for van in kitchen["vans"]:
+        name = van["name"]
+        [(at, ending)] = re.findall(rf"^(\S+)  The {re.escape(name)} van leaves(.*)", printed, re.M)
+        late = minute(at) - minute(van["leaves"])
+        assert 0 <= late <= van.get("max_wait_minutes", 0), name
+        assert ending == {0: "", 1: ", 1 minute late"}.get(late, f", {late} minutes late"), name
+        assert printed.count(f"  Hold the {name} van for: ") == (late > 0), name
+        assert f"Loading list for the {name} van, leaving at {at}{ending}\n" in lists, name
+        left_at[f"the {name} van"] = minute(at)
+    return left_at
+
+
 def check_cooking(kitchen, folder, printed):
     """Returns the ids of the trays that reached a van, by school and dish."""
     dishes = {dish["name"]: dish for dish in kitchen["dishes"]}
     ovens = {oven["name"] for oven in kitchen["ovens"]}
     racks = {each["name"]: each["racks"] for each in kitchen["ovens"] + kitchen["cabinets"]}
-    leaves = {f"the {van['name']} van": minute(van["leaves"]) for van in kitchen["vans"]}
+    leaves = check_departures(kitchen, folder, printed)
     inside = collections.defaultdict(list)
     recorded = collections.Counter()
     sent = collections.defaultdict(list)
@@ -172,6 +188,17 @@ def with_limits(kitchen, **fields):
     return {**kitchen, "dishes": [{**dish, **fields} for dish in kitchen["dishes"]]}
 
 
+def with_waits(kitchen):
+    return {**kitchen, "vans": [{**van, "max_wait_minutes": 60} for van in kitchen["vans"]]}
+
+
+def slow_trays(count, step, percent):
+    """Returns the options for a day on which every `step`th tray is slow."""
+    slow = [{"tray": f"T{number:03}", "percent": percent} for number in range(1, count + 1, step)]
+    pathlib.Path("slow.json").write_text(json.dumps({"slow_trays": slow}))
+    return ["--seed", "1", "--trouble", "slow.json"]
+
+
 def renamed(things, copy):
     return [{**thing, "name": f"{thing['name']}.{copy}"} for thing in things]
 
@@ -193,6 +220,10 @@ strict = with_limits(district, max_cook_minutes=54, max_bench_minutes=30, reserv
 assert run_quickly("strict", strict, *trouble)[2] == 0
 assert run_quickly("strict-fresh", with_limits(strict, max_warm_minutes=45), *trouble)[2] == 0
 
+assert run_quickly("waiting", with_waits(district), *slow_trays(423, 5, 300)) == (4202, 60, 0)
+assert run_quickly("waiting-fresh", with_waits(fresh), *trouble) == (4174, 88, 0)
+run_quickly("waiting-too-long", with_waits(fresh), *slow_trays(423, 5, 300))
+
 # The largest reserve: 10,000 trays come out of a failed oven, are thrown away, and are replaced.
 dish = {**district["dishes"][3], "portions_per_tray": 1, "max_bench_minutes": 2}
 everyone = {"name": "All", "portions": 10_000, "meal": [dish["name"]], "avoids": []}
@@ -207,6 +238,10 @@ outage = {"failed_ovens": [{"oven": "Oven 1", "from": "07:18", "until": "07:22"}
 pathlib.Path("outage.json").write_text(json.dumps(outage))
 assert run("recooked", recooked, "--trouble", "outage.json") == (10_000, 0, 0)
 
+# A long wait: the van is held for all of its 10,000 trays.
+held = with_waits({**recooked, "opens": "07:20"})
+assert run("held", held, *slow_trays(10_000, 1, 400)) == (10_000, 0, 0)
+
 large = json.loads(json.dumps(district))
 for copy in range(1, 10):
     large["ovens"] += renamed(district["ovens"], copy)
@@ -214,3 +249,4 @@ for copy in range(1, 10):
     for van in renamed(district["vans"], copy):
         large["vans"].append({**van, "schools": renamed(van["schools"], copy)})
 assert run("large", large, *trouble)[2] == 0
+assert run("large-waiting", with_waits(large), *slow_trays(4230, 5, 300))[0] > 40_000
