@@ -4,8 +4,9 @@
 allergens agree, tells staff what to load, and follows simulated probes until each tray is done.
 When a tray is slow, an oven fails or the warming cabinets fill up, it plans again. A slow tray that
 can't make its van is set aside, to free its rack. A tray that passes one of its dish's time limits
-is thrown away, and replaced from the reserve if there's time. If a class's whole meal isn't ready
-when its van leaves, the class gets a cold meal.
+is thrown away, and replaced from the reserve if there's time. A van may be allowed to wait for trays
+that are nearly done. If a class's whole meal isn't ready when its van leaves, the class gets a cold
+meal.
 
 ## Running it
 Build it with `stet release -o out/lunch`, and then:
@@ -74,6 +75,19 @@ With a cook limit of 50 and a reserve, a dead probe leads to:
     09:50  Label a reserve tray for Hillside, in place of T001: Lasagne T003
     09:50  Load Oven at 170°C from the fridge: Lasagne T003
 
+A van may also have `max_wait_minutes`, from 0 (the default) to 60. Its deadline is `leaves` plus
+that, and can't be after 23:59. A tray is nearly done if it's in an oven, has just been read, and
+could be done by the deadline at its dish's usual rate. The van stays while such trays would leave
+fewer of its children without a meal, or as many and more eating hot:
+
+    09:45  Hold the North van for: Lasagne T002
+    09:48  Release from Oven to the North van: Lasagne T002
+    09:48  The North van leaves, 3 minutes late
+
+It never stays past the warm limit of a tray that's on it. Its loading list says how late it was, and
+cold meals and the totals follow the order in which vans really leave. Loads and replacements still
+go by `leaves`.
+
 No two allergens may have the same name, and nor may two things of any other kind, apart from
 classes in different schools. Case, extra spaces and invisible characters don't make a name
 different.
@@ -97,17 +111,18 @@ These are proved, for every kitchen file that's accepted and whatever the ovens 
   stays so (src/floor.stet).
 - **Limits.** Going by the moves and readings in its record, no tray in a cabinet or on a van has
   passed any of the limits that the kitchen file gives its dish. The warm limit is counted to the
-  minute that its own van leaves (src/tray.stet, src/shift.stet).
+  minute that its own van really leaves, after any wait (src/tray.stet, src/shift.stet).
 - **Reserves.** No more reserve trays of a dish are labeled than the kitchen file gives
   (src/shift.stet). Each replaces a different thrown-away tray, and has its dish, school and van
   (src/floor.stet).
 - **Ovens.** Incompatible trays are never in the same oven, and no oven or cabinet has more trays
   than the kitchen file gives it racks (src/floor.stet). The words "Load … at N°C" are made with a
   temperature that suits every tray then in that oven (src/instructions.stet).
-- **Portions.** Each van leaves once, in its minute, with one delivery for each of its schools, and
-  all have left before the totals are printed. A school's hot, substituted and missing portions add
-  up to its order. A class eats hot all together or not at all, and no more hot portions are promised
-  than are on the van (src/serving.stet, src/shift.stet).
+- **Vans.** Each van leaves once, neither before its time nor after its deadline, and all have left
+  before the totals are printed. No tray joins one that has left (src/shift.stet).
+- **Portions.** Each van has one delivery for each of its schools. A school's hot, substituted and
+  missing portions add up to its order. A class eats hot all together or not at all, and no more hot
+  portions are promised than are on the van (src/serving.stet, src/shift.stet).
 - **Allergens.** Every dish that a class orders is marked free from all that the class avoids, and
   contains none of it. Every allergen that's named is one of the kitchen's (src/kitchen.stet). No
   class gets a cold meal that the kitchen file says contains what it avoids (src/shift.stet).
@@ -131,6 +146,10 @@ They stop at the day's state, and the rest is only tested:
 - That a record's moves are dated truly, that a tray is thrown away in just the minute that its limit
   calls for, and that it's replaced whenever it should be (src/staff.tests, src/papers.tests).
 - That nothing is thrown away on a day with no trouble, on generated days and seeds (src/audit.tests).
+- Whether a van should wait, and for which trays (src/waiting.tests). On generated days, each minute's
+  decision is compared with one that tries every way to feed its classes (src/staff.tests).
+- That a kitchen in which no van may wait gets the same output as before vans could. The earlier
+  tests' instructions and papers are unchanged.
 - When a tray with a bench limit goes back in (src/bench.tests, src/agenda.tests).
 - That a van's hot and cold meals are shared out so that the fewest of its children go without.
   That's compared with every other way to share them (src/hunger.tests). It can miss the best way if
@@ -143,11 +162,11 @@ They stop at the day's state, and the rest is only tested:
   staff does just what's printed and checks the rules (src/staff.tests). The papers are compared with
   what those staff saw and did (src/papers.tests). Other generated days are run through the command
   itself, and a script audits the built program's output for 423 and 4,230 trays, and for 10,000 that
-  are all replaced.
+  are all replaced, or all waited for.
 
 ## The plan's limits
 The plan is a quick, greedy one, so a busy kitchen may feed fewer children, hot or at all, than the
-best plan would. It takes the vans in the order that they leave, and doesn't look ahead to later
+best plan would. It takes the vans in the order that they're due, and doesn't look ahead to later
 ones. It's made afresh each minute, but an earlier plan that can still be carried out is kept if it
 does better.
 
@@ -157,6 +176,10 @@ cabinet room is just cooked as early as it can be, so in busy ovens it may have 
 
 A warm limit leaves less of the day to cook in, so busy ovens may feed fewer children hot, and a tray
 that's thrown away may be too late to replace. No rack is kept free for a replacement.
+
+A van waits for its own children's sake alone. A slow tray then keeps its rack for longer, so a later
+van may get fewer hot meals. A wait can also be in vain, if the tray stays slow or a limit is reached
+first.
 
 Where not all the trays on the bench can go back first, it tries them by school and then by dish, and
 may miss the best choice.
