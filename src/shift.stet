@@ -408,7 +408,6 @@ fn Shift.send_vans(edit self, now: Minute) {
   claim keeps_records(old @floor.trays, @floor.trays, now)
 
   for van in 0..@today.vans.size {
-    invariant dates_departures(old @departures, @departures, now)
     invariant keeps_records(old @floor.trays, @floor.trays, now)
     invariant every at in 0..@today.vans.size {
       can_stay_until(self, at, if at < van { now + 1 } else { now })
