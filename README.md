@@ -104,20 +104,21 @@ A replacement takes the next unused number, and the trouble file can't name it.
 ## What's proved, and what's tested
 These are proved, for every kitchen file that's accepted and whatever the ovens report:
 - **Release.** A tray can't be in a cabinet or a van unless its record has a reading at or above its
-  dish's temperature for every minute of the hold, up to its release (src/tray.stet). Its label
-  carries that dish just as the kitchen file states it. Each minute, its record gains only what the
-  report for its own oven says of its own probe (src/shift.stet). A move or a reading changes no
-  other tray, and no tray is lost, relabeled or taken off a van. One that's set aside or thrown away
-  stays so (src/floor.stet).
+  dish's temperature for every minute of the hold, up to its release (src/tray.stet). The temperature
+  and hold are the kitchen file's, and the readings are those that its own oven gave for its own
+  probe (src/shift.stet). No tray is lost, relabeled or taken off a van. One that's set aside or
+  thrown away stays so (src/floor.stet).
 - **Limits.** Going by the moves and readings in its record, no tray in a cabinet or on a van has
   passed any of the limits that the kitchen file gives its dish. The warm limit is counted to the
-  minute that its own van really leaves, after any wait (src/tray.stet, src/shift.stet).
+  minute that its own van really leaves, after any wait (src/tray.stet, src/shift.stet). It starts
+  when the probe first shows that the tray is done, so time spent hot with a silent probe before that
+  isn't counted.
 - **Reserves.** No more reserve trays of a dish are labeled than the kitchen file gives
   (src/shift.stet). Each replaces a different thrown-away tray, and has its dish, school and van
   (src/floor.stet).
 - **Ovens.** Incompatible trays are never in the same oven, and no oven or cabinet has more trays
-  than the kitchen file gives it racks (src/floor.stet). The words "Load … at N°C" are made with a
-  temperature that suits every tray then in that oven (src/instructions.stet).
+  than the kitchen file gives it racks (src/floor.stet). The temperature in a "Load" line suits every
+  tray that's then in that oven (src/instructions.stet).
 - **Vans.** Each van leaves once, neither before its time nor after its deadline, and all have left
   before the totals are printed. No tray joins one that has left (src/shift.stet).
 - **Portions.** Each van has one delivery for each of its schools. A school's hot, substituted and
@@ -128,23 +129,26 @@ These are proved, for every kitchen file that's accepted and whatever the ovens 
   class gets a cold meal that the kitchen file says contains what it avoids (src/shift.stet).
 - **Cold meals.** All the vans draw on one store. What's left of each meal, and what has been given
   out, add up to the kitchen file's stock. No portion is missing while a safe one is left
-  (src/shift.stet). The number of each meal that's worked out for a loading list is what that
-  school's classes get (src/serving.stet).
+  (src/shift.stet). The cold meals that are counted for a school's loading list are just those that
+  its classes get (src/serving.stet).
 
 The compiler also checks that the program never removes or replaces a file.
 
-The rules for release, limits and sharing hold whatever the planner does, because each move is checked
-as it's made. If the plan ever asked for a move that breaks one, the program would stop with a panic.
-The proofs don't rule that out, and nor do they say that anything is cooked or that anyone eats hot.
+The rules for release, limits, racks and incompatible trays are checked on every move, so they hold
+whatever the plan asks for. If it ever asked for a move that breaks one, the program would stop with
+a panic. The proofs don't rule that out, and nor do they say that anything is cooked or that anyone
+eats hot.
 
-They stop at the day's state, and the rest is only tested:
+The proofs cover the program's own account of the day. Reading the files, making the plan and
+printing that account are only tested:
 - Turning the files' JSON into values, accepting a sound kitchen, telling which names read the same,
   and making enough trays. Allergens are matched by name alone, so "wheat" doesn't count as
   "gluten".
 - The simulator, asking each oven and handing in its answer as that oven's, the plan, and when to
   set a tray aside.
-- That a record's moves are dated truly, that a tray is thrown away in just the minute that its limit
-  calls for, and that it's replaced whenever it should be (src/staff.tests, src/papers.tests).
+- That a record has every move, with its true time, which the cook and bench limits rely on. That a
+  tray is thrown away in just the minute that its limit calls for, and replaced whenever it should be
+  (src/staff.tests, src/papers.tests).
 - That nothing is thrown away on a day with no trouble, on generated days and seeds (src/audit.tests).
 - Whether a van should wait, and for which trays (src/waiting.tests). On generated days, each minute's
   decision is compared with one that tries every way to feed its classes (src/staff.tests).
