@@ -73,3 +73,84 @@ README.md, NOTES.md or a ticket allows each of these. Each was tried, and could 
    van that could wait 10 minutes, without a tray that's 3 minutes from done.
 9. **A large school's trays aren't always shared in the best way.** Of 300 schools with 14 to 24
    classes that were short of trays, 12 had fewer hot meals than they could have, by up to 8.
+
+## 2027-01-09, a second look, at 75c7d72
+The code is the same as above, so that review's bug is still open.
+
+### What was tried
+- 20,000 random days with limits, reserves, waits and trouble. A separate script compared the loading
+  lists, cooking records, instructions and exit code with each other and with the kitchen file. It
+  checked cook limits, replacements, slow and silent reports, setting aside, spare portions and the
+  cold store. There was no panic or mismatch.
+- 3,000 days with no waits, against a build of a0cb68b, from before vans could wait. All the output
+  was the same. With ovens to spare, 3,000 more fed everyone hot, on a calm day, and with a seed if
+  the warm limits left room for a slow tray.
+- The district with each tray's probe dead in turn, and with each tray slow. No other school lost a
+  meal. Also 756 failures of one to three of its ovens, which show the bug below.
+- A paced run against an instant one, a run suspended for 33 s, a hangup, a signal while standard
+  output is blocked, a limit on file size, and a folder that's moved or written into during the day.
+  No file was overwritten, and each paper that couldn't be saved was reported.
+
+### Bug: the plan counts on cold meals that an earlier van will take
+With this kitchen, and no trouble or seed:
+
+    {"opens": "09:00", "allergens": ["gluten"], "cabinets": [],
+     "ovens": [{"name": "Small", "racks": 1}, {"name": "Big", "racks": 5}],
+     "dishes": [
+       {"name": "Lasagne", "portions_per_tray": 24, "oven_min_c": 170, "oven_max_c": 190,
+        "cook_minutes": 40, "core_c": 74, "hold_minutes": 2, "contains": ["gluten"], "free_from": []},
+       {"name": "Rice bake", "portions_per_tray": 24, "oven_min_c": 170, "oven_max_c": 190,
+        "cook_minutes": 40, "core_c": 74, "hold_minutes": 2, "contains": [], "free_from": ["gluten"]}],
+     "cold_meals": [{"name": "Cheese roll", "portions": 200, "contains": ["gluten"]},
+       {"name": "Bean salad", "portions": 12, "contains": []}],
+     "vans": [
+       {"name": "North", "arrives": "09:10", "leaves": "09:20", "schools": [{"name": "Hillside", "classes": [
+         {"name": "Diet table", "portions": 12, "meal": ["Rice bake"], "avoids": ["gluten"]}]}]},
+       {"name": "South", "arrives": "09:40", "leaves": "09:50", "schools": [{"name": "Riverbank", "classes": [
+         {"name": "1A", "portions": 24, "meal": ["Lasagne"], "avoids": []},
+         {"name": "2A", "portions": 24, "meal": ["Lasagne"], "avoids": []},
+         {"name": "3A", "portions": 24, "meal": ["Lasagne"], "avoids": []},
+         {"name": "4A", "portions": 24, "meal": ["Lasagne"], "avoids": []},
+         {"name": "5A", "portions": 24, "meal": ["Lasagne"], "avoids": []},
+         {"name": "6A", "portions": 24, "meal": ["Lasagne"], "avoids": []},
+         {"name": "Diet table", "portions": 12, "meal": ["Rice bake"], "avoids": ["gluten"]}]}]}]}
+
+**The right answer** is 132 hot, 36 substituted and nobody missing. Nothing can be cooked by 09:20, so
+it's plain at opening that North will take all 12 salads. Riverbank's diet table should get the small
+oven, and one other class cheese rolls. NOTES.md says that the choice of classes "counts the cold meals
+that earlier vans are expected to leave". README.md lets a large van miss the best choice, but says
+that it does try first "the classes that the cold store couldn't feed", and that order feeds everyone.
+
+**The program** fills both ovens with lasagne. The 12 children who avoid gluten get nothing, while all
+200 cheese rolls stay in the store. The exit code is 1.
+
+    09:20  No hot meal for Hillside, Diet table: 12 Bean salad
+    09:50  Not cooked for the South van, so leave in the fridge: Rice bake T008
+    09:50  No hot meal for Riverbank, Diet table: 12 MISSING
+
+With no salads at all, Riverbank is served rightly: 132 hot and 24 rolls. A van of six classes is hurt
+too. Join 5A and 6A into one class of 48, and nobody goes without, but only 36 eat hot where 132 could.
+
+**It happens in examples/district.json,** where every van has more than six classes. With Ovens 1, 3
+and 6 failed from 07:35, 27 children at the last van's diet tables go without, and 26 cheese rolls are
+left. The same ovens can feed everyone, with 28 more eating hot.
+
+### For the owner to decide
+These follow the nine above. README.md or NOTES.md allows the first four, and doesn't mention the last.
+
+10. **The order of the ovens in the file can decide who eats.** With a 10-rack oven listed before a
+    1-rack one, a single gluten-free tray takes the big oven. On a day with no trouble, 216 of the next
+    van's 240 children go without. List the small oven first, and everyone eats hot.
+11. **One dead probe can close an oven for the morning.** With no cook limit, a lasagne whose probe
+    never reads stays in the only oven from 09:00 until its van leaves at 12:00. Staff are told once, at
+    09:01. Ten gluten-free trays for the 12:10 van are never cooked, so 240 more children go without.
+12. **A tray that's done can still be lost while it waits in its oven.** With no cabinet room, one had
+    read 74°C or more for ten minutes when its oven failed, in the minute that its van came and left.
+    It was set aside, and its 20 children went without.
+13. **An oven failure starts the cook limit again.** With a limit of 48, a slow tray had 45 minutes in
+    the oven, one on the bench and 48 more. It was sent, and its record says "Used 48 of 48 minutes".
+14. **A second `--trouble` silently replaces the first,** so the day runs without the first file's
+    failures.
+
+An overloaded kitchen can also be much slower than README.md's "several times as long". With large
+schools, many diets, bench limits and failed ovens, 428 trays took 10 s, and 708 took 31 s.
