@@ -32,7 +32,6 @@ These were decided without the owner.
     tray.
 13. With no trouble, nothing is thrown away, whatever the seed.
 14. No van leaves before its time, or after its deadline.
-15. A kitchen in which no van may wait gets the instructions and papers that it got before vans could.
 
 ## Other rules
 - Each school gets its own full trays of each dish, as few as cover its classes. Every released tray

@@ -152,8 +152,6 @@ printing that account are only tested:
 - That nothing is thrown away on a day with no trouble, on generated days and seeds (src/audit.tests).
 - Whether a van should wait, and for which trays (src/waiting.tests). On generated days, each minute's
   decision is compared with one that tries every way to feed its classes (src/staff.tests).
-- That a kitchen in which no van may wait gets the same output as before vans could. The earlier
-  tests' instructions and papers are unchanged.
 - When a tray with a bench limit goes back in (src/bench.tests, src/agenda.tests).
 - That a van's hot and cold meals are shared out so that the fewest of its children go without.
   That's compared with every other way to share them (src/hunger.tests). It can miss the best way if
