@@ -1,6 +1,6 @@
-// Small mornings on which trays with a bench limit need an oven.
+// Small mornings on which trays from a failed oven need another.
 import ./kitchen { Kitchen, Minutes, Racks, Van }
-import ./limits { carrots, lasagne, one_oven, outages }
+import ./limits { carrots, lasagne, one_oven, outages, two_lasagnes }
 import ./mornings { class, first_tray_takes, north, printed, south }
 import ./trouble { Trouble }
 
@@ -144,4 +144,54 @@ test "a later van's tray goes first if it has less time left, and both can then 
   text = printed(today, outages([("09:10", "12:00")]))
   expect text.contains("09:10  Load Spare at 170°C from the bench: Lasagne T002\n")
   expect text.ends_with("In all: 56 ordered = 56 hot + 0 substituted + 0 missing\n")
+}
+
+test "a part-cooked tray with no bench limit doesn't go cold beside an idle oven" {
+  var today = Kitchen { ..two_lasagnes("11:00", "11:10"), cold_meals: [] }
+  today.cabinets[0].racks = 1
+  today.vans[0].schools[0].classes[1].portions = 24
+  expect printed(today, outages([("09:35", "09:36")])) == """
+    09:00  Load Oven at 170°C from the fridge: Lasagne T001
+    09:35  Oven has FAILED
+    09:35  Move from Oven to the bench: Lasagne T001
+    09:36  Oven is working again
+    09:36  Load Oven at 170°C from the bench: Lasagne T001
+    09:44  Release from Oven to Warmer: Lasagne T001
+    10:20  Load Oven at 170°C from the fridge: Lasagne T002
+    11:00  The North van is here
+    11:00  Move from Warmer to the North van: Lasagne T001
+    11:00  Release from Oven to the North van: Lasagne T002
+    11:10  The North van leaves
+
+    Hillside: 48 ordered = 48 hot + 0 substituted + 0 missing
+    In all: 48 ordered = 48 hot + 0 substituted + 0 missing
+
+    """
+}
+
+test "a tray that has cooled too much to make its van leaves the rack to the next van" {
+  var today = one_oven(1, [
+    north("11:00", "11:10", [class("1A", 24, ["Lasagne"])]),
+    south("11:20", "11:40", [class("Owls", 24, ["Lasagne"])]),
+  ])
+  today.cold_meals[0].portions = 24
+  expect printed(today, outages([("09:35", "10:50")])) == """
+    09:00  Load Oven at 170°C from the fridge: Lasagne T001
+    09:35  Oven has FAILED
+    09:35  Move from Oven to the bench: Lasagne T001
+    10:50  Oven is working again
+    10:50  Load Oven at 170°C from the fridge: Lasagne T002
+    11:00  The North van is here
+    11:10  Too late for the North van, so set aside from the bench: Lasagne T001
+    11:10  No hot meal for Hillside, 1A: 24 Cheese roll
+    11:10  The North van leaves
+    11:20  The South van is here
+    11:30  Release from Oven to the South van: Lasagne T002
+    11:40  The South van leaves
+
+    Hillside: 24 ordered = 0 hot + 24 substituted + 0 missing
+    Riverbank: 24 ordered = 24 hot + 0 substituted + 0 missing
+    In all: 48 ordered = 24 hot + 24 substituted + 0 missing
+
+    """
 }
