@@ -2,6 +2,7 @@ import ./floor { Floor }
 import ./generated { any_kitchen, maybe_with_limits, pick }
 import ./samples
 import ./serving { ColdStore }
+import ./mornings
 import ./trouble { FailedOven, Trouble }
 import ./kitchen
 import ./clock
@@ -37,7 +38,10 @@ test "an earlier plan doesn't cook the side dish of a meal that has been lost" {
 // Every oven fails soon after opening, and there's time to recover.
 fn outage_day() -> (kitchen.Kitchen, Trouble) {
   var today = maybe_with_limits(any_kitchen())
-  for edit dish in today.dishes { dish.max_bench_minutes = pick(5, 40) }
+  for edit dish in today.dishes {
+    dish.max_bench_minutes = if pick(0, 1) == 0 { none } else { pick(5, 40) }
+  }
+
   for edit van in today.vans {
     van.leaves = clock.Time { minute: van.leaves.minute + pick(0, 30) }
   }
@@ -52,7 +56,7 @@ fn Agenda.check_bench(edit self, situation: Situation) {
   later = copy @bookings
   planned = @weigh(situation, loads + later).shortfall
   for booking in later {
-    if situation.floor.trays[booking.tray].bench_deadline(situation.now) is none { continue }
+    if situation.floor.trays[booking.tray].place is not :bench { continue }
     others = later.filter(each => each.tray != booking.tray)
     for oven in 0..situation.today.ovens.size {
       slot = Slot { oven, start: situation.now, end: situation.now + booking.job.minutes }
@@ -62,7 +66,7 @@ fn Agenda.check_bench(edit self, situation: Situation) {
   }
 }
 
-test "a wanted tray with a bench limit only waits beside a free rack if the children gain by it" (
+test "a wanted tray on the bench only waits beside a free rack if the children gain by it" (
   seed: Int,
 ) {
   (today, mishaps) = outage_day()
@@ -75,4 +79,15 @@ test "a wanted tray with a bench limit only waits beside a free rack if the chil
       agenda.check_bench(Situation { today, floor: day.floor, store, is_usable, now })
     }
   })
+}
+
+test "a bench limit that rules nothing out changes no instruction" (_run: Int) {
+  var (today, mishaps) = outage_day()
+  for edit failure in mishaps.failed_ovens {
+    failure.until = clock.Time { minute: failure.from.minute + pick(1, 20) }
+  }
+
+  unlimited = mornings.printed(today, mishaps)
+  for edit dish in today.dishes { dish.max_bench_minutes = dish.max_bench_minutes else 1439 }
+  expect mornings.printed(today, mishaps) == unlimited
 }

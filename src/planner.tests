@@ -1,3 +1,4 @@
+import ./generated
 import ./ovens
 import ./samples
 import ./simulator { Simulator }
@@ -49,6 +50,35 @@ test "a tray that's on time is expected when it will be done, however slowly its
 
     expect minute + minutes_left(floor.trays[0], minute) == today.dishes[0].cook_minutes
   }
+}
+
+test "a tray from the bench is done when it's expected to be, or within a degree's heating" (
+  core_c: kitchen.CoreCelsius,
+  cook_minutes: kitchen.Minutes,
+) {
+  var today = samples.small()
+  usual = cook_minutes % 200 + 3
+  today.dishes[0] = Dish { ..today.dishes[0], core_c, cook_minutes: usual }
+  var floor = Floor.new(today), simulated = Simulator.new(floor, Trouble {}, none)
+  failed_at = generated.pick(1, usual)
+  back_at = failed_at + generated.pick(0, 100)
+  var expected = 0, now = 0
+  expect floor.move(0, :oven(0), now)
+  while not floor.trays[0].is_done(now) {
+    now += 1
+    if now == failed_at { expect floor.move(0, :bench, now) }
+    if simulated.sweep(0, ovens.probes_in(floor, 0), now) is :working(readings)
+        and readings.get(0) is some(celsius) {
+      floor.record(0, now, celsius)
+    }
+
+    if now == back_at {
+      expected = now + minutes_left(floor.trays[0], now)
+      expect floor.move(0, :oven(0), now)
+    }
+  }
+
+  expect expected <= now <= expected + usual.ceil_div(core_c - 4)
 }
 
 test "a tray whose probe is silent is expected to need at least its hold" {

@@ -24,7 +24,8 @@ pub data RealTray {
   minutes_in_oven: Int = 0,
   cooked_in: Int? = none,  // How long it took to be done, in the oven that it was last put in.
   minutes_on_bench: Int = 0,
-  thrown_for: Text? = none,  // The words that it was thrown away with.
+  minutes_unheated: Int = 0,  // Since its last reading.
+  thrown_for: Text? = none,   // The words that it was thrown away with.
   replaces: Text? = none,
   is_known_slow: Bool = false,
   is_known_silent: Bool = false,
@@ -114,13 +115,18 @@ fn RealTray.check_limits(self, now: Minute) {
 fn RealTray.load(edit self, now: Minute) {
   expect @throw_order(now) is none
 
-  // No tray goes in counting on a wait.
-  expect now + (if @place == "the fridge" { @dish.cook_minutes } else { 1 }) <= @leaves
+  // No tray goes in counting on a wait, or on heat that it has lost.
+  @hot_readings = 0
+  expect if @readings.last() is some((_, celsius)) {
+    @could_be_done(max(celsius - @minutes_unheated, min(celsius, 4)), @leaves - now)
+  } else {
+    now + @dish.cook_minutes <= @leaves
+  }
+
   if @place == "the fridge" and @dish.max_warm_minutes is some(limit) {
     expect @leaves - (now + @dish.cook_minutes * 9 / 10) <= limit
   }
 
-  @hot_readings = 0
   @minutes_in_oven = 0
   @cooked_in = none
   @is_known_slow = false
@@ -184,8 +190,10 @@ fn Staff.sweep(edit self, oven: Str, now: Minute) -> Report? {
 
     reading = if condition is :working { any_reading(tray) } else { none }
     if tray.warning(condition, reading) is some(line) { @warnings_due.push(line) }
+    if condition is :failed { tray.minutes_unheated += 1 }
     if reading is some(celsius) {
       readings[index] = celsius
+      tray.minutes_unheated = 0
       tray.readings.push((clock.show(now), celsius))
       tray.hot_readings = if celsius >= tray.dish.core_c { tray.hot_readings + 1 } else { 0 }
       if tray.hot_readings > tray.dish.hold_minutes {
@@ -439,7 +447,9 @@ fn Staff.end_minute(edit self, now: Minute) {
   @settings.clear()
   @hopeless.clear()
   for edit tray in @trays {
-    if tray.place == "the bench" { tray.minutes_on_bench += 1 }
+    if tray.place != "the bench" { continue }
+    tray.minutes_on_bench += 1
+    tray.minutes_unheated += 1
   }
 }
 
