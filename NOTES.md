@@ -32,6 +32,8 @@ These were decided without the owner.
     tray.
 13. With no trouble, nothing is thrown away, whatever the seed.
 14. No van leaves before its time, or after its deadline.
+15. A tray goes back into an oven only if, from its last reading and its cooling since, it could be
+    done at its dish's usual rate by its van's leaving time.
 
 ## Other rules
 - Each school gets its own full trays of each dish, as few as cover its classes. Every released tray
@@ -100,10 +102,15 @@ These were decided without the owner.
   hasn't been done in it, is thrown away in that minute, even if the oven isn't answering.
 - The bench limit covers all of a tray's stays there. It may go back into an oven in the minute that
   it reaches the limit, and is otherwise thrown away in the next.
-- A tray with a bench limit that's still wanted goes back in as soon as there's room, ahead of any
-  van's raw trays, unless the plan would then have more children without a meal, or as many and fewer
-  eating hot. If it has to give way, it's planned in its van's turn, within its limit. Several go back
-  in the order that their vans leave, unless it's better to take first those with the least time left.
+- A tray on the bench that's still wanted goes back in as soon as there's room, ahead of any van's
+  raw trays, unless the plan would then have more children without a meal, or as many and fewer eating
+  hot. If it has to give way, it's planned in its van's turn, within any bench limit. Several go back
+  in the order that their vans leave, unless it's better to take first those with the least left of
+  their limits.
+- The plan takes a tray to lose 1°C a minute, down to 4°C, from the minute before its oven's failure
+  is reported until it goes back in. Time in an oven with a silent probe counts neither for nor
+  against a tray on the bench. One that couldn't make its van stays there until the van leaves, or
+  until its bench limit.
 - A thrown-away tray is replaced if a reserve tray of its dish is left, and its van leaves at least
   the usual time later. The replacement takes the next unused number, and the same school and van.
   Within a minute, trays are replaced in the order of their vans' leaving times, and then by number.

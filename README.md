@@ -2,11 +2,12 @@
 
 `lunch` runs a central school kitchen's morning. It groups trays whose oven temperatures and
 allergens agree, tells staff what to load, and follows simulated probes until each tray is done.
-When a tray is slow, an oven fails or the warming cabinets fill up, it plans again. A slow tray that
-can't make its van is set aside, to free its rack. A tray that passes one of its dish's time limits
-is thrown away, and replaced from the reserve if there's time. A van may be allowed to wait for trays
-that are nearly done. If a class's whole meal isn't ready when its van leaves, the class gets a cold
-meal.
+When a tray is slow, an oven fails or the warming cabinets fill up, it plans again. A failed oven's
+trays cool on the bench, and go back in ahead of raw ones if they can still make their vans, unless
+the children would lose by it. A slow tray that can't make its van is set aside, to free its rack. A
+tray that passes one of its dish's time limits is thrown away, and replaced from the reserve if
+there's time. A van may be allowed to wait for trays that are nearly done. If a class's whole meal
+isn't ready when its van leaves, the class gets a cold meal.
 
 ## Running it
 Build it with `stet release -o out/lunch`, and then:
@@ -66,7 +67,7 @@ tenth and a fifth are of `cook_minutes`, rounded up.
 |-|-|
 | `max_warm_minutes` | From when a tray is first done until its van leaves. It has to be at least a tenth. A raw tray isn't loaded until it could be done a tenth early and keep to this. |
 | `max_cook_minutes` | From when a tray was last loaded until it's done in that oven. It has to be at least `cook_minutes` plus a fifth. |
-| `max_bench_minutes` | All of a tray's stays on the bench, added up. Such a tray goes back in ahead of raw ones, unless the children would lose by it. |
+| `max_bench_minutes` | All of a tray's stays on the bench, added up. |
 | `reserve_trays` | Unlabeled raw trays in the fridge, from 0 (the default) to 10,000. One replaces a thrown-away tray whose van leaves at least `cook_minutes` later. |
 
 With a cook limit of 50 and a reserve, a dead probe leads to:
@@ -152,7 +153,8 @@ printing that account are only tested:
 - That nothing is thrown away on a day with no trouble, on generated days and seeds (src/audit.tests).
 - Whether a van should wait, and for which trays (src/waiting.tests). On generated days, each minute's
   decision is compared with one that tries every way to feed its classes (src/staff.tests).
-- When a tray with a bench limit goes back in (src/bench.tests, src/agenda.tests).
+- When a tray on the bench goes back in (src/bench.tests, src/agenda.tests), and that it could then
+  make its van, allowing for its cooling (src/staff.tests, src/planner.tests).
 - That a van's hot and cold meals are shared out so that the fewest of its children go without.
   That's compared with every other way to share them (src/hunger.tests). It can miss the best way if
   more than 10 of a van's classes are in schools that are short of trays.

@@ -1,13 +1,14 @@
 // The plan that staff are working to. A fresh one is made each minute, and replaces it unless the
 // children would be worse off. Margins for slow trays are given up on the same terms, and so is
 // hurrying a tray back from the bench.
+import ./clock { Minute }
 import ./floor { TrayIndex }
 import ./forecast { Forecaster, Shortfall }
 import ./planner { Booking, Situation }
 import ./rationing { HotFood }
 import ./rehearsal { Rehearsal, rehearse }
 import ./timetable { Job, Slot }
-import ./tray { Label }
+import ./tray { Label, Tray }
 
 pub type Agenda {
   bookings: List<Booking> = [],  // Those that are still to be loaded.
@@ -132,12 +133,16 @@ fn Agenda.weigh_hurried(
   @weigh_hurried(situation, edit hurried)
 }
 
-// Hurries as many of the trays with a bench limit as it can without making the plan worse. It tries
+fn could_make_van(tray: Tray, now: Minute) -> Bool {
+  now + planner.minutes_left(tray, now) <= tray.label.leaves
+}
+
+// Hurries as many of the trays on the bench as it can without making the plan worse. It tries
 // them all, then a school's at a time, since a meal may need several, and then some of each dish.
 fn Agenda.hurry_from_bench(edit self, situation: Situation, edit best: Prospect) {
   trays = situation.floor.trays
   benched = situation.floor
-    .trays_where(tray => tray.bench_deadline(situation.now) is not none)
+    .trays_where(tray => tray.place is :bench and could_make_van(tray, situation.now))
     .sorted_by(index => trays[index].label.leaves)
   by_school = benched.group_by(index => trays[index].label.school).values()
   by_dish = benched.group_by(index => (trays[index].label.school, trays[index].label.dish.name))
@@ -191,7 +196,7 @@ fn Agenda.slip_in_from_bench(edit self, situation: Situation, edit best: Prospec
     var refused = Set<(Text, Job, Slot)>()
     for booking in copy best.played.later {
       tray = situation.floor.trays[booking.tray]
-      if tray.bench_deadline(situation.now) is none { continue }
+      if tray.place is not :bench { continue }
       kind = (tray.label.school, booking.job, booking.slot)
       if refused.has(kind) { continue }
       if @slip_in(situation, booking, edit best) { is_changed = true } else { refused.add(kind) }
@@ -206,7 +211,7 @@ fn Agenda.slip_in(edit self, situation: Situation, booking: Booking, edit best: 
   others = (best.played.loads + best.played.later).filter(each => each.tray != booking.tray)
   for oven, is_usable in situation.is_usable {
     if not (is_usable and situation.floor.accepts(dish, :oven(oven))) { continue }
-    slot = Slot { oven, start: situation.now, end: situation.now + job.minutes }
+    slot = Slot { oven, start: situation.now, end: job.done_at(situation.now) }
     bookings = copy others + [Booking { tray: booking.tray, job, slot }]
     sooner = @weigh(situation, bookings.sorted_by(each => not each.job.is_hurried))
     is_in = sooner.played.loads.any(each => each.tray == booking.tray)

@@ -30,8 +30,8 @@ fn after_outage(today: Kitchen) -> Text {
     .join("\n")
 }
 
-test "a tray with a bench limit goes back ahead of an earlier van's raw trays" {
-  today = lasagne_before_carrots(carrots_at("10:45", "11:00"), 40, 60)
+test "a tray goes back ahead of an earlier van's raw trays, with a bench limit or without" {
+  today = lasagne_before_carrots(carrots_at("10:45", "11:00"), each(some(40), none), 60)
   expect printed(today, outages([("09:30", "09:45")])) == """
     09:00  Load Oven at 170°C from the fridge: Lasagne T002
     09:30  Oven has FAILED
@@ -52,13 +52,6 @@ test "a tray with a bench limit goes back ahead of an earlier van's raw trays" {
     Riverbank: 20 ordered = 20 hot + 0 substituted + 0 missing
     In all: 56 ordered = 56 hot + 0 substituted + 0 missing
 
-    """
-}
-
-test "a tray with no bench limit waits for its van's turn" {
-  expect after_outage(lasagne_before_carrots(carrots_at("10:45", "11:00"), none, 60)) == """
-    09:45  Load Oven at 180°C from the fridge: Carrots T001
-    10:05  Load Oven at 170°C from the bench: Lasagne T002
     """
 }
 

@@ -4,25 +4,17 @@ import ./clock { Minute }
 import ./diets { Diets }
 import ./floor { Floor, TrayIndex }
 import ./forecast { Forecaster, Shortfall }
+import ./heating { Cooling }
 import ./rationing { HotFood }
 import ./kitchen { Class, Dish, Kitchen, Van }
 import ./serving { ColdStore }
 import ./timetable { Job, Margins, Slot, Timetable }
-import ./tray { Celsius, Reading, Tray, fridge_celsius }
+import ./tray { Reading, Tray, fridge_celsius }
 
 pub data Booking { tray: TrayIndex, job: Job, slot: Slot }
 
-// Returns how long the dish takes at its usual rate, from this reading to the end of its hold.
-fn minutes_from(celsius: Celsius, dish: Dish) -> Int {
-  // A probe shows whole degrees. Taking the food to be nearly a degree warmer means that rounding
-  // never makes a tray that's on time look late.
-  degrees_left = max(dish.core_c - (celsius + 1), 0)
-  heating_minutes = dish.cook_minutes - dish.hold_minutes
-  degrees_left * heating_minutes / (dish.core_c - fridge_celsius) + 1 + dish.hold_minutes
-}
-
 // A dish that heats by less than a degree a minute shows the same reading for some time, and
-// `minutes_from` would expect it early. So its tray goes by the clock while its probe agrees.
+// that would make it seem early. So its tray goes by the clock while its probe agrees.
 fn minutes_by_the_clock(tray: Tray, reading: Reading) -> Int? {
   dish = tray.label.dish
   (rise, heating_minutes) = (dish.core_c - fridge_celsius, dish.cook_minutes - dish.hold_minutes)
@@ -39,7 +31,8 @@ fn minutes_by_the_clock(tray: Tray, reading: Reading) -> Int? {
 pub fn minutes_left(tray: Tray, now: Minute) -> Int {
   dish = tray.label.dish
   needed = if tray.last_reading is some(last) {
-    minutes_by_the_clock(tray, last) else minutes_from(last.celsius, dish)
+    minutes_by_the_clock(tray, last)
+      else heating.minutes_needed(last.celsius, tray.minutes_cooled(now), dish)
   } else {
     dish.cook_minutes
   }
@@ -60,6 +53,12 @@ fn first_load(tray: Tray) -> Int {
   } else {
     0
   }
+}
+
+fn cooling(tray: Tray, now: Minute) -> Cooling? {
+  if tray.place is not :bench { return none }
+  celsius = (try tray.last_reading).celsius
+  Cooling { dish: tray.label.dish, celsius, since: now - tray.minutes_cooled(now) }
 }
 
 // Returns when a tray in an oven will be thrown away, if it needs these minutes more.
@@ -123,8 +122,9 @@ pub fn Situation.job(self, tray: Tray) -> Job {
     dish,
     van: label.van,
     minutes,
+    cooling: cooling(tray, @now),
     not_before: first_load(tray),
-    not_after: tray.bench_deadline(@now) else clock.minutes_per_day,
+    not_after: min(tray.bench_deadline(@now) else clock.minutes_per_day, clock.minutes_per_day),
   }
 }
 
@@ -420,5 +420,5 @@ pub fn plan(
 // Returns the booking timed so that its tray waits in its oven as little as it may.
 pub fn Booking.without_margin(self) -> Booking {
   if @job.is_hurried { return self }
-  Booking { ..self, slot: Slot { ..@slot, start: @job.timed_start(@slot.end) } }
+  Booking { ..self, slot: Slot { ..@slot, start: @job.last_start(@slot.end) } }
 }

@@ -131,17 +131,19 @@ test "a class with no safe cold meal eats hot, unless more would then go without
   expect is_diet_hot == (salads == 0 and 47 - rolls < 6)
 }
 
-test "a tray from a failed oven is booked in another for the time that it still needs" {
-  today = samples.small()
+test "a tray from a failed oven is booked in another for the time that it will then need" {
+  var today = samples.small()
+  leaves = each(606, 607)
+  today.vans[0].leaves = clock.Time { minute: leaves }
   var floor = Floor.new(today)
   expect floor.move(1, :oven(0), 540)
   floor.record(1, 564, 58)
   expect floor.move(1, :bench, 565)
 
-  // It follows its carrots, which can't share with it.
+  // It follows its carrots, which can't share with it, and is down to 37°C by then.
   bookings = bookings_for(today, floor, [false, true], 565)
   expect bookings.first_where(booking => booking.tray == 1)?.slot
-    == Slot { oven: 1, start: 585, end: 596 }
+    == if leaves == 607 { Slot { oven: 1, start: 585, end: 607 } } else { none }
 }
 
 test "a tray that can't go back within its bench limit doesn't hold up its school's other trays" {

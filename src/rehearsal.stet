@@ -51,7 +51,7 @@ fn Stage.load(edit self, tray: TrayIndex, job: Job, oven: Size, now: Int) {
   @ovens[oven].add(job.dish)
   van = @today.vans[job.van]
   last_minute = job.last_minute(now, van.leaves.minute, van.deadline())
-  @cooking.push(Cooking { tray, job, oven, done_at: now + job.minutes, last_minute })
+  @cooking.push(Cooking { tray, job, oven, done_at: job.done_at(now), last_minute })
 }
 
 fn Stage.keep_warm(edit self, van: Size) {
@@ -107,7 +107,7 @@ pub fn rehearse(situation: Situation, bookings: [Booking]) -> Rehearsal {
     due.retain(booking => {
       (job, oven) = (booking.job, booking.slot.oven)
       if now > job.not_after { return false }
-      if now + job.minutes > situation.today.vans[job.van].leaves.minute { return false }
+      if job.done_at(now) > situation.today.vans[job.van].leaves.minute { return false }
       if not (situation.is_usable[oven] and stage.has_room(job, oven)) { return true }
       stage.load(booking.tray, job, oven, now)
       if now == situation.now { loads.push(booking) } else { later.push(booking) }

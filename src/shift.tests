@@ -38,10 +38,9 @@ test "trays from a failed oven are finished in another" {
 }
 
 test "trays from a failed oven don't join incompatible ones, even to catch their van" {
-  // The other oven has gluten-free trays until 09:45.
+  // The other oven has gluten-free trays until 09:45, and by then the lasagne has cooled too much.
   day = run(`{"failed_ovens": [{"oven": "Left oven", "from": "09:29"}]}`)
-  expect day.floor.trays[0].moves.map(move => clock.show(move.at))
-    == ["09:00", "09:29", "09:45", "10:00"]
+  expect day.floor.trays[0].moves.map(move => clock.show(move.at)) == ["09:00", "09:29", "10:00"]
   expect day.outcome()[0] == (6, 47, 0)
 }
 

@@ -1,6 +1,7 @@
 // The oven racks and cabinet room that are booked for the rest of the day.
 import ./clock { Minute }
 import ./floor
+import ./heating { Cooling }
 import ./kitchen { Dish, Kitchen }
 
 // A tray to cook. Its dish and its van go by their positions in the kitchen file.
@@ -8,14 +9,24 @@ pub data Job {
   dish: Size,
   van: Size,
   minutes: Int,
+  cooling: Cooling? = none,  // It's on the bench, and needs more minutes the later it goes in.
   not_before: Int = 0,  // It can't be loaded sooner, even for the sake of its margin.
   not_after: Int = clock.minutes_per_day,  // It's thrown away unless it's loaded by then.
   is_doomed: Bool = false,  // It's in an oven, and will be thrown away when its minutes are up.
   is_hurried: Bool = false,  // It goes in as soon as there's room, even if it must then wait there.
 }
 
-// Returns when to load the tray so that it waits in its oven, until `release`, as little as it may.
-pub fn Job.timed_start(self, release: Int) -> Int { min(release - @minutes, @not_after) }
+// Returns when the tray will be done if it goes in at `start`.
+pub fn Job.done_at(self, start: Int) -> Int {
+  start + if @cooling is some(cooling) { cooling.minutes_at(start) } else { @minutes }
+}
+
+// Returns the last minute in which the tray can go in, and be done by `end`.
+pub fn Job.last_start(self, end: Int) -> Int {
+  var start = min(end - @minutes, @not_after)
+  while @done_at(start) > end { start -= 1 }
+  start
+}
 
 // Returns when a tray that's in an oven now has to come out, done or not, because its van leaves.
 // The van is expected to wait if the tray can be done by its deadline. One that's due is being
@@ -157,7 +168,7 @@ fn Timetable.first_start(
   agrees = @can_share[job.dish]
   var start = earliest
   while start <= latest {
-    minutes = oven.minutes[start - @now..max(start + job.minutes, release) - @now]
+    minutes = oven.minutes[start - @now..max(job.done_at(start), release) - @now]
     clash =
       minutes.find_last_where(inside => not inside.has_room(oven.racks, agrees)) else return start
     start += clash + 1
@@ -167,7 +178,7 @@ fn Timetable.first_start(
 }
 
 fn Timetable.start_with_margin(self, job: Job) -> Int {
-  max(max(@now, job.not_before), @vans[job.van].leaves - @margins[job.dish] - job.minutes)
+  max(max(@now, job.not_before), job.last_start(@vans[job.van].leaves - @margins[job.dish]))
 }
 
 // Starts a tray that's booked earlier, by as much of its margin as its oven has room for.
@@ -188,15 +199,15 @@ fn Timetable.best_slot(self, job: Job) -> Slot? {
   usual = if job.is_hurried {
     @now
   } else {
-    max(max(@now, job.not_before), job.timed_start(release))
+    max(max(@now, job.not_before), job.last_start(release))
   }
 
   earliest = if @margins_go is :first { min(usual, @start_with_margin(job)) } else { usual }
-  var latest = min(@vans[job.van].leaves - job.minutes, job.not_after)
+  var latest = job.last_start(@vans[job.van].leaves)
   var slots = List<Slot>()
   for at, oven in @ovens {
     start = @first_start(job, oven, earliest, latest, release) else continue
-    slots.push(Slot { oven: at, start, end: max(start + job.minutes, release) })
+    slots.push(Slot { oven: at, start, end: max(job.done_at(start), release) })
     latest = start
   }
 

@@ -196,6 +196,20 @@ pub fn Tray.bench_minutes(self, now: Minute) -> Int {
   minutes
 }
 
+// Returns how long it has been without heat since its last reading. That includes the minute that
+// ends with an oven reporting its failure.
+pub fn Tray.minutes_cooled(self, now: Minute) -> Size {
+  read_at = @last_reading?.at else return 0
+  var minutes = 0
+  for at, move in @moves {
+    if move.to is :bench {
+      minutes += max(@stay_end(at, now) - max(move.at - 1, read_at), 0)
+    }
+  }
+
+  minutes
+}
+
 // Returns the last minute in which a tray that's on the bench may go back into an oven.
 pub fn Tray.bench_deadline(self, now: Minute) -> Int? {
   if @place is not :bench { return none }

@@ -207,6 +207,8 @@ district = json.loads((EXAMPLES / "district.json").read_text())
 trouble = ["--seed", "1", "--trouble", str(EXAMPLES / "district-trouble.json")]
 assert run_quickly("calm", district) == (4262, 0, 0)
 assert run_quickly("troubled", district, *trouble) == (4174, 88, 0)
+pathlib.Path("early.json").write_text('{"failed_ovens": [{"oven": "Oven 1", "from": "07:50"}]}')
+assert run_quickly("early-failure", district, "--trouble", "early.json") == (4262, 0, 0)
 assert min(run_quickly("overloaded", {**district, "ovens": district["ovens"][:3]}, *trouble)) > 0
 
 brief_stops = [{**van, "arrives": van["leaves"]} for van in district["vans"]]
