@@ -1,0 +1,62 @@
+// Days on which the ovens are of different sizes.
+import ./kitchen { Cabinet, Class, Kitchen, Oven }
+import ./mornings { class, morning, north, printed, south }
+
+fn big() -> Oven { Oven { name: "Big", racks: 10 } }
+fn small() -> Oven { Oven { name: "Small", racks: 1 } }
+
+fn diet_table() -> List<Class> { [class("Diet table", 12, ["Rice bake"], ["gluten"])] }
+
+fn ten_classes() -> List<Class> {
+  List.filled_by(10, at => class("{at + 1}A", 24, ["Lasagne"]))
+}
+
+// There's only time to load each oven once, and there are no cold meals.
+fn one_round(ovens: List<Oven>, first: List<Class>, second: List<Class>) -> Kitchen {
+  var today = Kitchen {
+    ..morning(1, 0, [north("09:30", "09:45", first), south("09:40", "09:50", second)]),
+    ovens,
+    cabinets: [Cabinet { name: "Warmer", racks: 12 }],
+  }
+
+  today.dishes[1].cook_minutes = 40
+  today
+}
+
+fn either_order() -> List<Oven> { each([big(), small()].list(), [small(), big()].list()) }
+
+test "one gluten-free tray doesn't take the big oven" {
+  expect printed(one_round(either_order(), diet_table(), ten_classes())) == """
+    09:00  Load Small at 170°C from the fridge: Rice bake T001
+    09:00  Load Big at 170°C from the fridge: Lasagne T002 T003 T004 T005 T006 T007 T008 T009 T010 T011
+    09:30  The North van is here
+    09:40  The South van is here
+    09:40  Release from Small to the North van: Rice bake T001
+    09:40  Release from Big to the South van: Lasagne T002 T003 T004 T005 T006 T007 T008 T009 T010 T011
+    09:45  The North van leaves
+    09:50  The South van leaves
+
+    Hillside: 12 ordered = 12 hot + 0 substituted + 0 missing
+    Riverbank: 240 ordered = 240 hot + 0 substituted + 0 missing
+    In all: 252 ordered = 252 hot + 0 substituted + 0 missing
+
+    """
+}
+
+test "ten lasagnes don't take both ovens, if the diet table needs one" {
+  expect printed(one_round(either_order(), ten_classes(), diet_table())) == """
+    09:00  Load Big at 170°C from the fridge: Lasagne T001 T002 T003 T004 T005 T006 T007 T008 T009 T010
+    09:00  Load Small at 170°C from the fridge: Rice bake T011
+    09:30  The North van is here
+    09:40  The South van is here
+    09:40  Release from Big to the North van: Lasagne T001 T002 T003 T004 T005 T006 T007 T008 T009 T010
+    09:40  Release from Small to the South van: Rice bake T011
+    09:45  The North van leaves
+    09:50  The South van leaves
+
+    Hillside: 240 ordered = 240 hot + 0 substituted + 0 missing
+    Riverbank: 12 ordered = 12 hot + 0 substituted + 0 missing
+    In all: 252 ordered = 252 hot + 0 substituted + 0 missing
+
+    """
+}
