@@ -1,6 +1,11 @@
 // Days on which the ovens are of different sizes.
+import ./floor { Floor }
+import ./generated { any_kitchen, any_trouble, maybe_with_limits, maybe_with_waits, pick }
+import ./instructions
 import ./kitchen { Cabinet, Class, Kitchen, Oven }
 import ./mornings { class, morning, north, printed, south }
+import ./samples
+import ./trouble { Trouble }
 
 fn big() -> Oven { Oven { name: "Big", racks: 10 } }
 fn small() -> Oven { Oven { name: "Small", racks: 1 } }
@@ -59,4 +64,46 @@ test "ten lasagnes don't take both ovens, if the diet table needs one" {
     In all: 252 ordered = 252 hot + 0 substituted + 0 missing
 
     """
+}
+
+fn reordered(take today: Kitchen) -> Kitchen {
+  for at in 1..today.ovens.size { today.ovens.swap(at, pick(0, at - 1)) }
+  today
+}
+
+fn totals(today: Kitchen, seed: Int?) -> Text {
+  instructions.summary(samples.run_day(today, Trouble {}, seed, (_, _, _) => {}))
+}
+
+test "with no trouble, the order of the ovens changes no school's totals" (seed: Int?) {
+  var today = maybe_with_waits(maybe_with_limits(any_kitchen()))
+  today.ovens.push(Oven { name: "Last oven", racks: pick(1, 5) })
+  expect totals(reordered(today), seed) == totals(today, seed)
+}
+
+// Returns when each tray was moved, and where to.
+fn routes(today: Kitchen, mishaps: Trouble) -> List<List<Text>> {
+  floor = samples.run_day(today, mishaps, none, (_, _, _) => {}).floor
+  floor.trays.map(
+    tray => tray.moves.map(move => "{move.at} {instructions.place_name(floor, move.to, "its")}")
+  )
+}
+
+test "whatever goes wrong, the order of ovens of different sizes changes no tray's route" (
+  _run: Int,
+) {
+  var today = maybe_with_waits(maybe_with_limits(any_kitchen()))
+  today.ovens = List.filled_by(pick(2, 4), at => Oven { name: "Oven {at}", racks: at + 1 })
+  mishaps = any_trouble(Floor.new(today))
+  expect routes(reordered(today), mishaps) == routes(today, mishaps)
+}
+
+test "the larger oven is left empty if the smaller can take every tray at once" (_run: Int) {
+  var today = maybe_with_limits(any_kitchen())
+  for edit dish in today.dishes {
+    dish = kitchen.Dish { ..dish, oven_min_c: 180, oven_max_c: 180, contains: [] }
+  }
+
+  today.ovens = [Oven { name: "Big", racks: 1001 }, Oven { name: "Small", racks: 1000 }]
+  expect not printed(today).contains("Big")
 }
