@@ -34,6 +34,7 @@ These were decided without the owner.
 14. No van leaves before its time, or after its deadline.
 15. A tray goes back into an oven only if, from its last reading and its cooling since, it could be
     done at its dish's usual rate by its van's leaving time.
+16. With no trouble, listing the ovens in another order never changes any school's totals.
 
 ## Other rules
 - Each school gets its own full trays of each dish, as few as cover its classes. Every released tray
@@ -41,6 +42,10 @@ These were decided without the owner.
 - Probes are read once a minute, so a hold of 2 minutes takes 3 hot readings in a row. A cool or
   missing reading starts the hold again.
 - An oven is set to the lowest temperature that suits all its trays, and may be topped up as it runs.
+- A tray gets the oven in which it can start soonest, and then the one that's most in use already.
+  After that it gets the smaller, unless a plan that prefers the larger for every tray would leave
+  fewer children without a meal, or as many and more eating hot. The kitchen file's order only settles
+  it between ovens of the same size.
 - An oven needs no cleaning or preheating. An incompatible tray may go in as soon as the last tray
   that it clashes with has come out.
 - Released trays are covered, so incompatible ones may share a cabinet or a van.

@@ -161,6 +161,7 @@ printing that account are only tested:
 - That a day with no trouble and no seed feeds the children as well as its opening plan said, on
   generated days with no time to spare (src/calm.tests). The plan's choice of classes is compared
   with the other choices (src/choices.tests).
+- That the order of the ovens changes no school's totals, on generated days (src/sizes.tests).
 - That the instructions, papers and exit code say what happened, and that every tray's record is
   saved. On generated days, with probes that dip and ovens that fail or go silent, a model of the
   staff does just what's printed and checks the rules (src/staff.tests). The papers are compared with
@@ -173,6 +174,11 @@ The plan is a quick, greedy one, so a busy kitchen may feed fewer children, hot 
 best plan would. It takes the vans in the order that they're due, and doesn't look ahead to later
 ones. It's made afresh each minute, but an earlier plan that can still be carried out is kept if it
 does better.
+
+Where two ovens would do equally well, it prefers the smaller, unless preferring the larger would leave
+fewer children without a meal, or as many and more eating hot. Each plan has one preference for all
+its trays, so it may still miss the best choice of ovens. Their order in the file only matters between
+ovens of the same size.
 
 A tray with no cabinet room starts early enough to be a fifth slow and still make its van, if an
 oven has room and the plan wouldn't then feed fewer children, or as many and fewer hot. A tray with

@@ -1,13 +1,13 @@
 // The plan that staff are working to. A fresh one is made each minute, and replaces it unless the
-// children would be worse off. Margins for slow trays are given up on the same terms, and so is
-// hurrying a tray back from the bench.
+// children would be worse off. Margins for slow trays are given up on the same terms, and so are
+// hurrying a tray back from the bench, and preferring the smaller oven.
 import ./clock { Minute }
 import ./floor { TrayIndex }
 import ./forecast { Forecaster, Shortfall }
 import ./planner { Booking, Situation }
 import ./rationing { HotFood }
 import ./rehearsal { Rehearsal, rehearse }
-import ./timetable { Job, Slot }
+import ./timetable { Job, Preference, Slot }
 import ./tray { Label, Tray }
 
 pub type Agenda {
@@ -85,13 +85,18 @@ fn Agenda.weigh_earlier(edit self, situation: Situation) -> Prospect? {
 }
 
 // Returns the best of the plans that are made afresh, with these trays hurried.
-fn Agenda.weigh_fresh(edit self, situation: Situation, hurried: [TrayIndex]) -> Prospect {
-  var best = @weigh(situation, planner.plan(situation, edit @forecaster, :first, hurried))
+fn Agenda.weigh_fresh(
+  edit self,
+  situation: Situation,
+  hurried: [TrayIndex],
+  prefers: Preference,
+) -> Prospect {
+  var best = @weigh(situation, planner.plan(situation, edit @forecaster, :first, hurried, prefers))
   if not best.is_perfect() and situation.has_short_stop() {
     // Even a margin in an idle oven can do harm, if its tray then takes another's room in a
     // cabinet. So those that start now are weighed by themselves, and the rest when their time
     // comes.
-    bookings = planner.plan(situation, edit @forecaster, :last, hurried)
+    bookings = planner.plan(situation, edit @forecaster, :last, hurried, prefers)
     some_margins = bookings.map(each => if each.slot.start == situation.now {
       each
     } else {
@@ -105,6 +110,18 @@ fn Agenda.weigh_fresh(edit self, situation: Situation, hurried: [TrayIndex]) -> 
   best
 }
 
+// Changes to a fresh plan that prefers the larger ovens, if that does better.
+fn Agenda.consider_larger(
+  edit self,
+  situation: Situation,
+  hurried: [TrayIndex],
+  edit best: Prospect,
+) {
+  if not best.is_perfect() and situation.has_mixed_ovens() {
+    best.consider(@weigh_fresh(situation, hurried, :larger))
+  }
+}
+
 // Returns a plan in which these trays go back before any raw ones. They go in the order that their
 // vans leave, unless it's better to take first those that have the least time left on the bench.
 // Any that would only be spare are taken out of the list.
@@ -115,11 +132,14 @@ fn Agenda.weigh_hurried(
 ) -> Prospect {
   trays = situation.floor.trays
   hurried.sort_by(index => (trays[index].label.leaves, index))
-  var best = @weigh_fresh(situation, hurried)
+  var best = @weigh_fresh(situation, hurried, :smaller)
   by_deadline = hurried.sorted_by(index => situation.job(trays[index]).not_after)
   if not best.is_perfect() and by_deadline != hurried {
-    best.consider(@weigh_fresh(situation, by_deadline))
+    best.consider(@weigh_fresh(situation, by_deadline, :smaller))
   }
+
+  @consider_larger(situation, hurried, edit best)
+  if by_deadline != hurried { @consider_larger(situation, by_deadline, edit best) }
 
   var wanted = List<TrayIndex>()
   for _, index in reverse hurried {
@@ -206,28 +226,43 @@ fn Agenda.slip_in_from_bench(edit self, situation: Situation, edit best: Prospec
 
 // Returns whether the booking's tray now goes back in this minute.
 fn Agenda.slip_in(edit self, situation: Situation, booking: Booking, edit best: Prospect) -> Bool {
+  var sooner = @weigh_sooner(situation, booking, best, :smaller) else return false
+  if not sooner.is_perfect() and @weigh_sooner(situation, booking, best, :larger) is some(other) {
+    sooner.consider(other)
+  }
+
+  best = sooner
+  true
+}
+
+// Returns the plan with the booking's tray in the first oven that can take it now and do no worse.
+fn Agenda.weigh_sooner(
+  edit self,
+  situation: Situation,
+  booking: Booking,
+  best: Prospect,
+  prefers: Preference,
+) -> Prospect? {
   dish = situation.floor.trays[booking.tray].label.dish
   job = Job { ..booking.job, is_hurried: true }
   others = (best.played.loads + best.played.later).filter(each => each.tray != booking.tray)
-  for oven, is_usable in situation.is_usable {
-    if not (is_usable and situation.floor.accepts(dish, :oven(oven))) { continue }
+  for oven in prefers.order(situation.today, situation.is_usable) {
+    if not situation.floor.accepts(dish, :oven(oven)) { continue }
     slot = Slot { oven, start: situation.now, end: job.done_at(situation.now) }
     bookings = copy others + [Booking { tray: booking.tray, job, slot }]
     sooner = @weigh(situation, bookings.sorted_by(each => not each.job.is_hurried))
     is_in = sooner.played.loads.any(each => each.tray == booking.tray)
-    if is_in and sooner.shortfall <= best.shortfall {
-      best = sooner
-      return true
-    }
+    if is_in and sooner.shortfall <= best.shortfall { return sooner }
   }
 
-  false
+  none
 }
 
 // Returns what to load in this minute. Call it each minute, and load all that it returns.
 pub fn Agenda.next_loads(edit self, situation: Situation) -> List<Booking> {
-  var best = @weigh_fresh(situation, [])
+  var best = @weigh_fresh(situation, [], :smaller)
   if not best.is_perfect() and @weigh_earlier(situation) is some(earlier) { best.consider(earlier) }
+  @consider_larger(situation, [], edit best)
   @hurry_from_bench(situation, edit best)
   @slip_in_from_bench(situation, edit best)
   @bookings = best.played.later

@@ -1,6 +1,6 @@
 // Small mornings on which trays from a failed oven need another.
 import ./kitchen { Kitchen, Minutes, Racks, Van }
-import ./limits { carrots, lasagne, one_oven, outages, two_lasagnes }
+import ./limits { carrots, lasagne, one_oven, outages, trouble_in, two_lasagnes }
 import ./mornings { class, first_tray_takes, north, printed, south }
 import ./trouble { Trouble }
 
@@ -134,7 +134,12 @@ test "a later van's tray goes first if it has less time left, and both can then 
   today.dishes[carrots].free_from = []
   today.dishes[carrots].max_bench_minutes = 60
   today.dishes[lasagne].max_bench_minutes = 5
-  text = printed(today, outages([("09:10", "12:00")]))
+
+  // Both trays start in the larger oven, since the other isn't working yet.
+  text = printed(today, trouble_in(today, """
+    \{"failed_ovens": [\{"oven": "Spare", "from": "09:00", "until": "09:10"},
+      \{"oven": "Oven", "from": "09:10"}]}
+    """))
   expect text.contains("09:10  Load Spare at 170°C from the bench: Lasagne T002\n")
   expect text.ends_with("In all: 56 ordered = 56 hot + 0 substituted + 0 missing\n")
 }

@@ -8,6 +8,7 @@ import ./rationing { HotFood }
 import ./samples { opening_plan }
 import ./serving { ColdStore }
 import ./shift
+import ./timetable { Preference }
 import ./trouble { Trouble }
 
 // Some of its dishes heat by less than a degree a minute, so a reading says less about them.
@@ -34,10 +35,10 @@ fn busy_kitchen() -> Kitchen {
 }
 
 // Each van leaves as soon as the plan can have all its trays ready, so there's no time to spare.
-fn snug_kitchen() -> Kitchen {
+fn snug_kitchen(prefers: Preference) -> Kitchen {
   var today = busy_kitchen()
   for edit van in today.vans { van.leaves = Time { minute: van.leaves.minute + 200 } }
-  bookings = opening_plan(today)
+  bookings = opening_plan(today, prefers)
   for at, edit van in today.vans {
     ends = bookings.filter(booking => booking.job.van == at).map(booking => booking.slot.end)
     van.leaves = Time { minute: max(ends.max() else 0, van.arrives.minute) }
@@ -53,18 +54,22 @@ fn calm_shortfall(today: Kitchen) -> (Int, Int) {
   (sent.missing, sent.missing + sent.cold)
 }
 
-test "if the opening plan has room for every class, every class eats hot" (_run: Int) {
-  today = snug_kitchen()
-  if opening_plan(today).size == Floor.new(today).trays.size {
+test "if the opening plan has room for every class, every class eats hot" (
+  prefers: Preference,
+  _run: Int,
+) {
+  today = snug_kitchen(prefers)
+  if opening_plan(today, prefers).size == Floor.new(today).trays.size {
     expect calm_shortfall(today) == (0, 0)
   }
 }
 
 test "no more go without than under the opening plan, nor as many with fewer eating hot" (
+  prefers: Preference,
   _run: Int,
 ) {
-  today = if pick(0, 1) == 0 { snug_kitchen() } else { busy_kitchen() }
-  booked = opening_plan(today).map(booking => booking.tray)
+  today = if pick(0, 1) == 0 { snug_kitchen(prefers) } else { busy_kitchen() }
+  booked = opening_plan(today, prefers).map(booking => booking.tray)
   var food: HotFood = Map()
   for index, tray in Floor.new(today).trays {
     dish = tray.label.dish
@@ -116,5 +121,5 @@ test "a dish that heats by less than a degree a minute isn't counted on to finis
     }),
   }
 
-  expect opening_plan(today).size == 9 and calm_shortfall(today) == (0, 0)
+  expect opening_plan(today, :larger).size == 9 and calm_shortfall(today) == (0, 0)
 }

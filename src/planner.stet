@@ -8,7 +8,7 @@ import ./heating { Cooling }
 import ./rationing { HotFood }
 import ./kitchen { Class, Dish, Kitchen, Van }
 import ./serving { ColdStore }
-import ./timetable { Job, Margins, Slot, Timetable }
+import ./timetable { Job, Margins, Preference, Slot, Timetable }
 import ./tray { Reading, Tray, fridge_celsius }
 
 pub data Booking { tray: TrayIndex, job: Job, slot: Slot }
@@ -103,6 +103,11 @@ pub fn Situation.has_short_stop(self) -> Bool {
     van => van.arrives.minute > @now
       and @today.dishes.any(dish => van.leaves.minute - timetable.margin(dish) < van.arrives.minute)
   )
+}
+
+// Returns false if the usable ovens are all of one size, so that a preference makes no difference.
+pub fn Situation.has_mixed_ovens(self) -> Bool {
+  Preference.smaller.order(@today, @is_usable) != Preference.larger.order(@today, @is_usable)
 }
 
 pub fn Situation.job(self, tray: Tray) -> Job {
@@ -296,10 +301,10 @@ type Draft {
   store: ColdStore,  // What the vans that have been planned will leave.
 }
 
-fn Draft.new(situation: Situation, margins_go: Margins) -> Draft {
+fn Draft.new(situation: Situation, margins_go: Margins, prefers: Preference) -> Draft {
   (today, now) = (situation.today, situation.now)
   var draft = Draft {
-    timetable: Timetable.new(today, situation.is_usable, now, margins_go),
+    timetable: Timetable.new(today, situation.is_usable, now, margins_go, prefers),
     cargoes: today.vans.map(_ => Cargo {}),
     store: situation.store,
   }
@@ -400,8 +405,9 @@ pub fn plan(
   edit forecaster: Forecaster,
   margins_go: Margins = :first,
   hurried: [TrayIndex] = [],
+  prefers: Preference = :smaller,
 ) -> List<Booking> {
-  var draft = Draft.new(situation, margins_go), bookings = List<Booking>()
+  var draft = Draft.new(situation, margins_go, prefers), bookings = List<Booking>()
   for index in hurried {
     if draft.hurry(situation, index) is some(booking) { bookings.push(booking) }
   }

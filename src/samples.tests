@@ -8,6 +8,7 @@ import ./planner { Booking, Situation }
 import ./serving { ColdStore }
 import ./shift { Notice, Shift }
 import ./simulator { Simulator }
+import ./timetable { Preference }
 import ./tray { Label, Tray }
 import ./trouble { Trouble }
 
@@ -59,7 +60,7 @@ pub fn small_trouble(source: Str) -> Trouble { trouble.parse(source, Floor.new(s
 pub fn bad_day() -> Trouble { small_trouble(bad_day_file) }
 
 // No margin takes another tray's room in this plan, so the day must do at least as well.
-pub fn opening_plan(today: Kitchen) -> List<Booking> {
+pub fn opening_plan(today: Kitchen, prefers: Preference = :smaller) -> List<Booking> {
   (floor, store) = (Floor.new(today), ColdStore.new(today))
   is_usable = today.ovens.map(_ => true)
   var forecaster = Forecaster.new()
@@ -67,5 +68,6 @@ pub fn opening_plan(today: Kitchen) -> List<Booking> {
     Situation { today, floor, store, is_usable, now: today.opens.minute },
     edit forecaster,
     margins_go: :last,
+    prefers: prefers,
   )
 }

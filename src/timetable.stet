@@ -76,6 +76,7 @@ pub type Timetable {
   now: Minute,
   can_share: List<List<Bool>>,  // For each pair of dishes.
   ovens: List<OvenBookings>,
+  preferred: List<Size>,  // The ovens' positions, in the order that settles a tie.
   vans: List<VanBookings>,
   cabinet_racks: i128,
   margins: List<Int>,  // For each dish.
@@ -84,6 +85,18 @@ pub type Timetable {
 
 // Whether each tray's margin is booked along with it, or later from the room that's left.
 pub type Margins = first | last
+
+// Which size of oven a tray gets, where nothing else settles it.
+pub type Preference = smaller | larger
+
+// Returns the positions of the usable ovens. Only those of one size go in the kitchen file's order.
+pub fn Preference.order(self, today: Kitchen, is_usable: [Bool]) -> List<Size> {
+  usable = List.filled_by(today.ovens.size, at => Size(at)).filter(at => is_usable[at])
+  usable.sorted_by(at => match self {
+    :smaller => today.ovens[at].racks
+    :larger => -today.ovens[at].racks
+  })
+}
 
 // How long before its van leaves a tray should be done, in case it's slow.
 pub fn margin(dish: Dish) -> Int { dish.fifth() }
@@ -94,15 +107,17 @@ pub fn Timetable.new(
   is_usable: [Bool],
   now: Minute,
   margins_go: Margins = :first,
+  prefers: Preference = :smaller,
 ) -> Timetable {
   minutes_left = max(today.closes() - now, 0)
   Timetable {
     now,
     can_share: floor.sharing(today.dishes),
     ovens: List.filled_by(today.ovens.size, at => OvenBookings {
-      racks: if is_usable[at] { today.ovens[at].racks } else { 0 },
+      racks: today.ovens[at].racks,
       minutes: List.filled(minutes_left, Contents {}),
     }),
+    preferred: prefers.order(today, is_usable),
     vans: today.vans.map(van => VanBookings {
       arrives: van.arrives.minute,
       leaves: van.leaves.minute,
@@ -194,6 +209,7 @@ pub fn Timetable.add_margin(edit self, job: Job, edit slot: Slot) {
 
 // Returns the earliest slot that's in time for the van. Of equal ones, it takes the oven that's
 // most in use already, which groups trays and leaves whole ovens for those that can't share.
+// After that, it takes the one that's preferred.
 fn Timetable.best_slot(self, job: Job) -> Slot? {
   release = @first_release(job.van)
   usual = if job.is_hurried {
@@ -205,8 +221,8 @@ fn Timetable.best_slot(self, job: Job) -> Slot? {
   earliest = if @margins_go is :first { min(usual, @start_with_margin(job)) } else { usual }
   var latest = job.last_start(@vans[job.van].leaves)
   var slots = List<Slot>()
-  for at, oven in @ovens {
-    start = @first_start(job, oven, earliest, latest, release) else continue
+  for at in @preferred {
+    start = @first_start(job, @ovens[at], earliest, latest, release) else continue
     slots.push(Slot { oven: at, start, end: max(job.done_at(start), release) })
     latest = start
   }
