@@ -293,3 +293,48 @@ test "a margin is given up if its tray would take the cabinet room that another 
     09:40  Load Oven at 180°C from the fridge: Rice bake T003
     """
 }
+
+// Nothing can be cooked for the North van, whose diet table takes all the salads.
+fn salads_for_the_first_van(classes: List<Class>) -> Kitchen {
+  diet_table = class("Diet table", 12, ["Rice bake"], ["gluten"])
+  var today = without_cabinets(1, [
+    north("09:10", "09:20", [diet_table]),
+    south("09:40", "09:50", classes + [diet_table]),
+  ])
+  today.ovens = [Oven { name: "Small", racks: 1 }, Oven { name: "Big", racks: 5 }]
+  today.dishes[1].cook_minutes = 40
+  today.cold_meals[0].portions = 200
+  today.cold_meals.push(ColdMeal { name: "Bean salad", portions: 12, contains: [] })
+  today
+}
+
+fn lasagne_classes(sizes: [Portions]) -> List<Class> {
+  List.filled_by(sizes.size, at => class("{at + 1}A", sizes[at], ["Lasagne"]))
+}
+
+test "a diet table's rice is cooked, if an earlier van will take the salads" {
+  expect printed(salads_for_the_first_van(lasagne_classes([24, 24, 24, 24, 24, 20]))) == """
+    09:00  Load Small at 170°C from the fridge: Rice bake T008
+    09:00  Load Big at 170°C from the fridge: Lasagne T002 T003 T004 T005 T006
+    09:10  The North van is here
+    09:20  Not cooked for the North van, so leave in the fridge: Rice bake T001
+    09:20  No hot meal for Hillside, Diet table: 12 Bean salad
+    09:20  The North van leaves
+    09:40  The South van is here
+    09:40  Release from Big to the South van: Lasagne T002 T003 T004 T005 T006
+    09:40  Release from Small to the South van: Rice bake T008
+    09:50  Not cooked for the South van, so leave in the fridge: Lasagne T007
+    09:50  No hot meal for Riverbank, 6A: 20 Cheese roll
+    09:50  The South van leaves
+
+    Hillside: 12 ordered = 0 hot + 12 substituted + 0 missing
+    Riverbank: 152 ordered = 132 hot + 20 substituted + 0 missing
+    In all: 164 ordered = 132 hot + 32 substituted + 0 missing
+
+    """
+}
+
+test "so it is for a van of six classes, and no more eat cold than need to" {
+  expect printed(salads_for_the_first_van(lasagne_classes([24, 24, 24, 24, 48])))
+    .contains("Riverbank: 156 ordered = 132 hot + 24 substituted + 0 missing\n")
+}
