@@ -171,3 +171,16 @@ test "for more classes, the plan does as well as the file's order, and as the la
       <= orders.sum(order => order.class.portions) - hot.sum(order => order.class.portions)
   }
 }
+
+test "for a van of any size, cold meals that an earlier van will take might as well not exist" (
+  _run: Int,
+) {
+  var empty = tight_kitchen()
+  empty.cold_meals.push(ColdMeal { name: "Salad", portions: pick(1, 60), contains: [] })
+  add_hungry_van(edit empty)
+  today = with_van(empty, any_stop(), any_orders(pick(2, 9), empty.dishes[..empty.dishes.size - 1]))
+
+  var alone = Kitchen { ..today, cold_meals: stock_after_first_van(today) }
+  alone.vans[0].schools = []
+  expect cooked(today) == cooked(alone)
+}
