@@ -78,9 +78,9 @@ These were decided without the owner.
   to start the rest of its meal or to save cold meals, but it does expect that tray to keep its rack.
 - A tray isn't started unless it's expected to be part of a class's whole meal in time.
 - When the ovens can't cook for all of a van's classes, they cook for those that leave the fewest of
-  its children without a meal, and then give the most a hot one. That counts the cold meals that
-  earlier vans are expected to leave. On a tie, the classes that the cold store couldn't feed are
-  booked first, and otherwise they go in the kitchen file's order.
+  its children without a meal, and then give the most a hot one. For a van of any size, that
+  counts only the cold meals that earlier vans are expected to leave. On a tie, the classes that those
+  couldn't feed are booked first, and otherwise they go in the kitchen file's order.
 - The day is planned again each minute. Where that would leave more children without a meal, or as
   many and fewer eating hot, the earlier plan is kept so long as it can still be carried out. That
   means that each of its trays can still go into its oven, even if late, and make its van. Plans are

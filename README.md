@@ -194,8 +194,9 @@ first.
 Where not all the trays on the bench can go back first, it tries them by school and then by dish, and
 may miss the best choice.
 
-When the ovens can't cook for all of a van's classes, it chooses among them:
+When the ovens can't cook for all of a van's classes, it chooses among them, counting only the cold
+meals that earlier vans are expected to leave:
 - For a van of up to six classes, it takes the best of all the choices that it can fit. It tries to
   fit one with the longest trays first, and then a class at a time in each of the two orders below.
 - For a larger van, it takes the better of two orders, and so may miss the best choice. One has
-  first the classes that the cold store couldn't feed, and the other has the largest first.
+  first the classes that those cold meals couldn't feed, and the other has the largest first.

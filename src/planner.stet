@@ -258,6 +258,8 @@ fn largest_first(orders: [Order]) -> List<Order> {
 // Puts last the classes that the store could feed all at once, and first those that it couldn't
 // feed even alone.
 fn by_need(orders: [Order], store: ColdStore) -> List<Order> {
+  from orders
+
   diets = Diets.new(orders.map(order => order.class), store)
   nobody = diets.demand([])
   var covered = copy nobody, ranks = List<(Bool, Bool, Int)>()
@@ -391,7 +393,7 @@ fn Draft.book_van(
   if cargo.book_meals(orders, edit @timetable) { return cargo.bookings }
 
   cargo.drop_stranded(edit @timetable)
-  chosen = @choose(van, cargo, by_need(orders, situation.store), edit forecaster)
+  chosen = @choose(van, cargo, by_need(orders, @store), edit forecaster)
   for booking in chosen.bookings { @timetable.book(booking.job, booking.slot) }
   @store = forecaster.foresee(van, chosen.food(), @store).store
   chosen.bookings
