@@ -178,6 +178,52 @@ test "a van isn't held for a tray in the minute that it reaches its cook limit" 
   expect text.contains("09:48  The North van leaves\n") and not text.contains("Hold")
 }
 
+test "a van isn't held for a tray that couldn't be done within the warm limit of one that's on it" {
+  var (today, mishaps) = late_lasagne(10)
+  today.dishes[lasagne].max_warm_minutes = 7
+  mishaps.slow_trays[0].percent = 125
+  expect printed(today, mishaps) == """
+    09:02  Load Oven at 170°C from the fridge: Lasagne T001 T002
+    09:30  The North van is here
+    09:42  Release from Oven to the North van: Lasagne T001
+    09:45  Too late for the North van, so set aside from Oven: Lasagne T002
+    09:45  No hot meal for Hillside, 2A: 22 Cheese roll
+    09:45  The North van leaves
+
+    Hillside: 46 ordered = 24 hot + 22 substituted + 0 missing
+    In all: 46 ordered = 24 hot + 22 substituted + 0 missing
+
+    """
+}
+
+test "a van is held for a tray that could be done in the minute of its cook limit, but no later" {
+  var today = one_oven(2, [
+    may_wait(north("09:30", "09:45", [class("1A", 24, ["Lasagne"])]), 10),
+    may_wait(south("09:30", "09:45", [class("Owls", 20, ["Lasagne"])]), 10),
+  ])
+  today.dishes[lasagne].max_cook_minutes = 48
+  mishaps = trouble_in(
+    today,
+    `{"slow_trays": [{"tray": "T001", "percent": 125}, {"tray": "T002", "percent": 120}]}`,
+  )
+  expect printed(today, mishaps) == """
+    09:00  Load Oven at 170°C from the fridge: Lasagne T001 T002
+    09:30  The North van is here
+    09:30  The South van is here
+    09:45  Too late for the North van, so set aside from Oven: Lasagne T001
+    09:45  No hot meal for Hillside, 1A: 24 Cheese roll
+    09:45  The North van leaves
+    09:45  Hold the South van for: Lasagne T002
+    09:48  Release from Oven to the South van: Lasagne T002
+    09:48  The South van leaves, 3 minutes late
+
+    Hillside: 24 ordered = 0 hot + 24 substituted + 0 missing
+    Riverbank: 20 ordered = 20 hot + 0 substituted + 0 missing
+    In all: 44 ordered = 20 hot + 24 substituted + 0 missing
+
+    """
+}
+
 test "a van leaves in the last minute of the warm limit of a tray that's on it" {
   // T001 is done at 09:36.
   (limit, leaving, hot) = each(
