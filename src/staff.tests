@@ -54,7 +54,7 @@ pub type Staff {
   warnings_due: List<Text> = [],  // The lines that this minute's readings call for.
   hopeless: List<Text> = [],  // The trays that this minute's readings say to set aside.
   to_replace: List<Size> = [],  // The trays that were thrown away this minute.
-  nearly_done: List<Text> = [],  // By this minute's readings.
+  nearly_done: List<Text> = [],  // By this minute's readings, if no limit rules them out.
   holds: List<Text> = [],  // This minute's lines that hold a van.
   cold_due: List<Text> = [],  // This minute's cold orders, until they're taken from the stock.
 }
@@ -104,6 +104,22 @@ fn RealTray.throw_order(self, now: Minute) -> Text? {
 
 fn RealTray.is_warm_too_long(self, leaving: Int) -> Bool {
   @first_done is some(done) and leaving - done > (@dish.max_warm_minutes else 9999)
+}
+
+// Is there a minute, by the deadline, when it could be done and its van leave with no limit passed?
+fn RealTray.could_be_sent(self, aboard: [RealTray], now: Minute) -> Bool {
+  (_, celsius) = @readings.last() else panic("it has just been read")
+  for leaving in now + 1..=@deadline {
+    cooked_in = @cooked_in else (@minutes_in_oven + leaving - now)
+    if @could_be_done(celsius, leaving - now)
+        and cooked_in <= (@dish.max_cook_minutes else 9999)
+        and not @is_warm_too_long(leaving)
+        and not aboard.any(other => other.is_warm_too_long(leaving)) {
+      return true
+    }
+  }
+
+  false
 }
 
 fn RealTray.check_limits(self, now: Minute) {
@@ -203,9 +219,7 @@ fn Staff.sweep(edit self, oven: Str, now: Minute) -> Report? {
 
       if not tray.could_be_done(celsius, tray.deadline - now) {
         if tray.was_ever_slow { @hopeless.push(tray.id) }
-      } else if tray.hot_readings <= tray.dish.hold_minutes
-          and tray.throw_order(now) is none
-          and not tray.is_warm_too_long(now + 1) {
+      } else if tray.hot_readings <= tray.dish.hold_minutes {
         @nearly_done.push(tray.id)
       }
     } else {
@@ -377,8 +391,10 @@ fn Staff.watch_van(edit self, news: Str, now: Minute) {
 fn Staff.hold_order(self, van: Van, now: Minute) -> Text? {
   place = "the {van.name} van"
   aboard = @trays.filter(tray => tray.place == place)
-  awaited = @trays.filter(tray => tray.van == place and @nearly_done.has(tray.id))
-  if awaited.is_empty() or aboard.any(tray => tray.is_warm_too_long(now + 1)) { return none }
+  awaited = @trays.filter(
+    tray => tray.van == place and @nearly_done.has(tray.id) and tray.could_be_sent(aboard, now)
+  )
+  if awaited.is_empty() { return none }
 
   ready = aboard.map(tray => (tray.school, tray.dish))
   hoped_for = ready + awaited.map(tray => (tray.school, tray.dish))

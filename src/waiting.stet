@@ -46,6 +46,16 @@ pub fn awaited(
     now < today.vans[at].deadline() and can_leave_at(floor.trays, at, now + 1)
   }
 
+  // When each of them is expected to be done, the van could still leave with it and all that's on it.
+  claim if result is some(trays) {
+    every index in trays {
+      if planner.minutes_left(floor.trays[index], now) returns minutes {
+        can_leave_at(floor.trays, at, now + minutes)
+          and kept_warm_limit(floor.trays[index].label, floor.trays[index].readings, now + minutes)
+      }
+    }
+  }
+
   van = today.vans[at]
   if now >= van.deadline() { return none }
   nearly_done = floor.trays_where(tray => tray.label.van == at and is_nearly_done(tray, van, now))
