@@ -1,14 +1,7 @@
 # Notes
 
 ## Open questions
-These were decided without the owner.
-
-- **May a van wait past the warm limit of a tray that's on it?** No. The ticket on waiting doesn't
-  mention limits, so rule 11 outranks it. The van leaves in the last minute that keeps the limit, even
-  if that tray is only spare.
-- **Should a van wait for a tray that a limit will probably rule out?** It does, since "nearly done"
-  goes by the deadline alone. So it may be held, and then leave without the tray when a warm or cook
-  limit is reached.
+None.
 
 ## Rules that must always hold
 1. No tray reaches a cabinet or a van until its probe has shown the kitchen's temperature for the
@@ -64,8 +57,10 @@ These were decided without the owner.
   doesn't answer within 30 s keeps its trays, and gets no more until it answers.
 - Vans that arrive in the same minute are all announced before any is loaded.
 - A van's deadline is `leaves` plus `max_wait_minutes`. A tray is nearly done if it's in an oven, its
-  probe has just been read, and it could be done by that deadline, reckoned as for setting aside. One
-  that has to be thrown away in this minute isn't, and nor is one that has used up its warm limit.
+  probe has just been read, and it could be done by that deadline, reckoned as for setting aside. It
+  also has to be able to be done within its own cook and warm limits, and by the last minute that the
+  warm limits of the trays on its van allow. Being done in that very minute counts.
+- A van never waits past the warm limit of a tray that's on it, even if that tray is only spare.
 - From its leaving time, after each minute's releases, a van stays if its nearly done trays would
   leave fewer of its children without a meal, or as many and more eating hot. That goes by the cold
   meals that are left at its turn. "Hold" is said once, and names all of its nearly done trays.

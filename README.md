@@ -78,8 +78,9 @@ With a cook limit of 50 and a reserve, a dead probe leads to:
 
 A van may also have `max_wait_minutes`, from 0 (the default) to 60. Its deadline is `leaves` plus
 that, and can't be after 23:59. A tray is nearly done if it's in an oven, has just been read, and
-could be done by the deadline at its dish's usual rate. The van stays while such trays would leave
-fewer of its children without a meal, or as many and more eating hot:
+at its dish's usual rate could be done by the deadline, within its own cook and warm limits, and within
+the warm limits of the trays on its van. The van stays while such trays would leave fewer of its
+children without a meal, or as many and more eating hot:
 
     09:45  Hold the North van for: Lasagne T002
     09:48  Release from Oven to the North van: Lasagne T002
@@ -188,8 +189,8 @@ A warm limit leaves less of the day to cook in, so busy ovens may feed fewer chi
 that's thrown away may be too late to replace. No rack is kept free for a replacement.
 
 A van waits for its own children's sake alone. A slow tray then keeps its rack for longer, so a later
-van may get fewer hot meals. A wait can also be in vain, if the tray stays slow or a limit is reached
-first.
+van may get fewer hot meals. A wait can also be in vain, if the tray stays slow, or if one that's done
+during the wait has too short a warm limit.
 
 Where not all the trays on the bench can go back first, it tries them by school and then by dish, and
 may miss the best choice.

@@ -222,13 +222,20 @@ pub fn Tray.cook_deadline(self) -> Int? {
   (try @label.dish.max_cook_minutes) + (try @moved_at())
 }
 
+// Returns the last minute in which a tray that has been done may leave on its van.
+pub fn Tray.warm_deadline(self) -> Int? { (try @label.dish.max_warm_minutes) + (try @first_done()) }
+
 // Returns whether the tray would be past its warm limit if its van left in this minute.
 pub fn Tray.is_stale_at(self, leaving: Int) -> Bool {
   claim result == not kept_warm_limit(@label, @readings, leaving)
 
-  @label.dish.max_warm_minutes is some(limit)
-    and @first_done() is some(done)
-    and leaving > done + limit
+  @warm_deadline() is some(last) and leaving > last
+}
+
+// Returns whether a tray that's in an oven would be past its cook or warm limit, if it were done in
+// this minute and its van left then.
+pub fn Tray.is_ruled_out_at(self, done: Int) -> Bool {
+  @is_stale_at(done) or (@cook_deadline() is some(last) and done > last and @cooked_in() is none)
 }
 
 // Returns why the tray has to be thrown away in this minute, if it does.

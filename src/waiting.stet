@@ -27,11 +27,24 @@ pub fn is_hopeless(tray: Tray, van: Van, now: Minute) -> Bool {
   is_just_read(tray, now) and now + planner.minutes_left(tray, now) > van.deadline()
 }
 
-fn is_nearly_done(tray: Tray, van: Van, now: Minute) -> Bool {
-  is_just_read(tray, now)
-    and not is_hopeless(tray, van, now)
-    and tray.overrun(now) is none
-    and not tray.is_stale_at(now + 1)
+// Returns the last minute that the van's deadline, and its released trays' warm limits, allow.
+pub fn last_minute(today: Kitchen, at: Size, floor: Floor) -> Int {
+  claim result <= today.vans[at].deadline() and can_leave_at(floor.trays, at, result)
+
+  var last = today.vans[at].deadline()
+  for tray in floor.trays {
+    if tray.label.van == at and tray.place.is_released() and tray.warm_deadline() is some(limit) {
+      last = min(last, limit)
+    }
+  }
+
+  last
+}
+
+fn is_nearly_done(tray: Tray, last: Int, now: Minute) -> Bool {
+  if not is_just_read(tray, now) { return false }
+  done = now + planner.minutes_left(tray, now)
+  done <= last and not tray.is_ruled_out_at(done)
 }
 
 // Returns the van's nearly done trays if it should stay for them, or none if it should leave.
@@ -46,7 +59,8 @@ pub fn awaited(
     now < today.vans[at].deadline() and can_leave_at(floor.trays, at, now + 1)
   }
 
-  // When each of them is expected to be done, the van could still leave with it and all that's on it.
+  // When each of them is expected to be done, the van could still leave with it and all that's on
+  // it.
   claim if result is some(trays) {
     every index in trays {
       if planner.minutes_left(floor.trays[index], now) returns minutes {
@@ -56,18 +70,13 @@ pub fn awaited(
     }
   }
 
-  van = today.vans[at]
-  if now >= van.deadline() { return none }
-  nearly_done = floor.trays_where(tray => tray.label.van == at and is_nearly_done(tray, van, now))
+  // No tray may leave past its warm limit, however many children a wait would feed.
+  last = last_minute(today, at, floor)
+  if now >= last { return none }
+  nearly_done = floor.trays_where(tray => tray.label.van == at and is_nearly_done(tray, last, now))
   if nearly_done.is_empty() { return none }
 
-  // No tray may leave past its warm limit, however many children a wait would feed.
-  for tray in floor.trays {
-    if tray.label.van == at and tray.place.is_released() and tray.is_stale_at(now + 1) {
-      return none
-    }
-  }
-
+  van = today.vans[at]
   var food = rationing.on_van(van.schools, floor.trays)
   if_it_leaves = forecast.work_out(van, food, store).shortfall
   for index in nearly_done {

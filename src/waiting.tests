@@ -224,20 +224,20 @@ test "a van is held for a tray that could be done in the minute of its cook limi
     """
 }
 
-test "a van leaves in the last minute of the warm limit of a tray that's on it" {
+test "a van waits until the last minute of the warm limit of a tray that's on it, if that's enough" {
   // T001 is done at 09:36.
-  (limit, leaving, hot) = each(
-    (9, "09:45  The North van leaves", 24),
-    (11, "09:47  The North van leaves, 2 minutes late", 24),
-    (12, "09:48  The North van leaves, 3 minutes late", 46),
+  (limit, used, leaving, hot) = each(
+    (9, 9, "09:45  The North van leaves", 24),
+    (11, 9, "09:45  The North van leaves", 24),
+    (12, 12, "09:48  The North van leaves, 3 minutes late", 46),
   )
   var (today, mishaps) = late_lasagne(10)
   today.dishes[lasagne].max_warm_minutes = limit
   mishaps.slow_trays.append(first_tray_takes(89).slow_trays)
   text = printed(today, mishaps)
   expect text.contains("{leaving}\n") and text.contains("In all: 46 ordered = {hot} hot")
-  expect text.contains("Hold") == (limit > 9)
-  expect records(today, mishaps).contains("Used {limit} of {limit} minutes of its warm limit")
+  expect text.contains("Hold") == (limit == 12)
+  expect records(today, mishaps).contains("Used {used} of {limit} minutes of its warm limit")
 }
 
 test "a tray that's done during the wait can end it, by its own warm limit" {
@@ -251,7 +251,7 @@ test "a tray that's done during the wait can end it, by its own warm limit" {
   )
   text = printed(today, mishaps)
   expect text.contains("09:47  Release from Right oven to the North van: Carrots T002\n")
-  expect text.contains("09:49  The North van leaves, 4 minutes late\n")
+  expect text.contains("09:47  The North van leaves, 2 minutes late\n")
 }
 
 // T001 is done at 09:40 with nowhere to go, and has to start its hold again at 09:45.
@@ -272,7 +272,7 @@ test "a tray that passes its warm limit in its oven is thrown away, and the van 
     09:03  Load Oven at 170°C from the fridge: Lasagne T001 T002
     09:44  Check the silent probe: Lasagne T001
     09:45  The North van is here
-    09:45  Hold the North van for: Lasagne T001 T002
+    09:45  Hold the North van for: Lasagne T002
     09:47  Done too early for the North van, so throw away from Oven: Lasagne T001
     09:51  Release from Oven to the North van: Lasagne T002
     09:51  No hot meal for Hillside, 2A: 22 Cheese roll
@@ -284,11 +284,21 @@ test "a tray that passes its warm limit in its oven is thrown away, and the van 
     """
 }
 
-test "a van stops waiting for a tray that has used up its warm limit" {
+test "a van isn't held for a tray that would pass its warm limit before its new hold ends" {
   (today, mishaps) = lost_hold(100)
   text = printed(today, mishaps)
-  expect text.contains("09:46  Too late for the North van, so set aside from Oven: Lasagne T001\n")
-  expect text.contains("09:46  The North van leaves, 1 minute late\n")
+  expect text.contains("09:45  Too late for the North van, so set aside from Oven: Lasagne T001\n")
+  expect text.contains("09:45  The North van leaves\n")
+}
+
+test "a tray that was done within its cook limit, and lost its hold, is still waited for" {
+  var today = Kitchen { ..one_lasagne("09:50", "09:50", 10), cabinets: [] }
+  today.dishes[lasagne].max_cook_minutes = 48
+  mishaps =
+    trouble_in(today, `{"silent_probes": [{"tray": "T001", "from": "09:49", "until": "09:50"}]}`)
+  text = printed(today, mishaps)
+  expect text.starts_with("09:02  Load Oven at 170°C from the fridge: Lasagne T001\n")
+  expect text.contains("09:52  Release from Oven to the North van: Lasagne T001\n")
 }
 
 // The North van's lasagne has the one rack until 09:48, and the South van wants it next.
