@@ -2,7 +2,7 @@
 import ./documents
 import ./kitchen { Oven, Wait }
 import ./limits { carrots, lasagne, one_oven, records, trouble_in }
-import ./mornings { class, first_tray_takes, north, printed, south }
+import ./mornings { class, first_tray_takes, north, printed, south, time }
 import ./samples
 import ./trouble { Trouble }
 
@@ -318,24 +318,49 @@ test "a held van's tray keeps its rack, and the next goes in as it comes out" {
   expect text.ends_with("In all: 42 ordered = 42 hot + 0 substituted + 0 missing\n")
 }
 
-test "a meal isn't started if part of it needs the rack of a tray that a van will wait for" {
-  // The lasagne needs the Oven by 09:46, and the carrots have an oven of their own from 09:44.
+// The South van's lasagne needs the Oven by 09:46, and its carrots have an oven of their own from
+// 09:44.
+fn meal_in_two_ovens(percent: trouble.Percent) -> (Kitchen, Trouble) {
   var today = queue_for_the_rack("10:26")
   today.vans[1].schools[0].classes[0].meal = ["Lasagne", "Carrots"]
   today.ovens.push(Oven { name: "Spare oven", racks: 1 })
   today.dishes[carrots].cook_minutes = 42
   today.dishes[carrots].max_warm_minutes = 5
-  today.vans[0].max_wait_minutes = each(2, 3)
   mishaps = trouble_in(today, """
-    \{"slow_trays": [\{"tray": "T001", "percent": 120}],
+    \{"slow_trays": [\{"tray": "T001", "percent": {percent}}],
      "failed_ovens": [\{"oven": "Spare oven", "from": "09:00", "until": "09:44"}]}
     """)
+  (today, mishaps)
+}
+
+test "a meal isn't started if part of it needs the rack of a tray that a van will wait for" {
+  var (today, mishaps) = meal_in_two_ovens(120)
+  today.vans[0].max_wait_minutes = each(2, 3)
   text = printed(today, mishaps)
   expect if today.vans[0].max_wait_minutes == 3 {
     text.contains("leave in the fridge: Lasagne T002; Carrots T003\n")
   } else {
     text.contains("Riverbank: 20 ordered = 20 hot")
   }
+}
+
+test "the plan counts on the rack of a tray that its cook limit won't let the van wait for" {
+  var (today, mishaps) = meal_in_two_ovens(125)
+  today.dishes[lasagne].max_cook_minutes = 48
+  expect printed(today, mishaps).contains("Riverbank: 20 ordered = 20 hot")
+}
+
+test "the plan counts on the rack of a tray that another's warm limit won't let the van wait for" {
+  // The North van's lasagne needs it until 09:48. Its rice bake allows that, unless it's done
+  // early.
+  var (today, mishaps) = meal_in_two_ovens(120)
+  today.vans[0].schools[0].classes.push(class("Diet table", 6, ["Rice bake"], ["gluten"]))
+  today.ovens.push(Oven { name: "Rice oven", racks: 1 })
+  mishaps.failed_ovens.push(trouble.FailedOven { oven: "Rice oven", from: time("09:35") })
+  today.dishes[1].max_warm_minutes = 17
+  (percent, hot) = each((96, 20), (100, 0))
+  mishaps.slow_trays.push(trouble.SlowTray { tray: "T002", percent })
+  expect printed(today, mishaps).contains("Riverbank: 20 ordered = {hot} hot")
 }
 
 test "the rest of a meal isn't started for a tray that needs a wait" {
