@@ -70,7 +70,8 @@ None.
 - A van's cold meals are announced, and its papers saved, in the minute that it really leaves. The day
   ends when the last one has.
 - Loads and replacements go by `leaves`. So the plan doesn't count on a tray that needs a wait, either
-  to start the rest of its meal or to save cold meals, but it does expect that tray to keep its rack.
+  to start the rest of its meal or to save cold meals, but it does expect that tray to keep its rack,
+  unless the deadline or a limit rules the wait out.
 - A tray isn't started unless it's expected to be part of a class's whole meal in time.
 - When the ovens can't cook for all of a van's classes, they cook for those that leave the fewest of
   its children without a meal, and then give the most a hot one. For a van of any size, that

@@ -17,7 +17,7 @@ fn kept(floor: Floor, is_usable: [Bool]) -> List<Text>? {
       .filter(booking => floor.trays[booking.tray].place is :fridge),
   }
 
-  played = (try agenda.weigh_earlier(Situation { today, floor, store, is_usable, now: 540 })).played
+  played = (try agenda.weigh_earlier(Situation.new(today, floor, store, is_usable, 540))).played
   (played.loads + played.later).map(booking => floor.trays[booking.tray].label.id).sorted()
 }
 
@@ -76,7 +76,7 @@ test "a wanted tray on the bench only waits beside a free rack if the children g
     if day.floor.trays.any(tray => tray.place is :bench) {
       is_usable = List.filled_by(today.ovens.size, at => at == 0 or pick(0, 1) == 0)
       var agenda = Agenda.new()
-      agenda.check_bench(Situation { today, floor: day.floor, store, is_usable, now })
+      agenda.check_bench(Situation.new(today, day.floor, store, is_usable, now))
     }
   })
 }

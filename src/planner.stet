@@ -10,6 +10,7 @@ import ./kitchen { Class, Dish, Kitchen, Van }
 import ./serving { ColdStore }
 import ./timetable { Job, Margins, Preference, Slot, Timetable }
 import ./tray { Reading, Tray, fridge_celsius }
+import ./waiting
 
 pub data Booking { tray: TrayIndex, job: Job, slot: Slot }
 
@@ -83,7 +84,25 @@ pub data Situation {
   store: read ColdStore,
   is_usable: [Bool],
   now: Minute,
-  held: List<Size> = [],  // The vans that are staying past their time.
+  held: List<Size>,         // The vans that are staying past their time.
+  last_minutes: List<Int>,  // How late each van could stay.
+}
+
+pub fn Situation.new(
+  today: Kitchen,
+  floor: Floor,
+  store: ColdStore,
+  is_usable: [Bool],
+  now: Minute,
+  take held: List<Size> = [],
+) -> Situation {
+  last_minutes = List.filled_by(today.vans.size, at => {
+    van = today.vans[at]
+    could_wait = van.deadline() > max(van.leaves.minute, now)
+    if could_wait { waiting.last_minute(today, at, floor) } else { van.leaves.minute }
+  })
+
+  Situation { today, floor, store, is_usable, now, held, last_minutes }
 }
 
 fn Situation.is_to_come(self, van: Size) -> Bool {
@@ -123,10 +142,14 @@ pub fn Situation.job(self, tray: Tray) -> Job {
     return Job { dish, van: label.van, minutes: at - @now, is_doomed: true }
   }
 
+  done = @now + minutes
   Job {
     dish,
     van: label.van,
     minutes,
+    is_awaited: tray.place is :oven(_)
+      and label.leaves < done <= @last_minutes[label.van]
+      and not tray.is_ruled_out_at(done),
     cooling: cooling(tray, @now),
     not_before: first_load(tray),
     not_after: min(tray.bench_deadline(@now) else clock.minutes_per_day, clock.minutes_per_day),

@@ -7,7 +7,7 @@ import ./trouble { Trouble }
 fn bookings_for(today: Kitchen, floor: Floor, is_usable: [Bool], now: Minute) -> List<Booking> {
   var forecaster = Forecaster.new()
   store = ColdStore.new(today)
-  plan(Situation { today, floor, store, is_usable, now }, edit forecaster)
+  plan(Situation.new(today, floor, store, is_usable, now), edit forecaster)
 }
 
 fn planned(today: Kitchen, floor: Floor, is_usable: [Bool], now: Minute) -> List<Text> {

@@ -49,8 +49,7 @@ fn Stage.has_room(self, job: Job, oven: Size) -> Bool {
 
 fn Stage.load(edit self, tray: TrayIndex, job: Job, oven: Size, now: Int) {
   @ovens[oven].add(job.dish)
-  van = @today.vans[job.van]
-  last_minute = job.last_minute(now, van.leaves.minute, van.deadline())
+  last_minute = job.last_minute(now, @today.vans[job.van].leaves.minute)
   @cooking.push(Cooking { tray, job, oven, done_at: job.done_at(now), last_minute })
 }
 

@@ -24,7 +24,7 @@ fn carrots(tray: TrayIndex, start: Int) -> Booking {
 fn played(today: Kitchen, bookings: [Booking], is_usable: Bool = true) -> (List<Int>, List<Int>) {
   (floor, store) = (Floor.new(today), ColdStore.new(today))
   usable = [is_usable, true]
-  rehearsal = rehearse(Situation { today, floor, store, is_usable: usable, now: 540 }, bookings)
+  rehearsal = rehearse(Situation.new(today, floor, store, usable, 540), bookings)
   (
     rehearsal.loads.map(booking => Int(booking.tray)),
     List

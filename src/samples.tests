@@ -65,7 +65,7 @@ pub fn opening_plan(today: Kitchen, prefers: Preference = :smaller) -> List<Book
   is_usable = today.ovens.map(_ => true)
   var forecaster = Forecaster.new()
   planner.plan(
-    Situation { today, floor, store, is_usable, now: today.opens.minute },
+    Situation.new(today, floor, store, is_usable, today.opens.minute),
     edit forecaster,
     margins_go: :last,
     prefers: prefers,

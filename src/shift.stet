@@ -533,15 +533,7 @@ fn Shift.load_ovens(edit self, now: Minute) {
     if @is_due(van, now) { held.push(van) }
   }
 
-  situation = planner.Situation {
-    today: @today,
-    floor: @floor,
-    store: @store,
-    is_usable,
-    now,
-    held,
-  }
-
+  situation = planner.Situation.new(@today, @floor, @store, is_usable, now, held)
   for booking in @agenda.next_loads(situation) {
     @move(booking.tray, :oven(booking.slot.oven), now)
   }

@@ -13,6 +13,7 @@ pub data Job {
   not_before: Int = 0,  // It can't be loaded sooner, even for the sake of its margin.
   not_after: Int = clock.minutes_per_day,  // It's thrown away unless it's loaded by then.
   is_doomed: Bool = false,  // It's in an oven, and will be thrown away when its minutes are up.
+  is_awaited: Bool = false,  // It's in an oven and running late, but its van could wait for it.
   is_hurried: Bool = false,  // It goes in as soon as there's room, even if it must then wait there.
 }
 
@@ -29,11 +30,9 @@ pub fn Job.last_start(self, end: Int) -> Int {
 }
 
 // Returns when a tray that's in an oven now has to come out, done or not, because its van leaves.
-// The van is expected to wait if the tray can be done by its deadline. One that's due is being
-// held.
-pub fn Job.last_minute(self, now: Int, leaves: Minute, deadline: Int) -> Int {
-  done = now + @minutes
-  max(leaves, if done <= deadline { done } else { now + 1 })
+// A van that's already due is being held.
+pub fn Job.last_minute(self, now: Int, leaves: Minute) -> Int {
+  max(leaves, now + if @is_awaited { @minutes } else { 1 })
 }
 
 // A rack from `start`, which is free again at `end`. The tray may be done, and waiting, before
@@ -70,7 +69,7 @@ data OvenBookings { racks: Int, minutes: List<Contents> }
 
 // The cabinets only empty when a van arrives, so they're at their fullest just before one does.
 // `warming` is how many trays they hold then.
-data VanBookings { arrives: Minute, leaves: Minute, deadline: Int, warming: Int = 0 }
+data VanBookings { arrives: Minute, leaves: Minute, warming: Int = 0 }
 
 pub type Timetable {
   now: Minute,
@@ -121,7 +120,6 @@ pub fn Timetable.new(
     vans: today.vans.map(van => VanBookings {
       arrives: van.arrives.minute,
       leaves: van.leaves.minute,
-      deadline: van.deadline(),
     }),
     cabinet_racks: today.cabinet_racks(),
     margins: today.dishes.map(dish => margin(dish)),
@@ -155,7 +153,7 @@ pub fn Timetable.keep_warm(edit self, van: Size) { @count_warming(van, @now, 1) 
 // until its van leaves.
 pub fn Timetable.keep_cooking(edit self, job: Job, oven: Size) {
   release = if job.is_doomed { @now } else { @first_release(job.van) }
-  last = job.last_minute(@now, @vans[job.van].leaves, @vans[job.van].deadline)
+  last = job.last_minute(@now, @vans[job.van].leaves)
   end = min(max(@now + job.minutes, release), last)
   @book(job, Slot { oven, start: @now, end })
 }
