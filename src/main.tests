@@ -55,6 +55,25 @@ test "a file or an option that's wrong exits with 2" with scenarios {
   })
 }
 
+test "an option that's given twice is named, and exits with 2 with nothing written" with scenarios {
+  with_tool(() => {
+    (name, value) = each(
+      ("--trouble", "bad-day.json"),
+      ("--trouble", "no-ovens.json"),
+      ("--out", "others"),
+      ("--seed", "2"),
+      ("--minute", "1ms"),
+    )
+    again = name + each(" ", "=") + value
+    expect run_command(
+      "small.json --out papers --trouble no-ovens.json --seed 1 --minute 0s {again}"
+    ) == CommandResult { exit_code: 2, stderr: "lunch: {name} was given twice\n" }
+    for folder in ["papers", "others"] {
+      expect read_file("{folder}/van-1-north-loading.txt") is none
+    }
+  })
+}
+
 test "a cook limit that's too short exits with 2, and names its dish" with scenarios {
   with_tool(() => {
     usual = `"cook_minutes": 40`
