@@ -23,6 +23,8 @@ Build it with `stet release -o out/lunch`, and then:
 | `--seed N` | Each tray takes 90 to 115% of its usual time to heat, the same for the same N. |
 | `--minute TIME` | How long a kitchen minute lasts, up to `1m`. Without it, the day runs at once. |
 
+An option that's given twice is refused.
+
 The instructions are printed as the day goes, and then each school's totals. These are some of the
 second example's lines:
 

@@ -64,7 +64,7 @@ fn run(options: Options) -> u8 {
 }
 
 fn main() -> u8 {
-  options = cli.read<Options>("lunch") catch e { return cli.report(e) }
+  options = cli.read<Options>("lunch", reject_repeats: true) catch e { return cli.report(e) }
   (exit_code, received) = sockets.until_signal(
     [:int, :term, :hup],
     10s,

@@ -67,7 +67,7 @@ test "an option that's given twice is named, and exits with 2 with nothing writt
     again = name + each(" ", "=") + value
     expect run_command(
       "small.json --out papers --trouble no-ovens.json --seed 1 --minute 0s {again}"
-    ) == CommandResult { exit_code: 2, stderr: "lunch: {name} was given twice\n" }
+    ) == CommandResult { exit_code: 2, stderr: "lunch: {name} was given twice (see --help)\n" }
     for folder in ["papers", "others"] {
       expect read_file("{folder}/van-1-north-loading.txt") is none
     }
