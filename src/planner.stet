@@ -284,13 +284,14 @@ fn by_need(orders: [Order], store: ColdStore) -> List<Order> {
   from orders
 
   diets = Diets.new(orders.map(order => order.class), store)
-  nobody = diets.demand([])
-  var covered = copy nobody, ranks = List<(Bool, Bool, Int)>()
+  var covered = diets.demand([]), ranks = List<(Bool, Bool, Int)>()
   for at, order in reverse orders {
     class = order.class
-    is_covered = diets.could_also_feed(covered, class)
-    if is_covered { covered[diets.position(class)] += class.portions }
-    ranks.push((is_covered, diets.could_also_feed(nobody, class), at))
+    var more = copy covered
+    more[diets.position(class)] += class.portions
+    is_covered = diets.unfed(more) == 0
+    if is_covered { covered = more }
+    ranks.push((is_covered, store.safe_portions(class) >= class.portions, at))
   }
 
   ranks.sorted().map(rank => orders[rank.2])

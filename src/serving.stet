@@ -40,6 +40,10 @@ pub fn ColdStore.new(today: Kitchen) -> ColdStore {
 // Returns whether the class can eat each meal.
 pub fn ColdStore.diet(self, class: Class) -> List<Bool> { @meals.map(meal => can_eat(class, meal)) }
 
+pub fn ColdStore.safe_portions(self, class: Class) -> Int {
+  @meals.sum(meal => if can_eat(class, meal) { meal.portions } else { 0 })
+}
+
 // What one class should get. A share has the portions of each meal in the store.
 pub type Proposal = hot | cold(share: List<Stock>)
 
