@@ -38,7 +38,7 @@ None.
 - A tray gets the oven in which it can start soonest, and then the one that's most in use already.
   After that it gets the smaller, unless a plan that prefers the larger for every tray would leave
   fewer children without a meal, or as many and more eating hot. The kitchen file's order only settles
-  it between ovens of the same size.
+  it between ovens of the same size. Margins are given up before the smaller oven is.
 - An oven needs no cleaning or preheating. An incompatible tray may go in as soon as the last tray
   that it clashes with has come out.
 - Released trays are covered, so incompatible ones may share a cabinet or a van.

@@ -80,9 +80,9 @@ With a cook limit of 50 and a reserve, a dead probe leads to:
 
 A van may also have `max_wait_minutes`, from 0 (the default) to 60. Its deadline is `leaves` plus
 that, and can't be after 23:59. A tray is nearly done if it's in an oven, has just been read, and
-at its dish's usual rate could be done by the deadline, within its own cook and warm limits, and within
-the warm limits of the trays on its van. The van stays while such trays would leave fewer of its
-children without a meal, or as many and more eating hot:
+could be done by the deadline at its dish's usual rate, without passing its own cook or warm limit, or
+the warm limit of a tray on its van. The van stays while such trays would leave fewer of its children
+without a meal, or as many and more eating hot:
 
     09:45  Hold the North van for: Lasagne T002
     09:48  Release from Oven to the North van: Lasagne T002
@@ -98,7 +98,8 @@ different.
 
 Ovens run from 50 to 300°C, `core_c` is from 30 to 100, and a class or a tray has up to 10,000
 portions. A day of 423 trays takes about a tenth of a second, and ten times that a few seconds.
-It takes several times as long when the ovens are short of room, since more plans are tried.
+When the ovens are short of room more plans are tried, above all with trays on the bench, and it can
+take twenty times as long or more.
 
 The trouble file may list `failed_ovens` and `silent_probes`, each `from` a time and perhaps `until`
 another, and `slow_trays`, which take a `percent` of their usual time. See
@@ -124,7 +125,9 @@ These are proved, for every kitchen file that's accepted and whatever the ovens 
   than the kitchen file gives it racks (src/floor.stet). The temperature in a "Load" line suits every
   tray that's then in that oven (src/instructions.stet).
 - **Vans.** Each van leaves once, neither before its time nor after its deadline, and all have left
-  before the totals are printed. No tray joins one that has left (src/shift.stet).
+  before the totals are printed. No tray joins one that has left (src/shift.stet). Each tray that a
+  van stays for is expected to be done within its own warm limit, and those of the trays on the van
+  (src/waiting.stet). That estimate is only tested, and so is the same rule for the cook limit.
 - **Portions.** Each van has one delivery for each of its schools. A school's hot, substituted and
   missing portions add up to its order. A class eats hot all together or not at all, and no more hot
   portions are promised than are on the van (src/serving.stet, src/shift.stet).
@@ -178,10 +181,10 @@ best plan would. It takes the vans in the order that they're due, and doesn't lo
 ones. It's made afresh each minute, but an earlier plan that can still be carried out is kept if it
 does better.
 
-Where two ovens would do equally well, it prefers the smaller, unless preferring the larger would leave
-fewer children without a meal, or as many and more eating hot. Each plan has one preference for all
-its trays, so it may still miss the best choice of ovens. Their order in the file only matters between
-ovens of the same size.
+Where nothing else settles which oven a tray gets, it prefers the smaller, unless preferring the
+larger would leave fewer children without a meal, or as many and more eating hot. Each plan has one
+preference for all its trays, so it may still miss the best choice of ovens. Their order in the file
+only matters between ovens of the same size.
 
 A tray with no cabinet room starts early enough to be a fifth slow and still make its van, if an
 oven has room and the plan wouldn't then feed fewer children, or as many and fewer hot. A tray with

@@ -1,4 +1,6 @@
 # Reviews
+Both bugs below have since been fixed, and so have findings 10 and 14, and the vain wait in 6. The
+owner has let the other findings stand as built.
 
 ## 2027-01-09, at 6713610
 

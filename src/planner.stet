@@ -152,6 +152,7 @@ pub fn Situation.job(self, tray: Tray) -> Job {
       and not tray.is_ruled_out_at(done),
     cooling: cooling(tray, @now),
     not_before: first_load(tray),
+    // A limit that outlasts the day counts as none.
     not_after: min(tray.bench_deadline(@now) else clock.minutes_per_day, clock.minutes_per_day),
   }
 }
