@@ -1,8 +1,5 @@
 # Notes
 
-## Open questions
-None.
-
 ## Rules that must always hold
 1. No tray reaches a cabinet or a van until its probe has shown the kitchen's temperature for the
    kitchen's time, without a break.
@@ -110,8 +107,8 @@ None.
   their limits.
 - The plan takes a tray to lose 1°C a minute, down to 4°C, from the minute before its oven's failure
   is reported until it goes back in. Time in an oven with a silent probe counts neither for nor
-  against a tray on the bench. One that couldn't make its van stays there until the van leaves, or
-  until its bench limit.
+  against a tray on the bench. One that couldn't be done by its van's leaving time stays there, even if
+  the van may wait, until the van leaves or its bench limit has passed.
 - A thrown-away tray is replaced if a reserve tray of its dish is left, and its van leaves at least
   the usual time later. The replacement takes the next unused number, and the same school and van.
   Within a minute, trays are replaced in the order of their vans' leaving times, and then by number.
