@@ -193,3 +193,22 @@ test "a tray that has cooled too much to make its van leaves the rack to the nex
 
     """
 }
+
+test "a tray that couldn't be done by its van's time stays on the bench, though the van may wait" {
+  var today = one_oven(1, [north("09:30", "09:45", [class("1A", 24, ["Lasagne"])])])
+  today.vans[0].max_wait_minutes = 10
+  expect printed(today, outages([("09:30", "09:34")])) == """
+    09:00  Load Oven at 170°C from the fridge: Lasagne T001
+    09:30  Oven has FAILED
+    09:30  Move from Oven to the bench: Lasagne T001
+    09:30  The North van is here
+    09:34  Oven is working again
+    09:45  Too late for the North van, so set aside from the bench: Lasagne T001
+    09:45  No hot meal for Hillside, 1A: 24 Cheese roll
+    09:45  The North van leaves
+
+    Hillside: 24 ordered = 0 hot + 24 substituted + 0 missing
+    In all: 24 ordered = 0 hot + 24 substituted + 0 missing
+
+    """
+}

@@ -92,6 +92,33 @@ test "a deadline after 23:59 exits with 2, and names its van" with scenarios {
   })
 }
 
+// Returns which of the small example's papers are in the folder.
+fn saved_papers() -> List<Text> {
+  names: List<Text> = ["1-north-cooking", "1-north-loading", "2-south-cooking", "2-south-loading"]
+  names.filter(name => read_file("papers/van-{name}.txt") is not none)
+}
+
+test "a dish that isn't marked free from what its class avoids exits with 2, with nothing written"
+    with scenarios {
+  with_tool(() => {
+    unmarked = samples.small_file.replace(`"free_from": ["gluten"]`, `"free_from": []`)
+    write_file("unmarked.json", unmarked)
+    ran = run_command("unmarked.json --out papers")
+    expect ran.exit_code == 2 and ran.stdout == "" and ran.stderr.contains("gluten")
+    expect saved_papers().is_empty()
+  })
+}
+
+test "a folder that isn't empty exits with 2, and its file stays as it is" with scenarios {
+  with_tool(() => {
+    write_file("papers/van-1-north-cooking.txt", "Yesterday's records\n")
+    ran = run_command("small.json --out papers")
+    expect ran.exit_code == 2 and ran.stdout == "" and ran.stderr.contains("empty")
+    expect saved_papers() == ["1-north-cooking"]
+    expect paper("van-1-north-cooking") == "Yesterday's records\n"
+  })
+}
+
 test "a paced day prints as it goes, and says the same as a quick one" with scenarios {
   with_tool(() => {
     paced = start_command("small.json --out paced --seed 5 --minute 1s")

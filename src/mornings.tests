@@ -40,9 +40,9 @@ pub fn first_tray_takes(percent: trouble.Percent) -> Trouble {
   Trouble { slow_trays: [SlowTray { tray: "T001", percent }] }
 }
 
-pub fn printed(today: Kitchen, mishaps: Trouble = Trouble {}) -> Text {
+pub fn printed(today: Kitchen, mishaps: Trouble = Trouble {}, seed: Int? = none) -> Text {
   var text = ""
-  day = samples.run_day(today, mishaps, none, (so_far, now, notices) => {
+  day = samples.run_day(today, mishaps, seed, (so_far, now, notices) => {
     text.add(instructions.for_minute(so_far, now, notices))
   })
 
@@ -337,4 +337,90 @@ test "a diet table's rice is cooked, if an earlier van will take the salads" {
 test "so it is for a van of six classes, and no more eat cold than need to" {
   expect printed(salads_for_the_first_van(lasagne_classes([24, 24, 24, 24, 48])))
     .contains("Riverbank: 156 ordered = 132 hot + 24 substituted + 0 missing\n")
+}
+
+test "an oven is set to suit all its trays, and a dish that needs it hotter goes in after them" {
+  meal: List<Name> = ["Lasagne", "Carrots", "Potato wedges"]
+  var today = morning(3, 0, [north("10:00", "10:15", [class("1A", 24, meal)])])
+  today.cabinets[0].racks = 4
+  today.dishes[2].cook_minutes = 15
+  today.dishes[2].free_from = []
+  today.dishes.push(kitchen.Dish {
+    ..today.dishes[2],
+    name: "Potato wedges",
+    oven_min_c: 200,
+    cook_minutes: 20,
+    core_c: 70,
+  })
+
+  expect printed(today) == """
+    09:00  Load Oven at 180°C from the fridge: Lasagne T001; Carrots T002
+    09:15  Release from Oven to Warmer: Carrots T002
+    09:40  Release from Oven to Warmer: Lasagne T001
+    09:40  Load Oven at 200°C from the fridge: Potato wedges T003
+    10:00  The North van is here
+    10:00  Move from Warmer to the North van: Lasagne T001; Carrots T002
+    10:00  Release from Oven to the North van: Potato wedges T003
+    10:15  The North van leaves
+
+    Hillside: 24 ordered = 24 hot + 0 substituted + 0 missing
+    In all: 24 ordered = 24 hot + 0 substituted + 0 missing
+
+    """
+}
+
+test "one missed reading starts a tray's hold again" {
+  today = without_cabinets(1, [north("09:30", "09:45", [class("1A", 24, ["Lasagne"])])])
+  mishaps = samples.small_trouble(
+    `{"silent_probes": [{"tray": "T001", "from": "09:39", "until": "09:40"}]}`
+  )
+  expect printed(today, mishaps) == """
+    09:00  Load Oven at 170°C from the fridge: Lasagne T001
+    09:30  The North van is here
+    09:39  Check the silent probe: Lasagne T001
+    09:42  Release from Oven to the North van: Lasagne T001
+    09:45  The North van leaves
+
+    Hillside: 24 ordered = 24 hot + 0 substituted + 0 missing
+    In all: 24 ordered = 24 hot + 0 substituted + 0 missing
+
+    """
+}
+
+test "trays that a seed varies make a van that doesn't stop" {
+  classes: List<Class> = [class("1A", 24, ["Lasagne"]), class("2A", 24, ["Lasagne"])]
+  expect printed(without_cabinets(2, [north("10:00", "10:00", classes)]), seed: 7) == """
+    09:12  Load Oven at 170°C from the fridge: Lasagne T001 T002
+    10:00  The North van is here
+    10:00  Release from Oven to the North van: Lasagne T001 T002
+    10:00  The North van leaves
+
+    Hillside: 48 ordered = 48 hot + 0 substituted + 0 missing
+    In all: 48 ordered = 48 hot + 0 substituted + 0 missing
+
+    """
+}
+
+test "with no time to cook, a class takes two kinds of cold meal and leaves the diet table enough" {
+  var today = without_cabinets(4, [
+    north("09:10", "09:20", [
+      class("1A", 30, ["Lasagne"]),
+      class("Diet table", 12, ["Rice bake"], ["gluten"]),
+    ]),
+  ])
+  today.cold_meals = [
+    ColdMeal { name: "Cheese roll", portions: 24, contains: ["gluten"] },
+    ColdMeal { name: "Bean salad", portions: 18, contains: [] },
+  ]
+  expect printed(today) == """
+    09:10  The North van is here
+    09:20  Not cooked for the North van, so leave in the fridge: Lasagne T001 T002; Rice bake T003
+    09:20  No hot meal for Hillside, 1A: 24 Cheese roll, 6 Bean salad
+    09:20  No hot meal for Hillside, Diet table: 12 Bean salad
+    09:20  The North van leaves
+
+    Hillside: 42 ordered = 0 hot + 42 substituted + 0 missing
+    In all: 42 ordered = 0 hot + 42 substituted + 0 missing
+
+    """
 }
