@@ -7,7 +7,8 @@ import ./forecast { Forecaster, Shortfall }
 import ./planner { Booking, Situation }
 import ./rationing { HotFood }
 import ./rehearsal { Rehearsal, rehearse }
-import ./timetable { Job, Preference, Slot }
+import ./job { Job }
+import ./timetable { Preference, Slot }
 import ./tray { Label, Tray }
 
 pub type Agenda {
@@ -133,7 +134,11 @@ fn Agenda.weigh_hurried(
   trays = situation.floor.trays
   hurried.sort_by(index => (trays[index].label.leaves, index))
   var best = @weigh_fresh(situation, hurried, :smaller)
-  by_deadline = hurried.sorted_by(index => situation.job(trays[index]).not_after)
+  by_deadline = hurried.sorted_by(index => {
+    deadline = situation.job(trays[index]).bench_deadline()
+    (deadline is none, deadline else 0)
+  })
+
   if not best.is_perfect() and by_deadline != hurried {
     best.consider(@weigh_fresh(situation, by_deadline, :smaller))
   }
@@ -213,11 +218,11 @@ fn Agenda.slip_in_from_bench(edit self, situation: Situation, edit best: Prospec
   // One that goes in may keep out raw trays that were in another's way.
   var is_changed = true
   while replace(edit is_changed, false) {
-    var refused = Set<(Text, Job, Slot)>()
+    var refused = Set<(Text, Job, Slot, Bool)>()
     for booking in copy best.played.later {
       tray = situation.floor.trays[booking.tray]
       if tray.place is not :bench { continue }
-      kind = (tray.label.school, booking.job, booking.slot)
+      kind = (tray.label.school, booking.job, booking.slot, booking.is_hurried)
       if refused.has(kind) { continue }
       if @slip_in(situation, booking, edit best) { is_changed = true } else { refused.add(kind) }
     }
@@ -244,13 +249,12 @@ fn Agenda.weigh_sooner(
   prefers: Preference,
 ) -> Prospect? {
   dish = situation.floor.trays[booking.tray].label.dish
-  job = Job { ..booking.job, is_hurried: true }
   others = (best.played.loads + best.played.later).filter(each => each.tray != booking.tray)
   for oven in prefers.order(situation.today, situation.is_usable) {
     if not situation.floor.accepts(dish, :oven(oven)) { continue }
-    slot = Slot { oven, start: situation.now, end: job.done_at(situation.now) }
-    bookings = copy others + [Booking { tray: booking.tray, job, slot }]
-    sooner = @weigh(situation, bookings.sorted_by(each => not each.job.is_hurried))
+    slot = Slot { oven, start: situation.now, end: booking.job.done_at(situation.now) }
+    bookings = copy others + [Booking { ..booking, slot, is_hurried: true }]
+    sooner = @weigh(situation, bookings.sorted_by(each => not each.is_hurried))
     is_in = sooner.played.loads.any(each => each.tray == booking.tray)
     if is_in and sooner.shortfall <= best.shortfall { return sooner }
   }

@@ -5,7 +5,8 @@ import ./generated { allergens, any_class, any_kitchen, pick }
 import ./hunger { fewest_unfed, subsets }
 import ./kitchen { Class, ColdMeal, Dish, Kitchen, Name, School, Van }
 import ./samples
-import ./timetable { Job, Timetable }
+import ./job { Job }
+import ./timetable { Timetable }
 import ./trouble { Trouble }
 
 // A class, and the position of its school on the van's route.

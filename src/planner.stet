@@ -8,11 +8,13 @@ import ./heating { Cooling }
 import ./rationing { HotFood }
 import ./kitchen { Class, Dish, Kitchen, Van }
 import ./serving { ColdStore }
-import ./timetable { Job, Margins, Preference, Slot, Timetable }
+import ./job { Fate, Job, Occupant }
+import ./timetable { Margins, Preference, Slot, Timetable }
 import ./tray { Reading, Tray, fridge_celsius }
 import ./waiting
 
-pub data Booking { tray: TrayIndex, job: Job, slot: Slot }
+// A hurried tray is one from the bench that goes in as soon as there's room.
+pub data Booking { tray: TrayIndex, job: Job, slot: Slot, is_hurried: Bool = false }
 
 // A dish that heats by less than a degree a minute shows the same reading for some time, and
 // that would make it seem early. So its tray goes by the clock while its probe agrees.
@@ -47,24 +49,24 @@ pub fn minutes_left(tray: Tray, now: Minute) -> Int {
 }
 
 // A raw tray has to be within its warm limit even if it's done a tenth early.
-fn first_load(tray: Tray) -> Int {
+fn first_load(tray: Tray) -> Int? {
   dish = tray.label.dish
-  if tray.place is :fridge and tray.label.earliest_done() is some(done) {
-    done - (dish.cook_minutes - dish.tenth())
-  } else {
-    0
-  }
+  (try tray.label.earliest_done()) - (dish.cook_minutes - dish.tenth())
+}
+
+// A bench limit that outlasts the day rules nothing out, so it mustn't sway the plan.
+fn last_load(tray: Tray, now: Minute) -> Int? {
+  last = try tray.bench_deadline(now)
+  if last < clock.minutes_per_day { last } else { none }
 }
 
 fn cooling(tray: Tray, now: Minute) -> Cooling? {
-  if tray.place is not :bench { return none }
   celsius = (try tray.last_reading).celsius
   Cooling { dish: tray.label.dish, celsius, since: now - tray.minutes_cooled(now) }
 }
 
 // Returns when a tray in an oven will be thrown away, if it needs these minutes more.
 fn expected_throw(tray: Tray, now: Minute, minutes: Int) -> Int? {
-  if tray.place is not :oven(_) { return none }
   done = now + minutes
   if tray.cook_deadline() is some(last) and now < last < done and tray.cooked_in() is none {
     return last
@@ -129,32 +131,52 @@ pub fn Situation.has_mixed_ovens(self) -> Bool {
   Preference.smaller.order(@today, @is_usable) != Preference.larger.order(@today, @is_usable)
 }
 
-pub fn Situation.job(self, tray: Tray) -> Job {
-  dish = @today.dishes.find_where(each => each.name == tray.label.dish.name)
+fn Situation.dish_position(self, tray: Tray) -> Size {
+  @today.dishes.find_where(each => each.name == tray.label.dish.name)
     else panic("a tray's dish is one of the kitchen's")
+}
+
+pub fn Situation.job(self, tray: Tray) -> Job {
+  require tray.place is :fridge | :bench
+
+  Job {
+    dish: @dish_position(tray),
+    van: tray.label.van,
+    minutes: minutes_left(tray, @now),
+    from: if tray.place is :fridge {
+      :fridge(first_load(tray))
+    } else {
+      :bench(last_load(tray, @now), cooling(tray, @now))
+    },
+  }
+}
+
+pub fn Situation.occupant(self, tray: Tray) -> Occupant {
+  require tray.place is :oven(_)
+
+  Occupant { dish: @dish_position(tray), van: tray.label.van, fate: @fate(tray) }
+}
+
+fn Situation.fate(self, tray: Tray) -> Fate {
   label = tray.label
   minutes = minutes_left(tray, @now)
+  done = @now + minutes
+
+  // A van that's already due is being held, for another minute at least.
+  van_goes = max(label.leaves, @now + 1)
 
   // Until it's replaced, a tray is planned for as if it would be kept, so that the rest of its meal
   // isn't held up.
   if expected_throw(tray, @now, minutes) is some(at)
       and not (label.has_time_to_cook(at) and @floor.has_reserve(label.dish)) {
-    return Job { dish, van: label.van, minutes: at - @now, is_doomed: true }
+    return :written_off(min(at, van_goes))
   }
 
-  done = @now + minutes
-  Job {
-    dish,
-    van: label.van,
-    minutes,
-    is_awaited: tray.place is :oven(_)
-      and label.leaves < done <= @last_minutes[label.van]
-      and not tray.is_ruled_out_at(done),
-    cooling: cooling(tray, @now),
-    not_before: first_load(tray),
-    // A limit that outlasts the day counts as none.
-    not_after: min(tray.bench_deadline(@now) else clock.minutes_per_day, clock.minutes_per_day),
-  }
+  if done <= label.leaves { return :ready(done) }
+
+  // No plan counts on a wait, but a tray that its van could wait for keeps its rack.
+  could_wait = done <= @last_minutes[label.van] and not tray.is_ruled_out_at(done)
+  :written_off(if could_wait { done } else { min(done, van_goes) })
 }
 
 data Waiting { tray: TrayIndex, job: Job }
@@ -236,7 +258,7 @@ fn Cargo.drop_stranded(edit self, edit timetable: Timetable) {
   for _, edit supply in @supplies {
     var tried = Cargo {}
     supply.waiting.retain(waiting => {
-      if waiting.job.not_after == clock.minutes_per_day { return true }
+      if waiting.job.bench_deadline() is none { return true }
       some([slot]) = timetable.book_all([waiting.job]) else return false
       tried.bookings.push(Booking { tray: waiting.tray, job: waiting.job, slot })
       true
@@ -353,19 +375,17 @@ fn Draft.new(situation: Situation, margins_go: Margins, prefers: Preference) -> 
 
 fn Draft.count_tray(edit self, situation: Situation, index: TrayIndex, tray: Tray) {
   label = tray.label
-  job = situation.job(tray)
   portions_per_tray = label.dish.portions_per_tray
   edit supply = @cargoes[label.van].supplies.get_or_insert((label.school, label.dish.name), Supply {
     portions_per_tray,
   })
 
   match tray.place {
-    :fridge | :bench => supply.waiting.push(Waiting { tray: index, job })
+    :fridge | :bench => supply.waiting.push(Waiting { tray: index, job: situation.job(tray) })
     :oven(oven) => {
-      @timetable.keep_cooking(job, oven)
-      if not job.is_doomed and situation.now + job.minutes <= label.leaves {
-        supply.portions += portions_per_tray
-      }
+      occupant = situation.occupant(tray)
+      @timetable.keep_cooking(occupant, oven)
+      if occupant.fate is :ready(_) { supply.portions += portions_per_tray }
     }
     :cabinet(_) | :van => supply.portions += portions_per_tray
     :left_behind | :thrown_away(_) => {}
@@ -375,12 +395,12 @@ fn Draft.count_tray(edit self, situation: Situation, index: TrayIndex, tray: Tra
 // Books a tray from the bench for the first room that there is, if that's in time.
 fn Draft.hurry(edit self, situation: Situation, index: TrayIndex) -> Booking? {
   tray = situation.floor.trays[index]
-  job = Job { ..situation.job(tray), is_hurried: true }
-  some([slot]) = @timetable.book_all([job]) else return none
+  job = situation.job(tray)
+  slot = try @timetable.book_soonest(job)
   edit supply = @cargoes[job.van].supplies[(tray.label.school, tray.label.dish.name)]
   supply.waiting.retain(waiting => waiting.tray != index)
   supply.portions += supply.portions_per_tray
-  Booking { tray: index, job, slot }
+  Booking { tray: index, job, slot, is_hurried: true }
 }
 
 // Chooses whom to cook for, when the ovens can't cook for the whole van. Booking the orders in turn
@@ -452,6 +472,6 @@ pub fn plan(
 
 // Returns the booking timed so that its tray waits in its oven as little as it may.
 pub fn Booking.without_margin(self) -> Booking {
-  if @job.is_hurried { return self }
+  if @is_hurried { return self }
   Booking { ..self, slot: Slot { ..@slot, start: @job.last_start(@slot.end) } }
 }

@@ -177,7 +177,7 @@ test "a tray at any speed that a seed gives is never expected to be thrown away"
     trouble.SlowTray { tray: "T001", percent: each(90, 100, 115) },
   ]
   var floor = Floor.new(today), simulated = Simulator.new(floor, Trouble { slow_trays }, none)
-  start = first_load(floor.trays[0])
+  start = first_load(floor.trays[0]) else panic("its dish has a warm limit")
   expect start == 600 - usual and floor.move(0, :oven(0), start)
   for now in start + 1..=700 {
     if simulated.sweep(0, ovens.probes_in(floor, 0), now) is :working(readings) {

@@ -4,7 +4,8 @@
 import ./floor { TrayIndex }
 import ./kitchen { Kitchen }
 import ./planner { Booking, Situation }
-import ./timetable { Contents, Job }
+import ./job { Job, Occupant }
+import ./timetable { Contents }
 
 pub data Rehearsal {
   loads: List<Booking>,      // The bookings that are carried out this minute.
@@ -12,7 +13,7 @@ pub data Rehearsal {
   is_delivered: List<Bool>,  // For each tray, whether it gets to its van.
 }
 
-data Cooking { tray: TrayIndex, job: Job, oven: Size, done_at: Int, last_minute: Int }
+data Cooking { tray: TrayIndex, occupant: Occupant, oven: Size }
 
 type Stage {
   today: read Kitchen,
@@ -36,7 +37,7 @@ fn Stage.new(situation: Situation) -> Stage {
   }
 
   for index, tray in situation.floor.trays {
-    if tray.place is :oven(oven) { stage.load(index, situation.job(tray), oven, situation.now) }
+    if tray.place is :oven(oven) { stage.load(index, situation.occupant(tray), oven) }
     if tray.place is :cabinet(_) { stage.keep_warm(tray.label.van) }
   }
 
@@ -47,10 +48,9 @@ fn Stage.has_room(self, job: Job, oven: Size) -> Bool {
   @ovens[oven].has_room(@today.ovens[oven].racks, @can_share[job.dish])
 }
 
-fn Stage.load(edit self, tray: TrayIndex, job: Job, oven: Size, now: Int) {
-  @ovens[oven].add(job.dish)
-  last_minute = job.last_minute(now, @today.vans[job.van].leaves.minute)
-  @cooking.push(Cooking { tray, job, oven, done_at: job.done_at(now), last_minute })
+fn Stage.load(edit self, tray: TrayIndex, occupant: Occupant, oven: Size) {
+  @ovens[oven].add(occupant.dish)
+  @cooking.push(Cooking { tray, occupant, oven })
 }
 
 fn Stage.keep_warm(edit self, van: Size) {
@@ -60,9 +60,9 @@ fn Stage.keep_warm(edit self, van: Size) {
 
 // Returns false if the tray has nowhere to go.
 fn Stage.release(edit self, done: Cooking, now: Int) -> Bool {
-  if @today.vans[done.job.van].arrives.minute > now {
+  if @today.vans[done.occupant.van].arrives.minute > now {
     if @cabinet_room == 0 { return false }
-    @keep_warm(done.job.van)
+    @keep_warm(done.occupant.van)
   }
 
   @is_delivered[done.tray] = true
@@ -77,19 +77,17 @@ fn Stage.unload(edit self, now: Int) {
 
   var due = List<Cooking>()
   @cooking.retain(each => {
-    is_due = now >= min(each.done_at, each.last_minute)
+    is_due = now >= each.occupant.fate.minute()
     if is_due { due.push(each) }
     not is_due
   })
 
   // The lowest numbers get any room in the cabinets.
   for each in due.sorted_by(cooked => cooked.tray) {
-    // No plan counts on a wait, so a tray that needs one only takes up its rack.
-    is_in_time = each.done_at <= @today.vans[each.job.van].leaves.minute
-    if is_in_time and not each.job.is_doomed and not @release(each, now) {
+    if each.occupant.fate is :ready(_) and not @release(each, now) {
       @cooking.push(each)
     } else {
-      @ovens[each.oven].remove(each.job.dish)
+      @ovens[each.oven].remove(each.occupant.dish)
     }
   }
 }
@@ -105,10 +103,11 @@ pub fn rehearse(situation: Situation, bookings: [Booking]) -> Rehearsal {
     if by_start.get(now) is some(starting) { due.extend(starting) }
     due.retain(booking => {
       (job, oven) = (booking.job, booking.slot.oven)
-      if now > job.not_after { return false }
-      if job.done_at(now) > situation.today.vans[job.van].leaves.minute { return false }
+      if job.bench_deadline() is some(last) and now > last { return false }
+      done = job.done_at(now)
+      if done > situation.today.vans[job.van].leaves.minute { return false }
       if not (situation.is_usable[oven] and stage.has_room(job, oven)) { return true }
-      stage.load(booking.tray, job, oven, now)
+      stage.load(booking.tray, Occupant { dish: job.dish, van: job.van, fate: :ready(done) }, oven)
       if now == situation.now { loads.push(booking) } else { later.push(booking) }
       false
     })

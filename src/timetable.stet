@@ -1,39 +1,8 @@
 // The oven racks and cabinet room that are booked for the rest of the day.
 import ./clock { Minute }
 import ./floor
-import ./heating { Cooling }
+import ./job { Job, Occupant }
 import ./kitchen { Dish, Kitchen }
-
-// A tray to cook. Its dish and its van go by their positions in the kitchen file.
-pub data Job {
-  dish: Size,
-  van: Size,
-  minutes: Int,
-  cooling: Cooling? = none,  // It's on the bench, and needs more minutes the later it goes in.
-  not_before: Int = 0,  // It can't be loaded sooner, even for the sake of its margin.
-  not_after: Int = clock.minutes_per_day,  // It's thrown away unless it's loaded by then.
-  is_doomed: Bool = false,  // It's in an oven, and will be thrown away when its minutes are up.
-  is_awaited: Bool = false,  // It's in an oven and running late, but its van could wait for it.
-  is_hurried: Bool = false,  // It goes in as soon as there's room, even if it must then wait there.
-}
-
-// Returns when the tray will be done if it goes in at `start`.
-pub fn Job.done_at(self, start: Int) -> Int {
-  start + if @cooling is some(cooling) { cooling.minutes_at(start) } else { @minutes }
-}
-
-// Returns the last minute in which the tray can go in, and be done by `end`.
-pub fn Job.last_start(self, end: Int) -> Int {
-  var start = min(end - @minutes, @not_after)
-  while @done_at(start) > end { start -= 1 }
-  start
-}
-
-// Returns when a tray that's in an oven now has to come out, done or not, because its van leaves.
-// A van that's already due is being held.
-pub fn Job.last_minute(self, now: Int, leaves: Minute) -> Int {
-  max(leaves, now + if @is_awaited { @minutes } else { 1 })
-}
 
 // A rack from `start`, which is free again at `end`. The tray may be done, and waiting, before
 // that.
@@ -149,18 +118,25 @@ fn Timetable.count_warming(edit self, van: Size, from: Int, change: Int) {
 // Books the room for a tray that's already in a cabinet.
 pub fn Timetable.keep_warm(edit self, van: Size) { @count_warming(van, @now, 1) }
 
-// Books the rack for a tray that's already in an oven. It stays until it has somewhere to go, or
-// until its van leaves.
-pub fn Timetable.keep_cooking(edit self, job: Job, oven: Size) {
-  release = if job.is_doomed { @now } else { @first_release(job.van) }
-  last = job.last_minute(@now, @vans[job.van].leaves)
-  end = min(max(@now + job.minutes, release), last)
-  @book(job, Slot { oven, start: @now, end })
+fn Timetable.take_rack(edit self, dish: Size, slot: Slot) {
+  for minute in slot.start..slot.end { @ovens[slot.oven].minutes[minute - @now].add(dish) }
+}
+
+// Books the rack for a tray that's already in an oven, and any cabinet room that it will need.
+pub fn Timetable.keep_cooking(edit self, occupant: Occupant, oven: Size) {
+  match occupant.fate {
+    :ready(at) => {
+      end = max(at, @first_release(occupant.van))
+      @take_rack(occupant.dish, Slot { oven, start: @now, end })
+      @count_warming(occupant.van, end, 1)
+    }
+    :written_off(end) => @take_rack(occupant.dish, Slot { oven, start: @now, end })
+  }
 }
 
 pub fn Timetable.book(edit self, job: Job, slot: Slot) {
-  for minute in slot.start..slot.end { @ovens[slot.oven].minutes[minute - @now].add(job.dish) }
-  if not job.is_doomed { @count_warming(job.van, slot.end, 1) }
+  @take_rack(job.dish, slot)
+  @count_warming(job.van, slot.end, 1)
 }
 
 pub fn Timetable.cancel(edit self, job: Job, slot: Slot) {
@@ -170,7 +146,7 @@ pub fn Timetable.cancel(edit self, job: Job, slot: Slot) {
 
 // Returns the first start from `earliest` to `latest` at which the job fits in this oven, and can
 // stay until `release`.
-fn Timetable.first_start(
+fn Timetable.first_fit(
   self,
   job: Job,
   oven: OvenBookings,
@@ -191,7 +167,7 @@ fn Timetable.first_start(
 }
 
 fn Timetable.start_with_margin(self, job: Job) -> Int {
-  max(max(@now, job.not_before), job.last_start(@vans[job.van].leaves - @margins[job.dish]))
+  max(job.first_start(@now), job.last_start(@vans[job.van].leaves - @margins[job.dish]))
 }
 
 // Starts a tray that's booked earlier, by as much of its margin as its oven has room for.
@@ -205,22 +181,22 @@ pub fn Timetable.add_margin(edit self, job: Job, edit slot: Slot) {
   }
 }
 
-// Returns the earliest slot that's in time for the van. Of equal ones, it takes the oven that's
-// most in use already, which groups trays and leaves whole ovens for those that can't share.
-// After that, it takes the one that's preferred.
-fn Timetable.best_slot(self, job: Job) -> Slot? {
-  release = @first_release(job.van)
-  usual = if job.is_hurried {
-    @now
-  } else {
-    max(max(@now, job.not_before), job.last_start(release))
-  }
+// Returns when the tray should go in if there's room: so that it's done once it has somewhere to
+// go, or sooner for the sake of its margin.
+fn Timetable.wanted_start(self, job: Job) -> Int {
+  usual = max(job.first_start(@now), job.last_start(@first_release(job.van)))
+  if @margins_go is :first { min(usual, @start_with_margin(job)) } else { usual }
+}
 
-  earliest = if @margins_go is :first { min(usual, @start_with_margin(job)) } else { usual }
+// Returns the first slot from `earliest` that's in time for the van. Of equal ones, it takes the
+// oven that's most in use already, which groups trays and leaves whole ovens for those that can't
+// share. After that, it takes the one that's preferred.
+fn Timetable.best_slot(self, job: Job, earliest: Int) -> Slot? {
+  release = @first_release(job.van)
   var latest = job.last_start(@vans[job.van].leaves)
   var slots = List<Slot>()
   for at in @preferred {
-    start = @first_start(job, @ovens[at], earliest, latest, release) else continue
+    start = @first_fit(job, @ovens[at], earliest, latest, release) else continue
     slots.push(Slot { oven: at, start, end: max(job.done_at(start), release) })
     latest = start
   }
@@ -237,7 +213,7 @@ fn Timetable.empty_minutes(self, slot: Slot) -> Int {
 pub fn Timetable.book_all(edit self, jobs: [Job]) -> List<Slot>? {
   var slots = List<Slot>()
   for job in jobs {
-    slot = @best_slot(job) else {
+    slot = @best_slot(job, @wanted_start(job)) else {
       for at, booked in reverse slots { @cancel(jobs[at], booked) }
       return none
     }
@@ -247,4 +223,11 @@ pub fn Timetable.book_all(edit self, jobs: [Job]) -> List<Slot>? {
   }
 
   slots
+}
+
+// Books the first room that there is, even if the tray will then have to wait in its oven.
+pub fn Timetable.book_soonest(edit self, job: Job) -> Slot? {
+  slot = try @best_slot(job, job.first_start(@now))
+  @book(job, slot)
+  slot
 }

@@ -1,3 +1,4 @@
+import ./job { Fate }
 import ./samples
 
 // The small example opens at 540, with two ovens and one cabinet, each of four racks. North is at
@@ -8,6 +9,8 @@ const south = 1
 fn lasagne(van: Size) -> Job { Job { dish: 0, van, minutes: 40 } }
 fn rice_bake(van: Size) -> Job { Job { dish: 1, van, minutes: 30 } }
 fn carrots(van: Size) -> Job { Job { dish: 2, van, minutes: 20 } }
+
+fn in_oven(job: Job, fate: Fate) -> Occupant { Occupant { dish: job.dish, van: job.van, fate } }
 
 fn morning(is_usable: [Bool] = [true, true]) -> Timetable {
   Timetable.new(samples.small(), is_usable, 540)
@@ -32,7 +35,7 @@ test "with one oven, an incompatible tray waits until it's empty" {
 
 test "a tray doesn't take a gap that would hold up one that's booked" {
   var timetable = morning([true, false])
-  timetable.keep_cooking(Job { ..lasagne(north), minutes: 10 }, 0)
+  timetable.keep_cooking(in_oven(lasagne(north), :ready(550)), 0)
   expect timetable.starts([rice_bake(north), lasagne(south)]) == [(0, 550), (0, 580)]
 }
 
@@ -45,8 +48,21 @@ test "with the cabinets booked up, a tray is timed to finish when a van makes ro
 test "a tray that's done holds its rack until it has somewhere to go" {
   var timetable = morning([true, false])
   for _ in 0..4 { timetable.keep_warm(north) }
-  timetable.keep_cooking(Job { ..carrots(north), minutes: 0 }, 0)
+  timetable.keep_cooking(in_oven(carrots(north), :ready(540)), 0)
   expect timetable.starts([lasagne(south)]) == [(0, 585)]
+}
+
+test "a tray that's written off frees its rack at its time, and takes no cabinet room" {
+  var timetable = morning([true, false])
+  for _ in 0..3 { timetable.keep_warm(north) }
+  timetable.keep_cooking(in_oven(lasagne(north), :written_off(550)), 0)
+  expect timetable.starts([carrots(north)]) == [(0, 550)]
+}
+
+test "a tray that's booked soonest goes in now, though it will have to wait in its oven" {
+  var timetable = morning()
+  for _ in 0..4 { timetable.keep_warm(north) }
+  expect timetable.book_soonest(carrots(north)) == Slot { oven: 0, start: 540, end: 585 }
 }
 
 test "if one job would be late, nothing is booked" {
