@@ -2,12 +2,13 @@
 // children would be worse off. Margins for slow trays are given up on the same terms, and so are
 // hurrying a tray back from the bench, and preferring the smaller oven.
 import ./clock { Minute }
+import ./estimate
 import ./floor { TrayIndex }
 import ./forecast { Forecaster, Shortfall }
+import ./job { Job }
 import ./planner { Booking, Situation }
 import ./rationing { HotFood }
 import ./rehearsal { Rehearsal, rehearse }
-import ./job { Job }
 import ./timetable { Preference, Slot }
 import ./tray { Label, Tray }
 
@@ -159,7 +160,7 @@ fn Agenda.weigh_hurried(
 }
 
 fn could_make_van(tray: Tray, now: Minute) -> Bool {
-  now + planner.minutes_left(tray, now) <= tray.label.leaves
+  now + estimate.minutes_left(tray, now) <= tray.label.leaves
 }
 
 // Hurries as many of the trays on the bench as it can without making the plan worse. It tries

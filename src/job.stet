@@ -1,6 +1,6 @@
 // Trays as the plan sees them. A `Job` is waiting for an oven, and an `Occupant` is in one. Dishes
 // and vans go by their positions in the kitchen file.
-import ./heating { Cooling }
+import ./estimate { Cooling }
 
 // `minutes` is how long the tray would take if it went in now.
 pub data Job { dish: Size, van: Size, minutes: Int, from: Source = :fridge(none) }

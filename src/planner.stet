@@ -2,81 +2,19 @@
 // tray or a failed oven needs no special handling.
 import ./clock { Minute }
 import ./diets { Diets }
+import ./estimate
 import ./floor { Floor, TrayIndex }
 import ./forecast { Forecaster, Shortfall }
-import ./heating { Cooling }
-import ./rationing { HotFood }
-import ./kitchen { Class, Dish, Kitchen, Van }
-import ./serving { ColdStore }
 import ./job { Fate, Job, Occupant }
+import ./kitchen { Class, Kitchen, Van }
+import ./rationing { HotFood }
+import ./serving { ColdStore }
 import ./timetable { Margins, Preference, Slot, Timetable }
-import ./tray { Reading, Tray, fridge_celsius }
+import ./tray { Tray }
 import ./waiting
 
 // A hurried tray is one from the bench that goes in as soon as there's room.
 pub data Booking { tray: TrayIndex, job: Job, slot: Slot, is_hurried: Bool = false }
-
-// A dish that heats by less than a degree a minute shows the same reading for some time, and
-// that would make it seem early. So its tray goes by the clock while its probe agrees.
-fn minutes_by_the_clock(tray: Tray, reading: Reading) -> Int? {
-  dish = tray.label.dish
-  (rise, heating_minutes) = (dish.core_c - fridge_celsius, dish.cook_minutes - dish.hold_minutes)
-  [loaded] = tray.moves else return none
-  if rise >= heating_minutes or reading.celsius >= dish.core_c { return none }
-
-  // The reading has to be within a degree of where the usual rate would have it.
-  minutes_in = reading.at - loaded.at
-  gap = (reading.celsius - fridge_celsius) * heating_minutes - minutes_in * rise
-  if gap.abs() < heating_minutes { dish.cook_minutes - minutes_in } else { none }
-}
-
-// Returns how much longer the tray is expected to need in an oven.
-pub fn minutes_left(tray: Tray, now: Minute) -> Int {
-  dish = tray.label.dish
-  needed = if tray.last_reading is some(last) {
-    minutes_by_the_clock(tray, last)
-      else heating.minutes_needed(last.celsius, tray.minutes_cooled(now), dish)
-  } else {
-    dish.cook_minutes
-  }
-
-  if tray.place is not :oven(_) { return needed }
-
-  // Food goes on cooking while its probe is silent, but its hold can't start.
-  loaded_at = tray.moved_at() else panic("a tray in an oven was moved there")
-  unseen_minutes = now - max(loaded_at, tray.last_reading?.at else loaded_at)
-  max(needed - unseen_minutes, dish.hold_minutes + 1) - tray.hot_readings(now)
-}
-
-// A raw tray has to be within its warm limit even if it's done a tenth early.
-fn first_load(tray: Tray) -> Int? {
-  dish = tray.label.dish
-  (try tray.label.earliest_done()) - (dish.cook_minutes - dish.tenth())
-}
-
-// A bench limit that outlasts the day rules nothing out, so it mustn't sway the plan.
-fn last_load(tray: Tray, now: Minute) -> Int? {
-  last = try tray.bench_deadline(now)
-  if last < clock.minutes_per_day { last } else { none }
-}
-
-fn cooling(tray: Tray, now: Minute) -> Cooling? {
-  celsius = (try tray.last_reading).celsius
-  Cooling { dish: tray.label.dish, celsius, since: now - tray.minutes_cooled(now) }
-}
-
-// Returns when a tray in an oven will be thrown away, if it needs these minutes more.
-fn expected_throw(tray: Tray, now: Minute, minutes: Int) -> Int? {
-  done = now + minutes
-  if tray.cook_deadline() is some(last) and now < last < done and tray.cooked_in() is none {
-    return last
-  }
-
-  // The estimate may be early by the time that a degree takes.
-  dish = tray.label.dish
-  latest = done + dish.cook_minutes.ceil_div(dish.core_c - fridge_celsius)
-  if tray.readings.has(now) and latest < (try tray.label.earliest_done()) { done } else { none }
-}
 
 // How things stand when this minute's loads are decided. An oven that isn't usable gets no new
 // trays.
@@ -142,11 +80,11 @@ pub fn Situation.job(self, tray: Tray) -> Job {
   Job {
     dish: @dish_position(tray),
     van: tray.label.van,
-    minutes: minutes_left(tray, @now),
+    minutes: estimate.minutes_left(tray, @now),
     from: if tray.place is :fridge {
-      :fridge(first_load(tray))
+      :fridge(estimate.first_load(tray))
     } else {
-      :bench(last_load(tray, @now), cooling(tray, @now))
+      :bench(estimate.last_load(tray, @now), estimate.cooling(tray, @now))
     },
   }
 }
@@ -159,7 +97,7 @@ pub fn Situation.occupant(self, tray: Tray) -> Occupant {
 
 fn Situation.fate(self, tray: Tray) -> Fate {
   label = tray.label
-  minutes = minutes_left(tray, @now)
+  minutes = estimate.minutes_left(tray, @now)
   done = @now + minutes
 
   // A van that's already due is being held, for another minute at least.
@@ -167,7 +105,7 @@ fn Situation.fate(self, tray: Tray) -> Fate {
 
   // Until it's replaced, a tray is planned for as if it would be kept, so that the rest of its meal
   // isn't held up.
-  if expected_throw(tray, @now, minutes) is some(at)
+  if estimate.expected_throw(tray, @now, minutes) is some(at)
       and not (label.has_time_to_cook(at) and @floor.has_reserve(label.dish)) {
     return :written_off(min(at, van_goes))
   }

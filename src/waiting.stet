@@ -1,9 +1,9 @@
 // Decides whether a van that's due to leave should stay for another minute.
 import ./clock { Minute }
+import ./estimate
 import ./floor { Floor, TrayIndex }
 import ./forecast
 import ./kitchen { Kitchen, Van }
-import ./planner
 import ./rationing
 import ./serving { ColdStore }
 import ./tray { Tray, kept_warm_limit }
@@ -24,7 +24,7 @@ fn is_just_read(tray: Tray, now: Minute) -> Bool {
 // The tray has just been read, and couldn't be done by its van's deadline even at its dish's usual
 // rate from here.
 pub fn is_hopeless(tray: Tray, van: Van, now: Minute) -> Bool {
-  is_just_read(tray, now) and now + planner.minutes_left(tray, now) > van.deadline()
+  is_just_read(tray, now) and now + estimate.minutes_left(tray, now) > van.deadline()
 }
 
 // Returns the last minute that the van's deadline, and its released trays' warm limits, allow.
@@ -43,7 +43,7 @@ pub fn last_minute(today: Kitchen, at: Size, floor: Floor) -> Int {
 
 fn is_nearly_done(tray: Tray, last: Int, now: Minute) -> Bool {
   if not is_just_read(tray, now) { return false }
-  done = now + planner.minutes_left(tray, now)
+  done = now + estimate.minutes_left(tray, now)
   done <= last and not tray.is_ruled_out_at(done)
 }
 
@@ -63,7 +63,7 @@ pub fn awaited(
   // it.
   claim if result is some(trays) {
     every index in trays {
-      if planner.minutes_left(floor.trays[index], now) returns minutes {
+      if estimate.minutes_left(floor.trays[index], now) returns minutes {
         can_leave_at(floor.trays, at, now + minutes)
           and kept_warm_limit(floor.trays[index].label, floor.trays[index].readings, now + minutes)
       }
