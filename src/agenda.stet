@@ -6,9 +6,10 @@ import ./estimate
 import ./floor { TrayIndex }
 import ./forecast { Forecaster, Shortfall }
 import ./job { Job }
-import ./planner { Booking, Situation }
+import ./planner { Booking }
 import ./rationing { HotFood }
 import ./rehearsal { Rehearsal, rehearse }
+import ./situation { Situation }
 import ./timetable { Preference, Slot }
 import ./tray { Label, Tray }
 

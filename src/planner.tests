@@ -1,3 +1,6 @@
+import ./clock { Minute }
+import ./floor { Floor }
+import ./kitchen { Kitchen }
 import ./samples
 
 fn bookings_for(today: Kitchen, floor: Floor, is_usable: [Bool], now: Minute) -> List<Booking> {

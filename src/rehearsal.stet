@@ -2,9 +2,10 @@
 // it. Trays are moved by the shift's rules and in its order, so on a calm day this is what will
 // happen.
 import ./floor { TrayIndex }
-import ./kitchen { Kitchen }
-import ./planner { Booking, Situation }
 import ./job { Job, Occupant }
+import ./kitchen { Kitchen }
+import ./planner { Booking }
+import ./situation { Situation }
 import ./timetable { Contents }
 
 pub data Rehearsal {

@@ -4,10 +4,11 @@ import ./floor { Floor }
 import ./forecast { Forecaster }
 import ./kitchen { Kitchen }
 import ./ovens { Report }
-import ./planner { Booking, Situation }
+import ./planner { Booking }
 import ./serving { ColdStore }
 import ./shift { Notice, Shift }
 import ./simulator { Simulator }
+import ./situation { Situation }
 import ./timetable { Preference }
 import ./tray { Label, Tray }
 import ./trouble { Trouble }

@@ -5,9 +5,9 @@ import ./clock { Minute }
 import ./floor { Floor, TrayIndex }
 import ./kitchen { Kitchen, Name, School }
 import ./ovens { Report }
-import ./planner
 import ./rationing
 import ./serving { ColdStore, Serving, Totals }
+import ./situation { Situation }
 import ./tray { Celsius, Place, Tray, dates_release }
 import ./waiting { can_leave_at }
 
@@ -533,7 +533,7 @@ fn Shift.load_ovens(edit self, now: Minute) {
     if @is_due(van, now) { held.push(van) }
   }
 
-  situation = planner.Situation.new(@today, @floor, @store, is_usable, now, held)
+  situation = Situation.new(@today, @floor, @store, is_usable, now, held)
   for booking in @agenda.next_loads(situation) {
     @move(booking.tray, :oven(booking.slot.oven), now)
   }
