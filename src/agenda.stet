@@ -5,13 +5,13 @@ import ./clock { Minute }
 import ./estimate
 import ./floor { TrayIndex }
 import ./forecast { Forecaster, Shortfall }
+import ./hot_food { HotFood, SchoolDish }
 import ./job { Job }
 import ./planner { Booking }
-import ./rationing { HotFood }
 import ./rehearsal { Rehearsal, rehearse }
 import ./situation { Situation }
 import ./timetable { Preference, Slot }
-import ./tray { Label, Tray }
+import ./tray { Tray }
 
 pub type Agenda {
   bookings: List<Booking> = [],  // Those that are still to be loaded.
@@ -22,7 +22,11 @@ pub fn Agenda.new() -> Agenda { Agenda {} }
 
 // How a plan would turn out for the vans that haven't left. `spare` is the food that no class would
 // eat, on the vans that would be short.
-data Prospect { played: Rehearsal, shortfall: Shortfall = Shortfall {}, spare: HotFood = Map() }
+data Prospect {
+  played: Rehearsal,
+  shortfall: Shortfall = Shortfall {},
+  spare: HotFood = HotFood.new(),
+}
 
 fn Prospect.is_perfect(self) -> Bool { @shortfall.not_hot == 0 }
 
@@ -31,29 +35,16 @@ fn Prospect.consider(edit self, take other: Prospect) {
   if other.shortfall < @shortfall { self = other }
 }
 
-// Takes this tray out of the spare food. Returns false, and takes nothing, if a class needs it.
-fn Prospect.take_spare(edit self, label: Label) -> Bool {
-  edit spare = @spare.get((label.school, label.dish.name)) else return false
-  if spare < label.dish.portions_per_tray { return false }
-  spare -= label.dish.portions_per_tray
-  true
-}
-
 // Returns the food that each van would leave with, or none for a van that would have all its trays.
 fn short_loads(situation: Situation, played: Rehearsal) -> List<HotFood?> {
   var loads: List<HotFood?> = situation.today.vans.map(_ => none)
   for index, tray in situation.floor.trays {
-    if not played.is_delivered[index] { loads[tray.label.van] = Map() }
+    if not played.is_delivered[index] { loads[tray.label.van] = HotFood.new() }
   }
 
   for index, tray in situation.floor.trays {
-    label = tray.label
-    if edit loads[label.van] is some(food) {
-      food.get_or_insert((label.school, label.dish.name), 0) += if played.is_delivered[index] {
-        label.dish.portions_per_tray
-      } else {
-        0
-      }
+    if played.is_delivered[index] and edit loads[tray.label.van] is some(food) {
+      food.add_tray(tray.label)
     }
   }
 
@@ -68,7 +59,7 @@ fn Agenda.weigh(edit self, situation: Situation, bookings: [Booking]) -> Prospec
     outlook = @forecaster.foresee(situation.today.vans[van], food, store)
     prospect.shortfall.missing += outlook.shortfall.missing
     prospect.shortfall.not_hot += outlook.shortfall.not_hot
-    for dish, portions in outlook.spare { prospect.spare[dish] = portions }
+    prospect.spare.add_all(outlook.spare)
     store = outlook.store
   }
 
@@ -81,7 +72,9 @@ fn Agenda.weigh_earlier(edit self, situation: Situation) -> Prospect? {
   var whole = @weigh(situation, copy @bookings), wanted = List<Booking>()
   for _, booking in reverse @bookings {
     if not whole.played.is_delivered[booking.tray] { return none }
-    if not whole.take_spare(situation.floor.trays[booking.tray].label) { wanted.push(booking) }
+    if not whole.spare.remove_tray(situation.floor.trays[booking.tray].label) {
+      wanted.push(booking)
+    }
   }
 
   if wanted.size == @bookings.size { whole } else { @weigh(situation, wanted.reversed()) }
@@ -150,7 +143,7 @@ fn Agenda.weigh_hurried(
 
   var wanted = List<TrayIndex>()
   for _, index in reverse hurried {
-    if not (best.played.is_delivered[index] and best.take_spare(trays[index].label)) {
+    if not (best.played.is_delivered[index] and best.spare.remove_tray(trays[index].label)) {
       wanted.push(index)
     }
   }
@@ -172,7 +165,7 @@ fn Agenda.hurry_from_bench(edit self, situation: Situation, edit best: Prospect)
     .trays_where(tray => tray.place is :bench and could_make_van(tray, situation.now))
     .sorted_by(index => trays[index].label.leaves)
   by_school = benched.group_by(index => trays[index].label.school).values()
-  by_dish = benched.group_by(index => (trays[index].label.school, trays[index].label.dish.name))
+  by_dish = benched.group_by(index => SchoolDish.of(trays[index].label))
 
   var hurried = List<TrayIndex>()
   for group in [benched].list() + by_school {

@@ -3,8 +3,8 @@ import ./clock { Time }
 import ./floor { Floor }
 import ./forecast { Forecaster }
 import ./generated { any_class, any_kitchen, maybe_with_limits, pick }
+import ./hot_food { HotFood }
 import ./kitchen { Class, Dish, Kitchen, Oven, School, Van }
-import ./rationing { HotFood }
 import ./samples { opening_plan }
 import ./serving { ColdStore }
 import ./shift
@@ -70,14 +70,9 @@ test "no more go without than under the opening plan, nor as many with fewer eat
 ) {
   today = if pick(0, 1) == 0 { snug_kitchen(prefers) } else { busy_kitchen() }
   booked = opening_plan(today, prefers).map(booking => booking.tray)
-  var food: HotFood = Map()
+  var food = HotFood.new()
   for index, tray in Floor.new(today).trays {
-    dish = tray.label.dish
-    food.get_or_insert((tray.label.school, dish.name), 0) += if booked.has(index) {
-      dish.portions_per_tray
-    } else {
-      0
-    }
+    if booked.has(index) { food.add_tray(tray.label) }
   }
 
   var forecaster = Forecaster.new(), store = ColdStore.new(today), missing = 0, not_hot = 0

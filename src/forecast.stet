@@ -1,6 +1,7 @@
 // What a van's children would eat if it left with certain food. Plans are compared by this.
+import ./hot_food { HotFood, SchoolDish }
 import ./kitchen { Stock, Van }
-import ./rationing { HotFood }
+import ./rationing
 import ./serving { ColdStore }
 
 // The children who get no meal, and those who get no hot one. Less is better, in that order.
@@ -18,7 +19,10 @@ pub fn work_out(van: Van, food: HotFood, store: ColdStore) -> Outlook {
     school = van.schools[stop]
     for at, class in school.classes {
       match proposals[at] {
-        :hot => for dish in class.meal { outlook.spare[(school.name, dish)] -= class.portions }
+        :hot => for dish in class.meal {
+          was_there = outlook.spare.remove(SchoolDish { school: school.name, dish }, class.portions)
+          if not was_there { panic("a class is only proposed food that's on the van") }
+        }
         :cold(share) => {
           outlook.shortfall.missing += outlook.store.cold_serving(class, share).missing
           outlook.shortfall.not_hot += class.portions
@@ -34,14 +38,14 @@ pub fn work_out(van: Van, food: HotFood, store: ColdStore) -> Outlook {
 // One of these serves one kitchen.
 pub type Forecaster { answers: Map<Question, Outlook> }
 
-data Question { van: Text, food: List<((Text, Text), Int)>, stock: List<Stock> }
+data Question { van: Text, food: List<(SchoolDish, Size)>, stock: List<Stock> }
 
 pub fn Forecaster.new() -> Forecaster { Forecaster { answers: Map() } }
 
 pub fn Forecaster.foresee(edit self, van: Van, food: HotFood, store: ColdStore) -> Outlook {
   question = Question {
     van: van.name,
-    food: food.map((dish, portions) => (dish, portions)),
+    food: food.listed(),
     stock: store.meals.map(meal => meal.portions),
   }
 

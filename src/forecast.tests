@@ -9,19 +9,18 @@ test "given the food that each van left with, the forecast is what its children 
   day = samples.run_day(today, any_trouble(Floor.new(today)), seed, (_, _, _) => {})
   var store = ColdStore.new(today), forecaster = Forecaster.new()
   for departure in day.departures {
-    var food: HotFood = Map()
-    for tray in day.floor.trays.filter(each => each.label.van == departure.van) {
-      dish = tray.label.dish
-      food.get_or_insert((tray.label.school, dish.name), 0) += if tray.place is :van {
-        dish.portions_per_tray
-      } else {
-        0
-      }
+    var food = HotFood.new()
+    for tray in day.floor.trays {
+      if tray.label.van == departure.van and tray.place is :van { food.add_tray(tray.label) }
     }
 
-    // Neither of these earlier answers may be mistaken for the one that's wanted.
+    var doubled = copy food
+    doubled.add_all(food)
+
+    // None of these earlier answers may be mistaken for the one that's wanted.
     van = today.vans[departure.van]
-    _ = forecaster.foresee(van, Map.of_pairs(food.map((dish, _) => (dish, 0))), store)
+    _ = forecaster.foresee(van, HotFood.new(), store)
+    _ = forecaster.foresee(van, doubled, store)
     _ = forecaster.foresee(van, food, ColdStore.new(today))
     outlook = forecaster.foresee(van, food, store)
     sent = shift.total(departure.deliveries)

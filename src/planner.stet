@@ -3,9 +3,9 @@
 import ./diets { Diets }
 import ./floor { TrayIndex }
 import ./forecast { Forecaster, Shortfall }
+import ./hot_food { HotFood, SchoolDish }
 import ./job { Job }
 import ./kitchen { Class, Van }
-import ./rationing { HotFood }
 import ./serving { ColdStore }
 import ./situation { Situation }
 import ./timetable { Margins, Preference, Slot, Timetable }
@@ -44,22 +44,21 @@ fn orders_in(van: Van) -> List<Order> {
 }
 
 // One van's trays.
-data Cargo {
-  supplies: Map<(Text, Text), Supply> = Map(),  // By school and dish.
-  bookings: List<Booking> = [],
-}
+data Cargo { supplies: Map<SchoolDish, Supply> = Map(), bookings: List<Booking> = [] }
 
 fn Cargo.food(self) -> HotFood {
-  Map.of_pairs(@supplies.map((key, supply) => (key, supply.portions)))
+  var food = HotFood.new()
+  for dish, supply in @supplies { food.add(dish, supply.portions) }
+  food
 }
 
 // Books all the trays that these orders still need. If any can't be ready in time, it books none
 // and returns false, since part of a meal feeds nobody.
 fn Cargo.book_meals(edit self, orders: [Order], edit timetable: Timetable) -> Bool {
-  var wanted = Map<(Text, Text), Int>()
+  var wanted = Map<SchoolDish, Int>()
   for order in orders {
     for dish in order.class.meal {
-      wanted.get_or_insert((order.school, dish), 0) += order.class.portions
+      wanted.get_or_insert(SchoolDish { school: order.school, dish }, 0) += order.class.portions
     }
   }
 
@@ -211,9 +210,8 @@ fn Draft.new(situation: Situation, margins_go: Margins, prefers: Preference) -> 
 fn Draft.count_tray(edit self, situation: Situation, index: TrayIndex, tray: Tray) {
   label = tray.label
   portions_per_tray = label.dish.portions_per_tray
-  edit supply = @cargoes[label.van].supplies.get_or_insert((label.school, label.dish.name), Supply {
-    portions_per_tray,
-  })
+  edit supply =
+    @cargoes[label.van].supplies.get_or_insert(SchoolDish.of(label), Supply { portions_per_tray })
 
   match tray.place {
     :fridge | :bench => supply.waiting.push(Waiting { tray: index, job: situation.job(tray) })
@@ -232,7 +230,7 @@ fn Draft.hurry(edit self, situation: Situation, index: TrayIndex) -> Booking? {
   tray = situation.floor.trays[index]
   job = situation.job(tray)
   slot = try @timetable.book_soonest(job)
-  edit supply = @cargoes[job.van].supplies[(tray.label.school, tray.label.dish.name)]
+  edit supply = @cargoes[job.van].supplies[SchoolDish.of(tray.label)]
   supply.waiting.retain(waiting => waiting.tray != index)
   supply.portions += supply.portions_per_tray
   Booking { tray: index, job, slot, is_hurried: true }

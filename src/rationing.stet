@@ -1,16 +1,13 @@
 // Chooses what each class on a van eats when its trays don't cover them all. This only proposes,
 // and `serving.serve` decides.
 import ./diets { Demand, Diets }
+import ./hot_food { HotFood, SchoolDish }
 import ./kitchen { Class, Name, School }
 import ./serving { ColdStore, Proposal }
-import ./tray { Tray }
 
 // The search keeps this many choices. That's exact if at most 10 of a van's classes are in schools
 // that are short of trays, and usually if more are.
 const kept_choices = 1024
-
-// The portions on a van, by school and dish. It has every dish that each school eats.
-pub type HotFood = Map<(Text, Text), Int>
 
 // Which of the classes so far eat hot, and the cold meals that the others need.
 data Choice { is_hot: List<Bool> = [], cold: Demand }
@@ -86,7 +83,7 @@ fn most_promising(take partials: List<Partial>) -> List<Partial> {
 // Returns the ways to use the school's trays. `earlier` is what the schools before it should need.
 fn school_choices(school: School, food: HotFood, diets: Diets, earlier: Demand) -> List<Choice> {
   dishes = school.dishes()
-  on_van = dishes.map(dish => food[(school.name, dish)])
+  on_van = dishes.map(dish => Int(food.portions(SchoolDish { school: school.name, dish })))
   start = Choice { is_hot: List.filled(school.classes.size, false), cold: diets.demand([]) }
   var partials: List<Partial> = [Partial { choice: start, left: on_van }]
 
@@ -134,20 +131,4 @@ pub fn share_out(schools: [School], food: HotFood, store: ColdStore) -> List<Lis
   }
 
   proposals
-}
-
-pub fn on_van(schools: [School], trays: [Tray]) -> HotFood {
-  var food: HotFood = Map()
-  for school in schools {
-    for dish in school.dishes() {
-      food[(school.name, dish)] = serving.spare_portions(trays, school.name, dish, [])
-    }
-  }
-
-  food
-}
-
-// Shares out the trays that are on the van.
-pub fn propose(schools: [School], trays: [Tray], store: ColdStore) -> List<List<Proposal>> {
-  share_out(schools, on_van(schools, trays), store)
 }

@@ -1,15 +1,21 @@
 import ./generated { pick }
 import ./samples
+import ./tray { Tray }
 
 fn lasagne_for(portions: kitchen.Portions) -> Class {
   Class { name: "Class", portions, meal: ["Lasagne"], avoids: [] }
 }
 
+// Shares out the trays among Hillside's classes.
+fn propose(classes: List<Class>, trays: [Tray], today: kitchen.Kitchen) -> List<Proposal> {
+  school = School { name: "Hillside", classes }
+  share_out([school], HotFood.on_van(trays, 0), ColdStore.new(today))[0]
+}
+
 // The small example's store has 50 cold meals, and 10 of them have no gluten.
 fn choose(classes: List<Class>, dishes: [Str]) -> List<Bool> {
   trays = dishes.map(dish => samples.tray_on_van(dish))
-  proposed = propose([School { name: "Hillside", classes }], trays, ColdStore.new(samples.small()))
-  proposed[0].map(proposal => proposal is :hot)
+  propose(classes, trays, samples.small()).map(proposal => proposal is :hot)
 }
 
 test "two small classes that fill the trays beat one large one" {
@@ -42,8 +48,7 @@ test "with too many ways to leave food, the search still keeps the ones that mat
   var today = samples.small()
   today.cold_meals[0].portions = 1000
   trays = ["Lasagne"[..], "Carrots"].repeat(8).map(dish => samples.tray_on_van(dish))
-  expect propose([School { name: "Hillside", classes }], trays, ColdStore.new(today))[0][diet_at]
-    is :hot
+  expect propose(classes, trays, today)[diet_at] is :hot
 }
 
 test "in a school of any size, those who can eat no cold meal eat hot if the van has their food" (
@@ -66,8 +71,8 @@ test "in a school of any size, those who can eat no cold meal eat hot if the van
     trays.grow_by(count, samples.tray_on_van(dish.name))
   }
 
-  proposed = propose([School { name: "Hillside", classes }], trays, ColdStore.new(today))
-  for at, class in classes { expect class.avoids.is_empty() or proposed[0][at] is :hot }
+  proposed = propose(classes, trays, today)
+  for at, class in classes { expect class.avoids.is_empty() or proposed[at] is :hot }
 }
 
 test "a school with no classes needs no choice" { expect choose([], []) == [] }

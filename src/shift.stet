@@ -3,6 +3,7 @@
 import ./agenda { Agenda }
 import ./clock { Minute }
 import ./floor { Floor, TrayIndex }
+import ./hot_food { HotFood }
 import ./kitchen { Kitchen, Name, School }
 import ./ovens { Report }
 import ./rationing
@@ -454,7 +455,8 @@ fn Shift.send_van(edit self, van: Size, now: Minute) {
   claim keeps_records(old @floor.trays, @floor.trays, now)
 
   @leave_behind(van, now)
-  proposed = rationing.propose(@today.vans[van].schools, @floor.trays, @store)
+  food = HotFood.on_van(@floor.trays, van)
+  proposed = rationing.share_out(@today.vans[van].schools, food, @store)
   var departure = Departure { van, at: now, deliveries: [] }
   for done, school in @today.vans[van].schools {
     invariant departure.van == van and departure.at == now and departure.deliveries.size == done

@@ -3,8 +3,8 @@ import ./clock { Minute }
 import ./estimate
 import ./floor { Floor, TrayIndex }
 import ./forecast
+import ./hot_food { HotFood }
 import ./kitchen { Kitchen, Van }
-import ./rationing
 import ./serving { ColdStore }
 import ./tray { Tray, kept_warm_limit }
 
@@ -77,12 +77,8 @@ pub fn awaited(
   if nearly_done.is_empty() { return none }
 
   van = today.vans[at]
-  var food = rationing.on_van(van.schools, floor.trays)
+  var food = HotFood.on_van(floor.trays, at)
   if_it_leaves = forecast.work_out(van, food, store).shortfall
-  for index in nearly_done {
-    label = floor.trays[index].label
-    food[(label.school, label.dish.name)] += label.dish.portions_per_tray
-  }
-
+  for index in nearly_done { food.add_tray(floor.trays[index].label) }
   if forecast.work_out(van, food, store).shortfall < if_it_leaves { nearly_done } else { none }
 }
