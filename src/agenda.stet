@@ -7,10 +7,10 @@ import ./floor { TrayIndex }
 import ./forecast { Forecaster, Shortfall }
 import ./hot_food { HotFood, SchoolDish }
 import ./job { Job }
-import ./planner { Booking }
+import ./planner
 import ./rehearsal { Rehearsal, rehearse }
 import ./situation { Situation }
-import ./timetable { Preference, Slot }
+import ./timetable { Booking, Preference, Slot }
 import ./tray { Tray }
 
 pub type Agenda {

@@ -2,6 +2,7 @@ import ./clock { Minute }
 import ./floor { Floor }
 import ./kitchen { Kitchen }
 import ./samples
+import ./timetable { Slot }
 
 fn bookings_for(today: Kitchen, floor: Floor, is_usable: [Bool], now: Minute) -> List<Booking> {
   var forecaster = Forecaster.new()

@@ -4,9 +4,8 @@
 import ./floor { TrayIndex }
 import ./job { Job, Occupant }
 import ./kitchen { Kitchen }
-import ./planner { Booking }
 import ./situation { Situation }
-import ./timetable { Contents }
+import ./timetable { Booking, Contents }
 
 pub data Rehearsal {
   loads: List<Booking>,      // The bookings that are carried out this minute.

@@ -4,12 +4,12 @@ import ./floor { Floor }
 import ./forecast { Forecaster }
 import ./kitchen { Kitchen }
 import ./ovens { Report }
-import ./planner { Booking }
+import ./planner
 import ./serving { ColdStore }
 import ./shift { Notice, Shift }
 import ./simulator { Simulator }
 import ./situation { Situation }
-import ./timetable { Preference }
+import ./timetable { Booking, Preference }
 import ./tray { Label, Tray }
 import ./trouble { Trouble }
 

@@ -1,12 +1,21 @@
 // The oven racks and cabinet room that are booked for the rest of the day.
 import ./clock { Minute }
-import ./floor
+import ./floor { TrayIndex }
 import ./job { Job, Occupant }
 import ./kitchen { Dish, Kitchen }
 
 // A rack from `start`, which is free again at `end`. The tray may be done, and waiting, before
 // that.
 pub data Slot { oven: Size, start: Int, end: Int }
+
+// A hurried tray is one from the bench that goes in as soon as there's room.
+pub data Booking { tray: TrayIndex, job: Job, slot: Slot, is_hurried: Bool = false }
+
+// Returns the booking timed so that its tray waits in its oven as little as it may.
+pub fn Booking.without_margin(self) -> Booking {
+  if @is_hurried { return self }
+  Booking { ..self, slot: Slot { ..@slot, start: @job.last_start(@slot.end) } }
+}
 
 // What's in an oven at one time. Trays are counted by dish, so a large oven is quick to check.
 pub data Contents { trays: Int = 0, dishes: List<DishCount> = [] }
