@@ -87,12 +87,13 @@ fn Agenda.weigh_fresh(
   hurried: [TrayIndex],
   prefers: Preference,
 ) -> Prospect {
-  var best = @weigh(situation, planner.plan(situation, edit @forecaster, :first, hurried, prefers))
+  var best =
+    @weigh(situation, planner.plan(situation, edit @forecaster, :margins_first, hurried, prefers))
   if not best.is_perfect() and situation.has_short_stop() {
     // Even a margin in an idle oven can do harm, if its tray then takes another's room in a
     // cabinet. So those that start now are weighed by themselves, and the rest when their time
     // comes.
-    bookings = planner.plan(situation, edit @forecaster, :last, hurried, prefers)
+    bookings = planner.plan(situation, edit @forecaster, :margins_last, hurried, prefers)
     some_margins = bookings.map(each => if each.slot.start == situation.now {
       each
     } else {

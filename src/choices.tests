@@ -118,7 +118,7 @@ fn stock_after_first_van(today: Kitchen) -> List<ColdMeal> {
 // Returns the orders that there's room for, if each group is booked in turn, longest trays first.
 fn booked(groups: [List<Order>], today: Kitchen) -> List<Order> {
   var timetable =
-    Timetable.new(today, today.ovens.map(_ => true), today.opens.minute, margins_go: :last)
+    Timetable.new(today, today.ovens.map(_ => true), today.opens.minute, timing: :margins_last)
   var hot = List<Order>()
   for group in groups {
     var jobs = List<Job>()

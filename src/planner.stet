@@ -6,7 +6,7 @@ import ./floor { TrayIndex }
 import ./forecast { Forecaster }
 import ./serving { ColdStore }
 import ./situation { Situation }
-import ./timetable { Booking, Margins, Preference, Timetable }
+import ./timetable { Booking, MarginTiming, Preference, Timetable }
 import ./tray { Tray }
 
 type Draft {
@@ -15,10 +15,10 @@ type Draft {
   store: ColdStore,  // What the vans that have been planned will leave.
 }
 
-fn Draft.new(situation: Situation, margins_go: Margins, prefers: Preference) -> Draft {
+fn Draft.new(situation: Situation, timing: MarginTiming, prefers: Preference) -> Draft {
   (today, now) = (situation.today, situation.now)
   var draft = Draft {
-    timetable: Timetable.new(today, situation.is_usable, now, margins_go, prefers),
+    timetable: Timetable.new(today, situation.is_usable, now, timing, prefers),
     cargoes: today.vans.map(_ => Cargo.new()),
     store: situation.store,
   }
@@ -83,11 +83,11 @@ fn Draft.book_van(
 pub fn plan(
   situation: Situation,
   edit forecaster: Forecaster,
-  margins_go: Margins = :first,
+  timing: MarginTiming = :margins_first,
   hurried: [TrayIndex] = [],
   prefers: Preference = :smaller,
 ) -> List<Booking> {
-  var draft = Draft.new(situation, margins_go, prefers), bookings = List<Booking>()
+  var draft = Draft.new(situation, timing, prefers), bookings = List<Booking>()
   for index in hurried {
     if draft.hurry(situation, index) is some(booking) { bookings.push(booking) }
   }
@@ -96,7 +96,7 @@ pub fn plan(
     bookings.append(draft.book_van(situation, van, edit forecaster))
   }
 
-  if margins_go is :last {
+  if timing is :margins_last {
     for edit booking in bookings { draft.timetable.add_margin(booking.job, edit booking.slot) }
   }
 

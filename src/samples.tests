@@ -68,7 +68,7 @@ pub fn opening_plan(today: Kitchen, prefers: Preference = :smaller) -> List<Book
   planner.plan(
     Situation.new(today, floor, store, is_usable, today.opens.minute),
     edit forecaster,
-    margins_go: :last,
+    timing: :margins_last,
     prefers: prefers,
   )
 }

@@ -57,11 +57,13 @@ pub type Timetable {
   vans: List<VanBookings>,
   cabinet_racks: i128,
   margins: List<Int>,  // For each dish.
-  margins_go: Margins,
+  timing: MarginTiming,
 }
 
-// Whether each tray's margin is booked along with it, or later from the room that's left.
-pub type Margins = first | last
+// A tray's margin lets it be a fifth slow and still make its van.
+pub type MarginTiming =
+  | margins_first  // Each margin is booked along with its tray.
+  | margins_last   // Margins get the room that's left when all the trays are booked.
 
 // Which size of oven a tray gets, where nothing else settles it.
 pub type Preference = smaller | larger
@@ -83,7 +85,7 @@ pub fn Timetable.new(
   today: Kitchen,
   is_usable: [Bool],
   now: Minute,
-  margins_go: Margins = :first,
+  timing: MarginTiming = :margins_first,
   prefers: Preference = :smaller,
 ) -> Timetable {
   minutes_left = max(today.closes() - now, 0)
@@ -101,7 +103,7 @@ pub fn Timetable.new(
     }),
     cabinet_racks: today.cabinet_racks(),
     margins: today.dishes.map(dish => margin(dish)),
-    margins_go,
+    timing,
   }
 }
 
@@ -194,7 +196,7 @@ pub fn Timetable.add_margin(edit self, job: Job, edit slot: Slot) {
 // go, or sooner for the sake of its margin.
 fn Timetable.wanted_start(self, job: Job) -> Int {
   usual = max(job.first_start(@now), job.last_start(@first_release(job.van)))
-  if @margins_go is :first { min(usual, @start_with_margin(job)) } else { usual }
+  if @timing is :margins_first { min(usual, @start_with_margin(job)) } else { usual }
 }
 
 // Returns the first slot from `earliest` that's in time for the van. Of equal ones, it takes the

@@ -71,22 +71,22 @@ test "if one job would be late, nothing is booked" {
   expect timetable == morning([true, false])
 }
 
-fn short_stop(margins_go: Margins) -> Timetable {
+fn short_stop(timing: MarginTiming) -> Timetable {
   var today = samples.small()
   today.cabinets = []
   today.vans[south].arrives.minute = 628
-  Timetable.new(today, [true, false], 540, margins_go)
+  Timetable.new(today, [true, false], 540, timing)
 }
 
 test "with no cabinet and a short stop, a tray starts early and keeps its rack for the van" {
-  margins_go = each(Margins.all)
-  var timetable = short_stop(margins_go)
+  timing = each(MarginTiming.all)
+  var timetable = short_stop(timing)
   expect timetable.book_all([lasagne(south)])
-    == [Slot { oven: 0, start: if margins_go is :first { 582 } else { 588 }, end: 628 }]
+    == [Slot { oven: 0, start: if timing is :margins_first { 582 } else { 588 }, end: 628 }]
 }
 
 test "a margin that's booked last takes just the room that's left" {
-  var timetable = short_stop(:last), slot = Slot { oven: 0, start: 588, end: 628 }
+  var timetable = short_stop(:margins_last), slot = Slot { oven: 0, start: 588, end: 628 }
   timetable.book(lasagne(south), slot)
   has_carrots = each(true, false)
   if has_carrots { expect timetable.starts([carrots(north)]) == [(0, 565)] }
