@@ -1,39 +1,11 @@
-import ./floor { Floor }
+import ./clock
 import ./generated { any_kitchen, maybe_with_limits, pick }
+import ./kitchen
+import ./mornings
+import ./prospect { weigh }
 import ./samples
 import ./serving { ColdStore }
-import ./mornings
 import ./trouble { FailedOven, Trouble }
-import ./kitchen
-import ./clock
-
-// Returns the trays that are still worth loading from the small example's opening plan, at its
-// opening.
-fn kept(floor: Floor, is_usable: [Bool]) -> List<Text>? {
-  today = samples.small()
-  store = ColdStore.new(today)
-  var agenda = Agenda {
-    bookings: samples.opening_plan(today)
-      .filter(booking => floor.trays[booking.tray].place is :fridge),
-  }
-
-  played = (try agenda.weigh_earlier(Situation.new(today, floor, store, is_usable, 540))).played
-  (played.loads + played.later).map(booking => floor.trays[booking.tray].label.id).sorted()
-}
-
-test "an earlier plan is given up if an oven that it needs isn't usable" {
-  floor = Floor.new(samples.small())
-  expect kept(floor, [true, true])?.size == 9
-  expect kept(floor, [true, false]) is none
-}
-
-test "an earlier plan doesn't cook the side dish of a meal that has been lost" {
-  var floor = Floor.new(samples.small())
-  for lasagne in [0, 1] { expect floor.move(lasagne, :left_behind, 540) }
-
-  // Hillside's diet table still needs one tray of carrots.
-  expect kept(floor, [true, true]) == ["T003", "T004", "T006", "T007", "T008", "T009"]
-}
 
 // Every oven fails soon after opening, and there's time to recover.
 fn outage_day() -> (kitchen.Kitchen, Trouble) {
@@ -54,13 +26,13 @@ fn outage_day() -> (kitchen.Kitchen, Trouble) {
 fn Agenda.check_bench(edit self, situation: Situation) {
   loads = @next_loads(situation)
   later = copy @bookings
-  planned = @weigh(situation, loads + later).shortfall
+  planned = weigh(loads + later, situation, edit @forecaster).shortfall
   for booking in later {
     if situation.floor.trays[booking.tray].place is not :bench { continue }
     others = later.filter(each => each.tray != booking.tray)
     for oven in 0..situation.today.ovens.size {
       slot = Slot { oven, start: situation.now, end: situation.now + booking.job.minutes }
-      sooner = @weigh(situation, loads + [Booking { ..booking, slot }] + others)
+      sooner = weigh(loads + [Booking { ..booking, slot }] + others, situation, edit @forecaster)
       expect sooner.played.loads.size == loads.size or planned < sooner.shortfall
     }
   }
