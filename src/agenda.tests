@@ -5,6 +5,7 @@ import ./mornings
 import ./prospect { weigh }
 import ./samples
 import ./serving { ColdStore }
+import ./timetable { Slot }
 import ./trouble { FailedOven, Trouble }
 
 // Every oven fails soon after opening, and there's time to recover.
