@@ -205,14 +205,15 @@ fn Timetable.wanted_start(self, job: Job) -> Int {
 fn Timetable.best_slot(self, job: Job, earliest: Int) -> Slot? {
   release = @first_release(job.van)
   var latest = job.last_start(@vans[job.van].leaves)
-  var slots = List<Slot>()
+  var soonest = List<Slot>()
   for at in @preferred {
     start = @first_fit(job, @ovens[at], earliest, latest, release) else continue
-    slots.push(Slot { oven: at, start, end: max(job.done_at(start), release) })
+    if start < latest { soonest.clear() }
+    soonest.push(Slot { oven: at, start, end: max(job.done_at(start), release) })
     latest = start
   }
 
-  slots.min_by(slot => (slot.start, @empty_minutes(slot)))
+  soonest.min_by(slot => @empty_minutes(slot))
 }
 
 fn Timetable.empty_minutes(self, slot: Slot) -> Int {
