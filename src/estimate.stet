@@ -85,7 +85,7 @@ pub fn last_load(tray: Tray, now: Minute) -> Int? {
 // Returns when a tray in an oven will be thrown away, if it needs these minutes more.
 pub fn expected_throw(tray: Tray, now: Minute, minutes: Int) -> Int? {
   done = now + minutes
-  if tray.cook_deadline() is some(last) and now < last < done and tray.cooked_in() is none {
+  if tray.cook_deadline() is some(last) and now < last and tray.misses_cook_limit(done) {
     return last
   }
 

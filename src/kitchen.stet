@@ -61,6 +61,9 @@ pub fn Dish.tenth(self) -> Int { @cook_minutes.ceil_div(10) }
 // It allows for one that's done this much late, too.
 pub fn Dish.fifth(self) -> Int { @cook_minutes.ceil_div(5) }
 
+// A tray that needs longer than this is slow.
+pub fn Dish.slowest_minutes(self) -> Int { @cook_minutes + @fifth() }
+
 pub data ColdMeal { name: Name, portions: Stock, contains: List<Name> }
 
 // Each child in a class gets one portion of every dish in `meal`.
@@ -234,7 +237,7 @@ fn Dish.check_limits(self) {
     }
   }
 
-  slowest = @cook_minutes + @fifth()
+  slowest = @slowest_minutes()
   if @max_cook_minutes is some(limit) and limit < slowest {
     fail Mistake {
       message: "{@name}: max_cook_minutes must be at least {slowest}, its usual time plus a fifth",

@@ -346,7 +346,7 @@ fn Shift.follow_probe(
 // Trays vary, so one is only slow if it reads too cool once it's a fifth over its usual time.
 fn first_slow_minute(tray: Tray, loaded_at: Minute, now: Minute) -> Int? {
   dish = tray.label.dish
-  for minute in loaded_at + (dish.cook_minutes * 6).ceil_div(5)..=now {
+  for minute in loaded_at + dish.slowest_minutes()..=now {
     if tray.readings.get(minute) is some(celsius) and celsius < dish.core_c { return minute }
   }
 

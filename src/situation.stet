@@ -51,7 +51,7 @@ pub fn Situation.vans_to_come(self) -> List<Size> {
 pub fn Situation.has_short_stop(self) -> Bool {
   @today.vans.any(
     van => van.arrives.minute > @now
-      and @today.dishes.any(dish => van.leaves.minute - timetable.margin(dish) < van.arrives.minute)
+      and @today.dishes.any(dish => van.leaves.minute - dish.fifth() < van.arrives.minute)
   )
 }
 
@@ -104,6 +104,6 @@ fn Situation.fate(self, tray: Tray) -> Fate {
   if done <= label.leaves { return :ready(done) }
 
   // No plan counts on a wait, but a tray that its van could wait for keeps its rack.
-  could_wait = done <= @last_minutes[label.van] and not tray.is_ruled_out_at(done)
+  could_wait = waiting.could_wait_for(tray, done, @last_minutes[label.van])
   :written_off(if could_wait { done } else { min(done, van_goes) })
 }

@@ -56,7 +56,7 @@ pub type Timetable {
   preferred: List<Size>,  // The ovens' positions, in the order that settles a tie.
   vans: List<VanBookings>,
   cabinet_racks: i128,
-  margins: List<Int>,  // For each dish.
+  margins: List<Int>,  // For each dish, how long before its van leaves a tray should be done.
   timing: MarginTiming,
 }
 
@@ -76,9 +76,6 @@ pub fn Preference.order(self, today: Kitchen, is_usable: [Bool]) -> List<Size> {
     :larger => -today.ovens[at].racks
   })
 }
-
-// How long before its van leaves a tray should be done, in case it's slow.
-pub fn margin(dish: Dish) -> Int { dish.fifth() }
 
 // An oven that isn't usable gets no new trays.
 pub fn Timetable.new(
@@ -102,7 +99,7 @@ pub fn Timetable.new(
       leaves: van.leaves.minute,
     }),
     cabinet_racks: today.cabinet_racks(),
-    margins: today.dishes.map(dish => margin(dish)),
+    margins: today.dishes.map(dish => dish.fifth()),
     timing,
   }
 }

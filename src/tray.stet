@@ -232,10 +232,13 @@ pub fn Tray.is_stale_at(self, leaving: Int) -> Bool {
   @warm_deadline() is some(last) and leaving > last
 }
 
-// Returns whether a tray that's in an oven would be past its cook or warm limit, if it were done in
-// this minute and its van left then.
-pub fn Tray.is_ruled_out_at(self, done: Int) -> Bool {
-  @is_stale_at(done) or (@cook_deadline() is some(last) and done > last and @cooked_in() is none)
+// Returns whether a tray that's in an oven would pass its cook limit, if it needed until the minute
+// `done`. One that has already been done there in time has met the limit, even if it lost its hold.
+pub fn Tray.misses_cook_limit(self, done: Int) -> Bool {
+  limit = @label.dish.max_cook_minutes else return false
+  @cook_deadline() is some(last)
+    and done > last
+    and not (@cooked_in() is some(took) and took <= limit)
 }
 
 // Returns why the tray has to be thrown away in this minute, if it does.
@@ -249,9 +252,8 @@ pub fn Tray.overrun(self, now: Minute) -> Overrun? {
   // A tray that lost its hold may still be in its oven while its van waits for others.
   if now > @label.leaves and @is_stale_at(now) { return :done_too_early }
 
-  limit = try @label.dish.max_cook_minutes
-  if @cook_deadline() == now and not @was_done_within(now - limit, limit) {
-    return :not_done_in(limit)
+  if @cook_deadline() == now and @misses_cook_limit(now + 1) {
+    return :not_done_in(try @label.dish.max_cook_minutes)
   }
 
   none

@@ -83,6 +83,14 @@ test "a tray that was done within its cook limit may lose its hold, and be relea
   expect tray.move(:van, 590) == (done <= 548)
 }
 
+test "a tray may need until the very minute of its cook limit, or any time once it has been done" {
+  var tray = limited(none, 48, none)
+  expect not tray.misses_cook_limit(548) and tray.misses_cook_limit(549)
+  tray.hold_until(540)
+  expect not tray.misses_cook_limit(549)
+  expect not limited(none, none, none).misses_cook_limit(1439)
+}
+
 test "being done in an oven that then failed doesn't meet the cook limit in the next" {
   var tray = limited(none, 48, none)
   tray.hold_until(540)

@@ -41,10 +41,15 @@ pub fn last_minute(today: Kitchen, at: Size, floor: Floor) -> Int {
   last
 }
 
+// Returns whether a van that can stay until `last` could leave with a tray that's in an oven, and
+// will be done in the minute `done`.
+pub fn could_wait_for(tray: Tray, done: Int, last: Int) -> Bool {
+  done <= last and not tray.is_stale_at(done) and not tray.misses_cook_limit(done)
+}
+
+// A van is only held on the word of this minute's reading.
 fn is_nearly_done(tray: Tray, last: Int, now: Minute) -> Bool {
-  if not is_just_read(tray, now) { return false }
-  done = now + estimate.minutes_left(tray, now)
-  done <= last and not tray.is_ruled_out_at(done)
+  is_just_read(tray, now) and could_wait_for(tray, now + estimate.minutes_left(tray, now), last)
 }
 
 // Returns the van's nearly done trays if it should stay for them, or none if it should leave.
