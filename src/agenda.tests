@@ -1,7 +1,6 @@
 import ./clock
 import ./generated { any_kitchen, maybe_with_limits, pick }
 import ./kitchen
-import ./mornings
 import ./prospect { weigh }
 import ./samples
 import ./serving { ColdStore }
@@ -44,7 +43,7 @@ test "a wanted tray on the bench only waits beside a free rack if the children g
 ) {
   (today, mishaps) = outage_day()
   store = ColdStore.new(today)
-  _ = samples.run_day(today, copy mishaps, seed, (day, now, _) => {
+  _ = samples.watch_day(today, copy mishaps, seed, (day, now, _) => {
     // What would be done if the first oven, and perhaps others, came back in this minute?
     if day.floor.trays.any(tray => tray.place is :bench) {
       is_usable = List.filled_by(today.ovens.size, at => at == 0 or pick(0, 1) == 0)
@@ -60,7 +59,7 @@ test "a bench limit that rules nothing out changes no instruction" (_run: Int) {
     failure.until = clock.Time { minute: failure.from.minute + pick(1, 20) }
   }
 
-  unlimited = mornings.printed(today, mishaps)
+  unlimited = samples.printed(today, mishaps)
   for edit dish in today.dishes { dish.max_bench_minutes = dish.max_bench_minutes else 1439 }
-  expect mornings.printed(today, mishaps) == unlimited
+  expect samples.printed(today, mishaps) == unlimited
 }

@@ -6,7 +6,6 @@ import ./generated {
   allergens, any_kitchen, any_trouble, maybe_with_limits, maybe_with_waits, pick, with_limits,
 }
 import ./kitchen { Cabinet, Dish, Kitchen, Oven }
-import ./mornings
 import ./samples
 import ./shift { Departure, Notice, Shift, Transfer }
 import ./tray { Place, Tray }
@@ -107,7 +106,7 @@ fn Inspector.check_departure(edit self, departure: Departure, trays: [Tray], now
 test "whatever goes wrong, staff who follow the notices break no rule" (seed: Int) {
   today = maybe_with_waits(maybe_with_limits(any_kitchen()))
   var inspector = Inspector { today, trouble: any_trouble(Floor.new(today)) }
-  day = samples.run_day(
+  day = samples.watch_day(
     today,
     copy inspector.trouble,
     seed,
@@ -137,13 +136,13 @@ test "with no trouble, nothing is thrown away, whatever the seed" (seed: Int?) {
     van.leaves = Time { minute: van.leaves.minute + pick(0, 90) }
   }
 
-  day = samples.run_day(maybe_with_waits(with_limits(today)), Trouble {}, seed, (_, _, _) => {})
+  day = samples.run_day(maybe_with_waits(with_limits(today)), seed: seed)
   expect day.floor.trays.all(tray => tray.place is :van | :left_behind)
 }
 
 test "with no trouble and no seed, being allowed to wait changes nothing" (_run: Int) {
   today = maybe_with_limits(any_kitchen())
-  expect mornings.printed(maybe_with_waits(today)) == mornings.printed(today)
+  expect samples.printed(maybe_with_waits(today)) == samples.printed(today)
 }
 
 test "with an oven for each dish and no trouble, everyone eats hot" (_run: Int) {
@@ -152,7 +151,7 @@ test "with an oven for each dish and no trouble, everyone eats hot" (_run: Int) 
   today.cabinets = [Cabinet { name: "Cabinet", racks: 400 }]
   for edit van in today.vans { van.leaves = Time { minute: van.leaves.minute + 18 } }
 
-  day = samples.run_day(today, Trouble {}, none, (_, _, _) => {})
+  day = samples.run_day(today)
   for departure in day.departures {
     for delivery in departure.deliveries {
       expect shift.total([delivery]).hot == delivery.school.order()
@@ -175,7 +174,7 @@ test "with ovens to spare, a tray that's up to a fifth slow makes its van, howev
 
   slow_trays =
     Floor.new(today).trays.map(tray => SlowTray { tray: tray.label.id, percent: pick(90, 120) })
-  day = samples.run_day(today, Trouble { slow_trays }, none, (_, _, _) => {})
+  day = samples.run_day(today, Trouble { slow_trays })
   for tray in day.floor.trays {
     expect tray.place is :van
     if not today.cabinets.is_empty() { continue }

@@ -1,7 +1,9 @@
 // Small mornings on which trays from a failed oven need another.
 import ./kitchen { Kitchen, Minutes, Racks, Van }
-import ./limits { carrots, lasagne, one_oven, outages, trouble_in, two_lasagnes }
-import ./mornings { class, first_tray_takes, north, printed, south }
+import ./samples {
+  carrots, class, first_tray_takes, lasagne, north, one_oven, outages, printed, south, trouble_in,
+  two_lasagnes,
+}
 import ./trouble { Trouble }
 
 // The South van's lasagne goes in first, since the North van's carrots can't be warm for long.
@@ -106,11 +108,8 @@ test "of two trays, the one that's in nobody's way goes back" {
 }
 
 test "a tray goes back at once, though it has no cabinet room and will wait in its oven" {
-  var today = Kitchen {
-    ..one_oven(1, [north("10:30", "10:30", [class("1A", 20, ["Lasagne"])])]),
-    cabinets: [],
-  }
-
+  var today =
+    one_oven(1, [north("10:30", "10:30", [class("1A", 20, ["Lasagne"])])], cabinet_racks: 0)
   today.dishes[lasagne].max_bench_minutes = 60
   mishaps = Trouble { ..outages([("09:55", "09:56")]), slow_trays: first_tray_takes(50).slow_trays }
   expect printed(today, mishaps).contains("09:56  Load Oven at 170°C from the bench")

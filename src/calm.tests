@@ -9,7 +9,6 @@ import ./samples { opening_plan }
 import ./serving { ColdStore }
 import ./shift
 import ./timetable { Preference }
-import ./trouble { Trouble }
 
 // Some of its dishes heat by less than a degree a minute, so a reading says less about them.
 fn busy_kitchen() -> Kitchen {
@@ -49,7 +48,7 @@ fn snug_kitchen(prefers: Preference) -> Kitchen {
 
 // Returns how many went without a meal, and how many without a hot one.
 fn calm_shortfall(today: Kitchen) -> (Int, Int) {
-  day = samples.run_day(today, Trouble {}, none, (_, _, _) => {})
+  day = samples.run_day(today)
   sent = shift.total(day.departures.flat_map(departure => departure.deliveries))
   (sent.missing, sent.missing + sent.cold)
 }

@@ -3,11 +3,10 @@ import ./clock { Time }
 import ./floor { Floor }
 import ./generated { allergens, any_class, any_kitchen, pick }
 import ./hunger { fewest_unfed, subsets }
+import ./job { Job }
 import ./kitchen { Class, ColdMeal, Dish, Kitchen, Name, School, Van }
 import ./samples
-import ./job { Job }
 import ./timetable { Timetable }
-import ./trouble { Trouble }
 
 // A class, and the position of its school on the van's route.
 data Order { school: Size, class: Class }
@@ -106,7 +105,7 @@ fn add_hungry_van(edit today: Kitchen) {
 }
 
 fn stock_after_first_van(today: Kitchen) -> List<ColdMeal> {
-  day = samples.run_day(today, Trouble {}, none, (_, _, _) => {})
+  day = samples.run_day(today)
   given = day.departures[0].deliveries[0].servings[0].cold
   today.cold_meals.map(meal => ColdMeal {
     ..meal,

@@ -1,9 +1,7 @@
 import ./kitchen
 import ./samples
 
-fn bad_day() -> Shift {
-  samples.run_day(samples.small(), samples.bad_day(), none, (_, _, _) => {})
-}
+fn bad_day() -> Shift { samples.run_day(samples.small(), samples.bad_day()) }
 
 test "a loading list says what to load and who gets it" {
   day = bad_day()
@@ -66,17 +64,17 @@ test "every tray has a record, whatever became of it" {
 
 test "a tray that was done, but had nowhere to go, isn't recorded as late" {
   today = kitchen.Kitchen { ..samples.small(), cabinets: [] }
-  mishaps = samples.small_trouble("""
+  mishaps = samples.trouble_in(today, """
     \{"slow_trays": [\{"tray": "T001", "percent": 50}],
      "silent_probes": [\{"tray": "T001", "from": "09:44"}]}
     """)
-  expect headings(samples.run_day(today, mishaps, none, (_, _, _) => {}), 0)[0]
+  expect headings(samples.run_day(today, mishaps), 0)[0]
     == "T001 Lasagne for Hillside: NOT RELEASED, as it was done at 09:26 but lost its hold while waiting"
 }
 
 test "a day with no ovens still has its papers" {
   today = kitchen.Kitchen { ..samples.small(), ovens: [] }
-  day = samples.run_day(today, samples.small_trouble(`{}`), none, (_, _, _) => {})
+  day = samples.run_day(today)
   expect headings(day, 1)[0] == "T006 Lasagne for Riverbank: NOT COOKED"
 
   list = loading_list(day, day.departures[1]).text

@@ -6,7 +6,7 @@ import ./shift
 
 test "given the food that each van left with, the forecast is what its children got" (seed: Int) {
   today = lean_kitchen()
-  day = samples.run_day(today, any_trouble(Floor.new(today)), seed, (_, _, _) => {})
+  day = samples.run_day(today, any_trouble(Floor.new(today)), seed)
   var store = ColdStore.new(today), forecaster = Forecaster.new()
   for departure in day.departures {
     var food = HotFood.new()

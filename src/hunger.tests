@@ -104,7 +104,7 @@ test "no other use of a van's trays and the store would feed more, or as many wi
 ) {
   today = lean_kitchen()
   mishaps = any_trouble(Floor.new(today))
-  day = samples.run_day(today, Trouble { slow_trays: mishaps.slow_trays }, none, (_, _, _) => {})
+  day = samples.run_day(today, Trouble { slow_trays: mishaps.slow_trays })
   on_vans: List<(Text, Dish)> = day.floor.trays
     .filter(tray => tray.place is :van)
     .map(tray => ("{tray.label.school}", copy tray.label.dish.value))
@@ -137,7 +137,7 @@ test "when racks are short, they go to the classes that the store can't feed" (_
   classes = today.vans[0].schools.flat_map(school => school.classes)
   unfed = fewest_unfed(classes, today.cold_meals)
   today.ovens[0].racks = max(unfed / size - pick(0, 1), 1)
-  day = samples.run_day(today, Trouble {}, none, (_, _, _) => {})
+  day = samples.run_day(today)
   expect shift.total(day.departures[0].deliveries).missing
     == max(unfed - today.ovens[0].racks * size, 0)
 }

@@ -1,12 +1,8 @@
 import ./samples
+import ./trouble { Trouble }
 
 test "a bad day's instructions" {
-  var printed = ""
-  day = samples.run_day(samples.small(), samples.bad_day(), none, (so_far, now, notices) => {
-    printed.add(for_minute(so_far, now, notices))
-  })
-
-  expect printed + summary(day) == """
+  expect samples.printed(samples.small(), samples.bad_day()) == """
     09:00  Load Left oven at 170°C from the fridge: Lasagne T001 T002
     09:00  Load Right oven at 180°C from the fridge: Rice bake T003; Carrots T004
     09:05  Load Left oven at 170°C from the fridge: Lasagne T006 T007
@@ -44,7 +40,7 @@ test "vans that arrive together are both announced before either is loaded" {
   var today = samples.small(), printed = ""
   today.cabinets[0].racks = 9
   today.vans[1].arrives = today.vans[0].arrives
-  _ = samples.run_day(today, samples.small_trouble(`{}`), none, (so_far, now, notices) => {
+  _ = samples.watch_day(today, Trouble {}, none, (so_far, now, notices) => {
     if now == today.vans[0].arrives.minute { printed = for_minute(so_far, now, notices) }
   })
 

@@ -1,44 +1,9 @@
 // Small mornings on which dishes have limits, with all that's printed.
 import ./documents
-import ./floor { Floor }
-import ./kitchen { Cabinet, Kitchen, Racks, Van }
-import ./mornings { class, first_tray_takes, morning, north, printed, time }
-import ./samples
-import ./trouble { FailedOven, Trouble }
-
-// The dishes' positions.
-pub const lasagne = 0
-pub const carrots = 2
-
-// Returns a kitchen with one oven, a cabinet of four racks, and 40 cheese rolls.
-pub fn one_oven(racks: Racks, vans: List<Van>) -> Kitchen {
-  Kitchen { ..morning(racks, 40, vans), cabinets: [Cabinet { name: "Warmer", racks: 4 }] }
-}
-
-pub fn trouble_in(today: Kitchen, source: Str) -> Trouble {
-  trouble.parse(source, Floor.new(today))
-}
-
-// The oven fails for each of these spans.
-pub fn outages(spans: [(Str, Str)]) -> Trouble {
-  Trouble {
-    failed_ovens: spans.map(((from, until)) => FailedOven {
-      oven: "Oven",
-      from: time(from),
-      until: time(until),
-    }),
-  }
-}
-
-// Returns the cooking records for the first van.
-pub fn records(today: Kitchen, mishaps: Trouble) -> Text {
-  documents.cooking_records(samples.run_day(today, mishaps, none, (_, _, _) => {}), 0).text
-}
-
-pub fn two_lasagnes(arrives: Str, leaves: Str) -> Kitchen {
-  one_oven(2, [
-    north(arrives, leaves, [class("1A", 24, ["Lasagne"]), class("2A", 20, ["Lasagne"])]),
-  ])
+import ./kitchen { Kitchen }
+import ./samples {
+  class, first_tray_takes, lasagne, north, one_oven, outages, printed, records, time, trouble_in,
+  two_lasagnes,
 }
 
 test "a tray is held back until it could be done a tenth early, and others use its rack" {
@@ -135,7 +100,7 @@ test "a tray's record shows what it used of each limit, once it has left" {
   today.dishes[lasagne].max_bench_minutes = 25
   today.dishes[lasagne].max_warm_minutes = 90
   var text = ""
-  _ = samples.run_day(
+  _ = samples.watch_day(
     today,
     outages([("09:10", "09:20"), ("09:25", "09:35")]),
     none,

@@ -288,7 +288,7 @@ test "on any day, the command prints and saves what the audits check" (seed: Int
   today = generated.maybe_with_waits(generated.maybe_with_limits(generated.any_kitchen()))
   mishaps = generated.any_trouble(Floor.new(today))
   var printed = "", papers = List<Document>()
-  day = samples.run_day(today, mishaps, seed, (so_far, now, notices) => {
+  day = samples.watch_day(today, mishaps, seed, (so_far, now, notices) => {
     printed.add(instructions.for_minute(so_far, now, notices))
   })
 

@@ -1,59 +1,16 @@
 // Small mornings on which the ovens are tight, with all that's printed. They use the small
 // example's dishes.
-import ./clock { Time }
 import ./documents
-import ./instructions
-import ./kitchen { Cabinet, Class, ColdMeal, Kitchen, Name, Oven, Portions, Racks, School, Van }
-import ./samples
+import ./kitchen { Class, ColdMeal, Kitchen, Name, Oven, Portions, School, Van }
+import ./samples { class, first_tray_takes, north, one_oven, printed, south, trouble_in }
 import ./trouble { SlowTray, Trouble }
 
-pub fn time(text: Str) -> Time { Time.read(text) else panic("\"{text}\" isn't a time") }
-
-pub fn class(name: Name, portions: Portions, meal: List<Name>, avoids: List<Name> = []) -> Class {
-  Class { name, portions, meal, avoids }
-}
-
-pub fn north(arrives: Str, leaves: Str, classes: List<Class>) -> Van {
-  schools: List<School> = [School { name: "Hillside", classes }]
-  Van { name: "North", arrives: time(arrives), leaves: time(leaves), schools }
-}
-
-pub fn south(arrives: Str, leaves: Str, classes: List<Class>) -> Van {
-  schools: List<School> = [School { name: "Riverbank", classes }]
-  Van { name: "South", arrives: time(arrives), leaves: time(leaves), schools }
-}
-
-// Returns a kitchen with one oven, and a cabinet of two racks.
-pub fn morning(racks: Racks, cheese_rolls: kitchen.Stock, vans: List<Van>) -> Kitchen {
-  Kitchen {
-    ..samples.small(),
-    ovens: [Oven { name: "Oven", racks }],
-    cabinets: [Cabinet { name: "Warmer", racks: 2 }],
-    cold_meals: [
-      ColdMeal { name: "Cheese roll", portions: cheese_rolls, contains: ["gluten", "milk"] },
-    ],
-    vans,
-  }
-}
-
-pub fn first_tray_takes(percent: trouble.Percent) -> Trouble {
-  Trouble { slow_trays: [SlowTray { tray: "T001", percent }] }
-}
-
-pub fn printed(today: Kitchen, mishaps: Trouble = Trouble {}, seed: Int? = none) -> Text {
-  var text = ""
-  day = samples.run_day(today, mishaps, seed, (so_far, now, notices) => {
-    text.add(instructions.for_minute(so_far, now, notices))
-  })
-
-  text + instructions.summary(day)
-}
-
 fn lasagne_then_rice_bake() -> Kitchen {
-  morning(2, 40, [
+  vans: List<Van> = [
     north("09:45", "10:00", [class("1A", 24, ["Lasagne"])]),
     south("10:15", "10:25", [class("Diet table", 12, ["Rice bake"], ["gluten"])]),
-  ])
+  ]
+  one_oven(2, vans, cabinet_racks: 2)
 }
 
 test "a slow tray that can't make its van gives up its oven" {
@@ -96,7 +53,7 @@ test "a slow tray that can still make its van keeps its oven" {
 }
 
 test "the record of a tray that was set aside shows the move" {
-  day = samples.run_day(lasagne_then_rice_bake(), first_tray_takes(300), none, (_, _, _) => {})
+  day = samples.run_day(lasagne_then_rice_bake(), first_tray_takes(300))
   record = documents.cooking_records(day, 0).text
   expect record.contains("T001 Lasagne for Hillside: NOT RELEASED, as it wasn't done in time\n")
   expect record.ends_with("  32  33\n  09:48  left behind\n")
@@ -108,7 +65,8 @@ test "one rack cooks for 80 children, and not for the 2 who are listed first" {
     class("1A", 40, ["Carrots"]),
     class("2A", 40, ["Carrots"]),
   ]
-  expect printed(morning(1, 0, [north("09:30", "09:40", classes)])) == """
+  today = one_oven(1, [north("09:30", "09:40", classes)], cabinet_racks: 2, cheese_rolls: 0)
+  expect printed(today) == """
     09:00  Load Oven at 180°C from the fridge: Carrots T002
     09:20  Release from Oven to Warmer: Carrots T002
     09:20  Load Oven at 180°C from the fridge: Carrots T003
@@ -128,7 +86,7 @@ test "one rack cooks for 80 children, and not for the 2 who are listed first" {
 test "with cold meals for all, two small classes eat hot in place of a larger one" {
   var van = north("09:30", "09:40", [class("1A", 24, ["Lasagne"]), class("2A", 20, ["Carrots"])])
   van.schools.push(School { name: "Riverbank", classes: [class("Owls", 20, ["Carrots"])] })
-  expect printed(morning(1, 100, [van])) == """
+  expect printed(one_oven(1, [van], cabinet_racks: 2, cheese_rolls: 100)) == """
     09:00  Load Oven at 180°C from the fridge: Carrots T002
     09:20  Release from Oven to Warmer: Carrots T002
     09:20  Load Oven at 180°C from the fridge: Carrots T003
@@ -151,7 +109,7 @@ test "a small class that can't eat cold gets the rack before a large one that ca
     class("1A", 24, ["Lasagne"]),
     class("Diet table", 6, ["Rice bake"], ["gluten"]),
   ]
-  expect printed(morning(1, 40, [north("09:30", "09:45", classes)])) == """
+  expect printed(one_oven(1, [north("09:30", "09:45", classes)], cabinet_racks: 2)) == """
     09:00  Load Oven at 170°C from the fridge: Rice bake T002
     09:30  The North van is here
     09:30  Release from Oven to the North van: Rice bake T002
@@ -166,16 +124,16 @@ test "a small class that can't eat cold gets the rack before a large one that ca
 }
 
 fn carrots_after_lasagne() -> Kitchen {
-  Kitchen {
-    ..morning(1, 0, [
-      north("11:10", "11:20", [class("1A", 12, ["Lasagne"]), class("2A", 36, ["Lasagne"])]),
-      south("10:45", "11:20", [
-        class("Owls", 24, ["Lasagne"]),
-        class("Wrens", 36, ["Lasagne", "Carrots"]),
-      ]),
+  vans: List<Van> = [
+    north("11:10", "11:20", [class("1A", 12, ["Lasagne"]), class("2A", 36, ["Lasagne"])]),
+    south("10:45", "11:20", [
+      class("Owls", 24, ["Lasagne"]),
+      class("Wrens", 36, ["Lasagne", "Carrots"]),
     ]),
+  ]
+  Kitchen {
+    ..one_oven(1, vans, cabinet_racks: 0, cheese_rolls: 0),
     ovens: [Oven { name: "Oven 1", racks: 2 }, Oven { name: "Oven 2", racks: 4 }],
-    cabinets: [],
   }
 }
 
@@ -206,12 +164,9 @@ test "the opening plan is still kept to when a tray runs a little late" {
   expect text.ends_with("In all: 108 ordered = 108 hot + 0 substituted + 0 missing\n")
 }
 
-fn without_cabinets(racks: Racks, vans: List<Van>) -> Kitchen {
-  Kitchen { ..morning(racks, 0, vans), cabinets: [] }
-}
-
 test "a slightly slow tray makes a van that doesn't stop" {
-  today = without_cabinets(2, [north("10:00", "10:00", [class("1A", 24, ["Lasagne"])])])
+  van = north("10:00", "10:00", [class("1A", 24, ["Lasagne"])])
+  today = one_oven(2, [van], cabinet_racks: 0, cheese_rolls: 0)
   expect printed(today, first_tray_takes(105)) == """
     09:12  Load Oven at 170°C from the fridge: Lasagne T001
     10:00  The North van is here
@@ -225,10 +180,11 @@ test "a slightly slow tray makes a van that doesn't stop" {
 }
 
 test "a tray that can't have its whole margin starts as soon as it can" {
-  today = without_cabinets(1, [
+  vans: List<Van> = [
     north("09:45", "09:45", [class("1A", 24, ["Lasagne"])]),
     south("10:30", "10:30", [class("Owls", 24, ["Lasagne"])]),
-  ])
+  ]
+  today = one_oven(1, vans, cabinet_racks: 0, cheese_rolls: 0)
   expect printed(today) == """
     09:00  Load Oven at 170°C from the fridge: Lasagne T001
     09:45  The North van is here
@@ -252,10 +208,11 @@ fn loads(today: Kitchen) -> Text {
 
 test "a margin is given up if it would cost a class its meal" {
   // The South van's lasagne has to go before the North van's, which can't then start by 09:37.
-  today = without_cabinets(1, [
+  vans: List<Van> = [
     north("10:25", "10:25", [class("1A", 24, ["Lasagne"])]),
     south("09:00", "10:30", [class("Owls", 24, ["Lasagne"])]),
-  ])
+  ]
+  today = one_oven(1, vans, cabinet_racks: 0, cheese_rolls: 0)
   expect loads(today) == """
     09:00  Load Oven at 170°C from the fridge: Lasagne T002
     09:40  Load Oven at 170°C from the fridge: Lasagne T001
@@ -264,7 +221,7 @@ test "a margin is given up if it would cost a class its meal" {
 
 test "a margin that's in nobody's way is kept when a later one is given up" {
   owls: List<Class> = [class("Owls", 24, ["Lasagne"])]
-  today = without_cabinets(1, [
+  vans: List<Van> = [
     Van {
       ..north("10:00", "10:00", []),
       name: "East",
@@ -272,18 +229,19 @@ test "a margin that's in nobody's way is kept when a later one is given up" {
     },
     north("12:25", "12:25", owls),
     south("11:40", "12:30", owls),
-  ])
+  ]
+  today = one_oven(1, vans, cabinet_racks: 0, cheese_rolls: 0)
   text = printed(today, first_tray_takes(105))
   expect text.starts_with("09:12  Load Oven at 170°C from the fridge: Lasagne T001\n")
   expect text.ends_with("In all: 72 ordered = 72 hot + 0 substituted + 0 missing\n")
 }
 
 test "a margin is given up if its tray would take the cabinet room that another needs" {
-  var today = morning(2, 0, [
+  vans: List<Van> = [
     north("09:42", "09:42", [class("1A", 24, ["Lasagne", "Carrots"])]),
     south("09:50", "10:10", [class("Diet table", 12, ["Rice bake"], ["gluten"])]),
-  ])
-  today.cabinets[0].racks = 1
+  ]
+  var today = one_oven(2, vans, cabinet_racks: 1, cheese_rolls: 0)
   today.dishes[2].free_from = []
 
   // With the carrots done at 09:38, the lasagne would wait in the oven, and keep the rice bake out.
@@ -297,10 +255,11 @@ test "a margin is given up if its tray would take the cabinet room that another 
 // Nothing can be cooked for the North van, whose diet table takes all the salads.
 fn salads_for_the_first_van(classes: List<Class>) -> Kitchen {
   diet_table = class("Diet table", 12, ["Rice bake"], ["gluten"])
-  var today = without_cabinets(1, [
+  vans: List<Van> = [
     north("09:10", "09:20", [diet_table]),
     south("09:40", "09:50", classes + [diet_table]),
-  ])
+  ]
+  var today = one_oven(1, vans, cabinet_racks: 0, cheese_rolls: 0)
   today.ovens = [Oven { name: "Small", racks: 1 }, Oven { name: "Big", racks: 5 }]
   today.dishes[1].cook_minutes = 40
   today.cold_meals[0].portions = 200
@@ -341,8 +300,7 @@ test "so it is for a van of six classes, and no more eat cold than need to" {
 
 test "an oven is set to suit all its trays, and a dish that needs it hotter goes in after them" {
   meal: List<Name> = ["Lasagne", "Carrots", "Potato wedges"]
-  var today = morning(3, 0, [north("10:00", "10:15", [class("1A", 24, meal)])])
-  today.cabinets[0].racks = 4
+  var today = one_oven(3, [north("10:00", "10:15", [class("1A", 24, meal)])], cheese_rolls: 0)
   today.dishes[2].cook_minutes = 15
   today.dishes[2].free_from = []
   today.dishes.push(kitchen.Dish {
@@ -370,10 +328,10 @@ test "an oven is set to suit all its trays, and a dish that needs it hotter goes
 }
 
 test "one missed reading starts a tray's hold again" {
-  today = without_cabinets(1, [north("09:30", "09:45", [class("1A", 24, ["Lasagne"])])])
-  mishaps = samples.small_trouble(
-    `{"silent_probes": [{"tray": "T001", "from": "09:39", "until": "09:40"}]}`
-  )
+  van = north("09:30", "09:45", [class("1A", 24, ["Lasagne"])])
+  today = one_oven(1, [van], cabinet_racks: 0, cheese_rolls: 0)
+  mishaps =
+    trouble_in(today, `{"silent_probes": [{"tray": "T001", "from": "09:39", "until": "09:40"}]}`)
   expect printed(today, mishaps) == """
     09:00  Load Oven at 170°C from the fridge: Lasagne T001
     09:30  The North van is here
@@ -389,7 +347,8 @@ test "one missed reading starts a tray's hold again" {
 
 test "trays that a seed varies make a van that doesn't stop" {
   classes: List<Class> = [class("1A", 24, ["Lasagne"]), class("2A", 24, ["Lasagne"])]
-  expect printed(without_cabinets(2, [north("10:00", "10:00", classes)]), seed: 7) == """
+  today = one_oven(2, [north("10:00", "10:00", classes)], cabinet_racks: 0, cheese_rolls: 0)
+  expect printed(today, seed: 7) == """
     09:12  Load Oven at 170°C from the fridge: Lasagne T001 T002
     10:00  The North van is here
     10:00  Release from Oven to the North van: Lasagne T001 T002
@@ -402,12 +361,13 @@ test "trays that a seed varies make a van that doesn't stop" {
 }
 
 test "with no time to cook, a class takes two kinds of cold meal and leaves the diet table enough" {
-  var today = without_cabinets(4, [
+  vans: List<Van> = [
     north("09:10", "09:20", [
       class("1A", 30, ["Lasagne"]),
       class("Diet table", 12, ["Rice bake"], ["gluten"]),
     ]),
-  ])
+  ]
+  var today = one_oven(4, vans, cabinet_racks: 0, cheese_rolls: 0)
   today.cold_meals = [
     ColdMeal { name: "Cheese roll", portions: 24, contains: ["gluten"] },
     ColdMeal { name: "Bean salad", portions: 18, contains: [] },

@@ -1,7 +1,9 @@
 // Small mornings on which thrown-away trays are replaced, with all that's printed.
 import ./kitchen { Kitchen }
-import ./limits { carrots, lasagne, one_oven, outages, records, trouble_in, two_lasagnes }
-import ./mornings { class, first_tray_takes, north, printed, south }
+import ./samples {
+  carrots, class, first_tray_takes, lasagne, north, one_oven, outages, printed, records, south,
+  trouble_in, two_lasagnes,
+}
 import ./trouble { Trouble }
 
 test "a tray that's done too early is replaced, and its rack is used in the same minute" {

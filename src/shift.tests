@@ -2,7 +2,7 @@ import ./kitchen { Class, ColdMeal }
 import ./samples
 
 fn run(trouble: Str, today: Kitchen = samples.small()) -> Shift {
-  samples.run_day(today, samples.small_trouble(trouble), none, (_, _, _) => {})
+  samples.run_day(today, samples.trouble_in(today, trouble))
 }
 
 // Returns each van's hot, cold and missing portions.
@@ -68,11 +68,11 @@ test "an oven that doesn't answer gets no trays" {
 
 test "a slow tray is reported even if its probe missed the minute when it became late" {
   var slow = List<(Minute, Notice)>()
-  mishaps = samples.small_trouble("""
+  mishaps = samples.trouble_in(samples.small(), """
     \{"slow_trays": [\{"tray": "T001", "percent": 200}],
      "silent_probes": [\{"tray": "T001", "from": "09:48", "until": "09:49"}]}
     """)
-  _ = samples.run_day(samples.small(), mishaps, none, (_, now, notices) => {
+  _ = samples.watch_day(samples.small(), mishaps, none, (_, now, notices) => {
     for notice in notices {
       if notice is :tray_is_slow(_, _) { slow.push((now, notice)) }
     }

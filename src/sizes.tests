@@ -2,9 +2,8 @@
 import ./floor { Floor }
 import ./generated { any_kitchen, any_trouble, maybe_with_limits, maybe_with_waits, pick }
 import ./instructions
-import ./kitchen { Cabinet, Class, Kitchen, Oven }
-import ./mornings { class, morning, north, printed, south }
-import ./samples
+import ./kitchen { Class, Kitchen, Oven, Van }
+import ./samples { class, north, one_oven, printed, south }
 import ./trouble { Trouble }
 
 fn big() -> Oven { Oven { name: "Big", racks: 10 } }
@@ -18,11 +17,8 @@ fn ten_classes() -> List<Class> {
 
 // There's only time to load each oven once, and there are no cold meals.
 fn one_round(ovens: List<Oven>, first: List<Class>, second: List<Class>) -> Kitchen {
-  var today = Kitchen {
-    ..morning(1, 0, [north("09:30", "09:45", first), south("09:40", "09:50", second)]),
-    ovens,
-    cabinets: [Cabinet { name: "Warmer", racks: 12 }],
-  }
+  vans: List<Van> = [north("09:30", "09:45", first), south("09:40", "09:50", second)]
+  var today = Kitchen { ..one_oven(1, vans, cabinet_racks: 12, cheese_rolls: 0), ovens }
 
   today.dishes[1].cook_minutes = 40
   today
@@ -72,7 +68,7 @@ fn reordered(take today: Kitchen) -> Kitchen {
 }
 
 fn totals(today: Kitchen, seed: Int?) -> Text {
-  instructions.summary(samples.run_day(today, Trouble {}, seed, (_, _, _) => {}))
+  instructions.summary(samples.run_day(today, seed: seed))
 }
 
 test "with no trouble, the order of the ovens changes no school's totals" (seed: Int?) {
@@ -83,7 +79,7 @@ test "with no trouble, the order of the ovens changes no school's totals" (seed:
 
 // Returns when each tray was moved, and where to.
 fn routes(today: Kitchen, mishaps: Trouble) -> List<List<Text>> {
-  floor = samples.run_day(today, mishaps, none, (_, _, _) => {}).floor
+  floor = samples.run_day(today, mishaps).floor
   floor.trays.map(
     tray => tray.moves.map(move => "{move.at} {instructions.place_name(floor, move.to, "its")}")
   )

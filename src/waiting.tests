@@ -1,9 +1,10 @@
 // Small mornings on which a van may wait, with all that's printed.
 import ./documents
 import ./kitchen { Oven, Wait }
-import ./limits { carrots, lasagne, one_oven, records, trouble_in }
-import ./mornings { class, first_tray_takes, north, printed, south, time }
-import ./samples
+import ./samples {
+  carrots, class, first_tray_takes, lasagne, north, one_oven, printed, records, south, time,
+  trouble_in,
+}
 import ./trouble { Trouble }
 
 fn may_wait(take van: Van, minutes: Wait) -> Van { Van { ..van, max_wait_minutes: minutes } }
@@ -62,7 +63,7 @@ test "a van doesn't wait for a tray that needs a minute more than it has" {
 test "a loading list's heading says how late its van is" {
   (minutes, ending) = each((3, "09:48, 3 minutes late"), (2, "09:45"))
   (today, mishaps) = late_lasagne(minutes)
-  day = samples.run_day(today, mishaps, none, (_, _, _) => {})
+  day = samples.run_day(today, mishaps)
   expect documents.loading_list(day, day.departures[0]).text.lines()[0]
     == "Loading list for the North van, leaving at {ending}"
 }
