@@ -5,7 +5,7 @@ import ./forecast { Forecaster }
 import ./generated { any_class, any_kitchen, maybe_with_limits, pick }
 import ./hot_food { HotFood }
 import ./kitchen { Class, Dish, Kitchen, Oven, School, Van }
-import ./samples { opening_plan }
+import ./samples { lasagne, opening_plan }
 import ./serving { ColdStore }
 import ./shift
 import ./timetable { Preference }
@@ -86,7 +86,7 @@ test "no more go without than under the opening plan, nor as many with fewer eat
 }
 
 test "a dish that heats by less than a degree a minute isn't counted on to finish early" {
-  base = Dish { ..samples.small().dishes[0], oven_min_c: 190, core_c: 60 }
+  base = Dish { ..samples.small().dishes[lasagne], oven_min_c: 190, core_c: 60 }
   dishes: List<Dish> = [
     Dish { ..base, name: "Slow", cook_minutes: 30, hold_minutes: 0, core_c: 30 },
     Dish {

@@ -20,7 +20,8 @@ fn any_orders(count: Int, dishes: [Dish]) -> List<Order> {
   orders.sorted_by(order => order.school)
 }
 
-// Returns a kitchen with no vans yet. Its last dish takes too long to be cooked at all.
+// Returns a kitchen with no vans yet. Its last dish is a copy of its first random one, but takes
+// too long to be cooked at all.
 fn tight_kitchen() -> Kitchen {
   var today = Kitchen { ..any_kitchen(), vans: [] }
   for edit oven in today.ovens { oven.racks = pick(1, 2) }

@@ -1,7 +1,7 @@
 import ./floor { Floor }
 import ./generated
 import ./ovens
-import ./samples
+import ./samples { lasagne }
 import ./simulator { Simulator }
 import ./trouble { Trouble }
 
@@ -28,16 +28,21 @@ test "a tray that's on time is expected when it will be done, however slowly its
   cook_minutes: kitchen.Minutes,
 ) {
   var today = samples.small()
-  today.dishes[0] = Dish { ..today.dishes[0], core_c, cook_minutes: max(cook_minutes, 3) }
+  today.dishes[lasagne] = Dish {
+    ..today.dishes[lasagne],
+    core_c,
+    cook_minutes: max(cook_minutes, 3),
+  }
+
   var floor = Floor.new(today)
   var simulated = Simulator.new(floor, Trouble {}, none)
   expect floor.move(0, :oven(0), 0)
-  for minute in 1..=today.dishes[0].cook_minutes {
+  for minute in 1..=today.dishes[lasagne].cook_minutes {
     if simulated.sweep(0, ovens.probes_in(floor, 0), minute) is :working(readings) {
       floor.record(0, minute, readings[0])
     }
 
-    expect minute + minutes_left(floor.trays[0], minute) == today.dishes[0].cook_minutes
+    expect minute + minutes_left(floor.trays[0], minute) == today.dishes[lasagne].cook_minutes
   }
 }
 
@@ -47,7 +52,7 @@ test "a tray from the bench is done when it's expected to be, or within a degree
 ) {
   var today = samples.small()
   usual = cook_minutes % 200 + 3
-  today.dishes[0] = Dish { ..today.dishes[0], core_c, cook_minutes: usual }
+  today.dishes[lasagne] = Dish { ..today.dishes[lasagne], core_c, cook_minutes: usual }
   var floor = Floor.new(today)
   var simulated = Simulator.new(floor, Trouble {}, none)
   failed_at = generated.pick(1, usual)
@@ -86,8 +91,8 @@ test "a tray at any speed that a seed gives is never expected to be thrown away"
 ) {
   var today = samples.small()
   usual = cook_minutes % 500 + 3
-  today.dishes[0] = Dish {
-    ..today.dishes[0],
+  today.dishes[lasagne] = Dish {
+    ..today.dishes[lasagne],
     core_c,
     cook_minutes: usual,
     max_cook_minutes: usual + (usual + 4) / 5,

@@ -1,9 +1,9 @@
-import ./samples
+import ./samples { carrots, lasagne }
 
 // Hillside's trays in the small example. Riverbank has two more of lasagne, and two of carrots.
-const lasagne = 0
-const rice_bake = 2
-const carrots = 3
+const lasagne_tray = 0
+const rice_bake_tray = 2
+const carrots_tray = 3
 
 test "each school gets enough full trays of each dish" {
   floor = Floor.new(samples.small())
@@ -21,7 +21,7 @@ test "each school gets enough full trays of each dish" {
 }
 
 test "gluten and gluten-free trays don't share an oven, whichever is first" {
-  (first, second) = each((lasagne, rice_bake), (rice_bake, lasagne))
+  (first, second) = each((lasagne_tray, rice_bake_tray), (rice_bake_tray, lasagne_tray))
   var floor = Floor.new(samples.small())
   expect floor.move(first, :oven(0), 0)
   expect not floor.move(second, :oven(0), 0)
@@ -33,11 +33,11 @@ test "gluten and gluten-free trays don't share an oven, whichever is first" {
 test "trays share an oven if their temperatures overlap, even by one degree" {
   var today = samples.small()
   lowest = each(190, 191)
-  today.dishes[2].oven_min_c = lowest
+  today.dishes[carrots].oven_min_c = lowest
   var floor = Floor.new(today)
   expect floor.dial(0) is none
-  expect floor.move(rice_bake, :oven(0), 0) and floor.dial(0) == 170
-  expect floor.move(carrots, :oven(0), 0) == (lowest == 190)
+  expect floor.move(rice_bake_tray, :oven(0), 0) and floor.dial(0) == 170
+  expect floor.move(carrots_tray, :oven(0), 0) == (lowest == 190)
   expect floor.dial(0) == if lowest == 190 { 190 } else { 170 }
 }
 
@@ -59,9 +59,9 @@ test "a full oven or cabinet takes no more" {
 
 test "a reserve tray replaces only a tray that's thrown away, once, while there are any" {
   var today = samples.small()
-  today.dishes[0].reserve_trays = 2
+  today.dishes[lasagne].reserve_trays = 2
   var floor = Floor.new(today)
-  expect floor.label_reserve(lasagne) is none
+  expect floor.label_reserve(lasagne_tray) is none
   for index in [0, 1, 5] {
     expect floor.move(index, :oven(0), 0) and floor.move(index, :thrown_away(:done_too_early), 1)
   }

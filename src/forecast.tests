@@ -1,6 +1,5 @@
 import ./floor { Floor }
-import ./generated { any_trouble }
-import ./hunger { lean_kitchen }
+import ./generated { any_trouble, lean_kitchen }
 import ./samples
 import ./shift
 

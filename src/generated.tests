@@ -3,6 +3,7 @@ import sim
 import ./clock { Time }
 import ./floor { Floor }
 import ./kitchen { Cabinet, Class, ColdMeal, Dish, Kitchen, Minutes, Name, Oven, School, Van }
+import ./samples
 import ./trouble { FailedOven, SilentProbe, SlowTray, Trouble }
 
 pub const allergens: List<Name> = ["gluten", "milk", "nuts"]
@@ -63,6 +64,49 @@ pub fn any_kitchen() -> Kitchen {
       contains: some_of(allergens),
     }),
     vans: List.filled_by(pick(1, 3), at => any_van("Van {at}", dishes)),
+  }
+}
+
+const lean_meals: List<List<Name>> = [["Rice bake"], ["Carrots"], ["Rice bake", "Carrots"]]
+
+fn few_allergens() -> List<Name> { allergens.filter(_ => pick(0, 3) == 3) }
+
+fn lean_van(name: Text, leaves: Int) -> Van {
+  schools = List.filled_by(pick(1, 3), school => School {
+    name: "{name} school {school}",
+    classes: List.filled_by(pick(1, 3), class => Class {
+      name: "Class {class}",
+      portions: pick(1, 12),
+      meal: lean_meals[pick(0, 2)],
+      avoids: few_allergens(),
+    }),
+  })
+
+  Van { name, arrives: Time { minute: 0 }, leaves: Time { minute: leaves }, schools }
+}
+
+// Unlike in other generated kitchens, classes with different diets eat the same dishes.
+pub fn lean_kitchen() -> Kitchen {
+  menu = samples.small().dishes
+  var dishes: List<Dish> = [menu[samples.rice_bake], menu[samples.carrots]]
+  for edit dish in dishes {
+    dish.portions_per_tray = pick(4, 12)
+    dish.cook_minutes = 4
+    dish.free_from = allergens
+  }
+
+  Kitchen {
+    opens: Time { minute: 0 },
+    allergens,
+    ovens: [Oven { name: "Oven", racks: pick(1, 20) }],
+    cabinets: [],
+    dishes,
+    cold_meals: List.filled_by(pick(1, 3), at => ColdMeal {
+      name: "Cold {at}",
+      portions: pick(0, 20),
+      contains: allergens.filter(_ => pick(0, 1) == 1),
+    }),
+    vans: [lean_van("First", 4), lean_van("Second", 8)],
   }
 }
 

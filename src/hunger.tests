@@ -1,53 +1,10 @@
 // On days that are short of both hot and cold food, tries every way to feed each van's classes.
-import ./clock { Time }
 import ./floor { Floor }
-import ./generated { allergens, any_trouble, pick }
-import ./kitchen { Class, ColdMeal, Dish, Kitchen, Name, Oven, School, Van }
+import ./generated { any_trouble, lean_kitchen, pick }
+import ./kitchen { Class, ColdMeal, Dish, Name, Van }
 import ./samples
 import ./shift
 import ./trouble { Trouble }
-
-const meals: List<List<Name>> = [["Rice bake"], ["Carrots"], ["Rice bake", "Carrots"]]
-
-fn few_allergens() -> List<Name> { allergens.filter(_ => pick(0, 3) == 3) }
-
-fn lean_van(name: Text, leaves: Int) -> Van {
-  schools = List.filled_by(pick(1, 3), school => School {
-    name: "{name} school {school}",
-    classes: List.filled_by(pick(1, 3), class => Class {
-      name: "Class {class}",
-      portions: pick(1, 12),
-      meal: meals[pick(0, 2)],
-      avoids: few_allergens(),
-    }),
-  })
-
-  Van { name, arrives: Time { minute: 0 }, leaves: Time { minute: leaves }, schools }
-}
-
-// Unlike in other generated kitchens, classes with different diets eat the same dishes.
-pub fn lean_kitchen() -> Kitchen {
-  var dishes = copy samples.small().dishes[1..]
-  for edit dish in dishes {
-    dish.portions_per_tray = pick(4, 12)
-    dish.cook_minutes = 4
-    dish.free_from = allergens
-  }
-
-  Kitchen {
-    opens: Time { minute: 0 },
-    allergens,
-    ovens: [Oven { name: "Oven", racks: pick(1, 20) }],
-    cabinets: [],
-    dishes,
-    cold_meals: List.filled_by(pick(1, 3), at => ColdMeal {
-      name: "Cold {at}",
-      portions: pick(0, 20),
-      contains: allergens.filter(_ => pick(0, 1) == 1),
-    }),
-    vans: [lean_van("First", 4), lean_van("Second", 8)],
-  }
-}
 
 pub fn subsets<T: Copy>(items: [T]) -> List<(List<T>, List<T>)> {
   var splits: List<(List<T>, List<T>)> = [([], [])]
@@ -125,7 +82,7 @@ test "no other use of a van's trays and the store would feed more, or as many wi
 // cold meals come in whole classes.
 test "when racks are short, they go to the classes that the store can't feed" (_run: Int) {
   var today = lean_kitchen()
-  size = today.dishes[1].portions_per_tray
+  size = today.dish("Carrots")?.portions_per_tray else panic("a lean kitchen has carrots")
   today.vans.truncate(1)
   for edit meal in today.cold_meals { meal.portions = size * pick(0, 2) }
   for edit school in today.vans[0].schools {

@@ -1,4 +1,5 @@
 import ./generated
+import ./samples { carrots, lasagne, rice_bake }
 
 const small: Str = embed "../examples/small.json"
 
@@ -47,7 +48,7 @@ test "a doubtful allergen is refused" {
 test "an allergen can't be listed under two spellings, which would let trays share an oven" {
   var kitchen = parse(small)
   kitchen.allergens.push("Gluten")
-  kitchen.dishes[0].contains = ["Gluten", "milk"]
+  kitchen.dishes[lasagne].contains = ["Gluten", "milk"]
   expect parse(json.encode(kitchen)) fails Mistake { message: `allergen "Gluten" is listed twice` }
 }
 
@@ -115,12 +116,12 @@ test "a class's meal is accepted only if each dish is free from each thing that 
   edit class = kitchen.vans[1].schools[0].classes[1]
   class.meal = each(["Rice bake", "Carrots"], ["Carrots", "Rice bake"])
   class.avoids = each(["gluten", "milk"], ["milk", "gluten"])
-  kitchen.dishes[1].free_from.push("milk")
+  kitchen.dishes[rice_bake].free_from.push("milk")
   marking = each(Marking.all)
   match marking {
-    :contains => kitchen.dishes[2].contains.push("milk")
+    :contains => kitchen.dishes[carrots].contains.push("milk")
     :unmarked => {}
-    :free_from => kitchen.dishes[2].free_from.push("milk")
+    :free_from => kitchen.dishes[carrots].free_from.push("milk")
   }
 
   if marking is :free_from {
@@ -154,7 +155,7 @@ fn limit_mistake(usual: Int, field: Str, value: Int) -> Text {
 }
 
 test "a dish has no limits and no reserve unless the file gives them" {
-  expect parse(small).dishes[0] is Dish {
+  expect parse(small).dishes[lasagne] is Dish {
     max_warm_minutes: none,
     max_cook_minutes: none,
     max_bench_minutes: none,

@@ -2,7 +2,9 @@
 // example's dishes.
 import ./documents
 import ./kitchen { Class, ColdMeal, Kitchen, Name, Oven, Portions, School, Van }
-import ./samples { class, first_tray_takes, north, one_oven, printed, south, trouble_in }
+import ./samples {
+  carrots, class, first_tray_takes, north, one_oven, printed, rice_bake, south, trouble_in,
+}
 import ./trouble { SlowTray, Trouble }
 
 fn lasagne_then_rice_bake() -> Kitchen {
@@ -242,7 +244,7 @@ test "a margin is given up if its tray would take the cabinet room that another 
     south("09:50", "10:10", [class("Diet table", 12, ["Rice bake"], ["gluten"])]),
   ]
   var today = one_oven(2, vans, cabinet_racks: 1, cheese_rolls: 0)
-  today.dishes[2].free_from = []
+  today.dishes[carrots].free_from = []
 
   // With the carrots done at 09:38, the lasagne would wait in the oven, and keep the rice bake out.
   expect loads(today) == """
@@ -261,7 +263,7 @@ fn salads_for_the_first_van(classes: List<Class>) -> Kitchen {
   ]
   var today = one_oven(1, vans, cabinet_racks: 0, cheese_rolls: 0)
   today.ovens = [Oven { name: "Small", racks: 1 }, Oven { name: "Big", racks: 5 }]
-  today.dishes[1].cook_minutes = 40
+  today.dishes[rice_bake].cook_minutes = 40
   today.cold_meals[0].portions = 200
   today.cold_meals.push(ColdMeal { name: "Bean salad", portions: 12, contains: [] })
   today
@@ -301,10 +303,10 @@ test "so it is for a van of six classes, and no more eat cold than need to" {
 test "an oven is set to suit all its trays, and a dish that needs it hotter goes in after them" {
   meal: List<Name> = ["Lasagne", "Carrots", "Potato wedges"]
   var today = one_oven(3, [north("10:00", "10:15", [class("1A", 24, meal)])], cheese_rolls: 0)
-  today.dishes[2].cook_minutes = 15
-  today.dishes[2].free_from = []
+  today.dishes[carrots].cook_minutes = 15
+  today.dishes[carrots].free_from = []
   today.dishes.push(kitchen.Dish {
-    ..today.dishes[2],
+    ..today.dishes[carrots],
     name: "Potato wedges",
     oven_min_c: 200,
     cook_minutes: 20,

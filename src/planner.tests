@@ -1,7 +1,7 @@
 import ./clock { Minute }
 import ./floor { Floor }
 import ./kitchen { Kitchen }
-import ./samples
+import ./samples { lasagne }
 import ./timetable { Slot }
 
 fn bookings_for(today: Kitchen, floor: Floor, is_usable: [Bool], now: Minute) -> List<Booking> {
@@ -75,7 +75,7 @@ test "a tray from a failed oven is booked in another for the time that it will t
 
 test "a tray that can't go back within its bench limit doesn't hold up its school's other trays" {
   var today = samples.small()
-  today.dishes[0].max_bench_minutes = 5
+  today.dishes[lasagne].max_bench_minutes = 5
   today.vans[0].leaves = clock.Time { minute: 720 }
   today.vans.truncate(1)
   var floor = Floor.new(today)

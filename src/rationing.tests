@@ -65,7 +65,7 @@ test "in a school of any size, those who can eat no cold meal eat hot if the van
   })
 
   var trays = List<Tray>()
-  for dish in [today.dishes[0], today.dishes[2]] {
+  for dish in [today.dishes[samples.lasagne], today.dishes[samples.carrots]] {
     needed = classes.filter(class => class.meal.has(dish.name) and not class.avoids.is_empty())
     count = needed.sum(class => class.portions).ceil_div(dish.portions_per_tray) + pick(0, 12)
     trays.grow_by(count, samples.tray_on_van(dish.name))

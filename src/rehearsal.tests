@@ -7,7 +7,7 @@ import ./timetable { Slot }
 fn lasagne(tray: TrayIndex, start: Int) -> Booking {
   Booking {
     tray,
-    job: Job { dish: 0, van: 0, minutes: 40 },
+    job: Job { dish: samples.lasagne, van: 0, minutes: 40 },
     slot: Slot { oven: 0, start, end: start + 40 },
   }
 }
@@ -15,7 +15,7 @@ fn lasagne(tray: TrayIndex, start: Int) -> Booking {
 fn carrots(tray: TrayIndex, start: Int) -> Booking {
   Booking {
     tray,
-    job: Job { dish: 2, van: 0, minutes: 20 },
+    job: Job { dish: samples.carrots, van: 0, minutes: 20 },
     slot: Slot { oven: 0, start, end: start + 20 },
   }
 }

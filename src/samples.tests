@@ -23,7 +23,7 @@ pub const bad_day_file: Str = embed "../examples/small-trouble.json"
 
 pub fn small() -> Kitchen { kitchen.parse(small_file) }
 
-// The positions of the small example's dishes, which every kitchen here has.
+// The positions of the small example's dishes, which every kitchen in this file has.
 pub const lasagne = 0
 pub const rice_bake = 1
 pub const carrots = 2

@@ -1,5 +1,5 @@
 import ./kitchen { Class, ColdMeal }
-import ./samples
+import ./samples { carrots }
 
 fn run(trouble: Str, today: Kitchen = samples.small()) -> Shift {
   samples.run_day(today, samples.trouble_in(today, trouble))
@@ -92,8 +92,8 @@ test "a probe that went silent while its oven wasn't answering is reported" {
 // a school. A tray of carrots has 20 portions, and suits everyone.
 fn carrot_day(schools: [List<Class>]) -> Kitchen {
   var today = samples.small()
-  today.dishes[2].portions_per_tray = 20
-  today.dishes[2].free_from = ["gluten", "milk"]
+  today.dishes[carrots].portions_per_tray = 20
+  today.dishes[carrots].free_from = ["gluten", "milk"]
   today.vans.truncate(1)
   today.vans[0].schools =
     List.filled_by(schools.size, at => School { name: "School {at}", classes: schools[at] })

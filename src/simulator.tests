@@ -1,4 +1,4 @@
-import ./samples
+import ./samples { lasagne }
 
 fn simulator(trouble_file: Str, seed: Int? = none) -> Simulator {
   floor = Floor.new(samples.small())
@@ -10,7 +10,7 @@ fn Simulator.cook(
   edit self,
   from: Minute,
   until: Minute,
-  dish: Dish = samples.small().dishes[0],
+  dish: Dish = samples.small().dishes[lasagne],
 ) -> Celsius? {
   probes = [Probe { tray: 0, dish: Frozen.of(dish) }]
   var last: Celsius? = none
@@ -56,8 +56,8 @@ test "at any speed that a seed gives, a tray is no more than a tenth early or a 
   var today = samples.small()
   usual = cook_minutes % 1199 + 1
   hold = hold_minutes % usual
-  today.dishes[0] = kitchen.Dish {
-    ..today.dishes[0],
+  today.dishes[lasagne] = kitchen.Dish {
+    ..today.dishes[lasagne],
     core_c,
     cook_minutes: usual,
     hold_minutes: hold,
@@ -65,7 +65,8 @@ test "at any speed that a seed gives, a tray is no more than a tenth early or a 
 
   slow_trays: List<trouble.SlowTray> = [trouble.SlowTray { tray: "T001", percent: each(90, 115) }]
   var ovens = Simulator.new(Floor.new(today), Trouble { slow_trays }, none), hot_at = 1
-  while ovens.cook(hot_at - 1, hot_at, today.dishes[0]) is some(celsius) and celsius < core_c {
+  while ovens.cook(hot_at - 1, hot_at, today.dishes[lasagne]) is some(celsius)
+      and celsius < core_c {
     hot_at += 1
   }
 
@@ -73,7 +74,7 @@ test "at any speed that a seed gives, a tray is no more than a tenth early or a 
 }
 
 test "a reserve tray's speed goes by its number, and changes no other tray's" (seed: Int?) {
-  dish = Frozen.of(samples.small().dishes[0])
+  dish = Frozen.of(samples.small().dishes[lasagne])
   var one = simulator(`{}`, seed), other = simulator(`{}`, seed)
   before = one.food.map(food => food.percent)
   _ = one.sweep(0, [Probe { tray: 9, dish }, Probe { tray: 10, dish }], 1)

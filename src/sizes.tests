@@ -3,7 +3,7 @@ import ./floor { Floor }
 import ./generated { any_kitchen, any_trouble, maybe_with_limits, maybe_with_waits, pick }
 import ./instructions
 import ./kitchen { Class, Kitchen, Oven, Van }
-import ./samples { class, north, one_oven, printed, south }
+import ./samples { class, north, one_oven, printed, rice_bake, south }
 import ./trouble { Trouble }
 
 fn big() -> Oven { Oven { name: "Big", racks: 10 } }
@@ -20,7 +20,7 @@ fn one_round(ovens: List<Oven>, first: List<Class>, second: List<Class>) -> Kitc
   vans: List<Van> = [north("09:30", "09:45", first), south("09:40", "09:50", second)]
   var today = Kitchen { ..one_oven(1, vans, cabinet_racks: 12, cheese_rolls: 0), ovens }
 
-  today.dishes[1].cook_minutes = 40
+  today.dishes[rice_bake].cook_minutes = 40
   today
 }
 

@@ -6,9 +6,9 @@ import ./samples
 const north = 0
 const south = 1
 
-fn lasagne(van: Size) -> Job { Job { dish: 0, van, minutes: 40 } }
-fn rice_bake(van: Size) -> Job { Job { dish: 1, van, minutes: 30 } }
-fn carrots(van: Size) -> Job { Job { dish: 2, van, minutes: 20 } }
+fn lasagne(van: Size) -> Job { Job { dish: samples.lasagne, van, minutes: 40 } }
+fn rice_bake(van: Size) -> Job { Job { dish: samples.rice_bake, van, minutes: 30 } }
+fn carrots(van: Size) -> Job { Job { dish: samples.carrots, van, minutes: 20 } }
 
 fn in_oven(job: Job, fate: Fate) -> Occupant { Occupant { dish: job.dish, van: job.van, fate } }
 

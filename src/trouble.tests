@@ -1,4 +1,4 @@
-import ./samples
+import ./samples { lasagne }
 
 fn mistake(source: Str) -> Text {
   _ = parse(source, Floor.new(samples.small())) catch e { return e.message }
@@ -19,7 +19,7 @@ test "trouble has to name real ovens and trays, and times in order" {
 
 test "trouble can't name a reserve tray" {
   var today = samples.small()
-  today.dishes[0].reserve_trays = 1
+  today.dishes[lasagne].reserve_trays = 1
   expect parse(
     `{"silent_probes": [{"tray": "T010", "from": "09:00"}]}`,
     Floor.new(today),

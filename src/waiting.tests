@@ -2,8 +2,8 @@
 import ./documents
 import ./kitchen { Oven, Wait }
 import ./samples {
-  carrots, class, first_tray_takes, lasagne, north, one_oven, printed, records, south, time,
-  trouble_in,
+  carrots, class, first_tray_takes, lasagne, north, one_oven, printed, records, rice_bake, south,
+  time, trouble_in,
 }
 import ./trouble { Trouble }
 
@@ -358,7 +358,7 @@ test "the plan counts on the rack of a tray that another's warm limit won't let 
   today.vans[0].schools[0].classes.push(class("Diet table", 6, ["Rice bake"], ["gluten"]))
   today.ovens.push(Oven { name: "Rice oven", racks: 1 })
   mishaps.failed_ovens.push(trouble.FailedOven { oven: "Rice oven", from: time("09:35") })
-  today.dishes[1].max_warm_minutes = 17
+  today.dishes[rice_bake].max_warm_minutes = 17
   (percent, hot) = each((96, 20), (100, 0))
   mishaps.slow_trays.push(trouble.SlowTray { tray: "T002", percent })
   expect printed(today, mishaps).contains("Riverbank: 20 ordered = {hot} hot")
@@ -378,7 +378,7 @@ test "the plan for a later van allows for the cold meals that a held van may nee
   var today = one_lasagne("09:30", "09:45", 10)
   today.ovens = [Oven { name: "Oven", racks: 1 }, Oven { name: "Spare oven", racks: 1 }]
   today.cold_meals[0].portions = 32
-  today.dishes[1].cook_minutes = 20
+  today.dishes[rice_bake].cook_minutes = 20
   today.vans.push(south("10:00", "10:06", [
     class("Owls", 30, ["Carrots"]),
     class("Diet table", 6, ["Rice bake"], ["gluten"]),
