@@ -1,7 +1,9 @@
 #!/usr/bin/env python3
 """Runs the built program on the district example, and on ten such districts in one kitchen.
 
-It then checks the rules from nothing but the kitchen file, the instructions and the papers.
+Every run is audited: the rules are checked from nothing but the kitchen file, the instructions and
+the papers. The days are at the end, first those whose totals are required, and then those whose
+totals are just a record.
 """
 import collections
 import json
@@ -13,6 +15,8 @@ import subprocess
 import time
 
 EXAMPLES = pathlib.Path(__file__).resolve().parent.parent / "examples"
+
+Portions = collections.namedtuple("Portions", "hot cold missing")
 
 
 def minute(text):
@@ -168,7 +172,7 @@ def run(name, kitchen, *options):
 
     hot, cold, missing = check_loading(kitchen, folder, check_cooking(kitchen, folder, printed))
     assert program.returncode == (1 if missing else 0)
-    return hot, cold, missing
+    return Portions(hot, cold, missing)
 
 
 def seconds_used():
@@ -192,72 +196,123 @@ def with_waits(kitchen):
     return {**kitchen, "vans": [{**van, "max_wait_minutes": 60} for van in kitchen["vans"]]}
 
 
+def seed(number):
+    return ["--seed", str(number)]
+
+
+def trouble_file(name, **trouble):
+    """Returns the options for a day with this trouble."""
+    pathlib.Path(f"{name}-trouble.json").write_text(json.dumps(trouble))
+    return ["--trouble", f"{name}-trouble.json"]
+
+
 def slow_trays(count, step, percent):
     """Returns the options for a day on which every `step`th tray is slow."""
     slow = [{"tray": f"T{number:03}", "percent": percent} for number in range(1, count + 1, step)]
-    pathlib.Path("slow.json").write_text(json.dumps({"slow_trays": slow}))
-    return ["--seed", "1", "--trouble", "slow.json"]
+    return trouble_file(f"slow-{count}-{step}-{percent}", slow_trays=slow)
 
 
 def renamed(things, copy):
     return [{**thing, "name": f"{thing['name']}.{copy}"} for thing in things]
 
 
-district = json.loads((EXAMPLES / "district.json").read_text())
-trouble = ["--seed", "1", "--trouble", str(EXAMPLES / "district-trouble.json")]
-assert run_quickly("calm", district) == (4262, 0, 0)
-for seed in "123":
-    assert run_quickly(f"calm-{seed}", district, "--seed", seed) == (4262, 0, 0)
+def ten_districts():
+    large = json.loads(json.dumps(DISTRICT))
+    for copy in range(1, 10):
+        large["ovens"] += renamed(DISTRICT["ovens"], copy)
+        large["cabinets"] += renamed(DISTRICT["cabinets"], copy)
+        for van in renamed(DISTRICT["vans"], copy):
+            large["vans"].append({**van, "schools": renamed(van["schools"], copy)})
+    return large
 
-assert run_quickly("reordered", {**district, "ovens": district["ovens"][::-1]}) == (4262, 0, 0)
-assert run_quickly("troubled", district, *trouble) == (4174, 88, 0)
-pathlib.Path("early.json").write_text('{"failed_ovens": [{"oven": "Oven 1", "from": "07:50"}]}')
-assert run_quickly("early-failure", district, "--trouble", "early.json") == (4262, 0, 0)
-assert min(run_quickly("overloaded", {**district, "ovens": district["ovens"][:3]}, *trouble)) > 0
 
-brief_stops = [{**van, "arrives": van["leaves"]} for van in district["vans"]]
-assert run_quickly("brief", {**district, "vans": brief_stops}, "--seed", "1") == (4262, 0, 0)
+def ten_thousand_trays():
+    """Returns a kitchen with the largest class and the largest reserve, and a tray for each child."""
+    [usual] = (dish for dish in DISTRICT["dishes"] if dish["name"] == "Carrots")
+    dish = {**usual, "portions_per_tray": 1, "max_bench_minutes": 2, "reserve_trays": 10_000}
+    everyone = {"name": "All", "portions": 10_000, "meal": [dish["name"]], "avoids": []}
+    return {
+        **DISTRICT,
+        "ovens": [{"name": "Oven 1", "racks": 10_000}],
+        "dishes": [dish],
+        "vans": [{"name": "North", "arrives": "07:15", "leaves": "07:40",
+                  "schools": [{"name": "Hillside", "classes": [everyone]}]}],
+    }
 
-fresh = with_limits(district, max_warm_minutes=45)
-for seed in "123":
-    assert run_quickly(f"fresh-{seed}", fresh, "--seed", seed) == (4262, 0, 0)
 
-strict = with_limits(district, max_cook_minutes=54, max_bench_minutes=30, reserve_trays=5)
-assert run_quickly("strict", strict, *trouble)[2] == 0
+DISTRICT = json.loads((EXAMPLES / "district.json").read_text())
+FRESH = with_limits(DISTRICT, max_warm_minutes=45)
+STRICT = with_limits(DISTRICT, max_cook_minutes=54, max_bench_minutes=30, reserve_trays=5)
+STRICT_FRESH = with_limits(STRICT, max_warm_minutes=45)
+BAD_DAY = ["--trouble", str(EXAMPLES / "district-trouble.json")]
+ALL_HOT = Portions(hot=4262, cold=0, missing=0)
 
-# The plan can't foresee which ovens will fail. On seed 1, the trays in them cost the last van dearly.
-strict_fresh = with_limits(strict, max_warm_minutes=45)
-assert run_quickly("strict-fresh-1", strict_fresh, *trouble) == (3552, 580, 130)
-for seed in "23":
-    assert run_quickly(f"strict-fresh-{seed}", strict_fresh, "--seed", seed, *trouble[2:])[2] == 0
 
-assert run_quickly("waiting", with_waits(district), *slow_trays(423, 5, 300)) == (4227, 35, 0)
-assert run_quickly("waiting-fresh", with_waits(fresh), *trouble) == (4074, 188, 0)
-run_quickly("waiting-too-long", with_waits(fresh), *slow_trays(423, 5, 300))
+# Requirements. If one of these fails, the program is wrong.
 
-# The largest reserve: 10,000 trays come out of a failed oven, are thrown away, and are replaced.
-dish = {**district["dishes"][3], "portions_per_tray": 1, "max_bench_minutes": 2}
-everyone = {"name": "All", "portions": 10_000, "meal": [dish["name"]], "avoids": []}
-recooked = {
-    **district,
-    "ovens": [{"name": "Oven 1", "racks": 10_000}],
-    "dishes": [{**dish, "reserve_trays": 10_000}],
-    "vans": [{"name": "North", "arrives": "07:15", "leaves": "07:40",
-              "schools": [{"name": "Hillside", "classes": [everyone]}]}],
-}
-outage = {"failed_ovens": [{"oven": "Oven 1", "from": "07:18", "until": "07:22"}]}
-pathlib.Path("outage.json").write_text(json.dumps(outage))
-assert run("recooked", recooked, "--trouble", "outage.json") == (10_000, 0, 0)
+def everyone_eats_hot_with_no_trouble():
+    assert run_quickly("calm", DISTRICT) == ALL_HOT
+    for number in 1, 2, 3:
+        assert run_quickly(f"calm-{number}", DISTRICT, *seed(number)) == ALL_HOT
+        assert run_quickly(f"fresh-{number}", FRESH, *seed(number)) == ALL_HOT
 
-# A long wait: the van is held for all of its 10,000 trays.
-held = with_waits({**recooked, "opens": "07:20"})
-assert run("held", held, *slow_trays(10_000, 1, 400)) == (10_000, 0, 0)
+    assert run_quickly("reordered", {**DISTRICT, "ovens": DISTRICT["ovens"][::-1]}) == ALL_HOT
+    brief_stops = [{**van, "arrives": van["leaves"]} for van in DISTRICT["vans"]]
+    assert run_quickly("brief", {**DISTRICT, "vans": brief_stops}, *seed(1)) == ALL_HOT
 
-large = json.loads(json.dumps(district))
-for copy in range(1, 10):
-    large["ovens"] += renamed(district["ovens"], copy)
-    large["cabinets"] += renamed(district["cabinets"], copy)
-    for van in renamed(district["vans"], copy):
-        large["vans"].append({**van, "schools": renamed(van["schools"], copy)})
-assert run("large", large, *trouble)[2] == 0
-assert run("large-waiting", with_waits(large), *slow_trays(4230, 5, 300))[0] > 40_000
+
+def everyone_eats_hot_after_an_early_failure():
+    failure = trouble_file("early", failed_ovens=[{"oven": "Oven 1", "from": "07:50"}])
+    assert run_quickly("early-failure", DISTRICT, *failure) == ALL_HOT
+
+
+def the_largest_reserve_is_recooked():
+    """All 10,000 trays come out of a failed oven, are thrown away, and are replaced."""
+    outage = trouble_file("outage", failed_ovens=[{"oven": "Oven 1", "from": "07:18", "until": "07:22"}])
+    assert run("recooked", ten_thousand_trays(), *outage) == Portions(10_000, 0, 0)
+
+
+def a_van_waits_for_all_its_trays():
+    held = with_waits({**ten_thousand_trays(), "opens": "07:20"})
+    assert run("held", held, *seed(1), *slow_trays(10_000, 1, 400)) == Portions(10_000, 0, 0)
+
+
+def the_rules_hold_on_hopeless_days():
+    overloaded = {**DISTRICT, "ovens": DISTRICT["ovens"][:3]}
+    portions = run_quickly("overloaded", overloaded, *seed(1), *BAD_DAY)
+    assert min(portions) > 0, "this day is meant to have hot, cold and missing portions to audit"
+    run_quickly("waiting-too-long", with_waits(FRESH), *seed(1), *slow_trays(423, 5, 300))
+
+
+# Records of what today's plan achieves. It's greedy and can't foresee trouble, so a sound change to
+# it may move these. Find out why one has moved before you record its new figure.
+
+def troubled_days_have_their_recorded_totals():
+    for name, kitchen, trouble, recorded in [
+        ("troubled", DISTRICT, BAD_DAY, Portions(hot=4174, cold=88, missing=0)),
+        # The trays that happen to be in the ovens that fail cost the last van dearly.
+        ("strict-fresh-1", STRICT_FRESH, BAD_DAY, Portions(hot=3552, cold=580, missing=130)),
+        ("waiting", with_waits(DISTRICT), slow_trays(423, 5, 300), Portions(hot=4227, cold=35, missing=0)),
+        ("waiting-fresh", with_waits(FRESH), BAD_DAY, Portions(hot=4074, cold=188, missing=0)),
+    ]:
+        portions = run_quickly(name, kitchen, *seed(1), *trouble)
+        assert portions == recorded, f"{name} was recorded as {recorded}, and is now {portions}"
+
+
+def other_troubled_days_go_as_well_as_recorded():
+    assert run_quickly("strict", STRICT, *seed(1), *BAD_DAY).missing == 0
+    for number in 2, 3:
+        assert run_quickly(f"strict-fresh-{number}", STRICT_FRESH, *seed(number), *BAD_DAY).missing == 0
+
+    large = ten_districts()
+    assert run("large", large, *seed(1), *BAD_DAY).missing == 0
+    assert run("large-waiting", with_waits(large), *seed(1), *slow_trays(4230, 5, 300)).hot > 40_000
+
+
+everyone_eats_hot_with_no_trouble()
+everyone_eats_hot_after_an_early_failure()
+the_largest_reserve_is_recooked()
+a_van_waits_for_all_its_trays()
+the_rules_hold_on_hopeless_days()
+troubled_days_have_their_recorded_totals()
+other_troubled_days_go_as_well_as_recorded()
