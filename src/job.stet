@@ -39,7 +39,7 @@ pub data Occupant { dish: Size, van: Size, fate: Fate }
 pub type Fate =
   // It's done by its van's leaving time, and then keeps its rack until it has somewhere to go.
   | ready(at: Int)
-  // The plan can't count on its portions. It just keeps its rack until then.
+  // It will be thrown away or late, so no plan counts on it. It just keeps its rack until then.
   | written_off(at: Int)
 
 // Returns when the tray is due out of its oven.
